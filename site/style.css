@@ -11,3 +11,7 @@
 .sign-in-again::backdrop { background: var(--background) }
 fieldset[name=code] { display: contents }
 .slim { max-width: 32rem }
+
+:root { --water: light-dark(#7db9dd, #2f6f96) }
+
+.pair { display: grid; grid-template-columns: 1fr 1fr; gap: 1rem; align-items: start }

@@ -1,5 +1,6 @@
 // What the server saves, and the rules that it follows. Rows are held in memory, and each change is
 // synced to a log on disk before the reply is sent.
+import calls
 import server/members
 import server/saved_state
 import server/store
@@ -72,4 +73,8 @@ pub State is saved_state.Stored {
 // The gauges with their ids, from the top of the river down.
 pub fn State.gauges_in_order(self) -> List<(Text, Gauge)> {
   @gauges.all_by(it => it.downstream).to_list()
+}
+
+pub fn State.gauge(self, id: Str) -> Gauge {
+  @gauges.get(id) else fail calls.not_found("That gauge is no longer on the list.")
 }

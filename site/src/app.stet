@@ -6,6 +6,7 @@ import ../../src/account
 import ./layout { Shell }
 import ./account_screen
 import ./board_screen
+import ./gauges_screen
 import ./people_screen
 import ./reset_screens
 import ./sign_in { SignInForm }

@@ -33,6 +33,7 @@ pub view Shell(children: view()) in Layout {
         <nav>
           <NavLink to="/"><Icon name={icons.activity}/>"Board"</NavLink>
           if me.is_officer {
+            <NavLink to="/gauges"><Icon name={icons.ruler}/>"Gauges"</NavLink>
             <NavLink to="/people"><Icon name={icons.users}/>"People"</NavLink>
           }
         </nav>

@@ -1,0 +1,96 @@
+// The officer's list of gauges: their order, their danger marks and the travel times between them.
+import calls
+import unicode
+import server/backend { Staff, Tx }
+import ../share/units { FreshHours, Hours, Level, TravelHours, hours_text, in_hours, travel_time }
+import ./state { Gauge, PlaceName, State }
+
+pub data Details {
+  name: PlaceName,
+  district: PlaceName,
+  danger_mark: Level,
+  fresh_hours: FreshHours,
+}
+
+pub type Side = below | above
+
+// Where a gauge is, as in "8 hours below Chilmari". `neighbor` is a gauge's id.
+pub data Placement { hours: TravelHours, side: Side, neighbor: Text }
+
+// The river between a gauge and the one above it.
+pub data Stretch { from_id: Text, from_name: Text, hours: Hours }
+
+pub data ListedGauge { key id: Text, details: Details, stretch: Stretch? }
+
+fn Details.new(gauge: Gauge) -> Details {
+  Gauge { name, district, danger_mark, fresh_hours, .. } = gauge
+  Details { name, district, danger_mark, fresh_hours }
+}
+
+fn Details.at(self, downstream: Duration) -> Gauge {
+  Details { name, district, danger_mark, fresh_hours } = self
+  Gauge { name, district, danger_mark, fresh_hours, downstream }
+}
+
+// The gauges, from the top of the river down.
+export query list(_: Staff, db: State) -> List<ListedGauge> {
+  db.gauges_in_order().map(((id, gauge)) => ListedGauge {
+    id,
+    details: Details(gauge),
+    stretch: stretch_above(db, gauge),
+  })
+}
+
+fn stretch_above(db: State, gauge: Gauge) -> Stretch? {
+  (from_id, upper) =
+    try db.gauges_in_order().last_where(((_, other)) => other.downstream < gauge.downstream)
+  Stretch { from_id, from_name: upper.name, hours: in_hours(gauge.downstream - upper.downstream) }
+}
+
+// Only the first gauge has no `place`. Returns the new gauge's id.
+export mutation add(
+  _: Staff,
+  edit db: State,
+  edit tx: Tx,
+  details: Details,
+  place: Placement?,
+) -> Text {
+  id = tx.new_id()
+  check_name_is_free(db, id, details.name)
+  downstream = match place {
+    some(placement) => locate(db, id, placement)
+    none if db.gauges.size() == 0 => 0h
+    none => fail calls.invalid("Another gauge has been listed, so say where this one is.")
+  }
+
+  db.gauges.insert(id, details.at(downstream))
+  id
+}
+
+// People know a gauge only by its name, on the board and on the phone.
+fn check_name_is_free(db: State, id: Str, name: Str) {
+  for row in db.gauges.all() {
+    if row.key() != id and unicode.name_key(row.value().name) == unicode.name_key(name) {
+      fail calls.invalid("There's already a gauge called {name}.", field: "name")
+    }
+  }
+}
+
+// Returns the `downstream` for the gauge `id`, which has to land next to its neighbor.
+fn locate(db: State, id: Str, place: Placement) -> Duration {
+  if place.neighbor == id { fail calls.invalid("A gauge can't be its own neighbor.") }
+  neighbor = db.gauge(place.neighbor)
+  direction = if place.side is :below { 1 } else { -1 }
+  travel = travel_time(place.hours)
+  for (other_id, other) in db.gauges_in_order() {
+    gap = (other.downstream - neighbor.downstream) * direction
+    if other_id != id and 0h < gap <= travel {
+      fail calls.invalid(
+        "{other.name} is {hours_text(in_hours(gap))} {place.side.name} {neighbor.name}. Enter less than that, or count from {other.name}.",
+        field: "place.hours",
+      )
+    }
+  }
+
+  neighbor.downstream + travel * direction
+}

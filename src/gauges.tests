@@ -1,0 +1,98 @@
+import test_tabs { css }
+import server/scenarios
+import server/scenarios { TestClient }
+import ./account { joined, signed_in }
+import ./main { play }
+
+with scenarios
+
+// The ids of three gauges. A peak takes 8 hours from the first to the second, and 14 more to the
+// third.
+pub data Jamuna { noonkhawa: Text, chilmari: Text, bahadurabad: Text }
+
+pub fn list_jamuna(officer: TestClient) -> Jamuna {
+  noonkhawa = officer.send(Server.gauges.add(described("Noonkhawa", 26.05), none))
+  chilmari = add_below(officer, noonkhawa, 8, "Chilmari", 23.25)
+  Jamuna {
+    noonkhawa,
+    chilmari,
+    bahadurabad: add_below(officer, chilmari, 14, "Bahadurabad", 19.05),
+  }
+}
+
+pub fn add_below(
+  officer: TestClient,
+  neighbor: Str,
+  hours: TravelHours,
+  name: PlaceName,
+  danger_mark: Level,
+) -> Text {
+  place = Placement { hours, side: :below, neighbor }
+  officer.send(Server.gauges.add(described(name, danger_mark), place))
+}
+
+pub fn described(name: PlaceName, danger_mark: Level) -> Details {
+  Details { name, district: "Kurigram", danger_mark, fresh_hours: 6 }
+}
+
+// The names from the top down, with the hours between them.
+fn course(officer: TestClient) -> Text {
+  officer.send(Server.gauges.list())
+    .map(gauge => match gauge.stretch {
+      some(stretch) => "{stretch.hours} {gauge.details.name}"
+      none => Text(gauge.details.name)
+    })
+    .join(" ")
+}
+
+test "an officer lists two gauges, and is told about a mistake on the way" with test_tabs {
+  play(() => {
+    tab = signed_in("admin").open_tab("/gauges")
+    for (name, mark) in [("Noonkhawa", "26.05"), ("Chilmari", "2325")] {
+      tab.click("Add a gauge")
+      tab.type("Name", name)
+      tab.type("District", "Kurigram")
+      tab.type("Danger mark (m)", mark)
+      if name == "Chilmari" { tab.type("Travel time (hours)", "7.5") }
+      tab.click("Add")
+    }
+
+    expect tab.is_visible("Enter metres between -10 and 200, such as 19.45.")
+    tab.type("Danger mark (m)", "23.25")
+    tab.click("Add")
+    expect tab.texts(css(".gauge h2")) == ["Noonkhawa Kurigram", "Chilmari Kurigram"]
+    expect tab.texts(css(".facts"))[1] == "Danger mark 23.25 m · overdue after 6 hours"
+    expect tab.has_text(css(".stretch"), "7.5 hours")
+  })
+}
+
+test "a gauge can go at the top or between two, and the other travel times stay" {
+  play(() => {
+    officer = signed_in("admin")
+    river = list_jamuna(officer)
+    _ = add_below(officer, river.chilmari, 5, "Fulchhari", 19.35)
+    place = Placement { hours: 2.5, side: :above, neighbor: river.noonkhawa }
+    _ = officer.send(Server.gauges.add(described("Border", 28.00), place))
+    expect course(officer) == "Border 2.5 Noonkhawa 8.0 Chilmari 5.0 Fulchhari 9.0 Bahadurabad"
+  })
+}
+
+test "a gauge can't land on or past the next one, repeat a name, or be nowhere" {
+  play(() => {
+    officer = signed_in("admin")
+    river = list_jamuna(officer)
+    expect add_below(officer, river.noonkhawa, each(8.0, 9.0), "Hatia", 24.30) fails e
+      and e.message.starts_with("Chilmari is 8 hours below Noonkhawa.")
+    expect add_below(officer, river.bahadurabad, 3, "CHILMARI", 24.30) fails e
+      and e.message == "There's already a gauge called CHILMARI."
+    expect officer.send(Server.gauges.add(described("Hatia", 24.30), none)) fails e
+      and e.message.contains("say where this one is")
+    expect course(officer) == "Noonkhawa 8.0 Chilmari 14.0 Bahadurabad"
+  })
+}
+
+test "a volunteer can't list a gauge" {
+  play(() => {
+    expect list_jamuna(joined("amina")) fails e and e.kind is :forbidden
+  })
+}
