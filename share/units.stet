@@ -16,7 +16,7 @@ pub type TravelHours = Hours where 0.1 <= it <= 240, "Enter hours from 0.1 to 24
 
 const tenth_of_an_hour = 6m
 
-pub fn travel_time(hours: TravelHours) -> Duration { tenth_of_an_hour * hours.units }
+pub fn travel_time(hours: Hours) -> Duration { tenth_of_an_hour * hours.units }
 
 pub fn in_hours(time: Duration) -> Hours { Hours.units(time / tenth_of_an_hour) }
 

@@ -1,5 +1,5 @@
 // The officer's list of gauges: their order, their danger marks and the travel times between them.
-import calls
+import calls { Edit, Seen }
 import unicode
 import server/backend { Staff, Tx }
 import ../share/units { FreshHours, Hours, Level, TravelHours, hours_text, in_hours, travel_time }
@@ -65,6 +65,57 @@ export mutation add(
 
   db.gauges.insert(id, details.at(downstream))
   id
+}
+
+export mutation update(_: Staff, edit db: State, id: Text, change: Edit<Details>) -> Details {
+  saved = db.gauge(id)
+  details = change.over(Details(saved))
+  check_name_is_free(db, id, details.name)
+  db.gauges.put(id, details.at(saved.downstream))
+  details
+}
+
+const not_neighbors = "Those two gauges are no longer next to each other."
+
+// Changes the travel time of the stretch from `from_id` down to `id`, and of no other.
+export mutation set_travel(
+  _: Staff,
+  edit db: State,
+  from_id: Text,
+  id: Text,
+  change: Edit<Hours>,
+) -> Hours {
+  gauge = db.gauge(id)
+  stretch = stretch_above(db, gauge) else fail calls.invalid(not_neighbors)
+  if stretch.from_id != from_id { fail calls.invalid(not_neighbors) }
+
+  // Removing a gauge can leave a stretch that's longer than anyone may enter, so the Edit has no
+  // limit.
+  hours = TravelHours.of(change.over(stretch.hours))
+    else fail calls.invalid("Enter hours from 0.1 to 240, such as 7.5.")
+  shift = travel_time(hours) - travel_time(stretch.hours)
+
+  // The gauge that's in front moves first, so that no two are ever in the same place.
+  var moving = db.gauges_in_order().filter(((_, other)) => other.downstream >= gauge.downstream)
+  if shift > 0h { moving.reverse() }
+  for (moved_id, moved) in moving {
+    db.gauges.put(moved_id, Gauge { ..moved, downstream: moved.downstream + shift })
+  }
+
+  hours
+}
+
+// For a gauge that was listed in the wrong place. The travel times between the others stay.
+export mutation move(_: Staff, edit db: State, id: Text, place: Placement) {
+  saved = db.gauge(id)
+  db.gauges.put(id, Gauge { ..saved, downstream: locate(db, id, place) })
+}
+
+// The stretches on each side of it become one.
+export mutation remove(_: Staff, edit db: State, id: Text, seen: Seen<Details>) {
+  saved = db.gauges.get(id) else return
+  seen.check_unchanged(Details(saved))
+  db.gauges.remove(id)
 }
 
 // People know a gauge only by its name, on the board and on the phone.

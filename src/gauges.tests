@@ -91,6 +91,50 @@ test "a gauge can't land on or past the next one, repeat a name, or be nowhere" 
   })
 }
 
+test "an officer corrects, moves and removes gauges" with test_tabs {
+  play(() => {
+    officer = signed_in("admin")
+    _ = list_jamuna(officer)
+    tab = officer.open_tab("/gauges")
+    tab.click("Edit Chilmari")
+    tab.type("Danger mark (m)", "23.70")
+    tab.click("Save")
+    expect tab.texts(css(".facts"))[1] == "Danger mark 23.70 m · overdue after 6 hours"
+
+    tab.click("Change the travel time to Chilmari")
+    tab.type("Travel time (hours)", "22")
+    tab.click("Save")
+    expect course(officer) == "Noonkhawa 22.0 Chilmari 14.0 Bahadurabad"
+
+    tab.click("Move Noonkhawa")
+    tab.type("Travel time (hours)", "3")
+    tab.click("Move")
+    expect course(officer) == "Chilmari 14.0 Bahadurabad 3.0 Noonkhawa"
+
+    tab.click("Remove Bahadurabad")
+    tab.click("Remove")
+    expect tab.texts(css(".stretch span")) == ["17 hours"]
+  })
+}
+
+test "a travel time from a screen that's out of date isn't saved" {
+  play(() => {
+    officer = signed_in("admin")
+    river = list_jamuna(officer)
+    (upper, lower) = (river.noonkhawa, river.chilmari)
+    _ = officer.send(Server.gauges.set_travel(upper, lower, Edit.of(8.0, 6.0)))
+    expect officer.send(Server.gauges.set_travel(upper, lower, Edit.of(8.0, 9.0))) fails e
+      and e.code == "changed_elsewhere"
+    expect officer.send(Server.gauges.set_travel(upper, lower, Edit.of(6.0, 0.0))) fails e
+      and e.kind is :invalid
+
+    _ = add_below(officer, upper, 2, "Hatia", 24.30)
+    expect officer.send(Server.gauges.set_travel(upper, lower, Edit.of(6.0, 9.0))) fails e
+      and e.message == "Those two gauges are no longer next to each other."
+    expect course(officer) == "Noonkhawa 2.0 Hatia 4.0 Chilmari 14.0 Bahadurabad"
+  })
+}
+
 test "a volunteer can't list a gauge" {
   play(() => {
     expect list_jamuna(joined("amina")) fails e and e.kind is :forbidden

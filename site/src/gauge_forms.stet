@@ -1,7 +1,8 @@
 // The dialogs in which the officer describes a gauge and says where it is.
+import editing { Draft }
 import widgets/dialog { Dialog }
-import ../../src/gauges { ListedGauge }
-import ./layout { Field }
+import ../../src/gauges { ListedGauge, Stretch }
+import ./layout { DialogButtons, Field }
 
 pub view AddGaugeDialog(listed: [ListedGauge], on.close) {
   <Dialog aria-label="New gauge" on.close={on.close()}>
@@ -25,10 +26,81 @@ pub view AddGaugeDialog(listed: [ListedGauge], on.close) {
         />
       </div>
       if not listed.is_empty() { <PlacementFields neighbors={listed}/> }
-      <footer>
-        <button class="primary">"Add"</button>
-        <button type="button" on.click={on.close()}>"Cancel"</button>
-      </footer>
+      <DialogButtons accept="Add" on.cancel={on.close()}/>
+    </form>
+  </Dialog>
+}
+
+pub view EditGaugeDialog(gauge: ListedGauge, on.close) {
+  var draft = Draft.of(gauge.details)
+
+  <Dialog aria-label="Edit a gauge" on.close={on.close()}>
+    <form
+      edits={edit @draft}
+      key={gauge.id}
+      on.submit={
+        await Server.gauges.update(gauge.id, form)
+        await on.close()
+      }
+    >
+      <h2>"Edit {gauge.details.name}"</h2>
+      <div class="pair">
+        <Field label="Name" value={edit @draft.name} required autofocus/>
+        <Field label="District" value={edit @draft.district} required/>
+        <Field
+          label="Danger mark (m)"
+          value={edit @draft.danger_mark}
+          inputmode="decimal"
+          required
+        />
+        <Field
+          label="Overdue after (hours)"
+          value={edit @draft.fresh_hours}
+          inputmode="numeric"
+          required
+        />
+      </div>
+      <DialogButtons accept="Save" on.cancel={on.close()}/>
+    </form>
+  </Dialog>
+}
+
+pub view TravelDialog(gauge: ListedGauge, stretch: Stretch, on.close) {
+  var draft = Draft.of(stretch.hours)
+
+  <Dialog aria-label="Travel time" on.close={on.close()}>
+    <form
+      edits={edit @draft}
+      key={stretch.from_id}
+      on.submit={
+        await Server.gauges.set_travel(stretch.from_id, gauge.id, form)
+        await on.close()
+      }
+    >
+      <h2>"From {stretch.from_name} to {gauge.details.name}"</h2>
+      <Field
+        label="Travel time (hours)"
+        value={edit @draft}
+        inputmode="decimal"
+        required
+        autofocus
+      />
+      <DialogButtons accept="Save" on.cancel={on.close()}/>
+    </form>
+  </Dialog>
+}
+
+pub view MoveGaugeDialog(gauge: ListedGauge, listed: [ListedGauge], on.close) {
+  <Dialog aria-label="Move a gauge" on.close={on.close()}>
+    <form
+      on.submit={
+        await Server.gauges.move(gauge.id, form)
+        await on.close()
+      }
+    >
+      <h2>"Move {gauge.details.name}"</h2>
+      <PlacementFields neighbors={listed.filter(other => other.id != gauge.id)}/>
+      <DialogButtons accept="Move" on.cancel={on.close()}/>
     </form>
   </Dialog>
 }

@@ -9,3 +9,8 @@
   border-inline-start: 5px solid var(--water);
   color: var(--primary-text); font-weight: 600;
 }
+.buttons { --gap: .25rem }
+
+@media (min-width: 60rem) {
+  .gauge { grid-template-columns: 1fr auto }
+}
