@@ -20,7 +20,7 @@ pub data Placement { hours: TravelHours, side: Side, neighbor: Text }
 // The river between a gauge and the one above it.
 pub data Stretch { from_id: Text, from_name: Text, hours: Hours }
 
-pub data ListedGauge { key id: Text, details: Details, stretch: Stretch? }
+pub data ListedGauge { key id: Text, details: Details, stretch: Stretch?, volunteers: List<Text> }
 
 fn Details.new(gauge: Gauge) -> Details {
   Gauge { name, district, danger_mark, fresh_hours, .. } = gauge
@@ -38,6 +38,7 @@ export query list(_: Staff, db: State) -> List<ListedGauge> {
     id,
     details: Details(gauge),
     stretch: stretch_above(db, gauge),
+    volunteers: gauge.volunteers,
   })
 }
 
@@ -71,7 +72,7 @@ export mutation update(_: Staff, edit db: State, id: Text, change: Edit<Details>
   saved = db.gauge(id)
   details = change.over(Details(saved))
   check_name_is_free(db, id, details.name)
-  db.gauges.put(id, details.at(saved.downstream))
+  db.gauges.put(id, Gauge { ..details.at(saved.downstream), volunteers: saved.volunteers })
   details
 }
 

@@ -22,6 +22,7 @@ pub data Gauge {
   danger_mark: Level,
   fresh_hours: FreshHours,
   downstream: Duration,
+  volunteers: List<Text> = [],  // their user ids
 }
 
 pub data GaugeIndexes { downstream: store.Index<Int> }

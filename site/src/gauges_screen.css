@@ -12,5 +12,5 @@
 .buttons { --gap: .25rem }
 
 @media (min-width: 60rem) {
-  .gauge { grid-template-columns: 1fr auto }
+  .gauge { grid-template-columns: 1fr 1fr auto }
 }

@@ -4,11 +4,14 @@ import icons { Icon }
 import widgets/dialog
 import ../../share/units { hours_text }
 import ../../src/gauges { ListedGauge, Stretch }
+import ../../src/people { Person }
 import ./gauge_forms { AddGaugeDialog, EditGaugeDialog, MoveGaugeDialog, TravelDialog }
 import ./layout { Shell }
+import ./volunteer_picker { VolunteerPicker }
 
 view GaugesScreen() at "/gauges" in Shell {
   live listed = await Server.gauges.list()
+  live everyone = await Server.people.list()
   var is_adding = false
 
   <title>"Gauges"</title>
@@ -25,14 +28,16 @@ view GaugesScreen() at "/gauges" in Shell {
     <p class="empty">"Start with the gauge that's furthest upstream."</p>
   }
   <ol class="course">
-    for gauge in @listed { <GaugeRow gauge={gauge} listed={@listed}/> }
+    for gauge in @listed {
+      <GaugeRow gauge={gauge} listed={@listed} everyone={@everyone}/>
+    }
   </ol>
   if @is_adding {
     <AddGaugeDialog listed={@listed} on.close={@is_adding = false}/>
   }
 }
 
-view GaugeRow(gauge: ListedGauge, listed: [ListedGauge]) {
+view GaugeRow(gauge: ListedGauge, listed: [ListedGauge], everyone: [Person]) {
   live details = gauge.details
 
   <li>
@@ -44,6 +49,7 @@ view GaugeRow(gauge: ListedGauge, listed: [ListedGauge]) {
           "Danger mark {@details.danger_mark} m · overdue after {@details.fresh_hours.with_noun("hour", "hours")}"
         </p>
       </div>
+      <VolunteerPicker gauge={gauge} everyone={everyone}/>
       <GaugeButtons gauge={gauge} listed={listed}/>
     </div>
   </li>

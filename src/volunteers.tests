@@ -1,0 +1,67 @@
+import tasks
+import test_tabs { css, role }
+import server/scenarios
+import server/scenarios { TestClient }
+import ./account { signed_in }
+import ./gauges { list_jamuna }
+import ./main { play }
+import ./people { invited }
+
+with scenarios
+
+// Invites someone, and gives them a gauge. Returns them and their id.
+pub fn volunteer_at(officer: TestClient, gauge_id: Str, name: Str) -> (TestClient, Text) {
+  (volunteer, id) = invited(name)
+  officer.send(Server.volunteers.assign(gauge_id, id))
+  (volunteer, id)
+}
+
+fn volunteer_counts(officer: TestClient) -> List<Int> {
+  officer.send(Server.gauges.list()).map(gauge => gauge.volunteers.size)
+}
+
+test "an officer gives a gauge to a volunteer, and takes it back" with test_tabs {
+  play(() => {
+    officer = signed_in("admin")
+    (_, _) = (list_jamuna(officer), invited("amina"))
+    tab = officer.open_tab("/gauges")
+    tab.type("Volunteers at Chilmari", "ami")
+    tab.click(role(:option))
+    expect volunteer_counts(officer) == [0, 1, 0] and tab.has_text(css(".chip"), "amina")
+    tab.click(css(".chip-remove"))
+    expect volunteer_counts(officer) == [0, 0, 0]
+  })
+}
+
+test "officers who assign at the same moment keep each other's volunteers" {
+  play(() => {
+    simulate(only: [], () => {
+      officer = signed_in("admin")
+      gauge = list_jamuna(officer).chilmari
+      (amina, babul) = (invited("amina").1, invited("babul").1)
+      ids = [copy amina, amina, babul]
+      _ = tasks.map_index(3, i => officer.post_call(Server.volunteers.assign(gauge, ids[i])))
+      expect volunteer_counts(officer) == [0, 2, 0]
+    })
+  })
+}
+
+test "someone who is disabled loses their gauges, and can't be given another" {
+  play(() => {
+    officer = signed_in("admin")
+    river = list_jamuna(officer)
+    (_, id) = volunteer_at(officer, river.chilmari, "amina")
+    _ = volunteer_at(officer, river.chilmari, "babul")
+    officer.send(Server.people.set_disabled(id, true))
+    expect volunteer_counts(officer) == [0, 1, 0]
+    expect officer.send(Server.volunteers.assign(river.chilmari, id)) fails e
+      and e.message == "That person's account has been disabled."
+  })
+}
+
+test "a volunteer can't give themselves a gauge" {
+  play(() => {
+    (river, (amina, id)) = (list_jamuna(signed_in("admin")), invited("amina"))
+    expect amina.send(Server.volunteers.assign(river.chilmari, id)) fails e and e.kind is :forbidden
+  })
+}
