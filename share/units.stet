@@ -6,6 +6,9 @@ pub type Metres = Decimal(2)
 // A height on a painted gauge. One in a tidal reach can be below zero.
 pub type Level = Metres where -10 <= it <= 200, "Enter metres between -10 and 200, such as 19.45."
 
+// A level, and when it was seen on the gauge.
+pub data Observation { at: Moment, level: Level }
+
 // How many hours a reading lasts before its gauge is overdue.
 pub type FreshHours = Int where 1 <= it <= 48, "Enter a whole number of hours from 1 to 48."
 

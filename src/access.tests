@@ -2,14 +2,17 @@ import server/access_test { Customer }
 import server/scenarios { anonymous }
 import server/two_worlds
 import ./account { joined, signed_in }
+import ./gauges { add_at_bottom, list_jamuna }
 import ./main { play }
 import ./people { invited }
+import ./readings { report_all, withdrawal }
+import ./volunteers { volunteer_at }
 
 // This fails if a user can see or change what's another's, or use what's only for staff. It finds
 // each export by itself. What the app is meant to share is listed here.
 test "each route keeps users apart" with scenarios {
   set_time_limit(5m)
-  access_test.run(play, set_up_users, [
+  access_test.run(play_on_a_river, set_up_users, [
     :shared("/_calls/account/join"),
     :shared("/_calls/reset/*"),
     :shared("/_calls/board/river"),
@@ -38,10 +41,20 @@ const only_for_admins = """
   /_calls/people/set_disabled
   """
 
-// This is called for each of two users, on one server. If the test can't make an export work, it
-// prints a line to add here, and a release waits for that.
+fn play_on_a_river(scene: fn()) {
+  play(() => {
+    _ = list_jamuna(signed_in("admin"))
+    scene()
+  })
+}
+
+// This is called for each of two volunteers, on one server. Each has a gauge of their own.
 fn set_up_users(name: Str) -> Customer {
-  (user, signed_out, admin) = (joined(name), joined("old-{name}"), signed_in("admin"))
+  (signed_out, admin) = (joined("old-{name}"), signed_in("admin"))
+  gauge = add_at_bottom(admin, name)
+  (user, _) = volunteer_at(admin, gauge, name)
+  report_all(user, gauge, [(2, 23.00), (1, 23.10)])
+  user.send(withdrawal(gauge, 2, 23.00))
   expect signed_out.post("/_calls/sign_out", "").status() == 204
   ((clerk, _), (leaver, leaver_id)) =
     (invited("clerk-{name}", :officer), invited("left-{name}", :officer))

@@ -117,6 +117,7 @@ export mutation remove(_: Staff, edit db: State, id: Text, seen: Seen<Details>) 
   saved = db.gauges.get(id) else return
   seen.check_unchanged(Details(saved))
   db.gauges.remove(id)
+  _ = db.readings.remove_range(:under(id))
 }
 
 // People know a gauge only by its name, on the board and on the phone.

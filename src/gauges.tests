@@ -31,6 +31,11 @@ pub fn add_below(
   officer.send(Server.gauges.add(described(name, danger_mark), place))
 }
 
+pub fn add_at_bottom(officer: TestClient, name: Str) -> Text {
+  listed = officer.send(Server.gauges.list())
+  add_below(officer, listed[listed.size - 1].id, 8, name, 23.25)
+}
+
 pub fn described(name: PlaceName, danger_mark: Level) -> Details {
   Details { name, district: "Kurigram", danger_mark, fresh_hours: 6 }
 }

@@ -6,6 +6,7 @@ import ./account_mail
 import ./board
 import ./gauges
 import ./people
+import ./readings
 import ./reset
 import ./state { database }
 import ./volunteers
@@ -23,6 +24,7 @@ pub fn add(edit router: backend.Router) {
   board.add_routes(edit router)
   gauges.add_routes(edit router)
   people.add_routes(edit router)
+  readings.add_routes(edit router)
   reset.add_routes(edit router)
   volunteers.add_routes(edit router)
   backend.add_sign_out(edit router, database)

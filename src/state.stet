@@ -4,7 +4,7 @@ import calls
 import server/members
 import server/saved_state
 import server/store
-import ../share/units { FreshHours, Level }
+import ../share/units { FreshHours, Level, Observation }
 import ./roles { Role }
 
 // A form shows the message that follows each `where`.
@@ -31,10 +31,15 @@ pub GaugeIndexes is store.Indexes<Text, Gauge> {
   fn add_keys(edit self, _id: Text, gauge: Gauge) { @downstream.add_unique(gauge.downstream.ms()) }
 }
 
+pub data Reading { level: Level, reporter_id: Text }
+
 pub type State {
   // By user id. Show these to others, and not email addresses.
   pub names: store.Table<Text, UserName> = store.Table(),
   pub gauges: store.Table<Text, Gauge, store.InMemory, GaugeIndexes> = store.Table(),  // by id
+
+  // By gauge id and time of observation, so they're in that order whenever they were typed in.
+  pub readings: store.Table<(Text, Moment), Reading> = store.Table(),
 }
 
 pub State is store.Tables
@@ -59,7 +64,7 @@ pub State is saved_state.Stored {
   // This runs after every change, whichever mutation, job or sign-up made it. If a rule is broken,
   // nothing is saved. Each `proved require` has `stet prove` show that no mutation breaks its rule.
   fn rules(before: State, after: State, edit tx: saved_state.Tx) {
-    State { names, gauges } = after
+    State { names, gauges, readings } = after
     is_officer = tx.role >= Role.officer.rank()
 
     only_own_name = names.all_changes(before.names, (member_id, _, _) => member_id == tx.user_id)
@@ -68,6 +73,43 @@ pub State is saved_state.Stored {
     same_gauges = gauges.all_changes(before.gauges, (_, _, _) => false)
     kept_gauges = tx.keeps_rule("only an officer changes the gauges", is_officer or same_gauges)
     proved require kept_gauges
+
+    own_gauges = readings.all_changes(before.readings, (key, _, _) => {
+      is_officer or (before.gauges.get(key.0) is some(gauge) and gauge.volunteers.has(tx.user_id))
+    })
+
+    kept_own_gauges = tx.keeps_rule("volunteers report only their own gauges", own_gauges)
+    proved require kept_own_gauges
+
+    own_readings = readings.all_changes(
+      before.readings,
+      (_, old_row, new_row) => match (old_row, new_row) {
+        (none, some(added)) => added.reporter_id == tx.user_id
+        (some(removed), none) => is_officer or removed.reporter_id == tx.user_id
+        else => false
+      },
+    )
+    kept_own_readings = tx.keeps_rule(
+      "a reading is in its reporter's name, is never altered, and only they or an officer withdraw it",
+      own_readings,
+    )
+    proved require kept_own_readings
+
+    in_the_past =
+      readings.all_changes(before.readings, (key, _, new_row) => new_row is none or key.1 <= tx.now)
+    kept_in_the_past = tx.keeps_rule("no reading is dated in the future", in_the_past)
+    proved require kept_in_the_past
+  }
+
+  fn invariants(before: State, after: State, edit checks: saved_state.Checks) {
+    State { gauges, readings, .. } = after
+    has_gauge =
+      readings.all_changes(before.readings, (key, _, row) => row is none or gauges.has(key.0))
+    none_left = gauges.all_changes(
+      before.gauges,
+      (id, _, row) => row is not none or readings.count_under(id) == 0,
+    )
+    checks.guard_rule("a reading's gauge is on the list", has_gauge and none_left)
   }
 }
 
@@ -78,4 +120,16 @@ pub fn State.gauges_in_order(self) -> List<(Text, Gauge)> {
 
 pub fn State.gauge(self, id: Str) -> Gauge {
   @gauges.get(id) else fail calls.not_found("That gauge is no longer on the list.")
+}
+
+// A gauge's readings after `since`, oldest first, beginning with the last one before that.
+pub fn State.observations(self, gauge_id: Str, since: Moment) -> List<Observation> {
+  var found = List<Observation>()
+  for row in @readings.all().under(gauge_id).reversed() {
+    at = row.key().1
+    found.push(Observation { at, level: row.value().level })
+    if at < since { break }
+  }
+
+  found.reversed()
 }

@@ -7,10 +7,14 @@ fn gauge_at(downstream: Duration) -> Gauge {
   Gauge { name: "Chilmari", district: "Kurigram", danger_mark: 23.25, fresh_hours: 6, downstream }
 }
 
+fn reading_by(reporter_id: Str) -> Reading { Reading { level: 23.00, reporter_id } }
+
+// Amina and Babul read the upper gauge, and Amina has reported it an hour ago.
 fn sample_state() -> State {
   var sample = State {}
-  sample.gauges.insert("upper", gauge_at(0h))
+  sample.gauges.insert("upper", Gauge { ..gauge_at(0h), volunteers: ["amina", "babul"] })
   sample.gauges.insert("lower", gauge_at(8h))
+  sample.readings.insert(("upper", now - 1h), reading_by("amina"))
   sample
 }
 
@@ -34,4 +38,36 @@ test "only an officer changes the gauges" {
   is_officer = user == "officer"
   expect is_allowed(user, db => db.gauges.put(each("upper", "new"), gauge_at(2h))) == is_officer
   expect is_allowed(user, db => db.gauges.remove("lower")) == is_officer
+}
+
+test "volunteers report only their own gauges" {
+  expect is_allowed("amina", db => db.readings.put(("upper", now), reading_by("amina")))
+  expect is_allowed("officer", db => db.readings.put(("lower", now), reading_by("officer")))
+  expect not is_allowed("amina", db => db.readings.put(("lower", now), reading_by("amina")))
+}
+
+test "a reading is in its reporter's name, and is never altered" {
+  expect not is_allowed(
+    each("babul", "officer"),
+    db => db.readings.put(("upper", now), reading_by("amina")),
+  )
+  altered = Reading { ..reading_by("amina"), level: 22.00 }
+  expect not is_allowed(
+    each("amina", "officer"),
+    db => db.readings.put(("upper", now - 1h), altered),
+  )
+}
+
+test "only its reporter or an officer withdraws a reading" {
+  user = each("amina", "babul", "officer")
+  expect is_allowed(user, db => db.readings.remove(("upper", now - 1h))) == (user != "babul")
+}
+
+test "no reading is dated in the future" {
+  expect not is_allowed("amina", db => db.readings.put(("upper", now + 1ms), reading_by("amina")))
+}
+
+test "a reading's gauge is on the list" {
+  expect not is_allowed("officer", db => db.readings.put(("gone", now), reading_by("officer")))
+  expect not is_allowed("officer", db => db.gauges.remove("upper"))
 }

@@ -6,6 +6,7 @@ import ./layout { DialogButtons, Field }
 
 pub view AddGaugeDialog(listed: [ListedGauge], on.close) {
   <Dialog aria-label="New gauge" on.close={on.close()}>
+    // allow(unchecked-edit): it only suggests the lowest gauge as the neighbor.
     <form
       on.submit={
         _ = await Server.gauges.add(form)
@@ -92,6 +93,7 @@ pub view TravelDialog(gauge: ListedGauge, stretch: Stretch, on.close) {
 
 pub view MoveGaugeDialog(gauge: ListedGauge, listed: [ListedGauge], on.close) {
   <Dialog aria-label="Move a gauge" on.close={on.close()}>
+    // allow(unchecked-edit): it only suggests the lowest gauge as the neighbor.
     <form
       on.submit={
         await Server.gauges.move(gauge.id, form)

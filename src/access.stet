@@ -1,0 +1,42 @@
+// Who may do what. Queries and mutations ask these functions, and don't test the user themselves.
+// One that's only for officers takes a `Staff` instead.
+import calls
+import server/backend { User }
+import ./roles { Role }
+import ./state { Gauge, Reading, State }
+
+fn is_officer(user: User) -> Bool { user.role >= Role.officer.rank() }
+
+// An officer may report any gauge, since they take readings over the phone.
+pub fn may_report(user: User, gauge: Gauge) -> Bool {
+  is_officer(user) or gauge.volunteers.has(user.id)
+}
+
+pub fn may_withdraw(user: User, gauge: Gauge, reading: Reading) -> Bool {
+  is_officer(user) or (may_report(user, gauge) and reading.reporter_id == user.id)
+}
+
+pub fn gauge_to_report(db: State, user: User, id: Str) -> Gauge {
+  // The rules would all hold if every reading were refused, so this says just when one is let in.
+  claim succeeds
+    == (db.gauges.row(id) is some(saved)
+      and (saved.volunteers.has(user.id) or user.role >= Role.officer.rank()))
+
+  gauge = db.gauge(id)
+  if not may_report(user, gauge) {
+    fail calls.forbidden("That isn't one of your gauges. Ask the duty officer.")
+  }
+
+  gauge
+}
+
+// Returns none if it has been withdrawn already.
+pub fn reading_to_withdraw(db: State, user: User, gauge_id: Str, at: Moment) -> Reading? {
+  gauge = gauge_to_report(db, user, gauge_id)
+  reading = try db.readings.get((gauge_id, at))
+  if not may_withdraw(user, gauge, reading) {
+    fail calls.forbidden("Someone else reported that. Ask the duty officer to withdraw it.")
+  }
+
+  reading
+}

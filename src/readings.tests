@@ -1,0 +1,124 @@
+import tasks
+import server/scenarios
+import server/scenarios { TestClient, anonymous, kill, start }
+import ./account { joined, signed_in }
+import ./gauges { list_jamuna }
+import ./main { play }
+import ./volunteers { volunteer_at }
+import ./board
+
+with scenarios
+
+// A scene starts just after this, which is 15:00 on 1 March in Bangladesh.
+pub const scene_start = Moment.from_seconds(1_803_891_600)
+
+// Reports each level, with how many hours before the scene's start it was observed.
+pub fn report_all(reporter: TestClient, gauge_id: Str, levels: [(Int, Level)]) {
+  for (hours_ago, level) in levels {
+    reporter.send(Server.readings.report(gauge_id, level, scene_start - 1h * hours_ago, true))
+  }
+}
+
+fn latest_level(gauge_id: Str) -> Level? {
+  station = anonymous().send(Server.board.river()).first_where(it => it.id == gauge_id)
+  station?.latest?.level
+}
+
+pub fn withdrawal(gauge_id: Str, hours_ago: Int, level: Level) -> calls.ExportCall<()> {
+  Server.readings.withdraw(gauge_id, Seen.of(Observation {
+    at: scene_start - 1h * hours_ago,
+    level,
+  }))
+}
+
+test "a volunteer reports only their own gauge, and only while it's theirs" {
+  play(() => {
+    officer = signed_in("admin")
+    river = list_jamuna(officer)
+    (amina, id) = volunteer_at(officer, river.chilmari, "amina")
+    report_all(amina, river.chilmari, [(2, 23.10)])
+    expect report_all(amina, river.noonkhawa, [(1, 26.00)]) fails e
+      and e.message == "That isn't one of your gauges. Ask the duty officer."
+    expect report_all(joined("mal"), river.chilmari, [(1, 23.00)]) fails e and e.kind is :forbidden
+    expect report_all(anonymous(), river.chilmari, [(1, 23.00)]) fails e and e.kind is :signed_out
+    officer.send(Server.volunteers.unassign(river.chilmari, id))
+    expect report_all(amina, river.chilmari, [(1, 23.00)]) fails e and e.kind is :forbidden
+    expect latest_level(river.chilmari) == some(23.10) and latest_level(river.noonkhawa) is none
+  })
+}
+
+test "the latest reading is the last one observed, and can't be from the future or long ago" {
+  play(() => {
+    officer = signed_in("admin")
+    gauge = list_jamuna(officer).chilmari
+    report_all(officer, gauge, [(1, 23.10), (167, 22.90)])
+    expect report_all(officer, gauge, [(each(-1, -900_000), 23.00)]) fails e
+      and e.message == "That time hasn't come yet. It's now 1 Mar, 15:00 in Bangladesh."
+    expect report_all(officer, gauge, [(169, 23.00)]) fails e and e.message.contains("over a week")
+    expect latest_level(gauge) == some(23.10)
+  })
+}
+
+test "a surprising level is only saved once it has been checked" {
+  play(() => {
+    officer = signed_in("admin")
+    gauge = list_jamuna(officer).chilmari
+    expect officer.send(Server.readings.report(gauge, 2.31, none, false)) fails e
+      and e.message == "That's 20.94 m from the danger mark of 23.25 m."
+    report_all(officer, gauge, [(9, 21.50), (3, 23.10)])
+    expect officer.send(Server.readings.report(gauge, 22.09, none, false)) fails e
+      and e.message == "That's 1.01 m from the 23.10 m that was read on 1 Mar, 12:00."
+    officer.send(Server.readings.report(gauge, 22.10, none, false))
+    expect latest_level(gauge) == some(22.10)
+  })
+}
+
+test "of two volunteers who disagree about the same minute, one is told" {
+  play(() => {
+    simulate(only: [], () => {
+      officer = signed_in("admin")
+      gauge = list_jamuna(officer).chilmari
+      readers = ["amina", "babul"].map(name => volunteer_at(officer, gauge, name).0)
+      levels: [Level] = [23.10, 23.15]
+      replies = tasks.map_index(2, i => {
+        readers[i].post_call(Server.readings.report(gauge, levels[i], scene_start, false))
+      })
+
+      winner = replies.find_where(reply => reply.status() < 300) else never
+      expect replies[1 - winner].contains("already has a reading of {levels[winner]} m")
+      expect latest_level(gauge) == levels[winner]
+    })
+  })
+}
+
+test "a reading outlasts a restart, and is withdrawn only by its reporter or an officer" {
+  play(() => {
+    officer = signed_in("admin")
+    gauge = list_jamuna(officer).chilmari
+    (amina, babul) =
+      (volunteer_at(officer, gauge, "amina").0, volunteer_at(officer, gauge, "babul").0)
+    report_all(amina, gauge, [(3, 23.00), (2, 23.10), (1, 23.20)])
+    kill()
+    start([])
+    expect babul.send(withdrawal(gauge, 1, 23.20)) fails e and e.kind is :forbidden
+    expect amina.send(withdrawal(gauge, 1, 23.90)) fails e and e.code == "changed_elsewhere"
+    expect latest_level(gauge) == some(23.20)
+    amina.send(withdrawal(gauge, 1, 23.20))
+    officer.send(withdrawal(gauge, 2, 23.10))
+    expect latest_level(gauge) == some(23.00)
+  })
+}
+
+test "a gauge's readings go with it, and no others do" {
+  play(() => {
+    officer = signed_in("admin")
+    river = list_jamuna(officer)
+    for gauge in [river.noonkhawa, river.chilmari] { report_all(officer, gauge, [(1, 23.10)]) }
+    officer.send(
+      Server.gauges.remove(river.noonkhawa, Seen.of(gauges.described("Noonkhawa", 26.05)))
+    )
+    expect latest_level(river.chilmari) == some(23.10)
+    expect report_all(officer, river.noonkhawa, [(0, 26.00)]) fails e
+      and e.message == "That gauge is no longer on the list."
+  })
+}
