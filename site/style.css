@@ -15,3 +15,10 @@ fieldset[name=code] { display: contents }
 :root { --water: light-dark(#7db9dd, #2f6f96) }
 
 .pair { display: grid; grid-template-columns: 1fr 1fr; gap: 1rem; align-items: start }
+
+/* A condition's color. None is green, since none means safe. */
+.is-unknown { --tone: light-dark(#596270, #a9b1bd) }
+.is-below { --tone: light-dark(#0b6291, #7cc4ee) }
+.is-near { --tone: light-dark(#985600, #f3b651) }
+.is-above { --tone: light-dark(#b9231c, #ff8f86) }
+.is-unknown, .is-below, .is-near, .is-above { --tone-wash: color-mix(in srgb, var(--tone) 12%, transparent) }

@@ -1,23 +1,34 @@
 // The public board, which anyone may see.
 import server/backend { Now }
-import ../share/units { Level, Observation }
-import ./state { State }
+import ../share/condition { Status }
+import ../share/units { Observation }
+import ./state { Gauge, State }
 
+// A gauge as visitors see it. It has a Status and not a Condition, since a condition that was sent
+// would stay on a page that had lost its connection. `recent` is the readings for its chart.
 pub data Station {
   key id: Text,
   name: Text,
   district: Text,
-  danger_mark: Level,
-  latest: Observation?,
+  status: Status,
+  recent: List<Observation>,
 }
 
-// The gauges, from the top of the river down.
-export query river(db: State, now: Now) -> List<Station> by anyone {
-  db.gauges_in_order().map(((id, gauge)) => Station {
-    id,
-    name: gauge.name,
-    district: gauge.district,
-    danger_mark: gauge.danger_mark,
-    latest: db.observations(id, since: now).last(),
-  })
+// `as_of` is the server's time. The stations go from the top of the river down.
+pub data River { as_of: Moment, stations: List<Station> }
+
+export query river(db: State, now: Now) -> River by anyone {
+  // The time is rounded so that an open page is only sent a new result once a minute.
+  as_of = now.round_down(1m)
+  River {
+    as_of,
+    stations: db.gauges_in_order().map(((id, gauge)) => station(db, id, gauge, as_of)),
+  }
+}
+
+fn station(db: State, id: Str, gauge: Gauge, now: Moment) -> Station {
+  Gauge { name, district, danger_mark, fresh_hours, .. } = gauge
+  recent = db.observations(id, since: now - 72h)
+  status = Status { danger_mark, fresh_hours, latest: recent.last() }
+  Station { id, name, district, status, recent }
 }

@@ -20,8 +20,8 @@ pub fn report_all(reporter: TestClient, gauge_id: Str, levels: [(Int, Level)]) {
 }
 
 fn latest_level(gauge_id: Str) -> Level? {
-  station = anonymous().send(Server.board.river()).first_where(it => it.id == gauge_id)
-  station?.latest?.level
+  station = anonymous().send(Server.board.river()).stations.first_where(it => it.id == gauge_id)
+  station?.status.latest?.level
 }
 
 pub fn withdrawal(gauge_id: Str, hours_ago: Int, level: Level) -> calls.ExportCall<()> {
