@@ -5,12 +5,12 @@ import server/backend { User }
 import ./roles { Role }
 import ./state { Gauge, Reading, State }
 
-fn is_officer(user: User) -> Bool { user.role >= Role.officer.rank() }
+pub fn is_officer(user: User) -> Bool { user.role >= Role.officer.rank() }
+
+pub fn reads(user: User, gauge: Gauge) -> Bool { gauge.volunteers.has(user.id) }
 
 // An officer may report any gauge, since they take readings over the phone.
-pub fn may_report(user: User, gauge: Gauge) -> Bool {
-  is_officer(user) or gauge.volunteers.has(user.id)
-}
+pub fn may_report(user: User, gauge: Gauge) -> Bool { is_officer(user) or reads(user, gauge) }
 
 pub fn may_withdraw(user: User, gauge: Gauge, reading: Reading) -> Bool {
   is_officer(user) or (may_report(user, gauge) and reading.reporter_id == user.id)

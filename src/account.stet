@@ -2,6 +2,7 @@
 import calls
 import server/backend { Password, Session, User }
 import ../share/joining { anyone_may_join }
+import ./access
 import ./account_mail
 import ./roles { Role }
 import ./state { database, State }
@@ -10,14 +11,15 @@ pub type UserName = state.UserName
 
 pub fn name_of(db: State, user_id: Str) -> Text { db.names.get(user_id) else "" }
 
-pub data Me { name: Text, is_officer: Bool, is_admin: Bool }
+pub data Me { name: Text, is_officer: Bool, is_admin: Bool, has_gauges: Bool }
 
 // This is none for a visitor.
 export query me(user: User?, db: State) -> Me? by anyone {
   user.map(it => Me {
     name: name_of(db, it.id),
-    is_officer: it.role >= Role.officer.rank(),
+    is_officer: access.is_officer(it),
     is_admin: it.role >= Role.admin.rank(),
+    has_gauges: db.gauges.all().values().any(gauge => access.reads(it, gauge)),
   })
 }
 

@@ -18,15 +18,17 @@ pub data Station {
 pub data River { as_of: Moment, stations: List<Station> }
 
 export query river(db: State, now: Now) -> River by anyone {
-  // The time is rounded so that an open page is only sent a new result once a minute.
-  as_of = now.round_down(1m)
+  as_of = to_the_minute(now)
   River {
     as_of,
     stations: db.gauges_in_order().map(((id, gauge)) => station(db, id, gauge, as_of)),
   }
 }
 
-fn station(db: State, id: Str, gauge: Gauge, now: Moment) -> Station {
+// With the exact time in it, a query's result would be sent to each open page every few seconds.
+pub fn to_the_minute(now: Moment) -> Moment { now.round_down(1m) }
+
+pub fn station(db: State, id: Str, gauge: Gauge, now: Moment) -> Station {
   Gauge { name, district, danger_mark, fresh_hours, .. } = gauge
   recent = db.observations(id, since: now - 72h)
   status = Status { danger_mark, fresh_hours, latest: recent.last() }

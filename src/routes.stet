@@ -5,6 +5,7 @@ import ./account
 import ./account_mail
 import ./board
 import ./gauges
+import ./logbook
 import ./people
 import ./readings
 import ./reset
@@ -23,6 +24,7 @@ pub fn add(edit router: backend.Router) {
   account.add_routes(edit router)
   board.add_routes(edit router)
   gauges.add_routes(edit router)
+  logbook.add_routes(edit router)
   people.add_routes(edit router)
   readings.add_routes(edit router)
   reset.add_routes(edit router)

@@ -8,6 +8,7 @@ import ./account_screen
 import ./board_screen
 import ./gauges_screen
 import ./people_screen
+import ./report_screen
 import ./reset_screens
 import ./sign_in { SignInForm }
 
@@ -20,7 +21,7 @@ view SignInScreen() at "/sign-in" in Shell {
   task pass_on {
     run while @me is not none
 
-    router.replace("/")
+    if @me?.is_officer == true { router.replace("/") } else { router.replace("/report") }
   }
 
   <title>"Sign in"</title>

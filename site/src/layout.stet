@@ -32,6 +32,9 @@ pub view Shell(children: view()) in Layout {
       if @me is some(me) {
         <nav>
           <NavLink to="/"><Icon name={icons.activity}/>"Board"</NavLink>
+          if me.has_gauges or not me.is_officer {
+            <NavLink to="/report"><Icon name={icons.pencil_line}/>"Report"</NavLink>
+          }
           if me.is_officer {
             <NavLink to="/gauges"><Icon name={icons.ruler}/>"Gauges"</NavLink>
             <NavLink to="/people"><Icon name={icons.users}/>"People"</NavLink>

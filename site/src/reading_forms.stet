@@ -1,0 +1,98 @@
+// Reporting a level and withdrawing one, wherever a screen offers that.
+import calls
+import time
+import widgets/dialog
+import widgets/toasts
+import ../../share/river_time
+import ../../share/units { Level, Observation }
+import ../../src/board { Station }
+import ../../src/readings
+import ./layout { Field }
+
+pub view ReadingForm(station: Station, now: Moment, on.saved) {
+  var is_earlier = false
+
+  // The day and the clock are only drawn for an earlier reading. Returns whether it was saved.
+  fn send(level: Level, day: time.Date?, clock: time.TimeOfDay?) -> Bool {
+    at = if day is some(date) and clock is some(of_day) {
+      some(river_time.moment(date, of_day))
+    } else {
+      none
+    }
+
+    await Server.readings.report(station.id, level, at, false) catch refusal {
+      if refusal.code != "surprising_level" { fail refusal }
+      is_sure = await dialog.confirm(
+        "Is {level} m right?",
+        detail: refusal.message,
+        accept: "Yes, save it",
+        decline: "Let me correct it",
+      )
+      if not is_sure { return false }
+      await Server.readings.report(station.id, level, at, true)
+    }
+
+    toasts.show("Saved {level} m for {station.name}.", kind: :success)
+    true
+  }
+
+  // allow(unchecked-edit): it only suggests today's date.
+  <form
+    key={station.id}
+    on.submit={
+      if await send(form) {
+        form.reset()
+        @is_earlier = false
+        await on.saved()
+      }
+    }
+  >
+    <Field
+      label="Water level at {station.name} (m)"
+      hint="The danger mark is {station.status.danger_mark} m."
+      name="level"
+      class="level"
+      inputmode="decimal"
+      autocomplete="off"
+      required
+    />
+    <div class="segmented" role="group" aria-label="When it was read">
+      <button type="button" aria-pressed={not @is_earlier} on.click={@is_earlier = false}>
+        "Read just now"
+      </button>
+      <button type="button" aria-pressed={@is_earlier} on.click={@is_earlier = true}>
+        "Read earlier"
+      </button>
+    </div>
+    if @is_earlier {
+      <div class="pair">
+        <Field label="Day" name="day" type="date" value="{river_time.date(now)}" required/>
+        <Field label="Bangladesh time" name="clock" type="time" required/>
+      </div>
+    }
+    <button class="primary">"Send the reading"</button>
+  </form>
+}
+
+pub view WithdrawButton(gauge_id: Str, observation: Observation) {
+  live decision = calls.deciding_on(observation)
+  live described = "{observation.level} m on {river_time.full_text(observation.at)}"
+
+  <button
+    class="ghost small"
+    aria-label="Withdraw {@described}"
+    on.click={
+      detail = "Peaks will be worked out again without it."
+      if await dialog.confirm(
+        "Withdraw {@described}?",
+        detail: detail,
+        accept: "Withdraw it",
+        is_destructive: true,
+      ) {
+        await Server.readings.withdraw(gauge_id, @decision.seen)
+      }
+    }
+  >
+    "Withdraw"
+  </button>
+}

@@ -1,0 +1,89 @@
+import test_tabs { BrowserTab, css, open_blank_tab, open_tab }
+import server/scenarios
+import server/scenarios { TestClient, wait }
+import ./account { joined, sign_in_by_form, signed_in }
+import ./gauges { list_jamuna }
+import ./main { play }
+import ./readings { report_all }
+import ./volunteers { volunteer_at }
+
+with scenarios, test_tabs
+
+const level_field = "Water level at Chilmari (m)"
+
+// Amina reads Chilmari, which an officer reported three hours ago.
+fn amina_at_chilmari() -> TestClient {
+  officer = signed_in("admin")
+  gauge = list_jamuna(officer).chilmari
+  report_all(officer, gauge, [(3, 23.00)])
+  volunteer_at(officer, gauge, "amina").0
+}
+
+fn aminas_tab() -> BrowserTab { amina_at_chilmari().open_tab("/report") }
+
+fn listed(tab: BrowserTab) -> List<Text> { tab.texts(css(".list strong")) }
+
+test "signing in takes a volunteer to their own gauges, and to no others" {
+  play(() => {
+    _ = amina_at_chilmari()
+    tab = open_tab("/sign-in", browser: "phone")
+    sign_in_by_form(tab, "amina", "a-password")
+    expect tab.address() == "/report" and tab.texts(css("article h2")) == ["Chilmari"]
+    newcomer = joined("babul").open_tab("/report")
+    expect newcomer.is_visible("You have no gauge yet. Ask the duty officer to give you one.")
+  })
+}
+
+test "a volunteer reports now, and then for earlier, in Bangladesh time on any phone" {
+  play(() => {
+    (_, tab) = (amina_at_chilmari(), open_blank_tab(browser: "phone"))
+    tab.set_time_zone("America/New_York")
+    tab.visit("/report")
+    sign_in_by_form(tab, "amina", "a-password")
+    tab.type(level_field, "23.4")
+    tab.click("Send the reading")
+    expect tab.is_visible("Saved 23.40 m for Chilmari.") and tab.value(level_field) == ""
+
+    tab.type(level_field, "23.20")
+    tab.click("Read earlier")
+    tab.type("Bangladesh time", "16:30")
+    tab.click("Send the reading")
+    expect tab.is_visible("That time hasn't come yet. It's now 1 Mar, 15:00 in Bangladesh.")
+    tab.type("Bangladesh time", "13:30")
+    tab.click("Send the reading")
+    expect listed(tab) == ["23.40 m", "23.20 m", "23.00 m"]
+    expect tab.texts(css(".list small"))
+      == ["1 Mar, 15:00 · amina", "1 Mar, 13:30 · amina", "1 Mar, 12:00 · Admin"]
+    expect tab.is_visible("15 cm above the danger mark")
+  })
+}
+
+test "a volunteer is asked about a slip, and can withdraw only their own reading" {
+  play(() => {
+    tab = aminas_tab()
+    tab.type(level_field, "32.10")
+    tab.click("Send the reading")
+    expect tab.is_visible("That's 9.10 m from the 23.00 m that was read on 1 Mar, 12:00.")
+    tab.click("Let me correct it")
+    expect listed(tab) == ["23.00 m"] and tab.value(level_field) == "32.10"
+
+    tab.click("Send the reading")
+    tab.click("Yes, save it")
+    expect listed(tab) == ["32.10 m", "23.00 m"] and tab.count(css(".list button")) == 1
+    tab.click("Withdraw 32.10 m on 1 Mar, 15:00")
+    tab.click("Withdraw it")
+    expect listed(tab) == ["23.00 m"]
+  })
+}
+
+test "a reading is saved once, whatever the network does" {
+  play(() => {
+    tab = aminas_tab()
+    wait(50s)  // A repeat would then fall in the next minute, and count as another reading.
+    tab.type(level_field, "23.40")
+    tab.set_network(each(:lost_request(1), :lost_reply(1), :repeat(15s)))
+    tab.click("Send the reading")
+    wait(45s)
+    expect listed(tab) == ["23.40 m", "23.00 m"] and tab.value(level_field) == ""
+  })
+}
