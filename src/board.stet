@@ -2,16 +2,18 @@
 import server/backend { Now }
 import ../share/condition { Status }
 import ../share/units { Observation }
+import ./peaks
 import ./state { Gauge, State }
 
 // A gauge as visitors see it. It has a Status and not a Condition, since a condition that was sent
-// would stay on a page that had lost its connection. `recent` is the readings for its chart.
+// would stay on a page that had lost its connection. `recent` and `peaks` cover three days.
 pub data Station {
   key id: Text,
   name: Text,
   district: Text,
   status: Status,
   recent: List<Observation>,
+  peaks: List<Observation>,
 }
 
 // `as_of` is the server's time. The stations go from the top of the river down.
@@ -32,5 +34,5 @@ pub fn station(db: State, id: Str, gauge: Gauge, now: Moment) -> Station {
   Gauge { name, district, danger_mark, fresh_hours, .. } = gauge
   recent = db.observations(id, since: now - 72h)
   status = Status { danger_mark, fresh_hours, latest: recent.last() }
-  Station { id, name, district, status, recent }
+  Station { id, name, district, status, recent, peaks: peaks.find(recent).map(peak => peak.top) }
 }

@@ -1,0 +1,70 @@
+// Recognizing the peaks in one gauge's readings.
+import ../share/units { Observation }
+
+// A peak keeps the two lower readings that show that it is one. If the water stood at its height
+// for several readings, `top` is the first of them and `held_until` is the time of the last.
+// `is_topped` says that the gauge has since been read higher.
+pub type Peak {
+  pub readonly rise: Observation,
+  pub readonly top: Observation,
+  pub readonly held_until: Moment,
+  pub readonly fall: Observation,
+  pub readonly is_topped: Bool,
+}
+  // A peak is recognized only after a lower reading follows it, judged by the time of observation.
+  claim @fall.level < @top.level and @fall.at > @top.at
+  claim @rise.level < @top.level and @rise.at < @top.at
+
+// Returns the peaks, oldest first. The readings may come in any order.
+pub fn find(readings: [Observation]) -> List<Peak> {
+  // Each peak rests on readings that were really made.
+  claim every peak in result {
+    readings.has(peak.rise) and readings.has(peak.top) and readings.has(peak.fall)
+  }
+
+  find_in_order(readings.sorted_by(reading => reading.at))
+}
+
+fn find_in_order(readings: [Observation]) -> List<Peak> {
+  claim every peak in result {
+    readings.has(peak.rise) and readings.has(peak.top) and readings.has(peak.fall)
+  }
+
+  // No reading that's higher than both of its neighbors is missed.
+  claim every i in 1..readings.size - 1 {
+    if is_lower_before(readings[i - 1], readings[i])
+        and is_lower_after(readings[i + 1], readings[i]) {
+      any peak in result { peak.top == readings[i] }
+    }
+  }
+
+  var found = List<Peak>()
+  for i in 1..readings.size {
+    if peak_at(readings, i) is some(peak) { found.push(peak) }
+  }
+
+  found
+}
+
+spec fn is_lower_before(other: Observation, top: Observation) -> Bool {
+  other.level < top.level and other.at < top.at
+}
+
+spec fn is_lower_after(other: Observation, top: Observation) -> Bool {
+  other.level < top.level and other.at > top.at
+}
+
+fn peak_at(readings: [Observation], index: Int) -> Peak? {
+  require 1 <= index < readings.size
+
+  (rise, top) = (readings[index - 1], readings[index])
+  if rise.level >= top.level or rise.at >= top.at { return none }
+
+  later = readings[index + 1..]
+  still_at_top = try later.find_where(reading => reading.level != top.level)
+  fall = later[still_at_top]
+  if fall.level > top.level or fall.at <= top.at { return none }
+
+  held_until = readings[index + still_at_top].at
+  Peak { rise, top, held_until, fall, is_topped: later.any(reading => reading.level > top.level) }
+}

@@ -1,0 +1,55 @@
+import ../share/units { Metres }
+
+pub fn hour(number: Int) -> Moment { Moment.from_seconds(1_800_000_000) + 1h * number }
+
+// Each reading is given as its hour and its level in centimetres.
+pub fn readings_of(levels: [(Int, Int)]) -> List<Observation> {
+  levels.map(((number, cm)) => Observation { at: hour(number), level: Metres.units(cm) })
+}
+
+fn peak_times(levels: [(Int, Int)]) -> List<Moment> {
+  find(readings_of(levels)).map(it => it.top.at)
+}
+
+test "a peak needs a rise, and then a lower reading" {
+  expect peak_times([]).is_empty()
+  expect peak_times([(0, 100), (3, 150)]).is_empty()
+  expect peak_times([(0, 100), (3, 150), (6, 150)]).is_empty()
+  expect peak_times([(0, 150), (3, 120), (6, 100)]).is_empty()
+  expect peak_times([(0, 100), (3, 150), (6, 149)]) == [hour(3)]
+}
+
+test "readings count in the order that they were observed" {
+  expect peak_times([(3, 120), (6, 150), (0, 100)]).is_empty()
+  expect peak_times([(6, 120), (3, 150), (0, 100)]) == [hour(3)]
+  expect peak_times([(0, 100), (3, 150), (3, 120)]).is_empty()
+}
+
+test "a flat top is one peak, and a pause in a rise is none" {
+  [peak] = find(readings_of([(0, 90), (1, 100), (2, 100), (3, 150), (6, 150), (9, 140)])) else never
+  expect (peak.top.at, peak.held_until, peak.fall.at) == (hour(3), hour(6), hour(9))
+}
+
+test "a peak is topped only by a higher reading that comes after it" {
+  found = find(readings_of([(0, 100), (1, 150), (2, 140), (3, 180), (4, 120), (5, 130), (6, 125)]))
+  expect found.map(peak => peak.is_topped) == [true, false, false]
+}
+
+type SmallLevel = Int where 0 <= it <= 3
+
+test "the peaks are the turns that are left once repeats are dropped" (levels: List<SmallLevel>) {
+  var numbered = List<(Int, Int)>(), changes = List<(Int, Int)>()
+  for number, level in levels {
+    numbered.push((number, level))
+    if number == 0 or levels[number - 1] != level { changes.push((number, level)) }
+  }
+
+  var expected = List<Moment>()
+  for i in 1..changes.size - 1 {
+    if changes[i - 1].1 < changes[i].1 and changes[i].1 > changes[i + 1].1 {
+      expected.push(hour(changes[i].0))
+    }
+  }
+
+  expect peak_times(numbered.reversed()) == expected
+}
