@@ -4,7 +4,7 @@ import server/scenarios { wait }
 import ./account { signed_in }
 import ./gauges { add_below, list_jamuna }
 import ./main { play }
-import ./readings { report_all }
+import ./readings { report_all, withdrawal }
 
 with scenarios
 
@@ -48,5 +48,41 @@ test "a gauge becomes unknown on an open page, even one with no connection" with
     expect tab.texts(css(".station .condition"))[0] == "Below danger"
     wait(150s)
     expect tab.texts(css(".station .condition"))[0] == "Unknown"
+  })
+}
+
+test "the board follows a peak downstream as readings come and go" with test_tabs {
+  play(() => {
+    officer = signed_in("admin")
+    river = list_jamuna(officer)
+    tab = open_tab("/")
+    report_all(officer, river.noonkhawa, [(10, 26.40), (13, 26.10)])
+    wait(3s)
+    expect tab.count(css(".station .outlook", text: "No peak is being followed")) == 3
+
+    report_all(officer, river.noonkhawa, [(7, 26.30)])
+    wait(3s)
+    from_noonkhawa: List<Text> = [
+      "Peaked today at 05:00",
+      "at 26.40 m",
+      "Peak was due today at 13:00",
+      "2 h ago, from Noonkhawa",
+      "Peak expected tomorrow at 03:00",
+      "in 12 h, from Noonkhawa",
+    ]
+    expect tab.texts(css(".station .outlook p")) == from_noonkhawa
+
+    report_all(officer, river.chilmari, [(0, 23.40), (4, 23.30), (1, 23.50)])
+    wait(3s)
+    expect tab.texts(css(".station .outlook p"))[2..] == [
+      "Peaked today at 14:00",
+      "at 23.50 m",
+      "Peak expected tomorrow at 04:00",
+      "in 13 h, from Chilmari",
+    ]
+
+    officer.send(withdrawal(river.chilmari, 0, 23.40))
+    wait(3s)
+    expect tab.texts(css(".station .outlook p")) == from_noonkhawa
   })
 }

@@ -3,7 +3,7 @@ import server/backend { Now, User }
 import ../share/units { Observation }
 import ./access
 import ./account
-import ./board { Station }
+import ./board { River, Station }
 import ./state { Gauge, State }
 
 // `reporter` is a name, and is only given to those who may report the gauge themselves.
@@ -14,13 +14,14 @@ pub data OwnGauges { as_of: Moment, gauges: List<OwnGauge> }
 
 // The gauges that the user has been given, each with its last few readings.
 export query own_gauges(user: User, db: State, now: Now) -> OwnGauges {
-  as_of = board.to_the_minute(now)
-  own = db.gauges_in_order().filter(((_, gauge)) => access.reads(user, gauge))
-  gauges = own.map(((id, gauge)) => OwnGauge {
-    id,
-    station: board.station(db, id, gauge, as_of),
-    entries: newest_entries(db, user, id, gauge, 5),
-  })
+  River { as_of, stations } = board.river_at(db, now)
+  var gauges = List<OwnGauge>()
+  for station in stations {
+    gauge = db.gauge(station.id)
+    if not access.reads(user, gauge) { continue }
+    entries = newest_entries(db, user, station.id, gauge, 5)
+    gauges.push(OwnGauge { id: station.id, station, entries })
+  }
 
   OwnGauges { as_of, gauges }
 }

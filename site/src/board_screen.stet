@@ -1,6 +1,7 @@
 // The public board.
 import ../../src/board { Station }
 import ./layout { Shell }
+import ./peak_views { PeakOutlook }
 import ./river_clock { river_clock }
 import ./status_views { ConditionBadge, LatestReading }
 
@@ -22,5 +23,6 @@ view StationRow(station: Station, now: Moment) {
     <h3>{station.name}</h3>
     <ConditionBadge condition={station.status.condition(now)}/>
     <LatestReading status={station.status} now={now}/>
+    <PeakOutlook station={station} now={now}/>
   </li>
 }

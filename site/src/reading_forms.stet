@@ -64,6 +64,7 @@ pub view ReadingForm(station: Station, now: Moment, on.saved) {
         "Read earlier"
       </button>
     </div>
+    // allow(undrawn-field): with no day and no time, the reading is for now.
     if @is_earlier {
       <div class="pair">
         <Field label="Day" name="day" type="date" value="{river_time.date(now)}" required/>

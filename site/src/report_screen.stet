@@ -2,6 +2,7 @@
 import ../../share/river_time
 import ../../src/logbook { OwnGauge }
 import ./layout { Shell }
+import ./peak_views { PeakOutlook }
 import ./reading_forms { ReadingForm, WithdrawButton }
 import ./river_clock { river_clock }
 import ./status_views { ConditionBadge, LatestReading }
@@ -31,6 +32,7 @@ view OwnGaugeCard(gauge: OwnGauge, now: Moment) {
       <ReadingForm station={@station} now={now} key={gauge.id} on.saved={}/>
     </div>
     <div class="stack">
+      <PeakOutlook station={@station} now={now}/>
       <h3>"Latest readings"</h3>
       if gauge.entries.is_empty() { <p class="muted">"Yours will be the first."</p> }
       <ul class="list">

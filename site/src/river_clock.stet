@@ -11,7 +11,7 @@ pub helper river_clock(as_of: Moment) {
 
     heard_at = Clock.now()
     loop {
-      @ticked = as_of + (Clock.now() - heard_at).abs()
+      @ticked = as_of + (Clock.now() - heard_at).abs().round_down(1m)
       await sleep(10s)
     }
   }

@@ -1,0 +1,56 @@
+import ./peaks { hour, readings_of }
+
+// Returns what's expected at each of three posts, as its source and its hour. They're 8 and then 14
+// hours apart, and the top one peaked at hour 10.
+fn expected(middle: [(Int, Int)], at_hour: Int, top: [(Int, Int)] = one_peak) -> List<Text> {
+  posts = [post(0h, top), post(8h, middle), post(22h, [])]
+  [0, 1, 2].map(target => {
+    project(posts, target, hour(at_hour))
+      .map(it => "{it.source}@{(it.expected_at - hour(0)) / 1h}")
+      .join(" ")
+  })
+}
+
+const one_peak = [(7, 100), (10, 150), (13, 140)]
+
+fn post(downstream: Duration, levels: [(Int, Int)]) -> Post {
+  Post { downstream, peaks: peaks.find(readings_of(levels)) }
+}
+
+test "a peak is expected at each gauge below, counting from when it was observed" {
+  expect expected([], 13) == ["", "0@18", "0@32"]
+}
+
+test "a peak isn't expected at a gauge above" {
+  expect expected([(7, 100), (10, 150), (13, 140)], 13, top: []) == ["", "", "1@24"]
+}
+
+test "a lower gauge's sighting takes over, even if it's early or late" {
+  expect expected([(11, 100), (14, 150), (17, 140)], 17) == ["", "", "1@28"]
+  expect expected([(18, 100), (21, 150), (24, 140)], 24) == ["", "", "1@35"]
+}
+
+test "a gauge that's still rising hasn't had the peak" {
+  expect expected([(15, 100), (18, 150), (21, 160)], 21) == ["", "0@18", "0@32"]
+}
+
+test "a peak that came much too early, or a ripple, doesn't cancel the warning" {
+  expect expected([(11, 100), (13, 150), (14, 140)], 14) == ["", "0@18", "1@27 0@32"]
+  expect expected([(14, 100), (15, 110), (16, 109), (17, 150)], 17) == ["", "0@18", "1@29 0@32"]
+}
+
+test "a second peak doesn't hide the first" {
+  twice = [(7, 100), (10, 150), (13, 140), (14, 141), (15, 130)]
+  expect expected([], 15, top: twice) == ["", "0@18 0@22", "0@32 0@36"]
+}
+
+test "a peak that nobody sees is expected for a day after it was due" {
+  expect expected([], 42) == ["", "0@18", "0@32"]
+  expect expected([], 43) == ["", "", "0@32"]
+  expect expected([], 57) == ["", "", ""]
+}
+
+test "a flat top is expected from its start, and until a day after its end" {
+  flat = [(7, 100), (10, 150), (40, 150), (43, 140)]
+  expect expected([], 72, top: flat) == ["", "0@18", "0@32"]
+}
