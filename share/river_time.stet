@@ -8,6 +8,8 @@ pub fn date(at: Moment) -> time.Date { time.date(at + utc_offset) }
 
 pub fn moment(day: time.Date, clock: time.TimeOfDay) -> Moment { day.at(clock) - utc_offset }
 
+pub fn start_of(day: time.Date) -> Moment { day.start_of_day() - utc_offset }
+
 // Writes "15:04".
 pub fn clock_text(at: Moment) -> Text {
   clock = time.time_of_day(at + utc_offset)

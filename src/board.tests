@@ -2,6 +2,7 @@ import test_tabs { css, open_tab }
 import server/scenarios
 import server/scenarios { wait }
 import ./account { signed_in }
+import ./flood { flood }
 import ./gauges { add_below, list_jamuna }
 import ./main { play }
 import ./readings { report_all, withdrawal }
@@ -84,5 +85,37 @@ test "the board follows a peak downstream as readings come and go" with test_tab
     officer.send(withdrawal(river.chilmari, 0, 23.40))
     wait(3s)
     expect tab.texts(css(".station .outlook p")) == from_noonkhawa
+  })
+}
+
+test "a chart draws the readings, the danger mark and the peaks where they belong" with test_tabs {
+  play(() => {
+    officer = signed_in("admin")
+    river = list_jamuna(officer)
+    report_all(officer, river.noonkhawa, [(80, 20.00), (18, 25.45), (9, 26.65), (3, 26.05)])
+    tab = open_tab("/")
+
+    // The chart runs from 72 hours ago to 36 ahead, and from 26.85 m down to 25.25 m.
+    top = ".station:nth-child(1)"
+    expect tab.attribute(css("{top} .mark"), "y1") == "50%"
+    expect tab.attribute(css("{top} .water"), "points")
+      == "50,100 50,87.5 58.3,12.5 63.9,50 63.9,100"
+    expect tab.attribute(css("{top} .peak"), "cx") == "58.3%"
+    expect tab.attribute(css("{top} .gap"), "x2") == "58.3%"
+    expect tab.attribute(css(".station:nth-child(3) .expected"), "x1") == "78.7%"
+  })
+}
+
+test "in a flood, each gauge has its own condition and its own time for the peak" with test_tabs {
+  play(() => {
+    tab = flood().officer.open_tab("/")
+    expect tab.texts(css(".station .condition"))
+      == ["Above danger", "Above danger", "Unknown", "Near danger", "Unknown", "Below danger"]
+    expect tab.texts(css(".station .outlook strong")) == [
+      "Peak expected today at 23:00",
+      "Peak expected tomorrow at 02:00",
+      "Peak expected tomorrow at 14:00",
+      "Peak expected 3 Mar at 08:00",
+    ]
   })
 }

@@ -1,5 +1,6 @@
 // The public board.
 import ../../src/board { Station }
+import ./hydrograph { ChartKey, Hydrograph }
 import ./layout { Shell }
 import ./peak_views { PeakOutlook }
 import ./river_clock { river_clock }
@@ -12,17 +13,33 @@ view BoardScreen() at "/" in Shell {
   <h1>"The river"</h1>
   if @river.stations.is_empty() {
     <p class="empty">"No gauges have been listed yet."</p>
+  } else {
+    <div class="heading">
+      <h2>"Gauges, from the top of the river down"</h2>
+      <ChartKey/>
+    </div>
+    <ol class="stations">
+      for station in @river.stations { <StationRow station={station} now={@clock.now}/> }
+    </ol>
+    <p class="muted">
+      "Times are Bangladesh's. A peak's arrival is an estimate from the usual travel time, so it can come sooner. An unknown gauge may be above its danger mark."
+    </p>
   }
-  <ol class="stations">
-    for station in @river.stations { <StationRow station={station} now={@clock.now}/> }
-  </ol>
 }
 
 view StationRow(station: Station, now: Moment) {
-  <li class="station">
-    <h3>{station.name}</h3>
-    <ConditionBadge condition={station.status.condition(now)}/>
+  live condition = station.status.condition(now)
+
+  <li class="station card is-{@condition.name}">
+    <div class="name">
+      <div>
+        <h3>{station.name}</h3>
+        <small class="muted">{station.district}</small>
+      </div>
+      <ConditionBadge condition={@condition}/>
+    </div>
     <LatestReading status={station.status} now={now}/>
+    <Hydrograph station={station} now={now}/>
     <PeakOutlook station={station} now={now}/>
   </li>
 }

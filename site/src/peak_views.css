@@ -1,0 +1,2 @@
+.outlook { display: grid; gap: .1rem }
+.outlook strong { color: var(--crest) }
