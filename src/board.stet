@@ -1,7 +1,7 @@
 // The public board, which anyone may see.
 import server/backend { Now }
 import ../share/condition { Status }
-import ../share/units { Level, Observation }
+import ../share/units { Hours, Level, Observation, in_hours }
 import ./forecast { Post, Projection }
 import ./peaks
 import ./state { Gauge, State }
@@ -22,6 +22,7 @@ pub data Station {
   key id: Text,
   name: Text,
   district: Text,
+  hours_from_above: Hours,  // This is 0 at the top of the river.
   status: Status,
   recent: List<Observation>,
   peaks: List<Observation>,
@@ -54,6 +55,7 @@ pub fn river_at(db: State, now: Moment) -> River {
       id,
       name,
       district,
+      hours_from_above: in_hours(gauge.downstream - posts[max(0, i - 1)].downstream),
       status: Status { danger_mark, fresh_hours, latest: readings.last() },
       recent: readings,
       peaks: posts[i].peaks.map(peak => peak.top).filter(top => top.at >= as_of - recent),

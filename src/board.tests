@@ -119,3 +119,49 @@ test "in a flood, each gauge has its own condition and its own time for the peak
     ]
   })
 }
+
+// No page is open during the wait, which would make it slow.
+fn headline_after(time: Duration) -> Text {
+  wait(time)
+  tab = open_tab("/")
+  headline = tab.texts(css("h1")).join("")
+  tab.close()
+  headline
+}
+
+test "the headline and the swell follow the crest down the river" with test_tabs {
+  play(() => {
+    _ = flood()
+    tab = open_tab("/")
+    expect tab.texts(css(".headline h1, .headline p")) == [
+      "The crest is coming to Bahadurabad",
+      "Estimated for today at 23:00, in 8 h",
+      "It passed Chilmari today at 09:00, 55 cm above the danger mark.",
+    ]
+    expect tab.texts(css(".tally li"))
+      == ["2 above danger", "1 near danger", "2 unknown", "1 below danger"]
+
+    // Chilmari is at 25% and Bahadurabad at 41.7%, and the crest has gone 6 of their 14 hours.
+    expect tab.attribute(css(".swell"), "style") == "left: 32%;"
+
+    tab.close()
+    expect headline_after(10h) == "The crest was due at Bahadurabad"
+    expect headline_after(2h) == "The crest was due at Sariakandi"
+    expect headline_after(2h) == "The crest is coming to Sirajganj"
+    expect headline_after(36h) == "The crest was due at Aricha"
+    expect headline_after(16h) == "No peak is being followed"
+  })
+}
+
+test "the headline says so if the river has risen again behind the crest" with test_tabs {
+  play(() => {
+    officer = signed_in("admin")
+    report_all(officer, list_jamuna(officer).noonkhawa, [
+      (4, 25.00), (3, 25.20), (2, 25.10), (1, 25.50),
+    ])
+    expect open_tab("/").has_text(
+      css(".source"),
+      "85 cm below the danger mark. The river there has since risen higher",
+    )
+  })
+}

@@ -10,7 +10,7 @@ pub data Flood { officer: TestClient, chilmari: Text, bahadurabad: Text, sariaka
 // The crest passed Noonkhawa 14 hours ago and Chilmari 6 hours ago.
 //
 // | Gauge       | Peak due | Last read | Level then       |
-// | Noonkhawa   | passed   | 2 h ago   | just over danger |
+// | Noonkhawa   | passed   | 2 h ago   | over danger      |
 // | Chilmari    | passed   | just now  | over danger      |
 // | Bahadurabad | in 8 h   | 9 h ago   | over danger      |
 // | Sariakandi  | in 11 h  | 1 h ago   | near danger      |
@@ -22,7 +22,7 @@ pub fn flood() -> Flood {
   sariakandi = add_below(officer, river.bahadurabad, 3, "Sariakandi", 16.25)
   sirajganj = add_below(officer, sariakandi, 12, "Sirajganj", 12.90)
   aricha = add_below(officer, sirajganj, 18, "Aricha", 8.95)
-  report_all(officer, river.noonkhawa, wave(26.45, crest_in: -14, last_read: 2))
+  report_all(officer, river.noonkhawa, wave(26.60, crest_in: -14, last_read: 2))
   report_all(officer, river.chilmari, wave(23.80, crest_in: -6, last_read: 0))
   report_all(officer, river.bahadurabad, wave(19.75, crest_in: 8, last_read: 9))
   report_all(officer, sariakandi, wave(16.40, crest_in: 11, last_read: 1))

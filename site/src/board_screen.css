@@ -1,4 +1,4 @@
-.heading { display: flex; flex-wrap: wrap; justify-content: space-between; align-items: baseline; gap: .5rem 1rem }
+.heading { display: flex; flex-wrap: wrap; justify-content: space-between; align-items: baseline; gap: .5rem 1rem; margin-top: 2rem }
 
 /* The river runs down the left of the list, with a dot for each gauge. */
 .stations { position: relative; display: grid; gap: .6rem; padding: 0 0 0 1.6rem; list-style: none }
@@ -19,7 +19,7 @@
 .station.is-above { border-color: color-mix(in srgb, var(--tone) 45%, transparent) }
 
 .name { display: flex; justify-content: space-between; align-items: start; gap: .4rem }
-.name h3 { font-size: 1.15rem; overflow-wrap: anywhere }
+.name h3 { margin: 0; font-size: 1.15rem; overflow-wrap: anywhere }
 
 @media (min-width: 60rem) {
   .station { grid-template-columns: 9.5rem 1.05fr 1fr 1.2fr; align-items: center }

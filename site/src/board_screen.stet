@@ -1,5 +1,6 @@
 // The public board.
 import ../../src/board { Station }
+import ./headline { Headline }
 import ./hydrograph { ChartKey, Hydrograph }
 import ./layout { Shell }
 import ./peak_views { PeakOutlook }
@@ -10,10 +11,11 @@ view BoardScreen() at "/" in Shell {
   live river = await Server.board.river()
   live clock = river_clock(@river.as_of)
 
-  <h1>"The river"</h1>
   if @river.stations.is_empty() {
+    <h1>"The river"</h1>
     <p class="empty">"No gauges have been listed yet."</p>
   } else {
+    <Headline stations={@river.stations} now={@clock.now}/>
     <div class="heading">
       <h2>"Gauges, from the top of the river down"</h2>
       <ChartKey/>

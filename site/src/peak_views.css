@@ -1,2 +1,2 @@
-.outlook { display: grid; gap: .1rem }
+.outlook p { margin: 0 }
 .outlook strong { color: var(--crest) }

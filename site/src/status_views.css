@@ -7,6 +7,6 @@
 .condition.is-above { background: var(--tone); color: var(--background) }
 .condition.is-unknown { border: 1.5px dashed var(--tone); background: none }
 
-.latest { display: grid; gap: .1rem }
+.latest p { margin: 0 }
 .level { font-size: 1.45rem; font-variant-numeric: tabular-nums }
 .silence { font-weight: 600 }

@@ -1,0 +1,96 @@
+// The top of the board: where the crest goes next, and the whole river at a glance.
+import ../../share/condition { Condition, margin_text }
+import ../../share/units { travel_time }
+import ../../src/board { Arrival, Station }
+import ./wording { due_text, when_text }
+
+// An arrival, and the position of its station.
+data Featured { index: Size, arrival: Arrival }
+
+// A peak keeps the headline for a while after it's due, since travel times are only rough.
+const lingers = 3h
+
+// Picks the next arrival, or if all are well past, the one that was due last.
+fn featured(stations: [Station], now: Moment) -> Featured? {
+  var all = List<Featured>()
+  for index, station in stations {
+    for arrival in station.arrivals { all.push(Featured { index, arrival }) }
+  }
+
+  all.sort_by(it => it.arrival.expected_at)
+  all.first_where(it => it.arrival.expected_at + lingers > now) else return all.last()
+}
+
+pub view Headline(stations: [Station], now: Moment) {
+  live next = featured(stations, now)
+
+  <div class="headline dark">
+    <div class="words">
+      if @next is some(Featured { index, arrival }) {
+        <CrestNews name={stations[index].name} arrival={arrival} now={now}/>
+      } else {
+        <h1>"No peak is being followed"</h1>
+        <p>
+          "A peak is only recognized once a lower reading follows it, so the river may still be rising."
+        </p>
+      }
+      <Tally stations={stations} now={now}/>
+    </div>
+    <Strip stations={stations} next={@next} now={now}/>
+  </div>
+}
+
+view CrestNews(name: Str, arrival: Arrival, now: Moment) {
+  <h1>
+    if arrival.expected_at > now {
+      "The crest is coming to {name}"
+    } else {
+      "The crest was due at {name}"
+    }
+  </h1>
+  <p class="when">
+    "Estimated for {when_text(arrival.expected_at, now)}, {due_text(arrival.expected_at, now)}"
+  </p>
+  <p class="source">
+    "It passed {arrival.from_name} {when_text(arrival.peak.at, now)}, {margin_text(arrival.peak.level, arrival.danger_mark)}."
+    if arrival.is_topped {
+      " The river there has since risen higher, so a higher peak may follow."
+    }
+  </p>
+}
+
+view Tally(stations: [Station], now: Moment) {
+  worst_first: [Condition] = [:above, :near, :unknown, :below]
+
+  <ul class="tally">
+    for condition in worst_first key condition {
+      count = stations.count(station => station.status.condition(now) == condition)
+      if count > 0 {
+        <li class="is-{condition.name}">
+          <strong>"{count}"</strong> " {condition.label.lower_ascii()}"
+        </li>
+      }
+    }
+  </ul>
+}
+
+// The gauges are evenly spaced, and the swell on the water is where the crest should be by now.
+view Strip(stations: [Station], next: Featured?, now: Moment) {
+  <div class="strip" class.crowded={stations.size > 10} aria-hidden="true">
+    if next is some(crest) {
+      <svg class="swell" viewBox="0 0 200 40" style.left="{crest_percent(stations, crest, now)}%">
+        <path d="M0 40C55 40 72 2 100 2S135 40 200 40Z"/>
+      </svg>
+    }
+    for station in stations {
+      <span class="stop is-{station.status.condition(now).name}"><span>{station.name}</span></span>
+    }
+  </div>
+}
+
+fn crest_percent(stations: [Station], crest: Featured, now: Moment) -> Int {
+  stretch = travel_time(stations[crest.index].hours_from_above)
+  to_go = (crest.arrival.expected_at - now).float_seconds() / stretch.float_seconds()
+  position = F64(crest.index) + 0.5 - to_go.clamp(0.0, 1.0)
+  (100.0 * position / F64(stations.size)).round().to_int_clamped(0, 100)
+}
