@@ -16,13 +16,13 @@ test "each route keeps users apart" with scenarios {
     :shared("/_calls/account/join"),
     :shared("/_calls/reset/*"),
     :shared("/_calls/board/river"),
+    :shared("/_calls/logbook/of_gauge"),
   ])
 }
 
-// The test above lets a `:shared` route send anything. This one plays a scene twice, changing only
-// a secret, and fails if any route then sends an outsider something different. Copy it for each
-// thing that your app hides, such as a private title or a bid.
-test "only staff can tell what a member's email address is" with scenarios {
+// The test above lets a `:shared` route send anything. Each of the rest plays a scene twice,
+// changing only a secret, and fails if any route then sends an outsider something different.
+test "only an officer can tell what a member's email address is" with scenarios {
   set_time_limit(5m)
   two_worlds.run(play, worlds => {
     (admin, (bo, _)) = (signed_in("admin"), invited("bo"))
@@ -31,6 +31,24 @@ test "only staff can tell what a member's email address is" with scenarios {
       outsiders: [bo, anonymous()],
       () => admin.post_call(Server.people.invite("Ann", "ann@example.com", :volunteer)),
       () => admin.post_call(Server.people.invite("Ann", "amy@example.com", :volunteer)),
+    )
+  })
+}
+
+test "a visitor, or a volunteer from another gauge, can't tell who reported a level"
+    with scenarios {
+  set_time_limit(5m)
+  two_worlds.run(play, worlds => {
+    admin = signed_in("admin")
+    river = list_jamuna(admin)
+    (amina, _) = volunteer_at(admin, river.chilmari, "amina")
+    (babul, _) = volunteer_at(admin, river.noonkhawa, "babul")
+    report = Server.readings.report(river.chilmari, 23.10, readings.scene_start, true)
+    _ = worlds.secretly_either(
+      owner: admin,
+      outsiders: [babul, anonymous()],
+      () => amina.post_call(report),
+      () => admin.post_call(report),
     )
   })
 }

@@ -26,6 +26,20 @@ export query own_gauges(user: User, db: State, now: Now) -> OwnGauges {
   OwnGauges { as_of, gauges }
 }
 
+pub data Logbook { as_of: Moment, station: Station, entries: List<Entry>, may_report: Bool }
+
+// One gauge, with its newest 500 readings.
+export query of_gauge(user: User?, db: State, now: Now, id: Text) -> Logbook by anyone {
+  gauge = db.gauge(id)
+  River { as_of, stations } = board.river_at(db, now)
+  Logbook {
+    as_of,
+    station: stations.first_where(it => it.id == id) else panic("every gauge has a station"),
+    entries: newest_entries(db, user, id, gauge, 500),
+    may_report: user is some(insider) and access.may_report(insider, gauge),
+  }
+}
+
 fn newest_entries(db: State, user: User?, gauge_id: Str, gauge: Gauge, limit: Int) -> List<Entry> {
   db.readings.all().under(gauge_id).reversed().limit(limit).map(row => {
     reading = row.value()

@@ -87,3 +87,37 @@ test "a reading is saved once, whatever the network does" {
     expect listed(tab) == ["23.40 m", "23.00 m"] and tab.value(level_field) == ""
   })
 }
+
+test "a visitor opens a gauge, and sees its readings but no names and no form" {
+  play(() => {
+    officer = signed_in("admin")
+    report_all(officer, list_jamuna(officer).chilmari, [(1, 23.40), (30, 22.05), (4, 23.65)])
+    tab = open_tab("/")
+    tab.click("Chilmari")
+    expect tab.texts(css("tbody td")) == [
+      "1 Mar, 14:00", "23.40", "15 cm above the danger mark",
+      "1 Mar, 11:00", "23.65", "40 cm above the danger mark",
+      "28 Feb, 09:00", "22.05", "1.20 m below the danger mark",
+    ]
+    expect tab.texts(css(".level-label")) == ["22.00", "22.50", "23.00", "23.50"]
+    expect tab.texts(css(".day-label")) == ["27 Feb", "28 Feb", "1 Mar", "2 Mar", "3 Mar"]
+    expect tab.count(css(".reading")) == 3 and tab.count(css("form")) == 0
+    tab.visit("/gauges/nowhere")
+    expect tab.is_visible("That gauge is no longer on the list.")
+  })
+}
+
+test "an officer withdraws a volunteer's reading from the gauge's screen, and adds the right one" {
+  play(() => {
+    amina = amina_at_chilmari()
+    gauge = amina.send(Server.logbook.own_gauges()).gauges[0].id
+    report_all(amina, gauge, [(0, 32.10)])
+    tab = signed_in("admin").open_tab("/gauges/{gauge}")
+    expect tab.texts(css("tbody td:nth-child(4)")) == ["amina", "Admin"]
+    tab.click("Withdraw 32.10 m on 1 Mar, 15:00")
+    tab.click("Withdraw it")
+    tab.type(level_field, "23.10")
+    tab.click("Send the reading")
+    expect tab.texts(css("tbody td:nth-child(2)")) == ["23.10", "23.00"]
+  })
+}

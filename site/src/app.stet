@@ -10,6 +10,7 @@ import ./gauges_screen
 import ./people_screen
 import ./report_screen
 import ./reset_screens
+import ./station_screen
 import ./sign_in { SignInForm }
 
 const config = site.Config {}

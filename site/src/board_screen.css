@@ -20,6 +20,9 @@
 
 .name { display: flex; justify-content: space-between; align-items: start; gap: .4rem }
 .name h3 { margin: 0; font-size: 1.15rem; overflow-wrap: anywhere }
+.name a { color: inherit; text-decoration: none }
+.name a::after { content: ""; position: absolute; inset: 0 } /* The whole row is the link. */
+.station:hover { border-color: var(--tone) }
 
 @media (min-width: 60rem) {
   .station { grid-template-columns: 9.5rem 1.05fr 1fr 1.2fr; align-items: center }

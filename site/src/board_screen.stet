@@ -35,7 +35,7 @@ view StationRow(station: Station, now: Moment) {
   <li class="station card is-{@condition.name}">
     <div class="name">
       <div>
-        <h3>{station.name}</h3>
+        <h3><a href="/gauges/{station.id}">{station.name}</a></h3>
         <small class="muted">{station.district}</small>
       </div>
       <ConditionBadge condition={@condition}/>

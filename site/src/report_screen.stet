@@ -50,6 +50,7 @@ view OwnGaugeCard(gauge: OwnGauge, now: Moment) {
           </li>
         }
       </ul>
+      <a href="/gauges/{gauge.id}">"See the chart and earlier readings"</a>
     </div>
   </article>
 }
