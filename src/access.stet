@@ -2,6 +2,8 @@
 // One that's only for officers takes a `Staff` instead.
 import calls
 import server/backend { User }
+import server/private_rows
+import ../share/phone { PhoneNumber }
 import ./roles { Role }
 import ./state { Gauge, Reading, State }
 
@@ -39,4 +41,13 @@ pub fn reading_to_withdraw(db: State, user: User, gauge_id: Str, at: Moment) -> 
   }
 
   reading
+}
+
+// This is the only code that can look inside a saved phone number, as main.stet claims.
+pub fn phone_of(db: State, user: User, person_id: Str) -> PhoneNumber? {
+  claim if result is not none { person_id == user.id or user.role >= Role.officer.rank() }
+
+  if person_id != user.id and not is_officer(user) { return none }
+  stored = try db.phones.get(person_id)
+  stored.read(private_rows.read_as(person_id))?.number
 }

@@ -1,3 +1,4 @@
+import calls { Edit }
 import server/access_test { Customer }
 import server/scenarios { anonymous }
 import server/two_worlds
@@ -7,6 +8,7 @@ import ./main { play }
 import ./people { invited }
 import ./readings { report_all, withdrawal }
 import ./volunteers { volunteer_at }
+import ./phones
 
 // This fails if a user can see or change what's another's, or use what's only for staff. It finds
 // each export by itself. What the app is meant to share is listed here.
@@ -53,6 +55,22 @@ test "a visitor, or a volunteer from another gauge, can't tell who reported a le
   })
 }
 
+test "only its owner and the officers can tell what a phone number is" with scenarios {
+  set_time_limit(5m)
+  two_worlds.run(play, worlds => {
+    admin = signed_in("admin")
+    gauge = list_jamuna(admin).chilmari
+    (amina, babul) = (volunteer_at(admin, gauge, "amina").0, volunteer_at(admin, gauge, "babul").0)
+    report_all(amina, gauge, [(9, 23.10)])
+    _ = worlds.secretly_either(
+      owner: amina,
+      outsiders: [babul, anonymous()],
+      () => amina.post_call(Server.phones.set_mine(Edit.of(none, "01712 000001"))),
+      () => amina.post_call(Server.phones.set_mine(Edit.of(none, "01712 000002"))),
+    )
+  })
+}
+
 // List what a lower role may use after `except`, so that a route that's added later is refused too.
 const only_for_admins = """
   /_calls/people/* except /_calls/people/list /_calls/people/invite /_calls/people/withdraw
@@ -79,7 +97,9 @@ fn set_up_users(name: Str) -> Customer {
   Customer {
     people: [user],
     staff: [copy admin, copy clerk],  // They may see every user's data.
-    staff_only: ["/_calls/people/*", "/_calls/gauges/*", "/_calls/volunteers/*"],
+    staff_only: [
+      "/_calls/people/*", "/_calls/gauges/*", "/_calls/volunteers/*", "/_calls/phones/set_for",
+    ],
     refused: [(signed_out, "/_calls/account/my_name"), (clerk, only_for_admins)],
     leavers: [(leaver, admin.new_call(Server.people.set_disabled(leaver_id, true)))],
   }

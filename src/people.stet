@@ -1,12 +1,14 @@
-// What staff and admins do to other people's accounts. Each can change those of a lower rank, and
-// admins can also demote or disable each other. Nobody can change their own, so an admin is always
-// left.
+// What officers and admins do to other people's accounts. Each can change those of a lower rank,
+// and admins can also demote or disable each other. Nobody can change their own, so an admin is
+// always left.
 //
 // Nothing here sets a password or an address, since whoever can do that can sign in as anyone, and
 // read what's private to them. People choose their own passwords, by a link that's mailed to them.
-import server/backend { After, Staff, Tx }
+import server/backend { After, Staff, Tx, User }
 import server/members
 import server/password_reset
+import ../share/phone { PhoneNumber }
+import ./access
 import ./account
 import ./account { UserName }
 import ./account_mail
@@ -31,6 +33,8 @@ pub data Person {
   key id: Text,
   name: Text,
   email: Text,
+  phone: PhoneNumber?,
+  gauges: List<Text>,  // their names
   role: Role,
   is_invited: Bool,
   is_disabled: Bool,
@@ -38,10 +42,14 @@ pub data Person {
 }
 
 export query list(staff: Staff) -> List<Person> {
+  db = database.state()
+  gauges = db.gauges_in_order().map(((_, gauge)) => gauge)
   database.members().list().items.map(member => Person {
     id: member.id,
-    name: account.name_of(database.state(), member.id),
+    name: account.name_of(db, member.id),
     email: member.name,
+    phone: access.phone_of(db, User.of_staff(staff), member.id),
+    gauges: gauges.filter(gauge => gauge.volunteers.has(member.id)).map(gauge => Text(gauge.name)),
     role: roles.with_rank(member.role),
     is_invited: member.invited,
     is_disabled: member.disabled,
@@ -73,6 +81,7 @@ Invitation is backend.Change {
 export mutation withdraw(staff: Staff, edit db: State, edit tx: Tx, id: Text) {
   members.withdraw_invitation(edit tx, id, members.as_staff(staff), database)
   db.names.remove(id)
+  db.phones.remove(id)
   volunteers.take_off_every_gauge(edit db, id)
 }
 

@@ -7,6 +7,7 @@ import ./board
 import ./gauges
 import ./logbook
 import ./people
+import ./phones
 import ./readings
 import ./reset
 import ./state { database }
@@ -26,6 +27,7 @@ pub fn add(edit router: backend.Router) {
   gauges.add_routes(edit router)
   logbook.add_routes(edit router)
   people.add_routes(edit router)
+  phones.add_routes(edit router)
   readings.add_routes(edit router)
   reset.add_routes(edit router)
   volunteers.add_routes(edit router)

@@ -2,8 +2,10 @@
 // synced to a log on disk before the reply is sent.
 import calls
 import server/members
+import server/private_rows { Private }
 import server/saved_state
 import server/store
+import ../share/phone { PhoneNumber }
 import ../share/units { FreshHours, Level, Observation }
 import ./roles { Role }
 
@@ -33,9 +35,12 @@ pub GaugeIndexes is store.Indexes<Text, Gauge> {
 
 pub data Reading { level: Level, reporter_id: Text }
 
+pub data Phone { number: PhoneNumber }
+
 pub type State {
   // By user id. Show these to others, and not email addresses.
   pub names: store.Table<Text, UserName> = store.Table(),
+  pub phones: store.Table<Text, Private<Phone>> = store.Table(),                       // by user id
   pub gauges: store.Table<Text, Gauge, store.InMemory, GaugeIndexes> = store.Table(),  // by id
 
   // By gauge id and time of observation, so they're in that order whenever they were typed in.
@@ -64,11 +69,15 @@ pub State is saved_state.Stored {
   // This runs after every change, whichever mutation, job or sign-up made it. If a rule is broken,
   // nothing is saved. Each `proved require` has `stet prove` show that no mutation breaks its rule.
   fn rules(before: State, after: State, edit tx: saved_state.Tx) {
-    State { names, gauges, readings } = after
+    State { names, phones, gauges, readings } = after
     is_officer = tx.role >= Role.officer.rank()
 
     only_own_name = names.all_changes(before.names, (member_id, _, _) => member_id == tx.user_id)
     tx.guard_rule("only an officer can set someone else's name", only_own_name or is_officer)
+
+    own_phone = phones.all_changes(before.phones, (id, _, _) => is_officer or id == tx.user_id)
+    kept_own_phone = tx.keeps_rule("only its owner or an officer changes a phone number", own_phone)
+    proved require kept_own_phone
 
     same_gauges = gauges.all_changes(before.gauges, (_, _, _) => false)
     kept_gauges = tx.keeps_rule("only an officer changes the gauges", is_officer or same_gauges)

@@ -71,3 +71,9 @@ test "a reading's gauge is on the list" {
   expect not is_allowed("officer", db => db.readings.put(("gone", now), reading_by("officer")))
   expect not is_allowed("officer", db => db.gauges.remove("upper"))
 }
+
+test "only its owner or an officer changes a phone number" {
+  user = each("amina", "babul", "officer")
+  phone = Private("amina", Phone { number: "01712 000001" })
+  expect is_allowed(user, db => db.phones.put("amina", phone)) == (user != "babul")
+}

@@ -1,9 +1,12 @@
 // A user's own account.
 import ../../src/account
 import ./layout { Field, Shell }
+import ./phone_form { OwnPhoneForm }
+import ../../src/phones
 
 view AccountScreen() at "/account" in Shell {
   live name = await Server.account.my_name()
+  live phone = await Server.phones.mine()
   var is_changed = false
 
   <title>"Your account"</title>
@@ -11,6 +14,7 @@ view AccountScreen() at "/account" in Shell {
     <hgroup><h1>"Your account"</h1><p>{@name}</p></hgroup>
     <button on.click={Server.sign_out("/")}>"Sign out"</button>
   </header>
+  <OwnPhoneForm saved={@phone}/>
   <form
     class="card slim"
     on.submit={
@@ -34,7 +38,7 @@ view AccountScreen() at "/account" in Shell {
       required
       autocomplete="new-password"
     />
-    <button class="primary">"Change password"</button>
+    <button>"Change password"</button>
     <p role="status">
       if @is_changed { "Your password has been changed." }
     </p>

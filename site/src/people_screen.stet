@@ -1,78 +1,88 @@
 // The officers' list of accounts. For anyone else the query is refused, and they get the error
 // page.
+import fields
+import icons { Icon }
+import extra/data_table
 import ../../src/account
 import ../../src/people { Person }
 import ../../src/roles { Role }
-import ./layout { Field, Shell }
+import ./layout { Shell }
+import ./person_dialogs { InviteDialog, PersonDialog }
+
+pub data Row {
+  id: Text,
+  name: Text,
+  email: Text,
+  phone: Text,
+  gauges: Text,
+  role: Role,
+  note: Text,
+}
+
+pub Row is fields.Fields
+
+fn as_row(person: Person) -> Row {
+  Person { id, name, email, role, .. } = person
+  note = if person.is_disabled { "Disabled" } else if person.is_invited { "Invited" } else { "" }
+  Row { id, name, email, phone: person.phone else "", gauges: person.gauges.join(", "), role, note }
+}
 
 view PeopleScreen() at "/people" in Shell {
   live everyone = await Server.people.list()
   live me = await Server.account.me()
   live is_admin = @me?.is_admin else false
+  var is_inviting = false
+  var open_id: Text? = none
 
   <title>"People"</title>
-  <h1>"People"</h1>
-  <ul class="list">
-    for person in @everyone { <PersonRow person={person} is_admin={@is_admin}/> }
-  </ul>
-  <h2>"Invite someone"</h2>
-  <form
-    class="card"
-    on.submit={
-      await Server.people.invite(form)
-      form.reset()
-    }
-  >
-    <Field label="Their name" name="name" required autocomplete="off"/>
-    <Field label="Their email" name="email" type="email" required autocomplete="off"/>
-    <label>
-      "Their role"
-      <select name="role">
-        for role in Role.all.filter(it => @is_admin or it is :volunteer) key role {
-          <option value={role}>{role.name}</option>
-        }
-      </select>
-    </label>
-    if @is_admin {
-      <p class="muted">"An admin can demote or disable any other admin, including you."</p>
-    }
-    <button class="primary">"Invite"</button>
-  </form>
+  <header>
+    <hgroup>
+      <h1>"People"</h1>
+      <p>"To say who reads a gauge, go to " <a href="/gauges">"the list of gauges"</a> "."</p>
+    </hgroup>
+    <button class="primary" on.click={@is_inviting = true}>
+      <Icon name={icons.plus}/>"Invite someone"
+    </button>
+  </header>
+  <PeopleTable everyone={@everyone} on.open={@open_id = value}/>
+  if @is_inviting {
+    <InviteDialog is_admin={@is_admin} on.close={@is_inviting = false}/>
+  }
+  if @everyone.first_where(it => it.id == @open_id) is some(person) {
+    <PersonDialog person={person} is_admin={@is_admin} key={person.id} on.close={@open_id = none}/>
+  }
 }
 
-view PersonRow(person: Person, is_admin: Bool) {
-  <li tabindex="-1">
-    <div>
-      "{person.name} ({person.email})"
-      <small>
-        {person.role.name}
-        if person.is_invited { ", invited" }
-      </small>
-    </div>
-    if person.may_change {
-      for role in Role.all.filter(it => is_admin and it != person.role) key role {
-        <button
-          aria-label="Make {person.email} {role.name}"
-          on.click={await Server.people.set_role(person.id, role)}
+view PeopleTable(everyone: [Person], on.open: Text) {
+  live rows = everyone.map(as_row)
+  live columns = [
+    data_table.column("name", "Name"),
+    data_table.column("phone", "Phone"),
+    data_table.column("gauges", "Gauges", cell_class: "wrap"),
+    data_table.column("email", "Email"),
+    data_table.column("role", "Role"),
+    data_table.actions_column("Edit", width: 80),
+  ]
+  live table = data_table.table(@rows, row => row.id, @columns, default_sort: "name")
+
+  <data_table.Search table={@table}/>
+  <data_table.Table table={@table} label="People">
+    view cell(row, field) {
+      match field {
+        "name" => {
+          "{row.name} "
+          if not row.note.is_empty() { <span class="badge">{row.note}</span> }
+        }
+        "actions" => <button
+          class="ghost small"
+          aria-label="Edit {row.email}"
+          on.click={on.open(row.id)}
         >
-          "Make {role.name}"
+          "Edit"
         </button>
-      }
-      verb = if person.is_disabled { "Enable" } else { "Disable" }
-      <button
-        aria-label="{verb} {person.email}"
-        on.click={await Server.people.set_disabled(person.id, not person.is_disabled)}
-      >
-        {verb}
-      </button>
-      if person.is_invited {
-        <button
-          aria-label="Delete {person.email}"
-          on.click={await Server.people.withdraw(person.id)}
-        >
-          "Delete"
-        </button>
+        else => "{@table.cell_text(row, field)}"
       }
     }
-  </li>
+  </data_table.Table>
+  <data_table.Footer table={@table}/>
 }

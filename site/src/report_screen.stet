@@ -3,12 +3,15 @@ import ../../share/river_time
 import ../../src/logbook { OwnGauge }
 import ./layout { Shell }
 import ./peak_views { PeakOutlook }
+import ./phone_form { OwnPhoneForm }
 import ./reading_forms { ReadingForm, WithdrawButton }
 import ./river_clock { river_clock }
 import ./status_views { ConditionBadge, LatestReading }
+import ../../src/phones
 
 view ReportScreen() at "/report" in Shell {
   live own = await Server.logbook.own_gauges()
+  live phone = await Server.phones.mine()
   live clock = river_clock(@own.as_of)
 
   <title>"Your gauges"</title>
@@ -17,6 +20,7 @@ view ReportScreen() at "/report" in Shell {
     <p class="empty">"You have no gauge yet. Ask the duty officer to give you one."</p>
   }
   for gauge in @own.gauges { <OwnGaugeCard gauge={gauge} now={@clock.now}/> }
+  if @phone is none { <OwnPhoneForm saved={@phone}/> }
 }
 
 view OwnGaugeCard(gauge: OwnGauge, now: Moment) {
