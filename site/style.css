@@ -16,6 +16,7 @@ fieldset[name=code] { display: contents }
   --font-size: 15px;
   --water: light-dark(#7db9dd, #2f6f96);
   --crest: light-dark(#6d3bc0, #c5a8ff);
+  --caution: light-dark(#a85c00, #f3b651);
   --alarm: light-dark(#b9231c, #ff8f86);
 }
 
@@ -24,6 +25,6 @@ fieldset[name=code] { display: contents }
 /* A condition's color. None is green, since none means safe. */
 .is-unknown { --tone: light-dark(#596270, #a9b1bd) }
 .is-below { --tone: light-dark(#0b6291, #7cc4ee) }
-.is-near { --tone: light-dark(#a85c00, #f3b651) }
+.is-near { --tone: var(--caution) }
 .is-above { --tone: var(--alarm) }
 .is-unknown, .is-below, .is-near, .is-above { --tone-wash: color-mix(in srgb, var(--tone) 12%, transparent) }

@@ -6,6 +6,7 @@ import ../../src/account
 import ./layout { Shell }
 import ./account_screen
 import ./board_screen
+import ./calls_screen
 import ./gauges_screen
 import ./people_screen
 import ./report_screen
@@ -22,7 +23,7 @@ view SignInScreen() at "/sign-in" in Shell {
   task pass_on {
     run while @me is not none
 
-    if @me?.is_officer == true { router.replace("/") } else { router.replace("/report") }
+    if @me?.is_officer == true { router.replace("/calls") } else { router.replace("/report") }
   }
 
   <title>"Sign in"</title>

@@ -36,6 +36,7 @@ pub view Shell(children: view()) in Layout {
             <NavLink to="/report"><Icon name={icons.pencil_line}/>"Report"</NavLink>
           }
           if me.is_officer {
+            <NavLink to="/calls"><Icon name={icons.phone}/>"Calls"</NavLink>
             <NavLink to="/gauges"><Icon name={icons.ruler}/>"Gauges"</NavLink>
             <NavLink to="/people"><Icon name={icons.users}/>"People"</NavLink>
           }

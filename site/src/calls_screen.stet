@@ -1,0 +1,85 @@
+// The officer's list of volunteers to phone.
+import icons { Icon }
+import widgets/dialog { Dialog }
+import ../../share/phone { dialed }
+import ../../src/board { Station }
+import ../../src/call_list { Call, Contact }
+import ./layout { Shell }
+import ./peak_views { PeakOutlook }
+import ./reading_forms { ReadingForm }
+import ./river_clock { river_clock }
+import ./status_views { LatestReading }
+
+view CallsScreen() at "/calls" in Shell {
+  live list = await Server.call_list.ranked()
+  live clock = river_clock(@list.as_of)
+
+  // This is a copy, so that the form stays open if its gauge leaves the list meanwhile.
+  var entering: Station? = none
+
+  <title>"Who to phone"</title>
+  <header>
+    <hgroup>
+      <h1>"Who to phone"</h1>
+      <p>"Start at the top. Silent gauges with a peak due within 12 hours come first."</p>
+    </hgroup>
+  </header>
+  if @list.calls.is_empty() {
+    <p class="empty">"Nobody needs a call. No gauge is overdue, and no peak is near one."</p>
+  }
+  <ol class="calls">
+    for i, call in @list.calls {
+      <CallCard call={call} place={i + 1} now={@clock.now} on.enter={@entering = call.station}/>
+    }
+  </ol>
+  if @entering is some(station) {
+    <Dialog aria-label="A reading by phone" on.close={@entering = none}>
+      <div class="stack">
+        <h2>"A reading by phone"</h2>
+        <ReadingForm
+          station={station}
+          now={@clock.now}
+          key={station.id}
+          on.saved={@entering = none}
+        />
+        <button class="ghost" on.click={@entering = none}>"Cancel"</button>
+      </div>
+    </Dialog>
+  }
+}
+
+view CallCard(call: Call, place: Int, now: Moment, on.enter) {
+  live station = call.station
+
+  <li class="call card urgency-{call.urgency.name}">
+    <span class="place" aria-hidden="true">"{place}"</span>
+    <div class="why">
+      <h2><a href="/gauges/{call.id}">{@station.name}</a></h2>
+      <p class="reason">{call.urgency.label}</p>
+      <LatestReading status={@station.status} now={now}/>
+      <PeakOutlook station={@station} now={now}/>
+    </div>
+    <div class="who">
+      for contact in call.contacts { <ContactRow contact={contact}/> }
+      if call.contacts.is_empty() {
+        <p class="alert warning">
+          <span>"Nobody reads this gauge. " <a href="/gauges">"Give it to a volunteer."</a></span>
+        </p>
+      }
+      <button class="enter" aria-label="Enter a reading for {@station.name}" on.click={on.enter()}>
+        <Icon name={icons.pencil_line}/>"Enter a reading"
+      </button>
+    </div>
+  </li>
+}
+
+view ContactRow(contact: Contact) {
+  <div class="contact">
+    <strong>{contact.name}</strong>
+    if contact.phone is some(number) {
+      <a class="button dial" href="tel:{dialed(number)}"><Icon name={icons.phone}/>{number}</a>
+    } else {
+      <a href="/people">"Add a phone number"</a>
+    }
+  </div>
+}

@@ -1,0 +1,66 @@
+import ../share/condition { Status }
+import ../share/units { Level, Observation }
+import ./board { Arrival }
+import ./peaks { hour }
+
+// It's now hour 0. The danger mark is 20 m, and a reading lasts six hours.
+fn gauge(name: Str, read_at: Int?, peak_at: Int? = none, level: Level = 18.00) -> Station {
+  latest = read_at.map(number => Observation { at: hour(number), level })
+  var arrivals = List<Arrival>()
+  if peak_at is some(number) {
+    peak = Observation { at: hour(-30), level }
+    arrivals.push(Arrival {
+      expected_at: hour(number),
+      from_id: "",
+      from_name: "",
+      peak,
+      danger_mark: 20.00,
+      is_topped: false,
+    })
+  }
+
+  status = Status { danger_mark: 20.00, fresh_hours: 6, latest }
+  Station {
+    id: name,
+    name,
+    district: "",
+    hours_from_above: 1,
+    status,
+    recent: [],
+    peaks: [],
+    arrivals,
+  }
+}
+
+fn order(stations: [Station]) -> Text {
+  rank(stations, hour(0)).map(need => stations[need.index].name).join(", ")
+}
+
+test "a near peak with an old reading leads, however long others have been silent" {
+  stations = [
+    gauge("quiet", -1),
+    gauge("watched", -1, peak_at: 1),
+    gauge("never read", none),
+    gauge("far peak", -7, peak_at: 13),
+    gauge("high", -8, level: 20.00),
+    gauge("near peak", -6, peak_at: 12),
+    gauge("fresh with far peak", -5, peak_at: 13),
+  ]
+
+  expect order(stations) == "near peak, high, far peak, never read, watched"
+  expect order(stations.reversed()) == order(stations)
+}
+
+test "among equals, the sooner peak goes first, and then the older reading" {
+  stations = [
+    gauge("in five", -30, peak_at: 5),
+    gauge("in two", -7, peak_at: 2),
+    gauge("long due", -8, peak_at: -20),
+    gauge("just due", -9, peak_at: -1),
+  ]
+
+  expect order(stations) == "just due, long due, in two, in five"
+  expect order([gauge("a day", -24), gauge("never", none), gauge("a week", -168)])
+    == "never, a week, a day"
+  expect order([]) == ""
+}
