@@ -1,13 +1,15 @@
 // The officer's list of volunteers to phone.
+import calls
 import server/backend { Now, Staff, User }
 import ../share/phone { PhoneNumber }
 import ./access
 import ./account
 import ./board { River, Station }
-import ./state { State }
+import ./state { CallNote, CallOutcome, State }
 import ./urgency { Urgency }
 
-pub data Contact { key id: Text, name: Text, phone: PhoneNumber? }
+pub data LastCall { outcome: CallOutcome, at: Moment, officer: Text }
+pub data Contact { key id: Text, name: Text, phone: PhoneNumber?, last_call: LastCall? }
 
 // A gauge that nobody reads is listed too, with no contacts.
 pub data Call { key id: Text, urgency: Urgency, station: Station, contacts: List<Contact> }
@@ -17,15 +19,41 @@ pub data CallList { as_of: Moment, calls: List<Call> }
 export query ranked(staff: Staff, db: State, now: Now) -> CallList {
   River { as_of, stations } = board.river_at(db, now)
   officer = User.of_staff(staff)
-  calls = urgency.rank(stations, as_of).map(need => {
+  listed = urgency.rank(stations, as_of).map(need => {
     station = stations[need.index]
-    contacts = db.gauge(station.id).volunteers.map(id => contact(db, officer, id))
+    contacts = db.gauge(station.id).volunteers.map(id => contact(db, officer, id, as_of))
     Call { id: station.id, urgency: need.urgency, station, contacts }
   })
 
-  CallList { as_of, calls }
+  CallList { as_of, calls: listed }
 }
 
-fn contact(db: State, officer: User, id: Str) -> Contact {
-  Contact { id, name: account.name_of(db, id), phone: access.phone_of(db, officer, id) }
+fn contact(db: State, officer: User, id: Str, now: Moment) -> Contact {
+  Contact {
+    id,
+    name: account.name_of(db, id),
+    phone: access.phone_of(db, officer, id),
+    last_call: last_call(db, id, now),
+  }
+}
+
+const note_lasts = 6h
+
+fn last_call(db: State, person_id: Str, now: Moment) -> LastCall? {
+  CallNote { outcome, at, officer_id } = try db.call_notes.get(person_id)
+  if now - at > note_lasts { return none }
+  LastCall { outcome, at, officer: account.name_of(db, officer_id) }
+}
+
+// This tells the other officers who has been tried. The gauge keeps its place on the list, since
+// only a reading ends its silence.
+export mutation note_call(
+  staff: Staff,
+  edit db: State,
+  now: Now,
+  person_id: Text,
+  outcome: CallOutcome,
+) {
+  if not db.names.has(person_id) { fail calls.not_found("That person's account has gone.") }
+  db.call_notes.put(person_id, CallNote { outcome, at: now, officer_id: staff.id })
 }

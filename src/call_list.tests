@@ -5,6 +5,7 @@ import server/scenarios { anonymous, wait }
 import ./account { signed_in }
 import ./flood { flood }
 import ./main { play }
+import ./people { invited }
 import ./phones
 import ./readings { report_all }
 import ./volunteers { volunteer_at }
@@ -45,6 +46,27 @@ test "an open list follows a volunteer's report, without losing what the officer
     wait(3s)
     expect tab.texts(css(".call h2")) == ["Bahadurabad", "Sariakandi"]
     expect tab.value("Water level at Sirajganj (m)") == "12.1"
+  })
+}
+
+test "officers see each other's calls for a while, and the gauge stays at the top" {
+  play(() => {
+    river = flood()
+    _ = volunteer_at(river.officer, river.bahadurabad, "amina")
+    (first, second) =
+      (river.officer.open_tab("/calls"), invited("rina", :officer).0.open_tab("/calls"))
+    first.click("amina didn't answer")
+    wait(3s)
+    expect second.texts(css(".last-call")) == ["Didn't answer Admin just now"]
+    second.click("amina will read it")
+    wait(3s)
+    expect first.texts(css(".call:nth-child(1) .last-call"))
+      == ["Promised a reading to rina just now"]
+
+    first.close()
+    second.close()
+    wait(7h)
+    expect river.officer.open_tab("/calls").texts(css(".last-call")) == ["Not rung lately"]
   })
 }
 

@@ -82,6 +82,7 @@ export mutation withdraw(staff: Staff, edit db: State, edit tx: Tx, id: Text) {
   members.withdraw_invitation(edit tx, id, members.as_staff(staff), database)
   db.names.remove(id)
   db.phones.remove(id)
+  db.call_notes.remove(id)
   volunteers.take_off_every_gauge(edit db, id)
 }
 

@@ -37,6 +37,10 @@ pub data Reading { level: Level, reporter_id: Text }
 
 pub data Phone { number: PhoneNumber }
 
+pub type CallOutcome = no_answer | will_read
+
+pub data CallNote { outcome: CallOutcome, at: Moment, officer_id: Text }
+
 pub type State {
   // By user id. Show these to others, and not email addresses.
   pub names: store.Table<Text, UserName> = store.Table(),
@@ -45,6 +49,9 @@ pub type State {
 
   // By gauge id and time of observation, so they're in that order whenever they were typed in.
   pub readings: store.Table<(Text, Moment), Reading> = store.Table(),
+
+  // The last call to each volunteer, by their user id.
+  pub call_notes: store.Table<Text, CallNote> = store.Table(),
 }
 
 pub State is store.Tables
@@ -69,7 +76,7 @@ pub State is saved_state.Stored {
   // This runs after every change, whichever mutation, job or sign-up made it. If a rule is broken,
   // nothing is saved. Each `proved require` has `stet prove` show that no mutation breaks its rule.
   fn rules(before: State, after: State, edit tx: saved_state.Tx) {
-    State { names, phones, gauges, readings } = after
+    State { names, phones, gauges, readings, call_notes } = after
     is_officer = tx.role >= Role.officer.rank()
 
     only_own_name = names.all_changes(before.names, (member_id, _, _) => member_id == tx.user_id)
@@ -82,6 +89,10 @@ pub State is saved_state.Stored {
     same_gauges = gauges.all_changes(before.gauges, (_, _, _) => false)
     kept_gauges = tx.keeps_rule("only an officer changes the gauges", is_officer or same_gauges)
     proved require kept_gauges
+
+    same_calls = call_notes.all_changes(before.call_notes, (_, _, _) => false)
+    kept_calls = tx.keeps_rule("only an officer notes a call", is_officer or same_calls)
+    proved require kept_calls
 
     own_gauges = readings.all_changes(before.readings, (key, _, _) => {
       is_officer or (before.gauges.get(key.0) is some(gauge) and gauge.volunteers.has(tx.user_id))

@@ -77,3 +77,9 @@ test "only its owner or an officer changes a phone number" {
   phone = Private("amina", Phone { number: "01712 000001" })
   expect is_allowed(user, db => db.phones.put("amina", phone)) == (user != "babul")
 }
+
+test "only an officer notes a call" {
+  user = each("amina", "officer")
+  note = CallNote { outcome: :will_read, at: now, officer_id: user }
+  expect is_allowed(user, db => db.call_notes.put("amina", note)) == (user == "officer")
+}

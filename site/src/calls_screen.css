@@ -20,6 +20,8 @@ h2 a { color: inherit; text-decoration: none }
   display: flex; flex-wrap: wrap; align-items: center; justify-content: space-between; gap: .5rem 1rem;
   padding-bottom: .75rem; border-bottom: 1px solid var(--border);
 }
+.outcome { display: flex; flex-wrap: wrap; align-items: center; gap: .25rem; width: 100% }
+.last-call { flex: 1 1 12rem }
 .dial { font-variant-numeric: tabular-nums }
 .call:first-child .dial { border-color: transparent; background: var(--primary); color: var(--primary-foreground) }
 .enter { justify-self: start }

@@ -9,6 +9,7 @@ import ./peak_views { PeakOutlook }
 import ./reading_forms { ReadingForm }
 import ./river_clock { river_clock }
 import ./status_views { LatestReading }
+import ./wording { ago_text }
 
 view CallsScreen() at "/calls" in Shell {
   live list = await Server.call_list.ranked()
@@ -60,7 +61,7 @@ view CallCard(call: Call, place: Int, now: Moment, on.enter) {
       <PeakOutlook station={@station} now={now}/>
     </div>
     <div class="who">
-      for contact in call.contacts { <ContactRow contact={contact}/> }
+      for contact in call.contacts { <ContactRow contact={contact} now={now}/> }
       if call.contacts.is_empty() {
         <p class="alert warning">
           <span>"Nobody reads this gauge. " <a href="/gauges">"Give it to a volunteer."</a></span>
@@ -73,7 +74,7 @@ view CallCard(call: Call, place: Int, now: Moment, on.enter) {
   </li>
 }
 
-view ContactRow(contact: Contact) {
+view ContactRow(contact: Contact, now: Moment) {
   <div class="contact">
     <strong>{contact.name}</strong>
     if contact.phone is some(number) {
@@ -81,5 +82,29 @@ view ContactRow(contact: Contact) {
     } else {
       <a href="/people">"Add a phone number"</a>
     }
+    <div class="outcome">
+      <small class="last-call muted">
+        if contact.last_call is some(call) {
+          said = if call.outcome is :no_answer { "Didn't answer" } else { "Promised a reading to" }
+          "{said} {call.officer} {ago_text(call.at, now)}"
+        } else {
+          "Not rung lately"
+        }
+      </small>
+      <button
+        class="ghost small"
+        aria-label="{contact.name} didn't answer"
+        on.click={await Server.call_list.note_call(contact.id, :no_answer)}
+      >
+        <Icon name={icons.phone_missed}/>"Didn't answer"
+      </button>
+      <button
+        class="ghost small"
+        aria-label="{contact.name} will read it"
+        on.click={await Server.call_list.note_call(contact.id, :will_read)}
+      >
+        <Icon name={icons.check}/>"Will read it"
+      </button>
+    </div>
   </div>
 }
