@@ -19,6 +19,7 @@ test "each route keeps users apart" with scenarios {
     :shared("/_calls/reset/*"),
     :shared("/_calls/board/river"),
     :shared("/_calls/logbook/of_gauge"),
+    :shared("/_calls/notices/current"),
   ])
 }
 
@@ -98,8 +99,12 @@ fn set_up_users(name: Str) -> Customer {
     people: [user],
     staff: [copy admin, copy clerk],  // They may see every user's data.
     staff_only: [
-      "/_calls/people/*", "/_calls/gauges/*", "/_calls/volunteers/*", "/_calls/phones/set_for",
+      "/_calls/people/*",
+      "/_calls/gauges/*",
+      "/_calls/volunteers/*",
+      "/_calls/phones/set_for",
       "/_calls/call_list/*",
+      "/_calls/notices/* except /_calls/notices/current",
     ],
     refused: [(signed_out, "/_calls/account/my_name"), (clerk, only_for_admins)],
     leavers: [(leaver, admin.new_call(Server.people.set_disabled(leaver_id, true)))],

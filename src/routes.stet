@@ -7,6 +7,7 @@ import ./board
 import ./call_list
 import ./gauges
 import ./logbook
+import ./notices
 import ./people
 import ./phones
 import ./readings
@@ -28,6 +29,7 @@ pub fn add(edit router: backend.Router) {
   call_list.add_routes(edit router)
   gauges.add_routes(edit router)
   logbook.add_routes(edit router)
+  notices.add_routes(edit router)
   people.add_routes(edit router)
   phones.add_routes(edit router)
   readings.add_routes(edit router)

@@ -41,6 +41,25 @@ pub type CallOutcome = no_answer | will_read
 
 pub data CallNote { outcome: CallOutcome, at: Moment, officer_id: Text }
 
+pub type NoticeText = Text
+  where not it.is_blank() and it.char_count() <= 280, "Write a notice of up to 280 characters."
+
+pub type NoticeKind = update | warning
+
+pub data Notice {
+  kind: NoticeKind,
+  text: NoticeText,
+  author_id: Text,
+  published_at: Moment,
+  ends_at: Moment,
+}
+
+pub data NoticeIndexes { ends_at: store.Index<Moment> }
+
+pub NoticeIndexes is store.Indexes<Text, Notice> {
+  fn add_keys(edit self, _id: Text, notice: Notice) { @ends_at.add(notice.ends_at) }
+}
+
 pub type State {
   // By user id. Show these to others, and not email addresses.
   pub names: store.Table<Text, UserName> = store.Table(),
@@ -52,6 +71,7 @@ pub type State {
 
   // The last call to each volunteer, by their user id.
   pub call_notes: store.Table<Text, CallNote> = store.Table(),
+  pub notices: store.Table<Text, Notice, store.InMemory, NoticeIndexes> = store.Table(),  // by id
 }
 
 pub State is store.Tables
@@ -76,7 +96,7 @@ pub State is saved_state.Stored {
   // This runs after every change, whichever mutation, job or sign-up made it. If a rule is broken,
   // nothing is saved. Each `proved require` has `stet prove` show that no mutation breaks its rule.
   fn rules(before: State, after: State, edit tx: saved_state.Tx) {
-    State { names, phones, gauges, readings, call_notes } = after
+    State { names, phones, gauges, readings, call_notes, notices } = after
     is_officer = tx.role >= Role.officer.rank()
 
     only_own_name = names.all_changes(before.names, (member_id, _, _) => member_id == tx.user_id)
@@ -89,6 +109,11 @@ pub State is saved_state.Stored {
     same_gauges = gauges.all_changes(before.gauges, (_, _, _) => false)
     kept_gauges = tx.keeps_rule("only an officer changes the gauges", is_officer or same_gauges)
     proved require kept_gauges
+
+    same_notices = notices.all_changes(before.notices, (_, _, _) => false)
+    kept_notices =
+      tx.keeps_rule("only an officer publishes or takes down a notice", is_officer or same_notices)
+    proved require kept_notices
 
     same_calls = call_notes.all_changes(before.call_notes, (_, _, _) => false)
     kept_calls = tx.keeps_rule("only an officer notes a call", is_officer or same_calls)

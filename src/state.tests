@@ -9,12 +9,23 @@ fn gauge_at(downstream: Duration) -> Gauge {
 
 fn reading_by(reporter_id: Str) -> Reading { Reading { level: 23.00, reporter_id } }
 
+fn notice_by(author_id: Str) -> Notice {
+  Notice {
+    kind: :warning,
+    text: "Move to the shelter.",
+    author_id,
+    published_at: now,
+    ends_at: now + 6h,
+  }
+}
+
 // Amina and Babul read the upper gauge, and Amina has reported it an hour ago.
 fn sample_state() -> State {
   var sample = State {}
   sample.gauges.insert("upper", Gauge { ..gauge_at(0h), volunteers: ["amina", "babul"] })
   sample.gauges.insert("lower", gauge_at(8h))
   sample.readings.insert(("upper", now - 1h), reading_by("amina"))
+  sample.notices.insert("up", notice_by("officer"))
   sample
 }
 
@@ -82,4 +93,16 @@ test "only an officer notes a call" {
   user = each("amina", "officer")
   note = CallNote { outcome: :will_read, at: now, officer_id: user }
   expect is_allowed(user, db => db.call_notes.put("amina", note)) == (user == "officer")
+}
+
+test "only an officer publishes or takes down a notice" {
+  user = each("amina", "officer", "")
+  is_officer = user == "officer"
+  expect is_allowed(user, db => db.notices.put("new", notice_by(user))) == is_officer
+  expect is_allowed(user, db => db.notices.put("up", Notice {
+    ..notice_by("officer"),
+    ends_at: now,
+  })) == is_officer
+
+  expect is_allowed(user, db => db.notices.remove("up")) == is_officer
 }

@@ -8,6 +8,7 @@ import ./account_screen
 import ./board_screen
 import ./calls_screen
 import ./gauges_screen
+import ./notices_screen
 import ./people_screen
 import ./report_screen
 import ./reset_screens

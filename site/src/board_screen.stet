@@ -1,16 +1,20 @@
 // The public board.
 import ../../src/board { Station }
+import ../../src/notices
 import ./headline { Headline }
 import ./hydrograph { ChartKey, Hydrograph }
 import ./layout { Shell }
+import ./notice_views { NoticeCard }
 import ./peak_views { PeakOutlook }
 import ./river_clock { river_clock }
 import ./status_views { ConditionBadge, LatestReading }
 
 view BoardScreen() at "/" in Shell {
   live river = await Server.board.river()
+  live published = await Server.notices.current()
   live clock = river_clock(@river.as_of)
 
+  for notice in @published if notice.ends_at > @clock.now { <NoticeCard notice={notice}/> }
   if @river.stations.is_empty() {
     <h1>"The river"</h1>
     <p class="empty">"No gauges have been listed yet."</p>

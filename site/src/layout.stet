@@ -37,6 +37,7 @@ pub view Shell(children: view()) in Layout {
           }
           if me.is_officer {
             <NavLink to="/calls"><Icon name={icons.phone}/>"Calls"</NavLink>
+            <NavLink to="/notices"><Icon name={icons.megaphone}/>"Notices"</NavLink>
             <NavLink to="/gauges"><Icon name={icons.ruler}/>"Gauges"</NavLink>
             <NavLink to="/people"><Icon name={icons.users}/>"People"</NavLink>
           }

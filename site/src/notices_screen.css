@@ -1,0 +1,2 @@
+textarea { min-height: 7rem }
+.ended { filter: grayscale(1) }
