@@ -52,12 +52,22 @@ fn is_seen_lower_down(posts: [Post], source: Size, peak: Peak, target: Size) -> 
   require source < target < posts.size
 
   posts[source + 1..target + 1].any(post => {
-    post.peaks.any(lower => is_same_peak(peak, lower, post.downstream - posts[source].downstream))
+    travel = post.downstream - posts[source].downstream
+    post.peaks.any(lower => is_same_peak(peak, lower, travel, posts[source].peaks))
   })
 }
 
-// A peak that came in under half the usual time was an earlier one, or local rain. One that has
-// been topped was a ripple on the way up. Neither may cancel the warning.
-fn is_same_peak(upper: Peak, lower: Peak, travel: Duration) -> Bool {
-  not lower.is_topped and lower.held_until >= upper.top.at + travel / 2
+// Whether `lower` shows that `upper` has arrived. `siblings` are all the peaks at upper's gauge.
+fn is_same_peak(upper: Peak, lower: Peak, travel: Duration, siblings: [Peak]) -> Bool {
+  // One that has been topped was a ripple on the way up.
+  if lower.is_topped { return false }
+
+  // One that came in under half the usual time was an earlier wave, or local rain.
+  early_by = upper.top.at + travel - lower.held_until
+  if early_by > travel / 2 { return false }
+
+  // When two peaks travel close together, the first to arrive mustn't be taken for the second.
+  not siblings.any(other => {
+    other.top.at < upper.top.at and (other.top.at + travel - lower.top.at).abs() < early_by
+  })
 }

@@ -54,3 +54,8 @@ test "a flat top is expected from its start, and until a day after its end" {
   flat = [(7, 100), (10, 150), (40, 150), (43, 140)]
   expect expected([], 72, top: flat) == ["", "0@18", "0@32"]
 }
+
+test "the first of two peaks doesn't cancel the second when it arrives" {
+  twice = [(7, 100), (10, 150), (11, 140), (13, 190), (14, 180)]
+  expect expected([(15, 100), (18, 150), (19, 140)], 19, top: twice) == ["", "0@21", "1@32 0@35"]
+}
