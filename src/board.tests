@@ -165,3 +165,17 @@ test "the headline says so if the river has risen again behind the crest" with t
     )
   })
 }
+
+test "going Back with no connection doesn't make an old reading fresh again" with test_tabs {
+  play(() => {
+    officer = signed_in("admin")
+    gauge = list_jamuna(officer).noonkhawa
+    officer.send(Server.readings.report(gauge, 24.00, readings.scene_start - 6h + 3m, false))
+    tab = open_tab("/")
+    tab.click("Noonkhawa")
+    tab.set_network(:offline)
+    wait(4m)
+    tab.back()
+    expect tab.address() == "/" and tab.texts(css(".station .condition"))[0] == "Unknown"
+  })
+}
