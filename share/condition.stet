@@ -14,6 +14,8 @@ const near_danger: Metres = 0.50
 // All that a gauge's condition depends on, apart from the time.
 pub data Status { danger_mark: Level, fresh_hours: FreshHours, latest: Observation? }
 
+pub fn Status.overdue_at(self) -> Moment? { (try @latest).at + 1h * @fresh_hours }
+
 pub fn Status.condition(self, now: Moment) -> Condition {
   // An overdue gauge is unknown, and so is one that has never been read. No other is.
   claim (result is :unknown)

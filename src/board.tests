@@ -24,6 +24,7 @@ test "the board shows each fresh level, and an overdue gauge as unknown" with te
     report_all(officer, river.chilmari, [(7, 21.00)])
     report_all(officer, river.bahadurabad, [(100, 19.25)])
     tab = open_tab("/")
+    expect tab.texts(css("h1")) == ["The river is over the danger mark at Noonkhawa"]
     expect tab.texts(css(".station h3")) == ["Noonkhawa", "Chilmari", "Bahadurabad", "Sirajganj"]
     expect tab.texts(css(".station .condition"))
       == ["Above danger", "Unknown", "Unknown", "Unknown"]

@@ -22,6 +22,7 @@ test "the officer phones the silent gauge in the crest's way, and it drops down 
     expect tab.texts(css(".call h2")) == ["Bahadurabad", "Sirajganj", "Sariakandi"]
     expect tab.texts(css(".reason"))
       == ["Peak near, reading overdue", "Reading overdue", "Peak near, read recently"]
+    expect tab.texts(css(".condition")) == ["Unknown", "Unknown", "Near danger"]
     expect tab.texts(css(".contact strong")) == ["amina", "babul"]
     expect tab.attribute("01712 000001", "href") == "tel:01712000001"
     expect tab.has_text(css(".call:nth-child(2)"), "Nobody reads this gauge.")
@@ -57,11 +58,11 @@ test "officers see each other's calls for a while, and the gauge stays at the to
       (river.officer.open_tab("/calls"), invited("rina", :officer).0.open_tab("/calls"))
     first.click("amina didn't answer")
     wait(3s)
-    expect second.texts(css(".last-call")) == ["Didn't answer Admin just now"]
+    expect second.texts(css(".last-call")) == ["No answer (Admin rang just now)"]
     second.click("amina will read it")
     wait(3s)
     expect first.texts(css(".call:nth-child(1) .last-call"))
-      == ["Promised a reading to rina just now"]
+      == ["Will read it (rina rang just now)"]
 
     first.close()
     second.close()

@@ -29,8 +29,13 @@ test "signing in takes a volunteer to their own gauges, and to no others" {
     tab = open_tab("/sign-in", browser: "phone")
     sign_in_by_form(tab, "amina", "a-password")
     expect tab.address() == "/report" and tab.texts(css("article h2")) == ["Chilmari"]
+    expect tab.is_visible("The next reading is needed by today at 18:00.")
     newcomer = joined("babul").open_tab("/report")
     expect newcomer.is_visible("You have no gauge yet. Ask the duty officer to give you one.")
+    newcomer.close()
+    tab.close()
+    wait(3h)
+    expect open_tab("/report", browser: "phone").is_visible("A reading is needed now.")
   })
 }
 

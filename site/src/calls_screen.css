@@ -12,7 +12,7 @@
 .why > * { margin: 0 }
 h2 { font-size: 1.35rem; line-height: 2.1rem }
 h2 a { color: inherit; text-decoration: none }
-.why .reason { margin-top: -.6rem; color: var(--tone); font-weight: 600 }
+.why .reason { margin-top: -.4rem; color: var(--tone); font-weight: 600 }
 
 .who { display: grid; grid-column: 1 / -1; gap: .75rem; align-content: start }
 .who > * { margin: 0 }

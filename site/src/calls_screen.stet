@@ -8,7 +8,7 @@ import ./layout { Shell }
 import ./peak_views { PeakOutlook }
 import ./reading_forms { ReadingForm }
 import ./river_clock { river_clock }
-import ./status_views { LatestReading }
+import ./status_views { ConditionBadge, LatestReading }
 import ./wording { ago_text }
 
 view CallsScreen() at "/calls" in Shell {
@@ -42,8 +42,9 @@ view CallsScreen() at "/calls" in Shell {
           now={@clock.now}
           key={station.id}
           on.saved={@entering = none}
-        />
-        <button class="ghost" on.click={@entering = none}>"Cancel"</button>
+        >
+          <button type="button" on.click={@entering = none}>"Cancel"</button>
+        </ReadingForm>
       </div>
     </Dialog>
   }
@@ -55,7 +56,10 @@ view CallCard(call: Call, place: Int, now: Moment, on.enter) {
   <li class="call card urgency-{call.urgency.name}">
     <span class="place" aria-hidden="true">"{place}"</span>
     <div class="why">
-      <h2><a href="/gauges/{call.id}">{@station.name}</a></h2>
+      <div class="row">
+        <h2><a href="/gauges/{call.id}">{@station.name}</a></h2>
+        <ConditionBadge condition={@station.status.condition(now)}/>
+      </div>
       <p class="reason">{call.urgency.label}</p>
       <LatestReading status={@station.status} now={now}/>
       <PeakOutlook station={@station} now={now}/>
@@ -85,8 +89,8 @@ view ContactRow(contact: Contact, now: Moment) {
     <div class="outcome">
       <small class="last-call muted">
         if contact.last_call is some(call) {
-          said = if call.outcome is :no_answer { "Didn't answer" } else { "Promised a reading to" }
-          "{said} {call.officer} {ago_text(call.at, now)}"
+          said = if call.outcome is :no_answer { "No answer" } else { "Will read it" }
+          "{said} ({call.officer} rang {ago_text(call.at, now)})"
         } else {
           "Not rung lately"
         }

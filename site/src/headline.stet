@@ -29,7 +29,7 @@ pub view Headline(stations: [Station], now: Moment) {
       if @next is some(Featured { index, arrival }) {
         <CrestNews name={stations[index].name} arrival={arrival} now={now}/>
       } else {
-        <h1>"No peak is being followed"</h1>
+        <h1>{quiet_headline(stations, now)}</h1>
         <p>
           "A peak is only recognized once a lower reading follows it, so the river may still be rising."
         </p>
@@ -38,6 +38,15 @@ pub view Headline(stations: [Station], now: Moment) {
     </div>
     <Strip stations={stations} next={@next} now={now}/>
   </div>
+}
+
+// With no peak to follow, high water is still the news.
+fn quiet_headline(stations: [Station], now: Moment) -> Text {
+  match stations.filter(station => station.status.condition(now) is :above) {
+    [] => "No peak is being followed"
+    [only] => "The river is over the danger mark at {only.name}"
+    high => "The river is over the danger mark at {high.size} gauges"
+  }
 }
 
 view CrestNews(name: Str, arrival: Arrival, now: Moment) {

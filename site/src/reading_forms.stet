@@ -9,7 +9,8 @@ import ../../src/board { Station }
 import ../../src/readings
 import ./layout { Field }
 
-pub view ReadingForm(station: Station, now: Moment, on.saved) {
+// `children` goes beside the form's own button.
+pub view ReadingForm(station: Station, now: Moment, on.saved, children: view()) {
   var is_earlier = false
 
   // The day and the clock are only drawn for an earlier reading. Returns whether it was saved.
@@ -71,7 +72,7 @@ pub view ReadingForm(station: Station, now: Moment, on.saved) {
         <Field label="Bangladesh time" name="clock" type="time" required/>
       </div>
     }
-    <button class="primary">"Send the reading"</button>
+    <div class="row"><button class="primary">"Send the reading"</button>children()</div>
   </form>
 }
 
