@@ -1,5 +1,6 @@
 import calls { Edit }
 import server/access_test { Customer }
+import server/request_search
 import server/scenarios { anonymous }
 import server/two_worlds
 import ./account { joined, signed_in }
@@ -9,6 +10,7 @@ import ./people { invited }
 import ./readings { report_all, withdrawal }
 import ./volunteers { volunteer_at }
 import ./phones
+import ./notices
 
 // This fails if a user can see or change what's another's, or use what's only for staff. It finds
 // each export by itself. What the app is meant to share is listed here.
@@ -23,7 +25,12 @@ test "each route keeps users apart" with scenarios {
   ])
 }
 
-// The test above lets a `:shared` route send anything. Each of the rest plays a scene twice,
+test "no request breaks a rule or panics" (seed: request_search.Seed) with scenarios {
+  set_time_limit(5m)
+  request_search.run(play_on_a_river, seed, set_up_users)
+}
+
+// The first test lets a `:shared` route send anything. Each of the rest plays a scene twice,
 // changing only a secret, and fails if any route then sends an outsider something different.
 test "only an officer can tell what a member's email address is" with scenarios {
   set_time_limit(5m)
@@ -61,7 +68,8 @@ test "only its owner and the officers can tell what a phone number is" with scen
   two_worlds.run(play, worlds => {
     admin = signed_in("admin")
     gauge = list_jamuna(admin).chilmari
-    (amina, babul) = (volunteer_at(admin, gauge, "amina").0, volunteer_at(admin, gauge, "babul").0)
+    ((amina, amina_id), (babul, _)) =
+      (volunteer_at(admin, gauge, "amina"), volunteer_at(admin, gauge, "babul"))
     report_all(amina, gauge, [(9, 23.10)])
     _ = worlds.secretly_either(
       owner: amina,
@@ -69,6 +77,9 @@ test "only its owner and the officers can tell what a phone number is" with scen
       () => amina.post_call(Server.phones.set_mine(Edit.of(none, "01712 000001"))),
       () => amina.post_call(Server.phones.set_mine(Edit.of(none, "01712 000002"))),
     )
+
+    // An Edit is refused if it doesn't begin from the saved value, which could confirm a guess.
+    _ = babul.post_call(Server.phones.set_for(amina_id, Edit.of("01712 000001", none)))
   })
 }
 
@@ -89,9 +100,13 @@ fn play_on_a_river(scene: fn()) {
 fn set_up_users(name: Str) -> Customer {
   (signed_out, admin) = (joined("old-{name}"), signed_in("admin"))
   gauge = add_at_bottom(admin, name)
-  (user, _) = volunteer_at(admin, gauge, name)
+  (user, user_id) = volunteer_at(admin, gauge, name)
   report_all(user, gauge, [(2, 23.00), (1, 23.10)])
   user.send(withdrawal(gauge, 2, 23.00))
+  stretch = admin.send(Server.gauges.list()).last()?.stretch else panic("it's below the others")
+  _ = admin.send(Server.gauges.set_travel(stretch.from_id, gauge, Edit.of(8.0, 9.0)))
+  _ = admin.send(Server.phones.set_for(user_id, Edit.of(none, "01712 000001")))
+  admin.send(Server.notices.publish("The ferry isn't running.", :update, 72))
   expect signed_out.post("/_calls/sign_out", "").status() == 204
   ((clerk, _), (leaver, leaver_id)) =
     (invited("clerk-{name}", :officer), invited("left-{name}", :officer))
