@@ -5,6 +5,7 @@
 - **When is a gauge overdue?** The brief doesn't say. The officer sets it for each gauge, and it starts at 6 hours.
 - **When is a peak near?** From 12 hours before it's due.
 - **May the officer enter a reading?** Yes, for any gauge, since a phone call is how a silent gauge gets read. It's saved in the officer's name.
+- **Should the screens be in Bangla?** They're in English. Names and notices can be in any script.
 
 ## Rules that always hold
 Who may do what:
@@ -27,3 +28,28 @@ Who may do what:
 9. Only an officer publishes or takes down a notice.
 10. Only an officer changes the gauges, or who reads them.
 11. A phone number is seen and changed only by its owner and the officers.
+
+## Other rules
+Readings:
+- A level is in metres, to the centimetre. Every time is Bangladesh's, whatever the device's zone.
+- A reading is dated to the minute, and can be up to a week old. A gauge has one for each minute. The same level again is ignored, and a different one is refused until the first is withdrawn.
+- A level that's over 1 m from the nearest reading in time has to be confirmed. So does a first reading that's over 10 m from the danger mark.
+- A level at the danger mark counts as above danger, and one within 50 cm under it as near danger.
+- An overdue gauge's summary gives its old level only if that was at or over the danger mark. Its chart and its table still have every reading, and the table has the newest 500.
+
+Peaks:
+- A flat top is one peak, which is dated from its first reading. Peaks are looked for in the last 14 days.
+- Once a lower gauge has had the same peak, the gauges below it go by that sighting. It isn't the same peak if it came in under half the usual time, if that gauge has since read higher, or if it came early and an earlier peak fits it better.
+- A peak that nobody has seen arrive is still listed for 24 hours after it was due, counted from the end of a flat top.
+- The board's headline is the next arrival, and stays with it for 3 hours after it's due.
+
+The call list:
+- Its order is: overdue with a peak near, overdue and last seen above danger, overdue, and then read recently with a peak near. Within each, the sooner peak goes first, and then the older reading.
+- A gauge with no volunteer is listed too.
+- A note of a call shows for 6 hours, and doesn't change the order.
+
+Gauges, people and notices:
+- No two gauges have the same name or the same place. Adding, moving or removing one leaves the travel times between the others as they were.
+- Removing a gauge deletes its readings.
+- Anyone can join, as a volunteer with no gauges. Disabling someone takes them off their gauges, and enabling them doesn't give those back.
+- A notice has up to 280 characters, can't be edited, and ends by itself within 72 hours. Warnings are shown before updates. Visitors aren't told which officer wrote one.
