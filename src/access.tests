@@ -100,12 +100,12 @@ fn play_on_a_river(scene: fn()) {
 fn set_up_users(name: Str) -> Customer {
   (signed_out, admin) = (joined("old-{name}"), signed_in("admin"))
   gauge = add_at_bottom(admin, name)
-  (user, user_id) = volunteer_at(admin, gauge, name)
+  (user, _) = volunteer_at(admin, gauge, name)
   report_all(user, gauge, [(2, 23.00), (1, 23.10)])
   user.send(withdrawal(gauge, 2, 23.00))
   stretch = admin.send(Server.gauges.list()).last()?.stretch else panic("it's below the others")
   _ = admin.send(Server.gauges.set_travel(stretch.from_id, gauge, Edit.of(8.0, 9.0)))
-  _ = admin.send(Server.phones.set_for(user_id, Edit.of(none, "01712 000001")))
+  _ = user.send(Server.phones.set_mine(Edit.of(none, "01712 000001")))
   admin.send(Server.notices.publish("The ferry isn't running.", :update, 72))
   expect signed_out.post("/_calls/sign_out", "").status() == 204
   ((clerk, _), (leaver, leaver_id)) =

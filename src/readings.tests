@@ -75,11 +75,11 @@ test "a surprising level is only saved once it has been checked" {
 
 test "of two volunteers who disagree about the same minute, one is told" {
   play(() => {
+    officer = signed_in("admin")
+    gauge = list_jamuna(officer).chilmari
+    readers = ["amina", "babul"].map(name => volunteer_at(officer, gauge, name).0)
+    levels: [Level] = [23.10, 23.15]
     simulate(only: [], () => {
-      officer = signed_in("admin")
-      gauge = list_jamuna(officer).chilmari
-      readers = ["amina", "babul"].map(name => volunteer_at(officer, gauge, name).0)
-      levels: [Level] = [23.10, 23.15]
       replies = tasks.map_index(2, i => {
         readers[i].post_call(Server.readings.report(gauge, levels[i], scene_start, false))
       })

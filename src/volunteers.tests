@@ -35,11 +35,11 @@ test "an officer gives a gauge to a volunteer, and takes it back" with test_tabs
 
 test "officers who assign at the same moment keep each other's volunteers" {
   play(() => {
+    officer = signed_in("admin")
+    gauge = list_jamuna(officer).chilmari
+    (amina, babul) = (invited("amina").1, invited("babul").1)
+    ids = [copy amina, amina, babul]
     simulate(only: [], () => {
-      officer = signed_in("admin")
-      gauge = list_jamuna(officer).chilmari
-      (amina, babul) = (invited("amina").1, invited("babul").1)
-      ids = [copy amina, amina, babul]
       _ = tasks.map_index(3, i => officer.post_call(Server.volunteers.assign(gauge, ids[i])))
       expect volunteer_counts(officer) == [0, 2, 0]
     })
