@@ -180,3 +180,23 @@ test "going Back with no connection doesn't make an old reading fresh again" wit
     expect tab.address() == "/" and tab.texts(css(".station .condition"))[0] == "Unknown"
   })
 }
+
+test "with two peaks, a gauge shows its last and those below are told of both" with test_tabs {
+  play(() => {
+    officer = signed_in("admin")
+    gauge = list_jamuna(officer).noonkhawa
+    report_all(officer, gauge, [(7, 26.00), (6, 26.50), (5, 26.20), (3, 26.30), (2, 26.10)])
+    tab = open_tab("/")
+    expect tab.texts(css(".station .outlook p"))[..5] == [
+      "Peaked today at 12:00",
+      "at 26.30 m",
+      "Peak expected today at 17:00",
+      "in 2 h, from Noonkhawa",
+      "Another today at 20:00, from Noonkhawa",
+    ]
+
+    report_all(officer, gauge, [(1, 26.40)])
+    wait(3s)
+    expect tab.is_visible("at 26.30 m, and has risen higher since")
+  })
+}

@@ -126,3 +126,13 @@ test "an officer withdraws a volunteer's reading from the gauge's screen, and ad
     expect tab.texts(css("tbody td:nth-child(2)")) == ["23.10", "23.00"]
   })
 }
+
+test "an overdue gauge is unknown on its own screen, and on its volunteer's" {
+  play(() => {
+    amina = amina_at_chilmari()
+    gauge = amina.send(Server.logbook.own_gauges()).gauges[0].id
+    wait(3h)
+    tab = amina.open_tab(each("/report", "/gauges/{gauge}"))
+    expect tab.texts(css(".condition, .latest p")) == ["Unknown", "Overdue. Last read 6 h ago."]
+  })
+}

@@ -1,9 +1,10 @@
+import calls { Edit }
 import tasks
 import test_tabs { css, role }
 import server/scenarios
 import server/scenarios { TestClient }
 import ./account { signed_in }
-import ./gauges { list_jamuna }
+import ./gauges { described, list_jamuna }
 import ./main { play }
 import ./people { invited }
 
@@ -56,6 +57,21 @@ test "someone who is disabled loses their gauges, and can't be given another" {
     expect volunteer_counts(officer) == [0, 1, 0]
     expect officer.send(Server.volunteers.assign(river.chilmari, id)) fails e
       and e.message == "That person's account has been disabled."
+  })
+}
+
+test "a gauge keeps its volunteers through an edit, but not one whose invitation is withdrawn" {
+  play(() => {
+    officer = signed_in("admin")
+    gauge = list_jamuna(officer).chilmari
+    officer.send(Server.people.invite("amina", "amina@example.com", :volunteer))
+    invitee = officer.send(Server.people.list()).first_where(it => it.is_invited) else never
+    officer.send(Server.volunteers.assign(gauge, invitee.id))
+    change = Edit.of(described("Chilmari", 23.25), described("Chilmari", 23.70))
+    _ = officer.send(Server.gauges.update(gauge, change))
+    expect volunteer_counts(officer) == [0, 1, 0]
+    officer.send(Server.people.withdraw(invitee.id))
+    expect volunteer_counts(officer) == [0, 0, 0]
   })
 }
 
