@@ -1,7 +1,7 @@
 # Notes
 
 ## Open questions
-- **How small a rise and fall is a peak?** The brief sets no least size, so one centimetre counts. A ripple can then be announced as a peak. That seemed better than missing a real one.
+- **How small a rise and fall is a peak?** The brief sets no least size, so one centimetre counts, unless it's a ripple: a top with higher water before or after it, and no dip of 10 cm between. Without that, ordinary wobbles gave dozens of peaks. A wobble on a rising river is still announced until a higher reading comes.
 - **When is a gauge overdue?** The brief doesn't say. The officer sets it for each gauge, and it starts at 6 hours.
 - **When is a peak near?** From 12 hours before it's due.
 - **May the officer enter a reading?** Yes, for any gauge, since a phone call is how a silent gauge gets read. It's saved in the officer's name.
@@ -19,7 +19,7 @@ Who may do what:
 
 1. A peak is recognized only after a lower reading follows it.
 2. Readings count in the order in which they were observed, whenever they were typed in.
-3. A peak is expected at each gauge below after the usual travel time, and never at a gauge above.
+3. A peak that isn't a ripple is expected at each gauge below after the usual travel time, and never at a gauge above.
 4. An overdue gauge is shown as unknown and never as safe. So is one that has never been read. That holds on a page that has lost its connection too.
 5. The call list is led by the gauges whose peak is near and whose reading is overdue. No overdue gauge is left off it.
 6. Volunteers report only their own gauges, and nobody reports in someone else's name.

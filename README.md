@@ -19,7 +19,7 @@ Proved for every change that the server can save, and checked again as each is s
 - Only its owner or an officer changes a phone number.
 
 Proved for the function that decides:
-- Every peak has a real, lower reading that was observed before it, and another after it. Among readings in time order, none that's higher than both its neighbors is missed.
+- Every peak has a real, lower reading that was observed before it, and another after it. Among readings in time order, none that's higher than both its neighbors is missed. Which of those are then set aside as ripples is only tested.
 - A peak is only expected below where it was seen, exactly the travel time later. It isn't dropped before it's due unless a gauge on the way has had a peak of its own. Whether that was the same peak is only tested.
 - A gauge's condition is unknown exactly when it's overdue or has never been read. One that was last read at or over its danger mark is never below or near danger.
 - Every gauge that's overdue or has a peak near is on the call list, and those that are both come before all the others. The rest of the order is only tested.

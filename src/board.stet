@@ -44,7 +44,7 @@ pub fn river_at(db: State, now: Moment) -> River {
   gauges = db.gauges_in_order()
   posts = gauges.map(((id, gauge)) => Post {
     downstream: gauge.downstream,
-    peaks: peaks.find(db.observations(id, since: as_of - searched)),
+    peaks: peaks.find(db.observations(id, since: as_of - searched)).filter(it => not it.is_ripple),
   })
 
   var stations = List<Station>()

@@ -200,3 +200,17 @@ test "with two peaks, a gauge shows its last and those below are told of both" w
     expect tab.is_visible("at 26.30 m, and has risen higher since")
   })
 }
+
+test "ripples on a falling river aren't announced, and further peaks are counted" with test_tabs {
+  play(() => {
+    officer = signed_in("admin")
+    gauge = list_jamuna(officer).noonkhawa
+    report_all(officer, gauge, [(9, 26.00), (8, 26.50), (7, 26.40), (6, 26.42), (5, 26.00)])
+    tab = open_tab("/")
+    outlook = css(".station:nth-child(3) .outlook p")
+    expect tab.texts(outlook) == ["Peak expected tomorrow at 05:00", "in 14 h, from Noonkhawa"]
+    report_all(officer, gauge, [(4, 26.30), (3, 26.00), (2, 26.20), (1, 26.00)])
+    wait(3s)
+    expect tab.texts(outlook)[2] == "Another tomorrow at 09:00, from Noonkhawa, and 1 more"
+  })
+}

@@ -59,7 +59,7 @@ fn is_seen_lower_down(posts: [Post], source: Size, peak: Peak, target: Size) -> 
 
 // Whether `lower` shows that `upper` has arrived. `siblings` are all the peaks at upper's gauge.
 fn is_same_peak(upper: Peak, lower: Peak, travel: Duration, siblings: [Peak]) -> Bool {
-  // One that has been topped was a ripple on the way up.
+  // One that has been topped was only a step on the way up.
   if lower.is_topped { return false }
 
   // One that came in under half the usual time was an earlier wave, or local rain.

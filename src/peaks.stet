@@ -1,15 +1,17 @@
 // Recognizing the peaks in one gauge's readings.
-import ../share/units { Observation }
+import ../share/units { Metres, Observation }
 
 // A peak keeps the two lower readings that show that it is one. If the water stood at its height
 // for several readings, `top` is the first of them and `held_until` is the time of the last.
-// `is_topped` says that the gauge has since been read higher.
+// `is_topped` says that the gauge has since been read higher. `is_ripple` says that it's only a
+// wobble on the side of higher water, as waves against a painted gauge will give.
 pub type Peak {
   pub readonly rise: Observation,
   pub readonly top: Observation,
   pub readonly held_until: Moment,
   pub readonly fall: Observation,
   pub readonly is_topped: Bool,
+  pub readonly is_ripple: Bool,
 }
   // A peak is recognized only after a lower reading follows it, judged by the time of observation.
   claim @fall.level < @top.level and @fall.at > @top.at
@@ -66,5 +68,24 @@ fn peak_at(readings: [Observation], index: Int) -> Peak? {
   if fall.level > top.level or fall.at <= top.at { return none }
 
   held_until = readings[index + still_at_top].at
-  Peak { rise, top, held_until, fall, is_topped: later.any(reading => reading.level > top.level) }
+  is_topped = later.any(reading => reading.level > top.level)
+  Peak {
+    rise,
+    top,
+    held_until,
+    fall,
+    is_topped,
+    is_ripple: is_ripple(readings[..index], top, later),
+  }
+}
+
+// A peak stands by itself if the water dips this far between it and any higher reading.
+const real_dip: Metres = 0.10
+
+// Of two tops at the same height with no real dip between them, the second is the ripple.
+fn is_ripple(earlier: [Observation], top: Observation, later: [Observation]) -> Bool {
+  dip = top.level - real_dip
+  before = earlier.last_where(it => it.level >= top.level or it.level <= dip)
+  after = later.first_where(it => it.level > top.level or it.level <= dip)
+  (before is some(left) and left.level > dip) or (after is some(right) and right.level > dip)
 }

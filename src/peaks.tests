@@ -35,6 +35,16 @@ test "a peak is topped only by a higher reading that comes after it" {
   expect found.map(peak => peak.is_topped) == [true, false, false]
 }
 
+test "a peak is a ripple if higher water adjoins it with no dip of 10 cm between" {
+  rising: List<(Int, Int)> = [(0, 100), (1, 120), (2, 111), (3, 150), (4, 148), (5, 150)]
+  found = find(readings_of(rising + [(6, 140), (7, 149), (8, 130), (9, 140), (10, 120)]))
+  expect found.map(peak => peak.is_ripple) == [true, false, true, true, false]
+}
+
+test "however small it is, a peak with no higher water beside it is no ripple" {
+  expect find(readings_of([(0, 100), (1, 101), (2, 100)])).map(peak => peak.is_ripple) == [false]
+}
+
 type SmallLevel = Int where 0 <= it <= 3
 
 test "the peaks are the turns that are left once repeats are dropped" (levels: List<SmallLevel>) {

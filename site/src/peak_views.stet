@@ -8,8 +8,11 @@ pub view PeakOutlook(station: Station, now: Moment) {
       verb = if next.expected_at < now { "was due" } else { "expected" }
       <p><strong>"Peak {verb} {when_text(next.expected_at, now)}"</strong></p>
       <p class="muted">"{due_text(next.expected_at, now)}, from {next.from_name}"</p>
-      for i, later in station.arrivals[1..] key i {
-        <p class="muted">"Another {when_text(later.expected_at, now)}, from {later.from_name}"</p>
+      if station.arrivals.get(1) is some(second) {
+        <p class="muted">
+          "Another {when_text(second.expected_at, now)}, from {second.from_name}"
+          if station.arrivals.size > 2 { ", and {station.arrivals.size - 2} more" }
+        </p>
       }
     } else if station.peaks.last() is some(peak) {
       <p>"Peaked {when_text(peak.at, now)}"</p>
