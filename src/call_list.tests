@@ -1,13 +1,15 @@
 import calls { Edit }
-import test_tabs { css }
+import test_tabs { BrowserTab, css }
 import server/scenarios
-import server/scenarios { anonymous, wait }
+import server/scenarios { TestClient, anonymous, host, move_clock, wait }
+import ../share/units { Level }
 import ./account { signed_in }
 import ./flood { flood }
+import ./gauges { Jamuna, list_jamuna }
 import ./main { play }
 import ./people { invited }
 import ./phones
-import ./readings { report_all }
+import ./readings { report_all, scene_start }
 import ./volunteers { volunteer_at }
 
 with scenarios, test_tabs
@@ -85,5 +87,146 @@ test "only an officer sees the list" {
     expect signed_in("admin").open_tab("/calls").has_text(css(".empty"), "Nobody needs a call.")
     expect account.joined("amina").send(Server.call_list.ranked()) fails e and e.kind is :forbidden
     expect anonymous().send(Server.call_list.ranked()) fails e and e.kind is :signed_out
+  })
+}
+
+// A level, with the hour and the minute at which it was read today. A scene starts at 15:00.
+type Read = (Int, Int, Level)
+
+// Lists three gauges with these readings, and gives the lowest to Amina.
+fn river_with(noonkhawa: [Read], chilmari: [Read], bahadurabad: [Read]) -> (TestClient, Jamuna) {
+  officer = signed_in("admin")
+  river = list_jamuna(officer)
+  (amina, _) = volunteer_at(officer, river.bahadurabad, "amina")
+  _ = amina.send(Server.phones.set_mine(Edit.of(none, "01712 345678")))
+  report_today(officer, river.noonkhawa, noonkhawa)
+  report_today(officer, river.chilmari, chilmari)
+  report_today(officer, river.bahadurabad, bahadurabad)
+  (officer, river)
+}
+
+fn report_today(reporter: TestClient, gauge_id: Str, levels: [Read]) {
+  for (hour, minute, level) in levels {
+    at = scene_start + 1h * (hour - 15) + 1m * minute
+    reporter.send(Server.readings.report(gauge_id, level, at, true))
+  }
+}
+
+fn all_overdue_by_15_03() -> (TestClient, Jamuna) {
+  river_with([(9, 2, 25.00)], [(9, 3, 22.00)], [(9, 3, 19.20)])
+}
+
+fn open_and_go_offline(officer: TestClient) -> BrowserTab {
+  tab = officer.open_tab("/calls")
+  tab.set_network(:offline)
+  tab
+}
+
+// Each gauge's name, followed by the reason to ring about it.
+fn listed(tab: BrowserTab) -> List<Text> { tab.texts(css(".call h2, .reason")) }
+
+const nobody = "Nobody needs a call. No gauge is overdue, and no peak is near one."
+const out_of_date = "This page couldn't be brought up to date. It will keep trying."
+
+fn expect_all_three_overdue(tab: BrowserTab) {
+  expect listed(tab) == [
+    "Bahadurabad",
+    "Overdue, last seen above danger",
+    "Noonkhawa",
+    "Reading overdue",
+    "Chilmari",
+    "Reading overdue",
+  ]
+  expect tab.texts(css(".condition")) == ["Unknown", "Unknown", "Unknown"]
+  expect tab.texts(css(".call:nth-child(1) .contact strong, .call:nth-child(1) .dial"))
+    == ["amina", "01712 345678"]
+  expect not tab.is_visible(nobody) and tab.is_visible(out_of_date)
+}
+
+test "with no connection, gauges join the list as they become overdue" {
+  play(() => {
+    tab = open_and_go_offline(all_overdue_by_15_03().0)
+    expect tab.is_visible(nobody) and listed(tab).is_empty()
+    wait(6m)
+    expect_all_three_overdue(tab)
+  })
+}
+
+test "with no connection, a gauge whose peak is near takes the lead once it's overdue" {
+  play(() => {
+    (officer, _) =
+      river_with([(3, 0, 26.10), (6, 0, 26.40), (8, 0, 26.30)], [(9, 3, 23.00)], [(14, 0, 18.00)])
+    tab = open_and_go_offline(officer)
+    expect listed(tab)
+      == ["Noonkhawa", "Overdue, last seen above danger", "Chilmari", "Peak near, read recently"]
+    wait(6m)
+    expect listed(tab)
+      == ["Chilmari", "Peak near, reading overdue", "Noonkhawa", "Overdue, last seen above danger"]
+  })
+}
+
+test "with no connection, a gauge joins the list as its peak comes within 12 hours" {
+  play(() => {
+    (officer, _) =
+      river_with([(2, 0, 26.10), (5, 3, 26.40), (14, 0, 26.30)], [(14, 0, 23.00)], [(14, 0, 18.00)])
+    tab = open_and_go_offline(officer)
+    expect listed(tab) == ["Chilmari", "Peak near, read recently"]
+    wait(6m)
+    expect listed(tab)
+      == ["Chilmari", "Peak near, read recently", "Bahadurabad", "Peak near, read recently"]
+    expect tab.texts(css(".call:nth-child(2) .contact strong, .call:nth-child(2) .dial"))
+      == ["amina", "01712 345678"]
+  })
+}
+
+test "the list catches up with a reading that it missed, once the connection returns" {
+  play(() => {
+    (officer, river) = all_overdue_by_15_03()
+    tab = open_and_go_offline(officer)
+    wait(4m)
+    report_today(officer, river.chilmari, [(15, 4, 22.10)])
+    wait(2m)
+    expect_all_three_overdue(tab)
+    tab.set_network(:ok)
+    wait(30s)
+    expect tab.texts(css(".call h2")) == ["Bahadurabad", "Noonkhawa"]
+    expect not tab.is_visible(out_of_date)
+  })
+}
+
+test "with no connection, the list is the same on a device whose clock is three hours out" {
+  play(() => {
+    (officer, _) = all_overdue_by_15_03()
+    error = each(-3h, 3h)
+
+    // A tab loads by the clock of the machine that opens it, and then waits by the server's. So the
+    // server's is moved too, once the tab can't hear it.
+    host("phone").move_clock(error)
+    tab = host("phone").run_function(() => open_and_go_offline(officer))
+    move_clock(error)
+    wait(30s)
+    expect tab.is_visible(nobody) and listed(tab).is_empty()
+    wait(330s)
+    expect_all_three_overdue(tab)
+  })
+}
+
+test "a visitor and another gauge's volunteer are refused the list, and aren't sent its number" {
+  play(() => {
+    (officer, river) = all_overdue_by_15_03()
+    (babul, _) = volunteer_at(officer, river.chilmari, "babul")
+    wait(6m)
+    expect officer.open_tab("/calls").received_text().contains("345678")
+    for (outsider, status) in [(anonymous(), 401), (babul, 403)] {
+      reply = outsider.post_call(Server.call_list.ranked())
+      expect reply.status() == status and not reply.contains("345678")
+      tab = outsider.open_tab("/calls")
+      expect tab.count(css(".calls")) == 0
+      for address in ["/", "/gauges/{river.bahadurabad}", "/report", "/people"] {
+        tab.visit(address)
+      }
+
+      expect not tab.received_text().contains("345678")
+    }
   })
 }
