@@ -1,0 +1,79 @@
+// So long as nothing is saved meanwhile, a page that has lost its connection should show what a
+// connected one does. That fails for any screen that keeps a judgment which time has overtaken.
+import calls { Edit }
+import test_tabs { BrowserTab, css }
+import server/scenarios
+import server/scenarios { TestClient, move_clock, wait }
+import ../share/units { Level }
+import ./account { signed_in }
+import ./gauges { list_jamuna }
+import ./main { play }
+import ./phones
+import ./readings { scene_start }
+import ./volunteers { volunteer_at }
+
+with scenarios, test_tabs
+
+// Two of these and the outage come to less than a day, so the server gives up on no peak. A page
+// with no connection may keep one that it has.
+type Span = Int where 0 <= it <= 23
+
+fn Span.time(self) -> Duration { 20m * self }
+
+// A gauge's last reading, and how long before that it peaked, if it did.
+data History { age: Span, is_high: Bool, peaked_before: Span? }
+
+fn report(officer: TestClient, gauge_id: Str, danger_mark: Level, history: History) {
+  at = scene_start - history.age.time()
+  level: Level = if history.is_high { danger_mark } else { danger_mark - 1.00 }
+  officer.send(Server.readings.report(gauge_id, level, at, true))
+  if history.peaked_before is some(span) {
+    top_at = at - span.time() - 1m
+    officer.send(Server.readings.report(gauge_id, level + 0.30, top_at, true))
+    officer.send(Server.readings.report(gauge_id, level, top_at - 1h, true))
+  }
+}
+
+fn shown(tab: BrowserTab) -> List<Text> { tab.texts(css("main")) }
+
+test "each screen keeps up with the time while it has no connection" (
+  upper: History,
+  middle: History,
+  lower: History,
+) {
+  set_time_limit(2m)
+  play(() => {
+    officer = signed_in("admin")
+    river = list_jamuna(officer)
+    (amina, _) = volunteer_at(officer, river.bahadurabad, "amina")
+    _ = amina.send(Server.phones.set_mine(Edit.of(none, "01712 345678")))
+    report(officer, river.noonkhawa, 26.05, upper)
+    report(officer, river.chilmari, 23.25, middle)
+    report(officer, river.bahadurabad, 19.05, lower)
+    screens: List<(TestClient, Text)> = [
+      (copy officer, "/calls"),
+      (copy officer, "/"),
+      (copy officer, "/gauges/{river.chilmari}"),
+      (amina, "/report"),
+    ]
+
+    cut_off = screens.map(((client, address)) => client.open_tab(address))
+    for tab in cut_off { tab.set_network(:offline) }
+    for hours in 2..=6 by 2 {
+      move_clock(2h)
+      wait(11s)
+
+      // Two pages could agree and both be wrong, so the call list is judged by itself too.
+      to_ring = cut_off[0].texts(css(".call h2"))
+      for (name, history) in [("Noonkhawa", upper), ("Chilmari", middle), ("Bahadurabad", lower)] {
+        if history.age.time() + 1h * hours >= 6h { expect to_ring.has(name) }
+      }
+
+      for i, (client, address) in screens {
+        connected = client.open_tab(address, browser: "connected {i}")
+        expect shown(cut_off[i]) == shown(connected)
+        connected.close()
+      }
+    }
+  })
+}
