@@ -21,13 +21,13 @@ Who may do what:
 2. Readings count in the order in which they were observed, whenever they were typed in.
 3. A peak that isn't a ripple is expected at each gauge below after the usual travel time, and never at a gauge above.
 4. An overdue gauge is shown as unknown and never as safe. So is one that has never been read. That holds on a page that has lost its connection too.
-5. The call list is led by the gauges whose peak is near and whose reading is overdue. No overdue gauge is left off it.
+5. The call list is led by the gauges whose peak is near and whose reading is overdue. No overdue gauge is left off it. Both hold with or without a connection.
 6. Volunteers report only their own gauges, and nobody reports in someone else's name.
 7. No reading is dated in the future.
 8. A saved reading is never altered. Only the volunteer who reported it, or an officer, can withdraw it.
 9. Only an officer publishes or takes down a notice.
 10. Only an officer changes the gauges, or who reads them.
-11. A phone number is seen and changed only by its owner and the officers.
+11. Only officers can get the call list. A phone number is seen and changed only by its owner and the officers.
 
 ## Other rules
 Readings:
@@ -47,6 +47,8 @@ The call list:
 - Its order is: overdue with a peak near, overdue and last seen above danger, overdue, and then read recently with a peak near. Within each, the sooner peak goes first, and then the older reading.
 - A gauge with no volunteer is listed too.
 - A note of a call shows for 6 hours, and doesn't change the order.
+- With no connection, it goes by what the page last heard and by the time now. Gauges join it, with their volunteers and numbers, and the order and the reasons change, by the same rules. A peak or a note of a call that the page already had may stay. The page says that it's out of date, and catches up when the connection returns.
+- It says that nobody needs a call only while no gauge is overdue and no peak is near one.
 
 Gauges, people and notices:
 - No two gauges have the same name or the same place. Adding, moving or removing one leaves the travel times between the others as they were.

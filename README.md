@@ -22,15 +22,15 @@ Proved for the function that decides:
 - Every peak has a real, lower reading that was observed before it, and another after it. Among readings in time order, none that's higher than both its neighbors is missed. Which of those are then set aside as ripples is only tested.
 - A peak is only expected below where it was seen, exactly the travel time later. It isn't dropped before it's due unless a gauge on the way has had a peak of its own. Whether that was the same peak is only tested.
 - A gauge's condition is unknown exactly when it's overdue or has never been read. One that was last read at or over its danger mark is never below or near danger.
-- Every gauge that's overdue or has a peak near is on the call list, and those that are both come before all the others. The rest of the order is only tested.
+- Every gauge that's overdue or has a peak near is on the call list, and no other is. Those that are both come before all the rest. The remaining order and the reasons are only tested, and so is giving that function every gauge and the time now, with or without a connection.
 - A saved phone number is only opened for its owner or an officer.
 
 Everything else is only tested. That includes fetching the readings, travel times and user that those functions are given, editing the travel times, who sees a reporter's name, and all that the page shows, with its clock. Nothing checks that a volunteer read the gauge correctly, or that the river keeps to its usual travel times.
 
 ## Finding your way
-- src/ is the server. Start with state.stet, which has the saved data and its rules, and access.stet. peaks.stet, forecast.stet and urgency.stet follow the flood, and board.stet puts them together.
+- src/ is the server. Start with state.stet, which has the saved data and its rules, and access.stet. peaks.stet and forecast.stet follow the flood, and board.stet puts them together.
 - share/ is used by both sides. condition.stet decides when a gauge is unknown.
-- site/src/ is the page, with a file for each screen.
+- site/src/ is the page, with a file for each screen. urgency.stet picks and orders the call list.
 - src/flood.tests sets up a whole river in flood, for tests and screenshots.
 
 The page uses Stet's look, data table, dialogs, toasts, MultiSelect and icons. It leaves out extra/sortable, since a gauge's place follows from a travel time, which a drag can't give. It also leaves out widgets/relative_time, since a reading's age has to go by the same clock as its condition, and not by the device's.

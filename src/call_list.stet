@@ -6,26 +6,26 @@ import ./access
 import ./account
 import ./board { River, Station }
 import ./state { CallNote, CallOutcome, State }
-import ./urgency { Urgency }
 
 pub data LastCall { outcome: CallOutcome, at: Moment, officer: Text }
 pub data Contact { key id: Text, name: Text, phone: PhoneNumber?, last_call: LastCall? }
 
-// A gauge that nobody reads is listed too, with no contacts.
-pub data Call { key id: Text, urgency: Urgency, station: Station, contacts: List<Contact> }
+// A gauge that nobody reads has no contacts.
+pub data Call { station: Station, contacts: List<Contact> }
 
-pub data CallList { as_of: Moment, calls: List<Call> }
+pub data Roster { as_of: Moment, calls: List<Call> }
 
-export query ranked(staff: Staff, db: State, now: Now) -> CallList {
+// The call to make about each gauge, from the top of the river down. The page picks those that are
+// needed, since any gauge may come to need one after the connection has been lost.
+export query roster(staff: Staff, db: State, now: Now) -> Roster {
   River { as_of, stations } = board.river_at(db, now)
   officer = User.of_staff(staff)
-  listed = urgency.rank(stations, as_of).map(need => {
-    station = stations[need.index]
+  every_call = stations.map(station => {
     contacts = db.gauge(station.id).volunteers.map(id => contact(db, officer, id, as_of))
-    Call { id: station.id, urgency: need.urgency, station, contacts }
+    Call { station, contacts }
   })
 
-  CallList { as_of, calls: listed }
+  Roster { as_of, calls: every_call }
 }
 
 fn contact(db: State, officer: User, id: Str, now: Moment) -> Contact {

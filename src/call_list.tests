@@ -42,7 +42,7 @@ test "an open list follows a volunteer's report, without losing what the officer
   play(() => {
     river = flood()
     tab = river.officer.open_tab("/calls")
-    sirajganj = river.officer.send(Server.call_list.ranked()).calls[1].id
+    sirajganj = river.officer.send(Server.call_list.roster()).calls[4].station.id
     tab.click("Enter a reading for Sirajganj")
     tab.type("Water level at Sirajganj (m)", "12.1")
     report_all(volunteer_at(river.officer, sirajganj, "amina").0, sirajganj, [(1, 12.05)])
@@ -77,7 +77,7 @@ test "the list changes as time passes with no readings" {
   play(() => {
     officer = flood().officer
     wait(11h)
-    expect officer.send(Server.call_list.ranked()).calls.map(call => call.station.name)
+    expect officer.open_tab("/calls").texts(css(".call h2"))
       == ["Bahadurabad", "Sariakandi", "Sirajganj", "Noonkhawa", "Chilmari", "Aricha"]
   })
 }
@@ -85,8 +85,8 @@ test "the list changes as time passes with no readings" {
 test "only an officer sees the list" {
   play(() => {
     expect signed_in("admin").open_tab("/calls").has_text(css(".empty"), "Nobody needs a call.")
-    expect account.joined("amina").send(Server.call_list.ranked()) fails e and e.kind is :forbidden
-    expect anonymous().send(Server.call_list.ranked()) fails e and e.kind is :signed_out
+    expect account.joined("amina").send(Server.call_list.roster()) fails e and e.kind is :forbidden
+    expect anonymous().send(Server.call_list.roster()) fails e and e.kind is :signed_out
   })
 }
 
@@ -218,7 +218,7 @@ test "a visitor and another gauge's volunteer are refused the list, and aren't s
     wait(6m)
     expect officer.open_tab("/calls").received_text().contains("345678")
     for (outsider, status) in [(anonymous(), 401), (babul, 403)] {
-      reply = outsider.post_call(Server.call_list.ranked())
+      reply = outsider.post_call(Server.call_list.roster())
       expect reply.status() == status and not reply.contains("345678")
       tab = outsider.open_tab("/calls")
       expect tab.count(css(".calls")) == 0

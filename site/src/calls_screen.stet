@@ -9,11 +9,13 @@ import ./peak_views { PeakOutlook }
 import ./reading_forms { ReadingForm }
 import ./river_clock { river_clock }
 import ./status_views { ConditionBadge, LatestReading }
+import ./urgency { Urgency, rank }
 import ./wording { ago_text }
 
 view CallsScreen() at "/calls" in Shell {
-  live list = await Server.call_list.ranked()
-  live clock = river_clock(@list.as_of)
+  live roster = await Server.call_list.roster()
+  live clock = river_clock(@roster.as_of)
+  live needs = rank(@roster.calls.map(call => call.station), @clock.now)
 
   // This is a copy, so that the form stays open if its gauge leaves the list meanwhile.
   var entering: Station? = none
@@ -25,12 +27,13 @@ view CallsScreen() at "/calls" in Shell {
       <p>"Start at the top. Silent gauges with a peak due within 12 hours come first."</p>
     </hgroup>
   </header>
-  if @list.calls.is_empty() {
+  if @needs.is_empty() {
     <p class="empty">"Nobody needs a call. No gauge is overdue, and no peak is near one."</p>
   }
   <ol class="calls">
-    for i, call in @list.calls {
-      <CallCard call={call} place={i + 1} now={@clock.now} on.enter={@entering = call.station}/>
+    for i, need in @needs key @roster.calls[need.index].station.id {
+      call = @roster.calls[need.index]
+      <CallCard call={call} urgency={need.urgency} place={i + 1} now={@clock.now} on.enter={@entering = call.station}/>
     }
   </ol>
   if @entering is some(station) {
@@ -50,17 +53,17 @@ view CallsScreen() at "/calls" in Shell {
   }
 }
 
-view CallCard(call: Call, place: Int, now: Moment, on.enter) {
+view CallCard(call: Call, urgency: Urgency, place: Int, now: Moment, on.enter) {
   live station = call.station
 
-  <li class="call card urgency-{call.urgency.name}">
+  <li class="call card urgency-{urgency.name}">
     <span class="place" aria-hidden="true">"{place}"</span>
     <div class="why">
       <div class="row">
-        <h2><a href="/gauges/{call.id}">{@station.name}</a></h2>
+        <h2><a href="/gauges/{@station.id}">{@station.name}</a></h2>
         <ConditionBadge condition={@station.status.condition(now)}/>
       </div>
-      <p class="reason">{call.urgency.label}</p>
+      <p class="reason">{urgency.label}</p>
       <LatestReading status={@station.status} now={now}/>
       <PeakOutlook station={@station} now={now}/>
     </div>

@@ -1,5 +1,6 @@
-// Which gauge most needs a reading next.
-import ./board { Station }
+// Which gauge most needs a reading next. The page works this out, since the answer changes with
+// time, whether or not there's a connection.
+import ../../src/board { Station }
 
 // The most urgent comes first. A gauge is silent when its condition is unknown.
 pub table Urgency | rank: Int | label: Str {
@@ -30,6 +31,11 @@ spec fn should_lead(station: Station, now: Moment) -> Bool {
 pub fn rank(stations: [Station], now: Moment) -> List<Need> {
   claim every need in result { need.index < stations.size }
 
+  // A gauge that's been read lately isn't listed, unless its peak is near.
+  claim every need in result {
+    is_silent(stations[need.index], now) or is_peak_near(stations[need.index], now)
+  }
+
   // No overdue gauge is left off, and nor is one whose peak is near.
   claim every i in 0..stations.size {
     if is_silent(stations[i], now) or is_peak_near(stations[i], now) {
@@ -50,6 +56,7 @@ pub fn rank(stations: [Station], now: Moment) -> List<Need> {
   for index, station in stations {
     invariant every need in needs {
       need.index < stations.size
+        and (is_silent(stations[need.index], now) or is_peak_near(stations[need.index], now))
         and (need.urgency.rank == 0) == should_lead(stations[need.index], now)
     }
 

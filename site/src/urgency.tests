@@ -1,7 +1,8 @@
-import ../share/condition { Status }
-import ../share/units { Level, Observation }
-import ./board { Arrival }
-import ./peaks { hour }
+import ../../share/condition { Status }
+import ../../share/units { Level, Observation }
+import ../../src/board { Arrival }
+
+fn hour(number: Int) -> Moment { Moment.from_seconds(1_800_000_000) + 1h * number }
 
 // It's now hour 0. The danger mark is 20 m, and a reading lasts six hours.
 fn gauge(name: Str, read_at: Int?, peak_at: Int? = none, level: Level = 18.00) -> Station {
