@@ -211,6 +211,16 @@ test "with no connection, the list is the same on a device whose clock is three 
   })
 }
 
+test "with no connection, setting the device's clock back takes no gauge off the list" {
+  play(() => {
+    tab = open_and_go_offline(all_overdue_by_15_03().0)
+    wait(6m)
+    move_clock(-5m)
+    wait(15s)
+    expect_all_three_overdue(tab)
+  })
+}
+
 test "a visitor and another gauge's volunteer are refused the list, and aren't sent its number" {
   play(() => {
     (officer, river) = all_overdue_by_15_03()
