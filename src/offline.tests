@@ -40,6 +40,7 @@ test "each screen keeps up with the time while it has no connection" (
   upper: History,
   middle: History,
   lower: History,
+  set_back: Span,
 ) {
   set_time_limit(2m)
   play(() => {
@@ -75,5 +76,11 @@ test "each screen keeps up with the time while it has no connection" (
         connected.close()
       }
     }
+
+    // Time doesn't go back when the device's clock does.
+    before = cut_off.map(shown)
+    move_clock(-set_back.time())
+    wait(11s)
+    expect cut_off.map(shown) == before
   })
 }
