@@ -32,6 +32,7 @@ Who may do what:
 ## Other rules
 Readings:
 - A level is in metres, to the centimetre. Every time is Bangladesh's, whatever the device's zone.
+- A page takes the time from the server, and counts on from there when it has no connection. It can then be about a minute behind. Setting the device's clock back doesn't take the page's back, but setting it forward counts as time passing, until the connection returns.
 - A reading is dated to the minute, and can be up to a week old. A gauge has one for each minute. The same level again is ignored, and a different one is refused until the first is withdrawn.
 - A level that's over 1 m from the nearest reading in time has to be confirmed. So does a first reading that's over 10 m from the danger mark.
 - A level at the danger mark counts as above danger, and one within 50 cm under it as near danger.
