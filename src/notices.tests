@@ -57,6 +57,20 @@ test "a notice ends on a page that has lost its connection too" with test_tabs {
   })
 }
 
+test "with no connection, an officer isn't told that an ended notice is still up" with test_tabs {
+  play(() => {
+    officer = signed_in("admin")
+    officer.send(Server.notices.publish("Move to the shelter.", :warning, 1))
+    wait(58m)
+    tab = officer.open_tab("/notices")
+    tab.set_network(:offline)
+    expect tab.is_visible("Take down") and not tab.is_visible("No notice is up.")
+    wait(4m)
+    expect tab.is_visible("No notice is up.") and not tab.is_visible("Take down")
+    expect tab.texts(css(".ended .text")) == ["Move to the shelter."]
+  })
+}
+
 test "only an officer publishes or takes down a notice" {
   play(() => {
     signed_in("admin").send(Server.notices.publish("Move to the shelter.", :warning, 6))
