@@ -8,6 +8,7 @@ import ../share/units { Level }
 import ./account { signed_in }
 import ./gauges { list_jamuna }
 import ./main { play }
+import ./notices
 import ./phones
 import ./readings { scene_start }
 import ./volunteers { volunteer_at }
@@ -51,10 +52,15 @@ test "each screen keeps up with the time while it has no connection" (
     report(officer, river.noonkhawa, 26.05, upper)
     report(officer, river.chilmari, 23.25, middle)
     report(officer, river.bahadurabad, 19.05, lower)
+    for hours in [3, 1, 7, 5] {
+      officer.send(Server.notices.publish("This lasts {hours} h.", :update, hours))
+    }
+
     screens: List<(TestClient, Text)> = [
       (copy officer, "/calls"),
       (copy officer, "/"),
       (copy officer, "/gauges/{river.chilmari}"),
+      (copy officer, "/notices"),
       (amina, "/report"),
     ]
 
