@@ -55,4 +55,4 @@ Gauges, people and notices:
 - No two gauges have the same name or the same place. Adding, moving or removing one leaves the travel times between the others as they were.
 - Removing a gauge deletes its readings.
 - Anyone can join, as a volunteer with no gauges. Disabling someone takes them off their gauges, and enabling them doesn't give those back.
-- A notice has up to 280 characters, can't be edited, and ends by itself within 72 hours. Warnings are shown before updates. Visitors aren't told which officer wrote one.
+- A notice has up to 280 characters, can't be edited, and ends by itself within 72 hours, even on a page with no connection. Warnings are shown before updates. Visitors aren't told which officer wrote one.

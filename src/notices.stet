@@ -16,6 +16,7 @@ pub data Notice {
 }
 
 pub data PastNotice { key id: Text, notice: Notice, author: Text, is_up: Bool }
+pub data History { as_of: Moment, notices: List<PastNotice> }
 
 fn shown(id: Str, saved: state.Notice) -> Notice {
   state.Notice { kind, text, published_at, ends_at, .. } = saved
@@ -29,14 +30,17 @@ export query current(db: State, now: Now) -> List<Notice> by anyone {
 }
 
 // Every notice that's up, and then the last 30 to have ended.
-export query history(_: Staff, db: State, now: Now) -> List<PastNotice> {
+export query history(_: Staff, db: State, now: Now) -> History {
   ended = db.notices.all_by(it => it.ends_at).through(now).reversed().limit(30)
-  (current(db, now) + ended.map(row => shown(row.key(), row.value()))).map(notice => PastNotice {
+  listed = current(db, now) + ended.map(row => shown(row.key(), row.value()))
+  notices = listed.map(notice => PastNotice {
     id: notice.id,
     author: account.name_of(db, db.notices.get(notice.id)?.author_id else ""),
     is_up: notice.ends_at > now,
     notice,
   })
+
+  History { as_of: now.round_down(1m), notices }
 }
 
 export mutation publish(

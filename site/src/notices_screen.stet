@@ -5,11 +5,20 @@ import ../../share/river_time
 import ../../src/notices { PastNotice }
 import ./layout { Shell }
 import ./notice_views { NoticeCard }
+import ./river_clock { river_clock }
 
 view NoticesScreen() at "/notices" in Shell {
   live history = await Server.notices.history()
-  live up = @history.filter(it => it.is_up)
-  live ended = @history.filter(it => not it.is_up)
+  live clock = river_clock(@history.as_of)
+
+  // A notice may have ended since the server was last heard from.
+  live all = @history.notices.map(it => PastNotice {
+    ..it,
+    is_up: it.is_up and it.notice.ends_at > @clock.now,
+  })
+
+  live up = @all.filter(it => it.is_up)
+  live ended = @all.filter(it => not it.is_up).sorted_by(it => @clock.now - it.notice.ends_at)
 
   <title>"Notices"</title>
   <header>
