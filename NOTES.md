@@ -1,11 +1,7 @@
 # Notes
 
 ## Open questions
-- **How small a rise and fall is a peak?** The brief sets no least size, so one centimetre counts, unless it's a ripple: a top with higher water before or after it, and no dip of 10 cm between. Without that, ordinary wobbles gave dozens of peaks. A wobble on a rising river is still announced until a higher reading comes.
-- **When is a gauge overdue?** The brief doesn't say. The officer sets it for each gauge, and it starts at 6 hours.
-- **When is a peak near?** From 12 hours before it's due.
-- **May the officer enter a reading?** Yes, for any gauge, since a phone call is how a silent gauge gets read. It's saved in the officer's name.
-- **Should the screens be in Bangla?** They're in English. Names and notices can be in any script.
+There are none.
 
 ## Rules that always hold
 Who may do what:
@@ -31,6 +27,8 @@ Who may do what:
 
 ## Other rules
 Readings:
+- A gauge is overdue after a time that the officer sets for each one, which starts at 6 hours.
+- An officer may enter a reading for any gauge, since a phone call is how a silent gauge gets read. It's saved in the officer's name.
 - A level is in metres, to the centimetre. Every time is Bangladesh's, whatever the device's zone.
 - A page takes the time from the server, and counts on from there when it has no connection. It can then be about a minute behind. Setting the device's clock back doesn't take the page's back, but setting it forward counts as time passing, until the connection returns.
 - A reading is dated to the minute, and can be up to a week old. A gauge has one for each minute. The same level again is ignored, and a different one is refused until the first is withdrawn.
@@ -39,12 +37,14 @@ Readings:
 - An overdue gauge's summary gives its old level only if that was at or over the danger mark. Its chart and its table still have every reading, and the table has the newest 500.
 
 Peaks:
+- A rise and fall of one centimetre is a peak, unless it's a ripple: a top with higher water before or after it, and no dip of 10 cm between. A wobble on a rising river is announced until a higher reading comes.
 - A flat top is one peak, which is dated from its first reading. Peaks are looked for in the last 14 days.
 - Once a lower gauge has had the same peak, the gauges below it go by that sighting. It isn't the same peak if it came in under half the usual time, if that gauge has since read higher, or if it came early and an earlier peak fits it better.
 - A peak that nobody has seen arrive is still listed for 24 hours after it was due, counted from the end of a flat top.
 - The board's headline is the next arrival, and stays with it for 3 hours after it's due.
 
 The call list:
+- A peak is near from 12 hours before it's due.
 - Its order is: overdue with a peak near, overdue and last seen above danger, overdue, and then read recently with a peak near. Within each, the sooner peak goes first, and then the older reading.
 - A gauge with no volunteer is listed too.
 - A note of a call shows for 6 hours, and doesn't change the order.
@@ -54,5 +54,6 @@ The call list:
 Gauges, people and notices:
 - No two gauges have the same name or the same place. Adding, moving or removing one leaves the travel times between the others as they were.
 - Removing a gauge deletes its readings.
-- Anyone can join, as a volunteer with no gauges. Disabling someone takes them off their gauges, and enabling them doesn't give those back.
+- The screens are in English. Names and notices can be in any script.
+- Anyone with an email address can join, as a volunteer with no gauges. Every account needs one. Disabling someone takes them off their gauges, and enabling them doesn't give those back.
 - A notice has up to 280 characters, can't be edited, and ends by itself within 72 hours, even on a page with no connection. Warnings are shown before updates. Visitors aren't told which officer wrote one.
