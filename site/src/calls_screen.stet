@@ -33,7 +33,13 @@ view CallsScreen() at "/calls" in Shell {
   <ol class="calls">
     for i, need in @needs key @roster.calls[need.index].station.id {
       call = @roster.calls[need.index]
-      <CallCard call={call} urgency={need.urgency} place={i + 1} now={@clock.now} on.enter={@entering = call.station}/>
+      <CallCard
+        call={call}
+        urgency={need.urgency}
+        place={i + 1}
+        now={@clock.now}
+        on.enter={@entering = call.station}
+      />
     }
   </ol>
   if @entering is some(station) {

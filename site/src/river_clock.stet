@@ -18,7 +18,12 @@ pub helper river_clock(as_of: Moment) {
     restart on as_of
 
     if @reckoning is not some(last) or last.heard < as_of {
-      @reckoning = Reckoning { heard: as_of, passed: 0s, wall: Clock.now(), steady: Clock.monotonic() }
+      @reckoning = Reckoning {
+        heard: as_of,
+        passed: 0s,
+        wall: Clock.now(),
+        steady: Clock.monotonic(),
+      }
     }
 
     while @reckoning is some(last) {
