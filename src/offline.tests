@@ -65,6 +65,8 @@ test "each screen keeps up with the time while it has no connection" (
     ]
 
     cut_off = screens.map(((client, address)) => client.open_tab(address))
+    connected =
+      screens.map(((client, address)) => client.open_tab(address, browser: "at {address}"))
     for tab in cut_off { tab.set_network(:offline) }
     for hours in 2..=6 by 2 {
       move_clock(2h)
@@ -76,14 +78,11 @@ test "each screen keeps up with the time while it has no connection" (
         if history.age.time() + 1h * hours >= 6h { expect to_ring.has(name) }
       }
 
-      for i, (client, address) in screens {
-        connected = client.open_tab(address, browser: "connected {i}")
-        expect shown(cut_off[i]) == shown(connected)
-        connected.close()
-      }
+      expect cut_off.map(shown) == connected.map(shown)
     }
 
     // Time doesn't go back when the device's clock does.
+    for tab in connected { tab.close() }
     before = cut_off.map(shown)
     move_clock(-set_back.time())
     wait(11s)
