@@ -82,10 +82,12 @@ fn peak_at(readings: [Observation], index: Int) -> Peak? {
 // A peak stands by itself if the water dips this far between it and any higher reading.
 const real_dip: Metres = 0.10
 
-// Of two tops at the same height with no real dip between them, the second is the ripple.
+// Of two tops at the same height with no real dip between them, the second is the ripple. The first
+// readings can't be a top, since no rise is known before them, so being as high doesn't count.
 fn is_ripple(earlier: [Observation], top: Observation, later: [Observation]) -> Bool {
   dip = top.level - real_dip
-  before = earlier.last_where(it => it.level >= top.level or it.level <= dip)
+  start = earlier.find_where(it => it.level != top.level) else earlier.size
+  before = earlier[start..].last_where(it => it.level >= top.level or it.level <= dip)
   after = later.first_where(it => it.level > top.level or it.level <= dip)
   (before is some(left) and left.level > dip) or (after is some(right) and right.level > dip)
 }

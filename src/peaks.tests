@@ -45,6 +45,12 @@ test "however small it is, a peak with no higher water beside it is no ripple" {
   expect find(readings_of([(0, 100), (1, 101), (2, 100)])).map(peak => peak.is_ripple) == [false]
 }
 
+test "a crest isn't lost because the gauge's first readings were as high" {
+  start: List<(Int, Int)> = each([(1, 150)], [(0, 150), (1, 150)])
+  found = find(readings_of(start + [(2, 145), (3, 150), (4, 100)]))
+  expect found.map(peak => (peak.top.at, peak.is_ripple)) == [(hour(3), false)]
+}
+
 type SmallLevel = Int where 0 <= it <= 3
 
 test "the peaks are the turns that are left once repeats are dropped" (levels: List<SmallLevel>) {
