@@ -68,6 +68,11 @@ fn is_same_peak(upper: Peak, lower: Peak, travel: Duration, siblings: [Peak]) ->
 
   // When two peaks travel close together, the first to arrive mustn't be taken for the second.
   not siblings.any(other => {
-    other.top.at < upper.top.at and (other.top.at + travel - lower.top.at).abs() < early_by
+    other.top.at < upper.top.at and missed_by(lower, other.top.at + travel) < early_by
   })
+}
+
+// How far `due` is from the time for which the peak stood at its height.
+fn missed_by(peak: Peak, due: Moment) -> Duration {
+  max(0h, max(peak.top.at - due, due - peak.held_until))
 }
