@@ -17,6 +17,44 @@ pub type Peak {
   claim @fall.level < @top.level and @fall.at > @top.at
   claim @rise.level < @top.level and @rise.at < @top.at
 
+// No two readings have the same time, as is true of a gauge's saved readings.
+pub spec fn have_own_times(readings: [Observation]) -> Bool {
+  every i in 0..readings.size {
+    every j in 0..readings.size { i == j or readings[i].at != readings[j].at }
+  }
+}
+
+// The water rose from `rise` to `top`, stood at that height for any readings that followed, and
+// then dropped to `fall`. This goes by the readings' times, and not by their order in the list.
+pub spec fn is_turn(
+  readings: [Observation],
+  rise: Observation,
+  top: Observation,
+  fall: Observation,
+) -> Bool {
+  rise.at < top.at < fall.at
+    and rise.level < top.level
+    and fall.level < top.level
+    and every it in readings {
+      if rise.at < it.at < fall.at { it.at >= top.at and it.level == top.level }
+    }
+}
+
+pub spec fn is_top(readings: [Observation], top: Observation) -> Bool {
+  any rise in readings {
+    any fall in readings { is_turn(readings, rise, top, fall) }
+  }
+}
+
+// All that the peak says is so of these readings.
+pub spec fn is_true_of(peak: Peak, readings: [Observation]) -> Bool {
+  is_turn(readings, peak.rise, peak.top, peak.fall)
+    and peak.top.at <= peak.held_until < peak.fall.at
+    and (any it in readings { it.at == peak.held_until })
+    and (every it in readings { not (peak.held_until < it.at < peak.fall.at) })
+    and peak.is_topped == (any it in readings { it.at > peak.top.at and it.level > peak.top.level })
+}
+
 // Returns the peaks, oldest first. The readings may come in any order.
 pub fn find(readings: [Observation]) -> List<Peak> {
   // Each peak rests on readings that were really made.
@@ -24,7 +62,35 @@ pub fn find(readings: [Observation]) -> List<Peak> {
     readings.has(peak.rise) and readings.has(peak.top) and readings.has(peak.fall)
   }
 
-  find_in_order(readings.sorted_by(reading => reading.at))
+  claim if have_own_times(readings) {
+    every peak in result { is_true_of(peak, readings) }
+  }
+
+  // No peak is missed, whether its top is one reading or flat.
+  claim if have_own_times(readings) {
+    every top in readings {
+      if is_top(readings, top) {
+        any peak in result { peak.top == top }
+      }
+    }
+  }
+
+  // Each is given once, and the oldest is first.
+  claim if have_own_times(readings) {
+    every j in 0..result.size {
+      every i in 0..j { result[i].top.at < result[j].top.at }
+    }
+  }
+
+  in_order = readings.sorted_by(reading => reading.at)
+  prove if have_own_times(readings) { is_in_order(in_order) }
+  prove every it in readings { in_order.has(it) }
+  prove every it in in_order { readings.has(it) }
+  prove every top in readings {
+    if is_top(readings, top) { is_top(in_order, top) }
+  }
+
+  find_in_order(in_order)
 }
 
 fn find_in_order(readings: [Observation]) -> List<Peak> {
@@ -40,12 +106,43 @@ fn find_in_order(readings: [Observation]) -> List<Peak> {
     }
   }
 
+  claim if is_in_order(readings) {
+    every peak in result { is_true_of(peak, readings) }
+  }
+
+  claim if is_in_order(readings) {
+    every top in readings {
+      if is_top(readings, top) {
+        any peak in result { peak.top == top }
+      }
+    }
+  }
+
+  claim if is_in_order(readings) {
+    every j in 0..result.size {
+      every i in 0..j { result[i].top.at < result[j].top.at }
+    }
+  }
+
   var found = List<Peak>()
   for i in 1..readings.size {
+    invariant every k in 1..min(i, readings.size - 1) {
+      if is_lower_before(readings[k - 1], readings[k])
+          and is_lower_after(readings[k + 1], readings[k]) {
+        any peak in found { peak.top == readings[k] }
+      }
+    }
+
     if peak_at(readings, i) is some(peak) { found.push(peak) }
   }
 
   found
+}
+
+spec fn is_in_order(readings: [Observation]) -> Bool {
+  every j in 0..readings.size {
+    every i in 0..j { readings[i].at < readings[j].at }
+  }
 }
 
 spec fn is_lower_before(other: Observation, top: Observation) -> Bool {
@@ -58,6 +155,9 @@ spec fn is_lower_after(other: Observation, top: Observation) -> Bool {
 
 fn peak_at(readings: [Observation], index: Int) -> Peak? {
   require 1 <= index < readings.size
+
+  claim if is_in_order(readings) and result is some(peak) { is_true_of(peak, readings) }
+  claim if is_in_order(readings) and is_top(readings, readings[index]) { result is not none }
 
   (rise, top) = (readings[index - 1], readings[index])
   if rise.level >= top.level or rise.at >= top.at { return none }
