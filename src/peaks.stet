@@ -46,6 +46,27 @@ pub spec fn is_top(readings: [Observation], top: Observation) -> Bool {
   }
 }
 
+// No reading between `other` and `top` is 10 cm or more under the top.
+pub spec fn has_no_dip(readings: [Observation], other: Observation, top: Observation) -> Bool {
+  every it in readings {
+    if other.at < it.at < top.at or top.at < it.at < other.at { top.level - it.level < 0.10 }
+  }
+}
+
+// With no dip between them, there's higher water before or after `top`, or the river had already
+// risen to the same height.
+pub spec fn is_wobble(readings: [Observation], top: Observation) -> Bool {
+  any other in readings {
+    has_no_dip(readings, other, top)
+      and (other.level > top.level
+        or (other.level == top.level and other.at < top.at and follows_lower(readings, other)))
+  }
+}
+
+pub spec fn follows_lower(readings: [Observation], reading: Observation) -> Bool {
+  any it in readings { is_lower_before(it, reading) }
+}
+
 // All that the peak says is so of these readings.
 pub spec fn is_true_of(peak: Peak, readings: [Observation]) -> Bool {
   is_turn(readings, peak.rise, peak.top, peak.fall)
@@ -53,6 +74,14 @@ pub spec fn is_true_of(peak: Peak, readings: [Observation]) -> Bool {
     and (any it in readings { it.at == peak.held_until })
     and (every it in readings { not (peak.held_until < it.at < peak.fall.at) })
     and peak.is_topped == (any it in readings { it.at > peak.top.at and it.level > peak.top.level })
+    and peak.is_ripple == is_wobble(readings, peak.top)
+}
+
+// No reading is higher than `crest`, and there's a lower one before it and another after it.
+pub spec fn is_highest_water(readings: [Observation], crest: Observation) -> Bool {
+  (every it in readings { it.level <= crest.level })
+    and (any it in readings { is_lower_before(it, crest) })
+    and (any it in readings { is_lower_after(it, crest) })
 }
 
 // Returns the peaks, oldest first. The readings may come in any order.
@@ -80,6 +109,17 @@ pub fn find(readings: [Observation]) -> List<Peak> {
     every j in 0..result.size {
       every i in 0..j { result[i].top.at < result[j].top.at }
     }
+  }
+
+  // A gauge's highest water never comes and goes without a peak, whatever counts as a ripple.
+  claim every crest in readings {
+    if have_own_times(readings) and is_highest_water(readings, crest) {
+      any peak in result {
+        peak.top.level == crest.level and peak.top.at <= crest.at and not peak.is_ripple
+      }
+    }
+  } by {
+    highest_water_has_a_top(readings, crest)
   }
 
   in_order = readings.sorted_by(reading => reading.at)
@@ -169,14 +209,7 @@ fn peak_at(readings: [Observation], index: Int) -> Peak? {
 
   held_until = readings[index + still_at_top].at
   is_topped = later.any(reading => reading.level > top.level)
-  Peak {
-    rise,
-    top,
-    held_until,
-    fall,
-    is_topped,
-    is_ripple: is_ripple(readings[..index], top, later),
-  }
+  Peak { rise, top, held_until, fall, is_topped, is_ripple: is_ripple(readings, index) }
 }
 
 // A peak stands by itself if the water dips this far between it and any higher reading.
@@ -184,10 +217,50 @@ const real_dip: Metres = 0.10
 
 // Of two tops at the same height with no real dip between them, the second is the ripple. The first
 // readings can't be a top, since no rise is known before them, so being as high doesn't count.
-fn is_ripple(earlier: [Observation], top: Observation, later: [Observation]) -> Bool {
+fn is_ripple(readings: [Observation], index: Size) -> Bool {
+  require index < readings.size
+
+  claim if is_in_order(readings) { result == is_wobble(readings, readings[index]) }
+
+  (earlier, top, later) = (readings[..index], readings[index], readings[index + 1..])
   dip = top.level - real_dip
   start = earlier.find_where(it => it.level != top.level) else earlier.size
   before = earlier[start..].last_where(it => it.level >= top.level or it.level <= dip)
   after = later.first_where(it => it.level > top.level or it.level <= dip)
   (before is some(left) and left.level > dip) or (after is some(right) and right.level > dip)
+}
+
+// That top is the first time that the water rose to the crest's height.
+proof fn highest_water_has_a_top(readings: [Observation], crest: Observation) {
+  require have_own_times(readings) and readings.has(crest) and is_highest_water(readings, crest)
+
+  claim any top in readings {
+    top.level == crest.level
+      and top.at <= crest.at
+      and is_top(readings, top)
+      and not is_wobble(readings, top)
+  }
+
+  as_high = readings.filter(it => it.level == crest.level and follows_lower(readings, it))
+  prove as_high.has(crest)
+  top = as_high.min_by(it => it.at) else never
+  prove every it in readings {
+    if it.level == crest.level and follows_lower(readings, it) { top.at <= it.at }
+  }
+
+  rise = readings.filter(it => it.at < top.at).max_by(it => it.at) else never
+  prove every it in readings {
+    if it.at < top.at { it.at <= rise.at }
+  }
+
+  fall = readings.filter(it => is_lower_after(it, top)).min_by(it => it.at) else never
+  prove every it in readings {
+    if is_lower_after(it, top) { fall.at <= it.at }
+  }
+
+  prove readings.has(rise) and readings.has(top) and readings.has(fall)
+  prove rise.level < top.level
+  prove is_turn(readings, rise, top, fall)
+  prove is_top(readings, top)
+  prove not is_wobble(readings, top)
 }
