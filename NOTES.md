@@ -37,9 +37,9 @@ Readings:
 - An overdue gauge's summary gives its old level only if that was at or over the danger mark. Its chart and its table still have every reading, and the table has the newest 500.
 
 Peaks:
-- A rise and fall of one centimetre is a peak, unless it's a ripple: a top with higher water before or after it, and no dip of 10 cm between. A wobble on a rising river is announced until a higher reading comes.
+- A rise and fall of one centimetre is a peak, unless it's a ripple: a top with higher water before or after it, and no dip of 10 cm between. Of two tops at the same height with no such dip, the second is the ripple. A wobble on a rising river is announced until a higher reading comes.
 - A flat top is one peak, which is dated from its first reading. Peaks are looked for in the last 14 days.
-- Once a lower gauge has had the same peak, the gauges below it go by that sighting. It isn't the same peak if it came in under half the usual time, if that gauge has since read higher, or if it came early and an earlier peak fits it better.
+- Once a lower gauge has had the same peak, the gauges below it go by that sighting. It isn't the same peak if it came in under half the usual time, if that gauge has since read higher, or if it came early and an earlier peak fits it better. A flat top goes by its first reading here too.
 - A peak that nobody has seen arrive is still listed for 24 hours after it was due, counted from the end of a flat top.
 - The board's headline is the next arrival, and stays with it for 3 hours after it's due.
 

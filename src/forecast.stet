@@ -63,16 +63,12 @@ fn is_same_peak(upper: Peak, lower: Peak, travel: Duration, siblings: [Peak]) ->
   if lower.is_topped { return false }
 
   // One that came in under half the usual time was an earlier wave, or local rain.
-  early_by = upper.top.at + travel - lower.held_until
-  if early_by > travel / 2 { return false }
+  took = lower.top.at - upper.top.at
+  if took * 2 < travel { return false }
 
   // When two peaks travel close together, the first to arrive mustn't be taken for the second.
+  early_by = travel - took
   not siblings.any(other => {
-    other.top.at < upper.top.at and missed_by(lower, other.top.at + travel) < early_by
+    other.top.at < upper.top.at and (lower.top.at - other.top.at - travel).abs() < early_by
   })
-}
-
-// How far `due` is from the time for which the peak stood at its height.
-fn missed_by(peak: Peak, due: Moment) -> Duration {
-  max(0h, max(peak.top.at - due, due - peak.held_until))
 }

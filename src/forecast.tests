@@ -65,3 +65,9 @@ test "nor does it when it arrives as a flat top" {
   flat = [(13, 100), (16, 150), (19, 150), (20, 140)]
   expect expected(flat, 20, top: twice) == ["", "0@21", "1@30 0@35"]
 }
+
+test "a flat top that began before the peak was seen above doesn't cancel the warning" {
+  flat = [(-3, 100), (0, 150), (15, 150), (16, 140)]
+  posts = [post(0h, one_peak), post(8h, flat), post(22h, [(5, 100), (8, 150), (9, 140)])]
+  expect project(posts, 2, hour(16)).map(it => (it.source, it.expected_at)) == [(0, hour(32))]
+}
