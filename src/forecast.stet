@@ -10,6 +10,71 @@ pub data Projection { source: Size, peak: Peak, expected_at: Moment }
 // A peak that nobody has seen arrive is still expected for this long after it was due.
 const patience = 24h
 
+pub spec fn travel_between(posts: [Post], upper: Int, lower: Int) -> Duration {
+  require 0 <= upper < posts.size and 0 <= lower < posts.size
+
+  posts[lower].downstream - posts[upper].downstream
+}
+
+// How long after `upper` was due that `lower` came. It's negative if that was early.
+pub spec fn late_by(lower: Peak, upper: Peak, travel: Duration) -> Duration {
+  lower.top.at - upper.top.at - travel
+}
+
+// `lower` isn't the same peak if its gauge has since read higher, if it came in under half the
+// usual time, or if it came early and one of the earlier `siblings` of `upper` fits it better.
+pub spec fn is_sighting(lower: Peak, upper: Peak, travel: Duration, siblings: [Peak]) -> Bool {
+  is_too_soon = (lower.top.at - upper.top.at) * 2 < travel
+  is_another = late_by(lower, upper, travel) < 0h and any other in siblings {
+    other.top.at < upper.top.at
+      and late_by(lower, other, travel).abs() < late_by(lower, upper, travel).abs()
+  }
+
+  not (lower.is_topped or is_too_soon or is_another)
+}
+
+// A gauge below `source`, as far down as `target`, has had this same peak.
+pub spec fn has_been_sighted(posts: [Post], source: Int, peak: Peak, target: Int) -> Bool {
+  require 0 <= source <= target < posts.size
+
+  any between in source + 1..=target {
+    any lower in posts[between].peaks {
+      is_sighting(lower, peak, travel_between(posts, source, between), posts[source].peaks)
+    }
+  }
+}
+
+// It's over a day since the end of this peak should have reached `target`.
+pub spec fn is_long_past(posts: [Post], source: Int, peak: Peak, target: Int, now: Moment) -> Bool {
+  require 0 <= source <= target < posts.size
+
+  now > peak.held_until + travel_between(posts, source, target) + 24h
+}
+
+pub spec fn is_on_its_way(
+  posts: [Post],
+  source: Int,
+  peak: Peak,
+  target: Int,
+  now: Moment,
+) -> Bool {
+  require 0 <= source <= target < posts.size
+
+  not has_been_sighted(posts, source, peak, target)
+    and not is_long_past(posts, source, peak, target, now)
+}
+
+pub spec fn go_downstream(posts: [Post]) -> Bool {
+  every j in 0..posts.size {
+    every i in 0..j { posts[i].downstream < posts[j].downstream }
+  }
+}
+
+// `peak` came after `seen`, and the water there hasn't been higher since.
+pub spec fn may_replace(peak: Peak, seen: Peak) -> Bool {
+  peak.top.at > seen.top.at and not peak.is_topped
+}
+
 // Returns the peaks that are on their way to the post `target`, soonest first. The posts go from
 // the top of the river down.
 pub fn project(posts: [Post], target: Size, now: Moment) -> List<Projection> {
@@ -23,14 +88,37 @@ pub fn project(posts: [Post], target: Size, now: Moment) -> List<Projection> {
         == it.peak.top.at + (posts[target].downstream - posts[it.source].downstream)
   }
 
-  // No warning is dropped before it's due, unless a gauge on the way has had a peak of its own.
+  // A warning is given exactly until a gauge on the way has had that peak, or it's a day overdue.
+  claim every it in result { is_on_its_way(posts, it.source, it.peak, target, now) }
   claim every upper in 0..target {
     every seen in posts[upper].peaks {
-      if now <= seen.held_until + (posts[target].downstream - posts[upper].downstream)
-          and posts[upper + 1..target + 1].all(post => post.peaks.is_empty()) {
+      if is_on_its_way(posts, upper, seen, target, now) {
         any it in result { it.source == upper and it.peak == seen }
       }
     }
+  }
+
+  // However peaks are matched, a warning never just disappears. It only gives way to a later peak
+  // at the target itself, or to a warning of a later peak from a gauge on the way.
+  claim every upper in 0..target {
+    every seen in posts[upper].peaks {
+      if go_downstream(posts) {
+        any nearer in upper..=target {
+          any peak in posts[nearer].peaks {
+            (if nearer == upper { peak == seen } else { may_replace(peak, seen) })
+              and (nearer == target
+                or is_long_past(posts, nearer, peak, target, now)
+                or any it in result { it.source == nearer and it.peak == peak })
+          }
+        }
+      }
+    }
+  } by {
+    has_last_sighting(posts, upper, seen, target)
+  }
+
+  claim every j in 0..result.size {
+    every i in 0..j { result[i].expected_at <= result[j].expected_at }
   }
 
   var found = List<Projection>()
@@ -51,6 +139,8 @@ pub fn project(posts: [Post], target: Size, now: Moment) -> List<Projection> {
 fn is_seen_lower_down(posts: [Post], source: Size, peak: Peak, target: Size) -> Bool {
   require source < target < posts.size
 
+  claim result == has_been_sighted(posts, source, peak, target)
+
   posts[source + 1..target + 1].any(post => {
     travel = post.downstream - posts[source].downstream
     post.peaks.any(lower => is_same_peak(peak, lower, travel, posts[source].peaks))
@@ -59,6 +149,15 @@ fn is_seen_lower_down(posts: [Post], source: Size, peak: Peak, target: Size) -> 
 
 // Whether `lower` shows that `upper` has arrived. `siblings` are all the peaks at upper's gauge.
 fn is_same_peak(upper: Peak, lower: Peak, travel: Duration, siblings: [Peak]) -> Bool {
+  claim result == is_sighting(lower, upper, travel, siblings)
+
+  // Water that had peaked by the time that an earlier peak was due never cancels a later warning.
+  claim every earlier in siblings {
+    if earlier.top.at < upper.top.at and lower.top.at - earlier.top.at <= travel and travel > 0h {
+      not result
+    }
+  }
+
   // One that has been topped was only a step on the way up.
   if lower.is_topped { return false }
 
@@ -71,4 +170,32 @@ fn is_same_peak(upper: Peak, lower: Peak, travel: Duration, siblings: [Peak]) ->
   not siblings.any(other => {
     other.top.at < upper.top.at and (lower.top.at - other.top.at - travel).abs() < early_by
   })
+}
+
+// Following a peak from one sighting to the next ends with one that nothing has taken over.
+proof fn has_last_sighting(posts: [Post], source: Size, seen: Peak, target: Size) {
+  require source <= target < posts.size and posts[source].peaks.has(seen) and go_downstream(posts)
+
+  claim any nearer in source..=target {
+    any peak in posts[nearer].peaks {
+      (if nearer == source { peak == seen } else { may_replace(peak, seen) })
+        and not has_been_sighted(posts, nearer, peak, target)
+    }
+  }
+
+  decreases target - source
+
+  prove every between in source + 1..=target {
+    every lower in posts[between].peaks {
+      if is_sighting(lower, seen, travel_between(posts, source, between), posts[source].peaks) {
+        any nearer in source + 1..=target {
+          any peak in posts[nearer].peaks {
+            may_replace(peak, seen) and not has_been_sighted(posts, nearer, peak, target)
+          }
+        }
+      }
+    }
+  } by {
+    has_last_sighting(posts, between, lower, target)
+  }
 }
