@@ -160,6 +160,17 @@ pub State is saved_state.Stored {
 
 // The gauges with their ids, from the top of the river down.
 pub fn State.gauges_in_order(self) -> List<(Text, Gauge)> {
+  claim every (id, gauge) in result { identical(@gauges.row(id), some(gauge)) }
+  claim every id: Text {
+    if @gauges.row(id) is not none {
+      any it in result { it.0 == id }
+    }
+  }
+
+  claim every j in 0..result.size {
+    every i in 0..j { result[i].1.downstream.ms() <= result[j].1.downstream.ms() }
+  }
+
   @gauges.all_by(it => it.downstream).to_list()
 }
 
@@ -167,10 +178,45 @@ pub fn State.gauge(self, id: Str) -> Gauge {
   @gauges.get(id) else fail calls.not_found("That gauge is no longer on the list.")
 }
 
+pub spec fn State.has_reading(self, gauge_id: Str, reading: Observation) -> Bool {
+  @readings.row((gauge_id, reading.at)) is some(saved) and saved.level == reading.level
+}
+
 // A gauge's readings after `since`, oldest first, beginning with the last one before that.
 pub fn State.observations(self, gauge_id: Str, since: Moment) -> List<Observation> {
+  claim every it in result { @has_reading(gauge_id, it) }
+  claim every j in 0..result.size {
+    every i in 0..j { result[i].at < result[j].at }
+  }
+
+  claim every i in 1..result.size { result[i].at >= since }
+
+  // None is left out, unless it's older than one from before `since`. So the newest never is.
+  claim every it: Observation {
+    if @has_reading(gauge_id, it) {
+      result.has(it) or (result.size > 0 and it.at < result[0].at < since)
+    }
+  }
+
   var found = List<Observation>()
   for row in @readings.all().under(gauge_id).reversed() {
+    invariant every j in 0..found.size {
+      every i in 0..j { found[i].at > found[j].at }
+    }
+
+    invariant every it in found { it.at >= since and @has_reading(gauge_id, it) }
+    invariant every key: (Text, Moment) {
+      if _rest.rows_left().get(key) is not none {
+        key.0 == gauge_id and every it in found { key.1 < it.at }
+      }
+    }
+
+    invariant every it: Observation {
+      if @has_reading(gauge_id, it) {
+        found.has(it) or _rest.rows_left().get((gauge_id, it.at)) is not none
+      }
+    }
+
     at = row.key().1
     found.push(Observation { at, level: row.value().level })
     if at < since { break }
