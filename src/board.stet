@@ -36,9 +36,41 @@ pub data River { as_of: Moment, stations: List<Station> }
 const searched = 24h * 14
 const recent = 24h * 3
 
-export query river(db: State, now: Now) -> River by anyone { river_at(db, now) }
+// `latest` is the gauge's reading that was observed last. It's none only if there are no readings.
+pub spec fn is_newest(db: State, id: Str, latest: Observation?) -> Bool {
+  (if latest is some(last) { db.has_reading(id, last) }) and every it: Observation {
+    if db.has_reading(id, it) { latest is some(last) and it.at <= last.at }
+  }
+}
+
+// The station is a saved gauge, and has that gauge's own settings and newest reading.
+pub spec fn is_up_to_date(station: Station, db: State) -> Bool {
+  db.gauges.row(station.id) is some(gauge)
+    and station.name == gauge.name
+    and station.status.danger_mark == gauge.danger_mark
+    and station.status.fresh_hours == gauge.fresh_hours
+    and is_newest(db, station.id, station.status.latest)
+}
+
+export query river(db: State, now: Now) -> River by anyone {
+  claim succeeds and result == river_at(db, now)
+
+  river_at(db, now)
+}
 
 pub fn river_at(db: State, now: Moment) -> River {
+  claim result.as_of <= now and now - result.as_of < 1m
+
+  // Every gauge is on the board, from the top of the river down.
+  claim result.stations.map(station => station.id) == db.gauges_in_order().map(((id, _)) => id)
+  claim every id: Text {
+    if db.gauges.row(id) is not none {
+      any station in result.stations { station.id == id }
+    }
+  }
+
+  claim every station in result.stations { is_up_to_date(station, db) }
+
   // With the exact time in it, the result would be sent to each open page every few seconds.
   as_of = now.round_down(1m)
   gauges = db.gauges_in_order()
@@ -49,8 +81,14 @@ pub fn river_at(db: State, now: Moment) -> River {
 
   var stations = List<Station>()
   for i, (id, gauge) in gauges {
+    invariant stations.size == i
+    invariant every k in 0..i {
+      stations[k].id == gauges[k].0 and is_up_to_date(stations[k], db)
+    }
+
     Gauge { name, district, danger_mark, fresh_hours, .. } = gauge
     readings = db.observations(id, since: as_of - recent)
+    prove is_newest(db, id, readings.last())
     stations.push(Station {
       id,
       name,
