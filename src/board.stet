@@ -4,6 +4,7 @@ import ../share/condition { Status }
 import ../share/units { Hours, Level, Observation, in_hours }
 import ./forecast { Post, Projection }
 import ./peaks
+import ./peaks { Peak }
 import ./state { Gauge, State }
 
 // A peak that's on its way to a gauge. The rest describes the gauge where it was seen.
@@ -71,19 +72,27 @@ pub fn river_at(db: State, now: Moment) -> River {
 
   claim every station in result.stations { is_up_to_date(station, db) }
 
+  spec listed = db.gauges_in_order()
+  spec followed = posts_of(db, listed, result.as_of)
+  claim are_posts_of(followed, db, listed, result.as_of)
+  claim every i in 0..listed.size {
+    are_arrivals_at(result.stations[i].arrivals, listed, followed, i, result.as_of)
+  }
+
   // With the exact time in it, the result would be sent to each open page every few seconds.
   as_of = now.round_down(1m)
   gauges = db.gauges_in_order()
-  posts = gauges.map(((id, gauge)) => Post {
-    downstream: gauge.downstream,
-    peaks: peaks.find(db.observations(id, since: as_of - searched)).filter(it => not it.is_ripple),
-  })
+  posts = posts_of(db, gauges, as_of)
 
   var stations = List<Station>()
   for i, (id, gauge) in gauges {
     invariant stations.size == i
     invariant every k in 0..i {
       stations[k].id == gauges[k].0 and is_up_to_date(stations[k], db)
+    }
+
+    invariant every k in 0..i {
+      are_arrivals_at(stations[k].arrivals, gauges, posts, k, as_of)
     }
 
     Gauge { name, district, danger_mark, fresh_hours, .. } = gauge
@@ -97,11 +106,105 @@ pub fn river_at(db: State, now: Moment) -> River {
       status: Status { danger_mark, fresh_hours, latest: readings.last() },
       recent: readings,
       peaks: posts[i].peaks.map(peak => peak.top).filter(top => top.at >= as_of - recent),
-      arrivals: forecast.project(posts, i, as_of).map(it => arrival(it, gauges)),
+      arrivals: arrivals_at(gauges, posts, i, as_of),
     })
   }
 
   River { as_of, stations }
+}
+
+// The readings in which a gauge's peaks are looked for.
+spec fn fortnight(db: State, id: Str, now: Moment) -> [Observation] {
+  db.observations(id, since: now - 24h * 14)
+}
+
+// These are all of the peaks in the readings that aren't ripples, and no others.
+spec fn are_peaks_of(found: [Peak], readings: [Observation]) -> Bool {
+  (every peak in found {
+    peaks.is_true_of(peak, readings)
+      and readings.has(peak.top)
+      and readings.has(peak.fall)
+      and not peak.is_ripple
+  })
+    and every top in readings {
+      if peaks.is_top(readings, top) and not peaks.is_wobble(readings, top) {
+        any peak in found { peak.top == top }
+      }
+    }
+}
+
+spec fn are_posts_of(posts: [Post], db: State, gauges: [(Text, Gauge)], now: Moment) -> Bool {
+  posts.size == gauges.size and every i in 0..gauges.size {
+    posts[i].downstream == gauges[i].1.downstream
+      and are_peaks_of(posts[i].peaks, fortnight(db, gauges[i].0, now))
+  }
+}
+
+fn posts_of(db: State, gauges: [(Text, Gauge)], now: Moment) -> List<Post> {
+  claim are_posts_of(result, db, gauges, now)
+
+  gauges.map(((id, gauge)) => Post { downstream: gauge.downstream, peaks: peaks_at(db, id, now) })
+}
+
+fn peaks_at(db: State, id: Str, now: Moment) -> List<Peak> {
+  claim are_peaks_of(result, fortnight(db, id, now))
+
+  peaks.find(db.observations(id, since: now - searched)).filter(it => not it.is_ripple)
+}
+
+// The arrival tells of this peak, which was seen at the gauge `source`.
+spec fn tells_of(arrival: Arrival, peak: Peak, source: (Text, Gauge), target: Gauge) -> Bool {
+  arrival.peak == peak.top
+    and arrival.is_topped == peak.is_topped
+    and arrival.from_id == source.0
+    and arrival.from_name == source.1.name
+    and arrival.danger_mark == source.1.danger_mark
+    and arrival.expected_at == peak.top.at + (target.downstream - source.1.downstream)
+}
+
+// These are all of the peaks that are on their way to `target`, and no others, soonest first.
+spec fn are_arrivals_at(
+  arrivals: [Arrival],
+  gauges: [(Text, Gauge)],
+  posts: [Post],
+  target: Int,
+  now: Moment,
+) -> Bool {
+  require 0 <= target < gauges.size and posts.size == gauges.size
+
+  has_no_other = every it in arrivals {
+    any source in 0..target {
+      any peak in posts[source].peaks {
+        forecast.is_on_its_way(posts, source, peak, target, now)
+          and tells_of(it, peak, gauges[source], gauges[target].1)
+      }
+    }
+  }
+
+  has_all = every source in 0..target {
+    every peak in posts[source].peaks {
+      if forecast.is_on_its_way(posts, source, peak, target, now) {
+        any it in arrivals { tells_of(it, peak, gauges[source], gauges[target].1) }
+      }
+    }
+  }
+
+  has_all and has_no_other and are_soonest_first(arrivals)
+}
+
+pub spec fn are_soonest_first(arrivals: [Arrival]) -> Bool {
+  every j in 0..arrivals.size {
+    every i in 0..j { arrivals[i].expected_at <= arrivals[j].expected_at }
+  }
+}
+
+fn arrivals_at(gauges: [(Text, Gauge)], posts: [Post], target: Size, now: Moment) -> List<Arrival> {
+  require target < gauges.size and posts.size == gauges.size
+  proved require every i in 0..gauges.size { posts[i].downstream == gauges[i].1.downstream }
+
+  claim are_arrivals_at(result, gauges, posts, target, now)
+
+  forecast.project(posts, target, now).map(it => arrival(it, gauges))
 }
 
 fn arrival(projection: Projection, gauges: [(Text, Gauge)]) -> Arrival {
