@@ -1,4 +1,6 @@
 // The public board, which anyone may see.
+part board_promises
+
 import server/backend { Now }
 import ../share/condition { Status }
 import ../share/units { Hours, Level, Observation, in_hours }
@@ -136,6 +138,7 @@ spec fn are_peaks_of(found: [Peak], readings: [Observation]) -> Bool {
 spec fn are_posts_of(posts: [Post], db: State, gauges: [(Text, Gauge)], now: Moment) -> Bool {
   posts.size == gauges.size and every i in 0..gauges.size {
     posts[i].downstream == gauges[i].1.downstream
+      and db.are_readings_since(fortnight(db, gauges[i].0, now), gauges[i].0, now - 24h * 14)
       and are_peaks_of(posts[i].peaks, fortnight(db, gauges[i].0, now))
   }
 }
@@ -147,6 +150,7 @@ fn posts_of(db: State, gauges: [(Text, Gauge)], now: Moment) -> List<Post> {
 }
 
 fn peaks_at(db: State, id: Str, now: Moment) -> List<Peak> {
+  claim db.are_readings_since(fortnight(db, id, now), id, now - 24h * 14)
   claim are_peaks_of(result, fortnight(db, id, now))
 
   peaks.find(db.observations(id, since: now - searched)).filter(it => not it.is_ripple)

@@ -231,7 +231,7 @@ fn is_ripple(readings: [Observation], index: Size) -> Bool {
 }
 
 // That top is the first time that the water rose to the crest's height.
-proof fn highest_water_has_a_top(readings: [Observation], crest: Observation) {
+pub proof fn highest_water_has_a_top(readings: [Observation], crest: Observation) {
   require have_own_times(readings) and readings.has(crest) and is_highest_water(readings, crest)
 
   claim any top in readings {

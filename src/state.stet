@@ -182,21 +182,29 @@ pub spec fn State.has_reading(self, gauge_id: Str, reading: Observation) -> Bool
   @readings.row((gauge_id, reading.at)) is some(saved) and saved.level == reading.level
 }
 
+// These are saved readings, in the order of observation, and only the first may be before `since`.
+// None is left out, unless it's older than such a first one. So the newest never is.
+pub spec fn State.are_readings_since(
+  self,
+  readings: [Observation],
+  gauge_id: Str,
+  since: Moment,
+) -> Bool {
+  (every it in readings { @has_reading(gauge_id, it) })
+    and (every j in 0..readings.size {
+      every i in 0..j { readings[i].at < readings[j].at }
+    })
+    and (every i in 1..readings.size { readings[i].at >= since })
+    and every it: Observation {
+      if @has_reading(gauge_id, it) {
+        readings.has(it) or (readings.size > 0 and it.at < readings[0].at < since)
+      }
+    }
+}
+
 // A gauge's readings after `since`, oldest first, beginning with the last one before that.
 pub fn State.observations(self, gauge_id: Str, since: Moment) -> List<Observation> {
-  claim every it in result { @has_reading(gauge_id, it) }
-  claim every j in 0..result.size {
-    every i in 0..j { result[i].at < result[j].at }
-  }
-
-  claim every i in 1..result.size { result[i].at >= since }
-
-  // None is left out, unless it's older than one from before `since`. So the newest never is.
-  claim every it: Observation {
-    if @has_reading(gauge_id, it) {
-      result.has(it) or (result.size > 0 and it.at < result[0].at < since)
-    }
-  }
+  claim @are_readings_since(result, gauge_id, since)
 
   var found = List<Observation>()
   for row in @readings.all().under(gauge_id).reversed() {

@@ -1,0 +1,181 @@
+// What the board promises those who live by the river. These speak only of what's saved and what's
+// sent, so they'd catch a mistake that the rules for ripples and sightings shared with the code.
+part of board
+
+// No false alarm: each arrival is a saved reading that a lower one followed, at a gauge that isn't
+// further down, and it's expected after the travel time between the two.
+pub proof fn every_arrival_is_real(db: State, now: Moment, river: River) {
+  require river_at(db, now) returns _ and river == river_at(db, now)
+
+  claim every station in river.stations {
+    every arrival in station.arrivals {
+      db.gauges.row(arrival.from_id) is some(upper)
+        and db.gauges.row(station.id) is some(lower)
+        and upper.downstream.ms() <= lower.downstream.ms()
+        and arrival.expected_at == arrival.peak.at + (lower.downstream - upper.downstream)
+        and db.has_reading(arrival.from_id, arrival.peak)
+        and has_fallen_from(db, arrival.from_id, arrival.peak)
+    }
+  }
+
+  listed = db.gauges_in_order()
+  posts = posts_of(db, listed, river.as_of)
+  prove every i in 0..listed.size {
+    every peak in posts[i].peaks {
+      db.has_reading(listed[i].0, peak.top) and has_fallen_from(db, listed[i].0, peak.top)
+    }
+  } by {
+    a_peak_is_saved(
+      db,
+      listed[i].0,
+      fortnight(db, listed[i].0, river.as_of),
+      river.as_of - 24h * 14,
+      peak,
+    )
+  }
+}
+
+// No silence: a gauge's highest reading of all, once a lower one has followed it, is announced at
+// each gauge below until a day after it's due there. Only a crest on the way can take its place.
+pub proof fn a_real_crest_reaches_the_board(
+  db: State,
+  now: Moment,
+  river: River,
+  upper_id: Text,
+  upper: Gauge,
+  crest: Observation,
+  lower_id: Text,
+  lower: Gauge,
+) {
+  require river_at(db, now) returns _ and river == river_at(db, now)
+  require db.gauges.row(upper_id) == some(upper) and db.gauges.row(lower_id) == some(lower)
+  require upper.downstream.ms() < lower.downstream.ms()
+  require is_record_crest(db, upper_id, crest)
+  require now - 24h * 14 <= crest.at
+    and now <= crest.at + (lower.downstream - upper.downstream) + 24h
+  require every id: Text {
+    if id != upper_id
+        and db.gauges.row(id) is some(gauge)
+        and upper.downstream.ms() <= gauge.downstream.ms() <= lower.downstream.ms() {
+      not has_crested_since(db, id, crest.at, gauge.downstream - upper.downstream)
+    }
+  }
+
+  claim any below in river.stations {
+    below.id == lower_id and any arrival in below.arrivals {
+      arrival.from_id == upper_id
+        and arrival.peak == crest
+        and arrival.expected_at == crest.at + (lower.downstream - upper.downstream)
+    }
+  }
+
+  listed = db.gauges_in_order()
+  posts = posts_of(db, listed, river.as_of)
+  source = listed.find_last_where(it => it.0 == upper_id) else never
+  target = listed.find_where(it => it.0 == lower_id) else never
+  prove listed[source].1 == upper and listed[target].1 == lower
+  prove source < target
+  since = river.as_of - 24h * 14
+  record_crest_is_a_top(db, upper_id, fortnight(db, upper_id, river.as_of), since, crest)
+  prove are_peaks_of(posts[source].peaks, fortnight(db, upper_id, river.as_of))
+  peak = posts[source].peaks.first_where(it => it.top == crest) else never
+  prove peak.held_until >= crest.at
+  prove every between in source + 1..=target {
+    every seen in posts[between].peaks {
+      not forecast.is_sighting(
+        seen,
+        peak,
+        forecast.travel_between(posts, source, between),
+        posts[source].peaks,
+      )
+    }
+  } by {
+    prove are_peaks_of(posts[between].peaks, fortnight(db, listed[between].0, river.as_of))
+    a_peak_is_saved(
+      db,
+      listed[between].0,
+      fortnight(db, listed[between].0, river.as_of),
+      since,
+      seen,
+    )
+    prove not has_crested_since(
+      db,
+      listed[between].0,
+      crest.at,
+      listed[between].1.downstream - upper.downstream,
+    )
+  }
+
+  prove forecast.is_on_its_way(posts, source, peak, target, river.as_of)
+  prove are_arrivals_at(river.stations[target].arrivals, listed, posts, target, river.as_of)
+  station = river.stations[target]
+  announced =
+    station.arrivals.first_where(it => tells_of(it, peak, listed[source], lower)) else never
+  prove station.id == lower_id and river.stations.has(station) and station.arrivals.has(announced)
+  prove announced.from_id == upper_id
+    and announced.peak == crest
+    and announced.expected_at == crest.at + (lower.downstream - upper.downstream)
+}
+
+spec fn has_fallen_from(db: State, id: Str, top: Observation) -> Bool {
+  any it: Observation {
+    db.has_reading(id, it) and it.at > top.at and it.level < top.level
+  }
+}
+
+spec fn has_risen_over(db: State, id: Str, top: Observation) -> Bool {
+  any it: Observation {
+    db.has_reading(id, it) and it.at > top.at and it.level > top.level
+  }
+}
+
+// The water rose to a height that the gauge had never shown, and has since fallen and not topped
+// it.
+spec fn is_record_crest(db: State, id: Str, crest: Observation) -> Bool {
+  db.has_reading(id, crest)
+    and (any it: Observation { db.has_reading(id, it) and it.at < crest.at })
+    and (every it: Observation {
+      if db.has_reading(id, it) and it.at < crest.at { it.level < crest.level }
+    })
+    and has_fallen_from(db, id, crest)
+    and not has_risen_over(db, id, crest)
+}
+
+// The gauge was read at least half of `travel` after `start`, and has since fallen and not topped
+// that.
+spec fn has_crested_since(db: State, id: Str, start: Moment, travel: Duration) -> Bool {
+  any top: Observation {
+    db.has_reading(id, top)
+      and (top.at - start) * 2 >= travel
+      and has_fallen_from(db, id, top)
+      and not has_risen_over(db, id, top)
+  }
+}
+
+proof fn a_peak_is_saved(db: State, id: Str, readings: [Observation], since: Moment, peak: Peak) {
+  require db.are_readings_since(readings, id, since)
+  require peaks.is_true_of(peak, readings) and readings.has(peak.top) and readings.has(peak.fall)
+
+  claim db.has_reading(id, peak.top) and has_fallen_from(db, id, peak.top)
+  claim peak.is_topped == has_risen_over(db, id, peak.top)
+}
+
+proof fn record_crest_is_a_top(
+  db: State,
+  id: Str,
+  readings: [Observation],
+  since: Moment,
+  crest: Observation,
+) {
+  require db.are_readings_since(readings, id, since)
+  require is_record_crest(db, id, crest) and since <= crest.at
+
+  claim readings.has(crest)
+    and peaks.is_top(readings, crest)
+    and not peaks.is_wobble(readings, crest)
+
+  prove readings.has(crest)
+  prove peaks.is_highest_water(readings, crest)
+
+  peaks.highest_water_has_a_top(readings, crest)
+}
