@@ -46,6 +46,9 @@ pub fn reading_to_withdraw(db: State, user: User, gauge_id: Str, at: Moment) -> 
 // This is the only code that can look inside a saved phone number, as main.stet claims.
 pub fn phone_of(db: State, user: User, person_id: Str) -> PhoneNumber? {
   claim if result is not none { person_id == user.id or user.role >= Role.officer.rank() }
+  claim if person_id == user.id or user.role >= Role.officer.rank() {
+    (result is not none) == (db.phones.row(person_id) is some(saved) and saved.owner == person_id)
+  }
 
   if person_id != user.id and not is_officer(user) { return none }
   stored = try db.phones.get(person_id)

@@ -18,6 +18,26 @@ pub data Roster { as_of: Moment, calls: List<Call> }
 // The call to make about each gauge, from the top of the river down. The page picks those that are
 // needed, since any gauge may come to need one after the connection has been lost.
 export query roster(staff: Staff, db: State, now: Now) -> Roster {
+  // An officer is never refused, and is sent the board's own time and all of its stations.
+  claim succeeds
+  spec river = board.river_at(db, now)
+  claim if succeeds {
+    result.as_of == river.as_of and result.calls.map(call => call.station) == river.stations
+  }
+
+  // Each gauge comes with just its own volunteers, and each of those with their own name and
+  // number.
+  claim if succeeds {
+    every call in result.calls {
+      db.gauges.row(call.station.id) is some(gauge)
+        and call.contacts.map(it => it.id) == gauge.volunteers
+        and every it in call.contacts {
+          it.name == (db.names.row(it.id) else "")
+            and it.phone == access.phone_of(db, User.of_staff(staff), it.id)
+        }
+    }
+  }
+
   River { as_of, stations } = board.river_at(db, now)
   officer = User.of_staff(staff)
   every_call = stations.map(station => {

@@ -14,6 +14,14 @@ pub data OwnGauges { as_of: Moment, gauges: List<OwnGauge> }
 
 // The gauges that the user has been given, each with its last few readings.
 export query own_gauges(user: User, db: State, now: Now) -> OwnGauges {
+  spec river = board.river_at(db, now)
+  claim succeeds and result.as_of == river.as_of
+  claim if succeeds {
+    result.gauges.map(own => own.station) == river.stations.filter(
+      station => db.gauges.row(station.id) is some(gauge) and gauge.volunteers.has(user.id)
+    )
+  }
+
   River { as_of, stations } = board.river_at(db, now)
   var gauges = List<OwnGauge>()
   for station in stations {
@@ -30,6 +38,12 @@ pub data Logbook { as_of: Moment, station: Station, entries: List<Entry>, may_re
 
 // One gauge, with its newest 500 readings.
 export query of_gauge(user: User?, db: State, now: Now, id: Text) -> Logbook by anyone {
+  spec river = board.river_at(db, now)
+  claim succeeds == (db.gauges.row(id) is not none)
+  claim if succeeds {
+    result.as_of == river.as_of and result.station.id == id and river.stations.has(result.station)
+  }
+
   gauge = db.gauge(id)
   River { as_of, stations } = board.river_at(db, now)
   Logbook {
