@@ -45,7 +45,7 @@ Peaks:
 
 The call list:
 - A peak is near from 12 hours before it's due.
-- Its order is: overdue with a peak near, overdue and last seen above danger, overdue, and then read recently with a peak near. Within each, the sooner peak goes first, and then the older reading.
+- Its order is: overdue with a peak near, overdue and last seen above danger, overdue, and then read recently with a peak near. Within each, the sooner peak goes first, and then the older reading. Peaks that are already due count alike, and a gauge that's never been read counts as the oldest.
 - A gauge with no volunteer is listed too.
 - A note of a call shows for 6 hours, and doesn't change the order.
 - With no connection, it goes by what the page last heard and by the time now. Gauges join it, with their volunteers and numbers, and the order and the reasons change, by the same rules. A peak or a note of a call that the page already had may stay. The page says that it's out of date, and catches up when the connection returns.
