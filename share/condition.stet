@@ -28,6 +28,11 @@ pub fn Status.condition(self, now: Moment) -> Condition {
   // Nor is an alarm raised for one that's under it.
   claim if result is :above { @latest is some(last) and last.level >= @danger_mark }
 
+  // A fresh level is only called below danger if it's over 50 cm under the mark.
+  claim if result is not :unknown and @latest is some(last) {
+    (result is :below) == (@danger_mark - last.level > 0.50)
+  }
+
   latest = @latest else return :unknown
   if now - latest.at >= 1h * @fresh_hours { return :unknown }
   condition_of(latest.level, @danger_mark)
