@@ -14,6 +14,12 @@ pub fn invited(name: Str, role: Role = :volunteer) -> (TestClient, Text) {
   (signed_in(name), id_of(admin, name))
 }
 
+// Invites a volunteer who doesn't accept, and returns their account's id.
+pub fn invited_only(staff: TestClient, name: Str) -> Text {
+  staff.send(Server.people.invite(name, "{name}@example.com", :volunteer))
+  id_of(staff, name)
+}
+
 fn id_of(staff: TestClient, name: Str) -> Text {
   everyone = staff.send(Server.people.list())
   copy (everyone.first_where(it => it.email == "{name}@example.com") else panic("not listed")).id
