@@ -44,7 +44,7 @@ export query history(_: Staff, db: State, now: Now) -> History {
 }
 
 export mutation publish(
-  staff: Staff,
+  _: Staff,
   edit db: State,
   edit tx: Tx,
   text: NoticeText,
@@ -54,7 +54,7 @@ export mutation publish(
   notice = state.Notice {
     kind,
     text,
-    author_id: staff.id,
+    author_id: tx.user_id,
     published_at: tx.now,
     ends_at: tx.now + 1h * hours,
   }

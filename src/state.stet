@@ -106,6 +106,11 @@ pub State is saved_state.Stored {
     kept_own_phone = tx.keeps_rule("only its owner or an officer changes a phone number", own_phone)
     proved require kept_own_phone
 
+    filed_right =
+      phones.all_changes(before.phones, (id, _, row) => row is not some(saved) or saved.owner == id)
+    kept_filed_right = tx.keeps_rule("a phone number is saved under its owner", filed_right)
+    proved require kept_filed_right
+
     same_gauges = gauges.all_changes(before.gauges, (_, _, _) => false)
     kept_gauges = tx.keeps_rule("only an officer changes the gauges", is_officer or same_gauges)
     proved require kept_gauges
@@ -114,6 +119,21 @@ pub State is saved_state.Stored {
     kept_notices =
       tx.keeps_rule("only an officer publishes or takes down a notice", is_officer or same_notices)
     proved require kept_notices
+
+    fixed_notices = notices.all_changes(
+      before.notices,
+      (_, old_row, new_row) => match (old_row, new_row) {
+        (none, some(added)) => added.author_id == tx.user_id and added.ends_at <= tx.now + 72h
+        (some(was), some(edited)) => edited.ends_at < was.ends_at
+          and edited == Notice { ..was, ends_at: edited.ends_at }
+        else => true
+      },
+    )
+    kept_fixed_notices = tx.keeps_rule(
+      "a notice is in its author's name, ends within 72 hours, and can only be ended sooner",
+      fixed_notices,
+    )
+    proved require kept_fixed_notices
 
     same_calls = call_notes.all_changes(before.call_notes, (_, _, _) => false)
     kept_calls = tx.keeps_rule("only an officer notes a call", is_officer or same_calls)
@@ -144,6 +164,15 @@ pub State is saved_state.Stored {
       readings.all_changes(before.readings, (key, _, new_row) => new_row is none or key.1 <= tx.now)
     kept_in_the_past = tx.keeps_rule("no reading is dated in the future", in_the_past)
     proved require kept_in_the_past
+
+    well_dated = readings.all_changes(before.readings, (key, _, new_row) => {
+      new_row is none
+        or (key.1 == key.1.round_down(1m) and key.1 >= (tx.now - 24h * 7).round_down(1m))
+    })
+
+    kept_well_dated =
+      tx.keeps_rule("a reading is dated to the minute, and is up to a week old", well_dated)
+    proved require kept_well_dated
   }
 
   fn invariants(before: State, after: State, edit checks: saved_state.Checks) {
@@ -154,7 +183,8 @@ pub State is saved_state.Stored {
       before.gauges,
       (id, _, row) => row is not none or readings.count_under(id) == 0,
     )
-    checks.guard_rule("a reading's gauge is on the list", has_gauge and none_left)
+    kept_listed = checks.keeps_rule("a reading's gauge is on the list", has_gauge and none_left)
+    proved require kept_listed
   }
 }
 

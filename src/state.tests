@@ -75,7 +75,16 @@ test "only its reporter or an officer withdraws a reading" {
 }
 
 test "no reading is dated in the future" {
-  expect not is_allowed("amina", db => db.readings.put(("upper", now + 1ms), reading_by("amina")))
+  expect not is_allowed(
+    "amina",
+    db => db.readings.put(("upper", now + each(1ms, 1m)), reading_by("amina")),
+  )
+}
+
+test "a reading is dated to the minute, and is up to a week old" {
+  (age, is_fine) = each((168h, true), (168h + 1m, false), (90s, false))
+  expect is_allowed("amina", db => db.readings.put(("upper", now - age), reading_by("amina")))
+    == is_fine
 }
 
 test "a reading's gauge is on the list" {
@@ -87,6 +96,11 @@ test "only its owner or an officer changes a phone number" {
   user = each("amina", "babul", "officer")
   phone = Private("amina", Phone { number: "01712 000001" })
   expect is_allowed(user, db => db.phones.put("amina", phone)) == (user != "babul")
+}
+
+test "a phone number is saved under its owner" {
+  phone = Private("babul", Phone { number: "01712 000001" })
+  expect not is_allowed(each("amina", "officer"), db => db.phones.put("amina", phone))
 }
 
 test "only an officer notes a call" {
@@ -105,4 +119,19 @@ test "only an officer publishes or takes down a notice" {
   })) == is_officer
 
   expect is_allowed(user, db => db.notices.remove("up")) == is_officer
+}
+
+test "a notice is in its author's name, ends within 72 hours, and can only be ended sooner" {
+  usual = notice_by("officer")
+  expect is_allowed("officer", db => db.notices.put("new", Notice { ..usual, ends_at: now + 72h }))
+  for added in [notice_by("amina"), Notice { ..usual, ends_at: now + 72h + 1ms }] {
+    expect not is_allowed("officer", db => db.notices.put("new", added))
+  }
+
+  for edited in [
+    Notice { ..usual, ends_at: now + 7h },
+    Notice { ..usual, text: "All clear.", ends_at: now + 1h },
+  ] {
+    expect not is_allowed("officer", db => db.notices.put("up", edited))
+  }
 }
