@@ -4,6 +4,7 @@ import server/backend { Now, Tx, User }
 import ../share/river_time
 import ../share/units { Level, Metres, Observation }
 import ./access
+import ./roles { Role }
 import ./state { Gauge, Reading, State }
 
 // An older date is more likely a slip than a late report.
@@ -26,6 +27,24 @@ export mutation report(
   observed_at: Moment?,
   is_checked: Bool,
 ) {
+  spec seen_at = observed_at else (old tx).now
+  spec minute = seen_at.round_down(1m)
+
+  // What's saved is the level that was sent, under the time that it was observed.
+  claim if succeeds {
+    db.has_reading(gauge_id, Observation { at: minute, level })
+      and db.readings.differs_only_at(old db.readings, (gauge_id, minute))
+  }
+
+  // The rules would all hold if every reading were refused, so this says when one has to be taken.
+  claim if old db.gauges.row(gauge_id) is some(listed)
+      and (listed.volunteers.has(user.id) or user.role >= Role.officer.rank())
+      and 0s <= tx.now - seen_at <= 24h * 7
+      and (old db).readings.row((gauge_id, minute)) is none
+      and is_checked {
+    succeeds
+  }
+
   gauge = access.gauge_to_report(db, user, gauge_id)
   at = time_of_reading(observed_at, tx.now)
   if db.readings.get((gauge_id, at)) is some(saved) {
@@ -77,6 +96,11 @@ fn surprise(db: State, gauge_id: Str, gauge: Gauge, new: Observation) -> Text? {
 }
 
 export mutation withdraw(user: User, edit db: State, gauge_id: Text, seen: Seen<Observation>) {
+  claim if succeeds {
+    db.readings.row((gauge_id, seen.value.at)) is none
+      and db.readings.differs_only_at(old db.readings, (gauge_id, seen.value.at))
+  }
+
   at = seen.value.at
   reading = access.reading_to_withdraw(db, user, gauge_id, at) else return
   seen.check_unchanged(Observation { at, level: reading.level })
