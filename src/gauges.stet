@@ -48,6 +48,19 @@ fn stretch_above(db: State, gauge: Gauge) -> Stretch? {
   Stretch { from_id, from_name: upper.name, hours: in_hours(gauge.downstream - upper.downstream) }
 }
 
+// The gauge `id` is as many hours from its neighbor as `place` says, and on that side.
+spec fn is_placed(db: State, id: Str, place: Placement) -> Bool {
+  travel = 6m * place.hours.units
+  db.gauges.row(id) is some(gauge)
+    and db.gauges.row(place.neighbor) is some(neighbor)
+    and gauge.downstream
+      == if place.side is :below {
+        neighbor.downstream + travel
+      } else {
+        neighbor.downstream - travel
+      }
+}
+
 // Only the first gauge has no `place`. Returns the new gauge's id.
 export mutation add(
   _: Staff,
@@ -56,6 +69,12 @@ export mutation add(
   details: Details,
   place: Placement?,
 ) -> Text {
+  claim if succeeds {
+    old db.gauges.row(result) is none and db.gauges.differs_only_at(old db.gauges, result)
+  }
+
+  claim if succeeds and place is some(asked) { is_placed(db, result, asked) }
+
   id = tx.new_id()
   check_name_is_free(db, id, details.name)
   downstream = match place {
@@ -69,6 +88,14 @@ export mutation add(
 }
 
 export mutation update(_: Staff, edit db: State, id: Text, change: Edit<Details>) -> Details {
+  claim if succeeds {
+    db.gauges.differs_only_at(old db.gauges, id)
+      and old db.gauges.row(id) is some(was)
+      and db.gauges.row(id) is some(edited)
+      and edited.downstream == was.downstream
+      and edited.volunteers == was.volunteers
+  }
+
   saved = db.gauge(id)
   details = change.over(Details(saved))
   check_name_is_free(db, id, details.name)
@@ -86,6 +113,18 @@ export mutation set_travel(
   id: Text,
   change: Edit<Hours>,
 ) -> Hours {
+  claim if succeeds {
+    old db.gauges.row(from_id) is some(upper)
+      and old db.gauges.row(id) is some(lower)
+      and upper.downstream < lower.downstream
+      and are_shifted(
+        old db,
+        db,
+        lower.downstream,
+        6m * result.units - (lower.downstream - upper.downstream),
+      )
+  }
+
   gauge = db.gauge(id)
   stretch = stretch_above(db, gauge) else fail calls.invalid(not_neighbors)
   if stretch.from_id != from_id { fail calls.invalid(not_neighbors) }
@@ -94,26 +133,72 @@ export mutation set_travel(
   // limit.
   hours = TravelHours.of(change.over(stretch.hours))
     else fail calls.invalid("Enter hours from 0.1 to 240, such as 7.5.")
-  shift = travel_time(hours) - travel_time(stretch.hours)
+  before = gauge.downstream - db.gauge(from_id).downstream
+  shift_gauges(edit db, gauge.downstream, travel_time(hours) - before)
+  hours
+}
+
+spec fn shifted(gauge: Gauge?, start: Duration, shift: Duration) -> Gauge? {
+  if gauge is some(it) and it.downstream >= start {
+    Gauge { ..it, downstream: it.downstream + shift }
+  } else {
+    gauge
+  }
+}
+
+// Every gauge from `start` down has moved by `shift`, and nothing else about any gauge has changed.
+spec fn are_shifted(before: State, after: State, start: Duration, shift: Duration) -> Bool {
+  every id: Text {
+    after.gauges.row(id) == shifted(before.gauges.row(id), start, shift)
+  }
+}
+
+fn shift_gauges(edit db: State, start: Duration, shift: Duration) {
+  claim are_shifted(old db, db, start, shift)
 
   // The gauge that's in front moves first, so that no two are ever in the same place.
-  var moving = db.gauges_in_order().filter(((_, other)) => other.downstream >= gauge.downstream)
+  var moving = db.gauges_in_order().filter(((_, other)) => other.downstream >= start)
   if shift > 0h { moving.reverse() }
-  for (moved_id, moved) in moving {
-    db.gauges.put(moved_id, Gauge { ..moved, downstream: moved.downstream + shift })
+  prove every it in moving {
+    identical(db.gauges.row(it.0), some(it.1)) and it.1.downstream >= start
   }
 
-  hours
+  prove every id: Text {
+    if db.gauges.row(id) is some(gauge) and gauge.downstream >= start {
+      any it in moving { it.0 == id }
+    }
+  }
+
+  for done, (moved_id, moved) in moving {
+    invariant every id: Text {
+      db.gauges.row(id)
+        == if any i in 0..done { moving[i].0 == id } {
+          shifted((old db).gauges.row(id), start, shift)
+        } else {
+          (old db).gauges.row(id)
+        }
+    }
+
+    db.gauges.put(moved_id, Gauge { ..moved, downstream: moved.downstream + shift })
+  }
 }
 
 // For a gauge that was listed in the wrong place. The travel times between the others stay.
 export mutation move(_: Staff, edit db: State, id: Text, place: Placement) {
+  claim if succeeds {
+    db.gauges.differs_only_at(old db.gauges, id) and is_placed(db, id, place)
+  }
+
   saved = db.gauge(id)
   db.gauges.put(id, Gauge { ..saved, downstream: locate(db, id, place) })
 }
 
 // The stretches on each side of it become one.
 export mutation remove(_: Staff, edit db: State, id: Text, seen: Seen<Details>) {
+  claim if succeeds {
+    db.gauges.differs_only_at(old db.gauges, id) and db.gauges.row(id) is none
+  }
+
   saved = db.gauges.get(id) else return
   seen.check_unchanged(Details(saved))
   db.gauges.remove(id)
