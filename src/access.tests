@@ -142,10 +142,7 @@ test "only an officer can tell what a member's email address is" with scenarios 
       () => admin.post_call(Server.people.invite("Ann", "amy@example.com", :volunteer)),
     )
 
-    for outsider in [bo, anonymous()] {
-      _ = outsider.post_call(Server.phones.set_for(bo_id, Edit.of(none, "01712 000001")))
-      _ = outsider.post_call(Server.gauges.update(gauge, higher_mark()))
-    }
+    send_edits([bo, anonymous()], gauge, bo_id)
   })
 }
 
@@ -167,6 +164,24 @@ test "a visitor, or a volunteer from another gauge, can't tell who reported a le
   })
 }
 
+test "only an officer can tell who wrote a notice" with scenarios {
+  set_time_limit(5m)
+  two_worlds.run(play, worlds => {
+    (admin, (rina, _)) = (signed_in("admin"), invited("rina", :officer))
+    gauge = list_jamuna(admin).chilmari
+    (amina, amina_id) = volunteer_at(admin, gauge, "amina")
+    publishing = Server.notices.publish("Move to the shelter.", :warning, 6)
+    _ = worlds.secretly_either(
+      owner: admin,
+      outsiders: [amina, anonymous()],
+      () => rina.post_call(publishing),
+      () => admin.post_call(publishing),
+    )
+
+    send_edits([amina, anonymous()], gauge, amina_id)
+  })
+}
+
 test "only its owner and the officers can tell what a phone number is" with scenarios {
   set_time_limit(5m)
   two_worlds.run(play, worlds => {
@@ -185,6 +200,14 @@ test "only its owner and the officers can tell what a phone number is" with scen
     // An Edit is refused if it doesn't begin from the saved value, which could confirm a guess.
     _ = babul.post_call(Server.phones.set_for(amina_id, Edit.of("01712 000001", none)))
   })
+}
+
+// two_worlds can't work out these two requests by itself.
+fn send_edits(outsiders: [TestClient], chilmari: Str, person_id: Str) {
+  for outsider in outsiders {
+    _ = outsider.post_call(Server.phones.set_for(person_id, Edit.of(none, "01712 000001")))
+    _ = outsider.post_call(Server.gauges.update(chilmari, higher_mark()))
+  }
 }
 
 fn higher_mark() -> Edit<gauges.Details> {

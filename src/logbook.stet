@@ -4,6 +4,7 @@ import ../share/units { Observation }
 import ./access
 import ./account
 import ./board { River, Station }
+import ./roles { Role }
 import ./state { Gauge, State }
 
 // `reporter` is a name, and is only given to those who may report the gauge themselves.
@@ -42,6 +43,13 @@ export query of_gauge(user: User?, db: State, now: Now, id: Text) -> Logbook by 
   claim succeeds == (db.gauges.row(id) is not none)
   claim if succeeds {
     result.as_of == river.as_of and result.station.id == id and river.stations.has(result.station)
+  }
+
+  // Only an officer, or one of this gauge's volunteers, is told who reported it.
+  claim if succeeds and any entry in result.entries { entry.reporter is not none } {
+    user is some(asker)
+      and db.gauges.row(id) is some(saved)
+      and (asker.role >= Role.officer.rank() or saved.volunteers.has(asker.id))
   }
 
   gauge = db.gauge(id)
