@@ -3,6 +3,7 @@ import server/access_test { Customer }
 import server/request_search
 import server/scenarios { Reply, TestClient, anonymous }
 import server/two_worlds
+import ../share/phone { PhoneNumber }
 import ./account { joined, signed_in }
 import ./gauges { Placement, add_at_bottom, described, list_jamuna }
 import ./gauges
@@ -184,6 +185,7 @@ test "only an officer can tell who wrote a notice" with scenarios {
 
 test "only its owner and the officers can tell what a phone number is" with scenarios {
   set_time_limit(5m)
+  other_number = each("01712 000002", "")  // With none, the secret is whether she has one at all.
   two_worlds.run(play, worlds => {
     admin = signed_in("admin")
     gauge = list_jamuna(admin).chilmari
@@ -194,7 +196,7 @@ test "only its owner and the officers can tell what a phone number is" with scen
       owner: amina,
       outsiders: [babul, anonymous()],
       () => amina.post_call(Server.phones.set_mine(Edit.of(none, "01712 000001"))),
-      () => amina.post_call(Server.phones.set_mine(Edit.of(none, "01712 000002"))),
+      () => amina.post_call(Server.phones.set_mine(Edit.of(none, PhoneNumber.of(other_number)))),
     )
 
     // An Edit is refused if it doesn't begin from the saved value, which could confirm a guess.
