@@ -39,22 +39,6 @@ pub data River { as_of: Moment, stations: List<Station> }
 const searched = 24h * 14
 const recent = 24h * 3
 
-// `latest` is the gauge's reading that was observed last. It's none only if there are no readings.
-pub spec fn is_newest(db: State, id: Str, latest: Observation?) -> Bool {
-  (if latest is some(last) { db.has_reading(id, last) }) and every it: Observation {
-    if db.has_reading(id, it) { latest is some(last) and it.at <= last.at }
-  }
-}
-
-// The station is a saved gauge, and has that gauge's own settings and newest reading.
-pub spec fn is_up_to_date(station: Station, db: State) -> Bool {
-  db.gauges.row(station.id) is some(gauge)
-    and station.name == gauge.name
-    and station.status.danger_mark == gauge.danger_mark
-    and station.status.fresh_hours == gauge.fresh_hours
-    and is_newest(db, station.id, station.status.latest)
-}
-
 export query river(db: State, now: Now) -> River by anyone {
   claim succeeds and result == river_at(db, now)
 
@@ -74,6 +58,7 @@ pub fn river_at(db: State, now: Moment) -> River {
 
   claim every station in result.stations { is_up_to_date(station, db) }
 
+  // Each is told of just the peaks that are on their way to it, out of those in the saved readings.
   spec listed = db.gauges_in_order()
   spec followed = posts_of(db, listed, result.as_of)
   claim are_posts_of(followed, db, listed, result.as_of)
@@ -115,6 +100,59 @@ pub fn river_at(db: State, now: Moment) -> River {
   River { as_of, stations }
 }
 
+fn posts_of(db: State, gauges: [(Text, Gauge)], now: Moment) -> List<Post> {
+  claim are_posts_of(result, db, gauges, now)
+
+  gauges.map(((id, gauge)) => Post { downstream: gauge.downstream, peaks: peaks_at(db, id, now) })
+}
+
+fn peaks_at(db: State, id: Str, now: Moment) -> List<Peak> {
+  claim db.are_readings_since(fortnight(db, id, now), id, now - 24h * 14)
+  claim are_peaks_of(result, fortnight(db, id, now))
+
+  peaks.find(db.observations(id, since: now - searched)).filter(it => not it.is_ripple)
+}
+
+fn arrivals_at(gauges: [(Text, Gauge)], posts: [Post], target: Size, now: Moment) -> List<Arrival> {
+  require target < gauges.size and posts.size == gauges.size
+  proved require every i in 0..gauges.size { posts[i].downstream == gauges[i].1.downstream }
+
+  claim are_arrivals_at(result, gauges, posts, target, now)
+
+  forecast.project(posts, target, now).map(it => arrival(it, gauges))
+}
+
+fn arrival(projection: Projection, gauges: [(Text, Gauge)]) -> Arrival {
+  (from_id, source) = gauges[projection.source]
+  Arrival {
+    expected_at: projection.expected_at,
+    from_id,
+    from_name: source.name,
+    peak: projection.peak.top,
+    danger_mark: source.danger_mark,
+    is_topped: projection.peak.is_topped,
+  }
+}
+
+// The rest is never run. It says what the claims above mean, and is kept apart from the code so
+// that one slip can't change both.
+
+// `latest` is the gauge's reading that was observed last. It's none only if there are no readings.
+spec fn is_newest(db: State, id: Str, latest: Observation?) -> Bool {
+  (if latest is some(last) { db.has_reading(id, last) }) and every it: Observation {
+    if db.has_reading(id, it) { latest is some(last) and it.at <= last.at }
+  }
+}
+
+// The station is a saved gauge, and has that gauge's own settings and newest reading.
+spec fn is_up_to_date(station: Station, db: State) -> Bool {
+  db.gauges.row(station.id) is some(gauge)
+    and station.name == gauge.name
+    and station.status.danger_mark == gauge.danger_mark
+    and station.status.fresh_hours == gauge.fresh_hours
+    and is_newest(db, station.id, station.status.latest)
+}
+
 // The readings in which a gauge's peaks are looked for.
 spec fn fortnight(db: State, id: Str, now: Moment) -> [Observation] {
   db.observations(id, since: now - 24h * 14)
@@ -141,19 +179,6 @@ spec fn are_posts_of(posts: [Post], db: State, gauges: [(Text, Gauge)], now: Mom
       and db.are_readings_since(fortnight(db, gauges[i].0, now), gauges[i].0, now - 24h * 14)
       and are_peaks_of(posts[i].peaks, fortnight(db, gauges[i].0, now))
   }
-}
-
-fn posts_of(db: State, gauges: [(Text, Gauge)], now: Moment) -> List<Post> {
-  claim are_posts_of(result, db, gauges, now)
-
-  gauges.map(((id, gauge)) => Post { downstream: gauge.downstream, peaks: peaks_at(db, id, now) })
-}
-
-fn peaks_at(db: State, id: Str, now: Moment) -> List<Peak> {
-  claim db.are_readings_since(fortnight(db, id, now), id, now - 24h * 14)
-  claim are_peaks_of(result, fortnight(db, id, now))
-
-  peaks.find(db.observations(id, since: now - searched)).filter(it => not it.is_ripple)
 }
 
 // The arrival tells of this peak, which was seen at the gauge `source`.
@@ -196,29 +221,8 @@ spec fn are_arrivals_at(
   has_all and has_no_other and are_soonest_first(arrivals)
 }
 
-pub spec fn are_soonest_first(arrivals: [Arrival]) -> Bool {
+spec fn are_soonest_first(arrivals: [Arrival]) -> Bool {
   every j in 0..arrivals.size {
     every i in 0..j { arrivals[i].expected_at <= arrivals[j].expected_at }
-  }
-}
-
-fn arrivals_at(gauges: [(Text, Gauge)], posts: [Post], target: Size, now: Moment) -> List<Arrival> {
-  require target < gauges.size and posts.size == gauges.size
-  proved require every i in 0..gauges.size { posts[i].downstream == gauges[i].1.downstream }
-
-  claim are_arrivals_at(result, gauges, posts, target, now)
-
-  forecast.project(posts, target, now).map(it => arrival(it, gauges))
-}
-
-fn arrival(projection: Projection, gauges: [(Text, Gauge)]) -> Arrival {
-  (from_id, source) = gauges[projection.source]
-  Arrival {
-    expected_at: projection.expected_at,
-    from_id,
-    from_name: source.name,
-    peak: projection.peak.top,
-    danger_mark: source.danger_mark,
-    is_topped: projection.peak.is_topped,
   }
 }

@@ -10,71 +10,6 @@ pub data Projection { source: Size, peak: Peak, expected_at: Moment }
 // A peak that nobody has seen arrive is still expected for this long after it was due.
 const patience = 24h
 
-pub spec fn travel_between(posts: [Post], upper: Int, lower: Int) -> Duration {
-  require 0 <= upper < posts.size and 0 <= lower < posts.size
-
-  posts[lower].downstream - posts[upper].downstream
-}
-
-// How long after `upper` was due that `lower` came. It's negative if that was early.
-pub spec fn late_by(lower: Peak, upper: Peak, travel: Duration) -> Duration {
-  lower.top.at - upper.top.at - travel
-}
-
-// `lower` isn't the same peak if its gauge has since read higher, if it came in under half the
-// usual time, or if it came early and one of the earlier `siblings` of `upper` fits it better.
-pub spec fn is_sighting(lower: Peak, upper: Peak, travel: Duration, siblings: [Peak]) -> Bool {
-  is_too_soon = (lower.top.at - upper.top.at) * 2 < travel
-  is_another = late_by(lower, upper, travel) < 0h and any other in siblings {
-    other.top.at < upper.top.at
-      and late_by(lower, other, travel).abs() < late_by(lower, upper, travel).abs()
-  }
-
-  not (lower.is_topped or is_too_soon or is_another)
-}
-
-// A gauge below `source`, as far down as `target`, has had this same peak.
-pub spec fn has_been_sighted(posts: [Post], source: Int, peak: Peak, target: Int) -> Bool {
-  require 0 <= source <= target < posts.size
-
-  any between in source + 1..=target {
-    any lower in posts[between].peaks {
-      is_sighting(lower, peak, travel_between(posts, source, between), posts[source].peaks)
-    }
-  }
-}
-
-// It's over a day since the end of this peak should have reached `target`.
-pub spec fn is_long_past(posts: [Post], source: Int, peak: Peak, target: Int, now: Moment) -> Bool {
-  require 0 <= source <= target < posts.size
-
-  now > peak.held_until + travel_between(posts, source, target) + 24h
-}
-
-pub spec fn is_on_its_way(
-  posts: [Post],
-  source: Int,
-  peak: Peak,
-  target: Int,
-  now: Moment,
-) -> Bool {
-  require 0 <= source <= target < posts.size
-
-  not has_been_sighted(posts, source, peak, target)
-    and not is_long_past(posts, source, peak, target, now)
-}
-
-pub spec fn go_downstream(posts: [Post]) -> Bool {
-  every j in 0..posts.size {
-    every i in 0..j { posts[i].downstream < posts[j].downstream }
-  }
-}
-
-// `peak` came after `seen`, and the water there hasn't been higher since.
-pub spec fn may_replace(peak: Peak, seen: Peak) -> Bool {
-  peak.top.at > seen.top.at and not peak.is_topped
-}
-
 // Returns the peaks that are on their way to the post `target`, soonest first. The posts go from
 // the top of the river down.
 pub fn project(posts: [Post], target: Size, now: Moment) -> List<Projection> {
@@ -99,7 +34,8 @@ pub fn project(posts: [Post], target: Size, now: Moment) -> List<Projection> {
   }
 
   // However peaks are matched, a warning never just disappears. It only gives way to a later peak
-  // at the target itself, or to a warning of a later peak from a gauge on the way.
+  // at the target itself, or to a warning of a later peak from a gauge on the way, and that one
+  // lasts until it's a day overdue.
   claim every upper in 0..target {
     every seen in posts[upper].peaks {
       if go_downstream(posts) {
@@ -170,6 +106,74 @@ fn is_same_peak(upper: Peak, lower: Peak, travel: Duration, siblings: [Peak]) ->
   not siblings.any(other => {
     other.top.at < upper.top.at and (lower.top.at - other.top.at - travel).abs() < early_by
   })
+}
+
+// The rest is never run. It says what the claims above mean, and is kept apart from the code so
+// that one slip can't change both.
+
+pub spec fn travel_between(posts: [Post], upper: Int, lower: Int) -> Duration {
+  require 0 <= upper < posts.size and 0 <= lower < posts.size
+
+  posts[lower].downstream - posts[upper].downstream
+}
+
+// How long after `upper` was due that `lower` came. It's negative if that was early.
+pub spec fn late_by(lower: Peak, upper: Peak, travel: Duration) -> Duration {
+  lower.top.at - upper.top.at - travel
+}
+
+// `lower` isn't the same peak if its gauge has since read higher, if it came in under half the
+// usual time, or if it came early and one of the earlier `siblings` of `upper` fits it better.
+pub spec fn is_sighting(lower: Peak, upper: Peak, travel: Duration, siblings: [Peak]) -> Bool {
+  is_too_soon = (lower.top.at - upper.top.at) * 2 < travel
+  is_another = late_by(lower, upper, travel) < 0h and any other in siblings {
+    other.top.at < upper.top.at
+      and late_by(lower, other, travel).abs() < late_by(lower, upper, travel).abs()
+  }
+
+  not (lower.is_topped or is_too_soon or is_another)
+}
+
+// A gauge below `source`, as far down as `target`, has had this same peak.
+pub spec fn has_been_sighted(posts: [Post], source: Int, peak: Peak, target: Int) -> Bool {
+  require 0 <= source <= target < posts.size
+
+  any between in source + 1..=target {
+    any lower in posts[between].peaks {
+      is_sighting(lower, peak, travel_between(posts, source, between), posts[source].peaks)
+    }
+  }
+}
+
+// It's over a day since the end of this peak should have reached `target`.
+pub spec fn is_long_past(posts: [Post], source: Int, peak: Peak, target: Int, now: Moment) -> Bool {
+  require 0 <= source <= target < posts.size
+
+  now > peak.held_until + travel_between(posts, source, target) + 24h
+}
+
+pub spec fn is_on_its_way(
+  posts: [Post],
+  source: Int,
+  peak: Peak,
+  target: Int,
+  now: Moment,
+) -> Bool {
+  require 0 <= source <= target < posts.size
+
+  not has_been_sighted(posts, source, peak, target)
+    and not is_long_past(posts, source, peak, target, now)
+}
+
+pub spec fn go_downstream(posts: [Post]) -> Bool {
+  every j in 0..posts.size {
+    every i in 0..j { posts[i].downstream < posts[j].downstream }
+  }
+}
+
+// `peak` came after `seen`, and the water there hasn't been higher since.
+pub spec fn may_replace(peak: Peak, seen: Peak) -> Bool {
+  peak.top.at > seen.top.at and not peak.is_topped
 }
 
 // Following a peak from one sighting to the next ends with one that nothing has taken over.

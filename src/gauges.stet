@@ -48,19 +48,6 @@ fn stretch_above(db: State, gauge: Gauge) -> Stretch? {
   Stretch { from_id, from_name: upper.name, hours: in_hours(gauge.downstream - upper.downstream) }
 }
 
-// The gauge `id` is as many hours from its neighbor as `place` says, and on that side.
-spec fn is_placed(db: State, id: Str, place: Placement) -> Bool {
-  travel = 6m * place.hours.units
-  db.gauges.row(id) is some(gauge)
-    and db.gauges.row(place.neighbor) is some(neighbor)
-    and gauge.downstream
-      == if place.side is :below {
-        neighbor.downstream + travel
-      } else {
-        neighbor.downstream - travel
-      }
-}
-
 // Only the first gauge has no `place`. Returns the new gauge's id.
 export mutation add(
   _: Staff,
@@ -136,21 +123,6 @@ export mutation set_travel(
   before = gauge.downstream - db.gauge(from_id).downstream
   shift_gauges(edit db, gauge.downstream, travel_time(hours) - before)
   hours
-}
-
-spec fn shifted(gauge: Gauge?, start: Duration, shift: Duration) -> Gauge? {
-  if gauge is some(it) and it.downstream >= start {
-    Gauge { ..it, downstream: it.downstream + shift }
-  } else {
-    gauge
-  }
-}
-
-// Every gauge from `start` down has moved by `shift`, and nothing else about any gauge has changed.
-spec fn are_shifted(before: State, after: State, start: Duration, shift: Duration) -> Bool {
-  every id: Text {
-    after.gauges.row(id) == shifted(before.gauges.row(id), start, shift)
-  }
 }
 
 fn shift_gauges(edit db: State, start: Duration, shift: Duration) {
@@ -231,4 +203,35 @@ fn locate(db: State, id: Str, place: Placement) -> Duration {
   }
 
   neighbor.downstream + travel * direction
+}
+
+// The rest is never run. It says what the claims above mean, and is kept apart from the code so
+// that one slip can't change both.
+
+// The gauge `id` is as many hours from its neighbor as `place` says, and on that side.
+spec fn is_placed(db: State, id: Str, place: Placement) -> Bool {
+  travel = 6m * place.hours.units
+  db.gauges.row(id) is some(gauge)
+    and db.gauges.row(place.neighbor) is some(neighbor)
+    and gauge.downstream
+      == if place.side is :below {
+        neighbor.downstream + travel
+      } else {
+        neighbor.downstream - travel
+      }
+}
+
+spec fn shifted(gauge: Gauge?, start: Duration, shift: Duration) -> Gauge? {
+  if gauge is some(it) and it.downstream >= start {
+    Gauge { ..it, downstream: it.downstream + shift }
+  } else {
+    gauge
+  }
+}
+
+// Every gauge from `start` down has moved by `shift`, and nothing else about any gauge has changed.
+spec fn are_shifted(before: State, after: State, start: Duration, shift: Duration) -> Bool {
+  every id: Text {
+    after.gauges.row(id) == shifted(before.gauges.row(id), start, shift)
+  }
 }

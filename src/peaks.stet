@@ -17,73 +17,6 @@ pub type Peak {
   claim @fall.level < @top.level and @fall.at > @top.at
   claim @rise.level < @top.level and @rise.at < @top.at
 
-// No two readings have the same time, as is true of a gauge's saved readings.
-pub spec fn have_own_times(readings: [Observation]) -> Bool {
-  every i in 0..readings.size {
-    every j in 0..readings.size { i == j or readings[i].at != readings[j].at }
-  }
-}
-
-// The water rose from `rise` to `top`, stood at that height for any readings that followed, and
-// then dropped to `fall`. This goes by the readings' times, and not by their order in the list.
-pub spec fn is_turn(
-  readings: [Observation],
-  rise: Observation,
-  top: Observation,
-  fall: Observation,
-) -> Bool {
-  rise.at < top.at < fall.at
-    and rise.level < top.level
-    and fall.level < top.level
-    and every it in readings {
-      if rise.at < it.at < fall.at { it.at >= top.at and it.level == top.level }
-    }
-}
-
-pub spec fn is_top(readings: [Observation], top: Observation) -> Bool {
-  any rise in readings {
-    any fall in readings { is_turn(readings, rise, top, fall) }
-  }
-}
-
-// No reading between `other` and `top` is 10 cm or more under the top.
-pub spec fn has_no_dip(readings: [Observation], other: Observation, top: Observation) -> Bool {
-  every it in readings {
-    if other.at < it.at < top.at or top.at < it.at < other.at { top.level - it.level < 0.10 }
-  }
-}
-
-// With no dip between them, there's higher water before or after `top`, or the river had already
-// risen to the same height.
-pub spec fn is_wobble(readings: [Observation], top: Observation) -> Bool {
-  any other in readings {
-    has_no_dip(readings, other, top)
-      and (other.level > top.level
-        or (other.level == top.level and other.at < top.at and follows_lower(readings, other)))
-  }
-}
-
-pub spec fn follows_lower(readings: [Observation], reading: Observation) -> Bool {
-  any it in readings { is_lower_before(it, reading) }
-}
-
-// All that the peak says is so of these readings.
-pub spec fn is_true_of(peak: Peak, readings: [Observation]) -> Bool {
-  is_turn(readings, peak.rise, peak.top, peak.fall)
-    and peak.top.at <= peak.held_until < peak.fall.at
-    and (any it in readings { it.at == peak.held_until })
-    and (every it in readings { not (peak.held_until < it.at < peak.fall.at) })
-    and peak.is_topped == (any it in readings { it.at > peak.top.at and it.level > peak.top.level })
-    and peak.is_ripple == is_wobble(readings, peak.top)
-}
-
-// No reading is higher than `crest`, and there's a lower one before it and another after it.
-pub spec fn is_highest_water(readings: [Observation], crest: Observation) -> Bool {
-  (every it in readings { it.level <= crest.level })
-    and (any it in readings { is_lower_before(it, crest) })
-    and (any it in readings { is_lower_after(it, crest) })
-}
-
 // Returns the peaks, oldest first. The readings may come in any order.
 pub fn find(readings: [Observation]) -> List<Peak> {
   // Each peak rests on readings that were really made.
@@ -179,20 +112,6 @@ fn find_in_order(readings: [Observation]) -> List<Peak> {
   found
 }
 
-spec fn is_in_order(readings: [Observation]) -> Bool {
-  every j in 0..readings.size {
-    every i in 0..j { readings[i].at < readings[j].at }
-  }
-}
-
-spec fn is_lower_before(other: Observation, top: Observation) -> Bool {
-  other.level < top.level and other.at < top.at
-}
-
-spec fn is_lower_after(other: Observation, top: Observation) -> Bool {
-  other.level < top.level and other.at > top.at
-}
-
 fn peak_at(readings: [Observation], index: Int) -> Peak? {
   require 1 <= index < readings.size
 
@@ -228,6 +147,90 @@ fn is_ripple(readings: [Observation], index: Size) -> Bool {
   before = earlier[start..].last_where(it => it.level >= top.level or it.level <= dip)
   after = later.first_where(it => it.level > top.level or it.level <= dip)
   (before is some(left) and left.level > dip) or (after is some(right) and right.level > dip)
+}
+
+// The rest is never run. It says what the claims above mean, and is kept apart from the code so
+// that one slip can't change both.
+
+// No two readings have the same time, as is true of a gauge's saved readings.
+pub spec fn have_own_times(readings: [Observation]) -> Bool {
+  every i in 0..readings.size {
+    every j in 0..readings.size { i == j or readings[i].at != readings[j].at }
+  }
+}
+
+// The water rose from `rise` to `top`, stood at that height for any readings that followed, and
+// then dropped to `fall`. This goes by the readings' times, and not by their order in the list.
+pub spec fn is_turn(
+  readings: [Observation],
+  rise: Observation,
+  top: Observation,
+  fall: Observation,
+) -> Bool {
+  rise.at < top.at < fall.at
+    and rise.level < top.level
+    and fall.level < top.level
+    and every it in readings {
+      if rise.at < it.at < fall.at { it.at >= top.at and it.level == top.level }
+    }
+}
+
+pub spec fn is_top(readings: [Observation], top: Observation) -> Bool {
+  any rise in readings {
+    any fall in readings { is_turn(readings, rise, top, fall) }
+  }
+}
+
+// No reading between `other` and `top` is 10 cm or more under the top.
+pub spec fn has_no_dip(readings: [Observation], other: Observation, top: Observation) -> Bool {
+  every it in readings {
+    if other.at < it.at < top.at or top.at < it.at < other.at { top.level - it.level < 0.10 }
+  }
+}
+
+// With no dip between them, there's higher water before or after `top`, or the river had already
+// risen to the same height.
+pub spec fn is_wobble(readings: [Observation], top: Observation) -> Bool {
+  any other in readings {
+    has_no_dip(readings, other, top)
+      and (other.level > top.level
+        or (other.level == top.level and other.at < top.at and follows_lower(readings, other)))
+  }
+}
+
+pub spec fn follows_lower(readings: [Observation], reading: Observation) -> Bool {
+  any it in readings { is_lower_before(it, reading) }
+}
+
+// All that the peak says is so of these readings.
+pub spec fn is_true_of(peak: Peak, readings: [Observation]) -> Bool {
+  is_turn(readings, peak.rise, peak.top, peak.fall)
+    and peak.top.at <= peak.held_until < peak.fall.at
+    and (any it in readings { it.at == peak.held_until })
+    and (every it in readings { not (peak.held_until < it.at < peak.fall.at) })
+    and peak.is_topped == (any it in readings { it.at > peak.top.at and it.level > peak.top.level })
+    and peak.is_ripple == is_wobble(readings, peak.top)
+}
+
+// No reading is higher than `crest`, and there's a lower one before it and another after it.
+pub spec fn is_highest_water(readings: [Observation], crest: Observation) -> Bool {
+  (every it in readings { it.level <= crest.level })
+    and (any it in readings { is_lower_before(it, crest) })
+    and (any it in readings { is_lower_after(it, crest) })
+}
+
+spec fn is_in_order(readings: [Observation]) -> Bool {
+  every j in 0..readings.size {
+    every i in 0..j { readings[i].at < readings[j].at }
+  }
+}
+
+spec fn is_lower_before(other: Observation, top: Observation) -> Bool {
+  other.level < top.level and other.at < top.at
+}
+
+spec fn is_lower_after(other: Observation, top: Observation) -> Bool {
+  other.level < top.level and other.at > top.at
 }
 
 // That top is the first time that the water rose to the crest's height.

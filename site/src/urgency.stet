@@ -15,68 +15,6 @@ const near = 12h
 // `index` is the station's position.
 pub data Need { index: Size, urgency: Urgency }
 
-spec fn is_silent(station: Station, now: Moment) -> Bool {
-  station.status.condition(now) is :unknown
-}
-
-spec fn is_peak_near(station: Station, now: Moment) -> Bool {
-  any arrival in station.arrivals { arrival.expected_at - now <= 12h }
-}
-
-spec fn should_lead(station: Station, now: Moment) -> Bool {
-  is_silent(station, now) and is_peak_near(station, now)
-}
-
-spec fn was_above_danger(station: Station) -> Bool {
-  station.status.latest is some(last) and last.level >= station.status.danger_mark
-}
-
-// The reason is true of the gauge, and a more urgent one isn't.
-spec fn is_reason(urgency: Urgency, station: Station, now: Moment) -> Bool {
-  (is_overdue, is_near) = (is_silent(station, now), is_peak_near(station, now))
-  match urgency {
-    :peak_and_silent => is_overdue and is_near
-    :high_and_silent => is_overdue and not is_near and was_above_danger(station)
-    :silent => is_overdue and not is_near and not was_above_danger(station)
-    :peak_near => not is_overdue and is_near
-  }
-}
-
-// This is the order in NOTES.md. It doesn't use the column `rank`, so that a slip there is caught.
-spec fn is_more_urgent(a: Urgency, b: Urgency) -> Bool {
-  (a, b) is (:peak_and_silent, :high_and_silent | :silent | :peak_near)
-    | (:high_and_silent, :silent | :peak_near)
-    | (:silent, :peak_near)
-}
-
-// The board sends a gauge's arrivals soonest first. One that's already due is no sooner than
-// another.
-spec fn has_sooner_peak(a: Station, b: Station, now: Moment) -> Bool {
-  match (a.arrivals.first(), b.arrivals.first()) {
-    (some(at_a), some(at_b)) => at_a.expected_at < at_b.expected_at and now < at_b.expected_at
-    (some(_), none) => true
-    (none, _) => false
-  }
-}
-
-spec fn has_older_reading(a: Station, b: Station) -> Bool {
-  match (a.status.latest, b.status.latest) {
-    (some(of_a), some(of_b)) => of_a.at < of_b.at
-    (none, some(_)) => true
-    (_, none) => false
-  }
-}
-
-spec fn goes_before(first: Need, second: Need, stations: [Station], now: Moment) -> Bool {
-  require first.index < stations.size and second.index < stations.size
-
-  (a, b) = (stations[first.index], stations[second.index])
-  if first.urgency != second.urgency { return is_more_urgent(first.urgency, second.urgency) }
-  if has_sooner_peak(a, b, now) or has_sooner_peak(b, a, now) { return has_sooner_peak(a, b, now) }
-  if has_older_reading(a, b) or has_older_reading(b, a) { return has_older_reading(a, b) }
-  first.index < second.index
-}
-
 // Returns the gauges to ring about, with the most pressing first.
 pub fn rank(stations: [Station], now: Moment) -> List<Need> {
   claim every need in result { need.index < stations.size }
@@ -150,4 +88,69 @@ fn tiebreak(station: Station, now: Moment) -> (Bool, Moment, Bool, Moment) {
   expected_at = station.arrivals.first()?.expected_at
   last_read = station.status.latest?.at
   (expected_at is none, max(now, expected_at else now), last_read is not none, last_read else now)
+}
+
+// The rest is never run. It says what the claims above mean, and is kept apart from the code so
+// that one slip can't change both.
+
+spec fn is_silent(station: Station, now: Moment) -> Bool {
+  station.status.condition(now) is :unknown
+}
+
+spec fn is_peak_near(station: Station, now: Moment) -> Bool {
+  any arrival in station.arrivals { arrival.expected_at - now <= 12h }
+}
+
+spec fn should_lead(station: Station, now: Moment) -> Bool {
+  is_silent(station, now) and is_peak_near(station, now)
+}
+
+spec fn was_above_danger(station: Station) -> Bool {
+  station.status.latest is some(last) and last.level >= station.status.danger_mark
+}
+
+// The reason is true of the gauge, and a more urgent one isn't.
+spec fn is_reason(urgency: Urgency, station: Station, now: Moment) -> Bool {
+  (is_overdue, is_near) = (is_silent(station, now), is_peak_near(station, now))
+  match urgency {
+    :peak_and_silent => is_overdue and is_near
+    :high_and_silent => is_overdue and not is_near and was_above_danger(station)
+    :silent => is_overdue and not is_near and not was_above_danger(station)
+    :peak_near => not is_overdue and is_near
+  }
+}
+
+// This is the order in NOTES.md. It doesn't use the column `rank`, so that a slip there is caught.
+spec fn is_more_urgent(a: Urgency, b: Urgency) -> Bool {
+  (a, b) is (:peak_and_silent, :high_and_silent | :silent | :peak_near)
+    | (:high_and_silent, :silent | :peak_near)
+    | (:silent, :peak_near)
+}
+
+// The board sends a gauge's arrivals soonest first. One that's already due is no sooner than
+// another.
+spec fn has_sooner_peak(a: Station, b: Station, now: Moment) -> Bool {
+  match (a.arrivals.first(), b.arrivals.first()) {
+    (some(at_a), some(at_b)) => at_a.expected_at < at_b.expected_at and now < at_b.expected_at
+    (some(_), none) => true
+    (none, _) => false
+  }
+}
+
+spec fn has_older_reading(a: Station, b: Station) -> Bool {
+  match (a.status.latest, b.status.latest) {
+    (some(of_a), some(of_b)) => of_a.at < of_b.at
+    (none, some(_)) => true
+    (_, none) => false
+  }
+}
+
+spec fn goes_before(first: Need, second: Need, stations: [Station], now: Moment) -> Bool {
+  require first.index < stations.size and second.index < stations.size
+
+  (a, b) = (stations[first.index], stations[second.index])
+  if first.urgency != second.urgency { return is_more_urgent(first.urgency, second.urgency) }
+  if has_sooner_peak(a, b, now) or has_sooner_peak(b, a, now) { return has_sooner_peak(a, b, now) }
+  if has_older_reading(a, b) or has_older_reading(b, a) { return has_older_reading(a, b) }
+  first.index < second.index
 }
