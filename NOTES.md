@@ -1,7 +1,7 @@
 # Notes
 
 ## Open questions
-There are none.
+- **Can a peak take over 13 days to go from the top gauge to the bottom one?** Peaks are looked for in the last 14 days, but the officer can enter travel times that add up to more. A warning then ends 14 days after its peak, even before it's due, unless a gauge on the way has seen it. We've assumed that no listed river is that slow.
 
 ## Rules that always hold
 Who may do what:

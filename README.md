@@ -13,22 +13,41 @@ To check a change, run `stet prove --thorough` and `stet test --thorough --scrip
 
 ## What's proved, and what's only tested
 Proved for every change that the server can save, and checked again as each is saved:
-- Volunteers report only their own gauges, in their own name, and no reading is dated in the future.
+- Volunteers report only their own gauges, in their own name. A reading is dated to the minute, within the last week and never in the future, and its gauge is on the list.
 - A reading is never altered, and only its reporter or an officer removes it.
 - Only an officer changes the gauges or their volunteers, notes a call, or publishes or takes down a notice.
+- A notice is in its author's name and ends within 72 hours. The only edit is to end it sooner.
 - Only its owner or an officer changes a phone number.
 
-Proved for the function that decides:
-- Every peak has a real, lower reading that was observed before it, and another after it. Among readings in time order, none that's higher than both its neighbors is missed. Which of those are then set aside as ripples is only tested.
-- A peak is only expected below where it was seen, exactly the travel time later. It isn't dropped before it's due unless a gauge on the way has had a peak of its own. Whether that was the same peak is only tested.
-- A gauge's condition is unknown exactly when it's overdue or has never been read. One that was last read at or over its danger mark is never below or near danger.
-- Every gauge that's overdue or has a peak near is on the call list, and no other is. Those that are both come before all the rest. The remaining order and the reasons are only tested, and so is giving that function every gauge and the time now, with or without a connection.
-- A saved phone number is only opened for its owner or an officer.
+Proved of what the server sends, from the saved rows:
+- The board has every gauge, from the top of the river down, with its own danger mark, time limit and newest reading by time of observation. A gauge's own page, a volunteer's gauges and the officer's roster are sent the same. The roster has every gauge, each with just its own volunteers.
+- The peaks that are followed are exactly the rises and falls in the last 14 days that aren't ripples, whether their tops are flat or not. Each has a saved, lower reading that was observed after it.
+- Each is expected at every gauge below and at none above, exactly the saved travel time later. It's listed until a gauge on the way has had the same peak, as NOTES.md defines that, or until it's a day overdue. The peak that takes its place is always a later one, and never one that came by the time that an earlier peak was due.
+- A reading from the last 14 days that the water rose to, and that's the highest of all its gauge's readings, is announced at every gauge below once a lower one follows it. That lasts until a day after it's due, unless a gauge on the way has been read at least half the travel time later, and has since fallen and not topped that.
+- None of the app's queries that a visitor or a volunteer can call depends on someone else's phone number, or on a note of a call. src/privacy.stet lists those queries by hand. Only a gauge's volunteers and the officers get a reporter's name on its page.
 
-Everything else is only tested. That includes fetching the readings, travel times and user that those functions are given, editing the travel times, who sees a reporter's name, and all that the page shows, with its clock. Nothing checks that a volunteer read the gauge correctly, or that the river keeps to its usual travel times.
+Proved of the route that does it:
+- A confirmed reading from a gauge's volunteer or an officer is accepted, if it's from the last week and its minute is free. It's saved with the level and the minute that were sent.
+- Adding or moving a gauge puts it where the officer said. Neither that, nor editing or removing one, moves any other. Changing a travel time moves that gauge and all below it by the same amount.
+
+Proved of the functions that the page calls:
+- A gauge's condition is unknown exactly when it's overdue or has never been read. Otherwise it's above, near or below danger as NOTES.md says.
+- Every gauge that's overdue or has a peak near is on the call list once, and no other is. Each has the right reason, and the whole list is in the order that NOTES.md gives.
+
+The proofs take the store's and the sign-in library's word for what they do, such as who the user is. They say nothing of a call that panics, or of rows that an earlier release saved.
+
+Checked only as the server runs: no two gauges are in the same place, which the proof that a warning gives way to a later peak takes for granted. The library refuses the officer's routes to anyone else. That each of them asks it to is tested, with a request that works, for a visitor, volunteers, and someone who has been demoted or disabled.
+
+Everything else is only tested. That includes:
+- All that the page shows, its clock, and giving those two functions the roster and the time, with or without a connection.
+- The readings and peaks on a chart, and the numbers and notes of calls on the roster.
+- Asking about a surprising level, which notices are up, unique names, and accounts and roles.
+- That no write gives away a secret, and that outsiders can't tell an email address or who wrote a notice.
+
+The generated tests can't use a mailed link, or try a leaver's old ids, and `stet test` says so. Scenes in src/reset.tests and src/access.tests cover those. Nothing checks that a volunteer read the gauge correctly, or that the river keeps to its usual travel times.
 
 ## Finding your way
-- src/ is the server. Start with state.stet, which has the saved data and its rules, and access.stet. peaks.stet and forecast.stet follow the flood, and board.stet puts them together.
+- src/ is the server. Start with state.stet, which has the saved data and its rules, and access.stet. peaks.stet and forecast.stet follow the flood, and board.stet puts them together. board_promises.stet says what that comes to for someone downstream.
 - share/ is used by both sides. condition.stet decides when a gauge is unknown.
 - site/src/ is the page, with a file for each screen. urgency.stet picks and orders the call list.
 - src/flood.tests sets up a whole river in flood, for tests and screenshots.
