@@ -82,6 +82,26 @@ test "the list changes as time passes with no readings" {
   })
 }
 
+test "a gauge in a crest's way keeps the lead when the one above it has only seen a later peak" {
+  play(() => {
+    officer = signed_in("admin")
+    river = list_jamuna(officer)
+    report_all(officer, river.noonkhawa, [
+      (22, 26.00), (19, 26.90), (14, 26.00), (9, 26.20), (5, 26.00),
+    ])
+    report_all(officer, river.chilmari, [(20, 22.80), (4, 23.00), (1, 23.20), (0, 23.10)])
+    report_all(officer, river.bahadurabad, [(7, 18.00)])
+    tab = officer.open_tab("/calls")
+    expect tab.texts(css(".call h2, .reason, .outlook p")) == [
+      "Bahadurabad",
+      "Peak near, reading overdue",
+      "Peak expected today at 18:00",
+      "in 3 h, from Noonkhawa",
+      "Another tomorrow at 04:00, from Chilmari",
+    ]
+  })
+}
+
 test "only an officer sees the list" {
   play(() => {
     expect signed_in("admin").open_tab("/calls").has_text(css(".empty"), "Nobody needs a call.")

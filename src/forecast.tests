@@ -4,11 +4,11 @@ import ./peaks { hour, readings_of }
 // hours apart, and the top one peaked at hour 10.
 fn expected(middle: [(Int, Int)], at_hour: Int, top: [(Int, Int)] = one_peak) -> List<Text> {
   posts = [post(0h, top), post(8h, middle), post(22h, [])]
-  [0, 1, 2].map(target => {
-    project(posts, target, hour(at_hour))
-      .map(it => "{it.source}@{(it.expected_at - hour(0)) / 1h}")
-      .join(" ")
-  })
+  [0, 1, 2].map(target => written(project(posts, target, hour(at_hour))))
+}
+
+fn written(projections: [Projection]) -> Text {
+  projections.map(it => "{it.source}@{(it.expected_at - hour(0)) / 1h}").join(" ")
 }
 
 const one_peak = [(7, 100), (10, 150), (13, 140)]
@@ -70,4 +70,21 @@ test "a flat top that began before the peak was seen above doesn't cancel the wa
   flat = [(-3, 100), (0, 150), (15, 150), (16, 140)]
   posts = [post(0h, one_peak), post(8h, flat), post(22h, [(5, 100), (8, 150), (9, 140)])]
   expect project(posts, 2, hour(16)).map(it => (it.source, it.expected_at)) == [(0, hour(32))]
+}
+
+test "a gauge that was silent for the first of two peaks doesn't cancel it for those below" {
+  twice = [(7, 100), (10, 190), (15, 100), (20, 120), (23, 100)]
+  only_second = [(9, 100), (25, 110), (28, 120), (29, 110)]
+  expect expected(only_second, 29, top: twice) == ["", "", "0@32 1@42"]
+}
+
+test "a peak that comes halfway between the times of two is the first, and not both" {
+  twice = [(7, 100), (10, 150), (12, 100), (14, 190), (16, 180)]
+  expect expected([(17, 100), (20, 150), (21, 130)], 21, top: twice) == ["", "0@22", "1@34 0@36"]
+}
+
+test "a peak that comes over a day late doesn't put off the warning further down" {
+  (seen, due) = each((42, "1@106"), (43, "0@82 1@107"))
+  middle = post(8h, [(9, 100), (seen, 150), (44, 140)])
+  expect written(project([post(0h, one_peak), middle, post(72h, [])], 2, hour(44))) == due
 }
