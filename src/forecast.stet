@@ -53,6 +53,34 @@ pub fn project(posts: [Post], target: Size, now: Moment) -> List<Projection> {
     has_last_sighting(posts, upper, seen, target)
   }
 
+  // Gauges that missed a peak can't take its warning away, whatever other waves they've seen.
+  claim every upper in 0..target {
+    every seen in posts[upper].peaks {
+      if go_downstream(posts)
+          and is_awaited(posts, upper, seen, target, now)
+          and was_missed_on_the_way(posts, upper, seen, target) {
+        any it in result { it.source == upper and it.peak == seen }
+      }
+    }
+  }
+
+  // One peak on the way never takes the place of two.
+  claim every upper in 0..target {
+    every first in posts[upper].peaks {
+      every second in posts[upper].peaks {
+        if go_downstream(posts)
+            and first.top.at < second.top.at
+            and is_awaited(posts, upper, first, target, now)
+            and is_awaited(posts, upper, second, target, now)
+            and not has_two_peaks_on_the_way(posts, upper, first.top.at, target) {
+          any it in result {
+            it.source == upper and (it.peak == first or it.peak == second)
+          }
+        }
+      }
+    }
+  }
+
   claim every j in 0..result.size {
     every i in 0..j { result[i].expected_at <= result[j].expected_at }
   }
@@ -174,6 +202,43 @@ pub spec fn go_downstream(posts: [Post]) -> Bool {
 // `peak` came after `seen`, and the water there hasn't been higher since.
 pub spec fn may_replace(peak: Peak, seen: Peak) -> Bool {
   peak.top.at > seen.top.at and not peak.is_topped
+}
+
+// `target` has had no peak since this one was seen, and it isn't yet a day overdue there.
+spec fn is_awaited(posts: [Post], source: Int, peak: Peak, target: Int, now: Moment) -> Bool {
+  require 0 <= source <= target < posts.size
+
+  not is_long_past(posts, source, peak, target, now)
+    and every it in posts[target].peaks { it.top.at <= peak.top.at }
+}
+
+// Each peak on the way came before this one was seen, or over a day after its end was due, or once
+// a later peak was due.
+spec fn was_missed_on_the_way(posts: [Post], source: Int, peak: Peak, target: Int) -> Bool {
+  require 0 <= source <= target < posts.size
+
+  every between in source + 1..target {
+    travel = travel_between(posts, source, between)
+    every it in posts[between].peaks {
+      it.top.at <= peak.top.at
+        or it.top.at > peak.held_until + travel + 24h
+        or any later in posts[source].peaks {
+          later.top.at > peak.top.at and it.top.at >= later.top.at + travel
+        }
+    }
+  }
+}
+
+spec fn has_two_peaks_on_the_way(posts: [Post], source: Int, since: Moment, target: Int) -> Bool {
+  require 0 <= source <= target < posts.size
+
+  any i in source + 1..target {
+    any j in source + 1..target {
+      any a in posts[i].peaks {
+        any b in posts[j].peaks { a.top.at > since and b.top.at > since and (i != j or a != b) }
+      }
+    }
+  }
 }
 
 // Following a peak from one sighting to the next ends with one that nothing has taken over.

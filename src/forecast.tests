@@ -88,3 +88,31 @@ test "a peak that comes over a day late doesn't put off the warning further down
   middle = post(8h, [(9, 100), (seen, 150), (44, 140)])
   expect written(project([post(0h, one_peak), middle, post(72h, [])], 2, hour(44))) == due
 }
+
+type Gap = Int where 3 <= it <= 40
+type Height = Int where 110 <= it <= 113
+
+// A wave that keeps to the usual travel times, and comes `gap` hours after the one before.
+data Wave { gap: Gap, height: Height, is_seen_in_middle: Bool }
+
+test "whichever waves a gauge misses, those below are told the time of each" (
+  waves: List<Wave>,
+  wait: Gap,
+) {
+  var top = List<(Int, Int)>(), middle = List<(Int, Int)>(), due = List<Moment>(), at = 0
+  for wave in waves {
+    at += wave.gap
+    top.extend([(at - 1, 100), (at, wave.height), (at + 1, 100)])
+    if wave.is_seen_in_middle {
+      middle.extend([(at + 7, 100), (at + 8, wave.height), (at + 9, 100)])
+    }
+
+    due.push(hour(at + 22))
+  }
+
+  now = at + wait
+  posts = [post(0h, top), post(8h, middle.filter(it => it.0 <= now)), post(22h, [])]
+  told = project(posts, 2, hour(now)).map(it => it.expected_at)
+  expect told.all(time => due.has(time))
+  expect due.all(time => told.has(time) or time < hour(now - 24))
+}
