@@ -39,7 +39,8 @@ Readings:
 Peaks:
 - A rise and fall of one centimetre is a peak, unless it's a ripple: a top with higher water before or after it, and no dip of 10 cm between. Of two tops at the same height with no such dip, the second is the ripple. A wobble on a rising river is announced until a higher reading comes.
 - A flat top is one peak, which is dated from its first reading. Peaks are looked for in the last 14 days.
-- Once a lower gauge has had the same peak, the gauges below it go by that sighting. It isn't the same peak if it came in under half the usual time, if that gauge has since read higher, or if it came early and an earlier peak fits it better. A flat top goes by its first reading here too.
+- A peak has passed a lower gauge once that has had a peak of its own, and hasn't read higher since. Its own doesn't count if it came in under half the usual time, or if it came early and an earlier peak fits it at least as well. A flat top goes by its first reading here too.
+- The gauges further down then go by that gauge's sighting, unless it missed the peak. It did if it has only seen later waves: any that came over a day late, or that came late and fit a later peak better. Two peaks that merge on the way are therefore both still listed further down.
 - A peak that nobody has seen arrive is still listed for 24 hours after it was due, counted from the end of a flat top.
 - The board's headline is the next arrival, and stays with it for 3 hours after it's due.
 

@@ -82,7 +82,7 @@ pub proof fn a_real_crest_reaches_the_board(
   prove peak.held_until >= crest.at
   prove every between in source + 1..=target {
     every seen in posts[between].peaks {
-      not forecast.is_sighting(
+      not forecast.has_passed(
         seen,
         peak,
         forecast.travel_between(posts, source, between),

@@ -99,21 +99,29 @@ pub fn project(posts: [Post], target: Size, now: Moment) -> List<Projection> {
   found
 }
 
-// Once a lower gauge has had this same peak, its sighting is the better one to go by.
+// Once a lower gauge has had this same peak, its sighting is the better one to go by. A later wave
+// shows that the peak has passed that gauge too, but those below it still have the peak to come.
 fn is_seen_lower_down(posts: [Post], source: Size, peak: Peak, target: Size) -> Bool {
   require source < target < posts.size
 
   claim result == has_been_sighted(posts, source, peak, target)
 
-  posts[source + 1..target + 1].any(post => {
-    travel = post.downstream - posts[source].downstream
-    post.peaks.any(lower => is_same_peak(peak, lower, travel, posts[source].peaks))
-  })
+  siblings = posts[source].peaks
+  for between in source + 1..=target {
+    Post { downstream, peaks: seen } = posts[between]
+    travel = downstream - posts[source].downstream
+    if not seen.any(lower => shows_it_has_passed(peak, lower, travel, siblings)) { continue }
+    if between == target or seen.any(lower => is_same_peak(peak, lower, travel, siblings)) {
+      return true
+    }
+  }
+
+  false
 }
 
-// Whether `lower` shows that `upper` has arrived. `siblings` are all the peaks at upper's gauge.
-fn is_same_peak(upper: Peak, lower: Peak, travel: Duration, siblings: [Peak]) -> Bool {
-  claim result == is_sighting(lower, upper, travel, siblings)
+// `siblings` are all the peaks at upper's gauge.
+fn shows_it_has_passed(upper: Peak, lower: Peak, travel: Duration, siblings: [Peak]) -> Bool {
+  claim result == has_passed(lower, upper, travel, siblings)
 
   // Water that had peaked by the time that an earlier peak was due never cancels a later warning.
   claim every earlier in siblings {
@@ -122,17 +130,37 @@ fn is_same_peak(upper: Peak, lower: Peak, travel: Duration, siblings: [Peak]) ->
     }
   }
 
-  // One that has been topped was only a step on the way up.
-  if lower.is_topped { return false }
+  // One that has been topped may only have been a step on the way up.
+  not lower.is_topped and not is_earlier_wave(upper, lower, travel, siblings)
+}
 
+fn is_same_peak(upper: Peak, lower: Peak, travel: Duration, siblings: [Peak]) -> Bool {
+  claim result == is_sighting(lower, upper, travel, siblings)
+
+  not is_later_wave(upper, lower, travel, siblings)
+    and not is_earlier_wave(upper, lower, travel, siblings)
+}
+
+fn is_earlier_wave(upper: Peak, lower: Peak, travel: Duration, siblings: [Peak]) -> Bool {
   // One that came in under half the usual time was an earlier wave, or local rain.
   took = lower.top.at - upper.top.at
-  if took * 2 < travel { return false }
+  if took * 2 < travel { return true }
 
   // When two peaks travel close together, the first to arrive mustn't be taken for the second.
   early_by = travel - took
-  not siblings.any(other => {
-    other.top.at < upper.top.at and (lower.top.at - other.top.at - travel).abs() < early_by
+  siblings.any(other => {
+    other.top.at < upper.top.at and (lower.top.at - other.top.at - travel).abs() <= early_by
+  })
+}
+
+// If the lower gauge was silent while `upper` went by, its next peak mustn't be taken for that one.
+fn is_later_wave(upper: Peak, lower: Peak, travel: Duration, siblings: [Peak]) -> Bool {
+  if lower.top.at > upper.held_until + travel + patience { return true }
+
+  overdue_by = lower.top.at - upper.top.at - travel
+  siblings.any(other => {
+    took = lower.top.at - other.top.at
+    other.top.at > upper.top.at and took * 2 >= travel and (took - travel).abs() < overdue_by
   })
 }
 
@@ -150,26 +178,49 @@ pub spec fn late_by(lower: Peak, upper: Peak, travel: Duration) -> Duration {
   lower.top.at - upper.top.at - travel
 }
 
-// `lower` isn't the same peak if its gauge has since read higher, if it came in under half the
-// usual time, or if it came early and one of the earlier `siblings` of `upper` fits it better.
-pub spec fn is_sighting(lower: Peak, upper: Peak, travel: Duration, siblings: [Peak]) -> Bool {
-  is_too_soon = (lower.top.at - upper.top.at) * 2 < travel
-  is_another = late_by(lower, upper, travel) < 0h and any other in siblings {
-    other.top.at < upper.top.at
-      and late_by(lower, other, travel).abs() < late_by(lower, upper, travel).abs()
-  }
-
-  not (lower.is_topped or is_too_soon or is_another)
+pub spec fn is_too_soon(lower: Peak, upper: Peak, travel: Duration) -> Bool {
+  (lower.top.at - upper.top.at) * 2 < travel
 }
 
-// A gauge below `source`, as far down as `target`, has had this same peak.
+// `lower` came in under half the usual time, or it came early and one of the earlier `siblings` of
+// `upper` fits it at least as well.
+pub spec fn came_before(lower: Peak, upper: Peak, travel: Duration, siblings: [Peak]) -> Bool {
+  is_too_soon(lower, upper, travel)
+    or (late_by(lower, upper, travel) < 0h and any other in siblings {
+      other.top.at < upper.top.at
+        and late_by(lower, other, travel).abs() <= late_by(lower, upper, travel).abs()
+    })
+}
+
+// `lower` came over a day after the end of `upper` was due, or it came late and a later sibling
+// fits it better.
+pub spec fn came_after(lower: Peak, upper: Peak, travel: Duration, siblings: [Peak]) -> Bool {
+  lower.top.at > upper.held_until + travel + 24h
+    or (late_by(lower, upper, travel) > 0h and any other in siblings {
+      other.top.at > upper.top.at
+        and not is_too_soon(lower, other, travel)
+        and late_by(lower, other, travel).abs() < late_by(lower, upper, travel).abs()
+    })
+}
+
+// `lower` is `upper` or a later wave, and its gauge hasn't read higher since.
+pub spec fn has_passed(lower: Peak, upper: Peak, travel: Duration, siblings: [Peak]) -> Bool {
+  not (lower.is_topped or came_before(lower, upper, travel, siblings))
+}
+
+pub spec fn is_sighting(lower: Peak, upper: Peak, travel: Duration, siblings: [Peak]) -> Bool {
+  not (came_before(lower, upper, travel, siblings) or came_after(lower, upper, travel, siblings))
+}
+
+// The peak has passed `target`, or it has passed a gauge on the way that saw it.
 pub spec fn has_been_sighted(posts: [Post], source: Int, peak: Peak, target: Int) -> Bool {
   require 0 <= source <= target < posts.size
 
   any between in source + 1..=target {
-    any lower in posts[between].peaks {
-      is_sighting(lower, peak, travel_between(posts, source, between), posts[source].peaks)
-    }
+    (travel, siblings) = (travel_between(posts, source, between), posts[source].peaks)
+    (any lower in posts[between].peaks { has_passed(lower, peak, travel, siblings) })
+      and (between == target
+        or any lower in posts[between].peaks { is_sighting(lower, peak, travel, siblings) })
   }
 }
 
@@ -256,7 +307,7 @@ proof fn has_last_sighting(posts: [Post], source: Size, seen: Peak, target: Size
 
   prove every between in source + 1..=target {
     every lower in posts[between].peaks {
-      if is_sighting(lower, seen, travel_between(posts, source, between), posts[source].peaks) {
+      if has_passed(lower, seen, travel_between(posts, source, between), posts[source].peaks) {
         any nearer in source + 1..=target {
           any peak in posts[nearer].peaks {
             may_replace(peak, seen) and not has_been_sighted(posts, nearer, peak, target)
