@@ -1,3 +1,4 @@
+import ../share/units { Metres, Observation }
 import ./peaks { hour, readings_of }
 
 // Returns what's expected at each of three posts, as its source and its hour. They're 8 and then 14
@@ -115,4 +116,20 @@ test "whichever waves a gauge misses, those below are told the time of each" (
   told = project(posts, 2, hour(now)).map(it => it.expected_at)
   expect told.all(time => due.has(time))
   expect due.all(time => told.has(time) or time < hour(now - 24))
+}
+
+// A gauge that has peaked every other minute for a week, which its volunteer is free to report.
+fn restless(downstream: Duration) -> Post {
+  readings = List.filled_by(10_080, minute => Observation {
+    at: hour(0) + 1m * minute,
+    level: Metres.units(100 + 30 * (minute % 2)),
+  })
+
+  Post { downstream, peaks: peaks.find(readings) }
+}
+
+// This fails by running out of steps. The board is worked out again for each visitor.
+test "two gauges with thousands of peaks don't hold up the forecast" {
+  found = project([restless(0h), restless(48h), post(50h, [])], 2, hour(168))
+  expect found.count(it => it.source == 0) == 1440
 }
