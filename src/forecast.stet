@@ -106,7 +106,7 @@ fn is_seen_lower_down(posts: [Post], source: Size, peak: Peak, target: Size) -> 
 
   claim result == has_been_sighted(posts, source, peak, target)
 
-  siblings = posts[source].peaks
+  siblings = neighbors(peak, posts[source].peaks)
   for between in source + 1..=target {
     Post { downstream, peaks: seen } = posts[between]
     travel = downstream - posts[source].downstream
@@ -119,7 +119,29 @@ fn is_seen_lower_down(posts: [Post], source: Size, peak: Peak, target: Size) -> 
   false
 }
 
-// `siblings` are all the peaks at upper's gauge.
+// The peaks just before and just after this one. If a lower gauge's peak fits any other better than
+// it fits this one, it fits one of these better too.
+fn neighbors(peak: Peak, peaks: [Peak]) -> List<Peak> {
+  claim every lower: Peak {
+    every travel: Duration {
+      came_before(lower, peak, travel, result) == came_before(lower, peak, travel, peaks)
+        and came_after(lower, peak, travel, result) == came_after(lower, peak, travel, peaks)
+    }
+  }
+
+  var found = List<Peak>()
+  if peaks.filter(it => it.top.at < peak.top.at).max_by(it => it.top.at) is some(previous) {
+    found.push(previous)
+  }
+
+  if peaks.filter(it => it.top.at > peak.top.at).min_by(it => it.top.at) is some(next) {
+    found.push(next)
+  }
+
+  found
+}
+
+// `siblings` are other peaks at upper's gauge.
 fn shows_it_has_passed(upper: Peak, lower: Peak, travel: Duration, siblings: [Peak]) -> Bool {
   claim result == has_passed(lower, upper, travel, siblings)
 
@@ -143,25 +165,29 @@ fn is_same_peak(upper: Peak, lower: Peak, travel: Duration, siblings: [Peak]) ->
 
 fn is_earlier_wave(upper: Peak, lower: Peak, travel: Duration, siblings: [Peak]) -> Bool {
   // One that came in under half the usual time was an earlier wave, or local rain.
-  took = lower.top.at - upper.top.at
-  if took * 2 < travel { return true }
+  if (lower.top.at - upper.top.at) * 2 < travel { return true }
 
   // When two peaks travel close together, the first to arrive mustn't be taken for the second.
-  early_by = travel - took
-  siblings.any(other => {
-    other.top.at < upper.top.at and (lower.top.at - other.top.at - travel).abs() <= early_by
-  })
+  early_by = -delay(upper, lower, travel)
+  siblings.any(
+    other => other.top.at < upper.top.at and delay(other, lower, travel).abs() <= early_by
+  )
 }
 
 // If the lower gauge was silent while `upper` went by, its next peak mustn't be taken for that one.
 fn is_later_wave(upper: Peak, lower: Peak, travel: Duration, siblings: [Peak]) -> Bool {
   if lower.top.at > upper.held_until + travel + patience { return true }
 
-  overdue_by = lower.top.at - upper.top.at - travel
   siblings.any(other => {
-    took = lower.top.at - other.top.at
-    other.top.at > upper.top.at and took * 2 >= travel and (took - travel).abs() < overdue_by
+    other.top.at > upper.top.at
+      and (lower.top.at - other.top.at) * 2 >= travel
+      and delay(other, lower, travel).abs() < delay(upper, lower, travel)
   })
+}
+
+// This is in microseconds, since two Durations that had reached their limit would tie.
+fn delay(upper: Peak, lower: Peak, travel: Duration) -> Int {
+  (lower.top.at - upper.top.at).micros() - travel.micros()
 }
 
 // The rest is never run. It says what the claims above mean, and is kept apart from the code so
@@ -173,9 +199,9 @@ pub spec fn travel_between(posts: [Post], upper: Int, lower: Int) -> Duration {
   posts[lower].downstream - posts[upper].downstream
 }
 
-// How long after `upper` was due that `lower` came. It's negative if that was early.
-pub spec fn late_by(lower: Peak, upper: Peak, travel: Duration) -> Duration {
-  lower.top.at - upper.top.at - travel
+// How many microseconds after `upper` was due that `lower` came. It's negative if that was early.
+pub spec fn late_by(lower: Peak, upper: Peak, travel: Duration) -> Int {
+  (lower.top.at - upper.top.at).micros() - travel.micros()
 }
 
 pub spec fn is_too_soon(lower: Peak, upper: Peak, travel: Duration) -> Bool {
@@ -186,7 +212,7 @@ pub spec fn is_too_soon(lower: Peak, upper: Peak, travel: Duration) -> Bool {
 // `upper` fits it at least as well.
 pub spec fn came_before(lower: Peak, upper: Peak, travel: Duration, siblings: [Peak]) -> Bool {
   is_too_soon(lower, upper, travel)
-    or (late_by(lower, upper, travel) < 0h and any other in siblings {
+    or (late_by(lower, upper, travel) < 0 and any other in siblings {
       other.top.at < upper.top.at
         and late_by(lower, other, travel).abs() <= late_by(lower, upper, travel).abs()
     })
@@ -196,7 +222,7 @@ pub spec fn came_before(lower: Peak, upper: Peak, travel: Duration, siblings: [P
 // fits it better.
 pub spec fn came_after(lower: Peak, upper: Peak, travel: Duration, siblings: [Peak]) -> Bool {
   lower.top.at > upper.held_until + travel + 24h
-    or (late_by(lower, upper, travel) > 0h and any other in siblings {
+    or (late_by(lower, upper, travel) > 0 and any other in siblings {
       other.top.at > upper.top.at
         and not is_too_soon(lower, other, travel)
         and late_by(lower, other, travel).abs() < late_by(lower, upper, travel).abs()
