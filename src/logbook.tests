@@ -1,6 +1,6 @@
 import test_tabs { BrowserTab, css, open_blank_tab, open_tab }
 import server/scenarios
-import server/scenarios { TestClient, wait }
+import server/scenarios { TestClient, move_clock, wait }
 import ./account { joined, sign_in_by_form, signed_in }
 import ./gauges { list_jamuna }
 import ./main { play }
@@ -90,6 +90,41 @@ test "a reading is saved once, whatever the network does" {
     tab.click("Send the reading")
     wait(45s)
     expect listed(tab) == ["23.40 m", "23.00 m"] and tab.value(level_field) == ""
+  })
+}
+
+test "a level that's confirmed hours later keeps the time at which it was read" {
+  play(() => {
+    tab = aminas_tab()
+    tab.type(level_field, "21.60")
+    tab.click("Send the reading")
+    move_clock(7h)
+    wait(11s)
+    tab.click("Yes, save it")
+    expect tab.texts(css(".list small"))[0] == "1 Mar, 15:00 · amina"
+    expect tab.texts(css(".condition")) == ["Unknown"]
+  })
+}
+
+test "so does one that's sent again when the connection is back, unless it has been read again" {
+  play(() => {
+    tab = aminas_tab()
+    tab.type(level_field, "22.60")
+    tab.set_network(:offline)
+    tab.click("Send the reading")
+    wait(1m)
+    move_clock(10h)
+    tab.set_network(:ok)
+    wait(30s)
+    is_read_again = each(false, true)
+    if is_read_again { tab.click("Read just now") }
+    tab.click("Send the reading")
+    expect (tab.texts(css(".list small"))[0], tab.texts(css(".condition"))[0])
+      == if is_read_again {
+        ("2 Mar, 01:01 · amina", "Below danger")
+      } else {
+        ("1 Mar, 15:00 · amina", "Unknown")
+      }
   })
 }
 
