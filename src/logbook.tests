@@ -128,6 +128,33 @@ test "so does one that's sent again when the connection is back, unless it has b
   })
 }
 
+test "whatever holds a reading up, it's never saved as newer than it is" {
+  (level, is_reloaded) = (each("22.60", "21.60"), each(false, true))  // The second is surprising.
+  play(() => {
+    tab = aminas_tab()
+    tab.type(level_field, level)
+    tab.set_network(each(:ok, :offline, :lost_request(99), :lost_reply(99)))
+    tab.click("Send the reading")
+    wait(each(3s, 1m))
+    move_clock(7h)
+    tab.set_network(:ok)
+    if is_reloaded { tab.reload() }
+    wait(30s)
+    if tab.count(css("dialog")) == 0 and tab.value(level_field) != "" {
+      tab.click("Send the reading")
+    }
+
+    if tab.count(css("dialog")) > 0 { tab.click("Yes, save it") }
+
+    // A reload may leave the level quoted in a notice, for the volunteer to enter again.
+    if is_reloaded and listed(tab) == ["23.00 m"] {
+      expect tab.screen().contains(level)
+    } else {
+      expect tab.texts(css(".list small")) == ["1 Mar, 15:00 · amina", "1 Mar, 12:00 · Admin"]
+    }
+  })
+}
+
 test "a visitor opens a gauge, and sees its readings but no names and no form" {
   play(() => {
     officer = signed_in("admin")
