@@ -128,6 +128,23 @@ test "so does one that's sent again when the connection is back, unless it has b
   })
 }
 
+test "an earlier reading that's sent again the next day keeps its day" {
+  play(() => {
+    tab = aminas_tab()
+    tab.type(level_field, "22.60")
+    tab.click("Read earlier")
+    tab.type("Bangladesh time", "14:00")
+    tab.set_network(:offline)
+    tab.click("Send the reading")
+    wait(1m)
+    move_clock(24h)
+    tab.set_network(:ok)
+    wait(30s)
+    tab.click("Send the reading")
+    expect tab.texts(css(".list small"))[0] == "1 Mar, 14:00 · amina"
+  })
+}
+
 test "whatever holds a reading up, it's never saved as newer than it is" {
   (level, is_reloaded) = (each("22.60", "21.60"), each(false, true))  // The second is surprising.
   play(() => {

@@ -8,20 +8,37 @@ import ../../share/units { Level, Observation }
 import ../../src/board { Station }
 import ../../src/readings
 import ./layout { Field }
+import ./river_clock { river_time_now }
 
 // `children` goes beside the form's own button.
 pub view ReadingForm(station: Station, now: Moment, on.saved, children: view()) {
   var is_earlier = false
 
+  // The time of a reading that failed to go. It may be hours before it's sent again.
+  var unsent_at: Moment? = none
+
   // The day and the clock are only drawn for an earlier reading. Returns whether it was saved.
   fn send(level: Level, day: time.Date?, clock: time.TimeOfDay?) -> Bool {
-    at = if day is some(date) and clock is some(of_day) {
+    entered_at = if day is some(date) and clock is some(of_day) {
       some(river_time.moment(date, of_day))
     } else {
       none
     }
 
-    await Server.readings.report(station.id, level, at, false) catch refusal {
+    read_at = entered_at else river_time_now() else now
+    await save(level, entered_at, read_at) catch refusal {
+      if refusal.kind is not :invalid {
+        @unsent_at = read_at
+        @is_earlier = true
+      }
+
+      fail refusal
+    }
+  }
+
+  // The server's clock is the better one, but only until there's been a wait for an answer.
+  fn save(level: Level, entered_at: Moment?, read_at: Moment) -> Bool {
+    await Server.readings.report(station.id, level, entered_at, false) catch refusal {
       if refusal.code != "surprising_level" { fail refusal }
       is_sure = await dialog.confirm(
         "Is {level} m right?",
@@ -30,20 +47,21 @@ pub view ReadingForm(station: Station, now: Moment, on.saved, children: view()) 
         decline: "Let me correct it",
       )
       if not is_sure { return false }
-      await Server.readings.report(station.id, level, at, true)
+      await Server.readings.report(station.id, level, read_at, true)
     }
 
     toasts.show("Saved {level} m for {station.name}.", kind: :success)
     true
   }
 
-  // allow(unchecked-edit): it only suggests today's date.
+  // allow(unchecked-edit): it only suggests when the gauge was read.
   <form
     key={station.id}
     on.submit={
       if await send(form) {
         form.reset()
         @is_earlier = false
+        @unsent_at = none
         await on.saved()
       }
     }
@@ -68,8 +86,20 @@ pub view ReadingForm(station: Station, now: Moment, on.saved, children: view()) 
     // allow(undrawn-field): with no day and no time, the reading is for now.
     if @is_earlier {
       <div class="pair">
-        <Field label="Day" name="day" type="date" value="{river_time.date(now)}" required/>
-        <Field label="Bangladesh time" name="clock" type="time" required/>
+        <Field
+          label="Day"
+          name="day"
+          type="date"
+          value="{river_time.date(@unsent_at else now)}"
+          required
+        />
+        <Field
+          label="Bangladesh time"
+          name="clock"
+          type="time"
+          value={@unsent_at.map(river_time.clock_text) else ""}
+          required
+        />
       </div>
     }
     <div class="row"><button class="primary">"Send the reading"</button>children()</div>

@@ -6,6 +6,14 @@
 // two clocks said at that tick.
 data Reckoning { heard: Moment, passed: Duration, wall: Moment, steady: MonotonicTime }
 
+// The wall clock can be set back, and the steady one can stop while the device sleeps.
+fn Reckoning.updated(self) -> Reckoning {
+  (wall, steady) = (Clock.now(), Clock.monotonic())
+  Reckoning { ..self, passed: @passed + max(wall - @wall, steady - @steady), wall, steady }
+}
+
+fn Reckoning.time(self) -> Moment { @heard + @passed.round_down(1m) }
+
 // This outlasts a screen, since Back can bring up an old result.
 var reckoning: Reckoning? = none
 
@@ -27,12 +35,14 @@ pub helper river_clock(as_of: Moment) {
     }
 
     while @reckoning is some(last) {
-      // The wall clock can be set back, and the steady one can stop while the device sleeps.
-      (wall, steady) = (Clock.now(), Clock.monotonic())
-      passed = last.passed + max(wall - last.wall, steady - last.steady)
-      @ticked = last.heard + passed.round_down(1m)
-      @reckoning = Reckoning { ..last, passed, wall, steady }
+      next = last.updated()
+      @ticked = next.time()
+      @reckoning = next
       await sleep(10s)
     }
   }
 }
+
+// For a handler to record, since a screen's `now` is hours old for a moment after the device wakes.
+// It's none until a screen's clock has started.
+pub fn river_time_now() -> Moment? { (try @reckoning).updated().time() }
