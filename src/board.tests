@@ -214,3 +214,22 @@ test "ripples on a falling river aren't announced, and further peaks are counted
     expect tab.texts(outlook)[2] == "Another tomorrow at 09:00, from Noonkhawa, and 1 more"
   })
 }
+
+test "peaks that are past due don't hide the time of the one that's coming" with test_tabs {
+  play(() => {
+    officer = signed_in("admin")
+    report_all(officer, list_jamuna(officer).noonkhawa, [
+      (33, 25.00), (30, 25.20), (27, 25.00), (21, 25.30), (18, 25.10), (3, 26.90), (0, 26.80),
+    ])
+    tab = open_tab("/")
+    expect tab.texts(css(".station:nth-child(2) .outlook p")) == [
+      "Peak was due yesterday at 17:00",
+      "22 h ago, from Noonkhawa",
+      "Another today at 20:00, from Noonkhawa, and 1 more",
+    ]
+
+    tab.click("Chilmari")
+    expect tab.texts(css(".outlook p"))[2..]
+      == ["Another today at 02:00, from Noonkhawa", "Another today at 20:00, from Noonkhawa"]
+  })
+}
