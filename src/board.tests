@@ -1,11 +1,12 @@
 import test_tabs { css, open_tab }
 import server/scenarios
 import server/scenarios { wait }
+import ../share/river_time
 import ./account { signed_in }
 import ./flood { flood }
 import ./gauges { add_below, list_jamuna }
 import ./main { play }
-import ./readings { report_all, withdrawal }
+import ./readings { report_all, scene_start, withdrawal }
 
 with scenarios
 
@@ -231,5 +232,32 @@ test "peaks that are past due don't hide the time of the one that's coming" with
     tab.click("Chilmari")
     expect tab.texts(css(".outlook p"))[2..]
       == ["Another today at 02:00, from Noonkhawa", "Another today at 20:00, from Noonkhawa"]
+  })
+}
+
+type Slot = Int where 0 <= it <= 7
+
+test "a gauge's next peak is shown on each screen, and all of them on its own" (slots: List<Slot>)
+    with test_tabs {
+  play(() => {
+    officer = signed_in("admin")
+    river = list_jamuna(officer)
+    var hours_to_go = List<Int>()
+    for slot in 0..=7 {
+      if not slots.any(it => it == slot) { continue }
+      ago = 3 * slot + 1
+      report_all(officer, river.noonkhawa, [(ago + 1, 25.00), (ago, 25.20), (ago - 1, 25.00)])
+      hours_to_go.push(8 - ago)
+    }
+
+    time_of = hours_to_go.map(hours => river_time.clock_text(scene_start + 1h * hours))
+    tab = officer.open_tab("/gauges/{river.chilmari}")
+    for time in time_of { expect tab.has_text(css(".outlook"), time) }
+    next = hours_to_go.find_last_where(hours => hours > 0) else return
+    for (address, card) in [("/", ".station"), ("/calls", ".call")] {
+      tab.visit(address)
+      outlook = tab.texts(css("{card} a[href^='/gauges/'], {card} .outlook"))
+      expect outlook[(outlook.find("Chilmari") else never) + 1].contains(time_of[next])
+    }
   })
 }
