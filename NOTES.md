@@ -43,6 +43,7 @@ Peaks:
 - A peak has passed a lower gauge once that has had a peak of its own, and hasn't read higher since. Its own doesn't count if it came in under half the usual time, or if it came early and an earlier peak fits it at least as well. A flat top goes by its first reading here too.
 - The gauges further down then go by that gauge's sighting, unless it missed the peak. It did if it has only seen later waves: any that came over a day late, or that came late and fit a later peak better. Two peaks that merge on the way are therefore both still listed further down.
 - A peak that nobody has seen arrive is still listed for 24 hours after it was due, counted from the end of a flat top.
+- A gauge's summary gives the times of two of its peaks, and always that of the next one to come. Its own page lists them all.
 - The board's headline is the next arrival, and stays with it for 3 hours after it's due.
 
 The call list:
