@@ -2,6 +2,7 @@ import test_tabs { css, open_tab }
 import server/scenarios
 import server/scenarios { wait }
 import ../share/river_time
+import ../share/units { Level }
 import ./account { signed_in }
 import ./flood { flood }
 import ./gauges { add_below, list_jamuna }
@@ -259,5 +260,15 @@ test "a gauge's next peak is shown on each screen, and all of them on its own" (
       outlook = tab.texts(css("{card} a[href^='/gauges/'], {card} .outlook"))
       expect outlook[(outlook.find("Chilmari") else never) + 1].contains(time_of[next])
     }
+  })
+}
+
+test "an overdue gauge gives the level of its last peak only if that was dangerous" with test_tabs {
+  top: Level = each(26.04, 26.05)
+  play(() => {
+    officer = signed_in("admin")
+    report_all(officer, list_jamuna(officer).noonkhawa, [(12, 25.00), (9, top), (6, 25.00)])
+    expect open_tab("/").texts(css(".station:nth-child(1) .outlook"))
+      == [if top == 26.05 { "Peaked today at 06:00 at 26.05 m" } else { "Peaked today at 06:00" }]
   })
 }
