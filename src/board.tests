@@ -8,6 +8,7 @@ import ./flood { flood }
 import ./gauges { add_below, list_jamuna }
 import ./main { play }
 import ./readings { report_all, scene_start, withdrawal }
+import ./volunteers { volunteer_at }
 
 with scenarios
 
@@ -270,5 +271,23 @@ test "an overdue gauge gives the level of its last peak only if that was dangero
     report_all(officer, list_jamuna(officer).noonkhawa, [(12, 25.00), (9, top), (6, 25.00)])
     expect open_tab("/").texts(css(".station:nth-child(1) .outlook"))
       == [if top == 26.05 { "Peaked today at 06:00 at 26.05 m" } else { "Peaked today at 06:00" }]
+  })
+}
+
+test "no summary of an overdue gauge has a level that's under its danger mark" with test_tabs {
+  levels: [Level] = [each(25.80, 26.10), each(25.70, 26.04, 26.20), each(25.60, 25.90, 26.05)]
+  play(() => {
+    officer = signed_in("admin")
+    gauge = list_jamuna(officer).noonkhawa
+    (amina, _) = volunteer_at(officer, gauge, "amina")
+    for i, level in levels { report_all(amina, gauge, [(15 - 3 * i, level)]) }
+    tabs = [
+      officer.open_tab("/"),
+      officer.open_tab("/calls"),
+      officer.open_tab("/gauges/{gauge}"),
+      amina.open_tab("/report"),
+    ]
+    summaries = tabs.flat_map(tab => tab.texts(css(".latest, .outlook"))).join(" ")
+    expect levels.all(level => level >= 26.05 or not summaries.contains("{level}"))
   })
 }
