@@ -35,7 +35,7 @@ Readings:
 - A level that was "read just now" is dated from the first press of Send, however long it then takes to confirm. If it can't be sent, the form changes to "Read earlier" with that time filled in, ready for another try.
 - A level that's over 1 m from the nearest reading in time has to be confirmed. So does a first reading that's over 10 m from the danger mark.
 - A level at the danger mark counts as above danger, and one within 50 cm under it as near danger.
-- An overdue gauge's summary gives its old level only if that was at or over the danger mark. Its chart and its table still have every reading, and the table has the newest 500.
+- An overdue gauge's summary gives its old level, or that of its last peak, only if that was at or over the danger mark. Its chart and its table still have every reading, and the table has the newest 500.
 
 Peaks:
 - A rise and fall of one centimetre is a peak, unless it's a ripple: a top with higher water before or after it, and no dip of 10 cm between. Of two tops at the same height with no such dip, the second is the ripple. A wobble on a rising river is announced until a higher reading comes.

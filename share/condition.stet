@@ -38,8 +38,13 @@ pub fn Status.condition(self, now: Moment) -> Condition {
   condition_of(latest.level, @danger_mark)
 }
 
+// An overdue gauge's summary leaves out a level that was low, which would read as reassurance.
+pub fn Status.may_give(self, level: Level, now: Moment) -> Bool {
+  @condition(now) is not :unknown or level >= @danger_mark
+}
+
 // The condition at the time that a level was read.
-pub fn condition_of(level: Level, danger_mark: Level) -> Condition {
+fn condition_of(level: Level, danger_mark: Level) -> Condition {
   if level >= danger_mark { return :above }
   if danger_mark - level <= near_danger { :near } else { :below }
 }

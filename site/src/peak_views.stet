@@ -18,13 +18,16 @@ pub view PeakOutlook(station: Station, now: Moment, lists_all: Bool = false) {
         </p>
       }
     } else if station.peaks.last() is some(peak) {
+      is_topped = station.recent.any(it => it.at > peak.at and it.level > peak.level)
       <p>"Peaked {when_text(peak.at, now)}"</p>
-      <p class="muted">
-        "at {peak.level} m"
-        if station.recent.any(it => it.at > peak.at and it.level > peak.level) {
-          ", and has risen higher since"
-        }
-      </p>
+      if station.status.may_give(peak.level, now) {
+        <p class="muted">
+          "at {peak.level} m"
+          if is_topped { ", and has risen higher since" }
+        </p>
+      } else if is_topped {
+        <p class="muted">"and has risen higher since"</p>
+      }
     } else {
       <p class="muted">"No peak is being followed"</p>
     }

@@ -1,6 +1,6 @@
 // How a gauge's condition and its latest reading look, on every screen that has them.
 import icons { Icon }
-import ../../share/condition { Condition, Status, condition_of, margin_text }
+import ../../share/condition { Condition, Status, margin_text }
 import ./wording { ago_text }
 
 // Each condition has a shape as well as a color.
@@ -22,9 +22,7 @@ pub view LatestReading(status: Status, now: Moment) {
       margin = margin_text(latest.level, status.danger_mark)
       if status.condition(now) is :unknown {
         <p class="silence">"Overdue. Last read {ago_text(latest.at, now)}."</p>
-
-        // An old level that was low is left out, since it would read as reassurance.
-        if condition_of(latest.level, status.danger_mark) is :above {
+        if status.may_give(latest.level, now) {
           <p class="danger">"It was then {margin}."</p>
         }
       } else {
