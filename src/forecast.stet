@@ -108,6 +108,10 @@ fn is_seen_lower_down(posts: [Post], source: Size, peak: Peak, target: Size) -> 
 
   siblings = neighbors(peak, posts[source].peaks)
   for between in source + 1..=target {
+    invariant every above in source + 1..between {
+      not is_ended_at(posts, source, peak, above, target)
+    }
+
     Post { downstream, peaks: seen } = posts[between]
     travel = downstream - posts[source].downstream
     if not seen.any(lower => shows_it_has_passed(peak, lower, travel, siblings)) { continue }
@@ -238,16 +242,20 @@ pub spec fn is_sighting(lower: Peak, upper: Peak, travel: Duration, siblings: [P
   not (came_before(lower, upper, travel, siblings) or came_after(lower, upper, travel, siblings))
 }
 
-// The peak has passed `target`, or it has passed a gauge on the way that saw it.
+// The peak has passed `between`, which either is the target or saw it.
+pub spec fn is_ended_at(posts: [Post], source: Int, peak: Peak, between: Int, target: Int) -> Bool {
+  require 0 <= source <= between < posts.size
+
+  (travel, siblings) = (travel_between(posts, source, between), posts[source].peaks)
+  (any lower in posts[between].peaks { has_passed(lower, peak, travel, siblings) })
+    and (between == target
+      or any lower in posts[between].peaks { is_sighting(lower, peak, travel, siblings) })
+}
+
 pub spec fn has_been_sighted(posts: [Post], source: Int, peak: Peak, target: Int) -> Bool {
   require 0 <= source <= target < posts.size
 
-  any between in source + 1..=target {
-    (travel, siblings) = (travel_between(posts, source, between), posts[source].peaks)
-    (any lower in posts[between].peaks { has_passed(lower, peak, travel, siblings) })
-      and (between == target
-        or any lower in posts[between].peaks { is_sighting(lower, peak, travel, siblings) })
-  }
+  any between in source + 1..=target { is_ended_at(posts, source, peak, between, target) }
 }
 
 // It's over a day since the end of this peak should have reached `target`.
