@@ -1,7 +1,13 @@
 # Notes
 
 ## Open questions
+The first four can each leave people without a warning.
+- **Should a dip of 1 cm end a warning?** It does, once half the travel time has gone. If Bahadurabad reads 18.70, 18.90 and 18.89 m six hours before a crest is due, it's shown as having peaked, and leaves the call list until it reads higher or is overdue. We could ask for a fall of 10 cm before then, which would keep warnings up longer.
+- **Should a reading from before a long silence make a crest a ripple?** It does. After 26.40 m and six silent days, readings of 26.30, 26.38 and 26.00 m announce nothing, since no dip was seen. We could count a silence as a dip, which would announce some peaks twice.
+- **If a gauge misses a peak, should its next one take over?** It does if it's up to a day late and the gauge above saw no second peak to explain it, and the warning further down moves that much later. We could keep both warnings whenever the gauge was overdue at the time, which would list two after most nights.
 - **Can a peak take over 13 days to go from the top gauge to the bottom one?** Peaks are looked for in the last 14 days, but the officer can enter travel times that add up to more. A warning then ends 14 days after its peak, even before it's due, unless a gauge on the way has seen it. We've assumed that no listed river is that slow.
+- **Should a peak that was seen to pass come back when the river rises over it?** It does, as "was due" at that gauge, and is listed twice further down, until the higher water has peaked. That's in case it was only a step on the way up. We could let a dip of 10 cm settle it.
+- **Should there be a limit on how often a gauge is reported?** It's once a minute. A volunteer who sent a week of zigzag readings by script would make the board 12 MB and take seconds to load, and an officer can only withdraw them one at a time or remove the gauge. A longer gap would also refuse a quick second look.
 
 ## Rules that always hold
 Who may do what:

@@ -34,12 +34,15 @@ Proved of the functions that the page calls:
 - A gauge's condition is unknown exactly when it's overdue or has never been read. Otherwise it's above, near or below danger as NOTES.md says.
 - Every gauge that's overdue or has a peak near is on the call list once, and no other is. Each has the right reason, and the whole list is in the order that NOTES.md gives.
 
+These don't promise that every real crest is announced. The rules for ripples and for matching peaks can still drop or delay one, as the open questions in NOTES.md show.
+
 The proofs take the store's and the sign-in library's word for what they do, such as who the user is. They say nothing of a call that panics, or of rows that an earlier release saved.
 
 Checked only as the server runs: no two gauges are in the same place, which the proof that a warning gives way to a later peak takes for granted. The library refuses the officer's routes to anyone else. That each of them asks it to is tested, with a request that works, for a visitor, volunteers, and someone who has been demoted or disabled.
 
 Everything else is only tested. That includes:
 - All that the page shows, its clock, and giving those two functions the roster and the time, with or without a connection.
+- The time that the page sends with a reading, including one that has had to wait.
 - The readings and peaks on a chart, and the numbers and notes of calls on the roster.
 - Asking about a surprising level, which notices are up, unique names, and accounts and roles.
 - That no write gives away a secret, and that outsiders can't tell an email address or who wrote a notice.
