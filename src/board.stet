@@ -162,6 +162,7 @@ spec fn fortnight(db: State, id: Str, now: Moment) -> [Observation] {
 spec fn are_peaks_of(found: [Peak], readings: [Observation]) -> Bool {
   (every peak in found {
     peaks.is_true_of(peak, readings)
+      and readings.has(peak.rise)
       and readings.has(peak.top)
       and readings.has(peak.fall)
       and not peak.is_ripple

@@ -69,6 +69,44 @@ pub proof fn a_real_crest_reaches_the_board(
     }
   }
 
+  since = river.as_of - 24h * 14
+  record_crest_is_a_top(db, upper_id, fortnight(db, upper_id, river.as_of), since, crest)
+  a_warning_lasts(db, now, river, upper_id, upper, crest, lower_id, lower)
+}
+
+// No warning is lost lightly: any peak that isn't a ripple is announced at a gauge below, at its
+// own time, until a day after that. Only the readings that `may_end` describes can end it sooner.
+pub proof fn a_warning_lasts(
+  db: State,
+  now: Moment,
+  river: River,
+  upper_id: Text,
+  upper: Gauge,
+  crest: Observation,
+  lower_id: Text,
+  lower: Gauge,
+) {
+  require river_at(db, now) returns _ and river == river_at(db, now)
+  require db.gauges.row(upper_id) == some(upper) and db.gauges.row(lower_id) == some(lower)
+  require upper.downstream.ms() < lower.downstream.ms()
+  require is_real_peak(fortnight(db, upper_id, river.as_of), crest)
+  require now <= crest.at + (lower.downstream - upper.downstream) + 24h
+  require every id: Text {
+    if id != upper_id
+        and db.gauges.row(id) is some(gauge)
+        and upper.downstream.ms() <= gauge.downstream.ms() <= lower.downstream.ms() {
+      not may_end(db, river.as_of, id, lower_id, crest.at, gauge.downstream - upper.downstream)
+    }
+  }
+
+  claim any below in river.stations {
+    below.id == lower_id and any arrival in below.arrivals {
+      arrival.from_id == upper_id
+        and arrival.peak == crest
+        and arrival.expected_at == crest.at + (lower.downstream - upper.downstream)
+    }
+  }
+
   listed = db.gauges_in_order()
   posts = posts_of(db, listed, river.as_of)
   source = listed.find_last_where(it => it.0 == upper_id) else never
@@ -76,34 +114,25 @@ pub proof fn a_real_crest_reaches_the_board(
   prove listed[source].1 == upper and listed[target].1 == lower
   prove source < target
   since = river.as_of - 24h * 14
-  record_crest_is_a_top(db, upper_id, fortnight(db, upper_id, river.as_of), since, crest)
   prove are_peaks_of(posts[source].peaks, fortnight(db, upper_id, river.as_of))
   peak = posts[source].peaks.first_where(it => it.top == crest) else never
   prove peak.held_until >= crest.at
   prove every between in source + 1..=target {
-    every seen in posts[between].peaks {
-      not forecast.has_passed(
-        seen,
-        peak,
-        forecast.travel_between(posts, source, between),
-        posts[source].peaks,
-      )
-    }
+    not forecast.is_ended_at(posts, source, peak, between, target)
   } by {
-    prove are_peaks_of(posts[between].peaks, fortnight(db, listed[between].0, river.as_of))
-    a_peak_is_saved(
-      db,
-      listed[between].0,
-      fortnight(db, listed[between].0, river.as_of),
-      since,
-      seen,
-    )
-    prove not has_crested_since(
-      db,
-      listed[between].0,
-      crest.at,
-      listed[between].1.downstream - upper.downstream,
-    )
+    (id, gauge) = listed[between]
+    readings = fortnight(db, id, river.as_of)
+    prove are_peaks_of(posts[between].peaks, readings)
+    prove every seen in posts[between].peaks {
+      db.has_reading(id, seen.top)
+        and has_fallen_from(db, id, seen.top)
+        and seen.is_topped == has_risen_over(db, id, seen.top)
+        and is_real_peak(readings, seen.top)
+    } by {
+      a_peak_is_saved(db, id, readings, since, seen)
+    }
+
+    prove not may_end(db, river.as_of, id, lower_id, crest.at, gauge.downstream - upper.downstream)
   }
 
   prove forecast.is_on_its_way(posts, source, peak, target, river.as_of)
@@ -152,6 +181,36 @@ spec fn has_crested_since(db: State, id: Str, start: Moment, travel: Duration) -
   }
 }
 
+spec fn is_real_peak(readings: [Observation], top: Observation) -> Bool {
+  readings.has(top) and peaks.is_top(readings, top) and not peaks.is_wobble(readings, top)
+}
+
+// Whether the gauge `id` may end the warning at `warned_id`, of a peak that left at `start` and
+// takes `travel` to reach `id`. One on the way has to have been watching, or to have seen it early.
+spec fn may_end(
+  db: State,
+  now: Moment,
+  id: Str,
+  warned_id: Str,
+  start: Moment,
+  travel: Duration,
+) -> Bool {
+  if not has_crested_since(db, id, start, travel) { return false }
+  id == warned_id
+    or was_read_around(db, id, start + travel)
+    or has_peaked_early(fortnight(db, id, now), start, travel)
+}
+
+spec fn was_read_around(db: State, id: Str, due: Moment) -> Bool {
+  any it: Observation { db.has_reading(id, it) and due - 6h <= it.at <= due + 6h }
+}
+
+spec fn has_peaked_early(readings: [Observation], start: Moment, travel: Duration) -> Bool {
+  any top in readings {
+    is_real_peak(readings, top) and (top.at - start) * 2 >= travel and top.at <= start + travel
+  }
+}
+
 proof fn a_peak_is_saved(db: State, id: Str, readings: [Observation], since: Moment, peak: Peak) {
   require db.are_readings_since(readings, id, since)
   require peaks.is_true_of(peak, readings) and readings.has(peak.top) and readings.has(peak.fall)
@@ -170,9 +229,7 @@ proof fn record_crest_is_a_top(
   require db.are_readings_since(readings, id, since)
   require is_record_crest(db, id, crest) and since <= crest.at
 
-  claim readings.has(crest)
-    and peaks.is_top(readings, crest)
-    and not peaks.is_wobble(readings, crest)
+  claim is_real_peak(readings, crest)
 
   prove readings.has(crest)
   prove peaks.is_highest_water(readings, crest)

@@ -118,6 +118,25 @@ test "whichever waves a gauge misses, those below are told the time of each" (
   expect due.all(time => told.has(time) or time < hour(now - 24))
 }
 
+type Offset = Int where 0 <= it <= 24
+type Depth = Int where 100 <= it <= 125
+
+// One reading for each hour that was drawn, counting from `start`.
+fn hourly(drawn: [(Offset, Depth)], start: Int) -> List<(Int, Int)> {
+  Map.of(drawn, ((offset, cm)) => (start + offset, Int(cm))).map((at, cm) => (at, cm))
+}
+
+test "whatever a gauge reads after being silent for a peak, those below keep that peak's time" (
+  before: List<(Offset, Depth)>,
+  after: List<(Offset, Depth)>,
+) {
+  // The peak is due in the middle at hour 18, and nothing is read there from 12 to 24.
+  middle = post(8h, hourly(before, -13) + hourly(after, 25))
+  told = project([post(0h, one_peak), middle, post(72h, [])], 2, hour(49))
+  expect told.any(it => it.source == 0 and it.expected_at == hour(82))
+  expect told.size == 1 + middle.peaks.size
+}
+
 // A gauge that has peaked every other minute for a week, which its volunteer is free to report.
 fn restless(downstream: Duration) -> Post {
   readings = List.filled_by(10_080, minute => Observation {
