@@ -103,14 +103,15 @@ pub fn river_at(db: State, now: Moment) -> River {
 fn posts_of(db: State, gauges: [(Text, Gauge)], now: Moment) -> List<Post> {
   claim are_posts_of(result, db, gauges, now)
 
-  gauges.map(((id, gauge)) => Post { downstream: gauge.downstream, peaks: peaks_at(db, id, now) })
+  gauges.map(((id, gauge)) => post_of(db, id, gauge, now))
 }
 
-fn peaks_at(db: State, id: Str, now: Moment) -> List<Peak> {
-  claim db.are_readings_since(fortnight(db, id, now), id, now - 24h * 14)
-  claim are_peaks_of(result, fortnight(db, id, now))
+fn post_of(db: State, id: Str, gauge: Gauge, now: Moment) -> Post {
+  claim is_post_of(result, db, id, gauge, now)
 
-  peaks.find(db.observations(id, since: now - searched)).filter(it => not it.is_ripple)
+  readings = db.observations(id, since: now - searched)
+  found = peaks.find(readings).filter(it => not it.is_ripple)
+  Post { downstream: gauge.downstream, readings, peaks: found }
 }
 
 fn arrivals_at(gauges: [(Text, Gauge)], posts: [Post], target: Size, now: Moment) -> List<Arrival> {
@@ -174,12 +175,16 @@ spec fn are_peaks_of(found: [Peak], readings: [Observation]) -> Bool {
     }
 }
 
+spec fn is_post_of(post: Post, db: State, id: Str, gauge: Gauge, now: Moment) -> Bool {
+  post.downstream == gauge.downstream
+    and post.readings == fortnight(db, id, now)
+    and db.are_readings_since(fortnight(db, id, now), id, now - 24h * 14)
+    and are_peaks_of(post.peaks, fortnight(db, id, now))
+}
+
 spec fn are_posts_of(posts: [Post], db: State, gauges: [(Text, Gauge)], now: Moment) -> Bool {
-  posts.size == gauges.size and every i in 0..gauges.size {
-    posts[i].downstream == gauges[i].1.downstream
-      and db.are_readings_since(fortnight(db, gauges[i].0, now), gauges[i].0, now - 24h * 14)
-      and are_peaks_of(posts[i].peaks, fortnight(db, gauges[i].0, now))
-  }
+  posts.size == gauges.size
+    and every i in 0..gauges.size { is_post_of(posts[i], db, gauges[i].0, gauges[i].1, now) }
 }
 
 // The arrival tells of this peak, which was seen at the gauge `source`.

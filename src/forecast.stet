@@ -1,14 +1,18 @@
 // Projecting each peak down the river.
+import ../share/units { Observation }
 import ./peaks { Peak }
 
 // What the forecast needs to know about a gauge. `downstream` is as in state.Gauge.
-pub data Post { downstream: Duration, peaks: List<Peak> }
+pub data Post { downstream: Duration, readings: List<Observation>, peaks: List<Peak> }
 
 // A peak that was seen at the post `source`, and when it should reach a post below.
 pub data Projection { source: Size, peak: Peak, expected_at: Moment }
 
 // A peak that nobody has seen arrive is still expected for this long after it was due.
 const patience = 24h
+
+// A gauge was watching for a peak if it was read this close to when that was due, before or after.
+const watch = 6h
 
 // Returns the peaks that are on their way to the post `target`, soonest first. The posts go from
 // the top of the river down.
@@ -112,12 +116,14 @@ fn is_seen_lower_down(posts: [Post], source: Size, peak: Peak, target: Size) -> 
       not is_ended_at(posts, source, peak, above, target)
     }
 
-    Post { downstream, peaks: seen } = posts[between]
+    Post { downstream, readings, peaks: seen } = posts[between]
     travel = downstream - posts[source].downstream
     if not seen.any(lower => shows_it_has_passed(peak, lower, travel, siblings)) { continue }
-    if between == target or seen.any(lower => is_same_peak(peak, lower, travel, siblings)) {
-      return true
-    }
+    if between == target { return true }
+
+    due = peak.top.at + travel
+    was_watching = readings.any(it => due - watch <= it.at <= due + watch)
+    if seen.any(lower => is_same_peak(peak, lower, travel, siblings, was_watching)) { return true }
   }
 
   false
@@ -160,8 +166,17 @@ fn shows_it_has_passed(upper: Peak, lower: Peak, travel: Duration, siblings: [Pe
   not lower.is_topped and not is_earlier_wave(upper, lower, travel, siblings)
 }
 
-fn is_same_peak(upper: Peak, lower: Peak, travel: Duration, siblings: [Peak]) -> Bool {
-  claim result == is_sighting(lower, upper, travel, siblings)
+fn is_same_peak(
+  upper: Peak,
+  lower: Peak,
+  travel: Duration,
+  siblings: [Peak],
+  was_watching: Bool,
+) -> Bool {
+  claim result == is_sighting(lower, upper, travel, siblings, was_watching)
+
+  // After a silence, a gauge's first reading can look like a crest that has long gone by.
+  if not was_watching and lower.top.at > upper.top.at + travel { return false }
 
   not is_later_wave(upper, lower, travel, siblings)
     and not is_earlier_wave(upper, lower, travel, siblings)
@@ -238,8 +253,20 @@ pub spec fn has_passed(lower: Peak, upper: Peak, travel: Duration, siblings: [Pe
   not (lower.is_topped or came_before(lower, upper, travel, siblings))
 }
 
-pub spec fn is_sighting(lower: Peak, upper: Peak, travel: Duration, siblings: [Peak]) -> Bool {
+// A gauge that wasn't watching can only have seen the peak by the time that it was due.
+pub spec fn is_sighting(
+  lower: Peak,
+  upper: Peak,
+  travel: Duration,
+  siblings: [Peak],
+  was_watching: Bool,
+) -> Bool {
   not (came_before(lower, upper, travel, siblings) or came_after(lower, upper, travel, siblings))
+    and (was_watching or lower.top.at <= upper.top.at + travel)
+}
+
+pub spec fn was_watching_at(post: Post, due: Moment) -> Bool {
+  any it in post.readings { due - 6h <= it.at and it.at <= due + 6h }
 }
 
 // The peak has passed `between`, which either is the target or saw it.
@@ -247,9 +274,11 @@ pub spec fn is_ended_at(posts: [Post], source: Int, peak: Peak, between: Int, ta
   require 0 <= source <= between < posts.size
 
   (travel, siblings) = (travel_between(posts, source, between), posts[source].peaks)
+  was_watching = was_watching_at(posts[between], peak.top.at + travel)
   (any lower in posts[between].peaks { has_passed(lower, peak, travel, siblings) })
-    and (between == target
-      or any lower in posts[between].peaks { is_sighting(lower, peak, travel, siblings) })
+    and (between == target or any lower in posts[between].peaks {
+      is_sighting(lower, peak, travel, siblings, was_watching)
+    })
 }
 
 pub spec fn has_been_sighted(posts: [Post], source: Int, peak: Peak, target: Int) -> Bool {

@@ -15,7 +15,8 @@ fn written(projections: [Projection]) -> Text {
 const one_peak = [(7, 100), (10, 150), (13, 140)]
 
 fn post(downstream: Duration, levels: [(Int, Int)]) -> Post {
-  Post { downstream, peaks: peaks.find(readings_of(levels)) }
+  readings = readings_of(levels)
+  Post { downstream, readings, peaks: peaks.find(readings) }
 }
 
 test "a peak is expected at each gauge below, counting from when it was observed" {
@@ -75,7 +76,7 @@ test "a flat top that began before the peak was seen above doesn't cancel the wa
 
 test "a gauge that was silent for the first of two peaks doesn't cancel it for those below" {
   twice = [(7, 100), (10, 190), (15, 100), (20, 120), (23, 100)]
-  only_second = [(9, 100), (25, 110), (28, 120), (29, 110)]
+  only_second = [(each(9, 12), 100), (25, 110), (28, 120), (29, 110)]
   expect expected(only_second, 29, top: twice) == ["", "", "0@32 1@42"]
 }
 
@@ -85,9 +86,22 @@ test "a peak that comes halfway between the times of two is the first, and not b
 }
 
 test "a peak that comes over a day late doesn't put off the warning further down" {
-  (seen, due) = each((42, "1@106"), (43, "0@82 1@107"))
-  middle = post(8h, [(9, 100), (seen, 150), (44, 140)])
+  (last_read, seen, due) =
+    each((15, 42, "1@106"), (15, 43, "0@82 1@107"), (9, 42, "0@82 1@106"), (9, 43, "0@82 1@107"))
+  middle = post(8h, [(last_read, 100), (seen, 150), (44, 140)])
   expect written(project([post(0h, one_peak), middle, post(72h, [])], 2, hour(44))) == due
+}
+
+test "a peak that a gauge saw early takes over, though it wasn't read around the time it was due" {
+  middle = post(20h, [(18, 100), (21, 150), (23, 130)])
+  expect written(project([post(0h, one_peak), middle, post(40h, [])], 2, hour(37))) == "1@41"
+}
+
+test "a gauge further on that was watching takes over, though one above it wasn't" {
+  silent = post(8h, [(9, 100), (33, 150), (34, 130)])
+  watching = post(22h, [(30, 100), (33, 150), (34, 130)])
+  posts = [post(0h, one_peak), silent, watching, post(30h, [])]
+  expect written(project(posts, 3, hour(34))) == "2@41 1@55"
 }
 
 type Gap = Int where 3 <= it <= 40
@@ -144,7 +158,7 @@ fn restless(downstream: Duration) -> Post {
     level: Metres.units(100 + 30 * (minute % 2)),
   })
 
-  Post { downstream, peaks: peaks.find(readings) }
+  Post { downstream, readings, peaks: peaks.find(readings) }
 }
 
 // This fails by running out of steps. The board is worked out again for each visitor.
