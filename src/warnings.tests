@@ -2,7 +2,8 @@
 // Bahadurabad is 14 hours below Chilmari. A scene starts at 15:00.
 import test_tabs { css, open_tab }
 import server/scenarios
-import server/scenarios { TestClient }
+import server/scenarios { TestClient, wait }
+import ../share/units { Level }
 import ./account { signed_in }
 import ./gauges { Jamuna, list_jamuna }
 import ./main { play }
@@ -60,5 +61,45 @@ test "a gauge was watching if it was read within 6 hours of when the peak was du
     } else {
       expect outlook(3) == both_peaks
     }
+  })
+}
+
+// Chilmari's crest is due at Bahadurabad in 6 hours, and the water there has just dipped.
+fn dip_from_18_90_to(level: Level) -> (TestClient, Jamuna) {
+  officer = signed_in("admin")
+  river = list_jamuna(officer)
+  report_all(officer, river.chilmari, [(11, 23.30), (8, 23.60), (5, 23.45)])
+  report_all(officer, river.bahadurabad, [(3, 18.70), (1, 18.90), (0, level)])
+  (officer, river)
+}
+
+test "a dip of under 10 cm doesn't end a warning before the peak is due" {
+  level: Level = each(18.89, 18.81)
+  play(() => {
+    (officer, _) = dip_from_18_90_to(level)
+    expect outlook(3) == ["Peak expected today at 21:00", "in 6 h, from Chilmari"]
+    expect call_list(officer)
+      == ["Noonkhawa", "Reading overdue", "Bahadurabad", "Peak near, read recently"]
+  })
+}
+
+test "a fall of 10 cm ends a warning before the peak is due" {
+  play(() => {
+    (officer, _) = dip_from_18_90_to(18.80)
+    expect outlook(3) == ["Peaked today at 14:00", "at 18.90 m"]
+    expect call_list(officer) == ["Noonkhawa", "Reading overdue"]
+  })
+}
+
+test "after a small dip, it takes a reading once the peak is due to end the warning" {
+  play(() => {
+    (officer, river) = dip_from_18_90_to(18.89)
+    wait(6h)
+    expect outlook(3) == ["Peak expected today at 21:00", "just now, from Chilmari"]
+    expect call_list(officer)[..2] == ["Bahadurabad", "Peak near, reading overdue"]
+
+    officer.send(Server.readings.report(river.bahadurabad, 18.89, scene_start + 6h, true))
+    expect outlook(3) == ["Peaked today at 14:00", "at 18.90 m"]
+    expect not call_list(officer).has("Bahadurabad")
   })
 }
