@@ -186,7 +186,8 @@ spec fn is_real_peak(readings: [Observation], top: Observation) -> Bool {
 }
 
 // Whether the gauge `id` may end the warning at `warned_id`, of a peak that left at `start` and
-// takes `travel` to reach `id`. One on the way has to have been watching, or to have seen it early.
+// takes `travel` to reach `id`. The warned gauge itself has to show more than a wave on its scale.
+// One on the way has to have been watching, or to have seen the peak early.
 spec fn may_end(
   db: State,
   now: Moment,
@@ -196,9 +197,20 @@ spec fn may_end(
   travel: Duration,
 ) -> Bool {
   if not has_crested_since(db, id, start, travel) { return false }
-  id == warned_id
-    or was_read_around(db, id, start + travel)
-    or has_peaked_early(fortnight(db, id, now), start, travel)
+  if id == warned_id { return shows_a_real_fall(db, id, start, start + travel) }
+  was_read_around(db, id, start + travel) or has_peaked_early(fortnight(db, id, now), start, travel)
+}
+
+// The readings since `start` show a fall of 10 cm, or any fall in one that's from `due` or later.
+spec fn shows_a_real_fall(db: State, id: Str, start: Moment, due: Moment) -> Bool {
+  any high: Observation {
+    any low: Observation {
+      db.has_reading(id, high)
+        and db.has_reading(id, low)
+        and start <= high.at < low.at
+        and (high.level - low.level >= 0.10 or (low.at >= due and low.level < high.level))
+    }
+  }
 }
 
 spec fn was_read_around(db: State, id: Str, due: Moment) -> Bool {

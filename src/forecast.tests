@@ -151,6 +151,19 @@ test "whatever a gauge reads after being silent for a peak, those below keep tha
   expect told.size == 1 + middle.peaks.size
 }
 
+test "however a gauge wobbles before its peak is due, it waits unless it has fallen 10 cm" (
+  drawn: List<(Offset, Depth)>,
+) {
+  // The peak is due at hour 40, and these readings are from 15 to 39.
+  var levels = hourly(drawn, 15).sorted(), highest = 0
+  for edit reading in levels {
+    highest = max(highest, reading.1)
+    reading.1 = max(reading.1, highest - 9)
+  }
+
+  expect written(project([post(0h, one_peak), post(30h, levels)], 1, hour(each(39, 64)))) == "0@40"
+}
+
 // A gauge that has peaked every other minute for a week, which its volunteer is free to report.
 fn restless(downstream: Duration) -> Post {
   readings = List.filled_by(10_080, minute => Observation {
