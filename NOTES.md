@@ -1,8 +1,7 @@
 # Notes
 
 ## Open questions
-The first three can each leave people without a warning.
-- **Should a dip of 1 cm end a warning?** It does, once half the travel time has gone. If Bahadurabad reads 18.70, 18.90 and 18.89 m six hours before a crest is due, it's shown as having peaked, and leaves the call list until it reads higher or is overdue. We could ask for a fall of 10 cm before then, which would keep warnings up longer.
+The first two can each leave people without a warning.
 - **Should a reading from before a long silence make a crest a ripple?** It does. After 26.40 m and six silent days, readings of 26.30, 26.38 and 26.00 m announce nothing, since no dip was seen. We could count a silence as a dip, which would announce some peaks twice.
 - **Can a peak take over 13 days to go from the top gauge to the bottom one?** Peaks are looked for in the last 14 days, but the officer can enter travel times that add up to more. A warning then ends 14 days after its peak, even before it's due, unless a gauge on the way has seen it. We've assumed that no listed river is that slow.
 - **Should a peak that was seen to pass come back when the river rises over it?** It does, as "was due" at that gauge, and is listed twice further down, until the higher water has peaked. That's in case it was only a step on the way up. We could let a dip of 10 cm settle it.
@@ -30,6 +29,7 @@ Who may do what:
 10. Only an officer changes the gauges, or who reads them.
 11. Only officers can get the call list. A phone number is seen and changed only by its owner and the officers.
 12. A gauge that wasn't read within 6 hours of when a peak was due there never puts off that peak's warning further down.
+13. No gauge's warning is ended by its own readings from before the peak was due, unless they show a fall of 10 cm.
 
 ## Other rules
 Readings:
@@ -47,7 +47,8 @@ Peaks:
 - A rise and fall of one centimetre is a peak, unless it's a ripple: a top with higher water before or after it, and no dip of 10 cm between. Of two tops at the same height with no such dip, the second is the ripple. A wobble on a rising river is announced until a higher reading comes.
 - A flat top is one peak, which is dated from its first reading. Peaks are looked for in the last 14 days.
 - A peak has passed a lower gauge once that has had a peak of its own, and hasn't read higher since. Its own doesn't count if it came in under half the usual time, or if it came early and an earlier peak fits it at least as well. A flat top goes by its first reading here too.
-- The gauges further down then go by that gauge's sighting, unless it missed the peak. It did if it has only seen later waves: any that came over a day late, that came late and fit a later peak better, or that came late when the gauge wasn't watching. Those further down then list both, as they do for two peaks that merge on the way.
+- That ends the gauge's own wait only once it has since read at least 10 cm under its top, or has read under it at or after the time that the awaited peak was due.
+- The gauges further down go by that gauge's sighting however little it has fallen, unless it missed the peak. It did if it has only seen later waves: any that came over a day late, that came late and fit a later peak better, or that came late when the gauge wasn't watching. Those further down then list both, as they do for two peaks that merge on the way.
 - A gauge was watching for a peak if it has a reading within 6 hours of when that was due there, before or after. Exactly 6 hours is within. A peak that it saw early counts whether it was watching or not.
 - A peak that nobody has seen arrive is still listed for 24 hours after it was due, counted from the end of a flat top.
 - A gauge's summary gives the times of two of its peaks, and always that of the next one to come. Its own page lists them all.

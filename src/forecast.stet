@@ -1,5 +1,5 @@
 // Projecting each peak down the river.
-import ../share/units { Observation }
+import ../share/units { Metres, Observation }
 import ./peaks { Peak }
 
 // What the forecast needs to know about a gauge. `downstream` is as in state.Gauge.
@@ -13,6 +13,9 @@ const patience = 24h
 
 // A gauge was watching for a peak if it was read this close to when that was due, before or after.
 const watch = 6h
+
+// A smaller fall than this may only be a wave against the painted gauge.
+const real_fall: Metres = 0.10
 
 // Returns the peaks that are on their way to the post `target`, soonest first. The posts go from
 // the top of the river down.
@@ -118,10 +121,15 @@ fn is_seen_lower_down(posts: [Post], source: Size, peak: Peak, target: Size) -> 
 
     Post { downstream, readings, peaks: seen } = posts[between]
     travel = downstream - posts[source].downstream
-    if not seen.any(lower => shows_it_has_passed(peak, lower, travel, siblings)) { continue }
+    due = peak.top.at + travel
+    has_gone_by = seen.any(lower => {
+      shows_it_has_passed(peak, lower, travel, siblings)
+        and (between != target or is_really_over(lower, readings, due))
+    })
+
+    if not has_gone_by { continue }
     if between == target { return true }
 
-    due = peak.top.at + travel
     was_watching = readings.any(it => due - watch <= it.at <= due + watch)
     if seen.any(lower => is_same_peak(peak, lower, travel, siblings, was_watching)) { return true }
   }
@@ -164,6 +172,15 @@ fn shows_it_has_passed(upper: Peak, lower: Peak, travel: Duration, siblings: [Pe
 
   // One that has been topped may only have been a step on the way up.
   not lower.is_topped and not is_earlier_wave(upper, lower, travel, siblings)
+}
+
+// A gauge keeps its own warning through a small dip, until the peak that it's waiting for is `due`.
+fn is_really_over(own: Peak, readings: [Observation], due: Moment) -> Bool {
+  readings.any(it => {
+    it.at > own.top.at
+      and it.level < own.top.level
+      and (it.at >= due or it.level <= own.top.level - real_fall)
+  })
 }
 
 fn is_same_peak(
@@ -269,16 +286,28 @@ pub spec fn was_watching_at(post: Post, due: Moment) -> Bool {
   any it in post.readings { due - 6h <= it.at and it.at <= due + 6h }
 }
 
-// The peak has passed `between`, which either is the target or saw it.
+// Since `top`, the gauge has read 10 cm under it, or has read under it at or after `due`.
+pub spec fn has_receded(post: Post, top: Observation, due: Moment) -> Bool {
+  any it in post.readings {
+    it.at > top.at and (top.level - it.level >= 0.10 or (it.level < top.level and it.at >= due))
+  }
+}
+
+// The peak has passed `between`, which either is the target and has receded, or else saw it.
 pub spec fn is_ended_at(posts: [Post], source: Int, peak: Peak, between: Int, target: Int) -> Bool {
   require 0 <= source <= between < posts.size
 
   (travel, siblings) = (travel_between(posts, source, between), posts[source].peaks)
-  was_watching = was_watching_at(posts[between], peak.top.at + travel)
-  (any lower in posts[between].peaks { has_passed(lower, peak, travel, siblings) })
-    and (between == target or any lower in posts[between].peaks {
-      is_sighting(lower, peak, travel, siblings, was_watching)
-    })
+  (post, due) = (posts[between], peak.top.at + travel)
+  if between == target {
+    return any own in post.peaks {
+      has_passed(own, peak, travel, siblings) and has_receded(post, own.top, due)
+    }
+  }
+
+  was_watching = was_watching_at(post, due)
+  (any lower in post.peaks { has_passed(lower, peak, travel, siblings) })
+    and any lower in post.peaks { is_sighting(lower, peak, travel, siblings, was_watching) }
 }
 
 pub spec fn has_been_sighted(posts: [Post], source: Int, peak: Peak, target: Int) -> Bool {

@@ -41,6 +41,17 @@ test "a peak that came much too early, or a ripple, doesn't cancel the warning" 
   expect expected([(14, 100), (15, 110), (16, 109), (17, 150)], 17) == ["", "0@18", "1@29 0@32"]
 }
 
+test "a gauge keeps its warning through a small dip, while those below go by its peak" {
+  expect expected([(12, 100), (15, 150), (16, 149), (17, 141)], 17) == ["", "0@18", "1@29"]
+  expect expected([(12, 100), (15, 150), (16, 149), (17, 140)], 17) == ["", "", "1@29"]
+}
+
+test "once the peak is due, only a reading under the top ends the wait, and that stays ended" {
+  dipped: List<(Int, Int)> = [(12, 100), (15, 150), (16, 149)]
+  expect expected(dipped + [(18, 150)], 18) == ["", "0@18", "1@29"]
+  expect expected(dipped + [(18, 149), (19, 150)], 19) == ["", "", "1@29"]
+}
+
 test "a second peak doesn't hide the first" {
   twice = [(7, 100), (10, 150), (13, 140), (14, 141), (15, 130)]
   expect expected([], 15, top: twice) == ["", "0@18 0@22", "0@32 0@36"]
