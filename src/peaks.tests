@@ -51,6 +51,32 @@ test "a crest isn't lost because the gauge's first readings were as high" {
   expect found.map(peak => (peak.top.at, peak.is_ripple)) == [(hour(3), false)]
 }
 
+fn real_peak_times(levels: [(Int, Int)]) -> List<Moment> {
+  find(readings_of(levels)).filter(it => not it.is_ripple).map(it => it.top.at)
+}
+
+test "a gap of over 48 hours counts as a dip, on either side of a top" {
+  gap = each(48, 49)
+  expected: List<Moment> = if gap == 49 { [hour(1)] } else { [] }
+  expect real_peak_times([(-gap, 152), (0, 145), (1, 150), (2, 100)]) == expected
+  expect real_peak_times([(-9 - gap, 152), (-9, 148), (0, 145), (1, 150), (2, 100)]) == expected
+  expect real_peak_times([(-gap, 152), (1 - gap, 145), (1, 150), (2, 100)]) == expected
+  expect real_peak_times([(0, 100), (1, 150), (2, 145), (2 + gap, 152)]) == expected
+  expect real_peak_times([(0, 100), (1, 150), (1 + gap, 145), (2 + gap, 152)]) == expected
+}
+
+test "a gap doesn't stand in for the lower readings that a peak needs" {
+  expect peak_times([(0, 152), (99, 150), (100, 100)]).is_empty()
+  expect peak_times([(0, 100), (1, 150), (99, 152)]).is_empty()
+}
+
+test "the first reading after a gap only makes a ripple of one as high if it's a top itself" {
+  after: List<(Int, Int)> = [(99, 150), (100, 145), (101, 150), (102, 100)]
+  expect real_peak_times([(0, 100), (1, 152)] + after) == [hour(1), hour(101)]
+  expect real_peak_times([(0, 100), (1, 150)] + after) == [hour(1), hour(101)]
+  expect real_peak_times([(0, 100), (1, 149)] + after) == [hour(99)]
+}
+
 type SmallLevel = Int where 0 <= it <= 3
 
 test "the peaks are the turns that are left once repeats are dropped" (levels: List<SmallLevel>) {

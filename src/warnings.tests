@@ -103,3 +103,19 @@ test "after a small dip, it takes a reading once the peak is due to end the warn
     expect not call_list(officer).has("Bahadurabad")
   })
 }
+
+test "a higher reading from before a silence of over 48 hours doesn't hide a crest" {
+  (ago, is_announced) = each((150h, true), (54h + 1m, true), (54h, false))
+  play(() => {
+    officer = signed_in("admin")
+    gauge = list_jamuna(officer).noonkhawa
+    officer.send(Server.readings.report(gauge, 26.40, scene_start - ago, true))
+    report_all(officer, gauge, [(6, 26.30), (3, 26.38), (0, 26.00)])
+    if is_announced {
+      expect outlook(2) == ["Peak expected today at 20:00", "in 5 h, from Noonkhawa"]
+      expect outlook(3) == ["Peak expected tomorrow at 10:00", "in 19 h, from Noonkhawa"]
+    } else {
+      for place in 1..=3 { expect outlook(place) == ["No peak is being followed"] }
+    }
+  })
+}
