@@ -55,6 +55,17 @@ pub fn find(readings: [Observation]) -> List<Peak> {
     highest_water_has_a_top(readings, crest)
   }
 
+  // Nor does the highest water between two long silences, whatever was read beyond them.
+  claim every crest in readings {
+    every spell: Spell {
+      if have_own_times(readings) and is_highest_of_spell(readings, spell, crest) {
+        any peak in result { stands_for(peak.top, crest, spell) and not peak.is_ripple }
+      }
+    }
+  } by {
+    spell_has_a_top(readings, spell, crest)
+  }
+
   in_order = readings.sorted_by(reading => reading.at)
   prove if have_own_times(readings) { is_in_order(in_order) }
   prove every it in readings { in_order.has(it) }
@@ -219,6 +230,25 @@ pub spec fn is_highest_water(readings: [Observation], crest: Observation) -> Boo
     and (any it in readings { is_lower_after(it, crest) })
 }
 
+data Spell { first: Moment, last: Moment }
+
+// Any reading outside the spell is over 48 hours away from it. No reading in it is higher than
+// `crest`, and it has a lower one before that and another after.
+spec fn is_highest_of_spell(readings: [Observation], spell: Spell, crest: Observation) -> Bool {
+  (every it in readings {
+    spell.first - it.at > 48h
+      or it.at - spell.last > 48h
+      or (spell.first <= it.at <= spell.last and it.level <= crest.level)
+  })
+    and (any it in readings { spell.first <= it.at and is_lower_before(it, crest) })
+    and (any it in readings { it.at <= spell.last and is_lower_after(it, crest) })
+}
+
+// `top` is the crest, or an earlier reading of the same spell that's just as high.
+spec fn stands_for(top: Observation, crest: Observation, spell: Spell) -> Bool {
+  top.level == crest.level and spell.first <= top.at <= crest.at
+}
+
 spec fn is_in_order(readings: [Observation]) -> Bool {
   every j in 0..readings.size {
     every i in 0..j { readings[i].at < readings[j].at }
@@ -266,4 +296,13 @@ pub proof fn highest_water_has_a_top(readings: [Observation], crest: Observation
   prove is_turn(readings, rise, top, fall)
   prove is_top(readings, top)
   prove not is_wobble(readings, top)
+}
+
+proof fn spell_has_a_top(readings: [Observation], spell: Spell, crest: Observation) {
+  require have_own_times(readings) and readings.has(crest)
+  require is_highest_of_spell(readings, spell, crest)
+
+  claim any top in readings {
+    stands_for(top, crest, spell) and is_top(readings, top) and not is_wobble(readings, top)
+  }
 }

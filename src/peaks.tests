@@ -95,3 +95,32 @@ test "the peaks are the turns that are left once repeats are dropped" (levels: L
 
   expect peak_times(numbered.reversed()) == expected
 }
+
+type Pause = Int where 1 <= it <= 48
+type Depth = Int where 0 <= it <= 12
+
+// Each reading is given as the hours until the next one, and its level.
+fn timed(steps: [(Pause, Depth)], start: Int) -> List<(Int, Int)> {
+  var levels = List<(Int, Int)>(), at = start
+  for (pause, cm) in steps {
+    levels.push((at, cm))
+    at += pause
+  }
+
+  levels
+}
+
+test "whatever was read beyond a long silence, it hides no peak" (
+  before: List<(Pause, Depth)>,
+  steps: List<(Pause, Depth)>,
+  after: List<(Pause, Depth)>,
+) {
+  spell = timed(steps, 0)
+  (last, _) = spell.last() else return
+  beyond = timed(before, 49).map(((at, cm)) => (-at, cm)) + timed(after, last + 49)
+  found = find(readings_of(spell + beyond)).filter(it => not it.is_ripple).map(it => it.top)
+  for peak in find(readings_of(spell)).filter(it => not it.is_ripple) {
+    // The spell's first reading may turn out to be a top, of which this one is then a ripple.
+    expect found.has(peak.top) or found.has(Observation { ..peak.top, at: hour(0) })
+  }
+}
