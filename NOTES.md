@@ -1,8 +1,7 @@
 # Notes
 
 ## Open questions
-The first two can each leave people without a warning.
-- **Should a reading from before a long silence make a crest a ripple?** It does. After 26.40 m and six silent days, readings of 26.30, 26.38 and 26.00 m announce nothing, since no dip was seen. We could count a silence as a dip, which would announce some peaks twice.
+The first can leave people without a warning.
 - **Can a peak take over 13 days to go from the top gauge to the bottom one?** Peaks are looked for in the last 14 days, but the officer can enter travel times that add up to more. A warning then ends 14 days after its peak, even before it's due, unless a gauge on the way has seen it. We've assumed that no listed river is that slow.
 - **Should a peak that was seen to pass come back when the river rises over it?** It does, as "was due" at that gauge, and is listed twice further down, until the higher water has peaked. That's in case it was only a step on the way up. We could let a dip of 10 cm settle it.
 - **Should there be a limit on how often a gauge is reported?** It's once a minute. A volunteer who sent a week of zigzag readings by script would make the board 12 MB and take seconds to load, and an officer can only withdraw them one at a time or remove the gauge. A longer gap would also refuse a quick second look.
@@ -45,6 +44,7 @@ Readings:
 
 Peaks:
 - A rise and fall of one centimetre is a peak, unless it's a ripple: a top with higher water before or after it, and no dip of 10 cm between. Of two tops at the same height with no such dip, the second is the ripple. A wobble on a rising river is announced until a higher reading comes.
+- A gap of over 48 hours between two readings in a row counts as such a dip, on either side of the top, or in the middle of a flat one. A peak still needs a lower reading before it and after it.
 - A flat top is one peak, which is dated from its first reading. Peaks are looked for in the last 14 days.
 - A peak has passed a lower gauge once that has had a peak of its own, and hasn't read higher since. Its own doesn't count if it came in under half the usual time, or if it came early and an earlier peak fits it at least as well. A flat top goes by its first reading here too.
 - That ends the gauge's own wait only once it has since read at least 10 cm under its top, or has read under it at or after the time that the awaited peak was due.

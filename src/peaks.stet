@@ -74,6 +74,11 @@ pub fn find(readings: [Observation]) -> List<Peak> {
     if is_top(readings, top) { is_top(in_order, top) }
   }
 
+  prove every top in in_order { is_wobble(in_order, top) == is_wobble(readings, top) } by {
+    wobbles_in_any_order(in_order, readings, top)
+    wobbles_in_any_order(readings, in_order, top)
+  }
+
   find_in_order(in_order)
 }
 
@@ -145,19 +150,32 @@ fn peak_at(readings: [Observation], index: Int) -> Peak? {
 // A peak stands by itself if the water dips this far between it and any higher reading.
 const real_dip: Metres = 0.10
 
-// Of two tops at the same height with no real dip between them, the second is the ripple. The first
-// readings can't be a top, since no rise is known before them, so being as high doesn't count.
+// A longer gap between two readings counts as such a dip, since nobody knows what the river did.
+const longest_gap = 48h
+
+// Of two tops at the same height with no real dip between them, the second is the ripple. Being as
+// high only counts for a reading that the water rose to, since no other can be a top.
 fn is_ripple(readings: [Observation], index: Size) -> Bool {
   require index < readings.size
 
   claim if is_in_order(readings) { result == is_wobble(readings, readings[index]) }
 
-  (earlier, top, later) = (readings[..index], readings[index], readings[index + 1..])
+  top = readings[index]
   dip = top.level - real_dip
-  start = earlier.find_where(it => it.level != top.level) else earlier.size
-  before = earlier[start..].last_where(it => it.level >= top.level or it.level <= dip)
-  after = later.first_where(it => it.level > top.level or it.level <= dip)
-  (before is some(left) and left.level > dip) or (after is some(right) and right.level > dip)
+  for i in reverse 0..index {
+    earlier = readings[i]
+    if earlier.level <= dip or readings[i + 1].at - earlier.at > longest_gap { break }
+    if earlier.level > top.level { return true }
+    if earlier.level == top.level and i > 0 and readings[i - 1].level < top.level { return true }
+  }
+
+  for i in index + 1..readings.size {
+    later = readings[i]
+    if later.level <= dip or later.at - readings[i - 1].at > longest_gap { break }
+    if later.level > top.level { return true }
+  }
+
+  false
 }
 
 // The rest is never run. It says what the claims above mean, and is kept apart from the code so
@@ -199,18 +217,33 @@ pub spec fn has_no_dip(readings: [Observation], other: Observation, top: Observa
   }
 }
 
-// With no dip between them, there's higher water before or after `top`, or the river had already
-// risen to the same height.
-pub spec fn is_wobble(readings: [Observation], top: Observation) -> Bool {
-  any other in readings {
-    has_no_dip(readings, other, top)
-      and (other.level > top.level
-        or (other.level == top.level and other.at < top.at and follows_lower(readings, other)))
+// From `other` to `top`, whichever came first, each reading is followed by another within 48 hours.
+pub spec fn has_no_gap(readings: [Observation], other: Observation, top: Observation) -> Bool {
+  every it in readings {
+    if other.at <= it.at < top.at or top.at <= it.at < other.at { is_soon_followed(readings, it) }
   }
 }
 
-pub spec fn follows_lower(readings: [Observation], reading: Observation) -> Bool {
-  any it in readings { is_lower_before(it, reading) }
+pub spec fn is_soon_followed(readings: [Observation], reading: Observation) -> Bool {
+  any next in readings { next.at > reading.at and next.at - reading.at <= 48h }
+}
+
+// With no dip or gap between them, there's higher water before or after `top`, or the river had
+// already risen to the same height.
+pub spec fn is_wobble(readings: [Observation], top: Observation) -> Bool {
+  any other in readings {
+    has_no_dip(readings, other, top)
+      and has_no_gap(readings, other, top)
+      and (other.level > top.level
+        or (other.level == top.level and other.at < top.at and was_risen_to(readings, other)))
+  }
+}
+
+// The reading just before this one is lower.
+pub spec fn was_risen_to(readings: [Observation], reading: Observation) -> Bool {
+  any rise in readings {
+    is_lower_before(rise, reading) and every it in readings { not (rise.at < it.at < reading.at) }
+  }
 }
 
 // All that the peak says is so of these readings.
@@ -263,7 +296,25 @@ spec fn is_lower_after(other: Observation, top: Observation) -> Bool {
   other.level < top.level and other.at > top.at
 }
 
-// That top is the first time that the water rose to the crest's height.
+proof fn wobbles_in_any_order(readings: [Observation], shuffled: [Observation], top: Observation) {
+  require (every it in readings { shuffled.has(it) }) and every it in shuffled { readings.has(it) }
+
+  claim if is_wobble(readings, top) { is_wobble(shuffled, top) }
+
+  prove every it in readings {
+    if is_soon_followed(readings, it) { is_soon_followed(shuffled, it) }
+  }
+
+  prove every it in readings {
+    if was_risen_to(readings, it) { was_risen_to(shuffled, it) }
+  }
+
+  prove every it in readings {
+    if has_no_gap(readings, it, top) { has_no_gap(shuffled, it, top) }
+  }
+}
+
+// All of the readings make one spell.
 pub proof fn highest_water_has_a_top(readings: [Observation], crest: Observation) {
   require have_own_times(readings) and readings.has(crest) and is_highest_water(readings, crest)
 
@@ -274,30 +325,12 @@ pub proof fn highest_water_has_a_top(readings: [Observation], crest: Observation
       and not is_wobble(readings, top)
   }
 
-  as_high = readings.filter(it => it.level == crest.level and follows_lower(readings, it))
-  prove as_high.has(crest)
-  top = as_high.min_by(it => it.at) else never
-  prove every it in readings {
-    if it.level == crest.level and follows_lower(readings, it) { top.at <= it.at }
-  }
-
-  rise = readings.filter(it => it.at < top.at).max_by(it => it.at) else never
-  prove every it in readings {
-    if it.at < top.at { it.at <= rise.at }
-  }
-
-  fall = readings.filter(it => is_lower_after(it, top)).min_by(it => it.at) else never
-  prove every it in readings {
-    if is_lower_after(it, top) { fall.at <= it.at }
-  }
-
-  prove readings.has(rise) and readings.has(top) and readings.has(fall)
-  prove rise.level < top.level
-  prove is_turn(readings, rise, top, fall)
-  prove is_top(readings, top)
-  prove not is_wobble(readings, top)
+  first = readings.min_by(it => it.at) else never
+  last = readings.max_by(it => it.at) else never
+  spell_has_a_top(readings, Spell { first: first.at, last: last.at }, crest)
 }
 
+// That top is the first time in the spell that the water rose to the crest's height.
 proof fn spell_has_a_top(readings: [Observation], spell: Spell, crest: Observation) {
   require have_own_times(readings) and readings.has(crest)
   require is_highest_of_spell(readings, spell, crest)
@@ -305,4 +338,48 @@ proof fn spell_has_a_top(readings: [Observation], spell: Spell, crest: Observati
   claim any top in readings {
     stands_for(top, crest, spell) and is_top(readings, top) and not is_wobble(readings, top)
   }
+
+  low = readings.first_where(it => spell.first <= it.at and is_lower_before(it, crest)) else never
+  climb = readings.filter(it => it.at > low.at and it.at <= crest.at and it.level == crest.level)
+  prove climb.has(crest)
+  reached = climb.min_by(it => it.at) else never
+  prove every it in readings {
+    if low.at < it.at < reached.at { it.level < crest.level }
+  }
+
+  step = readings.filter(it => it.at < reached.at).max_by(it => it.at) else never
+  prove every it in readings {
+    if it.at < reached.at { it.at <= step.at }
+  }
+
+  prove readings.has(step) and is_lower_before(step, reached)
+  prove was_risen_to(readings, reached)
+
+  as_high = readings.filter(it => stands_for(it, crest, spell) and was_risen_to(readings, it))
+  prove as_high.has(reached)
+  top = as_high.min_by(it => it.at) else never
+  prove every it in readings {
+    if stands_for(it, crest, spell) and was_risen_to(readings, it) { top.at <= it.at }
+  }
+
+  fall = readings.filter(it => is_lower_after(it, top)).min_by(it => it.at) else never
+  prove every it in readings {
+    if is_lower_after(it, top) { fall.at <= it.at }
+  }
+
+  prove readings.has(top) and readings.has(fall) and fall.at <= spell.last
+  prove is_top(readings, top)
+  prove every other in readings {
+    if other.at < spell.first or other.at > spell.last { not has_no_gap(readings, other, top) }
+  } by {
+    if other.at < spell.first {
+      edge = readings.filter(it => it.at < spell.first).max_by(it => it.at) else never
+      prove readings.has(edge) and other.at <= edge.at and not is_soon_followed(readings, edge)
+    } else if other.at > spell.last {
+      edge = readings.filter(it => it.at <= spell.last).max_by(it => it.at) else never
+      prove readings.has(edge) and top.at <= edge.at and not is_soon_followed(readings, edge)
+    }
+  }
+
+  prove not is_wobble(readings, top)
 }
