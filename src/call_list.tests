@@ -38,6 +38,20 @@ test "the officer phones the silent gauge in the crest's way, and it drops down 
   })
 }
 
+test "each number links to what a phone should dial, with its + if it starts with one" {
+  play(() => {
+    officer = signed_in("admin")
+    gauge = list_jamuna(officer).bahadurabad
+    for (name, number) in [("amina", "+880 1712-345678"), ("babul", "01712 000001")] {
+      _ = volunteer_at(officer, gauge, name).0.send(Server.phones.set_mine(Edit.of(none, number)))
+    }
+
+    tab = officer.open_tab("/calls")
+    expect tab.attribute("+880 1712-345678", "href") == "tel:+8801712345678"
+    expect tab.attribute("01712 000001", "href") == "tel:01712000001"
+  })
+}
+
 test "an open list follows a volunteer's report, without losing what the officer is typing" {
   play(() => {
     river = flood()
