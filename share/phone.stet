@@ -8,9 +8,13 @@ pub fn is_phone_number(text: Str) -> Bool {
     and 7 <= text.bytes.count(byte => byte.is_digit()) <= 15
 }
 
-// The number as a phone dials it.
-pub fn dialed(number: Str) -> Text { number.replace(" ", "").replace("-", "") }
+// Href.tel refuses a number with a stray +, which can be saved. That still opens the phone's
+// dialer, where the officer can correct it.
+pub fn dial_link(number: Str) -> Href {
+  Href.tel(number) else "tel:{number.replace(" ", "").replace("-", "")}"
+}
 
 expect is_phone_number("01712 345678") and is_phone_number("+880 1712-345678")
 expect not is_phone_number(each("", "0171", "ask 01712345678", "0171234567801712"))
-expect dialed("+880 1712-345678") == "+8801712345678"
+expect dial_link("+880 1712-345678") == "tel:+8801712345678"
+expect dial_link("880+1712 345678") == "tel:880%2B1712345678"

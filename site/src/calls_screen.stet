@@ -1,7 +1,7 @@
 // The officer's list of volunteers to phone.
 import icons { Icon }
 import widgets/dialog { Dialog }
-import ../../share/phone { dialed }
+import ../../share/phone { dial_link }
 import ../../src/board { Station }
 import ../../src/call_list { Call, Contact }
 import ./layout { Shell }
@@ -91,7 +91,7 @@ view ContactRow(contact: Contact, now: Moment) {
   <div class="contact">
     <strong>{contact.name}</strong>
     if contact.phone is some(number) {
-      <a class="button dial" href="tel:{dialed(number)}"><Icon name={icons.phone}/>{number}</a>
+      <a class="button dial" href={dial_link(number)}><Icon name={icons.phone}/>{number}</a>
     } else {
       <a href="/people">"Add a phone number"</a>
     }
