@@ -108,6 +108,15 @@ test "a peak that a gauge saw early takes over, though it wasn't read around the
   expect written(project([post(0h, one_peak), middle, post(40h, [])], 2, hour(37))) == "1@41"
 }
 
+test "an early step on the way up doesn't let a gauge that then fell silent put off the warning" {
+  // The peak is due in the middle at hour 30.
+  stepped: List<(Int, Int)> = [(18, 100), (21, 150), (23, 130), (45, 190)]
+  fallen = each(false, true)
+  middle = post(20h, if fallen { stepped + [(46, 170)] } else { stepped })
+  expect written(project([post(0h, one_peak), middle, post(40h, [])], 2, hour(46)))
+    == if fallen { "1@41 0@50 1@65" } else { "1@41 0@50" }
+}
+
 test "a gauge further on that was watching takes over, though one above it wasn't" {
   silent = post(8h, [(9, 100), (33, 150), (34, 130)])
   watching = post(22h, [(30, 100), (33, 150), (34, 130)])
