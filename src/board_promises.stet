@@ -198,7 +198,7 @@ spec fn may_end(
 ) -> Bool {
   if not has_crested_since(db, id, start, travel) { return false }
   if id == warned_id { return shows_a_real_fall(db, id, start, start + travel) }
-  was_read_around(db, id, start + travel) or has_peaked_early(fortnight(db, id, now), start, travel)
+  was_read_around(db, id, start + travel) or has_peaked_early(db, now, id, start, travel)
 }
 
 // The readings since `start` show a fall of 10 cm, or any fall in one that's from `due` or later.
@@ -217,9 +217,13 @@ spec fn was_read_around(db: State, id: Str, due: Moment) -> Bool {
   any it: Observation { db.has_reading(id, it) and due - 6h <= it.at <= due + 6h }
 }
 
-spec fn has_peaked_early(readings: [Observation], start: Moment, travel: Duration) -> Bool {
-  any top in readings {
-    is_real_peak(readings, top) and (top.at - start) * 2 >= travel and top.at <= start + travel
+// It had a peak between half of `travel` and all of it after `start`, and hasn't topped that.
+spec fn has_peaked_early(db: State, now: Moment, id: Str, start: Moment, travel: Duration) -> Bool {
+  any top in fortnight(db, id, now) {
+    is_real_peak(fortnight(db, id, now), top)
+      and (top.at - start) * 2 >= travel
+      and top.at <= start + travel
+      and not has_risen_over(db, id, top)
   }
 }
 
