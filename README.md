@@ -24,7 +24,7 @@ Proved of what the server sends, from the saved rows:
 - The peaks that are followed are exactly the rises and falls in the last 14 days that aren't ripples, whether their tops are flat or not. Each has a saved, lower reading that was observed after it.
 - Each is expected at every gauge below and at none above, exactly the saved travel time later. It's listed until it has passed that gauge, or one on the way that saw it, as NOTES.md defines those, or until it's a day overdue. The peak that takes its place is always a later one, and never one that came by the time that an earlier peak was due. Gauges on the way that have only seen later waves can't take its warning away, and one peak there never takes the place of two from the same gauge.
 - The highest water between two gaps of over 48 hours is never taken for a ripple, whatever was read beyond them, if it has a lower reading on each side within that spell. Of several tops at that height, that's so of at least one.
-- A gauge on the way that has no reading within 6 hours of when a peak was due there, and had no early peak of its own, can't end or put off that peak's warning further down.
+- A gauge on the way that has no reading within 6 hours of when a peak was due there, can't end or put off that peak's warning further down, unless it had an early peak of its own and hasn't topped it.
 - A gauge's own readings can't end its warning unless they show a fall of 10 cm, or one from once the peak is due is lower than an earlier one.
 - A reading from the last 14 days that the water rose to, and that's the highest of all its gauge's readings, is announced at every gauge below once a lower one follows it. That lasts until a day after it's due, unless a gauge on the way has been read at least half the travel time later, and has since fallen and not topped that.
 - None of the app's queries that a visitor or a volunteer can call depends on someone else's phone number, or on a note of a call. src/privacy.stet lists those queries by hand. Only a gauge's volunteers and the officers get a reporter's name on its page.

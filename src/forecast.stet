@@ -119,22 +119,38 @@ fn is_seen_lower_down(posts: [Post], source: Size, peak: Peak, target: Size) -> 
       not is_ended_at(posts, source, peak, above, target)
     }
 
-    Post { downstream, readings, peaks: seen } = posts[between]
-    travel = downstream - posts[source].downstream
-    due = peak.top.at + travel
-    has_gone_by = seen.any(lower => {
-      shows_it_has_passed(peak, lower, travel, siblings)
-        and (between != target or is_really_over(lower, readings, due))
-    })
-
-    if not has_gone_by { continue }
-    if between == target { return true }
-
-    was_watching = readings.any(it => due - watch <= it.at <= due + watch)
-    if seen.any(lower => is_same_peak(peak, lower, travel, siblings, was_watching)) { return true }
+    post = posts[between]
+    travel = post.downstream - posts[source].downstream
+    if between == target { return ends_its_own_wait(post, peak, travel, siblings) }
+    if takes_over(post, peak, travel, siblings) { return true }
   }
 
   false
+}
+
+// A gauge keeps its own warning through a small dip, until the peak is due.
+fn ends_its_own_wait(post: Post, upper: Peak, travel: Duration, siblings: [Peak]) -> Bool {
+  due = upper.top.at + travel
+  post.peaks.any(own => {
+    shows_it_has_passed(upper, own, travel, siblings) and post.readings.any(it => {
+      it.at > own.top.at
+        and it.level < own.top.level
+        and (it.at >= due or it.level <= own.top.level - real_fall)
+    })
+  })
+}
+
+// Whether those further down should go by this gauge's peak in place of `upper`.
+fn takes_over(post: Post, upper: Peak, travel: Duration, siblings: [Peak]) -> Bool {
+  if not post.peaks.any(own => shows_it_has_passed(upper, own, travel, siblings)) { return false }
+  if not post.peaks.any(own => is_same_peak(upper, own, travel, siblings)) { return false }
+
+  // After a silence, a gauge's first reading can look like a crest that has long gone by. So one
+  // that wasn't watching has to have seen the peak pass early.
+  due = upper.top.at + travel
+  was_watching = post.readings.any(it => due - watch <= it.at <= due + watch)
+  if was_watching { return true }
+  post.peaks.any(own => own.top.at <= due and shows_it_has_passed(upper, own, travel, siblings))
 }
 
 // The peaks just before and just after this one. If a lower gauge's peak fits any other better than
@@ -174,26 +190,8 @@ fn shows_it_has_passed(upper: Peak, lower: Peak, travel: Duration, siblings: [Pe
   not lower.is_topped and not is_earlier_wave(upper, lower, travel, siblings)
 }
 
-// A gauge keeps its own warning through a small dip, until the peak that it's waiting for is `due`.
-fn is_really_over(own: Peak, readings: [Observation], due: Moment) -> Bool {
-  readings.any(it => {
-    it.at > own.top.at
-      and it.level < own.top.level
-      and (it.at >= due or it.level <= own.top.level - real_fall)
-  })
-}
-
-fn is_same_peak(
-  upper: Peak,
-  lower: Peak,
-  travel: Duration,
-  siblings: [Peak],
-  was_watching: Bool,
-) -> Bool {
-  claim result == is_sighting(lower, upper, travel, siblings, was_watching)
-
-  // After a silence, a gauge's first reading can look like a crest that has long gone by.
-  if not was_watching and lower.top.at > upper.top.at + travel { return false }
+fn is_same_peak(upper: Peak, lower: Peak, travel: Duration, siblings: [Peak]) -> Bool {
+  claim result == is_sighting(lower, upper, travel, siblings)
 
   not is_later_wave(upper, lower, travel, siblings)
     and not is_earlier_wave(upper, lower, travel, siblings)
@@ -270,16 +268,8 @@ pub spec fn has_passed(lower: Peak, upper: Peak, travel: Duration, siblings: [Pe
   not (lower.is_topped or came_before(lower, upper, travel, siblings))
 }
 
-// A gauge that wasn't watching can only have seen the peak by the time that it was due.
-pub spec fn is_sighting(
-  lower: Peak,
-  upper: Peak,
-  travel: Duration,
-  siblings: [Peak],
-  was_watching: Bool,
-) -> Bool {
+pub spec fn is_sighting(lower: Peak, upper: Peak, travel: Duration, siblings: [Peak]) -> Bool {
   not (came_before(lower, upper, travel, siblings) or came_after(lower, upper, travel, siblings))
-    and (was_watching or lower.top.at <= upper.top.at + travel)
 }
 
 pub spec fn was_watching_at(post: Post, due: Moment) -> Bool {
@@ -293,7 +283,8 @@ pub spec fn has_receded(post: Post, top: Observation, due: Moment) -> Bool {
   }
 }
 
-// The peak has passed `between`, which either is the target and has receded, or else saw it.
+// The peak has passed `between`. If that's the target, it has receded. Any other has to have seen
+// the peak, and its late peaks only count if it was watching.
 pub spec fn is_ended_at(posts: [Post], source: Int, peak: Peak, between: Int, target: Int) -> Bool {
   require 0 <= source <= between < posts.size
 
@@ -306,8 +297,10 @@ pub spec fn is_ended_at(posts: [Post], source: Int, peak: Peak, between: Int, ta
   }
 
   was_watching = was_watching_at(post, due)
-  (any lower in post.peaks { has_passed(lower, peak, travel, siblings) })
-    and any lower in post.peaks { is_sighting(lower, peak, travel, siblings, was_watching) }
+  (any lower in post.peaks {
+    has_passed(lower, peak, travel, siblings) and (was_watching or lower.top.at <= due)
+  })
+    and any lower in post.peaks { is_sighting(lower, peak, travel, siblings) }
 }
 
 pub spec fn has_been_sighted(posts: [Post], source: Int, peak: Peak, target: Int) -> Bool {
