@@ -1,10 +1,7 @@
 # Notes
 
 ## Open questions
-The first can leave people without a warning.
-- **Can a peak take over 13 days to go from the top gauge to the bottom one?** Peaks are looked for in the last 14 days, but the officer can enter travel times that add up to more. A warning then ends 14 days after its peak, even before it's due, unless a gauge on the way has seen it. We've assumed that no listed river is that slow.
-- **Should a peak that was seen to pass come back when the river rises over it?** It does, as "was due" at that gauge, and is listed twice further down, until the higher water has peaked. That's in case it was only a step on the way up. We could let a dip of 10 cm settle it.
-- **Should there be a limit on how often a gauge is reported?** It's once a minute. A volunteer who sent a week of zigzag readings by script would make the board 12 MB and take seconds to load, and an officer can only withdraw them one at a time or remove the gauge. A longer gap would also refuse a quick second look.
+None.
 
 ## Rules that always hold
 Who may do what:
@@ -50,6 +47,7 @@ Peaks:
 - That ends the gauge's own wait only once it has since read at least 10 cm under its top, or has read under it at or after the time that the awaited peak was due.
 - The gauges further down go by that gauge's sighting however little it has fallen, unless it missed the peak. It did if it has only seen later waves: any that came over a day late, that came late and fit a later peak better, or that came late when the gauge wasn't watching. Those further down then list both, as they do for two peaks that merge on the way.
 - A gauge was watching for a peak if it has a reading within 6 hours of when that was due there, before or after. Exactly 6 hours is within. A peak that it saw early counts whether it was watching or not. But if a gauge that wasn't watching has since topped its early peak, those further down keep the first warning too.
+- A peak that was seen to pass comes back if the river there rises over it, until the higher water has peaked. It's then listed twice further down. A second warning is better than none.
 - A peak that nobody has seen arrive is still listed for 24 hours after it was due, counted from the end of a flat top.
 - A gauge's summary gives the times of two of its peaks, and always that of the next one to come. Its own page lists them all.
 - The board's headline is the next arrival, and stays with it for 3 hours after it's due.

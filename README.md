@@ -2,6 +2,18 @@
 
 A river watchers' board for a Bangladeshi river. Volunteers type in levels from painted gauges. When a gauge rises and then falls, the board shows when that peak should reach each gauge below. The duty officer gets a list of who to phone, led by silent gauges whose peak is near, and publishes short notices for visitors. NOTES.md has the rules.
 
+## What it can miss
+The board is for rivers that a peak travels in 13 days or less, from the top gauge to the bottom one. On a slower one, a warning can end too soon, even before its peak is due.
+
+Readings can't always show which wave is which, and the rules for that are kept simple:
+- One reading within 6 hours of when a peak was due counts as watching. If the gauge then misses the crest, its next peak can still be taken for it, and put off the warning further down by up to a day, or longer after a flat top. A gauge that wasn't watching errs the other way, and those below may be told of one crest twice.
+- An early fall of 10 cm, or any fall once the peak is due, still ends a gauge's warning, though the real crest may be yet to come. The warning returns once the gauge reads higher.
+- The gauges further down go by an early dip of even 1 cm. They're then given too early a time, until that gauge reads higher.
+- A higher reading from before a gap of 48 hours or less can still make a crest a ripple, which isn't announced. A longer gap can have one crest announced twice.
+- A crest needs a lower reading before it. If the first reading after a gap is the top, and is lower than the last one before the gap, nothing is announced. If the two are the same, they make one flat top, which is dated from before the gap.
+
+A gauge can be reported once a minute, and a week of such readings can make the board slow. With 25 gauges read hourly, the server answers in a few milliseconds. If one of them zigzags every minute for a week, it takes about 3 seconds and sends 17 MB. An officer can withdraw those readings one at a time, or remove the gauge.
+
 ## Starting it
 It's written in Stet, and needs Node 22.15 or later to build and test.
 
@@ -22,10 +34,10 @@ Proved for every change that the server can save, and checked again as each is s
 Proved of what the server sends, from the saved rows:
 - The board has every gauge, from the top of the river down, with its own danger mark, time limit and newest reading by time of observation. A gauge's own page, a volunteer's gauges and the officer's roster are sent the same. The roster has every gauge, each with just its own volunteers.
 - The peaks that are followed are exactly the rises and falls in the last 14 days that aren't ripples, whether their tops are flat or not. Each has a saved, lower reading that was observed after it.
-- Each is expected at every gauge below and at none above, exactly the saved travel time later. It's listed until it has passed that gauge, or one on the way that saw it, as NOTES.md defines those, or until it's a day overdue. The peak that takes its place is always a later one, and never one that came by the time that an earlier peak was due. Gauges on the way that have only seen later waves can't take its warning away, and one peak there never takes the place of two from the same gauge.
-- The highest water between two gaps of over 48 hours is never taken for a ripple, whatever was read beyond them, if it has a lower reading on each side within that spell. Of several tops at that height, that's so of at least one.
-- A gauge on the way that has no reading within 6 hours of when a peak was due there, can't end or put off that peak's warning further down, unless it had an early peak of its own and hasn't topped it.
-- A gauge's own readings can't end its warning unless they show a fall of 10 cm, or one from once the peak is due is lower than an earlier one.
+- Each is expected at every gauge below and at none above, exactly the saved travel time later. It's listed until that gauge's own peak ends the wait, or one on the way has seen it pass, as NOTES.md defines those, or until it's a day overdue. The peak that takes its place is always a later one, and never one that came by the time that an earlier peak was due. Gauges on the way that have only seen later waves can't take its warning away, and one peak there never takes the place of two from the same gauge.
+- Within those 14 days, no reading from beyond a gap of over 48 hours can hide the highest water on this side of it. If that has a lower reading before and after it on the same side, a peak of that height is followed.
+- A gauge on the way that has no reading within 6 hours of when a peak was due there can't end or put off that peak's warning further down, unless it had an early peak of its own and hasn't topped it.
+- A gauge's own readings can't end its warning unless they show a fall of 10 cm, or a smaller fall that was read at or after the time that the peak was due.
 - A reading from the last 14 days that the water rose to, and that's the highest of all its gauge's readings, is announced at every gauge below once a lower one follows it. That lasts until a day after it's due, unless a gauge on the way has been read at least half the travel time later, and has since fallen and not topped that.
 - None of the app's queries that a visitor or a volunteer can call depends on someone else's phone number, or on a note of a call. src/privacy.stet lists those queries by hand. Only a gauge's volunteers and the officers get a reporter's name on its page.
 
@@ -37,7 +49,7 @@ Proved of the functions that the page calls:
 - A gauge's condition is unknown exactly when it's overdue or has never been read. Otherwise it's above, near or below danger as NOTES.md says.
 - Every gauge that's overdue or has a peak near is on the call list once, and no other is. Each has the right reason, and the whole list is in the order that NOTES.md gives.
 
-These don't promise that every real crest is announced. The rules for ripples and for matching peaks can still drop or delay one, as the open questions in NOTES.md show.
+These don't promise that every real crest is announced. The rules for ripples and for matching peaks can still drop or delay one, as "What it can miss" shows.
 
 The proofs take the store's and the sign-in library's word for what they do, such as who the user is. They say nothing of a call that panics, or of rows that an earlier release saved.
 
@@ -46,7 +58,7 @@ Checked only as the server runs: no two gauges are in the same place, which the 
 Everything else is only tested. That includes:
 - All that the page shows, its clock, and giving those two functions the roster and the time, with or without a connection.
 - The time that the page sends with a reading, including one that has had to wait.
-- The readings and peaks on a chart, and the numbers and notes of calls on the roster.
+- The readings and peaks on a chart, and the numbers, their links and the notes of calls on the roster.
 - Asking about a surprising level, which notices are up, unique names, and accounts and roles.
 - That no write gives away a secret, and that outsiders can't tell an email address or who wrote a notice.
 
