@@ -299,8 +299,7 @@ pub spec fn is_ended_at(posts: [Post], source: Int, peak: Peak, between: Int, ta
   was_watching = was_watching_at(post, due)
   (any lower in post.peaks {
     has_passed(lower, peak, travel, siblings) and (was_watching or lower.top.at <= due)
-  })
-    and any lower in post.peaks { is_sighting(lower, peak, travel, siblings) }
+  }) and any lower in post.peaks { is_sighting(lower, peak, travel, siblings) }
 }
 
 pub spec fn has_been_sighted(posts: [Post], source: Int, peak: Peak, target: Int) -> Bool {
