@@ -10,7 +10,7 @@ Who may do what:
 |-|-|-|
 | A visitor | The board, each gauge's readings, and the current notices | Nothing but join or sign in |
 | A volunteer | The same, and who reported at their own gauges | Reports their own gauges, withdraws their own readings there, and keeps their phone number |
-| A duty officer | Everything, with the call list and people's phone numbers | Lists the gauges, gives them to volunteers, enters or withdraws any reading, notes calls, publishes notices, and invites or disables volunteers |
+| A duty officer | Everything, with the call list and people's phone numbers | Lists the gauges and the past floods, gives gauges to volunteers, enters or withdraws any reading, notes calls, publishes notices, and invites or disables volunteers |
 | An admin | What an officer sees | What an officer does, and gives out roles |
 
 1. A peak is recognized only after a lower reading follows it.
@@ -26,6 +26,10 @@ Who may do what:
 11. Only officers can get the call list. A phone number is seen and changed only by its owner and the officers.
 12. A gauge that wasn't read within 6 hours of when a peak was due there never puts off that peak's warning further down.
 13. No gauge's warning is ended by its own readings from before the peak was due, unless they show a fall of 10 cm.
+14. With all else the same, a higher peak never gives a lower estimate.
+15. No estimate is under the level that the board shows for its gauge now. An unknown gauge has no such level, even if the board says how high it was when it was last read.
+16. No estimate makes an unknown gauge look safe, or changes which peaks are expected, or when.
+17. Only an officer changes the past floods.
 
 ## Other rules
 Readings:
@@ -49,12 +53,30 @@ Peaks:
 - A gauge was watching for a peak if it has a reading within 6 hours of when that was due there, before or after. Exactly 6 hours is within. A peak that it saw early counts whether it was watching or not. But if a gauge that wasn't watching has since topped its early peak, those further down keep the first warning too.
 - A peak that was seen to pass comes back if the river there rises over it, until the higher water has peaked. It's then listed twice further down. A second warning is better than none.
 - A peak that nobody has seen arrive is still listed for 24 hours after it was due, counted from the end of a flat top.
-- A gauge's summary gives the times of two of its peaks, and always that of the next one to come. Its own page lists them all.
-- The board's headline is the next arrival, and stays with it for 3 hours after it's due.
+- A gauge's summary gives the times of two of its peaks, and always that of the next one to come. If another has a higher estimate than both, shown or not, it gives the highest as well, and the sooner on a tie. They're in order of time. Its own page lists them all.
+- The board's headline is the earliest serious arrival that's still to come or under 3 hours past due. With none, it's the earliest such arrival of any height, or else the one that was due last.
+
+Past floods:
+- There are up to 20. Each has its own name of up to 40 characters, and its crest level at any of the gauges, or at none. Only officers see the list.
+- A level that's typed in over 10 m from its gauge's danger mark is refused. One that's already saved stays if the mark is changed, and doesn't stop the rest of its flood from being edited.
+- Removing a gauge removes its levels, and moving one keeps them.
+
+Estimates:
+- Each expected peak has a height at the waiting gauge. It's worked from the peak's level at its source, and the past floods that have a level at both. Gauges between them play no part.
+- With no such flood, it's as far above or below the danger mark as it was at the source.
+- Between two floods' levels at the source, it's on the straight line between their levels at the waiting gauge, rounded up to the centimetre. At or beyond the highest or lowest, it differs from that flood by as much as it did at the source.
+- At the waiting gauge, each flood counts as the highest level there of any of these floods that was no higher at the source.
+- Last, it's never under the waiting gauge's newest reading, unless that's from over 48 hours before the peak's top. A flat top goes by its first reading.
+- It follows any change to readings, floods or danger marks at once.
+- It's written wherever the peak's time is, and one at or over the danger mark is bold and has a warning sign. While a gauge is unknown, one under its mark is left out, and the time stays.
+- If the source has since read higher, "Higher water is behind it" is added, even where the estimate is left out. The headline has its own words for that.
+- A gauge's own page says whether each estimate that it shows rests on past floods or only on danger marks. Being raised to the newest reading doesn't change which.
+- A peak is serious at a gauge if its estimate there is no more than 50 cm under the danger mark, whether it's shown or not.
+- All of this holds with no connection too.
 
 The call list:
 - A peak is near from 12 hours before it's due.
-- Its order is: overdue with a peak near, overdue and last seen above danger, overdue, and then read recently with a peak near. Within each, the sooner peak goes first, and then the older reading. Peaks that are already due count alike, and a gauge that's never been read counts as the oldest.
+- Its order is: overdue with a peak near, overdue and last seen above danger, overdue, and then read recently with a peak near. Within each, gauges that expect a serious peak go first, by which has the sooner one, near or not. For ties and the other gauges, the sooner peak of any height goes first, and then the older reading. Peaks that are already due count alike, and a gauge that's never been read counts as the oldest.
 - A gauge with no volunteer is listed too.
 - A note of a call shows for 6 hours, and doesn't change the order.
 - With no connection, it goes by what the page last heard and by the time now. Gauges join it, with their volunteers and numbers, and the order and the reasons change, by the same rules. A peak or a note of a call that the page already had may stay. The page says that it's out of date, and catches up when the connection returns.
