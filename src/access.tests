@@ -8,6 +8,7 @@ import ./account { joined, signed_in }
 import ./gauges { Placement, add_at_bottom, described, list_jamuna }
 import ./gauges
 import ./main { play }
+import ./past_floods { Crest, Record, crested }
 import ./people { invited, invited_only }
 import ./readings { report_all, withdrawal }
 import ./volunteers { volunteer_at }
@@ -53,6 +54,7 @@ fn all_in_sight(officer: TestClient) -> List<Text> {
     copy officer.post_call(Server.call_list.roster()).body,
     copy officer.post_call(Server.gauges.list()).body,
     copy officer.post_call(Server.notices.history()).body,
+    copy officer.post_call(Server.past_floods.list()).body,
     copy officer.post_call(Server.people.list()).body,
   ]
 }
@@ -74,6 +76,13 @@ test "each of the officer's routes refuses everyone else a request that works" w
       (demoted, 403),
       (disabled, 401),
     ]
+
+    (first, corrected) = (crested("2019", river, [27.10]), crested("2019", river, [27.10, 24.70]))
+    expect_only(officer, others, Server.past_floods.add(first))
+    expect_only(officer, others, Server.past_floods.list())
+    flood = officer.send(Server.past_floods.list())[0].id
+    expect_only(officer, others, Server.past_floods.update(flood, Edit.of(first, corrected)))
+    expect_only(officer, others, Server.past_floods.remove(flood, Seen.of(corrected)))
 
     place = Placement { hours: 3, side: :above, neighbor: river.noonkhawa }
     expect_only(officer, others, Server.gauges.list())
@@ -239,6 +248,8 @@ fn set_up_users(name: Str) -> Customer {
   stretch = admin.send(Server.gauges.list()).last()?.stretch else panic("it's below the others")
   _ = admin.send(Server.gauges.set_travel(stretch.from_id, gauge, Edit.of(8.0, 9.0)))
   _ = user.send(Server.phones.set_mine(Edit.of(none, "01712 000001")))
+  flood = Record { name, crests: [Crest { gauge_id: gauge, level: 24.70 }] }
+  _ = admin.send(Server.past_floods.add(flood))
   admin.send(Server.notices.publish("The ferry isn't running.", :update, 72))
   expect signed_out.post("/_calls/sign_out", "").status() == 204
   ((clerk, _), (leaver, leaver_id)) =
@@ -260,6 +271,7 @@ fn set_up_users(name: Str) -> Customer {
     staff_only: [
       "/_calls/people/*",
       "/_calls/gauges/*",
+      "/_calls/past_floods/*",
       "/_calls/volunteers/*",
       "/_calls/phones/set_for",
       "/_calls/call_list/*",

@@ -175,6 +175,9 @@ export mutation remove(_: Staff, edit db: State, id: Text, seen: Seen<Details>) 
   seen.check_unchanged(Details(saved))
   db.gauges.remove(id)
   _ = db.readings.remove_range(:under(id))
+  for flood_id in db.floods.all().keys() {
+    _ = db.floods.update(flood_id, flood => { _ = flood.levels.swap_remove(id) })
+  }
 }
 
 // People know a gauge only by its name, on the board and on the phone.

@@ -8,6 +8,7 @@ import ./call_list
 import ./gauges
 import ./logbook
 import ./notices
+import ./past_floods
 import ./people
 import ./phones
 import ./readings
@@ -30,6 +31,7 @@ pub fn add(edit router: backend.Router) {
   gauges.add_routes(edit router)
   logbook.add_routes(edit router)
   notices.add_routes(edit router)
+  past_floods.add_routes(edit router)
   people.add_routes(edit router)
   phones.add_routes(edit router)
   readings.add_routes(edit router)

@@ -35,6 +35,9 @@ pub GaugeIndexes is store.Indexes<Text, Gauge> {
 
 pub data Reading { level: Level, reporter_id: Text }
 
+// `levels` has the flood's crest at each gauge where that's known, by the gauge's id.
+pub data PastFlood { name: PlaceName, levels: Map<Text, Level> }
+
 pub data Phone { number: PhoneNumber }
 
 pub type CallOutcome = no_answer | will_read
@@ -72,6 +75,7 @@ pub type State {
   // The last call to each volunteer, by their user id.
   pub call_notes: store.Table<Text, CallNote> = store.Table(),
   pub notices: store.Table<Text, Notice, store.InMemory, NoticeIndexes> = store.Table(),  // by id
+  pub floods: store.Table<Text, PastFlood> = store.Table(),                               // by id
 }
 
 pub State is store.Tables
@@ -96,7 +100,7 @@ pub State is saved_state.Stored {
   // This runs after every change, whichever mutation, job or sign-up made it. If a rule is broken,
   // nothing is saved. Each `proved require` has `stet prove` show that no mutation breaks its rule.
   fn rules(before: State, after: State, edit tx: saved_state.Tx) {
-    State { names, phones, gauges, readings, call_notes, notices } = after
+    State { names, phones, gauges, readings, call_notes, notices, floods } = after
     is_officer = tx.role >= Role.officer.rank()
 
     only_own_name = names.all_changes(before.names, (member_id, _, _) => member_id == tx.user_id)
@@ -114,6 +118,11 @@ pub State is saved_state.Stored {
     same_gauges = gauges.all_changes(before.gauges, (_, _, _) => false)
     kept_gauges = tx.keeps_rule("only an officer changes the gauges", is_officer or same_gauges)
     proved require kept_gauges
+
+    same_floods = floods.all_changes(before.floods, (_, _, _) => false)
+    kept_floods =
+      tx.keeps_rule("only an officer changes the past floods", is_officer or same_floods)
+    proved require kept_floods
 
     same_notices = notices.all_changes(before.notices, (_, _, _) => false)
     kept_notices =
@@ -176,7 +185,7 @@ pub State is saved_state.Stored {
   }
 
   fn invariants(before: State, after: State, edit checks: saved_state.Checks) {
-    State { gauges, readings, .. } = after
+    State { gauges, readings, floods, .. } = after
     has_gauge =
       readings.all_changes(before.readings, (key, _, row) => row is none or gauges.has(key.0))
     none_left = gauges.all_changes(
@@ -185,6 +194,16 @@ pub State is saved_state.Stored {
     )
     kept_listed = checks.keeps_rule("a reading's gauge is on the list", has_gauge and none_left)
     proved require kept_listed
+
+    have_gauges = floods.all_changes(
+      before.floods,
+      (_, _, row) => row is not some(flood) or flood.levels.all((id, _) => gauges.has(id)),
+    )
+    no_level_left = gauges.all_changes(
+      before.gauges,
+      (id, _, row) => row is not none or floods.all().values().all(it => not it.levels.has(id)),
+    )
+    checks.guard_rule("a past flood's gauges are on the list", have_gauges and no_level_left)
   }
 }
 

@@ -24,6 +24,8 @@ fn sample_state() -> State {
   var sample = State {}
   sample.gauges.insert("upper", Gauge { ..gauge_at(0h), volunteers: ["amina", "babul"] })
   sample.gauges.insert("lower", gauge_at(8h))
+  sample.gauges.insert("flooded", gauge_at(22h))
+  sample.floods.insert("past", flood_at("flooded"))
   sample.readings.insert(("upper", now - 1h), reading_by("amina"))
   sample.notices.insert("up", notice_by("officer"))
   sample
@@ -49,6 +51,22 @@ test "only an officer changes the gauges" {
   is_officer = user == "officer"
   expect is_allowed(user, db => db.gauges.put(each("upper", "new"), gauge_at(2h))) == is_officer
   expect is_allowed(user, db => db.gauges.remove("lower")) == is_officer
+}
+
+fn flood_at(gauge_id: Text) -> PastFlood {
+  PastFlood { name: "2019", levels: Map.of([gauge_id], id => (id, Level(24.70))) }
+}
+
+test "only an officer changes the past floods" {
+  user = each("officer", "amina", "")
+  is_officer = user == "officer"
+  expect is_allowed(user, db => db.floods.put(each("past", "new"), flood_at("upper"))) == is_officer
+  expect is_allowed(user, db => db.floods.remove("past")) == is_officer
+}
+
+test "a past flood's gauges are on the list" {
+  expect not is_allowed("officer", db => db.floods.put("new", flood_at("gone")))
+  expect not is_allowed("officer", db => db.gauges.remove("flooded"))
 }
 
 test "volunteers report only their own gauges" {

@@ -4,7 +4,9 @@ import icons { Icon }
 import widgets/dialog
 import ../../share/units { hours_text }
 import ../../src/gauges { ListedGauge, Stretch }
+import ../../src/past_floods
 import ../../src/people { Person }
+import ./flood_list { PastFloods }
 import ./gauge_forms { AddGaugeDialog, EditGaugeDialog, MoveGaugeDialog, TravelDialog }
 import ./layout { Shell }
 import ./volunteer_picker { VolunteerPicker }
@@ -12,6 +14,7 @@ import ./volunteer_picker { VolunteerPicker }
 view GaugesScreen() at "/gauges" in Shell {
   live listed = await Server.gauges.list()
   live everyone = await Server.people.list()
+  live floods = await Server.past_floods.list()
   var is_adding = false
 
   <title>"Gauges"</title>
@@ -32,6 +35,7 @@ view GaugesScreen() at "/gauges" in Shell {
       <GaugeRow gauge={gauge} listed={@listed} everyone={@everyone}/>
     }
   </ol>
+  <PastFloods floods={@floods} gauges={@listed}/>
   if @is_adding {
     <AddGaugeDialog listed={@listed} on.close={@is_adding = false}/>
   }
@@ -81,7 +85,8 @@ view GaugeButtons(gauge: ListedGauge, listed: [ListedGauge]) {
   var is_moving = false
 
   fn remove() {
-    detail = "All of its readings go with it. This can't be undone."
+    detail =
+      "All of its readings go with it, and so do its levels in past floods. This can't be undone."
     if await dialog.confirm(
       "Remove {@name}?",
       detail: detail,
