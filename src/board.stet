@@ -3,15 +3,19 @@ part board_promises
 
 import server/backend { Now }
 import ../share/condition { Status }
+import ../share/estimate { Estimate }
 import ../share/units { Hours, Level, Observation, in_hours }
+import ./estimating { Pair }
 import ./forecast { Post, Projection }
 import ./peaks
 import ./peaks { Peak }
-import ./state { Gauge, State }
+import ./state { Gauge, PastFlood, State }
 
-// A peak that's on its way to a gauge. The rest describes the gauge where it was seen.
+// A peak that's on its way to a gauge, with when and how high it should be there. The rest
+// describes the gauge where it was seen.
 pub data Arrival {
   expected_at: Moment,
+  estimate: Estimate,
   from_id: Text,
   from_name: Text,
   peak: Observation,
@@ -70,6 +74,7 @@ pub fn river_at(db: State, now: Moment) -> River {
   as_of = now.round_down(1m)
   gauges = db.gauges_in_order()
   posts = posts_of(db, gauges, as_of)
+  floods = db.floods.all().values()
 
   var stations = List<Station>()
   for i, (id, gauge) in gauges {
@@ -85,15 +90,16 @@ pub fn river_at(db: State, now: Moment) -> River {
     Gauge { name, district, danger_mark, fresh_hours, .. } = gauge
     readings = db.observations(id, since: as_of - recent)
     prove is_newest(db, id, readings.last())
+    status = Status { danger_mark, fresh_hours, latest: readings.last() }
     stations.push(Station {
       id,
       name,
       district,
       hours_from_above: in_hours(gauge.downstream - posts[max(0, i - 1)].downstream),
-      status: Status { danger_mark, fresh_hours, latest: readings.last() },
+      status,
       recent: readings,
       peaks: posts[i].peaks.map(peak => peak.top).filter(top => top.at >= as_of - recent),
-      arrivals: arrivals_at(gauges, posts, i, as_of),
+      arrivals: arrivals_at(gauges, posts, floods, i, status, as_of),
     })
   }
 
@@ -114,25 +120,45 @@ fn post_of(db: State, id: Str, gauge: Gauge, now: Moment) -> Post {
   Post { downstream: gauge.downstream, readings, peaks: found }
 }
 
-fn arrivals_at(gauges: [(Text, Gauge)], posts: [Post], target: Size, now: Moment) -> List<Arrival> {
+fn arrivals_at(
+  gauges: [(Text, Gauge)],
+  posts: [Post],
+  floods: [PastFlood],
+  target: Size,
+  status: Status,
+  now: Moment,
+) -> List<Arrival> {
   require target < gauges.size and posts.size == gauges.size
   proved require every i in 0..gauges.size { posts[i].downstream == gauges[i].1.downstream }
 
   claim are_arrivals_at(result, gauges, posts, target, now)
 
-  forecast.project(posts, target, now).map(it => arrival(it, gauges))
+  forecast.project(posts, target, now)
+    .map(it => arrival(it, gauges, floods, gauges[target].0, status))
 }
 
-fn arrival(projection: Projection, gauges: [(Text, Gauge)]) -> Arrival {
+fn arrival(
+  projection: Projection,
+  gauges: [(Text, Gauge)],
+  floods: [PastFlood],
+  waiting_id: Str,
+  waiting: Status,
+) -> Arrival {
   (from_id, source) = gauges[projection.source]
+  pairs = floods.filter_map(flood => pair_of(flood, from_id, waiting_id))
   Arrival {
     expected_at: projection.expected_at,
+    estimate: estimating.for_peak(projection.peak.top, source.danger_mark, waiting, pairs),
     from_id,
     from_name: source.name,
     peak: projection.peak.top,
     danger_mark: source.danger_mark,
     is_topped: projection.peak.is_topped,
   }
+}
+
+fn pair_of(flood: PastFlood, source_id: Str, waiting_id: Str) -> Pair? {
+  Pair { source: try flood.levels.get(source_id), waiting: try flood.levels.get(waiting_id) }
 }
 
 // The rest is never run. It says what the claims above mean, and is kept apart from the code so

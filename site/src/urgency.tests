@@ -1,4 +1,5 @@
 import ../../share/condition { Status }
+import ../../share/estimate { Estimate }
 import ../../share/units { Level, Observation }
 import ../../src/board { Arrival }
 
@@ -12,6 +13,7 @@ fn gauge(name: Str, read_at: Int?, peak_at: Int? = none, level: Level = 18.00) -
     peak = Observation { at: hour(-30), level }
     arrivals.push(Arrival {
       expected_at: hour(number),
+      estimate: Estimate { height: 18.00, basis: :danger_marks },
       from_id: "",
       from_name: "",
       peak,
