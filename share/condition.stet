@@ -38,8 +38,8 @@ pub fn Status.condition(self, now: Moment) -> Condition {
   condition_of(latest.level, @danger_mark)
 }
 
-// An overdue gauge's summary leaves out a level that was low, which would read as reassurance.
-pub fn Status.may_give(self, level: Level, now: Moment) -> Bool {
+// An unknown gauge's summary leaves out a low level or estimate, which would read as reassurance.
+pub fn Status.may_give(self, level: Metres, now: Moment) -> Bool {
   @condition(now) is not :unknown or level >= @danger_mark
 }
 
@@ -50,7 +50,7 @@ fn condition_of(level: Level, danger_mark: Level) -> Condition {
 }
 
 // Writes "35 cm above the danger mark" or "1.20 m below the danger mark".
-pub fn margin_text(level: Level, danger_mark: Level) -> Text {
+pub fn margin_text(level: Metres, danger_mark: Level) -> Text {
   if level == danger_mark { return "at the danger mark" }
   gap = (level - danger_mark).abs()
   side = if level > danger_mark { "above" } else { "below" }

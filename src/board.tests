@@ -72,8 +72,10 @@ test "the board follows a peak downstream as readings come and go" with test_tab
       "at 26.40 m",
       "Peak was due today at 13:00",
       "2 h ago, from Noonkhawa",
+      "about 23.60 m, 35 cm above the danger mark",
       "Peak expected tomorrow at 03:00",
       "in 12 h, from Noonkhawa",
+      "about 19.40 m, 35 cm above the danger mark",
     ]
     expect tab.texts(css(".station .outlook p")) == from_noonkhawa
 
@@ -84,6 +86,7 @@ test "the board follows a peak downstream as readings come and go" with test_tab
       "at 23.50 m",
       "Peak expected tomorrow at 04:00",
       "in 13 h, from Chilmari",
+      "about 19.30 m, 25 cm above the danger mark",
     ]
 
     officer.send(withdrawal(river.chilmari, 0, 23.40))
@@ -140,6 +143,7 @@ test "the headline and the swell follow the crest down the river" with test_tabs
     expect tab.texts(css(".headline h1, .headline p")) == [
       "The crest is coming to Bahadurabad",
       "Estimated for today at 23:00, in 8 h",
+      "about 19.60 m, 55 cm above the danger mark",
       "It passed Chilmari today at 09:00, 55 cm above the danger mark.",
     ]
     expect tab.texts(css(".tally li"))
@@ -190,12 +194,14 @@ test "with two peaks, a gauge shows its last and those below are told of both" w
     gauge = list_jamuna(officer).noonkhawa
     report_all(officer, gauge, [(7, 26.00), (6, 26.50), (5, 26.20), (3, 26.30), (2, 26.10)])
     tab = open_tab("/")
-    expect tab.texts(css(".station .outlook p"))[..5] == [
+    expect tab.texts(css(".station .outlook p"))[..7] == [
       "Peaked today at 12:00",
       "at 26.30 m",
       "Peak expected today at 17:00",
       "in 2 h, from Noonkhawa",
+      "about 23.70 m, 45 cm above the danger mark",
       "Another today at 20:00, from Noonkhawa",
+      "about 23.50 m, 25 cm above the danger mark",
     ]
 
     report_all(officer, gauge, [(1, 26.40)])
@@ -211,10 +217,18 @@ test "ripples on a falling river aren't announced, and further peaks are counted
     report_all(officer, gauge, [(9, 26.00), (8, 26.50), (7, 26.40), (6, 26.42), (5, 26.00)])
     tab = open_tab("/")
     outlook = css(".station:nth-child(3) .outlook p")
-    expect tab.texts(outlook) == ["Peak expected tomorrow at 05:00", "in 14 h, from Noonkhawa"]
+    expect tab.texts(outlook) == [
+      "Peak expected tomorrow at 05:00",
+      "in 14 h, from Noonkhawa",
+      "about 19.50 m, 45 cm above the danger mark",
+    ]
     report_all(officer, gauge, [(4, 26.30), (3, 26.00), (2, 26.20), (1, 26.00)])
     wait(3s)
-    expect tab.texts(outlook)[2] == "Another tomorrow at 09:00, from Noonkhawa, and 1 more"
+    expect tab.texts(outlook)[3..] == [
+      "Another tomorrow at 09:00, from Noonkhawa",
+      "about 19.30 m, 25 cm above the danger mark",
+      "and 1 more",
+    ]
   })
 }
 
@@ -228,12 +242,20 @@ test "peaks that are past due don't hide the time of the one that's coming" with
     expect tab.texts(css(".station:nth-child(2) .outlook p")) == [
       "Peak was due yesterday at 17:00",
       "22 h ago, from Noonkhawa",
-      "Another today at 20:00, from Noonkhawa, and 1 more",
+      "Higher water is behind it",
+      "Another today at 20:00, from Noonkhawa",
+      "about 24.10 m, 85 cm above the danger mark",
+      "and 1 more",
     ]
 
     tab.click("Chilmari")
-    expect tab.texts(css(".outlook p"))[2..]
-      == ["Another today at 02:00, from Noonkhawa", "Another today at 20:00, from Noonkhawa"]
+    expect tab.texts(css(".outlook p"))[3..] == [
+      "Another today at 02:00, from Noonkhawa",
+      "Higher water is behind it",
+      "Another today at 20:00, from Noonkhawa",
+      "about 24.10 m, 85 cm above the danger mark",
+      "This rests only on danger marks",
+    ]
   })
 }
 

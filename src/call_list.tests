@@ -111,6 +111,7 @@ test "a gauge in a crest's way keeps the lead when the one above it has only see
       "Peak near, reading overdue",
       "Peak expected today at 18:00",
       "in 3 h, from Noonkhawa",
+      "about 19.90 m, 85 cm above the danger mark",
       "Another tomorrow at 04:00, from Chilmari",
     ]
   })

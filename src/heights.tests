@@ -1,8 +1,9 @@
 // How high each peak is expected to be. Below Noonkhawa, a peak takes 8 hours to Chilmari, 14 more
 // to Bahadurabad and 3 more to Sariakandi. A scene starts at 15:00.
 import calls { Edit, Seen }
+import test_tabs { BrowserTab, css, open_tab }
 import server/scenarios
-import server/scenarios { TestClient, anonymous }
+import server/scenarios { TestClient, anonymous, move_clock, wait }
 import ../share/units { Level }
 import ./account { signed_in }
 import ./board
@@ -10,8 +11,9 @@ import ./gauges { Jamuna, add_below, described, list_jamuna }
 import ./main { play }
 import ./past_floods { add_2017_and_2019, add_flood }
 import ./readings { report_all, scene_start }
+import ./volunteers { volunteer_at }
 
-with scenarios
+with scenarios, test_tabs
 
 data Scene { officer: TestClient, river: Jamuna, sariakandi: Text }
 
@@ -51,5 +53,111 @@ test "a gauge's newest reading raises its own estimate, and no other" {
     Scene { officer, river, .. } = noonkhawa_peaks_at(26.60)
     officer.send(Server.readings.report(river.chilmari, 23.95, scene_start - age, true))
     expect sent()[..2] == ["{height} by danger_marks", "19.60 by danger_marks"]
+  })
+}
+
+test "the board gives each height, and follows a danger mark, a reading and a flood at once" {
+  play(() => {
+    Scene { officer, river, .. } = noonkhawa_peaks_at(26.60)
+    tab = open_tab("/")
+    estimates = css(".station .estimate")
+    further_down: List<Text> = [
+      "about 19.60 m, 55 cm above the danger mark",
+      "about 16.80 m, 55 cm above the danger mark",
+    ]
+    expect tab.texts(estimates)[0] == "about 23.80 m, 55 cm above the danger mark"
+    expect tab.texts(estimates)[1..] == further_down
+    expect tab.texts(css(".station .condition"))[1..] == ["Unknown", "Unknown", "Unknown"]
+    expect tab.has_text(
+      css("main"),
+      "can go higher than an estimate, as with local rain or a tributary",
+    )
+
+    new_mark = Edit.of(described("Chilmari", 23.25), described("Chilmari", 23.40))
+    _ = officer.send(Server.gauges.update(river.chilmari, new_mark))
+    wait(3s)
+    expect tab.texts(estimates)[0] == "about 23.95 m, 55 cm above the danger mark"
+    add_flood(officer, "2017", river, [26.20, 23.50])
+    wait(3s)
+    expect tab.texts(estimates)[0] == "about 23.90 m, 50 cm above the danger mark"
+    report_all(officer, river.chilmari, [(0, 24.40)])
+    wait(3s)
+    expect tab.texts(estimates)[0] == "about 24.40 m, 1.00 m above the danger mark"
+    expect tab.texts(estimates)[1..] == further_down
+  })
+}
+
+test "a gauge's own page says what each estimate rests on" {
+  play(() => {
+    Scene { officer, river, sariakandi } = noonkhawa_peaks_at(26.60)
+    tab = open_tab("/gauges/{river.chilmari}")
+    expect tab.texts(css(".outlook p")) == [
+      "Peak expected today at 19:00",
+      "in 4 h, from Noonkhawa",
+      "about 23.80 m, 55 cm above the danger mark",
+      "This rests only on danger marks",
+    ]
+
+    add_2017_and_2019(officer, river)
+    report_all(officer, river.chilmari, [(0, 22.00)])
+    wait(3s)
+    expect tab.texts(css(".estimate, .basis"))
+      == ["about 24.04 m, 79 cm above the danger mark", "This rests on past floods"]
+    tab.visit("/gauges/{sariakandi}")
+    expect tab.texts(css(".estimate, .basis"))
+      == ["about 16.80 m, 55 cm above the danger mark", "This rests only on danger marks"]
+  })
+}
+
+test "once a gauge is unknown, each screen keeps the time but not an estimate under the mark" {
+  (is_dangerous, is_connected) = (each(false, true), each(true, false))
+  play(() => {
+    Scene { officer, river, .. } = noonkhawa_peaks_at(if is_dangerous { 26.05 } else { 25.70 })
+    (amina, _) = volunteer_at(officer, river.chilmari, "amina")
+    report_all(amina, river.chilmari, [(5, 22.00)])
+    estimate: Text = if is_dangerous {
+      "about 23.25 m, at the danger mark"
+    } else {
+      "about 22.90 m, 35 cm below the danger mark"
+    }
+
+    places: List<(BrowserTab, Text)> = [
+      (open_tab("/"), ".headline"),
+      (open_tab("/"), ".station:nth-child(2)"),
+      (open_tab("/gauges/{river.chilmari}"), ".summary"),
+      (officer.open_tab("/calls"), ".call:has(a[href='/gauges/{river.chilmari}'])"),
+      (amina.open_tab("/report"), ".own-gauge"),
+    ]
+    for (tab, place) in places {
+      expect tab.texts(css("{place} .estimate")) == [estimate]
+      expect tab.is_visible(css("{place} .estimate.dangerous svg")) == is_dangerous
+      if not is_connected { tab.set_network(:offline) }
+    }
+
+    move_clock(2h)
+    wait(11s)
+    for (tab, place) in places {
+      expect tab.has_text(css(place), "today at 19:00")
+      if is_dangerous {
+        expect tab.texts(css("{place} .estimate")) == [estimate]
+      } else {
+        expect tab.count(css(".estimate, .basis")) == 0 and not tab.screen().contains("22.90")
+      }
+    }
+  })
+}
+
+test "if the source has read higher since, that's said even where the estimate is left out" {
+  play(() => {
+    Scene { officer, river, .. } = noonkhawa_peaks_at(25.70)
+    wait(1m)
+    officer.send(Server.readings.report(river.noonkhawa, 25.71, none, true))
+    tab = open_tab("/")
+    expect tab.texts(css(".station:nth-child(2) .outlook p")) == [
+      "Peak expected today at 19:00",
+      "in 3 h 59 min, from Noonkhawa",
+      "Higher water is behind it",
+    ]
+    expect tab.count(css(".headline .behind")) == 0
   })
 }

@@ -39,7 +39,9 @@ fn silent_through_a_crest() -> (TestClient, Jamuna) {
 const both_peaks: List<Text> = [
   "Peak expected today at 17:00",
   "in 2 h, from Noonkhawa",
+  "about 19.40 m, 35 cm above the danger mark",
   "Another tomorrow at 04:00, from Chilmari",
+  "about 19.20 m, 15 cm above the danger mark",
 ]
 
 test "a gauge that was silent through a crest doesn't put off the warning below it" {
@@ -57,7 +59,11 @@ test "a gauge was watching if it was read within 6 hours of when the peak was du
     (officer, river) = silent_through_a_crest()
     officer.send(Server.readings.report(river.chilmari, 23.20, scene_start - 12h + from_due, true))
     if was_watching {
-      expect outlook(3) == ["Peak expected tomorrow at 04:00", "in 13 h, from Chilmari"]
+      expect outlook(3) == [
+        "Peak expected tomorrow at 04:00",
+        "in 13 h, from Chilmari",
+        "about 19.20 m, 15 cm above the danger mark",
+      ]
     } else {
       expect outlook(3) == both_peaks
     }
@@ -77,7 +83,11 @@ test "a dip of under 10 cm doesn't end a warning before the peak is due" {
   level: Level = each(18.89, 18.81)
   play(() => {
     (officer, _) = dip_from_18_90_to(level)
-    expect outlook(3) == ["Peak expected today at 21:00", "in 6 h, from Chilmari"]
+    expect outlook(3) == [
+      "Peak expected today at 21:00",
+      "in 6 h, from Chilmari",
+      "about 19.40 m, 35 cm above the danger mark",
+    ]
     expect call_list(officer)
       == ["Noonkhawa", "Reading overdue", "Bahadurabad", "Peak near, read recently"]
   })
@@ -95,7 +105,11 @@ test "after a small dip, it takes a reading once the peak is due to end the warn
   play(() => {
     (officer, river) = dip_from_18_90_to(18.89)
     wait(6h)
-    expect outlook(3) == ["Peak expected today at 21:00", "just now, from Chilmari"]
+    expect outlook(3) == [
+      "Peak expected today at 21:00",
+      "just now, from Chilmari",
+      "about 19.40 m, 35 cm above the danger mark",
+    ]
     expect call_list(officer)[..2] == ["Bahadurabad", "Peak near, reading overdue"]
 
     officer.send(Server.readings.report(river.bahadurabad, 18.89, scene_start + 6h, true))
@@ -112,8 +126,16 @@ test "a higher reading from before a silence of over 48 hours doesn't hide a cre
     officer.send(Server.readings.report(gauge, 26.40, scene_start - ago, true))
     report_all(officer, gauge, [(6, 26.30), (3, 26.38), (0, 26.00)])
     if is_announced {
-      expect outlook(2) == ["Peak expected today at 20:00", "in 5 h, from Noonkhawa"]
-      expect outlook(3) == ["Peak expected tomorrow at 10:00", "in 19 h, from Noonkhawa"]
+      expect outlook(2) == [
+        "Peak expected today at 20:00",
+        "in 5 h, from Noonkhawa",
+        "about 23.58 m, 33 cm above the danger mark",
+      ]
+      expect outlook(3) == [
+        "Peak expected tomorrow at 10:00",
+        "in 19 h, from Noonkhawa",
+        "about 19.38 m, 33 cm above the danger mark",
+      ]
     } else {
       for place in 1..=3 { expect outlook(place) == ["No peak is being followed"] }
     }

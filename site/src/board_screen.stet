@@ -28,7 +28,7 @@ view BoardScreen() at "/" in Shell {
       for station in @river.stations { <StationRow station={station} now={@clock.now}/> }
     </ol>
     <p class="muted">
-      "Times are Bangladesh's. A peak's arrival is an estimate from the usual travel time, so it can come sooner. An unknown gauge may be above its danger mark."
+      "Times are Bangladesh's. A peak's arrival is an estimate from the usual travel time, so it can come sooner. The water can go higher than an estimate, as with local rain or a tributary. An unknown gauge may be above its danger mark."
     </p>
   }
 }

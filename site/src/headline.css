@@ -6,6 +6,7 @@
 .words > * { margin-block: 0 }
 h1 { font-size: clamp(1.6rem, 4vw, 2.4rem); line-height: 1.15; overflow-wrap: anywhere }
 .when { color: var(--crest); font-size: clamp(1.1rem, 2.5vw, 1.4rem); font-weight: 600 }
+.height { font-size: clamp(1.1rem, 2.5vw, 1.4rem) }
 
 .tally { display: flex; flex-wrap: wrap; gap: .4rem; padding: .6rem 0 0; list-style: none }
 .tally li { padding: .2rem .75rem; border-radius: 99px; background: var(--tone-wash); color: var(--tone) }

@@ -2,6 +2,7 @@
 import ../../share/condition { Condition, margin_text }
 import ../../share/units { travel_time }
 import ../../src/board { Arrival, Station }
+import ./peak_views { EstimateLine }
 import ./wording { due_text, when_text }
 
 // An arrival, and the position of its station.
@@ -27,7 +28,7 @@ pub view Headline(stations: [Station], now: Moment) {
   <div class="headline dark">
     <div class="words">
       if @next is some(Featured { index, arrival }) {
-        <CrestNews name={stations[index].name} arrival={arrival} now={now}/>
+        <CrestNews station={stations[index]} arrival={arrival} now={now}/>
       } else {
         <h1>{quiet_headline(stations, now)}</h1>
         <p>
@@ -49,17 +50,20 @@ fn quiet_headline(stations: [Station], now: Moment) -> Text {
   }
 }
 
-view CrestNews(name: Str, arrival: Arrival, now: Moment) {
+view CrestNews(station: Station, arrival: Arrival, now: Moment) {
   <h1>
     if arrival.expected_at > now {
-      "The crest is coming to {name}"
+      "The crest is coming to {station.name}"
     } else {
-      "The crest was due at {name}"
+      "The crest was due at {station.name}"
     }
   </h1>
   <p class="when">
     "Estimated for {when_text(arrival.expected_at, now)}, {due_text(arrival.expected_at, now)}"
   </p>
+  <div class="height">
+    <EstimateLine estimate={arrival.estimate} status={station.status} now={now}/>
+  </div>
   <p class="source">
     "It passed {arrival.from_name} {when_text(arrival.peak.at, now)}, {margin_text(arrival.peak.level, arrival.danger_mark)}."
     if arrival.is_topped {

@@ -1,4 +1,8 @@
-// What's known about the peak at one gauge: when it's expected, or else when it passed.
+// What's known about the peak at one gauge: when and how high it's expected, or else when it
+// passed.
+import icons { Icon }
+import ../../share/condition { Status, margin_text }
+import ../../share/estimate { Estimate }
 import ../../src/board { Arrival, Station }
 import ./wording { due_text, when_text }
 
@@ -8,14 +12,15 @@ pub view PeakOutlook(station: Station, now: Moment, lists_all: Bool = false) {
       verb = if next.expected_at < now { "was due" } else { "expected" }
       <p><strong>"Peak {verb} {when_text(next.expected_at, now)}"</strong></p>
       <p class="muted">"{due_text(next.expected_at, now)}, from {next.from_name}"</p>
+      <Height arrival={next} status={station.status} now={now} gives_basis={lists_all}/>
       others = station.arrivals[1..]
-      if lists_all {
-        for i, other in others key i { <p class="muted">{another_text(other, now)}</p> }
-      } else if most_pressing(others, now) is some(other) {
-        <p class="muted">
-          {another_text(other, now)}
-          if others.size > 1 { ", and {others.size - 1} more" }
-        </p>
+      given = if lists_all { copy others } else { summarized(others, now) }
+      for i, other in given key i {
+        <p class="another muted">{another_text(other, now)}</p>
+        <Height arrival={other} status={station.status} now={now} gives_basis={lists_all}/>
+      }
+      if others.size > given.size {
+        <p class="another muted">"and {others.size - given.size} more"</p>
       }
     } else if station.peaks.last() is some(peak) {
       is_topped = station.recent.any(it => it.at > peak.at and it.level > peak.level)
@@ -34,11 +39,36 @@ pub view PeakOutlook(station: Station, now: Moment, lists_all: Bool = false) {
   </div>
 }
 
+view Height(arrival: Arrival, status: Status, now: Moment, gives_basis: Bool) {
+  <EstimateLine estimate={arrival.estimate} status={status} now={now} gives_basis={gives_basis}/>
+  if arrival.is_topped { <p class="behind">"Higher water is behind it"</p> }
+}
+
+// `status` is that of the waiting gauge.
+pub view EstimateLine(estimate: Estimate, status: Status, now: Moment, gives_basis: Bool = false) {
+  if status.may_give(estimate.height, now) {
+    is_dangerous = estimate.height >= status.danger_mark
+    <p class="estimate" class.dangerous={is_dangerous}>
+      if is_dangerous { <Icon name={icons.triangle_alert}/> }
+      "about {estimate.height} m, {margin_text(estimate.height, status.danger_mark)}"
+    </p>
+    if gives_basis {
+      <p class="basis muted">
+        match estimate.basis {
+          :past_floods => "This rests on past floods"
+          :danger_marks => "This rests only on danger marks"
+        }
+      </p>
+    }
+  }
+}
+
 fn another_text(arrival: Arrival, now: Moment) -> Text {
   "Another {when_text(arrival.expected_at, now)}, from {arrival.from_name}"
 }
 
 // Peaks that are past due mustn't crowd out one that's still to come.
-fn most_pressing(arrivals: [Arrival], now: Moment) -> Arrival? {
-  arrivals.first_where(it => it.expected_at >= now) else return arrivals.last()
+fn summarized(arrivals: [Arrival], now: Moment) -> List<Arrival> {
+  if arrivals.is_empty() { return [] }
+  [arrivals.first_where(it => it.expected_at >= now) else arrivals[arrivals.size - 1]]
 }
