@@ -161,3 +161,43 @@ test "if the source has read higher since, that's said even where the estimate i
     expect tab.count(css(".headline .behind")) == 0
   })
 }
+
+test "two small peaks don't crowd a high one out of a summary" {
+  play(() => {
+    Scene { officer, river, sariakandi } = noonkhawa_peaks_at(26.90)
+    report_all(officer, sariakandi, [(0, 13.00)])
+    report_all(officer, river.bahadurabad, [(8, 16.00), (2, 16.20), (1, 16.20), (0, 16.00)])
+    officer.send(Server.readings.report(river.bahadurabad, 16.00, scene_start - 90m, true))
+    tab = open_tab("/")
+    summary = css(".station:nth-child(4) .outlook p")
+    expect tab.texts(summary) == [
+      "Peak expected today at 16:00",
+      "in 1 h, from Bahadurabad",
+      "about 13.40 m, 2.85 m below the danger mark",
+      "Another today at 17:00, from Bahadurabad",
+      "about 13.40 m, 2.85 m below the danger mark",
+      "Another tomorrow at 12:00, from Noonkhawa",
+      "about 17.10 m, 85 cm above the danger mark",
+    ]
+
+    wait(1m)
+    officer.send(Server.readings.report(river.noonkhawa, 27.00, none, true))
+    wait(3s)
+    expect tab.texts(summary)[6..]
+      == ["about 17.10 m, 85 cm above the danger mark", "Higher water is behind it"]
+  })
+}
+
+test "of two highest peaks, a summary adds the sooner, in its place by time" {
+  play(() => {
+    Scene { officer, river, .. } = noonkhawa_peaks_at(26.10)
+    report_all(officer, river.noonkhawa, [
+      (16, 25.00), (15, 25.20), (14, 25.00), (13, 26.50), (12, 25.00), (11, 26.50),
+    ])
+    expect open_tab("/").texts(css(".station:nth-child(2) .another")) == [
+      "Another today at 10:00, from Noonkhawa",
+      "Another today at 19:00, from Noonkhawa",
+      "and 1 more",
+    ]
+  })
+}

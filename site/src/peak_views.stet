@@ -13,14 +13,19 @@ pub view PeakOutlook(station: Station, now: Moment, lists_all: Bool = false) {
       <p><strong>"Peak {verb} {when_text(next.expected_at, now)}"</strong></p>
       <p class="muted">"{due_text(next.expected_at, now)}, from {next.from_name}"</p>
       <Height arrival={next} status={station.status} now={now} gives_basis={lists_all}/>
-      others = station.arrivals[1..]
-      given = if lists_all { copy others } else { summarized(others, now) }
-      for i, other in given key i {
+      others = station.arrivals.size - 1
+      given = if lists_all {
+        List.filled_by(others, i => i + 1)
+      } else {
+        summarized(station.arrivals, now)
+      }
+      for i in given key i {
+        other = station.arrivals[i]
         <p class="another muted">{another_text(other, now)}</p>
         <Height arrival={other} status={station.status} now={now} gives_basis={lists_all}/>
       }
-      if others.size > given.size {
-        <p class="another muted">"and {others.size - given.size} more"</p>
+      if others > given.size {
+        <p class="another muted">"and {others - given.size} more"</p>
       }
     } else if station.peaks.last() is some(peak) {
       is_topped = station.recent.any(it => it.at > peak.at and it.level > peak.level)
@@ -67,8 +72,20 @@ fn another_text(arrival: Arrival, now: Moment) -> Text {
   "Another {when_text(arrival.expected_at, now)}, from {arrival.from_name}"
 }
 
-// Peaks that are past due mustn't crowd out one that's still to come.
-fn summarized(arrivals: [Arrival], now: Moment) -> List<Arrival> {
-  if arrivals.is_empty() { return [] }
-  [arrivals.first_where(it => it.expected_at >= now) else arrivals[arrivals.size - 1]]
+// Returns the positions of the peaks that a summary gives after the first. Those that are past due
+// mustn't crowd out one that's still to come, and nor must low ones crowd out the highest.
+fn summarized(arrivals: [Arrival], now: Moment) -> List<Int> {
+  if arrivals.size < 2 { return [] }
+  others = arrivals[1..]
+  next = 1 + (others.find_where(it => it.expected_at >= now) else (others.size - 1))
+  var highest = 0
+  for i, arrival in arrivals {
+    if arrival.estimate.height > arrivals[highest].estimate.height { highest = i }
+  }
+
+  if highest == 0 or arrivals[highest].estimate.height == arrivals[next].estimate.height {
+    return [next]
+  }
+
+  [min(next, highest), max(next, highest)]
 }
