@@ -201,3 +201,54 @@ test "of two highest peaks, a summary adds the sooner, in its place by time" {
     ]
   })
 }
+
+// A dip of 1 cm, far under the danger mark, is due at Sariakandi in an hour.
+fn with_a_dip_ahead(peak: Level) -> TestClient {
+  Scene { officer, river, .. } = noonkhawa_peaks_at(peak)
+  report_all(officer, river.bahadurabad, [(8, 16.00), (2, 16.02), (0, 16.01)])
+  officer
+}
+
+fn headline() -> List<Text> {
+  tab = open_tab("/")
+  lines = tab.texts(css(".headline h1, .headline .estimate"))
+  tab.close()
+  lines
+}
+
+test "a serious peak takes the headline from a sooner one, even if its estimate isn't shown" {
+  peak: Level = each(26.90, 25.55, 25.54)
+  play(() => {
+    _ = with_a_dip_ahead(peak)
+    if peak == 26.90 {
+      expect headline()
+        == ["The crest is coming to Chilmari", "about 24.10 m, 85 cm above the danger mark"]
+    } else if peak == 25.55 {
+      expect headline() == ["The crest is coming to Chilmari"]
+    } else {
+      expect headline() == ["The crest is coming to Sariakandi"]
+    }
+  })
+}
+
+test "a serious peak gives up the headline 3 hours after it's due" {
+  play(() => {
+    Scene { officer, river, .. } = noonkhawa_peaks_at(25.00)
+    add_flood(officer, "2017", river, [25.00, 23.00])
+    wait(7h - 1m)
+    expect headline() == ["The crest was due at Chilmari"]
+    wait(1m)
+    expect headline() == ["The crest is coming to Bahadurabad"]
+  })
+}
+
+test "the swell stays with a crest that's only serious further down" {
+  play(() => {
+    Scene { officer, river, .. } = noonkhawa_peaks_at(25.00)
+    add_flood(officer, "2017", river, [25.00, none, 19.00])
+    expect headline() == ["The crest is coming to Bahadurabad"]
+
+    // It's halfway from Noonkhawa, at 12.5%, to Chilmari, at 37.5%.
+    expect open_tab("/").attribute(css(".swell"), "style") == "left: 25%;"
+  })
+}

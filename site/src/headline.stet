@@ -11,7 +11,10 @@ data Featured { index: Size, arrival: Arrival }
 // A peak keeps the headline for a while after it's due, since travel times are only rough.
 const lingers = 3h
 
-// Picks the next arrival, or if all are well past, the one that was due last.
+fn Featured.is_current(self, now: Moment) -> Bool { @arrival.expected_at + lingers > now }
+
+// Picks the next serious arrival, or else the next of any height. If all are well past, it picks
+// the one that was due last.
 fn featured(stations: [Station], now: Moment) -> Featured? {
   var all = List<Featured>()
   for index, station in stations {
@@ -19,7 +22,12 @@ fn featured(stations: [Station], now: Moment) -> Featured? {
   }
 
   all.sort_by(it => it.arrival.expected_at)
-  all.first_where(it => it.arrival.expected_at + lingers > now) else return all.last()
+  serious = all.first_where(it => {
+    it.is_current(now) and it.arrival.estimate.is_serious(stations[it.index].status.danger_mark)
+  })
+
+  if serious is not none { return serious }
+  all.first_where(it => it.is_current(now)) else return all.last()
 }
 
 pub view Headline(stations: [Station], now: Moment) {
@@ -102,8 +110,15 @@ view Strip(stations: [Station], next: Featured?, now: Moment) {
 }
 
 fn crest_percent(stations: [Station], crest: Featured, now: Moment) -> Int {
-  stretch = travel_time(stations[crest.index].hours_from_above)
-  to_go = (crest.arrival.expected_at - now).float_seconds() / stretch.float_seconds()
-  position = F64(crest.index) + 0.5 - to_go.clamp(0.0, 1.0)
+  // A crest may have other gauges to pass before the first one where it's serious.
+  var next = crest.index, time_left = crest.arrival.expected_at - now
+  while next > 1 and time_left > travel_time(stations[next].hours_from_above) {
+    time_left -= travel_time(stations[next].hours_from_above)
+    next -= 1
+  }
+
+  stretch = travel_time(stations[next].hours_from_above)
+  to_go = time_left.float_seconds() / stretch.float_seconds()
+  position = F64(next) + 0.5 - to_go.clamp(0.0, 1.0)
   (100.0 * position / F64(stations.size)).round().to_int_clamped(0, 100)
 }
