@@ -252,3 +252,13 @@ test "the swell stays with a crest that's only serious further down" {
     expect open_tab("/").attribute(css(".swell"), "style") == "left: 25%;"
   })
 }
+
+test "a serious peak leads its group on the call list" {
+  peak: Level = each(26.90, 25.55, 25.54)
+  play(() => {
+    tab = with_a_dip_ahead(peak).open_tab("/calls")
+    expect tab.texts(css(".call h2")).join(", ")
+      == if peak == 25.54 { "Sariakandi, Chilmari" } else { "Chilmari, Sariakandi" }
+    expect tab.texts(css(".reason")) == ["Peak near, reading overdue", "Peak near, reading overdue"]
+  })
+}

@@ -1,6 +1,6 @@
 // Which gauge most needs a reading next. The page works this out, since the answer changes with
 // time, whether or not there's a connection.
-import ../../src/board { Station }
+import ../../src/board { Arrival, Station }
 
 // The most urgent comes first. A gauge is silent when its condition is unknown.
 pub table Urgency | rank: Int | label: Str {
@@ -64,8 +64,9 @@ pub fn rank(stations: [Station], now: Moment) -> List<Need> {
     if urgency_of(station, now) is some(urgency) { needs.push(Need { index, urgency }) }
   }
 
-  // The second sort is stable, so the first settles its ties.
+  // Each sort is stable, so the one before settles its ties.
   needs.sort_by(need => tiebreak(stations[need.index], now))
+  needs.sort_by(need => serious_first(stations[need.index], now))
   needs.sort_by(need => need.urgency.rank)
   needs
 }
@@ -80,6 +81,12 @@ fn urgency_of(station: Station, now: Moment) -> Urgency? {
   if has_peak_near { return :peak_and_silent }
   was_high = status.latest is some(latest) and latest.level >= status.danger_mark
   if was_high { :high_and_silent } else { :silent }
+}
+
+// Gauges that expect a serious peak go first, by which has the sooner one.
+fn serious_first(station: Station, now: Moment) -> (Bool, Moment) {
+  serious = station.arrivals.first_where(it => it.estimate.is_serious(station.status.danger_mark))
+  (serious is none, max(now, serious?.expected_at else now))
 }
 
 // The sooner peak goes first, and then the older reading. Peaks that are already due count alike,
@@ -127,10 +134,18 @@ spec fn is_more_urgent(a: Urgency, b: Urgency) -> Bool {
     | (:silent, :peak_near)
 }
 
-// The board sends a gauge's arrivals soonest first. One that's already due is no sooner than
-// another.
+// The board sends a gauge's arrivals soonest first.
 spec fn has_sooner_peak(a: Station, b: Station, now: Moment) -> Bool {
-  match (a.arrivals.first(), b.arrivals.first()) {
+  is_sooner(a.arrivals.first(), b.arrivals.first(), now)
+}
+
+spec fn first_serious(station: Station) -> Arrival? {
+  station.arrivals.first_where(it => station.status.danger_mark - it.estimate.height <= 0.50)
+}
+
+// One that's already due is no sooner than another.
+spec fn is_sooner(a: Arrival?, b: Arrival?, now: Moment) -> Bool {
+  match (a, b) {
     (some(at_a), some(at_b)) => at_a.expected_at < at_b.expected_at and now < at_b.expected_at
     (some(_), none) => true
     (none, _) => false
@@ -150,6 +165,8 @@ spec fn goes_before(first: Need, second: Need, stations: [Station], now: Moment)
 
   (a, b) = (stations[first.index], stations[second.index])
   if first.urgency != second.urgency { return is_more_urgent(first.urgency, second.urgency) }
+  if is_sooner(first_serious(a), first_serious(b), now) { return true }
+  if is_sooner(first_serious(b), first_serious(a), now) { return false }
   if has_sooner_peak(a, b, now) or has_sooner_peak(b, a, now) { return has_sooner_peak(a, b, now) }
   if has_older_reading(a, b) or has_older_reading(b, a) { return has_older_reading(a, b) }
   first.index < second.index

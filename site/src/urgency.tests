@@ -67,3 +67,39 @@ test "among equals, the sooner peak goes first, and then the older reading" {
     == "never, a week, a day"
   expect order([]) == ""
 }
+
+// The station with another peak after those that it has, which is only just serious.
+fn and_serious(take station: Station, peak_at: Int) -> Station {
+  usual = gauge("", none, peak_at: peak_at).arrivals[0]
+  station.arrivals.push(Arrival {
+    ..usual,
+    estimate: Estimate { height: 19.50, basis: :danger_marks },
+  })
+
+  station
+}
+
+test "within a group, the sooner serious peak goes first, and ties go as the rest do" {
+  stations = [
+    gauge("small", -30, peak_at: -2),
+    and_serious(gauge("in twenty", -30, peak_at: 1), 20),
+    and_serious(gauge("in five", -7), 5),
+    and_serious(gauge("small and then in five", -6, peak_at: 2), 5),
+    and_serious(gauge("long due", -8), -20),
+    and_serious(gauge("just due", -9), -1),
+  ]
+
+  expect order(stations) == "just due, long due, small and then in five, in five, in twenty, small"
+  expect order(stations.reversed()) == order(stations)
+}
+
+test "a serious peak doesn't put a gauge on the list, or change its group" {
+  stations = [
+    and_serious(gauge("fresh with far peak", -1), 13),
+    and_serious(gauge("watched", -1), 1),
+    and_serious(gauge("far peak", -7), 13),
+    gauge("small", -7, peak_at: 12),
+  ]
+
+  expect order(stations) == "small, far peak, watched"
+}
