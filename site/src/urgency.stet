@@ -66,7 +66,15 @@ pub fn rank(stations: [Station], now: Moment) -> List<Need> {
 
   // Each sort is stable, so the one before settles its ties.
   needs.sort_by(need => tiebreak(stations[need.index], now))
+  prove every j in 0..needs.size {
+    every i in 0..j { wins_tie(needs[i], needs[j], stations, now) }
+  }
+
   needs.sort_by(need => serious_first(stations[need.index], now))
+  prove every j in 0..needs.size {
+    every i in 0..j { leads_in_group(needs[i], needs[j], stations, now) }
+  }
+
   needs.sort_by(need => need.urgency.rank)
   needs
 }
@@ -85,6 +93,13 @@ fn urgency_of(station: Station, now: Moment) -> Urgency? {
 
 // Gauges that expect a serious peak go first, by which has the sooner one.
 fn serious_first(station: Station, now: Moment) -> (Bool, Moment) {
+  claim result
+    == if first_serious(station) is some(it) {
+      (false, max(now, it.expected_at))
+    } else {
+      (true, now)
+    }
+
   serious = station.arrivals.first_where(it => it.estimate.is_serious(station.status.danger_mark))
   (serious is none, max(now, serious?.expected_at else now))
 }
@@ -163,10 +178,23 @@ spec fn has_older_reading(a: Station, b: Station) -> Bool {
 spec fn goes_before(first: Need, second: Need, stations: [Station], now: Moment) -> Bool {
   require first.index < stations.size and second.index < stations.size
 
-  (a, b) = (stations[first.index], stations[second.index])
   if first.urgency != second.urgency { return is_more_urgent(first.urgency, second.urgency) }
+  leads_in_group(first, second, stations, now)
+}
+
+spec fn leads_in_group(first: Need, second: Need, stations: [Station], now: Moment) -> Bool {
+  require first.index < stations.size and second.index < stations.size
+
+  (a, b) = (stations[first.index], stations[second.index])
   if is_sooner(first_serious(a), first_serious(b), now) { return true }
   if is_sooner(first_serious(b), first_serious(a), now) { return false }
+  wins_tie(first, second, stations, now)
+}
+
+spec fn wins_tie(first: Need, second: Need, stations: [Station], now: Moment) -> Bool {
+  require first.index < stations.size and second.index < stations.size
+
+  (a, b) = (stations[first.index], stations[second.index])
   if has_sooner_peak(a, b, now) or has_sooner_peak(b, a, now) { return has_sooner_peak(a, b, now) }
   if has_older_reading(a, b) or has_older_reading(b, a) { return has_older_reading(a, b) }
   first.index < second.index
