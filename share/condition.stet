@@ -40,6 +40,8 @@ pub fn Status.condition(self, now: Moment) -> Condition {
 
 // An unknown gauge's summary leaves out a low level or estimate, which would read as reassurance.
 pub fn Status.may_give(self, level: Metres, now: Moment) -> Bool {
+  claim result != (@condition(now) is :unknown and level < @danger_mark)
+
   @condition(now) is not :unknown or level >= @danger_mark
 }
 

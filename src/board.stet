@@ -70,6 +70,13 @@ pub fn river_at(db: State, now: Moment) -> River {
     are_arrivals_at(result.stations[i].arrivals, listed, followed, i, result.as_of)
   }
 
+  // Each estimate is from the saved floods and danger marks, and the station's newest reading.
+  claim every station in result.stations {
+    every it in station.arrivals {
+      is_estimated(it, db.floods.all().values(), station.id, station.status)
+    }
+  }
+
   // With the exact time in it, the result would be sent to each open page every few seconds.
   as_of = now.round_down(1m)
   gauges = db.gauges_in_order()
@@ -85,6 +92,10 @@ pub fn river_at(db: State, now: Moment) -> River {
 
     invariant every k in 0..i {
       are_arrivals_at(stations[k].arrivals, gauges, posts, k, as_of)
+    }
+
+    invariant every station in stations {
+      every it in station.arrivals { is_estimated(it, floods, station.id, station.status) }
     }
 
     Gauge { name, district, danger_mark, fresh_hours, .. } = gauge
@@ -132,6 +143,7 @@ fn arrivals_at(
   proved require every i in 0..gauges.size { posts[i].downstream == gauges[i].1.downstream }
 
   claim are_arrivals_at(result, gauges, posts, target, now)
+  claim every it in result { is_estimated(it, floods, gauges[target].0, status) }
 
   forecast.project(posts, target, now)
     .map(it => arrival(it, gauges, floods, gauges[target].0, status))
@@ -158,6 +170,11 @@ fn arrival(
 }
 
 fn pair_of(flood: PastFlood, source_id: Str, waiting_id: Str) -> Pair? {
+  claim (result is not none) == (flood.levels.has(source_id) and flood.levels.has(waiting_id))
+  claim if result is some(pair) {
+    flood.levels.get(source_id) == pair.source and flood.levels.get(waiting_id) == pair.waiting
+  }
+
   Pair { source: try flood.levels.get(source_id), waiting: try flood.levels.get(waiting_id) }
 }
 
@@ -251,6 +268,13 @@ spec fn are_arrivals_at(
   }
 
   has_all and has_no_other and are_soonest_first(arrivals)
+}
+
+// The estimate is worked from just those floods that have a level at the source and at the gauge
+// `id`.
+spec fn is_estimated(arrival: Arrival, floods: [PastFlood], id: Str, status: Status) -> Bool {
+  pairs = floods.filter_map(flood => pair_of(flood, arrival.from_id, id))
+  arrival.estimate == estimating.for_peak(arrival.peak, arrival.danger_mark, status, pairs)
 }
 
 spec fn are_soonest_first(arrivals: [Arrival]) -> Bool {

@@ -146,6 +146,21 @@ pub proof fn a_warning_lasts(
     and announced.expected_at == crest.at + (lower.downstream - upper.downstream)
 }
 
+// No false comfort: whenever a page shows a gauge's level as current, no estimate there is under
+// it. That's so at any time `seen_at` from the peak on, however long the page has had no
+// connection.
+pub proof fn no_estimate_is_under_the_water(db: State, now: Moment, river: River, seen_at: Moment) {
+  require river_at(db, now) returns _ and river == river_at(db, now)
+
+  claim every station in river.stations {
+    every arrival in station.arrivals {
+      if arrival.peak.at <= seen_at and station.status.condition(seen_at) is not :unknown {
+        station.status.latest is some(shown) and arrival.estimate.height >= shown.level
+      }
+    }
+  }
+}
+
 spec fn has_fallen_from(db: State, id: Str, top: Observation) -> Bool {
   any it: Observation {
     db.has_reading(id, it) and it.at > top.at and it.level < top.level
