@@ -16,9 +16,29 @@ fn Featured.is_current(self, now: Moment) -> Bool { @arrival.expected_at + linge
 // Picks the next serious arrival, or else the next of any height. If all are well past, it picks
 // the one that was due last.
 fn featured(stations: [Station], now: Moment) -> Featured? {
+  claim if result is some(it) {
+    it.index < stations.size and stations[it.index].arrivals.has(it.arrival)
+  }
+
+  // A serious peak only ever loses the headline to another, which is no later.
+  claim every station in stations {
+    every other in station.arrivals {
+      if is_pressing(other, station, now) {
+        result is some(it)
+          and it.index < stations.size
+          and is_pressing(it.arrival, stations[it.index], now)
+          and it.arrival.expected_at <= other.expected_at
+      }
+    }
+  }
+
   var all = List<Featured>()
   for index, station in stations {
-    for arrival in station.arrivals { all.push(Featured { index, arrival }) }
+    invariant every i in 0..index {
+      every arrival in stations[i].arrivals { all.has(Featured { index: i, arrival }) }
+    }
+
+    all.append(station.arrivals.map(arrival => Featured { index, arrival }))
   }
 
   all.sort_by(it => it.arrival.expected_at)
@@ -28,6 +48,11 @@ fn featured(stations: [Station], now: Moment) -> Featured? {
 
   if serious is not none { return serious }
   all.first_where(it => it.is_current(now)) else return all.last()
+}
+
+// It's serious, and is still to come or under 3 hours past due.
+spec fn is_pressing(arrival: Arrival, station: Station, now: Moment) -> Bool {
+  station.status.danger_mark - arrival.estimate.height <= 0.50 and now < arrival.expected_at + 3h
 }
 
 pub view Headline(stations: [Station], now: Moment) {

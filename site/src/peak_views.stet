@@ -75,6 +75,14 @@ fn another_text(arrival: Arrival, now: Moment) -> Text {
 // Returns the positions of the peaks that a summary gives after the first. Those that are past due
 // mustn't crowd out one that's still to come, and nor must low ones crowd out the highest.
 fn summarized(arrivals: [Arrival], now: Moment) -> List<Int> {
+  claim every i in result { 1 <= i < arrivals.size }
+
+  // No peak that's left out is higher than all of those that are given.
+  claim every it in arrivals {
+    it.estimate.height <= arrivals[0].estimate.height
+      or any i in result { it.estimate.height <= arrivals[i].estimate.height }
+  }
+
   if arrivals.size < 2 { return [] }
   others = arrivals[1..]
   next = 1 + (others.find_where(it => it.expected_at >= now) else (others.size - 1))
