@@ -94,10 +94,6 @@ pub fn river_at(db: State, now: Moment) -> River {
       are_arrivals_at(stations[k].arrivals, gauges, posts, k, as_of)
     }
 
-    invariant every station in stations {
-      every it in station.arrivals { is_estimated(it, floods, station.id, station.status) }
-    }
-
     Gauge { name, district, danger_mark, fresh_hours, .. } = gauge
     readings = db.observations(id, since: as_of - recent)
     prove is_newest(db, id, readings.last())

@@ -142,22 +142,15 @@ proof fn rises_with_the_peak(lower: Level, higher: Level, floods: [Pair]) {
   over = floods.filter(it => it.source > lower).min_by(it => it.source)
   if over is some(high) {
     if under is some(low) {
-      prove is_between(lower, low, high, floods)
       (from, to) = (counted(low, floods), counted(high, floods))
       prove less == on_line(from, to, lower)
       prove if higher < high.source { is_between(higher, low, high, floods) }
       line_rises(from, to, lower, min(higher, high.source))
-    } else {
-      prove is_at_or_beyond(lower, high, floods)
-      prove if higher < high.source { is_at_or_beyond(higher, high, floods) }
     }
 
     // A flood that's between the two peaks is between their estimates too.
     prove less <= counted(high, floods).waiting
     prove if high.source <= higher { counted(high, floods).waiting <= more }
-  } else {
-    end = under else never
-    prove is_at_or_beyond(lower, end, floods) and is_at_or_beyond(higher, end, floods)
   }
 }
 

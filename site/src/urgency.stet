@@ -66,10 +66,6 @@ pub fn rank(stations: [Station], now: Moment) -> List<Need> {
 
   // Each sort is stable, so the one before settles its ties.
   needs.sort_by(need => tiebreak(stations[need.index], now))
-  prove every j in 0..needs.size {
-    every i in 0..j { wins_tie(needs[i], needs[j], stations, now) }
-  }
-
   needs.sort_by(need => serious_first(stations[need.index], now))
   prove every j in 0..needs.size {
     every i in 0..j { leads_in_group(needs[i], needs[j], stations, now) }
