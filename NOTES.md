@@ -1,7 +1,7 @@
 # Notes
 
 ## Open questions
-None.
+- Should a small early dip on the way still replace a flood's warning further down, now that it sets the height too? Say Noonkhawa peaked 85 cm over its mark 6 hours ago, and Chilmari, 8 hours below, has just read 21.00, 21.02 and 21.01 m. Chilmari still expects 85 cm over, but Bahadurabad's estimate drops from 85 cm over to 2.23 m under, until Chilmari reads higher. It's left so, because rule 16 says that no estimate changes which peaks are expected.
 
 ## Rules that always hold
 Who may do what:
