@@ -1,7 +1,7 @@
 # Notes
 
 ## Open questions
-- Should a small early dip on the way still replace a flood's warning further down, now that it sets the height too? Say Noonkhawa peaked 85 cm over its mark 6 hours ago, and Chilmari, 8 hours below, has just read 21.00, 21.02 and 21.01 m. Chilmari still expects 85 cm over, but Bahadurabad's estimate drops from 85 cm over to 2.23 m under, until Chilmari reads higher. It's left so, because rule 16 says that no estimate changes which peaks are expected.
+- Should an unknown gauge say that it was falling or steady when it was last read? The ticket gives each gauge its line, but old news of falling water would make an overdue gauge look safe, against rule 4. So for now an unknown gauge only keeps a "Rising" line, and the headline doesn't say that the river is falling at every gauge while one is unknown.
 
 ## Rules that always hold
 Who may do what:
@@ -30,6 +30,8 @@ Who may do what:
 15. No estimate is under the level that the board shows for its gauge now. An unknown gauge has no such level, even if the board says how high it was when it was last read.
 16. No estimate makes an unknown gauge look safe, or changes which peaks are expected, or when.
 17. Only an officer changes the past floods.
+18. A gauge is called rising or falling only if its own readings show that, by 3 cm or more.
+19. Whether a gauge is rising or falling changes no peak, no estimate and no gauge's place on the call list.
 
 ## Other rules
 Readings:
@@ -42,6 +44,14 @@ Readings:
 - A level that's over 1 m from the nearest reading in time has to be confirmed. So does a first reading that's over 10 m from the danger mark.
 - A level at the danger mark counts as above danger, and one within 50 cm under it as near danger.
 - An overdue gauge's summary gives its old level, or that of its last peak, only if that was at or over the danger mark. Its chart and its table still have every reading, and the table has the newest 500.
+
+Rising or falling:
+- A gauge's summary has a line that compares its newest reading with the latest one that was observed at least 3 hours before that. It's on the board, the call list, the gauge's own page and its volunteers' page.
+- A change of 3 cm or more is "Rising: up 12 cm since today at 12:00" or "Falling: down 1.20 m since yesterday at 18:00", with an arrow. Any less is "Steady since today at 12:00". The time is the earlier reading's.
+- There's no line if there's no such reading, or it's over 48 hours older than the newest. The line follows a new, late or withdrawn reading at once.
+- While a gauge is unknown, "Falling" and "Steady" are left out, whatever its level was. "Rising" stays, however old it is.
+- The headline is "The river is falling at every gauge" when no peak is expected, no gauge is above danger or unknown, and every gauge is falling. It then doesn't say that the river may still be rising.
+- All of this holds with no connection too.
 
 Peaks:
 - A rise and fall of one centimetre is a peak, unless it's a ripple: a top with higher water before or after it, and no dip of 10 cm between. Of two tops at the same height with no such dip, the second is the ripple. A wobble on a rising river is announced until a higher reading comes.
