@@ -4,12 +4,14 @@ part board_promises
 import server/backend { Now }
 import ../share/condition { Status }
 import ../share/estimate { Estimate }
+import ../share/trend { Trend }
 import ../share/units { Hours, Level, Observation, in_hours }
 import ./estimating { Pair }
 import ./forecast { Post, Projection }
 import ./peaks
 import ./peaks { Peak }
 import ./state { Gauge, PastFlood, State }
+import ./trends
 
 // A peak that's on its way to a gauge, with when and how high it should be there. The rest
 // describes the gauge where it was seen.
@@ -31,6 +33,7 @@ pub data Station {
   district: Text,
   hours_from_above: Hours,  // This is 0 at the top of the river.
   status: Status,
+  trend: Trend?,
   recent: List<Observation>,
   peaks: List<Observation>,
   arrivals: List<Arrival>,
@@ -104,6 +107,7 @@ pub fn river_at(db: State, now: Moment) -> River {
       district,
       hours_from_above: in_hours(gauge.downstream - posts[max(0, i - 1)].downstream),
       status,
+      trend: trends.at_gauge(db, id, status.latest),
       recent: readings,
       peaks: posts[i].peaks.map(peak => peak.top).filter(top => top.at >= as_of - recent),
       arrivals: arrivals_at(gauges, posts, floods, i, status, as_of),

@@ -29,6 +29,7 @@ fn gauge(name: Str, read_at: Int?, peak_at: Int? = none, level: Level = 18.00) -
     district: "",
     hours_from_above: 1,
     status,
+    trend: none,
     recent: [],
     peaks: [],
     arrivals,

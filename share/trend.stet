@@ -1,0 +1,14 @@
+// Whether the water at a gauge is rising or falling.
+import ./units { Metres }
+
+pub type Direction = rising | steady | falling
+
+// How much higher a gauge's newest reading is than an earlier one, which was observed at `since`.
+pub data Trend { change: Metres, since: Moment }
+
+const least_change: Metres = 0.03
+
+pub fn Trend.direction(self) -> Direction {
+  if @change >= least_change { return :rising }
+  if @change <= -least_change { :falling } else { :steady }
+}
