@@ -1,6 +1,6 @@
 // What a gauge's latest reading says about the river now. No condition is called safe, since a
 // level below the danger mark can still be rising.
-import ./units { FreshHours, Level, Metres, Observation }
+import ./units { FreshHours, Level, Metres, Observation, gap_text }
 
 pub table Condition | label: Str {
   unknown           | "Unknown"
@@ -54,11 +54,6 @@ fn condition_of(level: Level, danger_mark: Level) -> Condition {
 // Writes "35 cm above the danger mark" or "1.20 m below the danger mark".
 pub fn margin_text(level: Metres, danger_mark: Level) -> Text {
   if level == danger_mark { return "at the danger mark" }
-  gap = (level - danger_mark).abs()
   side = if level > danger_mark { "above" } else { "below" }
-  if gap < 1.00 {
-    "{gap.units} cm {side} the danger mark"
-  } else {
-    "{gap} m {side} the danger mark"
-  }
+  "{gap_text(level - danger_mark)} {side} the danger mark"
 }

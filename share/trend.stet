@@ -1,4 +1,5 @@
 // Whether the water at a gauge is rising or falling.
+import ./condition { Status }
 import ./units { Metres }
 
 pub type Direction = rising | steady | falling
@@ -11,4 +12,9 @@ const least_change: Metres = 0.03
 pub fn Trend.direction(self) -> Direction {
   if @change >= least_change { return :rising }
   if @change <= -least_change { :falling } else { :steady }
+}
+
+// Old news that the water was falling or steady would make an unknown gauge look safe.
+pub fn Trend.may_be_given(self, status: Status, now: Moment) -> Bool {
+  status.condition(now) is not :unknown or @direction() is :rising
 }

@@ -6,6 +6,12 @@ pub type Metres = Decimal(2)
 // A height on a painted gauge. One in a tidal reach can be below zero.
 pub type Level = Metres where -10 <= it <= 200, "Enter metres between -10 and 200, such as 19.45."
 
+// Writes the size of a difference between two levels, as "35 cm" or "1.20 m".
+pub fn gap_text(difference: Metres) -> Text {
+  gap = difference.abs()
+  if gap < 1.00 { "{gap.units} cm" } else { "{gap} m" }
+}
+
 // A level, and when it was seen on the gauge.
 pub data Observation { at: Moment, level: Level }
 

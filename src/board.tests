@@ -34,6 +34,7 @@ test "the board shows each fresh level, and an overdue gauge as unknown" with te
     expect tab.texts(css(".station .latest p")) == [
       "26.40 m 2 h ago",
       "35 cm above the danger mark",
+      "Rising: up 1.40 m since today at 10:00",
       "Overdue. Last read 7 h ago.",
       "Overdue. Last read 4 days ago.",
       "It was then 20 cm above the danger mark.",

@@ -1,15 +1,17 @@
 // Whether the water is rising or falling. A scene starts at 15:00.
 import calls { Seen }
+import test_tabs { BrowserTab, css, open_tab }
 import server/scenarios
-import server/scenarios { TestClient, anonymous }
+import server/scenarios { TestClient, anonymous, move_clock, wait }
 import ../share/units { Level, Metres }
 import ./account { signed_in }
 import ./board
 import ./gauges { add_below, described }
 import ./main { play }
-import ./readings { report_all, scene_start }
+import ./readings { report_all, scene_start, withdrawal }
+import ./volunteers { volunteer_at }
 
-with scenarios
+with scenarios, test_tabs
 
 data Scene { officer: TestClient, noonkhawa: Text, chilmari: Text }
 
@@ -70,6 +72,118 @@ test "each trend agrees with a plain list, as readings come and go in any order"
       }
 
       expect sent() == model.map(readings => plain_trend(readings))
+    }
+  })
+}
+
+// Noonkhawa has just one reading, and so it has no line.
+fn chilmari_reads(levels: [(Int, Level)]) -> Scene {
+  scene = two_gauges()
+  report_all(scene.officer, scene.noonkhawa, [(0, 25.00)])
+  report_all(scene.officer, scene.chilmari, levels)
+  scene
+}
+
+fn lines(tab: BrowserTab) -> List<Text> { tab.texts(css(".trend")) }
+
+// Each screen that has Chilmari's summary, with where that is on it.
+fn summaries(officer: TestClient, chilmari: Str) -> List<(BrowserTab, Text)> {
+  (amina, _) = volunteer_at(officer, chilmari, "amina")
+  [
+    (open_tab("/"), ".station:nth-child(2)"),
+    (officer.open_tab("/calls"), ".call:has(a[href='/gauges/{chilmari}'])"),
+    (open_tab("/gauges/{chilmari}"), ".summary"),
+    (amina.open_tab("/report"), ".own-gauge"),
+  ]
+}
+
+const noonkhawa_crest: List<(Int, Level)> = [(8, 26.10), (4, 26.60), (0, 26.40)]
+
+test "each screen says whether a gauge is rising or falling, whatever its condition" {
+  play(() => {
+    Scene { officer, noonkhawa, chilmari } = two_gauges()
+    report_all(officer, noonkhawa, noonkhawa_crest)
+    report_all(officer, chilmari, [(3, 22.80), (0, 22.92)])
+    expect open_tab("/")
+        .texts(css(".station:nth-child(1) .condition, .station:nth-child(1) .trend"))
+      == ["Above danger", "Falling: down 20 cm since today at 11:00"]
+    for (tab, place) in summaries(officer, chilmari) {
+      expect tab.texts(css("{place} .trend")) == ["Rising: up 12 cm since today at 12:00"]
+    }
+  })
+}
+
+test "a change of under 3 cm is steady, and one of a metre or more is in metres" {
+  (level, words): (Level, Str) = each(
+    (23.80, "Rising: up 1.00 m"),
+    (23.79, "Rising: up 99 cm"),
+    (22.83, "Rising: up 3 cm"),
+    (22.82, "Steady"),
+    (22.80, "Steady"),
+    (22.78, "Steady"),
+    (22.77, "Falling: down 3 cm"),
+    (21.60, "Falling: down 1.20 m"),
+  )
+  play(() => {
+    _ = chilmari_reads([(3, 22.80), (0, level)])
+    tab = open_tab("/")
+    expect lines(tab) == ["{words} since today at 12:00"]
+    expect tab.is_visible(css(".trend svg")) == (words != "Steady")
+  })
+}
+
+test "an open board's line follows a late, a withdrawn and a new reading" {
+  play(() => {
+    Scene { officer, chilmari, .. } = chilmari_reads([(6, 22.50), (1, 22.91), (0, 22.90)])
+    officer.send(Server.readings.report(chilmari, 22.70, scene_start - 3h + 1m, true))
+    tab = open_tab("/")
+    expect lines(tab) == ["Rising: up 40 cm since today at 09:00"]
+    report_all(officer, chilmari, [(3, 22.69)])
+    wait(3s)
+    expect lines(tab) == ["Rising: up 21 cm since today at 12:00"]
+    officer.send(withdrawal(chilmari, 3, 22.69))
+    wait(3s)
+    expect lines(tab) == ["Rising: up 40 cm since today at 09:00"]
+    wait(1m)
+    officer.send(Server.readings.report(chilmari, 22.60, none, true))
+    wait(3s)
+    expect lines(tab) == ["Falling: down 10 cm since today at 12:01"]
+  })
+}
+
+test "a line goes back up to 48 hours from the newest reading, and names the day" {
+  (span, expected): (Duration, List<Text>) = each(
+    (19h, ["Rising: up 1.20 m since yesterday at 18:00"]),
+    (48h, ["Rising: up 1.20 m since 27 Feb at 13:00"]),
+    (48h + 1m, []),
+  )
+  play(() => {
+    Scene { officer, chilmari, .. } = chilmari_reads([(2, 22.90)])
+    officer.send(Server.readings.report(chilmari, 21.70, scene_start - 2h - span, true))
+    expect lines(open_tab("/")) == expected
+  })
+}
+
+test "once a gauge is unknown, no screen says that it's falling or steady, but rising stays" {
+  (change, words): (Metres, Str) =
+    each((0.03, "Rising: up 3 cm"), (0.02, "Steady"), (-0.20, "Falling: down 20 cm"))
+  (level, is_connected): (Level, Bool) = each((22.80, true), (22.80, false), (23.80, false))
+  play(() => {
+    Scene { officer, noonkhawa, chilmari } = two_gauges()
+    report_all(officer, noonkhawa, noonkhawa_crest)
+    report_all(officer, chilmari, [(8, level), (5, level + change)])
+    line = "{words} since today at 07:00"
+    places = summaries(officer, chilmari)
+    for (tab, place) in places {
+      expect tab.texts(css("{place} .trend")) == [line]
+      if not is_connected { tab.set_network(:offline) }
+    }
+
+    move_clock(1h)
+    wait(11s)
+    for (tab, place) in places {
+      expect tab.has_text(css(place), "Overdue. Last read 6 h ago.")
+      expect tab.texts(css("{place} .trend")) == if change == 0.03 { [line] } else { [] }
     }
   })
 }

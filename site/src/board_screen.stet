@@ -44,7 +44,7 @@ view StationRow(station: Station, now: Moment) {
       </div>
       <ConditionBadge condition={@condition}/>
     </div>
-    <LatestReading status={station.status} now={now}/>
+    <LatestReading station={station} now={now}/>
     <Hydrograph station={station} now={now}/>
     <PeakOutlook station={station} now={now}/>
   </li>

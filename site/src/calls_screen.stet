@@ -70,7 +70,7 @@ view CallCard(call: Call, urgency: Urgency, place: Int, now: Moment, on.enter) {
         <ConditionBadge condition={@station.status.condition(now)}/>
       </div>
       <p class="reason">{urgency.label}</p>
-      <LatestReading status={@station.status} now={now}/>
+      <LatestReading station={@station} now={now}/>
       <PeakOutlook station={@station} now={now}/>
     </div>
     <div class="who">

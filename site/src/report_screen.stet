@@ -37,7 +37,7 @@ view OwnGaugeCard(gauge: OwnGauge, now: Moment) {
         <h2>{@station.name}</h2>
         <ConditionBadge condition={@station.status.condition(now)}/>
       </div>
-      <LatestReading status={@station.status} now={now}/>
+      <LatestReading station={@station} now={now}/>
       <PeakOutlook station={@station} now={now}/>
       <NextReading status={@station.status} now={now}/>
       <ReadingForm station={@station} now={now} key={gauge.id} on.saved={}/>

@@ -32,7 +32,7 @@ view StationScreen(id: Text) at "/gauges/{id}" in Shell {
   <div class="columns">
     <div class="card stack wide">
       <div class="columns summary">
-        <LatestReading status={@station.status} now={@clock.now}/>
+        <LatestReading station={@station} now={@clock.now}/>
         <PeakOutlook station={@station} now={@clock.now} lists_all={true}/>
       </div>
       <Hydrograph station={@station} now={@clock.now} is_large={true}/>

@@ -10,3 +10,5 @@
 .latest p { margin: 0 }
 .level { font-size: 1.45rem; font-variant-numeric: tabular-nums }
 .silence { font-weight: 600 }
+.trend { display: flex; gap: .35em }
+.trend :global(svg) { flex: none; margin-top: .2em }

@@ -1,7 +1,10 @@
-// How a gauge's condition and its latest reading look, on every screen that has them.
+// How a gauge's condition, its latest reading and its trend look, on every screen that has them.
 import icons { Icon }
-import ../../share/condition { Condition, Status, margin_text }
-import ./wording { ago_text }
+import ../../share/condition { Condition, margin_text }
+import ../../share/trend { Trend }
+import ../../share/units { gap_text }
+import ../../src/board { Station }
+import ./wording { ago_text, when_text }
 
 // Each condition has a shape as well as a color.
 pub view ConditionBadge(condition: Condition) {
@@ -16,8 +19,9 @@ pub view ConditionBadge(condition: Condition) {
   </span>
 }
 
-pub view LatestReading(status: Status, now: Moment) {
+pub view LatestReading(station: Station, now: Moment) {
   <div class="latest">
+    status = station.status
     if status.latest is some(latest) {
       margin = margin_text(latest.level, status.danger_mark)
       if status.condition(now) is :unknown {
@@ -35,5 +39,24 @@ pub view LatestReading(status: Status, now: Moment) {
     } else {
       <p class="silence">"Never read."</p>
     }
+    if station.trend is some(trend) and trend.may_be_given(status, now) {
+      <TrendLine trend={trend} now={now}/>
+    }
   </div>
+}
+
+view TrendLine(trend: Trend, now: Moment) {
+  live since = when_text(trend.since, now)
+
+  <p class="trend">
+    match trend.direction() {
+      :rising => {
+        <Icon name={icons.arrow_up}/>"Rising: up {gap_text(trend.change)} since {@since}"
+      }
+      :falling => {
+        <Icon name={icons.arrow_down}/>"Falling: down {gap_text(trend.change)} since {@since}"
+      }
+      :steady => "Steady since {@since}"
+    }
+  </p>
 }
