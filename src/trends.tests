@@ -187,3 +187,65 @@ test "once a gauge is unknown, no screen says that it's falling or steady, but r
     }
   })
 }
+
+fn headline(tab: BrowserTab) -> List<Text> { tab.texts(css(".headline h1, .headline p")) }
+
+const all_falling: List<Text> = ["The river is falling at every gauge"]
+
+const may_be_rising =
+  "A peak is only recognized once a lower reading follows it, so the river may still be rising."
+
+const no_peak: List<Text> = ["No peak is being followed", may_be_rising]
+
+test "the headline says that the river is falling only if it is at every gauge" {
+  (has_earlier, level, is_falling): (Bool, Level, Bool) = each(
+    (true, 22.40, true),
+    (true, 22.47, true),
+    (true, 22.49, false),
+    (true, 22.60, false),
+    (false, 22.40, false),
+  )
+  play(() => {
+    Scene { officer, noonkhawa, .. } = chilmari_reads([(3, 22.50), (0, level)])
+    if has_earlier { report_all(officer, noonkhawa, [(3, 25.20)]) }
+    expect headline(open_tab("/")) == if is_falling { all_falling } else { no_peak }
+  })
+}
+
+test "water that's over the danger mark keeps the headline, though it's falling everywhere" {
+  level: Level = each(23.40, 23.25, 23.24)
+  play(() => {
+    Scene { officer, noonkhawa, .. } = chilmari_reads([(3, 23.50), (0, level)])
+    report_all(officer, noonkhawa, [(3, 25.20)])
+    tab = open_tab("/")
+    expect tab.texts(css(".trend")).count(line => line.starts_with("Falling")) == 2
+    over: List<Text> = ["The river is over the danger mark at Chilmari", may_be_rising]
+    expect headline(tab) == if level == 23.24 { all_falling } else { over }
+  })
+}
+
+test "a crest keeps the headline, though the water is falling everywhere" {
+  drop: Metres = each(0.00, 1.00)
+  play(() => {
+    Scene { officer, noonkhawa, chilmari } = two_gauges()
+    report_all(officer, noonkhawa, noonkhawa_crest.map(((age, level)) => (age, level - drop)))
+    report_all(officer, chilmari, [(3, 22.50), (0, 22.40)])
+    tab = open_tab("/")
+    expect lines(tab)
+      == ["Falling: down 20 cm since today at 11:00", "Falling: down 10 cm since today at 12:00"]
+    expect headline(tab)[0] == "The crest is coming to Chilmari"
+  })
+}
+
+test "the headline stops saying that the river is falling once a gauge is unknown" {
+  play(() => {
+    Scene { officer, noonkhawa, .. } = chilmari_reads([(8, 22.50), (5, 22.40)])
+    report_all(officer, noonkhawa, [(3, 25.20)])
+    tab = open_tab("/")
+    expect headline(tab) == all_falling
+    tab.set_network(each(:ok, :offline))
+    move_clock(1h)
+    wait(11s)
+    expect headline(tab) == no_peak
+  })
+}

@@ -62,6 +62,8 @@ pub view Headline(stations: [Station], now: Moment) {
     <div class="words">
       if @next is some(Featured { index, arrival }) {
         <CrestNews station={stations[index]} arrival={arrival} now={now}/>
+      } else if is_going_down(stations, now) {
+        <h1>"The river is falling at every gauge"</h1>
       } else {
         <h1>{quiet_headline(stations, now)}</h1>
         <p>
@@ -72,6 +74,15 @@ pub view Headline(stations: [Station], now: Moment) {
     </div>
     <Strip stations={stations} next={@next} now={now}/>
   </div>
+}
+
+// People may go home on this, so one gauge that's above danger or unknown holds it back.
+fn is_going_down(stations: [Station], now: Moment) -> Bool {
+  stations.all(station => {
+    station.status.condition(now) is :below | :near
+      and station.trend is some(trend)
+      and trend.direction() is :falling
+  })
 }
 
 // With no peak to follow, high water is still the news.
