@@ -80,6 +80,9 @@ pub fn river_at(db: State, now: Moment) -> River {
     }
   }
 
+  // Each trend is from the station's own saved readings, up to its newest.
+  claim every station in result.stations { has_own_trend(station, db) }
+
   // With the exact time in it, the result would be sent to each open page every few seconds.
   as_of = now.round_down(1m)
   gauges = db.gauges_in_order()
@@ -195,6 +198,13 @@ spec fn is_up_to_date(station: Station, db: State) -> Bool {
     and station.status.danger_mark == gauge.danger_mark
     and station.status.fresh_hours == gauge.fresh_hours
     and is_newest(db, station.id, station.status.latest)
+}
+
+spec fn has_own_trend(station: Station, db: State) -> Bool {
+  match station.status.latest {
+    some(newest) => trends.is_trend_to(newest, station.trend, db, station.id)
+    none => station.trend is none
+  }
 }
 
 // The readings in which a gauge's peaks are looked for.

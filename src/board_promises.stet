@@ -161,6 +161,28 @@ pub proof fn no_estimate_is_under_the_water(db: State, now: Moment, river: River
   }
 }
 
+// No made-up news: a gauge is only called rising or falling if its newest reading is that way from
+// an earlier one of its own, by 3 cm or more.
+pub proof fn every_rise_and_fall_was_read(db: State, now: Moment, river: River) {
+  require river_at(db, now) returns _ and river == river_at(db, now)
+
+  claim every station in river.stations {
+    if station.trend is some(trend) and trend.direction() is not :steady {
+      station.status.latest is some(newest)
+        and is_newest(db, station.id, newest)
+        and any earlier: Observation {
+          db.has_reading(station.id, earlier)
+            and earlier.at < newest.at
+            and if trend.direction() is :rising {
+              newest.level - earlier.level >= 0.03
+            } else {
+              earlier.level - newest.level >= 0.03
+            }
+        }
+    }
+  }
+}
+
 spec fn has_fallen_from(db: State, id: Str, top: Observation) -> Bool {
   any it: Observation {
     db.has_reading(id, it) and it.at > top.at and it.level < top.level

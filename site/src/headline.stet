@@ -78,6 +78,14 @@ pub view Headline(stations: [Station], now: Moment) {
 
 // People may go home on this, so one gauge that's above danger or unknown holds it back.
 fn is_going_down(stations: [Station], now: Moment) -> Bool {
+  claim result == every station in stations {
+    station.status.latest is some(last)
+      and now - last.at < 1h * station.status.fresh_hours
+      and last.level < station.status.danger_mark
+      and station.trend is some(trend)
+      and trend.change.units <= -3
+  }
+
   stations.all(station => {
     station.status.condition(now) is :below | :near
       and station.trend is some(trend)
