@@ -132,6 +132,15 @@ test "a change of under 3 cm is steady, and one of a metre or more is in metres"
   })
 }
 
+test "the arrow points the way that the water is going" {
+  (level, drawing): (Level, Str) =
+    each((22.90, "M5 12l7-7 7 7M12 19V5"), (22.70, "M12 5v14M19 12l-7 7-7-7"))
+  play(() => {
+    _ = chilmari_reads([(3, 22.80), (0, level)])
+    expect open_tab("/").attribute(css(".trend path"), "d") == drawing
+  })
+}
+
 test "an open board's line follows a late, a withdrawn and a new reading" {
   play(() => {
     Scene { officer, chilmari, .. } = chilmari_reads([(6, 22.50), (1, 22.91), (0, 22.90)])

@@ -1,5 +1,6 @@
 import ../../share/condition { Status }
 import ../../share/estimate { Estimate }
+import ../../share/trend { Trend }
 import ../../share/units { Level, Observation }
 import ../../src/board { Arrival }
 
@@ -103,4 +104,17 @@ test "a serious peak doesn't put a gauge on the list, or change its group" {
   ]
 
   expect order(stations) == "small, far peak, watched"
+}
+
+test "no trend moves a gauge, even among equals" (trends: List<Trend?>) {
+  var stations: List<Station> = [
+    gauge("quiet", -1),
+    gauge("watched", -1, peak_at: 1),
+    gauge("also watched", -1, peak_at: 1),
+    gauge("silent", -7),
+    gauge("also silent", -7),
+  ]
+
+  for i in 0..min(stations.size, trends.size) { stations[i].trend = trends[i] }
+  expect order(stations) == "silent, also silent, watched, also watched"
 }
