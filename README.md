@@ -1,9 +1,11 @@
 # The Crest Is Coming
 
-A river watchers' board for a Bangladeshi river. Volunteers type in levels from painted gauges. When a gauge rises and then falls, the board shows when that peak should reach each gauge below, and about how high it will be there, going by the past floods that officers have recorded. The duty officer gets a list of who to phone, led by silent gauges whose peak is near, and publishes short notices for visitors. NOTES.md has the rules.
+A river watchers' board for a Bangladeshi river. Volunteers type in levels from painted gauges, and each gauge says whether its water is rising or falling. When a gauge rises and then falls, the board shows when that peak should reach each gauge below, and about how high it will be there, going by the past floods that officers have recorded. The duty officer gets a list of who to phone, led by silent gauges whose peak is near, and publishes short notices for visitors. NOTES.md has the rules.
 
 ## What it can miss
 The water can go higher than an estimate, as with local rain or a tributary. Where no past flood has a level at both gauges, an estimate rests only on their danger marks, which is rougher still.
+
+"Rising", "Falling" and "Steady" compare just two readings, which are 3 to 48 hours apart. The water may have turned between them, so a gauge that has begun to rise again can still be called falling, and count towards "The river is falling at every gauge".
 
 The board is for rivers that a peak travels in 13 days or less, from the top gauge to the bottom one. On a slower one, a warning can end too soon, even before its peak is due.
 
@@ -44,6 +46,7 @@ Proved of what the server sends, from the saved rows:
 - Each estimate is worked as NOTES.md says, from the peak, the saved floods that have a level at both gauges or else their danger marks, and the waiting gauge's newest reading. The rules above, for which peaks are expected and when, make no use of it.
 - With all else the same, a higher peak never gives a lower estimate. One that's at least as high as a past flood was at its source never gets an estimate under that flood's level at the waiting gauge.
 - At any time from a peak's top on, its estimate isn't under the level that was sent with it for the waiting gauge, unless that gauge is by then unknown.
+- A gauge's rise or fall is from the latest of its own readings that's 3 to 48 hours older than its newest, and it has none only if there's no such reading. It counts as rising or falling exactly when that's 3 cm or more. The rules for peaks, estimates and the call list make no use of it.
 - None of the app's queries that a visitor or a volunteer can call depends on someone else's phone number, or on a note of a call. src/privacy.stet lists those queries by hand. Only a gauge's volunteers and the officers get a reporter's name on its page.
 
 Proved of the route that does it:
@@ -54,6 +57,8 @@ Proved of the functions that the page calls:
 - A gauge's condition is unknown exactly when it's overdue or has never been read. Otherwise it's above, near or below danger as NOTES.md says.
 - Every gauge that's overdue or has a peak near is on the call list once, and no other is. Each has the right reason, and the whole list is in the order that NOTES.md gives.
 - A level or an estimate is to be left out exactly when its gauge is unknown and it's under the danger mark. That each screen obeys this is only tested.
+- A gauge's rising or falling line is to be left out exactly when the gauge is unknown and wasn't rising. That each screen obeys this, and the line's words and arrow, are only tested.
+- The river counts as falling at every gauge exactly when each has a reading that isn't overdue, is under its danger mark, and has fallen 3 cm or more. That the headline then says so, unless a peak is expected, is only tested.
 - If any serious peak is still to come or under 3 hours past due, the headline takes the earliest of them. Its choice when there's none is only tested.
 - A summary never leaves out a peak whose estimate is higher than all of those that it gives. Which others it gives is only tested.
 
@@ -74,8 +79,8 @@ Everything else is only tested. That includes:
 The generated tests can't use a mailed link, edit a past flood, or try a leaver's old ids, and `stet test` says so. Scenes in src/reset.tests, src/past_floods.tests and src/access.tests cover those. Nothing checks that a volunteer read the gauge correctly, or that the river keeps to its usual travel times.
 
 ## Finding your way
-- src/ is the server. Start with state.stet, which has the saved data and its rules, and access.stet. peaks.stet and forecast.stet follow the flood, estimating.stet works out its height, and board.stet puts them together. board_promises.stet says what that comes to for someone downstream.
-- share/ is used by both sides. condition.stet decides when a gauge is unknown.
+- src/ is the server. Start with state.stet, which has the saved data and its rules, and access.stet. peaks.stet and forecast.stet follow the flood, estimating.stet works out its height, trends.stet finds each gauge's rise or fall, and board.stet puts them together. board_promises.stet says what that comes to for someone downstream.
+- share/ is used by both sides. condition.stet decides when a gauge is unknown, and trend.stet when it's called rising or falling.
 - site/src/ is the page, with a file for each screen. urgency.stet picks and orders the call list.
 - src/flood.tests sets up a whole river in flood, for tests and screenshots.
 
