@@ -35,34 +35,40 @@ Proved for every change that the server can save, and checked again as each is s
 - A notice is in its author's name and ends within 72 hours. The only edit is to end it sooner.
 - Only its owner or an officer changes a phone number.
 
-Proved of what the server sends, from the saved rows:
-- The board has every gauge, from the top of the river down, with its own danger mark, time limit and newest reading by time of observation. A gauge's own page, a volunteer's gauges and the officer's roster are sent the same. The roster has every gauge, each with just its own volunteers.
-- The peaks that are followed are exactly the rises and falls in the last 14 days that aren't ripples, whether their tops are flat or not. Each has a saved, lower reading that was observed after it.
-- Each is expected at every gauge below and at none above, exactly the saved travel time later. It's listed until that gauge's own peak ends the wait, or one on the way has seen it pass, as NOTES.md defines those, or until it's a day overdue. The peak that takes its place is always a later one, and never one that came by the time that an earlier peak was due. Gauges on the way that have only seen later waves can't take its warning away, and one peak there never takes the place of two from the same gauge.
-- Within those 14 days, no reading from beyond a gap of over 48 hours can hide the highest water on this side of it. If that has a lower reading before and after it on the same side, a peak of that height is followed.
-- A gauge on the way that has no reading within 6 hours of when a peak was due there can't end or put off that peak's warning further down, unless it had an early peak of its own and hasn't topped it.
-- A gauge's own readings can't end its warning unless they show a fall of 10 cm, or a smaller fall that was read at or after the time that the peak was due.
-- A reading from the last 14 days that the water rose to, and that's the highest of all its gauge's readings, is announced at every gauge below once a lower one follows it. That lasts until a day after it's due, unless a gauge on the way has been read at least half the travel time later, and has since fallen and not topped that.
-- Each estimate is worked as NOTES.md says, from the peak, the saved floods that have a level at both gauges or else their danger marks, and the waiting gauge's newest reading. The rules above, for which peaks are expected and when, make no use of it.
-- With all else the same, a higher peak never gives a lower estimate. One that's at least as high as a past flood was at its source never gets an estimate under that flood's level at the waiting gauge.
-- At any time from a peak's top on, its estimate isn't under the level that was sent with it for the waiting gauge, unless that gauge is by then unknown.
-- A gauge's rise or fall is from the latest of its own readings that's 3 to 48 hours older than its newest, and it has none only if there's no such reading. It counts as rising or falling exactly when that's 3 cm or more. The rules for peaks, estimates and the call list make no use of it.
-- None of the app's queries that a visitor or a volunteer can call depends on someone else's phone number, or on a note of a call. src/privacy.stet lists those queries by hand. Only a gauge's volunteers and the officers get a reporter's name on its page.
-
-Proved of the route that does it:
-- A confirmed reading from a gauge's volunteer or an officer is accepted, if it's from the last week and its minute is free. It's saved with the level and the minute that were sent.
+Proved of single requests:
+- A confirmed reading from a gauge's volunteer or an officer is accepted, if it's from the last week and its minute is free. It's saved with the level and the minute that were sent, or the minute that it arrived if none was sent. That this is when the gauge was read isn't proved.
 - Adding or moving a gauge puts it where the officer said. Neither that, nor editing or removing one, moves any other. Changing a travel time moves that gauge and all below it by the same amount.
 
-Proved of the functions that the page calls:
-- A gauge's condition is unknown exactly when it's overdue or has never been read. Otherwise it's above, near or below danger as NOTES.md says.
-- Every gauge that's overdue or has a peak near is on the call list once, and no other is. Each has the right reason, and the whole list is in the order that NOTES.md gives.
-- A level or an estimate is to be left out exactly when its gauge is unknown and it's under the danger mark. That each screen obeys this is only tested.
-- A gauge's rising or falling line is to be left out exactly when the gauge is unknown and wasn't rising. That each screen obeys this, and the line's words and arrow, are only tested.
-- The river counts as falling at every gauge exactly when each has a reading that isn't overdue, is under its danger mark, and has fallen 3 cm or more. That the headline then says so, unless a peak is expected, is only tested.
-- If any serious peak is still to come or under 3 hours past due, the headline takes the earliest of them. Its choice when there's none is only tested.
-- A summary never leaves out a peak whose estimate is higher than all of those that it gives. Which others it gives is only tested.
+Proved of the gauges that the server sends:
+- The board has every gauge, from the top of the river down, with its own danger mark, time limit and newest reading by time of observation. A gauge's own page, a volunteer's page and the call list are sent the same. The call list is sent every gauge, each with just its own volunteers.
+- A gauge's rise or fall is measured from the latest of its own readings that's 3 to 48 hours older than its newest. It has none only if there's no such reading. It counts as rising or falling exactly when the change is 3 cm or more. That changes no peak, no estimate and no place on the call list.
+- Nothing that a visitor or a volunteer can ask to see depends on someone else's phone number, or on a note of a call. src/privacy.stet lists those queries by hand. Only a gauge's volunteers and the officers get a reporter's name on its page.
+
+Proved of peaks and their warnings. A *warning* tells a gauge when to expect a peak from above. A gauge *on the way* is between the two. A *ripple* is a top with higher water beside it and no dip of 10 cm between, as NOTES.md defines it.
+- The peaks that are followed are exactly the rises and falls in the last 14 days that aren't ripples, whether their tops are flat or not. Each has a saved, lower reading that was observed after it.
+- Within those 14 days, the highest water between two gaps of over 48 hours is followed as a peak, whatever was read beyond the gaps. That needs a lower reading before it and another after it, both between the gaps.
+- Each peak is expected at every gauge below and at none above, exactly the saved travel time later.
+- While a peak is followed, its warning ends in just three ways, which NOTES.md defines: the warned gauge has a peak of its own, a gauge on the way sees it pass, or it's a day overdue. But a reading just 1 cm higher can turn the peak into a ripple, and that ends all of its warnings.
+- The warned gauge's own readings only end its warning if they show a fall of 10 cm, or a smaller fall that was read once the peak was due.
+- A gauge on the way can't end or put off a warning if it has only seen later waves. Nor can one that has no reading within 6 hours of when the peak was due there, unless it peaked early and hasn't read higher since.
+- A warning only gives way to a peak that was observed later, and never to one that came by the time that an earlier peak was due. A single peak on the way never replaces two from the same gauge. The new warning can still be for a sooner time, and far lower water.
+- If a gauge rose to its highest reading ever in the last 14 days, and has since fallen, every gauge below is warned until a day after it's due. Only a top at the warned gauge or on the way can end that sooner. It has to come at least half the travel time later, and be followed by a lower reading and no higher one.
 
 These don't promise that every real crest is announced. The rules for ripples and for matching peaks can still drop or delay one, as "What it can miss" shows.
+
+Proved of a peak's estimated height:
+- It's worked as NOTES.md says, from the peak, the past floods that have a level at both gauges or else their danger marks, and the warned gauge's newest reading. It doesn't change which peaks are expected, or when.
+- With all else the same, a higher peak never gives a lower estimate. A peak that's as high as a past flood was at the same gauge, or higher, never gets an estimate under what that flood reached at the warned gauge.
+- It's never under the warned gauge's newest level, unless that gauge is unknown. That stays true on a page that has lost its connection.
+
+Proved of what the page decides. That each screen then shows it, and in the right words, is only tested.
+- A gauge is unknown exactly when it's overdue or has never been read. Otherwise it's above, near or below danger as NOTES.md says.
+- Every gauge that's overdue or has a peak near is on the call list once, and no other is. Each has the right reason, and the whole list is in the order that NOTES.md gives.
+- A gauge's summary leaves out a level or an estimate exactly when the gauge is unknown and that figure is under the danger mark. This doesn't cover its chart, its list of readings, or the headline's words on how high a peak was where it passed.
+- A gauge's rising or falling line is left out exactly when the gauge is unknown and wasn't rising.
+- The river counts as falling at every gauge exactly when each one is under its danger mark, isn't unknown, and counts as falling. Each goes by just two readings, so the water may since have turned.
+- The headline takes the earliest serious peak that's still to come or under 3 hours past due. A peak is serious unless its estimate is over 50 cm under the danger mark. The choice when there's no such peak is only tested.
+- A gauge's summary never leaves out a peak whose estimate is higher than all of those that it gives. Which others it gives is only tested.
 
 The proofs take the store's and the sign-in library's word for what they do, such as who the user is. They say nothing of a call that panics, or of rows that an earlier release saved.
 
@@ -70,8 +76,9 @@ Checked only as the server runs: no two gauges are in the same place, which the 
 
 Everything else is only tested. That includes:
 - All that the page shows, its clock, and giving those functions the gauges and the time, with or without a connection.
-- The time that the page sends with a reading, including one that has had to wait.
-- The readings and peaks on a chart, and the numbers, their links and the notes of calls on the roster.
+- The time that the page sends with a reading, including one that has had to wait. REVIEWS.md has cases where a reading is saved as newer than it is.
+- The readings and peaks on a chart, and when a summary says that its gauge last peaked.
+- The phone numbers, their links and the notes of calls on the call list.
 - That a past flood is saved as it was typed, the limits of 20 floods and 10 m, and that changing the gauges loses no level but a removed gauge's.
 - Asking about a surprising level, which notices are up, unique names, and accounts and roles.
 - That no write gives away a secret, and that outsiders can't tell an email address or who wrote a notice.
