@@ -56,3 +56,54 @@ Each of these follows README.md or NOTES.md, and could hurt someone. The worst i
 6. **Should the headline give an unknown gauge's low level?** With all three gauges unknown, it says "It passed Noonkhawa today at 07:00, 1.85 m below the danger mark", though the summaries leave out that level and its estimates.
 7. **Should a river of over 13 days be refused?** Two stretches of 200 hours are accepted without a word, and the last gauge's warning disappears over 2 days before its peak is due.
 8. **Should one volunteer be able to slow the public board?** 10,000 zigzag readings at the top gauge were accepted in under 2 seconds, and each board then took 1.7 seconds and 21 MB. With two such gauges it took 4 seconds. An officer can only withdraw them one at a time, or remove the gauge.
+
+## 2027-01-09, second review, at 4b5d78d
+Five more bugs, of which the first two give wrong flood information. All are in code that's only tested. The program hasn't changed since the review above, whose bugs and questions are still open.
+
+The cases use the same river and start at the same time, unless they say otherwise.
+
+### What was tried
+This review looked at loading a page, the officer's screens, accounts and the saved data.
+- In Chromium, on the built server: a connection that drops or stalls while the page is loading, a browser that's stopped for 6 minutes, and seven screens at phone width with 25 gauges and long names.
+- In scenes: adding, moving and editing gauges and floods while another officer changes them, odd travel times, names and phone numbers, and two volunteers with one name. Withdrawing a reading while its list changes, a notice through a reload and lost replies, invitations that are repeated or disabled, an expired session, and random steps on the officer's screens.
+- On the built server: a mailed link's address, an ADMIN_EMAIL that a volunteer already has, and removing a gauge with about 10,000 readings, which took 30 ms. With its data file cut short, altered or missing, it rightly refused to start.
+
+### Bugs, worst first
+1. **A page that loses its connection while it's loading shows an overdue gauge as "Below danger".**
+   - Input: on the built server, list only Chilmari, overdue after 1 hour. It read 22.40 m 4 hours ago and 22.30 m 57 minutes ago. Open / in Chromium through a proxy that passes the document, and then answers nothing more. Wait 7 minutes. A plain scene won't show this, since its server doesn't draw the first screen.
+   - Right: Chilmari is Unknown, or no condition is shown. Rule 4 "holds on a page that has lost its connection too". A page that was cut off after it had loaded did say Unknown.
+   - Got: "The river is falling at every gauge", "Below danger" and "22.30 m 57 min ago", with no warning. It looks complete, and nothing on it had changed. The gauge's own page and /report do the same. If the requests fail at once, it also says "This page did not load fully", but the rest stays.
+   - If the scripts come 5.5 minutes late and no call gets through, the page's clock starts that far behind, where NOTES.md allows "about a minute". It said "Below danger" and "58 min ago" of a reading that was 64 minutes old, and that it couldn't be brought up to date.
+   - It recovers once the connection returns.
+
+2. **"Neighboring gauge" changes by itself, so a gauge is saved in the wrong place.**
+   - Input: on /gauges, press "Add a gauge" and fill in Sariakandi, with a danger mark of 16.25 m, 3 hours downstream of Bahadurabad, which the form suggests. Meanwhile another officer adds Sirajganj, 15 hours below Bahadurabad. Press Add.
+   - Right: Sariakandi is 3 hours below Bahadurabad, as the form said when it was filled in, or the officer is told of the change. The dialogs for editing a gauge, a travel time or a flood do tell them.
+   - Got: the field has turned to Sirajganj with no message, and Sariakandi is saved 18 hours below Bahadurabad. After a crest there at 13:00, it's told "tomorrow at 07:00", when that's due today at 16:00. Move does the same. It doesn't happen if another neighbor was picked first. Seen in Chromium too.
+
+3. **The search for a volunteer misses a Bengali name that's typed on another keyboard.**
+   - Input: invite রিয়া, with য় as U+09AF U+09BC. Under "Volunteers at Noonkhawa", type the same name with য় as U+09DF.
+   - Right: she's offered. The two look alike and are the same text in Unicode, and "names can be in any script".
+   - Got: nobody is offered. Typing just রি finds her.
+
+4. **"Sign in with it" doesn't lead to signing in.**
+   - Input: open an invitation's link, set a password, and press "Sign in with it".
+   - Right: the sign-in form, as the button says.
+   - Got: the public board, signed out, with no message. A new volunteer has to find "Sign in" for themselves.
+
+5. **On a phone, a long river's names under the headline can't be read.**
+   - Input: list 25 gauges, the number that README.md times, and open / in a window 360 pixels wide.
+   - Right: names that can be read, or none.
+   - Got: each name is cut lengthwise, so that about half of every letter is missing, and the dots overlap. The list below is fine.
+
+### For the owner to decide
+None of these breaks a written rule, but each could hurt someone. The worst is first.
+
+1. **Should a harmless old peak keep the headline from a flood?** Noonkhawa wobbled by 2 cm, 38 hours ago and 2 m under its mark. Chilmari has risen 60 cm in 3 hours, and is 95 cm over its mark. The headline is "The crest was due at Bahadurabad", 16 hours ago and "1.35 m below the danger mark". Its only words on the flood are "1 above danger".
+2. **Should a slip in a danger mark be questioned, as one in a level is?** Chilmari reads 23.80 m. Its mark is edited to 32.25 m, for 23.25 m. That's saved at once, and the gauge is "Below danger".
+3. **Should a warning notice be on a gauge's own page too?** It's only on the board, so someone who keeps their own gauge's page open never sees "Move to the school".
+4. **Should Backspace take a volunteer off a gauge?** Type "ra" under "Volunteers at Chilmari", and press Backspace three times. The third removes its volunteer, with no question or message, and their next reading is refused. Holding the key down doesn't.
+5. **Should an admin's invitations outlast them?** An admin invites a second address as an admin, and is then disabled. The link still works, and gives that role.
+6. **Should a session's end hide the public board?** Every session ends 30 days after signing in. An open board is then replaced by the sign-in form, until someone signs in or presses "Continue as a visitor".
+7. **Should a phone number be taken in Bengali digits, as a level is?** ০১৭১২ ৩৪৫৬৭৮ is refused, and so is a number with the invisible direction marks that copying one can add.
+8. **Should an old date have its year?** A gauge that was last read 366 days ago says so, but also "Rising: up 60 cm since 1 Mar at 09:00", on 1 March. Its table has no years either.
