@@ -141,3 +141,72 @@ test "a higher reading from before a silence of over 48 hours doesn't hide a cre
     }
   })
 }
+
+// Noonkhawa crests, dips by 5 cm, and then reads 1 cm over its crest.
+fn wobble_at(top: Level) -> (TestClient, Jamuna) {
+  officer = signed_in("admin")
+  river = list_jamuna(officer)
+  report_all(officer, river.noonkhawa, [
+    (10, top - 0.50),
+    (7, top),
+    (6, top - 0.05),
+    (5, top + 0.01),
+  ])
+  report_all(officer, river.chilmari, [(0, 22.50)])
+  report_all(officer, river.bahadurabad, [(0, 18.00)])
+  (officer, river)
+}
+
+test "a flood's warning stays through higher water, until that has peaked too" {
+  play(() => {
+    (officer, river) = wobble_at(27.00)
+    expect outlook(2) == [
+      "Peak expected today at 16:00",
+      "in 1 h, from Noonkhawa",
+      "about 24.20 m, 95 cm above the danger mark",
+      "Higher water is behind it",
+    ]
+    expect outlook(3) == [
+      "Peak expected tomorrow at 06:00",
+      "in 15 h, from Noonkhawa",
+      "about 20.00 m, 95 cm above the danger mark",
+      "Higher water is behind it",
+    ]
+    expect call_list(officer) == ["Chilmari", "Peak near, read recently"]
+
+    report_all(officer, river.noonkhawa, [(4, 26.98)])
+    expect outlook(2) == [
+      "Peak expected today at 18:00",
+      "in 3 h, from Noonkhawa",
+      "about 24.21 m, 96 cm above the danger mark",
+    ]
+    expect outlook(3) == [
+      "Peak expected tomorrow at 08:00",
+      "in 17 h, from Noonkhawa",
+      "about 20.01 m, 96 cm above the danger mark",
+    ]
+  })
+}
+
+test "it only stays if its top is within 50 cm of the danger mark" {
+  (top, stays): (Level, Bool) = each((25.55, true), (25.54, false))
+  play(() => {
+    _ = wobble_at(top)
+    if stays {
+      expect outlook(2) == [
+        "Peak expected today at 16:00",
+        "in 1 h, from Noonkhawa",
+        "about 22.75 m, 50 cm below the danger mark",
+        "Higher water is behind it",
+      ]
+      expect outlook(3) == [
+        "Peak expected tomorrow at 06:00",
+        "in 15 h, from Noonkhawa",
+        "about 18.55 m, 50 cm below the danger mark",
+        "Higher water is behind it",
+      ]
+    } else {
+      for place in 1..=3 { expect outlook(place) == ["No peak is being followed"] }
+    }
+  })
+}
