@@ -35,8 +35,9 @@ pub proof fn every_arrival_is_real(db: State, now: Moment, river: River) {
   }
 }
 
-// No silence: a gauge's highest reading of all, once a lower one has followed it, is announced at
-// each gauge below until a day after it's due there. Only a crest on the way can take its place.
+// No silence: a gauge's highest reading yet, once a lower one has followed it, is announced at each
+// gauge below until a day after it's due there. If it was near danger or above, that goes on while
+// the river rises over it. Only a crest on the way can take its place.
 pub proof fn a_real_crest_reaches_the_board(
   db: State,
   now: Moment,
@@ -50,7 +51,7 @@ pub proof fn a_real_crest_reaches_the_board(
   require river_at(db, now) returns _ and river == river_at(db, now)
   require db.gauges.row(upper_id) == some(upper) and db.gauges.row(lower_id) == some(lower)
   require upper.downstream.ms() < lower.downstream.ms()
-  require is_record_crest(db, upper_id, crest)
+  require is_record_crest(db, upper_id, crest, upper.danger_mark)
   require now - 24h * 14 <= crest.at
     and now <= crest.at + (lower.downstream - upper.downstream) + 24h
   require every id: Text {
@@ -70,7 +71,7 @@ pub proof fn a_real_crest_reaches_the_board(
   }
 
   since = river.as_of - 24h * 14
-  record_crest_is_a_top(db, upper_id, fortnight(db, upper_id, river.as_of), since, crest)
+  record_crest_is_a_top(db, upper_id, fortnight(db, upper_id, river.as_of), since, crest, upper.danger_mark)
   a_warning_lasts(db, now, river, upper_id, upper, crest, lower_id, lower)
 }
 
@@ -195,16 +196,20 @@ spec fn has_risen_over(db: State, id: Str, top: Observation) -> Bool {
   }
 }
 
-// The water rose to a height that the gauge had never shown, and has since fallen and not topped
-// it.
-spec fn is_record_crest(db: State, id: Str, crest: Observation) -> Bool {
+// The water rose to a height that the gauge had never shown, and then fell. It has only been higher
+// since if the crest was near danger or above, and it hasn't yet fallen from any such height.
+spec fn is_record_crest(db: State, id: Str, crest: Observation, danger_mark: Level) -> Bool {
   db.has_reading(id, crest)
     and (any it: Observation { db.has_reading(id, it) and it.at < crest.at })
     and (every it: Observation {
       if db.has_reading(id, it) and it.at < crest.at { it.level < crest.level }
     })
     and has_fallen_from(db, id, crest)
-    and not has_risen_over(db, id, crest)
+    and every it: Observation {
+      if db.has_reading(id, it) and it.level > crest.level {
+        danger_mark - crest.level <= 0.50 and not has_fallen_from(db, id, it)
+      }
+    }
 }
 
 // The gauge was read at least half of `travel` after `start`, and has since fallen and not topped
@@ -278,9 +283,10 @@ proof fn record_crest_is_a_top(
   readings: [Observation],
   since: Moment,
   crest: Observation,
+  danger_mark: Level,
 ) {
   require db.are_readings_since(readings, id, since)
-  require is_record_crest(db, id, crest) and since <= crest.at
+  require is_record_crest(db, id, crest, danger_mark) and since <= crest.at
 
   claim is_real_peak(readings, crest)
 
