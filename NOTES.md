@@ -32,6 +32,7 @@ Who may do what:
 17. Only an officer changes the past floods.
 18. A gauge is called rising or falling only if its own readings show that, by 3 cm or more.
 19. Whether a gauge is rising or falling changes no peak, no estimate and no gauge's place on the call list.
+20. A warning from a peak that was near danger or above is never lost just because its gauge later reads higher.
 
 ## Other rules
 Readings:
@@ -54,7 +55,8 @@ Rising or falling:
 - All of this holds with no connection too.
 
 Peaks:
-- A rise and fall of one centimetre is a peak, unless it's a ripple: a top with higher water before or after it, and no dip of 10 cm between. Of two tops at the same height with no such dip, the second is the ripple. A wobble on a rising river is announced until a higher reading comes.
+- A rise and fall of one centimetre is a peak, unless it's a ripple: a top with higher water before or after it, and no dip of 10 cm between. Of two tops at the same height with no such dip, the second is the ripple.
+- If a top is no more than 50 cm under its gauge's danger mark, later and higher water only makes it a ripple once a lower reading has followed that water. Until then it's an ordinary peak. A lower wobble on a rising river is announced until a higher reading comes.
 - A gap of over 48 hours between two readings in a row counts as such a dip, on either side of the top, or in the middle of a flat one. A peak still needs a lower reading before it and after it.
 - A flat top is one peak, which is dated from its first reading. Peaks are looked for in the last 14 days.
 - A peak has passed a lower gauge once that has had a peak of its own, and hasn't read higher since. Its own doesn't count if it came in under half the usual time, or if it came early and an earlier peak fits it at least as well. A flat top goes by its first reading here too.

@@ -46,7 +46,7 @@ pub fn Status.may_give(self, level: Metres, now: Moment) -> Bool {
 }
 
 // The condition at the time that a level was read.
-fn condition_of(level: Level, danger_mark: Level) -> Condition {
+pub fn condition_of(level: Level, danger_mark: Level) -> Condition {
   if level >= danger_mark { return :above }
   if danger_mark - level <= near_danger { :near } else { :below }
 }

@@ -130,7 +130,7 @@ fn post_of(db: State, id: Str, gauge: Gauge, now: Moment) -> Post {
   claim is_post_of(result, db, id, gauge, now)
 
   readings = db.observations(id, since: now - searched)
-  found = peaks.find(readings).filter(it => not it.is_ripple)
+  found = peaks.find(readings).filter(it => not it.is_ripple(gauge.danger_mark))
   Post { downstream: gauge.downstream, readings, peaks: found }
 }
 
@@ -213,16 +213,16 @@ spec fn fortnight(db: State, id: Str, now: Moment) -> [Observation] {
 }
 
 // These are all of the peaks in the readings that aren't ripples, and no others.
-spec fn are_peaks_of(found: [Peak], readings: [Observation]) -> Bool {
+spec fn are_peaks_of(found: [Peak], readings: [Observation], danger_mark: Level) -> Bool {
   (every peak in found {
     peaks.is_true_of(peak, readings)
       and readings.has(peak.rise)
       and readings.has(peak.top)
       and readings.has(peak.fall)
-      and not peak.is_ripple
+      and not peaks.is_wobble(readings, peak.top, danger_mark)
   })
     and every top in readings {
-      if peaks.is_top(readings, top) and not peaks.is_wobble(readings, top) {
+      if peaks.is_top(readings, top) and not peaks.is_wobble(readings, top, danger_mark) {
         any peak in found { peak.top == top }
       }
     }
@@ -232,7 +232,7 @@ spec fn is_post_of(post: Post, db: State, id: Str, gauge: Gauge, now: Moment) ->
   post.downstream == gauge.downstream
     and post.readings == fortnight(db, id, now)
     and db.are_readings_since(fortnight(db, id, now), id, now - 24h * 14)
-    and are_peaks_of(post.peaks, fortnight(db, id, now))
+    and are_peaks_of(post.peaks, fortnight(db, id, now), gauge.danger_mark)
 }
 
 spec fn are_posts_of(posts: [Post], db: State, gauges: [(Text, Gauge)], now: Moment) -> Bool {

@@ -71,7 +71,14 @@ pub proof fn a_real_crest_reaches_the_board(
   }
 
   since = river.as_of - 24h * 14
-  record_crest_is_a_top(db, upper_id, fortnight(db, upper_id, river.as_of), since, crest, upper.danger_mark)
+  record_crest_is_a_top(
+    db,
+    upper_id,
+    fortnight(db, upper_id, river.as_of),
+    since,
+    crest,
+    upper.danger_mark,
+  )
   a_warning_lasts(db, now, river, upper_id, upper, crest, lower_id, lower)
 }
 
@@ -90,13 +97,21 @@ pub proof fn a_warning_lasts(
   require river_at(db, now) returns _ and river == river_at(db, now)
   require db.gauges.row(upper_id) == some(upper) and db.gauges.row(lower_id) == some(lower)
   require upper.downstream.ms() < lower.downstream.ms()
-  require is_real_peak(fortnight(db, upper_id, river.as_of), crest)
+  require is_real_peak(fortnight(db, upper_id, river.as_of), crest, upper.danger_mark)
   require now <= crest.at + (lower.downstream - upper.downstream) + 24h
   require every id: Text {
     if id != upper_id
         and db.gauges.row(id) is some(gauge)
         and upper.downstream.ms() <= gauge.downstream.ms() <= lower.downstream.ms() {
-      not may_end(db, river.as_of, id, lower_id, crest.at, gauge.downstream - upper.downstream)
+      not may_end(
+        db,
+        river.as_of,
+        id,
+        gauge,
+        lower_id,
+        crest.at,
+        gauge.downstream - upper.downstream,
+      )
     }
   }
 
@@ -115,7 +130,7 @@ pub proof fn a_warning_lasts(
   prove listed[source].1 == upper and listed[target].1 == lower
   prove source < target
   since = river.as_of - 24h * 14
-  prove are_peaks_of(posts[source].peaks, fortnight(db, upper_id, river.as_of))
+  prove are_peaks_of(posts[source].peaks, fortnight(db, upper_id, river.as_of), upper.danger_mark)
   peak = posts[source].peaks.first_where(it => it.top == crest) else never
   prove peak.held_until >= crest.at
   prove every between in source + 1..=target {
@@ -123,17 +138,25 @@ pub proof fn a_warning_lasts(
   } by {
     (id, gauge) = listed[between]
     readings = fortnight(db, id, river.as_of)
-    prove are_peaks_of(posts[between].peaks, readings)
+    prove are_peaks_of(posts[between].peaks, readings, gauge.danger_mark)
     prove every seen in posts[between].peaks {
       db.has_reading(id, seen.top)
         and has_fallen_from(db, id, seen.top)
         and seen.is_topped == has_risen_over(db, id, seen.top)
-        and is_real_peak(readings, seen.top)
+        and is_real_peak(readings, seen.top, gauge.danger_mark)
     } by {
       a_peak_is_saved(db, id, readings, since, seen)
     }
 
-    prove not may_end(db, river.as_of, id, lower_id, crest.at, gauge.downstream - upper.downstream)
+    prove not may_end(
+      db,
+      river.as_of,
+      id,
+      gauge,
+      lower_id,
+      crest.at,
+      gauge.downstream - upper.downstream,
+    )
   }
 
   prove forecast.is_on_its_way(posts, source, peak, target, river.as_of)
@@ -223,8 +246,10 @@ spec fn has_crested_since(db: State, id: Str, start: Moment, travel: Duration) -
   }
 }
 
-spec fn is_real_peak(readings: [Observation], top: Observation) -> Bool {
-  readings.has(top) and peaks.is_top(readings, top) and not peaks.is_wobble(readings, top)
+spec fn is_real_peak(readings: [Observation], top: Observation, danger_mark: Level) -> Bool {
+  readings.has(top)
+    and peaks.is_top(readings, top)
+    and not peaks.is_wobble(readings, top, danger_mark)
 }
 
 // Whether the gauge `id` may end the warning at `warned_id`, of a peak that left at `start` and
@@ -234,13 +259,14 @@ spec fn may_end(
   db: State,
   now: Moment,
   id: Str,
+  gauge: Gauge,
   warned_id: Str,
   start: Moment,
   travel: Duration,
 ) -> Bool {
   if not has_crested_since(db, id, start, travel) { return false }
   if id == warned_id { return shows_a_real_fall(db, id, start, start + travel) }
-  was_read_around(db, id, start + travel) or has_peaked_early(db, now, id, start, travel)
+  was_read_around(db, id, start + travel) or has_peaked_early(db, now, id, gauge, start, travel)
 }
 
 // The readings since `start` show a fall of 10 cm, or any fall in one that's from `due` or later.
@@ -260,9 +286,16 @@ spec fn was_read_around(db: State, id: Str, due: Moment) -> Bool {
 }
 
 // It had a peak between half of `travel` and all of it after `start`, and hasn't topped that.
-spec fn has_peaked_early(db: State, now: Moment, id: Str, start: Moment, travel: Duration) -> Bool {
+spec fn has_peaked_early(
+  db: State,
+  now: Moment,
+  id: Str,
+  gauge: Gauge,
+  start: Moment,
+  travel: Duration,
+) -> Bool {
   any top in fortnight(db, id, now) {
-    is_real_peak(fortnight(db, id, now), top)
+    is_real_peak(fortnight(db, id, now), top, gauge.danger_mark)
       and (top.at - start) * 2 >= travel
       and top.at <= start + travel
       and not has_risen_over(db, id, top)
@@ -288,10 +321,11 @@ proof fn record_crest_is_a_top(
   require db.are_readings_since(readings, id, since)
   require is_record_crest(db, id, crest, danger_mark) and since <= crest.at
 
-  claim is_real_peak(readings, crest)
+  claim is_real_peak(readings, crest, danger_mark)
 
   prove readings.has(crest)
-  prove peaks.is_highest_water(readings, crest)
 
-  peaks.highest_water_has_a_top(readings, crest)
+  rise = readings.filter(it => it.at < crest.at).max_by(it => it.at) else never
+  fall = readings.filter(it => peaks.is_lower_after(it, crest)).min_by(it => it.at) else never
+  prove peaks.is_turn(readings, rise, crest, fall)
 }

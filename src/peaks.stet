@@ -1,21 +1,41 @@
 // Recognizing the peaks in one gauge's readings.
-import ../share/units { Metres, Observation }
+import ../share/condition { condition_of }
+import ../share/units { Level, Metres, Observation }
+
+// The higher water that's beside a top, with no real dip between them. Rising water came after the
+// top, and no lower reading has followed it yet. Any other is a wave.
+pub type Beside = nothing | rising_water | wave
 
 // A peak keeps the two lower readings that show that it is one. If the water stood at its height
 // for several readings, `top` is the first of them and `held_until` is the time of the last.
-// `is_topped` says that the gauge has since been read higher. `is_ripple` says that it's only a
-// wobble on the side of higher water, as waves against a painted gauge will give.
+// `is_topped` says that the gauge has since been read higher.
 pub type Peak {
   pub readonly rise: Observation,
   pub readonly top: Observation,
   pub readonly held_until: Moment,
   pub readonly fall: Observation,
   pub readonly is_topped: Bool,
-  pub readonly is_ripple: Bool,
+  pub readonly beside: Beside,
 }
   // A peak is recognized only after a lower reading follows it, judged by the time of observation.
   claim @fall.level < @top.level and @fall.at > @top.at
   claim @rise.level < @top.level and @rise.at < @top.at
+
+pub fn Peak.is_near_danger_or_above(self, danger_mark: Level) -> Bool {
+  claim result == (danger_mark - @top.level <= 0.50)
+
+  condition_of(@top.level, danger_mark) is not :below
+}
+
+// A ripple is only a wobble on the side of higher water, as waves against a painted gauge will
+// give. Rising water has no peak to warn of yet, so a top that matters stands for it until it has.
+pub fn Peak.is_ripple(self, danger_mark: Level) -> Bool {
+  match @beside {
+    :nothing => false
+    :rising_water => not @is_near_danger_or_above(danger_mark)
+    :wave => true
+  }
+}
 
 // Returns the peaks, oldest first. The readings may come in any order.
 pub fn find(readings: [Observation]) -> List<Peak> {
@@ -48,7 +68,7 @@ pub fn find(readings: [Observation]) -> List<Peak> {
   claim every crest in readings {
     if have_own_times(readings) and is_highest_water(readings, crest) {
       any peak in result {
-        peak.top.level == crest.level and peak.top.at <= crest.at and not peak.is_ripple
+        peak.top.level == crest.level and peak.top.at <= crest.at and peak.beside is :nothing
       }
     }
   } by {
@@ -59,7 +79,9 @@ pub fn find(readings: [Observation]) -> List<Peak> {
   claim every crest in readings {
     every spell: Spell {
       if have_own_times(readings) and is_highest_of_spell(readings, spell, crest) {
-        any peak in result { stands_for(peak.top, crest, spell) and not peak.is_ripple }
+        any peak in result {
+          stands_for(peak.top, crest, spell) and peak.beside is :nothing
+        }
       }
     }
   } by {
@@ -74,7 +96,10 @@ pub fn find(readings: [Observation]) -> List<Peak> {
     if is_top(readings, top) { is_top(in_order, top) }
   }
 
-  prove every top in in_order { is_wobble(in_order, top) == is_wobble(readings, top) } by {
+  prove every top in in_order {
+    is_beside_higher(in_order, top) == is_beside_higher(readings, top)
+      and is_beside_a_wave(in_order, top) == is_beside_a_wave(readings, top)
+  } by {
     wobbles_in_any_order(in_order, readings, top)
     wobbles_in_any_order(readings, in_order, top)
   }
@@ -122,6 +147,10 @@ fn find_in_order(readings: [Observation]) -> List<Peak> {
       }
     }
 
+    invariant if is_in_order(readings) {
+      every peak in found { peak.top.at <= readings[i - 1].at }
+    }
+
     if peak_at(readings, i) is some(peak) { found.push(peak) }
   }
 
@@ -144,7 +173,7 @@ fn peak_at(readings: [Observation], index: Int) -> Peak? {
 
   held_until = readings[index + still_at_top].at
   is_topped = later.any(reading => reading.level > top.level)
-  Peak { rise, top, held_until, fall, is_topped, is_ripple: is_ripple(readings, index) }
+  Peak { rise, top, held_until, fall, is_topped, beside: beside(readings, index) }
 }
 
 // A peak stands by itself if the water dips this far between it and any higher reading.
@@ -155,27 +184,46 @@ const longest_gap = 48h
 
 // Of two tops at the same height with no real dip between them, the second is the ripple. Being as
 // high only counts for a reading that the water rose to, since no other can be a top.
-fn is_ripple(readings: [Observation], index: Size) -> Bool {
+fn beside(readings: [Observation], index: Size) -> Beside {
   require index < readings.size
 
-  claim if is_in_order(readings) { result == is_wobble(readings, readings[index]) }
+  claim if is_in_order(readings) { is_what_is_beside(result, readings, readings[index]) }
 
   top = readings[index]
   dip = top.level - real_dip
   for i in reverse 0..index {
     earlier = readings[i]
     if earlier.level <= dip or readings[i + 1].at - earlier.at > longest_gap { break }
-    if earlier.level > top.level { return true }
-    if earlier.level == top.level and i > 0 and readings[i - 1].level < top.level { return true }
+    if earlier.level > top.level { return :wave }
+    if earlier.level == top.level and i > 0 and readings[i - 1].level < top.level { return :wave }
   }
 
+  var highest = index
   for i in index + 1..readings.size {
+    invariant index <= highest < i and readings[highest].level >= top.level
+    invariant every k in index..i { readings[k].level <= readings[highest].level }
+    invariant every k in index + 1..i {
+      readings[k].level > dip and readings[k].at - readings[k - 1].at <= longest_gap
+    }
+
+    invariant every k in index..i {
+      if readings[k].level > top.level {
+        every j in k..i { readings[j].level >= readings[k].level }
+      }
+    }
+
     later = readings[i]
     if later.level <= dip or later.at - readings[i - 1].at > longest_gap { break }
-    if later.level > top.level { return true }
+    if later.level >= readings[highest].level {
+      highest = i
+    } else if readings[highest].level > top.level {
+      return :wave
+    }
   }
 
-  false
+  reached = readings[highest].level
+  if reached == top.level { return :nothing }
+  if readings[highest..].any(it => it.level < reached) { :wave } else { :rising_water }
 }
 
 // The rest is never run. It says what the claims above mean, and is kept apart from the code so
@@ -228,15 +276,37 @@ pub spec fn is_soon_followed(readings: [Observation], reading: Observation) -> B
   any next in readings { next.at > reading.at and next.at - reading.at <= 48h }
 }
 
-// With no dip or gap between them, there's higher water before or after `top`, or the river had
-// already risen to the same height.
-pub spec fn is_wobble(readings: [Observation], top: Observation) -> Bool {
+// With no dip or gap between them, `other` is higher than `top`, or the river had already risen to
+// the same height there.
+pub spec fn outdoes(readings: [Observation], other: Observation, top: Observation) -> Bool {
+  has_no_dip(readings, other, top)
+    and has_no_gap(readings, other, top)
+    and (other.level > top.level
+      or (other.level == top.level and other.at < top.at and was_risen_to(readings, other)))
+}
+
+pub spec fn is_beside_higher(readings: [Observation], top: Observation) -> Bool {
+  any other in readings { outdoes(readings, other, top) }
+}
+
+// Some such water came before `top`, or has been followed by a lower reading.
+pub spec fn is_beside_a_wave(readings: [Observation], top: Observation) -> Bool {
   any other in readings {
-    has_no_dip(readings, other, top)
-      and has_no_gap(readings, other, top)
-      and (other.level > top.level
-        or (other.level == top.level and other.at < top.at and was_risen_to(readings, other)))
+    outdoes(readings, other, top)
+      and (other.at < top.at or any it in readings { is_lower_after(it, other) })
   }
+}
+
+pub spec fn is_what_is_beside(found: Beside, readings: [Observation], top: Observation) -> Bool {
+  (found is not :nothing) == is_beside_higher(readings, top)
+    and (found is :wave) == is_beside_a_wave(readings, top)
+}
+
+// Any higher water makes a ripple of a top that's over 50 cm under the danger mark. It takes a wave
+// to make one of any other.
+pub spec fn is_wobble(readings: [Observation], top: Observation, danger_mark: Level) -> Bool {
+  is_beside_a_wave(readings, top)
+    or (danger_mark - top.level > 0.50 and is_beside_higher(readings, top))
 }
 
 // The reading just before this one is lower.
@@ -253,11 +323,11 @@ pub spec fn is_true_of(peak: Peak, readings: [Observation]) -> Bool {
     and (any it in readings { it.at == peak.held_until })
     and (every it in readings { not (peak.held_until < it.at < peak.fall.at) })
     and peak.is_topped == (any it in readings { it.at > peak.top.at and it.level > peak.top.level })
-    and peak.is_ripple == is_wobble(readings, peak.top)
+    and is_what_is_beside(peak.beside, readings, peak.top)
 }
 
 // No reading is higher than `crest`, and there's a lower one before it and another after it.
-pub spec fn is_highest_water(readings: [Observation], crest: Observation) -> Bool {
+spec fn is_highest_water(readings: [Observation], crest: Observation) -> Bool {
   (every it in readings { it.level <= crest.level })
     and (any it in readings { is_lower_before(it, crest) })
     and (any it in readings { is_lower_after(it, crest) })
@@ -292,14 +362,15 @@ spec fn is_lower_before(other: Observation, top: Observation) -> Bool {
   other.level < top.level and other.at < top.at
 }
 
-spec fn is_lower_after(other: Observation, top: Observation) -> Bool {
+pub spec fn is_lower_after(other: Observation, top: Observation) -> Bool {
   other.level < top.level and other.at > top.at
 }
 
 proof fn wobbles_in_any_order(readings: [Observation], shuffled: [Observation], top: Observation) {
   require (every it in readings { shuffled.has(it) }) and every it in shuffled { readings.has(it) }
 
-  claim if is_wobble(readings, top) { is_wobble(shuffled, top) }
+  claim if is_beside_higher(readings, top) { is_beside_higher(shuffled, top) }
+  claim if is_beside_a_wave(readings, top) { is_beside_a_wave(shuffled, top) }
 
   prove every it in readings {
     if is_soon_followed(readings, it) { is_soon_followed(shuffled, it) }
@@ -315,14 +386,14 @@ proof fn wobbles_in_any_order(readings: [Observation], shuffled: [Observation], 
 }
 
 // All of the readings make one spell.
-pub proof fn highest_water_has_a_top(readings: [Observation], crest: Observation) {
+proof fn highest_water_has_a_top(readings: [Observation], crest: Observation) {
   require have_own_times(readings) and readings.has(crest) and is_highest_water(readings, crest)
 
   claim any top in readings {
     top.level == crest.level
       and top.at <= crest.at
       and is_top(readings, top)
-      and not is_wobble(readings, top)
+      and not is_beside_higher(readings, top)
   }
 
   first = readings.min_by(it => it.at) else never
@@ -336,7 +407,7 @@ proof fn spell_has_a_top(readings: [Observation], spell: Spell, crest: Observati
   require is_highest_of_spell(readings, spell, crest)
 
   claim any top in readings {
-    stands_for(top, crest, spell) and is_top(readings, top) and not is_wobble(readings, top)
+    stands_for(top, crest, spell) and is_top(readings, top) and not is_beside_higher(readings, top)
   }
 
   low = readings.first_where(it => spell.first <= it.at and is_lower_before(it, crest)) else never
@@ -381,5 +452,5 @@ proof fn spell_has_a_top(readings: [Observation], spell: Spell, crest: Observati
     }
   }
 
-  prove not is_wobble(readings, top)
+  prove not is_beside_higher(readings, top)
 }

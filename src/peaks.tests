@@ -1,4 +1,5 @@
-import ../share/units { Metres }
+// A danger mark that none of these tests' levels is near.
+const far_above: Level = 10.00
 
 pub fn hour(number: Int) -> Moment { Moment.from_seconds(1_800_000_000) + 1h * number }
 
@@ -38,21 +39,37 @@ test "a peak is topped only by a higher reading that comes after it" {
 test "a peak is a ripple if higher water adjoins it with no dip of 10 cm between" {
   rising: List<(Int, Int)> = [(0, 100), (1, 120), (2, 111), (3, 150), (4, 148), (5, 150)]
   found = find(readings_of(rising + [(6, 140), (7, 149), (8, 130), (9, 140), (10, 120)]))
-  expect found.map(peak => peak.is_ripple) == [true, false, true, true, false]
+  expect found.map(peak => peak.is_ripple(far_above)) == [true, false, true, true, false]
 }
 
 test "however small it is, a peak with no higher water beside it is no ripple" {
-  expect find(readings_of([(0, 100), (1, 101), (2, 100)])).map(peak => peak.is_ripple) == [false]
+  expect find(readings_of([(0, 100), (1, 101), (2, 100)])).map(peak => peak.is_ripple(far_above))
+    == [false]
 }
 
 test "a crest isn't lost because the gauge's first readings were as high" {
   start: List<(Int, Int)> = each([(1, 150)], [(0, 150), (1, 150)])
   found = find(readings_of(start + [(2, 145), (3, 150), (4, 100)]))
-  expect found.map(peak => (peak.top.at, peak.is_ripple)) == [(hour(3), false)]
+  expect found.map(peak => (peak.top.at, peak.is_ripple(far_above))) == [(hour(3), false)]
 }
 
-fn real_peak_times(levels: [(Int, Int)]) -> List<Moment> {
-  find(readings_of(levels)).filter(it => not it.is_ripple).map(it => it.top.at)
+fn real_peak_times(levels: [(Int, Int)], danger_mark: Level = far_above) -> List<Moment> {
+  find(readings_of(levels)).filter(it => not it.is_ripple(danger_mark)).map(it => it.top.at)
+}
+
+test "near danger, later water only makes a ripple once a lower reading has followed it" {
+  wobble: List<(Int, Int)> = [(0, 100), (1, 150), (2, 145), (3, 151)]
+  danger_mark: Level = each(2.00, 1.50, 1.00)
+  expect real_peak_times(wobble, danger_mark: 2.01).is_empty()
+  expect real_peak_times(wobble, danger_mark: danger_mark) == [hour(1)]
+  expect real_peak_times(wobble + [(4, 151), (5, 190)], danger_mark: danger_mark) == [hour(1)]
+  expect real_peak_times(wobble + [(4, 160), (5, 159)], danger_mark: danger_mark) == [hour(4)]
+  expect real_peak_times(wobble + [(4, 150), (5, 190)], danger_mark: danger_mark) == [hour(3)]
+  expect real_peak_times(wobble + [(each(4, 99), 100)], danger_mark: danger_mark) == [hour(3)]
+}
+
+test "near danger, earlier water still makes a ripple at once" {
+  expect real_peak_times([(0, 151), (1, 145), (2, 150), (3, 145)], danger_mark: 1.50).is_empty()
 }
 
 test "a gap of over 48 hours counts as a dip, on either side of a top" {
@@ -118,8 +135,9 @@ test "whatever was read beyond a long silence, it hides no peak" (
   spell = timed(steps, 0)
   (last, _) = spell.last() else return
   beyond = timed(before, 49).map(((at, cm)) => (-at, cm)) + timed(after, last + 49)
-  found = find(readings_of(spell + beyond)).filter(it => not it.is_ripple).map(it => it.top)
-  for peak in find(readings_of(spell)).filter(it => not it.is_ripple) {
+  found =
+    find(readings_of(spell + beyond)).filter(it => not it.is_ripple(far_above)).map(it => it.top)
+  for peak in find(readings_of(spell)).filter(it => not it.is_ripple(far_above)) {
     // The spell's first reading may turn out to be a top, of which this one is then a ripple.
     expect found.has(peak.top) or found.has(Observation { ..peak.top, at: hour(0) })
   }
