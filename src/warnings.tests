@@ -210,3 +210,26 @@ test "it only stays if its top is within 50 cm of the danger mark" {
     }
   })
 }
+
+// Chilmari's peak fits Noonkhawa's second and lower top, so Bahadurabad still awaits the first.
+test "a flood's warning stays when rising water makes a ripple of a low peak behind it" {
+  play(() => {
+    officer = signed_in("admin")
+    river = list_jamuna(officer)
+    report_all(officer, river.noonkhawa, [
+      (16, 25.30), (14, 25.70), (11, 25.30), (9, 25.40), (8, 25.38),
+    ])
+    report_all(officer, river.chilmari, [(3, 22.40), (1, 22.60), (0, 22.45)])
+    report_all(officer, river.bahadurabad, [(0, 18.00)])
+    both: List<Text> = [
+      "Peak expected today at 23:00",
+      "in 8 h, from Noonkhawa",
+      "about 18.70 m, 35 cm below the danger mark",
+      "Another tomorrow at 04:00, from Chilmari",
+      "about 18.40 m, 65 cm below the danger mark",
+    ]
+    expect outlook(3) == both
+    report_all(officer, river.noonkhawa, [(0, 25.41)])
+    expect outlook(3) == both
+  })
+}
