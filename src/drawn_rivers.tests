@@ -1,50 +1,56 @@
 // What has to hold of the board's warnings whatever is read. The levels are drawn from either side
-// of 50 cm under the danger mark, and close enough together to make ripples and small dips.
-import ../share/units { Level, Metres }
+// of 50 cm under the danger mark, and make ripples, small dips and real ones.
+import ../share/units { Level }
 import ./board { Arrival, river_at }
 import ./peaks { hour }
 import ./state { Gauge, Reading, State }
 
 const danger_mark: Level = 20.00
+const levels: [Level] = [19.20, 19.39, 19.40, 19.41, 19.49, 19.50, 19.51, 19.60]
 const downstream = [0h, 8h, 22h, 25h]
 
-type Place = Int where 0 <= it <= 2
-type Pause = Int where 1 <= it <= 5
-type Height = Int where 0 <= it <= 24
+type Pause = Int where 1 <= it <= 4
+type Height = Int where 0 <= it <= 7
 
 // A reading, and the hours since its gauge's last.
 data Step { pause: Pause, height: Height }
 
-type Steps = List<Step> where it.size <= 8
+// Each gauge's readings begin when the top one's first would reach it. The lowest is never read.
+data Drawn { top: [Step; 8], second: [Step; 5], third: [Step; 3] }
 
-// The lowest gauge is never read.
-data Drawn { top: Steps, second: Steps, third: Steps }
-
-const now = hour(41)
+// Every reading is from before this, and a warning from the first few hours may be a day overdue.
+const now = hour(35)
 
 fn save(edit db: State, place: Int, at: Moment, level: Level) {
-  db.readings.insert(("{place}", at), Reading { level, reporter_id: "amina" })
+  db.readings.put(("{place}", at), Reading { level, reporter_id: "amina" })
 }
 
-fn saved(drawn: Drawn) -> State {
+fn saved(readings: [List<Step>]) -> State {
   var db = State {}
-  for place, steps in [drawn.top, drawn.second, drawn.third, []] {
+  for place, travel in downstream {
     db.gauges.insert("{place}", Gauge {
       name: "Gauge {place}",
       district: "Kurigram",
       danger_mark,
       fresh_hours: 6,
-      downstream: downstream[place],
+      downstream: travel,
     })
+  }
 
-    var at = hour(0)
+  for place, steps in readings {
+    var at = hour(0) + downstream[place]
     for step in steps {
       at += 1h * step.pause
-      save(edit db, place, at, 19.38 + Metres.units(step.height))
+      save(edit db, place, at, levels[step.height])
     }
   }
 
   db
+}
+
+// The river as it is with each number of the top gauge's readings.
+fn rivers(drawn: Drawn) -> List<State> {
+  List.filled_by(drawn.top.size, i => saved([drawn.top[..=i], drawn.second, drawn.third]))
 }
 
 // The peaks that each gauge is warned of, from the top of the river down.
@@ -56,21 +62,20 @@ fn has_warning(arrivals: [Arrival], warning: Arrival) -> Bool {
   arrivals.any(it => it.from_id == warning.from_id and it.peak == warning.peak)
 }
 
-test "no warning from near danger is lost because its gauge reads higher" (
-  drawn: Drawn,
-  source: Place,
-  rises: List<Height>,
-) {
-  var db = saved(drawn)
-  before = warnings(db)
-  var level = river_at(db, now).stations[source].status.latest?.level else return
-  for i, rise in rises[..min(rises.size, 3)] {
-    level += Metres.units(rise)
-    save(edit db, source, now - 30m + 1m * i, level)
-    for place, arrivals in warnings(db) {
-      for it in before[place] {
-        if it.from_id == "{source}" and danger_mark - it.peak.level <= 0.50 {
-          expect has_warning(arrivals, it)
+test "no warning from near danger is lost because its gauge reads higher" (drawn: Drawn) {
+  for db in rivers(drawn) {
+    before = warnings(db)
+    for source, station in river_at(db, now).stations {
+      latest = station.status.latest else continue
+      at_stake = before.map(arrivals => arrivals.filter(it => {
+        it.from_id == station.id and danger_mark - it.peak.level <= 0.50
+      }))
+
+      for level in levels.filter(it => it >= latest.level) {
+        var risen = copy db
+        save(edit risen, source, now, level)
+        for place, arrivals in warnings(risen) {
+          expect at_stake[place].all(it => has_warning(arrivals, it))
         }
       }
     }
