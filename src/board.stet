@@ -130,8 +130,14 @@ fn post_of(db: State, id: Str, gauge: Gauge, now: Moment) -> Post {
   claim is_post_of(result, db, id, gauge, now)
 
   readings = db.observations(id, since: now - searched)
-  found = peaks.find(readings).filter(it => not it.is_ripple(gauge.danger_mark))
-  Post { downstream: gauge.downstream, readings, peaks: found }
+  found = peaks.find(readings)
+  Post {
+    downstream: gauge.downstream,
+    danger_mark: gauge.danger_mark,
+    readings,
+    peaks: found.filter(it => not it.is_ripple(gauge.danger_mark)),
+    overtaken: found.filter(it => it.beside is :rising_water),
+  }
 }
 
 fn arrivals_at(
@@ -230,6 +236,7 @@ spec fn are_peaks_of(found: [Peak], readings: [Observation], danger_mark: Level)
 
 spec fn is_post_of(post: Post, db: State, id: Str, gauge: Gauge, now: Moment) -> Bool {
   post.downstream == gauge.downstream
+    and post.danger_mark == gauge.danger_mark
     and post.readings == fortnight(db, id, now)
     and db.are_readings_since(fortnight(db, id, now), id, now - 24h * 14)
     and are_peaks_of(post.peaks, fortnight(db, id, now), gauge.danger_mark)

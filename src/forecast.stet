@@ -1,9 +1,16 @@
 // Projecting each peak down the river.
-import ../share/units { Metres, Observation }
+import ../share/units { Level, Metres, Observation }
 import ./peaks { Peak }
 
-// What the forecast needs to know about a gauge. `downstream` is as in state.Gauge.
-pub data Post { downstream: Duration, readings: List<Observation>, peaks: List<Peak> }
+// What the forecast needs to know about a gauge. `downstream` is as in state.Gauge. `overtaken` has
+// the tops that rising water is behind, whether or not that has made them ripples.
+pub data Post {
+  downstream: Duration,
+  danger_mark: Level,
+  readings: List<Observation>,
+  peaks: List<Peak>,
+  overtaken: List<Peak>,
+}
 
 // A peak that was seen at the post `source`, and when it should reach a post below.
 pub data Projection { source: Size, peak: Peak, expected_at: Moment }
@@ -113,16 +120,26 @@ fn is_seen_lower_down(posts: [Post], source: Size, peak: Peak, target: Size) -> 
 
   claim result == has_been_sighted(posts, source, peak, target)
 
-  siblings = neighbors(peak, posts[source].peaks)
+  origin = posts[source]
+  siblings = neighbors(peak, origin.peaks)
+
+  // A lower gauge's peak that fit a low top mustn't be taken for a flood's just because the river
+  // has risen over that top.
+  overtaken: [Peak] = if peak.is_near_danger_or_above(origin.danger_mark) {
+    origin.overtaken
+  } else {
+    []
+  }
+
   for between in source + 1..=target {
     invariant every above in source + 1..between {
       not is_ended_at(posts, source, peak, above, target)
     }
 
     post = posts[between]
-    travel = post.downstream - posts[source].downstream
+    travel = post.downstream - origin.downstream
     if between == target { return ends_its_own_wait(post, peak, travel, siblings) }
-    if takes_over(post, peak, travel, siblings) { return true }
+    if takes_over(post, peak, travel, siblings, overtaken) { return true }
   }
 
   false
@@ -141,9 +158,19 @@ fn ends_its_own_wait(post: Post, upper: Peak, travel: Duration, siblings: [Peak]
 }
 
 // Whether those further down should go by this gauge's peak in place of `upper`.
-fn takes_over(post: Post, upper: Peak, travel: Duration, siblings: [Peak]) -> Bool {
+fn takes_over(
+  post: Post,
+  upper: Peak,
+  travel: Duration,
+  siblings: [Peak],
+  overtaken: [Peak],
+) -> Bool {
   if not post.peaks.any(own => shows_it_has_passed(upper, own, travel, siblings)) { return false }
-  if not post.peaks.any(own => is_same_peak(upper, own, travel, siblings)) { return false }
+  has_seen_it = post.peaks.any(own => {
+    is_same_peak(upper, own, travel, siblings) and not is_later_wave(upper, own, travel, overtaken)
+  })
+
+  if not has_seen_it { return false }
 
   // After a silence, a gauge's first reading can look like a crest that has long gone by. So one
   // that wasn't watching has to have seen the peak pass early.
@@ -284,7 +311,8 @@ pub spec fn has_receded(post: Post, top: Observation, due: Moment) -> Bool {
 }
 
 // The peak has passed `between`. If that's the target, it has receded. Any other has to have seen
-// the peak, and its late peaks only count if it was watching.
+// the peak, and its late peaks only count if it was watching. If the peak was near danger or above,
+// nor do those that fit an overtaken top better.
 pub spec fn is_ended_at(posts: [Post], source: Int, peak: Peak, between: Int, target: Int) -> Bool {
   require 0 <= source <= between < posts.size
 
@@ -297,9 +325,14 @@ pub spec fn is_ended_at(posts: [Post], source: Int, peak: Peak, between: Int, ta
   }
 
   was_watching = was_watching_at(post, due)
+  is_high = posts[source].danger_mark - peak.top.level <= 0.50
   (any lower in post.peaks {
     has_passed(lower, peak, travel, siblings) and (was_watching or lower.top.at <= due)
-  }) and any lower in post.peaks { is_sighting(lower, peak, travel, siblings) }
+  })
+    and any lower in post.peaks {
+      is_sighting(lower, peak, travel, siblings)
+        and not (is_high and came_after(lower, peak, travel, posts[source].overtaken))
+    }
 }
 
 pub spec fn has_been_sighted(posts: [Post], source: Int, peak: Peak, target: Int) -> Bool {

@@ -15,8 +15,12 @@ fn written(projections: [Projection]) -> Text {
 const one_peak = [(7, 100), (10, 150), (13, 140)]
 
 fn post(downstream: Duration, levels: [(Int, Int)]) -> Post {
-  readings = readings_of(levels)
-  Post { downstream, readings, peaks: peaks.find(readings) }
+  with_every_peak(downstream, readings_of(levels))
+}
+
+// This takes even a ripple for a peak.
+fn with_every_peak(downstream: Duration, readings: [Observation]) -> Post {
+  Post { downstream, danger_mark: 10.00, readings, peaks: peaks.find(readings), overtaken: [] }
 }
 
 test "a peak is expected at each gauge below, counting from when it was observed" {
@@ -191,7 +195,7 @@ fn restless(downstream: Duration) -> Post {
     level: Metres.units(100 + 30 * (minute % 2)),
   })
 
-  Post { downstream, readings, peaks: peaks.find(readings) }
+  with_every_peak(downstream, readings)
 }
 
 // This fails by running out of steps. The board is worked out again for each visitor.
