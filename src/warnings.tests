@@ -233,3 +233,42 @@ test "a flood's warning stays when rising water makes a ripple of a low peak beh
     expect outlook(3) == both
   })
 }
+
+// Noonkhawa's crest is due at Chilmari in 2 hours, and the water there has just dipped.
+fn dip_from_22_10_to(level: Level) {
+  officer = signed_in("admin")
+  river = list_jamuna(officer)
+  report_all(officer, river.noonkhawa, [(10, 26.40), (6, 27.00), (0, 26.70)])
+  report_all(officer, river.chilmari, [(4, 22.00), (2, 22.10), (1, level)])
+  report_all(officer, river.bahadurabad, [(0, 18.00)])
+}
+
+const chilmaris_dip: List<Text> = [
+  "Peak expected tomorrow at 03:00",
+  "in 12 h, from Chilmari",
+  "about 18.00 m, 1.05 m below the danger mark",
+]
+
+test "while a gauge keeps its warning through a small dip, those below are told of both peaks" {
+  play(() => {
+    dip_from_22_10_to(each(22.09, 22.01))
+    expect outlook(2) == [
+      "Peak expected today at 17:00",
+      "in 2 h, from Noonkhawa",
+      "about 24.20 m, 95 cm above the danger mark",
+    ]
+    expect outlook(3)
+      == chilmaris_dip + [
+        "Another tomorrow at 07:00, from Noonkhawa",
+        "about 20.00 m, 95 cm above the danger mark",
+      ]
+  })
+}
+
+test "a fall of 10 cm ends a gauge's own wait, and those below go by its peak" {
+  play(() => {
+    dip_from_22_10_to(22.00)
+    expect outlook(2) == ["Peaked today at 13:00", "at 22.10 m"]
+    expect outlook(3) == chilmaris_dip
+  })
+}
