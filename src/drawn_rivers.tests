@@ -81,3 +81,15 @@ test "no warning from near danger is lost because its gauge reads higher" (drawn
     }
   }
 }
+
+test "whatever a gauge is warned of, so is the next, unless that has peaked since" (drawn: Drawn) {
+  for db in rivers(drawn) {
+    stations = river_at(db, now).stations
+    for i in 1..stations.size {
+      for it in stations[i - 1].arrivals {
+        has_peaked = stations[i].peaks.any(own => own.at > it.peak.at)
+        expect has_peaked or has_warning(stations[i].arrivals, it)
+      }
+    }
+  }
+}

@@ -409,6 +409,19 @@ spec fn has_two_peaks_on_the_way(posts: [Post], source: Int, since: Moment, targ
   }
 }
 
+// While a gauge is warned of a peak, so is each one further down. Only a later peak below that gauge
+// can make it otherwise, and nothing that was read there or above it can.
+pub proof fn a_warning_goes_on_down(posts: [Post], middle: Size, target: Size, now: Moment) {
+  require middle < target < posts.size and go_downstream(posts)
+
+  claim every kept in project(posts, middle, now) {
+    (any it in project(posts, target, now) { it.source == kept.source and it.peak == kept.peak })
+      or any lower in middle + 1..=target {
+        any own in posts[lower].peaks { own.top.at > kept.peak.top.at }
+      }
+  }
+}
+
 // Following a peak from one sighting to the next ends with one that nothing has taken over.
 proof fn has_last_sighting(posts: [Post], source: Size, seen: Peak, target: Size) {
   require source <= target < posts.size and posts[source].peaks.has(seen) and go_downstream(posts)
