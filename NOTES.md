@@ -33,6 +33,7 @@ Who may do what:
 18. A gauge is called rising or falling only if its own readings show that, by 3 cm or more.
 19. Whether a gauge is rising or falling changes no peak, no estimate and no gauge's place on the call list.
 20. A warning from a peak that was near danger or above is never lost just because its gauge later reads higher.
+21. A gauge's peak never ends a warning further down while that gauge still has the same warning itself.
 
 ## Other rules
 Readings:
@@ -61,7 +62,7 @@ Peaks:
 - A flat top is one peak, which is dated from its first reading. Peaks are looked for in the last 14 days.
 - A peak has passed a lower gauge once that has had a peak of its own, and hasn't read higher since. Its own doesn't count if it came in under half the usual time, or if it came early and an earlier peak fits it at least as well. A flat top goes by its first reading here too.
 - That ends the gauge's own wait only once it has since read at least 10 cm under its top, or has read under it at or after the time that the awaited peak was due.
-- The gauges further down go by that gauge's sighting however little it has fallen, unless it missed the peak. It did if it has only seen later waves: any that came over a day late, that came late and fit a later peak better, or that came late when the gauge wasn't watching. Those further down then list both, as they do for two peaks that merge on the way.
+- Until its own readings end that wait, the gauges further down keep the warning too, and list both peaks. After that they go by its sighting, unless it missed the peak. It did if it has only seen later waves: any that came over a day late, that came late and fit a later peak better, or that came late when the gauge wasn't watching. Those further down then list both, as they do for two peaks that merge on the way.
 - For a peak that was near danger or above, a low top behind it still counts as such a later peak while the water that made it a ripple hasn't fallen. That keeps rule 20.
 - A gauge was watching for a peak if it has a reading within 6 hours of when that was due there, before or after. Exactly 6 hours is within. A peak that it saw early counts whether it was watching or not. But if a gauge that wasn't watching has since topped its early peak, those further down keep the first warning too.
 - A peak that was seen to pass comes back if the river there rises over it, until the higher water has peaked. It's then listed twice further down. A second warning is better than none.

@@ -148,15 +148,8 @@ pub proof fn a_warning_lasts(
       a_peak_is_saved(db, id, readings, since, seen)
     }
 
-    prove not may_end(
-      db,
-      river.as_of,
-      id,
-      gauge,
-      lower_id,
-      crest.at,
-      gauge.downstream - upper.downstream,
-    )
+    travel = gauge.downstream - upper.downstream
+    prove not may_end(db, river.as_of, id, gauge, lower_id, crest.at, travel)
   }
 
   prove forecast.is_on_its_way(posts, source, peak, target, river.as_of)
@@ -253,8 +246,8 @@ spec fn is_real_peak(readings: [Observation], top: Observation, danger_mark: Lev
 }
 
 // Whether the gauge `id` may end the warning at `warned_id`, of a peak that left at `start` and
-// takes `travel` to reach `id`. The warned gauge itself has to show more than a wave on its scale.
-// One on the way has to have been watching, or to have seen the peak early.
+// takes `travel` to reach `id`. It has to show more than a wave on its scale. One on the way also
+// has to have been watching, or to have seen the peak early.
 spec fn may_end(
   db: State,
   now: Moment,
@@ -265,18 +258,22 @@ spec fn may_end(
   travel: Duration,
 ) -> Bool {
   if not has_crested_since(db, id, start, travel) { return false }
-  if id == warned_id { return shows_a_real_fall(db, id, start, start + travel) }
+  if not shows_a_real_fall(db, id, start, travel) { return false }
+  if id == warned_id { return true }
   was_read_around(db, id, start + travel) or has_peaked_early(db, now, id, gauge, start, travel)
 }
 
-// The readings since `start` show a fall of 10 cm, or any fall in one that's from `due` or later.
-spec fn shows_a_real_fall(db: State, id: Str, start: Moment, due: Moment) -> Bool {
+// From half of `travel` after `start`, the readings show a fall of 10 cm, or any fall once all of
+// it has passed.
+spec fn shows_a_real_fall(db: State, id: Str, start: Moment, travel: Duration) -> Bool {
   any high: Observation {
     any low: Observation {
       db.has_reading(id, high)
         and db.has_reading(id, low)
-        and start <= high.at < low.at
-        and (high.level - low.level >= 0.10 or (low.at >= due and low.level < high.level))
+        and (high.at - start) * 2 >= travel
+        and high.at < low.at
+        and (high.level - low.level >= 0.10
+          or (low.at >= start + travel and low.level < high.level))
     }
   }
 }

@@ -138,14 +138,14 @@ fn is_seen_lower_down(posts: [Post], source: Size, peak: Peak, target: Size) -> 
 
     post = posts[between]
     travel = post.downstream - origin.downstream
-    if between == target { return ends_its_own_wait(post, peak, travel, siblings) }
-    if takes_over(post, peak, travel, siblings, overtaken) { return true }
+    if not ends_its_own_wait(post, peak, travel, siblings) { continue }
+    if between == target or takes_over(post, peak, travel, siblings, overtaken) { return true }
   }
 
   false
 }
 
-// A gauge keeps its own warning through a small dip, until the peak is due.
+// A gauge keeps its own warning through a small dip until the peak is due, and so do those below.
 fn ends_its_own_wait(post: Post, upper: Peak, travel: Duration, siblings: [Peak]) -> Bool {
   due = upper.top.at + travel
   post.peaks.any(own => {
@@ -157,7 +157,8 @@ fn ends_its_own_wait(post: Post, upper: Peak, travel: Duration, siblings: [Peak]
   })
 }
 
-// Whether those further down should go by this gauge's peak in place of `upper`.
+// Whether those further down should go by this gauge's peak in place of `upper`, now that its own
+// wait has ended.
 fn takes_over(
   post: Post,
   upper: Peak,
@@ -165,7 +166,6 @@ fn takes_over(
   siblings: [Peak],
   overtaken: [Peak],
 ) -> Bool {
-  if not post.peaks.any(own => shows_it_has_passed(upper, own, travel, siblings)) { return false }
   has_seen_it = post.peaks.any(own => {
     is_same_peak(upper, own, travel, siblings) and not is_later_wave(upper, own, travel, overtaken)
   })
@@ -310,19 +310,19 @@ pub spec fn has_receded(post: Post, top: Observation, due: Moment) -> Bool {
   }
 }
 
-// The peak has passed `between`. If that's the target, it has receded. Any other has to have seen
-// the peak, and its late peaks only count if it was watching. If the peak was near danger or above,
-// nor do those that fit an overtaken top better.
+// The peak has passed `between`, and the water there has receded. Unless that's the target, it also
+// has to have seen the peak. Its late peaks only count for that if it was watching and, for a peak
+// near danger or above, if no overtaken top fits them better.
 pub spec fn is_ended_at(posts: [Post], source: Int, peak: Peak, between: Int, target: Int) -> Bool {
   require 0 <= source <= between < posts.size
 
   (travel, siblings) = (travel_between(posts, source, between), posts[source].peaks)
   (post, due) = (posts[between], peak.top.at + travel)
-  if between == target {
-    return any own in post.peaks {
-      has_passed(own, peak, travel, siblings) and has_receded(post, own.top, due)
-    }
+  is_own_wait_over = any own in post.peaks {
+    has_passed(own, peak, travel, siblings) and has_receded(post, own.top, due)
   }
+
+  if between == target or not is_own_wait_over { return is_own_wait_over }
 
   was_watching = was_watching_at(post, due)
   is_high = posts[source].danger_mark - peak.top.level <= 0.50
@@ -409,8 +409,8 @@ spec fn has_two_peaks_on_the_way(posts: [Post], source: Int, since: Moment, targ
   }
 }
 
-// While a gauge is warned of a peak, so is each one further down. Only a later peak below that gauge
-// can make it otherwise, and nothing that was read there or above it can.
+// While a gauge is warned of a peak, so is each one further down. Only a later peak below that
+// gauge can make it otherwise, and nothing that was read there or above it can.
 pub proof fn a_warning_goes_on_down(posts: [Post], middle: Size, target: Size, now: Moment) {
   require middle < target < posts.size and go_downstream(posts)
 

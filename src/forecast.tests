@@ -45,14 +45,14 @@ test "a peak that came much too early, or a ripple, doesn't cancel the warning" 
   expect expected([(14, 100), (15, 110), (16, 109), (17, 150)], 17) == ["", "0@18", "1@29 0@32"]
 }
 
-test "a gauge keeps its warning through a small dip, while those below go by its peak" {
-  expect expected([(12, 100), (15, 150), (16, 149), (17, 141)], 17) == ["", "0@18", "1@29"]
+test "a gauge keeps its warning through a small dip, and those below list both" {
+  expect expected([(12, 100), (15, 150), (16, 149), (17, 141)], 17) == ["", "0@18", "1@29 0@32"]
   expect expected([(12, 100), (15, 150), (16, 149), (17, 140)], 17) == ["", "", "1@29"]
 }
 
 test "once the peak is due, only a reading under the top ends the wait, and that stays ended" {
   dipped: List<(Int, Int)> = [(12, 100), (15, 150), (16, 149)]
-  expect expected(dipped + [(18, 150)], 18) == ["", "0@18", "1@29"]
+  expect expected(dipped + [(18, 150)], 18) == ["", "0@18", "1@29 0@32"]
   expect expected(dipped + [(18, 149), (19, 150)], 19) == ["", "", "1@29"]
 }
 
