@@ -6,7 +6,7 @@ import server/scenarios { TestClient, anonymous, move_clock, wait }
 import ../share/units { Level, Metres }
 import ./account { signed_in }
 import ./board
-import ./gauges { add_below, described }
+import ./gauges { add_below, described, list_jamuna }
 import ./main { play }
 import ./readings { report_all, scene_start, withdrawal }
 import ./volunteers { volunteer_at }
@@ -256,5 +256,39 @@ test "the headline stops saying that the river is falling once a gauge is unknow
     move_clock(1h)
     wait(11s)
     expect headline(tab) == no_peak
+  })
+}
+
+test "water that has turned and is rising fast isn't called falling, in its line or the headline" {
+  play(() => {
+    officer = signed_in("admin")
+    river = list_jamuna(officer)
+    report_all(officer, river.noonkhawa, [(3, 26.00), (2, 25.20), (1, 25.55), (0, 25.95)])
+    report_all(officer, river.chilmari, [(3, 22.50), (0, 22.40)])
+    report_all(officer, river.bahadurabad, [(3, 18.00), (0, 17.90)])
+    tab = open_tab("/")
+    expect lines(tab)[0] == "Rising: up 75 cm since today at 13:00"
+    expect headline(tab) == no_peak
+
+    move_clock(6h)
+    wait(11s)
+    expect tab.texts(css(".station .condition")) == ["Unknown", "Unknown", "Unknown"]
+    expect lines(tab) == ["Rising: up 75 cm since today at 13:00"]
+  })
+}
+
+test "it takes 10 cm over the lowest reading between, and goes by the latest such one" {
+  (first, last, line): (Level, Level, Str) = each(
+    (25.50, 25.30, "Rising: up 10 cm since today at 14:00"),
+    (25.30, 25.30, "Rising: up 10 cm since today at 14:00"),
+    (25.28, 25.30, "Rising: up 10 cm since today at 14:00"),
+    (25.27, 25.30, "Rising: up 3 cm since today at 12:00"),
+    (25.25, 25.30, "Rising: up 5 cm since today at 12:00"),
+    (25.50, 25.29, "Falling: down 21 cm since today at 12:00"),
+  )
+  play(() => {
+    Scene { officer, noonkhawa, .. } = two_gauges()
+    report_all(officer, noonkhawa, [(3, first), (2, 25.20), (1, 25.20), (0, last)])
+    expect lines(open_tab("/")) == [line]
   })
 }
