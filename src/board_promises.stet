@@ -200,6 +200,24 @@ pub proof fn every_rise_and_fall_was_read(db: State, now: Moment, river: River) 
   }
 }
 
+// No false calm: a gauge is never called falling or steady when its newest reading is 10 cm or more
+// over one from the 3 hours before it.
+pub proof fn no_fast_rise_is_called_a_fall(db: State, now: Moment, river: River) {
+  require river_at(db, now) returns _ and river == river_at(db, now)
+
+  claim every station in river.stations {
+    if station.trend is some(trend) and trend.direction() is not :rising {
+      station.status.latest is some(newest)
+        and is_newest(db, station.id, newest)
+        and every it: Observation {
+          if db.has_reading(station.id, it) and newest.at - it.at <= 3h {
+            newest.level - it.level < 0.10
+          }
+        }
+    }
+  }
+}
+
 spec fn has_fallen_from(db: State, id: Str, top: Observation) -> Bool {
   any it: Observation {
     db.has_reading(id, it) and it.at > top.at and it.level < top.level
