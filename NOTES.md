@@ -34,6 +34,7 @@ Who may do what:
 19. Whether a gauge is rising or falling changes no peak, no estimate and no gauge's place on the call list.
 20. A warning from a peak that was near danger or above is never lost just because its gauge later reads higher.
 21. A gauge's peak never ends a warning further down while that gauge still has the same warning itself.
+22. A gauge is never called falling or steady when its newest reading is 10 cm or more over one from the 3 hours before it.
 
 ## Other rules
 Readings:
@@ -50,7 +51,8 @@ Readings:
 Rising or falling:
 - A gauge's summary has a line that compares its newest reading with the latest one that was observed at least 3 hours before that. It's on the board, the call list, the gauge's own page and its volunteers' page.
 - A change of 3 cm or more is "Rising: up 12 cm since today at 12:00" or "Falling: down 1.20 m since yesterday at 18:00", with an arrow. Any less is "Steady since today at 12:00". The time is the earlier reading's.
-- There's no line if there's no such reading, or it's over 48 hours older than the newest. The line follows a new, late or withdrawn reading at once.
+- Where the line would say "Falling" or "Steady", but the newest reading is 10 cm or more over the lowest between the two, it says "Rising". It's then measured from that lowest one, or from the latest of them on a tie, and counts as rising everywhere.
+- There's no line if there's no reading from at least 3 hours before the newest, or the latest of those is over 48 hours older. The line follows a new, late or withdrawn reading at once.
 - While a gauge is unknown, "Falling" and "Steady" are left out, whatever its level was. "Rising" stays, however old it is.
 - The headline is "The river is falling at every gauge" when no peak is expected, no gauge is above danger or unknown, and every gauge is falling. It then doesn't say that the river may still be rising.
 - All of this holds with no connection too.

@@ -39,10 +39,10 @@ test "the earlier reading is from 3 to 48 hours before the newest, however old t
 }
 
 // Many pairs of these are at a limit, or a minute to one side of it.
-const ages = [0m, 1m, 179m, 3h, 181m, 6h, 48h, 48h + 1m, 51h, 73h, 76h, 121h]
+const ages = [0m, 1m, 1h, 2h, 179m, 3h, 181m, 6h, 48h, 48h + 1m, 51h, 73h, 76h, 121h]
 
-type Age = Int where 0 <= it < 12
-type Centimetres = Int where 0 <= it <= 6
+type Age = Int where 0 <= it < 14
+type Centimetres = Int where 0 <= it <= 14
 
 // This reports a level, or withdraws the one that its gauge already has for that time.
 data Step { is_upper: Bool, age: Age, height: Centimetres }
@@ -53,7 +53,15 @@ fn plain_trend(readings: [Observation]) -> Trend? {
   newest = try readings.max_by(it => it.at)
   earlier = try readings.filter(it => it.at + 3h <= newest.at).max_by(it => it.at)
   if earlier.at + 48h < newest.at { return none }
-  Trend { change: newest.level - earlier.level, since: earlier.at }
+  var from = earlier
+  if newest.level - earlier.level < 0.03 {
+    for it in readings.sorted_by(it => it.at) {
+      is_well_under = it.at > earlier.at and newest.level - it.level >= 0.10
+      if is_well_under and it.level <= from.level { from = it }
+    }
+  }
+
+  Trend { change: newest.level - from.level, since: from.at }
 }
 
 test "each trend agrees with a plain list, as readings come and go in any order" (steps: Steps) {
