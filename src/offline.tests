@@ -9,6 +9,7 @@ import ./account { signed_in }
 import ./gauges { list_jamuna }
 import ./main { play }
 import ./notices
+import ./people
 import ./phones
 import ./readings { scene_start }
 import ./volunteers { volunteer_at }
@@ -87,5 +88,39 @@ test "each screen keeps up with the time while it has no connection" (
     move_clock(-set_back.time())
     wait(11s)
     expect cut_off.map(shown) == before
+  })
+}
+
+type Second = Int where 0 <= it <= 59
+
+// The phone may sleep while a reply is on its way, and the connection may not last after that.
+test "however late a screen's data comes, its clock is at most a minute behind" (
+  start: Second,
+  asleep: Span,
+) {
+  (screen, query) = each(
+    ("/", "board/river"),
+    ("/", "notices/current"),
+    ("/calls", "call_list/roster"),
+    ("/gauges/ID", "logbook/of_gauge"),
+    ("/report", "logbook/own_gauges"),
+  )
+  play(() => {
+    officer = signed_in("admin")
+    gauge = list_jamuna(officer).chilmari
+    officer.send(Server.volunteers.assign(gauge, officer.send(Server.people.list())[0].id))
+    officer.send(Server.readings.report(gauge, 22.30, scene_start - 5h - 59m, true))
+    wait(1s * start)
+    tab = officer.open_tab("/account")
+    tab.set_network(:late_reply(1s), only: query)
+    tab.visit(screen.replace("ID", gauge))
+    tab.set_network(:lost_request(999), only: "/_calls/", optional: true)
+    move_clock(asleep.time())
+    wait(1500ms)
+    wait(118s - 1s * start)
+    expect not tab.screen().contains("Below danger")
+    tab.set_network(:ok)
+    wait(30s)
+    expect tab.screen().contains("Overdue. Last read")
   })
 }

@@ -147,7 +147,11 @@ const everything = ["document", "scripts", "calls"];
 const loads = [
   [["document"], []],
   [["document"], ["scripts"]],
+  [["document", "calls"], ["scripts"]],
+  [["document", "scripts"], []],
   [everything, []],
+  // The server's clock has to move too for these.
+  ...(REAL_TIME ? [[["document"], everything], [["document", "calls"], everything]] : []),
 ];
 
 async function check(address, first, later) {
