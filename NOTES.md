@@ -16,7 +16,7 @@ Who may do what:
 1. A peak is recognized only after a lower reading follows it.
 2. Readings count in the order in which they were observed, whenever they were typed in.
 3. A peak that isn't a ripple is expected at each gauge below after the usual travel time, and never at a gauge above.
-4. An overdue gauge is shown as unknown and never as safe. So is one that has never been read. That holds on a page that has lost its connection too.
+4. An overdue gauge is shown as unknown and never as safe. So is one that has never been read. That holds on a page that has lost its connection too, however far it had loaded.
 5. The call list is led by the gauges whose peak is near and whose reading is overdue. No overdue gauge is left off it. Both hold with or without a connection.
 6. Volunteers report only their own gauges, and nobody reports in someone else's name.
 7. No reading is dated in the future.
@@ -42,6 +42,7 @@ Readings:
 - An officer may enter a reading for any gauge, since a phone call is how a silent gauge gets read. It's saved in the officer's name.
 - A level is in metres, to the centimetre. Every time is Bangladesh's, whatever the device's zone.
 - A page takes the time from the server, and counts on from there when it has no connection. It can then be about a minute behind. Setting the device's clock back doesn't take the page's back, but setting it forward counts as time passing, until the connection returns.
+- The board, a gauge's page, a volunteer's page, the call list and the notices say only "Loading…" until the page has asked the server the time, and had an answer within 30 seconds. It keeps asking, and it asks again each minute while it's connected.
 - A reading is dated to the minute, and can be up to a week old. A gauge has one for each minute. The same level again is ignored, and a different one is refused until the first is withdrawn.
 - A level that was "read just now" is dated from the first press of Send, however long it then takes to confirm. If it can't be sent, the form changes to "Read earlier" with that time filled in, ready for another try.
 - A level that's over 1 m from the nearest reading in time has to be confirmed. So does a first reading that's over 10 m from the danger mark.

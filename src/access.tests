@@ -26,6 +26,7 @@ test "each route keeps users apart" with scenarios {
     :shared("/_calls/account/join"),
     :shared("/_calls/reset/*"),
     :shared("/_calls/board/river"),
+    :shared("/_calls/board/time"),
     :shared("/_calls/logbook/of_gauge"),
     :shared("/_calls/notices/current"),
   ])

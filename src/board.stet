@@ -52,6 +52,9 @@ export query river(db: State, now: Now) -> River by anyone {
   river_at(db, now)
 }
 
+// Each page sets its clock by this.
+export query time(now: Now) -> Moment by anyone { now }
+
 pub fn river_at(db: State, now: Moment) -> River {
   claim result.as_of <= now and now - result.as_of < 1m
 

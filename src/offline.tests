@@ -100,6 +100,7 @@ test "however late a screen's data comes, its clock is at most a minute behind" 
 ) {
   (screen, query) = each(
     ("/", "board/river"),
+    ("/", "board/time"),
     ("/", "notices/current"),
     ("/calls", "call_list/roster"),
     ("/gauges/ID", "logbook/of_gauge"),

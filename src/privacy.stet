@@ -13,10 +13,11 @@ import ./notices
 import ./phones
 import ./state { CallNote, Phone, State }
 
-pub type Query = river | of_gauge(id: Text) | notices | me | my_name | own_gauges | own_phone
+pub type Query = river | time | of_gauge(id: Text) | notices | me | my_name | own_gauges | own_phone
 
 type Reply =
   | river(board.River)
+  | time(Moment)
   | logbook(logbook.Logbook)
   | notices(List<notices.Notice>)
   | me(account.Me?)
@@ -30,6 +31,7 @@ type Reply =
 fn reply_to(db: State, user: User?, now: Now, query: Query) -> Reply {
   match (query, user) {
     (:river, _) => :river(board.river(db, now))
+    (:time, _) => :time(board.time(now))
     (:of_gauge(id), _) => :logbook(logbook.of_gauge(user, db, now, id))
     (:notices, _) => :notices(notices.current(db, now))
     (:me, _) => :me(account.me(user, db))

@@ -142,6 +142,8 @@ async function open(address, kinds) {
   };
 }
 
+const reassuring = /Below danger|22\.30 m \d+ min ago|falling at every|Nobody needs a call/g;
+
 // Each of these is what gets through at first, and what does 5 minutes later.
 const everything = ["document", "scripts", "calls"];
 const loads = [
@@ -158,7 +160,7 @@ async function check(address, first, later) {
   const name = `${address} with [${first}] and then [${later}]`;
   const page = await open(address, first);
   if (first === everything) {
-    await until(`${name} to load`, async () => /Below danger/.test(await page.text()));
+    await until(`${name} to load`, async () => (await page.text()).match(reassuring));
     page.allow(later);
   }
 
@@ -170,12 +172,12 @@ async function check(address, first, later) {
     await sleep(12_000); // for the scripts to start, and the page's clock to tick
   }
 
-  const stale = (await page.text()).match(/Below danger|22\.30 m \d+ min ago|falling at every/g);
+  const stale = (await page.text()).match(reassuring);
   assert(!stale, `${name} says: ${stale}`);
 }
 
 try {
-  const addresses = ["/", `/gauges/${await listChilmari()}`, "/report"];
+  const addresses = ["/", `/gauges/${await listChilmari()}`, "/report", "/calls"];
   const checks = addresses.flatMap(address => loads.map(load => check(address, ...load)));
   for (const { reason } of await Promise.allSettled(checks)) {
     if (!reason) continue;

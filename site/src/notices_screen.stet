@@ -5,22 +5,23 @@ import ../../share/river_time
 import ../../src/notices { PastNotice }
 import ./layout { Shell }
 import ./notice_views { NoticeCard }
-import ./river_clock { river_clock }
+import ./river_clock { Loading, river_clock }
 
 view NoticesScreen() at "/notices" in Shell {
   live history = await Server.notices.history()
   live clock = river_clock(@history.as_of)
 
-  // A notice may have ended since the server was last heard from.
-  live all = @history.notices.map(it => PastNotice {
-    ..it,
-    is_up: it.is_up and it.notice.ends_at > @clock.now,
-  })
-
-  live up = @all.filter(it => it.is_up)
-  live ended = @all.filter(it => not it.is_up).sorted_by(it => @clock.now - it.notice.ends_at)
-
   <title>"Notices"</title>
+  if @clock.now is none { <Loading/> }
+
+  now = @clock.now else return
+
+  // A notice may have ended since the server was last heard from.
+  all = @history.notices.map(it => PastNotice { ..it, is_up: it.is_up and it.notice.ends_at > now })
+
+  up = all.filter(it => it.is_up)
+  ended = all.filter(it => not it.is_up).sorted_by(it => now - it.notice.ends_at)
+
   <header>
     <hgroup><h1>"Notices"</h1><p>"Visitors see these at the top of the board."</p></hgroup>
   </header>
@@ -28,10 +29,10 @@ view NoticesScreen() at "/notices" in Shell {
     <div><NoticeForm/></div>
     <div class="stack">
       <h2>"On the board now"</h2>
-      if @up.is_empty() { <p class="empty">"No notice is up."</p> }
-      for past in @up { <NoticeRow past={past}/> }
-      if not @ended.is_empty() { <h2>"Ended"</h2> }
-      for past in @ended { <div class="ended"><NoticeRow past={past}/></div> }
+      if up.is_empty() { <p class="empty">"No notice is up."</p> }
+      for past in up { <NoticeRow past={past}/> }
+      if not ended.is_empty() { <h2>"Ended"</h2> }
+      for past in ended { <div class="ended"><NoticeRow past={past}/></div> }
     </div>
   </div>
 }

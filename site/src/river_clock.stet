@@ -1,48 +1,70 @@
-// The time that the screens go by. It starts from the server's, since a phone's clock may be hours
+// The time that the screens go by. It's set from the server's, since a phone's clock may be hours
 // out. It then runs on by itself, so that a gauge still becomes overdue on a page that has lost its
 // connection.
+import ../../src/board
 
-// The server's newest time, how long had passed since then at the last tick, and what the device's
-// two clocks said at that tick.
-data Reckoning { heard: Moment, passed: Duration, wall: Moment, steady: MonotonicTime }
+// The server's time at the last tick, and what the device's two clocks said then.
+data Reckoning { time: Moment, wall: Moment, steady: MonotonicTime }
+
+fn starting_from(time: Moment) -> Reckoning {
+  Reckoning { time, wall: Clock.now(), steady: Clock.monotonic() }
+}
 
 // The wall clock can be set back, and the steady one can stop while the device sleeps.
 fn Reckoning.updated(self) -> Reckoning {
-  (wall, steady) = (Clock.now(), Clock.monotonic())
-  Reckoning { ..self, passed: @passed + max(wall - @wall, steady - @steady), wall, steady }
+  next = starting_from(@time)
+  Reckoning { ..next, time: @time + max(next.wall - @wall, next.steady - @steady) }
 }
-
-fn Reckoning.time(self) -> Moment { @heard + @passed.round_down(1m) }
 
 // This outlasts a screen, since Back can bring up an old result.
 var reckoning: Reckoning? = none
 
+// The clock may start as far behind as the server's answer took to come.
+const slowest_answer = 30s
+
+// A screen's own result can't set the clock, since it may have waited any time for the page's
+// scripts. Returns none unless the answer is prompt.
+fn ask_the_server() -> Reckoning? {
+  stopwatch = starting_from(Moment.epoch())
+  time = await Server.board.time() catch _ { return none }
+  if stopwatch.updated().time - stopwatch.time > slowest_answer { return none }
+  starting_from(time)
+}
+
 // `as_of` is the server's time in the result that's being shown.
 pub helper river_clock(as_of: Moment) {
-  var ticked = Moment.epoch()
-  pub live now = max(as_of, @ticked)
+  var ticked = river_time_now()
 
-  task tick {
+  // This is none until the clock is running, as in the first screen that the server draws. Nothing
+  // that time can make untrue is shown till then, since the rest of the page may never come.
+  pub live now: Moment? = @ticked.map(time => max(as_of, time))
+
+  task set {
     restart on as_of
 
-    if @reckoning is not some(last) or last.heard < as_of {
-      @reckoning = Reckoning {
-        heard: as_of,
-        passed: 0s,
-        wall: Clock.now(),
-        steady: Clock.monotonic(),
+    loop {
+      if await ask_the_server() is some(answer) {
+        @reckoning = answer
+        @ticked = river_time_now()
+        return
       }
-    }
 
-    while @reckoning is some(last) {
-      next = last.updated()
-      @ticked = next.time()
-      @reckoning = next
+      await sleep(3s)
+    }
+  }
+
+  task tick {
+    loop {
       await sleep(10s)
+      @reckoning = @reckoning.map(last => last.updated())
+      @ticked = river_time_now()
     }
   }
 }
 
 // For a handler to record, since a screen's `now` is hours old for a moment after the device wakes.
-// It's none until a screen's clock has started.
-pub fn river_time_now() -> Moment? { (try @reckoning).updated().time() }
+// It's none until the clock has been set.
+pub fn river_time_now() -> Moment? { (try @reckoning).updated().time.round_down(1m) }
+
+// A screen shows this while its clock has no time.
+pub view Loading() { <p class="empty" role="status">"Loading…"</p> }

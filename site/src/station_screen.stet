@@ -10,7 +10,7 @@ import ./hydrograph { ChartKey, Hydrograph }
 import ./layout { Shell }
 import ./peak_views { PeakOutlook }
 import ./reading_forms { ReadingForm, WithdrawButton }
-import ./river_clock { river_clock }
+import ./river_clock { Loading, river_clock }
 import ./status_views { ConditionBadge, LatestReading }
 
 view StationScreen(id: Text) at "/gauges/{id}" in Shell {
@@ -19,6 +19,10 @@ view StationScreen(id: Text) at "/gauges/{id}" in Shell {
   live station = @book.station
 
   <title>{@station.name}</title>
+  if @clock.now is none { <Loading/> }
+
+  now = @clock.now else return
+
   <header>
     <hgroup>
       <h1>{@station.name}</h1>
@@ -27,21 +31,21 @@ view StationScreen(id: Text) at "/gauges/{id}" in Shell {
         <a href="/">"All gauges"</a>
       </p>
     </hgroup>
-    <ConditionBadge condition={@station.status.condition(@clock.now)}/>
+    <ConditionBadge condition={@station.status.condition(now)}/>
   </header>
   <div class="columns">
     <div class="card stack wide">
       <div class="columns summary">
-        <LatestReading station={@station} now={@clock.now}/>
-        <PeakOutlook station={@station} now={@clock.now} lists_all={true}/>
+        <LatestReading station={@station} now={now}/>
+        <PeakOutlook station={@station} now={now} lists_all={true}/>
       </div>
-      <Hydrograph station={@station} now={@clock.now} is_large={true}/>
+      <Hydrograph station={@station} now={now} is_large={true}/>
       <ChartKey/>
     </div>
     if @book.may_report {
       <div class="card stack">
         <h2>"Add a reading"</h2>
-        <ReadingForm station={@station} now={@clock.now} key={id} on.saved={}/>
+        <ReadingForm station={@station} now={now} key={id} on.saved={}/>
       </div>
     }
   </div>
