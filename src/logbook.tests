@@ -215,3 +215,53 @@ test "an overdue gauge is unknown on its own screen, and on its volunteer's" {
     expect tab.texts(css(".condition, .latest p")) == ["Unknown", "Overdue. Last read 6 h ago."]
   })
 }
+
+fn when_read(tab: BrowserTab) -> (Text, Text) { (tab.value("Day"), tab.value("Bangladesh time")) }
+
+fn newest_and_condition(tab: BrowserTab) -> (Text, Text) {
+  (tab.texts(css(".list small"))[0], tab.texts(css(".condition"))[0])
+}
+
+test "a level that's corrected hours after the question keeps its time, unless it's read again" {
+  (is_escaped, is_read_again) = (each(false, true), each(false, true))
+  play(() => {
+    tab = aminas_tab()
+    tab.type(level_field, "32.60")
+    tab.click("Send the reading")
+    move_clock(7h)
+    wait(11s)
+    if is_escaped { tab.press("escape") } else { tab.click("Let me correct it") }
+    expect tab.attribute("Read earlier", "aria-pressed") == "true"
+    expect when_read(tab) == ("2027-03-01", "15:00")
+    tab.type(level_field, "22.60")
+    if is_read_again { tab.click("Read just now") }
+    tab.click("Send the reading")
+    expect newest_and_condition(tab)
+      == if is_read_again {
+        ("1 Mar, 22:00 · amina", "Below danger")
+      } else {
+        ("1 Mar, 15:00 · amina", "Unknown")
+      }
+  })
+}
+
+test "the day of an earlier reading doesn't turn over at midnight" {
+  play(() => {
+    tab = aminas_tab()
+    move_clock(6h)
+    wait(11s)
+    tab.type(level_field, "22.60")
+    tab.click("Read earlier")
+    tab.type("Bangladesh time", "06:00")
+    move_clock(10h)
+    wait(11s)
+    tab.click("Read earlier")
+    expect when_read(tab) == ("2027-03-01", "06:00")
+    tab.click("Send the reading")
+    expect tab.texts(css(".list small")) == ["1 Mar, 12:00 · Admin", "1 Mar, 06:00 · amina"]
+    expect tab.texts(css(".condition")) == ["Unknown"]
+
+    tab.click("Read earlier")
+    expect when_read(tab) == ("2027-03-02", "")
+  })
+}
