@@ -1,0 +1,100 @@
+// Sending a reading through any run of hitches, from each screen that has the form. Chilmari's only
+// reading is 23.00 m at 08:00, and a scene starts at 15:00.
+import test_tabs { BrowserTab, css }
+import server/scenarios
+import server/scenarios { TestClient, move_clock, wait }
+import ../share/units { Observation }
+import ./account { signed_in }
+import ./board
+import ./gauges { list_jamuna }
+import ./main { play }
+import ./people
+import ./readings { report_all, scene_start }
+import ./volunteers
+
+with scenarios, test_tabs
+
+const level_field = "Water level at Chilmari (m)"
+
+type Screen = own_gauges | gauge_page | call_list
+type Hours = Int where 0 <= it <= 24
+
+// A try that saves nothing, and how long it's left.
+type Hitch = declined(Hours) | escaped(Hours) | offline(Hours)
+type Hitches = List<Hitch> where it.size <= 3
+
+// `is_earlier` is for a level that was read at 09:00. The last try may need to be confirmed.
+data Sending {
+  screen: Screen,
+  is_earlier: Bool,
+  first_sent_after: Hours,
+  hitches: Hitches,
+  confirmed_after: Hours?,
+}
+
+fn pass(hours: Hours) {
+  move_clock(1h * hours)
+  wait(11s)
+}
+
+fn open_form(officer: TestClient, screen: Screen) -> BrowserTab {
+  gauge = list_jamuna(officer).chilmari
+  report_all(officer, gauge, [(7, 23.00)])
+  officer.send(Server.volunteers.assign(gauge, officer.send(Server.people.list())[0].id))
+  tab = officer.open_tab(match screen {
+    :own_gauges => "/report"
+    :gauge_page => "/gauges/{gauge}"
+    :call_list => "/calls"
+  })
+
+  if screen is :call_list { tab.click("Enter a reading for Chilmari") }
+  tab
+}
+
+fn send(tab: BrowserTab, level: Str) {
+  tab.type(level_field, level)
+  tab.click("Send the reading")
+}
+
+fn go_through(tab: BrowserTab, sending: Sending) {
+  if sending.is_earlier {
+    tab.click("Read earlier")
+    tab.type("Bangladesh time", "09:00")
+  }
+
+  pass(sending.first_sent_after)
+  for hitch in sending.hitches {
+    match hitch {
+      :declined(hours) | :escaped(hours) => {
+        send(tab, "32.60")
+        pass(hours)
+        if hitch is :declined(_) { tab.click("Let me correct it") } else { tab.press("escape") }
+      }
+      :offline(hours) => {
+        tab.set_network(:offline)
+        send(tab, "22.50")
+        wait(1m)
+        tab.set_network(:ok)
+        pass(hours)
+      }
+    }
+  }
+
+  hours = sending.confirmed_after else return send(tab, "22.60")
+  send(tab, "24.60")
+  pass(hours)
+  tab.click("Yes, save it")
+}
+
+test "a level is dated as it was entered, or from its first Send, whatever follows" (
+  sending: Sending,
+) {
+  play(() => {
+    officer = signed_in("admin")
+    go_through(open_form(officer, sending.screen), sending)
+    expect officer.send(Server.board.river()).stations[1].status.latest == Observation {
+      at: scene_start + if sending.is_earlier { -6h } else { 1h * sending.first_sent_after },
+      level: if sending.confirmed_after is none { 22.60 } else { 24.60 },
+    }
+  })
+}
