@@ -44,7 +44,8 @@ Readings:
 - A page takes the time from the server, and counts on from there when it has no connection. It can then be about a minute behind. Setting the device's clock back doesn't take the page's back, but setting it forward counts as time passing, until the connection returns.
 - The board, a gauge's page, a volunteer's page, the call list and the notices say only "Loading…" until the page has asked the server the time, and had an answer within 30 seconds. It keeps asking, and it asks again each minute while it's connected.
 - A reading is dated to the minute, and can be up to a week old. A gauge has one for each minute. The same level again is ignored, and a different one is refused until the first is withdrawn.
-- A level that was "read just now" is dated from the first press of Send, however long it then takes to confirm. If it can't be sent, the form changes to "Read earlier" with that time filled in, ready for another try.
+- A level that was "read just now" is dated from the first press of Send, however long it then takes to confirm. If it can't be sent, or is questioned, the form changes to "Read earlier" with that time filled in, ready for a correction or another try. "Read just now" can still be chosen for a new reading.
+- The Day under "Read earlier" starts as the day on which that was chosen, and stays until the person changes it.
 - A level that's over 1 m from the nearest reading in time has to be confirmed. So does a first reading that's over 10 m from the danger mark.
 - A level at the danger mark counts as above danger, and one within 50 cm under it as near danger.
 - An overdue gauge's summary gives its old level, or that of its last peak, only if that was at or over the danger mark. Its chart and its table still have every reading, and the table has the newest 500.

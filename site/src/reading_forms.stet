@@ -12,10 +12,21 @@ import ./river_clock { river_time_now }
 
 // `children` goes beside the form's own button.
 pub view ReadingForm(station: Station, now: Moment, on.saved, children: view()) {
-  var is_earlier = false
+  // The day that "Read earlier" began with, which mustn't follow the clock. It's none for "Read just
+  // now".
+  var earlier_day: time.Date? = none
 
-  // The time of a reading that failed to go. It may be hours before it's sent again.
+  // The time of a reading that was sent and not saved. It may be hours before it's sent again.
   var unsent_at: Moment? = none
+
+  fn choose_earlier() {
+    @earlier_day = @earlier_day else river_time.date(@unsent_at else river_time_now() else now)
+  }
+
+  fn keep_time(read_at: Moment) {
+    @unsent_at = read_at
+    @earlier_day = river_time.date(read_at)
+  }
 
   // The day and the clock are only drawn for an earlier reading. Returns whether it was saved.
   fn send(level: Level, day: time.Date?, clock: time.TimeOfDay?) -> Bool {
@@ -27,11 +38,7 @@ pub view ReadingForm(station: Station, now: Moment, on.saved, children: view()) 
 
     read_at = entered_at else river_time_now() else now
     await save(level, entered_at, read_at) catch refusal {
-      if refusal.kind is not :invalid {
-        @unsent_at = read_at
-        @is_earlier = true
-      }
-
+      if refusal.kind is not :invalid { keep_time(read_at) }
       fail refusal
     }
   }
@@ -40,6 +47,7 @@ pub view ReadingForm(station: Station, now: Moment, on.saved, children: view()) 
   fn save(level: Level, entered_at: Moment?, read_at: Moment) -> Bool {
     await Server.readings.report(station.id, level, entered_at, false) catch refusal {
       if refusal.code != "surprising_level" { fail refusal }
+      keep_time(read_at)
       is_sure = await dialog.confirm(
         "Is {level} m right?",
         detail: refusal.message,
@@ -60,7 +68,7 @@ pub view ReadingForm(station: Station, now: Moment, on.saved, children: view()) 
     on.submit={
       if await send(form) {
         form.reset()
-        @is_earlier = false
+        @earlier_day = none
         @unsent_at = none
         await on.saved()
       }
@@ -76,21 +84,21 @@ pub view ReadingForm(station: Station, now: Moment, on.saved, children: view()) 
       required
     />
     <div class="segmented" role="group" aria-label="When it was read">
-      <button type="button" aria-pressed={not @is_earlier} on.click={@is_earlier = false}>
+      <button type="button" aria-pressed={@earlier_day is none} on.click={@earlier_day = none}>
         "Read just now"
       </button>
-      <button type="button" aria-pressed={@is_earlier} on.click={@is_earlier = true}>
+      <button type="button" aria-pressed={@earlier_day is not none} on.click={choose_earlier()}>
         "Read earlier"
       </button>
     </div>
     // allow(undrawn-field): with no day and no time, the reading is for now.
-    if @is_earlier {
+    if @earlier_day is some(day) {
       <div class="pair">
         <Field
           label="Day"
           name="day"
           type="date"
-          value="{river_time.date(@unsent_at else now)}"
+          value="{day}"
           required
         />
         <Field
