@@ -98,3 +98,26 @@ test "a level is dated as it was entered, or from its first Send, whatever follo
     }
   })
 }
+
+// Every message on the page, apart from a gauge's own summary.
+fn messages(tab: BrowserTab) -> List<Text> {
+  tab.texts(css(".toast, #notices, .form-error, .field-error"))
+}
+
+test "a confirmed level is only said to be saved" {
+  screen = each(Screen.all)
+  play(() => {
+    tab = open_form(signed_in("admin"), screen)
+    send(tab, "24.60")
+    tab.click("Yes, save it")
+    expect messages(tab) == ["Saved 24.60 m for Chilmari. ×"]
+    expect if screen is :call_list {
+      tab.count(css("dialog")) == 0
+    } else {
+      tab.value(level_field) == ""
+    }
+
+    wait(10m)
+    expect messages(tab).is_empty()
+  })
+}
