@@ -3,7 +3,7 @@
 import test_tabs { BrowserTab, css }
 import server/scenarios
 import server/scenarios { TestClient, move_clock, wait }
-import ../share/units { Observation }
+import ../share/units { Level, Observation }
 import ./account { signed_in }
 import ./board
 import ./gauges { list_jamuna }
@@ -86,22 +86,26 @@ fn go_through(tab: BrowserTab, sending: Sending) {
   tab.click("Yes, save it")
 }
 
-test "a level is dated as it was entered, or from its first Send, whatever follows" (
+// Every message on the page, apart from a gauge's own summary.
+fn messages(tab: BrowserTab) -> List<Text> {
+  tab.texts(css(".toast, #notices, .form-error, .field-error"))
+}
+
+test "whatever holds a level up, it keeps its time, and is then only said to be saved" (
   sending: Sending,
 ) {
   play(() => {
     officer = signed_in("admin")
-    go_through(open_form(officer, sending.screen), sending)
+    tab = open_form(officer, sending.screen)
+    go_through(tab, sending)
+    level: Level = if sending.confirmed_after is none { 22.60 } else { 24.60 }
     expect officer.send(Server.board.river()).stations[1].status.latest == Observation {
       at: scene_start + if sending.is_earlier { -6h } else { 1h * sending.first_sent_after },
-      level: if sending.confirmed_after is none { 22.60 } else { 24.60 },
+      level,
     }
-  })
-}
 
-// Every message on the page, apart from a gauge's own summary.
-fn messages(tab: BrowserTab) -> List<Text> {
-  tab.texts(css(".toast, #notices, .form-error, .field-error"))
+    expect messages(tab) == ["Saved {level} m for Chilmari. ×"]
+  })
 }
 
 test "a confirmed level is only said to be saved" {
