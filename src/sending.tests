@@ -125,3 +125,29 @@ test "a confirmed level is only said to be saved" {
     expect messages(tab).is_empty()
   })
 }
+
+test "a confirmed level that's refused keeps its time" {
+  play(() => {
+    officer = signed_in("admin")
+    tab = open_form(officer, :own_gauges)
+    send(tab, "24.60")
+    report_all(officer, officer.send(Server.board.river()).stations[1].id, [(0, 23.10)])
+    pass(7)
+    tab.click("Yes, save it")
+    expect messages(tab) == [
+      "Chilmari already has a reading of 23.10 m for 1 Mar, 15:00. If that's wrong, it has to be withdrawn first.",
+    ]
+    expect (tab.value(level_field), tab.value("Bangladesh time")) == ("24.60", "15:00")
+  })
+}
+
+test "a questioned level doesn't come back as a new one after its screen has been left" {
+  play(() => {
+    tab = open_form(signed_in("admin"), :own_gauges)
+    send(tab, "32.60")
+    tab.click("Let me correct it")
+    tab.click("Board")
+    tab.back()
+    expect tab.value(level_field) == "" and tab.has_text(css("#notices"), "32.60")
+  })
+}

@@ -12,12 +12,12 @@ import ./river_clock { river_time_now }
 
 // `children` goes beside the form's own button.
 pub view ReadingForm(station: Station, now: Moment, on.saved, children: view()) {
-  // The day that "Read earlier" began with, which mustn't follow the clock. It's none for "Read just
-  // now".
+  // The day that "Read earlier" began with, or none for "Read just now". It mustn't follow the clock.
   var earlier_day: time.Date? = none
 
   // The time of a reading that was sent and not saved. It may be hours before it's sent again.
   var unsent_at: Moment? = none
+  var question: Question? = none
 
   fn choose_earlier() {
     @earlier_day = @earlier_day else river_time.date(@unsent_at else river_time_now() else now)
@@ -28,34 +28,25 @@ pub view ReadingForm(station: Station, now: Moment, on.saved, children: view()) 
     @earlier_day = river_time.date(read_at)
   }
 
-  // The day and the clock are only drawn for an earlier reading. Returns whether it was saved.
-  fn send(level: Level, day: time.Date?, clock: time.TimeOfDay?) -> Bool {
+  // The day and the clock are only drawn for an earlier reading, and `is_yes` only comes from the
+  // question's own button. Returns whether it was saved.
+  fn send(level: Level, day: time.Date?, clock: time.TimeOfDay?, is_yes: Bool = false) -> Bool {
+    is_checked = is_yes and @question?.level == level
+    @question = none
     entered_at = if day is some(date) and clock is some(of_day) {
       some(river_time.moment(date, of_day))
     } else {
       none
     }
 
+    // The server's clock is the better one, so the page's only dates a later try.
     read_at = entered_at else river_time_now() else now
-    await save(level, entered_at, read_at) catch refusal {
-      if refusal.kind is not :invalid { keep_time(read_at) }
-      fail refusal
-    }
-  }
-
-  // The server's clock is the better one, but only until there's been a wait for an answer.
-  fn save(level: Level, entered_at: Moment?, read_at: Moment) -> Bool {
-    await Server.readings.report(station.id, level, entered_at, false) catch refusal {
-      if refusal.code != "surprising_level" { fail refusal }
-      keep_time(read_at)
-      is_sure = await dialog.confirm(
-        "Is {level} m right?",
-        detail: refusal.message,
-        accept: "Yes, save it",
-        decline: "Let me correct it",
-      )
-      if not is_sure { return false }
-      await Server.readings.report(station.id, level, read_at, true)
+    await Server.readings.report(station.id, level, entered_at, is_checked) catch refusal {
+      is_surprising = refusal.code == "surprising_level"
+      if is_surprising or refusal.kind is not :invalid { keep_time(read_at) }
+      if not is_surprising { fail refusal }
+      @question = Question { level, reason: refusal.message }
+      return false
     }
 
     toasts.show("Saved {level} m for {station.name}.", kind: :success)
@@ -94,13 +85,7 @@ pub view ReadingForm(station: Station, now: Moment, on.saved, children: view()) 
     // allow(undrawn-field): with no day and no time, the reading is for now.
     if @earlier_day is some(day) {
       <div class="pair">
-        <Field
-          label="Day"
-          name="day"
-          type="date"
-          value="{day}"
-          required
-        />
+        <Field label="Day" name="day" type="date" value="{day}" required/>
         <Field
           label="Bangladesh time"
           name="clock"
@@ -111,7 +96,26 @@ pub view ReadingForm(station: Station, now: Moment, on.saved, children: view()) 
       </div>
     }
     <div class="row"><button class="primary">"Send the reading"</button>children()</div>
+    if @question is some(asked) { <QuestionDialog question={asked} on.decline={@question = none}/> }
   </form>
+}
+
+// A level that looks like a slip, and why.
+data Question { level: Level, reason: Text }
+
+// Yes sends the form that this is in again. The page only counts a refused form's text as saved after
+// another press has sent it, so with dialog.confirm it would say that the level may have been lost.
+view QuestionDialog(question: Question, on.decline) {
+  live title = "Is {question.level} m right?"
+
+  <dialog.AlertDialog class="confirm" aria-label={@title} on.close={on.decline()}>
+    <h2>{@title}</h2>
+    <p>{question.reason}</p>
+    <div class="confirm-buttons">
+      <button type="button" autofocus on.click={on.decline()}>"Let me correct it"</button>
+      <button class="primary" name="is_yes" value="true">"Yes, save it"</button>
+    </div>
+  </dialog.AlertDialog>
 }
 
 pub view WithdrawButton(gauge_id: Str, observation: Observation) {
