@@ -1,7 +1,7 @@
 # Notes
 
 ## Open questions
-- Should an unknown gauge say that it was falling or steady when it was last read? The ticket gives each gauge its line, but old news of falling water would make an overdue gauge look safe, against rule 4. So for now an unknown gauge only keeps a "Rising" line, and the headline doesn't say that the river is falling at every gauge while one is unknown.
+There are none.
 
 ## Rules that always hold
 Who may do what:
