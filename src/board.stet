@@ -243,6 +243,9 @@ spec fn is_post_of(post: Post, db: State, id: Str, gauge: Gauge, now: Moment) ->
     and post.readings == fortnight(db, id, now)
     and db.are_readings_since(fortnight(db, id, now), id, now - 24h * 14)
     and are_peaks_of(post.peaks, fortnight(db, id, now), gauge.danger_mark)
+    and every it in post.overtaken {
+      peaks.is_true_of(it, fortnight(db, id, now)) and it.beside is :rising_water
+    }
 }
 
 spec fn are_posts_of(posts: [Post], db: State, gauges: [(Text, Gauge)], now: Moment) -> Bool {

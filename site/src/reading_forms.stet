@@ -12,7 +12,8 @@ import ./river_clock { river_time_now }
 
 // `children` goes beside the form's own button.
 pub view ReadingForm(station: Station, now: Moment, on.saved, children: view()) {
-  // The day that "Read earlier" began with, or none for "Read just now". It mustn't follow the clock.
+  // The day that "Read earlier" began with, or none for "Read just now". It mustn't follow the
+  // clock.
   var earlier_day: time.Date? = none
 
   // The time of a reading that was sent and not saved. It may be hours before it's sent again.
@@ -96,15 +97,18 @@ pub view ReadingForm(station: Station, now: Moment, on.saved, children: view()) 
       </div>
     }
     <div class="row"><button class="primary">"Send the reading"</button>children()</div>
-    if @question is some(asked) { <QuestionDialog question={asked} on.decline={@question = none}/> }
+    if @question is some(asked) {
+      <QuestionDialog question={asked} on.decline={@question = none}/>
+    }
   </form>
 }
 
 // A level that looks like a slip, and why.
 data Question { level: Level, reason: Text }
 
-// Yes sends the form that this is in again. The page only counts a refused form's text as saved after
-// another press has sent it, so with dialog.confirm it would say that the level may have been lost.
+// Yes sends the form that this is in again. The page only counts a refused form's text as saved
+// after another press has sent it, so with dialog.confirm it would say that the level may have been
+// lost.
 view QuestionDialog(question: Question, on.decline) {
   live title = "Is {question.level} m right?"
 
