@@ -158,9 +158,6 @@ pub proof fn a_warning_lasts(
   announced =
     station.arrivals.first_where(it => tells_of(it, peak, listed[source], lower)) else never
   prove station.id == lower_id and river.stations.has(station) and station.arrivals.has(announced)
-  prove announced.from_id == upper_id
-    and announced.peak == crest
-    and announced.expected_at == crest.at + (lower.downstream - upper.downstream)
 }
 
 // No false comfort: whenever a page shows a gauge's level as current, no estimate there is under
@@ -337,8 +334,6 @@ proof fn record_crest_is_a_top(
   require is_record_crest(db, id, crest, danger_mark) and since <= crest.at
 
   claim is_real_peak(readings, crest, danger_mark)
-
-  prove readings.has(crest)
 
   rise = readings.filter(it => it.at < crest.at).max_by(it => it.at) else never
   fall = readings.filter(it => peaks.is_lower_after(it, crest)).min_by(it => it.at) else never

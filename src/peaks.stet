@@ -90,7 +90,6 @@ pub fn find(readings: [Observation]) -> List<Peak> {
 
   in_order = readings.sorted_by(reading => reading.at)
   prove if have_own_times(readings) { is_in_order(in_order) }
-  prove every it in readings { in_order.has(it) }
   prove every it in in_order { readings.has(it) }
   prove every top in readings {
     if is_top(readings, top) { is_top(in_order, top) }
@@ -373,10 +372,6 @@ proof fn wobbles_in_any_order(readings: [Observation], shuffled: [Observation], 
   claim if is_beside_a_wave(readings, top) { is_beside_a_wave(shuffled, top) }
 
   prove every it in readings {
-    if is_soon_followed(readings, it) { is_soon_followed(shuffled, it) }
-  }
-
-  prove every it in readings {
     if was_risen_to(readings, it) { was_risen_to(shuffled, it) }
   }
 
@@ -412,26 +407,15 @@ proof fn spell_has_a_top(readings: [Observation], spell: Spell, crest: Observati
 
   low = readings.first_where(it => spell.first <= it.at and is_lower_before(it, crest)) else never
   climb = readings.filter(it => it.at > low.at and it.at <= crest.at and it.level == crest.level)
-  prove climb.has(crest)
   reached = climb.min_by(it => it.at) else never
-  prove every it in readings {
-    if low.at < it.at < reached.at { it.level < crest.level }
-  }
 
   step = readings.filter(it => it.at < reached.at).max_by(it => it.at) else never
-  prove every it in readings {
-    if it.at < reached.at { it.at <= step.at }
-  }
 
   prove readings.has(step) and is_lower_before(step, reached)
   prove was_risen_to(readings, reached)
 
   as_high = readings.filter(it => stands_for(it, crest, spell) and was_risen_to(readings, it))
-  prove as_high.has(reached)
   top = as_high.min_by(it => it.at) else never
-  prove every it in readings {
-    if stands_for(it, crest, spell) and was_risen_to(readings, it) { top.at <= it.at }
-  }
 
   fall = readings.filter(it => is_lower_after(it, top)).min_by(it => it.at) else never
   prove every it in readings {
