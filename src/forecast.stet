@@ -149,11 +149,16 @@ fn is_seen_lower_down(posts: [Post], source: Size, peak: Peak, target: Size) -> 
 fn ends_its_own_wait(post: Post, upper: Peak, travel: Duration, siblings: [Peak]) -> Bool {
   due = upper.top.at + travel
   post.peaks.any(own => {
-    shows_it_has_passed(upper, own, travel, siblings) and post.readings.any(it => {
+    if not shows_it_has_passed(upper, own, travel, siblings) { return false }
+
+    // This looks from the end, since a gauge may have thousands of readings from before its peak.
+    fall = post.readings.last_where(it => {
       it.at > own.top.at
         and it.level < own.top.level
         and (it.at >= due or it.level <= own.top.level - real_fall)
     })
+
+    fall is not none
   })
 }
 
