@@ -47,7 +47,7 @@ Readings:
 - A level that was "read just now" is dated from the first press of Send, however long it then takes to confirm. If it can't be sent, or is questioned, the form changes to "Read earlier" with that time filled in, ready for a correction or another try. "Read just now" can still be chosen for a new reading.
 - The Day under "Read earlier" starts as the day on which that was chosen, and stays until the person changes it.
 - A level that's over 1 m from the nearest reading in time has to be confirmed. So does a first reading that's over 10 m from the danger mark.
-- A level that has been saved is only said to be saved, even if it was questioned or failed to go at first.
+- Once a questioned level has been confirmed and saved, the page says only that it's saved.
 - A level at the danger mark counts as above danger, and one within 50 cm under it as near danger.
 - An overdue gauge's summary gives its old level, or that of its last peak, only if that was at or over the danger mark. Its chart and its table still have every reading, and the table has the newest 500.
 
