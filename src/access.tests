@@ -1,22 +1,24 @@
 import calls { Edit, ExportCall, Seen }
 import server/access_test { Customer }
 import server/request_search
-import server/scenarios { Reply, TestClient, anonymous }
+import server/scenarios { TestClient, anonymous }
 import server/two_worlds
 import ../share/phone { PhoneNumber }
 import ./account { joined, signed_in }
-import ./gauges { Placement, add_at_bottom, described, list_jamuna }
-import ./gauges
-import ./main { play }
-import ./past_floods { Crest, Record, crested }
-import ./people { invited, invited_only }
-import ./readings { report_all, withdrawal }
-import ./volunteers { volunteer_at }
 import ./call_list
+import ./gauges { Placement }
 import ./logbook
-import ./phones
-import ./roles { Role }
+import ./main { play }
 import ./notices
+import ./past_floods { Crest, Record }
+import ./people { invited, invited_only }
+import ./phones
+import ./readings
+import ./roles { Role }
+import ./scenes {
+  add_at_bottom, crested, described, list_jamuna, report_all, scene_start, volunteer_at, withdrawal,
+}
+import ./volunteers
 
 // This fails if a user can see or change what's another's, or use what's only for staff. It finds
 // each export by itself. What the app is meant to share is listed here.
@@ -165,7 +167,7 @@ test "a visitor, or a volunteer from another gauge, can't tell who reported a le
     river = list_jamuna(admin)
     (amina, _) = volunteer_at(admin, river.chilmari, "amina")
     (babul, _) = volunteer_at(admin, river.noonkhawa, "babul")
-    report = Server.readings.report(river.chilmari, 23.10, readings.scene_start, true)
+    report = Server.readings.report(river.chilmari, 23.10, scene_start, true)
     _ = worlds.secretly_either(
       owner: admin,
       outsiders: [babul, anonymous()],

@@ -5,10 +5,9 @@ import ../share/river_time
 import ../share/units { Level }
 import ./account { signed_in }
 import ./flood { flood }
-import ./gauges { add_below, list_jamuna }
 import ./main { play }
-import ./readings { report_all, scene_start, withdrawal }
-import ./volunteers { volunteer_at }
+import ./readings
+import ./scenes { add_below, list_jamuna, report_all, scene_start, volunteer_at, withdrawal }
 
 with scenarios
 
@@ -47,7 +46,7 @@ test "a gauge becomes unknown on an open page, even one with no connection" with
   play(() => {
     officer = signed_in("admin")
     gauge = list_jamuna(officer).noonkhawa
-    officer.send(Server.readings.report(gauge, 24.00, readings.scene_start - 6h + 3m, false))
+    officer.send(Server.readings.report(gauge, 24.00, scene_start - 6h + 3m, false))
     tab = open_tab("/")
     tab.set_network(each(:ok, :offline))
     wait(2m)
@@ -179,7 +178,7 @@ test "going Back with no connection doesn't make an old reading fresh again" wit
   play(() => {
     officer = signed_in("admin")
     gauge = list_jamuna(officer).noonkhawa
-    officer.send(Server.readings.report(gauge, 24.00, readings.scene_start - 6h + 3m, false))
+    officer.send(Server.readings.report(gauge, 24.00, scene_start - 6h + 3m, false))
     tab = open_tab("/")
     tab.click("Noonkhawa")
     tab.set_network(:offline)

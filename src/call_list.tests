@@ -5,12 +5,11 @@ import server/scenarios { TestClient, anonymous, host, move_clock, wait }
 import ../share/units { Level }
 import ./account { signed_in }
 import ./flood { flood }
-import ./gauges { Jamuna, list_jamuna }
 import ./main { play }
 import ./people { invited }
 import ./phones
-import ./readings { report_all, scene_start }
-import ./volunteers { volunteer_at }
+import ./readings
+import ./scenes { Jamuna, list_jamuna, report_all, scene_start, volunteer_at }
 
 with scenarios, test_tabs
 

@@ -2,7 +2,7 @@
 // of 50 cm under the danger mark, and make ripples, small dips and real ones.
 import ../share/units { Level }
 import ./board { Arrival, river_at }
-import ./peaks { hour }
+import ./hourly { hour }
 import ./state { Gauge, Reading, State }
 
 const danger_mark: Level = 20.00

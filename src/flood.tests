@@ -2,8 +2,7 @@
 import server/scenarios { TestClient }
 import ../share/units { Level, Metres }
 import ./account { signed_in }
-import ./gauges { add_below, list_jamuna }
-import ./readings { report_all }
+import ./scenes { add_below, list_jamuna, report_all }
 
 pub data Flood { officer: TestClient, chilmari: Text, bahadurabad: Text, sariakandi: Text }
 

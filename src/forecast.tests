@@ -1,5 +1,6 @@
 import ../share/units { Metres, Observation }
-import ./peaks { hour, readings_of }
+import ./hourly { hour, readings_of }
+import ./peaks
 
 // Returns what's expected at each of three posts, as its source and its hour. They're 8 and then 14
 // hours apart, and the top one peaked at hour 10.

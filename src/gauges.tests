@@ -3,42 +3,9 @@ import server/scenarios
 import server/scenarios { TestClient }
 import ./account { joined, signed_in }
 import ./main { play }
+import ./scenes { add_below, described, list_jamuna }
 
 with scenarios
-
-// The ids of three gauges. A peak takes 8 hours from the first to the second, and 14 more to the
-// third.
-pub data Jamuna { noonkhawa: Text, chilmari: Text, bahadurabad: Text }
-
-pub fn list_jamuna(officer: TestClient) -> Jamuna {
-  noonkhawa = officer.send(Server.gauges.add(described("Noonkhawa", 26.05), none))
-  chilmari = add_below(officer, noonkhawa, 8, "Chilmari", 23.25)
-  Jamuna {
-    noonkhawa,
-    chilmari,
-    bahadurabad: add_below(officer, chilmari, 14, "Bahadurabad", 19.05),
-  }
-}
-
-pub fn add_below(
-  officer: TestClient,
-  neighbor: Str,
-  hours: TravelHours,
-  name: PlaceName,
-  danger_mark: Level,
-) -> Text {
-  place = Placement { hours, side: :below, neighbor }
-  officer.send(Server.gauges.add(described(name, danger_mark), place))
-}
-
-pub fn add_at_bottom(officer: TestClient, name: Str) -> Text {
-  listed = officer.send(Server.gauges.list())
-  add_below(officer, listed[listed.size - 1].id, 8, name, 23.25)
-}
-
-pub fn described(name: PlaceName, danger_mark: Level) -> Details {
-  Details { name, district: "Kurigram", danger_mark, fresh_hours: 6 }
-}
 
 // The names from the top down, with the hours between them.
 fn course(officer: TestClient) -> Text {

@@ -7,11 +7,13 @@ import server/scenarios { TestClient, anonymous, move_clock, wait }
 import ../share/units { Level }
 import ./account { signed_in }
 import ./board
-import ./gauges { Jamuna, add_below, described, list_jamuna }
+import ./gauges
 import ./main { play }
-import ./past_floods { add_2017_and_2019, add_flood }
-import ./readings { report_all, scene_start }
-import ./volunteers { volunteer_at }
+import ./readings
+import ./scenes {
+  Jamuna, add_2017_and_2019, add_below, add_flood, described, list_jamuna, report_all, scene_start,
+  volunteer_at,
+}
 
 with scenarios, test_tabs
 

@@ -2,10 +2,8 @@ import test_tabs { BrowserTab, css, open_blank_tab, open_tab }
 import server/scenarios
 import server/scenarios { TestClient, move_clock, wait }
 import ./account { joined, sign_in_by_form, signed_in }
-import ./gauges { list_jamuna }
 import ./main { play }
-import ./readings { report_all }
-import ./volunteers { volunteer_at }
+import ./scenes { list_jamuna, report_all, volunteer_at }
 
 with scenarios, test_tabs
 

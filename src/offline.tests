@@ -6,13 +6,13 @@ import server/scenarios
 import server/scenarios { TestClient, move_clock, wait }
 import ../share/units { Level }
 import ./account { signed_in }
-import ./gauges { list_jamuna }
 import ./main { play }
 import ./notices
 import ./people
 import ./phones
-import ./readings { scene_start }
-import ./volunteers { volunteer_at }
+import ./readings
+import ./scenes { list_jamuna, scene_start, volunteer_at }
+import ./volunteers
 
 with scenarios, test_tabs
 

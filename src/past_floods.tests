@@ -3,30 +3,12 @@ import test_tabs { BrowserTab, css }
 import server/scenarios
 import server/scenarios { TestClient, kill, start, wait }
 import ./account { signed_in }
-import ./gauges { Jamuna, Placement, add_below, described, list_jamuna }
+import ./gauges { Placement }
 import ./main { play }
 import ./people { invited }
+import ./scenes { Jamuna, add_2017_and_2019, add_below, add_flood, crested, described, list_jamuna }
 
 with scenarios
-
-// The levels go from the top of the river down, and any that are left off are unknown.
-pub fn crested(name: PlaceName, river: Jamuna, levels: [Level?]) -> Record {
-  var crests = List<Crest>()
-  for i, gauge_id in [river.noonkhawa, river.chilmari, river.bahadurabad] {
-    crests.push(Crest { gauge_id, level: if i < levels.size { levels[i] } else { none } })
-  }
-
-  Record { name, crests }
-}
-
-pub fn add_flood(officer: TestClient, name: PlaceName, river: Jamuna, levels: [Level?]) {
-  _ = officer.send(Server.past_floods.add(crested(name, river, levels)))
-}
-
-pub fn add_2017_and_2019(officer: TestClient, river: Jamuna) {
-  add_flood(officer, "2017", river, [26.20, 23.50])
-  add_flood(officer, "2019", river, [27.10, 24.70, 20.70])
-}
 
 fn two_floods() -> (TestClient, Jamuna) {
   officer = signed_in("admin")

@@ -1,12 +1,7 @@
+import ./hourly { hour, readings_of }
+
 // A danger mark that none of these tests' levels is near.
 const far_above: Level = 10.00
-
-pub fn hour(number: Int) -> Moment { Moment.from_seconds(1_800_000_000) + 1h * number }
-
-// Each reading is given as its hour and its level in centimetres.
-pub fn readings_of(levels: [(Int, Int)]) -> List<Observation> {
-  levels.map(((number, cm)) => Observation { at: hour(number), level: Metres.units(cm) })
-}
 
 fn peak_times(levels: [(Int, Int)]) -> List<Moment> {
   find(readings_of(levels)).map(it => it.top.at)

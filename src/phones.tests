@@ -1,10 +1,9 @@
 import test_tabs { css }
 import server/scenarios
 import ./account { signed_in }
-import ./gauges { list_jamuna }
 import ./main { play }
 import ./people { invited }
-import ./volunteers { volunteer_at }
+import ./scenes { list_jamuna, volunteer_at }
 
 with scenarios
 

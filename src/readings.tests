@@ -1,34 +1,18 @@
 import tasks
 import server/scenarios
-import server/scenarios { TestClient, anonymous, kill, start }
+import server/scenarios { anonymous, kill, start }
 import ./account { joined, signed_in }
-import ./gauges { list_jamuna }
-import ./main { play }
-import ./volunteers { volunteer_at }
 import ./board
+import ./gauges
+import ./main { play }
+import ./scenes { described, list_jamuna, report_all, scene_start, volunteer_at, withdrawal }
+import ./volunteers
 
 with scenarios
-
-// A scene starts just after this, which is 15:00 on 1 March in Bangladesh.
-pub const scene_start = Moment.from_seconds(1_803_891_600)
-
-// Reports each level, with how many hours before the scene's start it was observed.
-pub fn report_all(reporter: TestClient, gauge_id: Str, levels: [(Int, Level)]) {
-  for (hours_ago, level) in levels {
-    reporter.send(Server.readings.report(gauge_id, level, scene_start - 1h * hours_ago, true))
-  }
-}
 
 fn latest_level(gauge_id: Str) -> Level? {
   station = anonymous().send(Server.board.river()).stations.first_where(it => it.id == gauge_id)
   station?.status.latest?.level
-}
-
-pub fn withdrawal(gauge_id: Str, hours_ago: Int, level: Level) -> calls.ExportCall<()> {
-  Server.readings.withdraw(gauge_id, Seen.of(Observation {
-    at: scene_start - 1h * hours_ago,
-    level,
-  }))
 }
 
 test "a volunteer reports only their own gauge, and only while it's theirs" {
@@ -114,9 +98,7 @@ test "a gauge's readings go with it, and no others do" {
     officer = signed_in("admin")
     river = list_jamuna(officer)
     for gauge in [river.noonkhawa, river.chilmari] { report_all(officer, gauge, [(1, 23.10)]) }
-    officer.send(
-      Server.gauges.remove(river.noonkhawa, Seen.of(gauges.described("Noonkhawa", 26.05)))
-    )
+    officer.send(Server.gauges.remove(river.noonkhawa, Seen.of(described("Noonkhawa", 26.05))))
     expect latest_level(river.chilmari) == some(23.10)
     expect report_all(officer, river.noonkhawa, [(0, 26.00)]) fails e
       and e.message == "That gauge is no longer on the list."

@@ -6,10 +6,9 @@ import server/scenarios { TestClient, move_clock, wait }
 import ../share/units { Level, Observation }
 import ./account { signed_in }
 import ./board
-import ./gauges { list_jamuna }
 import ./main { play }
 import ./people
-import ./readings { report_all, scene_start }
+import ./scenes { list_jamuna, report_all, scene_start }
 import ./volunteers
 
 with scenarios, test_tabs

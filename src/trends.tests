@@ -6,10 +6,12 @@ import server/scenarios { TestClient, anonymous, move_clock, wait }
 import ../share/units { Level, Metres }
 import ./account { signed_in }
 import ./board
-import ./gauges { add_below, described, list_jamuna }
+import ./gauges
 import ./main { play }
-import ./readings { report_all, scene_start, withdrawal }
-import ./volunteers { volunteer_at }
+import ./readings
+import ./scenes {
+  add_below, described, list_jamuna, report_all, scene_start, volunteer_at, withdrawal,
+}
 
 with scenarios, test_tabs
 

@@ -4,18 +4,12 @@ import test_tabs { css, role }
 import server/scenarios
 import server/scenarios { TestClient }
 import ./account { signed_in }
-import ./gauges { described, list_jamuna }
+import ./gauges
 import ./main { play }
 import ./people { invited }
+import ./scenes { described, list_jamuna, volunteer_at }
 
 with scenarios
-
-// Invites someone, and gives them a gauge. Returns them and their id.
-pub fn volunteer_at(officer: TestClient, gauge_id: Str, name: Str) -> (TestClient, Text) {
-  (volunteer, id) = invited(name)
-  officer.send(Server.volunteers.assign(gauge_id, id))
-  (volunteer, id)
-}
 
 fn volunteer_counts(officer: TestClient) -> List<Int> {
   officer.send(Server.gauges.list()).map(gauge => gauge.volunteers.size)

@@ -5,9 +5,9 @@ import server/scenarios
 import server/scenarios { TestClient, wait }
 import ../share/units { Level }
 import ./account { signed_in }
-import ./gauges { Jamuna, list_jamuna }
 import ./main { play }
-import ./readings { report_all, scene_start }
+import ./readings
+import ./scenes { Jamuna, list_jamuna, report_all, scene_start }
 
 with scenarios, test_tabs
 

@@ -1,0 +1,88 @@
+// Setting up a scene: the river's gauges, their volunteers, their readings and their past floods.
+// account.tests and people.tests sign people in.
+import calls { Seen }
+import server/scenarios { TestClient }
+import ../share/units { Level, Observation, TravelHours }
+import ./gauges { Details, Placement }
+import ./past_floods { Crest, Record }
+import ./people { invited }
+import ./readings
+import ./state { PlaceName }
+import ./volunteers
+
+// A scene starts just after this, which is 15:00 on 1 March in Bangladesh.
+pub const scene_start = Moment.from_seconds(1_803_891_600)
+
+// The ids of three gauges. A peak takes 8 hours from the first to the second, and 14 more to the
+// third.
+pub data Jamuna { noonkhawa: Text, chilmari: Text, bahadurabad: Text }
+
+pub fn list_jamuna(officer: TestClient) -> Jamuna {
+  noonkhawa = officer.send(Server.gauges.add(described("Noonkhawa", 26.05), none))
+  chilmari = add_below(officer, noonkhawa, 8, "Chilmari", 23.25)
+  Jamuna {
+    noonkhawa,
+    chilmari,
+    bahadurabad: add_below(officer, chilmari, 14, "Bahadurabad", 19.05),
+  }
+}
+
+pub fn add_below(
+  officer: TestClient,
+  neighbor: Str,
+  hours: TravelHours,
+  name: PlaceName,
+  danger_mark: Level,
+) -> Text {
+  place = Placement { hours, side: :below, neighbor }
+  officer.send(Server.gauges.add(described(name, danger_mark), place))
+}
+
+pub fn add_at_bottom(officer: TestClient, name: Str) -> Text {
+  listed = officer.send(Server.gauges.list())
+  add_below(officer, listed[listed.size - 1].id, 8, name, 23.25)
+}
+
+pub fn described(name: PlaceName, danger_mark: Level) -> Details {
+  Details { name, district: "Kurigram", danger_mark, fresh_hours: 6 }
+}
+
+// Invites someone, and gives them a gauge. Returns them and their id.
+pub fn volunteer_at(officer: TestClient, gauge_id: Str, name: Str) -> (TestClient, Text) {
+  (volunteer, id) = invited(name)
+  officer.send(Server.volunteers.assign(gauge_id, id))
+  (volunteer, id)
+}
+
+// Reports each level, with how many hours before the scene's start it was observed.
+pub fn report_all(reporter: TestClient, gauge_id: Str, levels: [(Int, Level)]) {
+  for (hours_ago, level) in levels {
+    reporter.send(Server.readings.report(gauge_id, level, scene_start - 1h * hours_ago, true))
+  }
+}
+
+pub fn withdrawal(gauge_id: Str, hours_ago: Int, level: Level) -> calls.ExportCall<()> {
+  Server.readings.withdraw(gauge_id, Seen.of(Observation {
+    at: scene_start - 1h * hours_ago,
+    level,
+  }))
+}
+
+// The levels go from the top of the river down, and any that are left off are unknown.
+pub fn crested(name: PlaceName, river: Jamuna, levels: [Level?]) -> Record {
+  var crests = List<Crest>()
+  for i, gauge_id in [river.noonkhawa, river.chilmari, river.bahadurabad] {
+    crests.push(Crest { gauge_id, level: if i < levels.size { levels[i] } else { none } })
+  }
+
+  Record { name, crests }
+}
+
+pub fn add_flood(officer: TestClient, name: PlaceName, river: Jamuna, levels: [Level?]) {
+  _ = officer.send(Server.past_floods.add(crested(name, river, levels)))
+}
+
+pub fn add_2017_and_2019(officer: TestClient, river: Jamuna) {
+  add_flood(officer, "2017", river, [26.20, 23.50])
+  add_flood(officer, "2019", river, [27.10, 24.70, 20.70])
+}
