@@ -16,7 +16,7 @@ import ./phones
 import ./readings
 import ./roles { Role }
 import ./scenes {
-  add_at_bottom, crested, described, list_jamuna, report_all, scene_start, volunteer_at, withdrawal,
+  add_at_bottom, crested, described, list_jamuna, report, scene_start, volunteer_at, withdrawal,
 }
 import ./volunteers
 
@@ -133,10 +133,10 @@ test "someone who has left can no longer report their gauge, or withdraw their r
     gauge = list_jamuna(admin).chilmari
     (leaver, id) = invited("amina", each(Role.volunteer, :officer))
     admin.send(Server.volunteers.assign(gauge, id))
-    report_all(leaver, gauge, [(2, 23.00)])
+    report(leaver, gauge, [(2h, 23.00)])
     admin.send(Server.people.set_disabled(id, true))
     expect_only(admin, [(copy leaver, 401)], Server.readings.report(gauge, 23.10, none, true))
-    expect_only(admin, [(copy leaver, 401)], withdrawal(gauge, 2, 23.00))
+    expect_only(admin, [(copy leaver, 401)], withdrawal(gauge, 2h, 23.00))
     expect leaver.send(Server.logbook.of_gauge(gauge)).entries.map(it => it.reporter) == [none]
   })
 }
@@ -167,12 +167,12 @@ test "a visitor, or a volunteer from another gauge, can't tell who reported a le
     river = list_jamuna(admin)
     (amina, _) = volunteer_at(admin, river.chilmari, "amina")
     (babul, _) = volunteer_at(admin, river.noonkhawa, "babul")
-    report = Server.readings.report(river.chilmari, 23.10, scene_start, true)
+    reporting = Server.readings.report(river.chilmari, 23.10, scene_start, true)
     _ = worlds.secretly_either(
       owner: admin,
       outsiders: [babul, anonymous()],
-      () => amina.post_call(report),
-      () => admin.post_call(report),
+      () => amina.post_call(reporting),
+      () => admin.post_call(reporting),
     )
   })
 }
@@ -203,7 +203,7 @@ test "only its owner and the officers can tell what a phone number is" with scen
     gauge = list_jamuna(admin).chilmari
     ((amina, amina_id), (babul, _)) =
       (volunteer_at(admin, gauge, "amina"), volunteer_at(admin, gauge, "babul"))
-    report_all(amina, gauge, [(9, 23.10)])
+    report(amina, gauge, [(9h, 23.10)])
     _ = worlds.secretly_either(
       owner: amina,
       outsiders: [babul, anonymous()],
@@ -246,8 +246,8 @@ fn set_up_users(name: Str) -> Customer {
   (signed_out, admin) = (joined("old-{name}"), signed_in("admin"))
   gauge = add_at_bottom(admin, name)
   (user, user_id) = volunteer_at(admin, gauge, name)
-  report_all(user, gauge, [(2, 23.00), (1, 23.10)])
-  user.send(withdrawal(gauge, 2, 23.00))
+  report(user, gauge, [(2h, 23.00), (1h, 23.10)])
+  user.send(withdrawal(gauge, 2h, 23.00))
   stretch = admin.send(Server.gauges.list()).last()?.stretch else panic("it's below the others")
   _ = admin.send(Server.gauges.set_travel(stretch.from_id, gauge, Edit.of(8.0, 9.0)))
   _ = user.send(Server.phones.set_mine(Edit.of(none, "01712 000001")))

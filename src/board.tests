@@ -6,8 +6,7 @@ import ../share/units { Level }
 import ./account { signed_in }
 import ./flood { flood }
 import ./main { play }
-import ./readings
-import ./scenes { add_below, list_jamuna, report_all, scene_start, volunteer_at, withdrawal }
+import ./scenes { add_below, list_jamuna, report, scene_start, volunteer_at, withdrawal }
 
 with scenarios
 
@@ -22,9 +21,9 @@ test "the board shows each fresh level, and an overdue gauge as unknown" with te
     officer = signed_in("admin")
     river = list_jamuna(officer)
     _ = add_below(officer, river.bahadurabad, 9, "Sirajganj", 12.90)
-    report_all(officer, river.noonkhawa, [(2, 26.40), (5, 25.00)])
-    report_all(officer, river.chilmari, [(7, 21.00)])
-    report_all(officer, river.bahadurabad, [(100, 19.25)])
+    report(officer, river.noonkhawa, [(2h, 26.40), (5h, 25.00)])
+    report(officer, river.chilmari, [(7h, 21.00)])
+    report(officer, river.bahadurabad, [(100h, 19.25)])
     tab = open_tab("/")
     expect tab.texts(css("h1")) == ["The river is over the danger mark at Noonkhawa"]
     expect tab.texts(css(".station h3")) == ["Noonkhawa", "Chilmari", "Bahadurabad", "Sirajganj"]
@@ -46,7 +45,7 @@ test "a gauge becomes unknown on an open page, even one with no connection" with
   play(() => {
     officer = signed_in("admin")
     gauge = list_jamuna(officer).noonkhawa
-    officer.send(Server.readings.report(gauge, 24.00, scene_start - 6h + 3m, false))
+    report(officer, gauge, [(6h - 3m, 24.00)])
     tab = open_tab("/")
     tab.set_network(each(:ok, :offline))
     wait(2m)
@@ -61,11 +60,11 @@ test "the board follows a peak downstream as readings come and go" with test_tab
     officer = signed_in("admin")
     river = list_jamuna(officer)
     tab = open_tab("/")
-    report_all(officer, river.noonkhawa, [(10, 26.40), (13, 26.10)])
+    report(officer, river.noonkhawa, [(10h, 26.40), (13h, 26.10)])
     wait(3s)
     expect tab.count(css(".station .outlook", text: "No peak is being followed")) == 3
 
-    report_all(officer, river.noonkhawa, [(7, 26.30)])
+    report(officer, river.noonkhawa, [(7h, 26.30)])
     wait(3s)
     from_noonkhawa: List<Text> = [
       "Peaked today at 05:00",
@@ -79,7 +78,7 @@ test "the board follows a peak downstream as readings come and go" with test_tab
     ]
     expect tab.texts(css(".station .outlook p")) == from_noonkhawa
 
-    report_all(officer, river.chilmari, [(0, 23.40), (4, 23.30), (1, 23.50)])
+    report(officer, river.chilmari, [(0h, 23.40), (4h, 23.30), (1h, 23.50)])
     wait(3s)
     expect tab.texts(css(".station .outlook p"))[2..] == [
       "Peaked today at 14:00",
@@ -89,7 +88,7 @@ test "the board follows a peak downstream as readings come and go" with test_tab
       "about 19.30 m, 25 cm above the danger mark",
     ]
 
-    officer.send(withdrawal(river.chilmari, 0, 23.40))
+    officer.send(withdrawal(river.chilmari, 0h, 23.40))
     wait(3s)
     expect tab.texts(css(".station .outlook p")) == from_noonkhawa
   })
@@ -99,7 +98,7 @@ test "a chart draws the readings, the danger mark and the peaks where they belon
   play(() => {
     officer = signed_in("admin")
     river = list_jamuna(officer)
-    report_all(officer, river.noonkhawa, [(80, 20.00), (18, 25.45), (9, 26.65), (3, 26.05)])
+    report(officer, river.noonkhawa, [(80h, 20.00), (18h, 25.45), (9h, 26.65), (3h, 26.05)])
     tab = open_tab("/")
 
     // The chart runs from 72 hours ago to 36 ahead, and from 26.85 m down to 25.25 m.
@@ -164,8 +163,11 @@ test "the headline and the swell follow the crest down the river" with test_tabs
 test "the headline says so if the river has risen again behind the crest" with test_tabs {
   play(() => {
     officer = signed_in("admin")
-    report_all(officer, list_jamuna(officer).noonkhawa, [
-      (4, 25.00), (3, 25.20), (2, 25.10), (1, 25.50),
+    report(officer, list_jamuna(officer).noonkhawa, [
+      (4h, 25.00),
+      (3h, 25.20),
+      (2h, 25.10),
+      (1h, 25.50),
     ])
     expect open_tab("/").has_text(
       css(".source"),
@@ -178,7 +180,7 @@ test "going Back with no connection doesn't make an old reading fresh again" wit
   play(() => {
     officer = signed_in("admin")
     gauge = list_jamuna(officer).noonkhawa
-    officer.send(Server.readings.report(gauge, 24.00, scene_start - 6h + 3m, false))
+    report(officer, gauge, [(6h - 3m, 24.00)])
     tab = open_tab("/")
     tab.click("Noonkhawa")
     tab.set_network(:offline)
@@ -192,7 +194,7 @@ test "with two peaks, a gauge shows its last and those below are told of both" w
   play(() => {
     officer = signed_in("admin")
     gauge = list_jamuna(officer).noonkhawa
-    report_all(officer, gauge, [(7, 26.00), (6, 26.50), (5, 26.20), (3, 26.30), (2, 26.10)])
+    report(officer, gauge, [(7h, 26.00), (6h, 26.50), (5h, 26.20), (3h, 26.30), (2h, 26.10)])
     tab = open_tab("/")
     expect tab.texts(css(".station .outlook p"))[..7] == [
       "Peaked today at 12:00",
@@ -204,7 +206,7 @@ test "with two peaks, a gauge shows its last and those below are told of both" w
       "about 23.50 m, 25 cm above the danger mark",
     ]
 
-    report_all(officer, gauge, [(1, 26.40)])
+    report(officer, gauge, [(1h, 26.40)])
     wait(3s)
     expect tab.is_visible("at 26.30 m, and has risen higher since")
   })
@@ -214,7 +216,7 @@ test "ripples on a falling river aren't announced, and further peaks are counted
   play(() => {
     officer = signed_in("admin")
     gauge = list_jamuna(officer).noonkhawa
-    report_all(officer, gauge, [(9, 26.00), (8, 26.50), (7, 26.40), (6, 26.42), (5, 26.00)])
+    report(officer, gauge, [(9h, 26.00), (8h, 26.50), (7h, 26.40), (6h, 26.42), (5h, 26.00)])
     tab = open_tab("/")
     outlook = css(".station:nth-child(3) .outlook p")
     expect tab.texts(outlook) == [
@@ -222,7 +224,7 @@ test "ripples on a falling river aren't announced, and further peaks are counted
       "in 14 h, from Noonkhawa",
       "about 19.50 m, 45 cm above the danger mark",
     ]
-    report_all(officer, gauge, [(4, 26.30), (3, 26.00), (2, 26.20), (1, 26.00)])
+    report(officer, gauge, [(4h, 26.30), (3h, 26.00), (2h, 26.20), (1h, 26.00)])
     wait(3s)
     expect tab.texts(outlook)[3..] == [
       "Another tomorrow at 09:00, from Noonkhawa",
@@ -235,8 +237,14 @@ test "ripples on a falling river aren't announced, and further peaks are counted
 test "peaks that are past due don't hide the time of the one that's coming" with test_tabs {
   play(() => {
     officer = signed_in("admin")
-    report_all(officer, list_jamuna(officer).noonkhawa, [
-      (33, 25.00), (30, 25.20), (27, 25.00), (21, 25.30), (18, 25.10), (3, 26.90), (0, 26.80),
+    report(officer, list_jamuna(officer).noonkhawa, [
+      (33h, 25.00),
+      (30h, 25.20),
+      (27h, 25.00),
+      (21h, 25.30),
+      (18h, 25.10),
+      (3h, 26.90),
+      (0h, 26.80),
     ])
     tab = open_tab("/")
     expect tab.texts(css(".station:nth-child(2) .outlook p")) == [
@@ -266,18 +274,18 @@ test "a gauge's next peak is shown on each screen, and all of them on its own" (
   play(() => {
     officer = signed_in("admin")
     river = list_jamuna(officer)
-    var hours_to_go = List<Int>()
+    var due = List<Moment>()
     for slot in 0..=7 {
       if not slots.any(it => it == slot) { continue }
-      ago = 3 * slot + 1
-      report_all(officer, river.noonkhawa, [(ago + 1, 25.00), (ago, 25.20), (ago - 1, 25.00)])
-      hours_to_go.push(8 - ago)
+      age = 3h * slot + 1h
+      report(officer, river.noonkhawa, [(age + 1h, 25.00), (age, 25.20), (age - 1h, 25.00)])
+      due.push(scene_start - age + 8h)
     }
 
-    time_of = hours_to_go.map(hours => river_time.clock_text(scene_start + 1h * hours))
+    time_of = due.map(river_time.clock_text)
     tab = officer.open_tab("/gauges/{river.chilmari}")
     for time in time_of { expect tab.has_text(css(".outlook"), time) }
-    next = hours_to_go.find_last_where(hours => hours > 0) else return
+    next = due.find_last_where(at => at > scene_start) else return
     for (address, card) in [("/", ".station"), ("/calls", ".call")] {
       tab.visit(address)
       outlook = tab.texts(css("{card} a[href^='/gauges/'], {card} .outlook"))
@@ -290,7 +298,7 @@ test "an overdue gauge gives the level of its last peak only if that was dangero
   top: Level = each(26.04, 26.05)
   play(() => {
     officer = signed_in("admin")
-    report_all(officer, list_jamuna(officer).noonkhawa, [(12, 25.00), (9, top), (6, 25.00)])
+    report(officer, list_jamuna(officer).noonkhawa, [(12h, 25.00), (9h, top), (6h, 25.00)])
     expect open_tab("/").texts(css(".station:nth-child(1) .outlook"))
       == [if top == 26.05 { "Peaked today at 06:00 at 26.05 m" } else { "Peaked today at 06:00" }]
   })
@@ -302,7 +310,7 @@ test "no summary of an overdue gauge has a level that's under its danger mark" w
     officer = signed_in("admin")
     gauge = list_jamuna(officer).noonkhawa
     (amina, _) = volunteer_at(officer, gauge, "amina")
-    for i, level in levels { report_all(amina, gauge, [(15 - 3 * i, level)]) }
+    for i, level in levels { report(amina, gauge, [(15h - 3h * i, level)]) }
     tabs = [
       officer.open_tab("/"),
       officer.open_tab("/calls"),

@@ -8,8 +8,7 @@ import ./flood { flood }
 import ./main { play }
 import ./people { invited }
 import ./phones
-import ./readings
-import ./scenes { Jamuna, list_jamuna, report_all, scene_start, volunteer_at }
+import ./scenes { Jamuna, list_jamuna, report, volunteer_at }
 
 with scenarios, test_tabs
 
@@ -58,7 +57,7 @@ test "an open list follows a volunteer's report, without losing what the officer
     sirajganj = river.officer.send(Server.call_list.roster()).calls[4].station.id
     tab.click("Enter a reading for Sirajganj")
     tab.type("Water level at Sirajganj (m)", "12.1")
-    report_all(volunteer_at(river.officer, sirajganj, "amina").0, sirajganj, [(1, 12.05)])
+    report(volunteer_at(river.officer, sirajganj, "amina").0, sirajganj, [(1h, 12.05)])
     wait(3s)
     expect tab.texts(css(".call h2")) == ["Bahadurabad", "Sariakandi"]
     expect tab.value("Water level at Sirajganj (m)") == "12.1"
@@ -99,11 +98,15 @@ test "a gauge in a crest's way keeps the lead when the one above it has only see
   play(() => {
     officer = signed_in("admin")
     river = list_jamuna(officer)
-    report_all(officer, river.noonkhawa, [
-      (22, 26.00), (19, 26.90), (14, 26.00), (9, 26.20), (5, 26.00),
+    report(officer, river.noonkhawa, [
+      (22h, 26.00),
+      (19h, 26.90),
+      (14h, 26.00),
+      (9h, 26.20),
+      (5h, 26.00),
     ])
-    report_all(officer, river.chilmari, [(20, 22.80), (4, 23.00), (1, 23.20), (0, 23.10)])
-    report_all(officer, river.bahadurabad, [(7, 18.00)])
+    report(officer, river.chilmari, [(20h, 22.80), (4h, 23.00), (1h, 23.20), (0h, 23.10)])
+    report(officer, river.bahadurabad, [(7h, 18.00)])
     tab = officer.open_tab("/calls")
     expect tab.texts(css(".call h2, .reason, .outlook p")) == [
       "Bahadurabad",
@@ -124,30 +127,24 @@ test "only an officer sees the list" {
   })
 }
 
-// A level, with the hour and the minute at which it was read today. A scene starts at 15:00.
-type Read = (Int, Int, Level)
-
 // Lists three gauges with these readings, and gives the lowest to Amina.
-fn river_with(noonkhawa: [Read], chilmari: [Read], bahadurabad: [Read]) -> (TestClient, Jamuna) {
+fn river_with(
+  noonkhawa: [(Duration, Level)],
+  chilmari: [(Duration, Level)],
+  bahadurabad: [(Duration, Level)],
+) -> (TestClient, Jamuna) {
   officer = signed_in("admin")
   river = list_jamuna(officer)
   (amina, _) = volunteer_at(officer, river.bahadurabad, "amina")
   _ = amina.send(Server.phones.set_mine(Edit.of(none, "01712 345678")))
-  report_today(officer, river.noonkhawa, noonkhawa)
-  report_today(officer, river.chilmari, chilmari)
-  report_today(officer, river.bahadurabad, bahadurabad)
+  report(officer, river.noonkhawa, noonkhawa)
+  report(officer, river.chilmari, chilmari)
+  report(officer, river.bahadurabad, bahadurabad)
   (officer, river)
 }
 
-fn report_today(reporter: TestClient, gauge_id: Str, levels: [Read]) {
-  for (hour, minute, level) in levels {
-    at = scene_start + 1h * (hour - 15) + 1m * minute
-    reporter.send(Server.readings.report(gauge_id, level, at, true))
-  }
-}
-
 fn all_overdue_by_15_03() -> (TestClient, Jamuna) {
-  river_with([(9, 2, 25.00)], [(9, 3, 22.00)], [(9, 3, 19.20)])
+  river_with([(6h - 2m, 25.00)], [(6h - 3m, 22.00)], [(6h - 3m, 19.20)])
 }
 
 fn open_and_go_offline(officer: TestClient) -> BrowserTab {
@@ -189,7 +186,7 @@ test "with no connection, gauges join the list as they become overdue" {
 test "with no connection, a gauge whose peak is near takes the lead once it's overdue" {
   play(() => {
     (officer, _) =
-      river_with([(3, 0, 26.10), (6, 0, 26.40), (8, 0, 26.30)], [(9, 3, 23.00)], [(14, 0, 18.00)])
+      river_with([(12h, 26.10), (9h, 26.40), (7h, 26.30)], [(6h - 3m, 23.00)], [(1h, 18.00)])
     tab = open_and_go_offline(officer)
     expect listed(tab)
       == ["Noonkhawa", "Overdue, last seen above danger", "Chilmari", "Peak near, read recently"]
@@ -202,7 +199,7 @@ test "with no connection, a gauge whose peak is near takes the lead once it's ov
 test "with no connection, a gauge joins the list as its peak comes within 12 hours" {
   play(() => {
     (officer, _) =
-      river_with([(2, 0, 26.10), (5, 3, 26.40), (14, 0, 26.30)], [(14, 0, 23.00)], [(14, 0, 18.00)])
+      river_with([(13h, 26.10), (10h - 3m, 26.40), (1h, 26.30)], [(1h, 23.00)], [(1h, 18.00)])
     tab = open_and_go_offline(officer)
     expect listed(tab) == ["Chilmari", "Peak near, read recently"]
     wait(6m)
@@ -218,7 +215,7 @@ test "the list catches up with a reading that it missed, once the connection ret
     (officer, river) = all_overdue_by_15_03()
     tab = open_and_go_offline(officer)
     wait(4m)
-    report_today(officer, river.chilmari, [(15, 4, 22.10)])
+    report(officer, river.chilmari, [(-4m, 22.10)])
     wait(2m)
     expect_all_three_overdue(tab)
     tab.set_network(:ok)

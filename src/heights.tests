@@ -9,10 +9,8 @@ import ./account { signed_in }
 import ./board
 import ./gauges
 import ./main { play }
-import ./readings
 import ./scenes {
-  Jamuna, add_2017_and_2019, add_below, add_flood, described, list_jamuna, report_all, scene_start,
-  volunteer_at,
+  Jamuna, add_2017_and_2019, add_below, add_flood, described, list_jamuna, report, volunteer_at,
 }
 
 with scenarios, test_tabs
@@ -23,7 +21,7 @@ fn noonkhawa_peaks_at(level: Level) -> Scene {
   officer = signed_in("admin")
   river = list_jamuna(officer)
   sariakandi = add_below(officer, river.bahadurabad, 3, "Sariakandi", 16.25)
-  report_all(officer, river.noonkhawa, [(8, level - 0.50), (4, level), (0, level - 0.20)])
+  report(officer, river.noonkhawa, [(8h, level - 0.50), (4h, level), (0h, level - 0.20)])
   Scene { officer, river, sariakandi }
 }
 
@@ -53,7 +51,7 @@ test "a gauge's newest reading raises its own estimate, and no other" {
   (age, height) = each((1h, "23.95"), (52h, "23.95"), (52h + 1m, "23.80"))
   play(() => {
     Scene { officer, river, .. } = noonkhawa_peaks_at(26.60)
-    officer.send(Server.readings.report(river.chilmari, 23.95, scene_start - age, true))
+    report(officer, river.chilmari, [(age, 23.95)])
     expect sent()[..2] == ["{height} by danger_marks", "19.60 by danger_marks"]
   })
 }
@@ -82,7 +80,7 @@ test "the board gives each height, and follows a danger mark, a reading and a fl
     add_flood(officer, "2017", river, [26.20, 23.50])
     wait(3s)
     expect tab.texts(estimates)[0] == "about 23.90 m, 50 cm above the danger mark"
-    report_all(officer, river.chilmari, [(0, 24.40)])
+    report(officer, river.chilmari, [(0h, 24.40)])
     wait(3s)
     expect tab.texts(estimates)[0] == "about 24.40 m, 1.00 m above the danger mark"
     expect tab.texts(estimates)[1..] == further_down
@@ -101,7 +99,7 @@ test "a gauge's own page says what each estimate rests on" {
     ]
 
     add_2017_and_2019(officer, river)
-    report_all(officer, river.chilmari, [(0, 22.00)])
+    report(officer, river.chilmari, [(0h, 22.00)])
     wait(3s)
     expect tab.texts(css(".estimate, .basis"))
       == ["about 24.04 m, 79 cm above the danger mark", "This rests on past floods"]
@@ -116,7 +114,7 @@ test "once a gauge is unknown, each screen keeps the time but not an estimate un
   play(() => {
     Scene { officer, river, .. } = noonkhawa_peaks_at(if is_dangerous { 26.05 } else { 25.70 })
     (amina, _) = volunteer_at(officer, river.chilmari, "amina")
-    report_all(amina, river.chilmari, [(5, 22.00)])
+    report(amina, river.chilmari, [(5h, 22.00)])
     estimate: Text = if is_dangerous {
       "about 23.25 m, at the danger mark"
     } else {
@@ -153,7 +151,7 @@ test "if the source has read higher since, that's said even where the estimate i
   play(() => {
     Scene { officer, river, .. } = noonkhawa_peaks_at(25.70)
     wait(1m)
-    officer.send(Server.readings.report(river.noonkhawa, 25.71, none, true))
+    report(officer, river.noonkhawa, [(-1m, 25.71)])
     tab = open_tab("/")
     expect tab.texts(css(".station:nth-child(2) .outlook p")) == [
       "Peak expected today at 19:00",
@@ -167,9 +165,9 @@ test "if the source has read higher since, that's said even where the estimate i
 test "two small peaks don't crowd a high one out of a summary" {
   play(() => {
     Scene { officer, river, sariakandi } = noonkhawa_peaks_at(26.90)
-    report_all(officer, sariakandi, [(0, 13.00)])
-    report_all(officer, river.bahadurabad, [(8, 16.00), (2, 16.20), (1, 16.20), (0, 16.00)])
-    officer.send(Server.readings.report(river.bahadurabad, 16.00, scene_start - 90m, true))
+    report(officer, sariakandi, [(0h, 13.00)])
+    report(officer, river.bahadurabad, [(8h, 16.00), (2h, 16.20), (1h, 16.20), (0h, 16.00)])
+    report(officer, river.bahadurabad, [(90m, 16.00)])
     tab = open_tab("/")
     summary = css(".station:nth-child(4) .outlook p")
     expect tab.texts(summary) == [
@@ -183,7 +181,7 @@ test "two small peaks don't crowd a high one out of a summary" {
     ]
 
     wait(1m)
-    officer.send(Server.readings.report(river.noonkhawa, 27.00, none, true))
+    report(officer, river.noonkhawa, [(-1m, 27.00)])
     wait(3s)
     expect tab.texts(summary)[6..]
       == ["about 17.10 m, 85 cm above the danger mark", "Higher water is behind it"]
@@ -193,8 +191,13 @@ test "two small peaks don't crowd a high one out of a summary" {
 test "of two highest peaks, a summary adds the sooner, in its place by time" {
   play(() => {
     Scene { officer, river, .. } = noonkhawa_peaks_at(26.10)
-    report_all(officer, river.noonkhawa, [
-      (16, 25.00), (15, 25.20), (14, 25.00), (13, 26.50), (12, 25.00), (11, 26.50),
+    report(officer, river.noonkhawa, [
+      (16h, 25.00),
+      (15h, 25.20),
+      (14h, 25.00),
+      (13h, 26.50),
+      (12h, 25.00),
+      (11h, 26.50),
     ])
     expect open_tab("/").texts(css(".station:nth-child(2) .another")) == [
       "Another today at 10:00, from Noonkhawa",
@@ -207,7 +210,7 @@ test "of two highest peaks, a summary adds the sooner, in its place by time" {
 // A dip of 1 cm, far under the danger mark, is due at Sariakandi in an hour.
 fn with_a_dip_ahead(peak: Level) -> TestClient {
   Scene { officer, river, .. } = noonkhawa_peaks_at(peak)
-  report_all(officer, river.bahadurabad, [(8, 16.00), (2, 16.02), (0, 16.01)])
+  report(officer, river.bahadurabad, [(8h, 16.00), (2h, 16.02), (0h, 16.01)])
   officer
 }
 

@@ -3,7 +3,7 @@ import server/scenarios
 import server/scenarios { TestClient, move_clock, wait }
 import ./account { joined, sign_in_by_form, signed_in }
 import ./main { play }
-import ./scenes { list_jamuna, report_all, volunteer_at }
+import ./scenes { list_jamuna, report, volunteer_at }
 
 with scenarios, test_tabs
 
@@ -13,7 +13,7 @@ const level_field = "Water level at Chilmari (m)"
 fn amina_at_chilmari() -> TestClient {
   officer = signed_in("admin")
   gauge = list_jamuna(officer).chilmari
-  report_all(officer, gauge, [(3, 23.00)])
+  report(officer, gauge, [(3h, 23.00)])
   volunteer_at(officer, gauge, "amina").0
 }
 
@@ -173,7 +173,7 @@ test "whatever holds a reading up, it's never saved as newer than it is" {
 test "a visitor opens a gauge, and sees its readings but no names and no form" {
   play(() => {
     officer = signed_in("admin")
-    report_all(officer, list_jamuna(officer).chilmari, [(1, 23.40), (30, 22.05), (4, 23.65)])
+    report(officer, list_jamuna(officer).chilmari, [(1h, 23.40), (30h, 22.05), (4h, 23.65)])
     tab = open_tab("/")
     tab.click("Chilmari")
     expect tab.texts(css("tbody td")) == [
@@ -193,7 +193,7 @@ test "an officer withdraws a volunteer's reading from the gauge's screen, and ad
   play(() => {
     amina = amina_at_chilmari()
     gauge = amina.send(Server.logbook.own_gauges()).gauges[0].id
-    report_all(amina, gauge, [(0, 32.10)])
+    report(amina, gauge, [(0h, 32.10)])
     tab = signed_in("admin").open_tab("/gauges/{gauge}")
     expect tab.texts(css("tbody td:nth-child(4)")) == ["amina", "Admin"]
     tab.click("Withdraw 32.10 m on 1 Mar, 15:00")

@@ -10,8 +10,7 @@ import ./main { play }
 import ./notices
 import ./people
 import ./phones
-import ./readings
-import ./scenes { list_jamuna, scene_start, volunteer_at }
+import ./scenes { list_jamuna, report, volunteer_at }
 import ./volunteers
 
 with scenarios, test_tabs
@@ -25,15 +24,11 @@ fn Span.time(self) -> Duration { 20m * self }
 // A gauge's last reading, and how long before that it peaked, if it did.
 data History { age: Span, is_high: Bool, peaked_before: Span? }
 
-fn report(officer: TestClient, gauge_id: Str, danger_mark: Level, history: History) {
-  at = scene_start - history.age.time()
-  level: Level = if history.is_high { danger_mark } else { danger_mark - 1.00 }
-  officer.send(Server.readings.report(gauge_id, level, at, true))
-  if history.peaked_before is some(span) {
-    top_at = at - span.time() - 1m
-    officer.send(Server.readings.report(gauge_id, level + 0.30, top_at, true))
-    officer.send(Server.readings.report(gauge_id, level, top_at - 1h, true))
-  }
+fn History.levels(self, danger_mark: Level) -> List<(Duration, Level)> {
+  level: Level = if @is_high { danger_mark } else { danger_mark - 1.00 }
+  span = @peaked_before else return [(@age.time(), level)]
+  top_age = @age.time() + span.time() + 1m
+  [(@age.time(), level), (top_age, level + 0.30), (top_age + 1h, level)]
 }
 
 fn shown(tab: BrowserTab) -> List<Text> { tab.texts(css("main")) }
@@ -50,9 +45,9 @@ test "each screen keeps up with the time while it has no connection" (
     river = list_jamuna(officer)
     (amina, _) = volunteer_at(officer, river.bahadurabad, "amina")
     _ = amina.send(Server.phones.set_mine(Edit.of(none, "01712 345678")))
-    report(officer, river.noonkhawa, 26.05, upper)
-    report(officer, river.chilmari, 23.25, middle)
-    report(officer, river.bahadurabad, 19.05, lower)
+    report(officer, river.noonkhawa, upper.levels(26.05))
+    report(officer, river.chilmari, middle.levels(23.25))
+    report(officer, river.bahadurabad, lower.levels(19.05))
     for hours in [3, 1, 7, 5] {
       officer.send(Server.notices.publish("This lasts {hours} h.", :update, hours))
     }
@@ -110,7 +105,7 @@ test "however late a screen's data comes, its clock is at most a minute behind" 
     officer = signed_in("admin")
     gauge = list_jamuna(officer).chilmari
     officer.send(Server.volunteers.assign(gauge, officer.send(Server.people.list())[0].id))
-    officer.send(Server.readings.report(gauge, 22.30, scene_start - 5h - 59m, true))
+    report(officer, gauge, [(6h - 1m, 22.30)])
     wait(1s * start)
     tab = officer.open_tab("/account")
     tab.set_network(:late_reply(1s), only: query)

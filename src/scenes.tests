@@ -54,18 +54,16 @@ pub fn volunteer_at(officer: TestClient, gauge_id: Str, name: Str) -> (TestClien
   (volunteer, id)
 }
 
-// Reports each level, with how many hours before the scene's start it was observed.
-pub fn report_all(reporter: TestClient, gauge_id: Str, levels: [(Int, Level)]) {
-  for (hours_ago, level) in levels {
-    reporter.send(Server.readings.report(gauge_id, level, scene_start - 1h * hours_ago, true))
+// Reports each level, and stands by it if it's surprising. Its age is how long before the scene's
+// start it was observed, which is negative for one that's read during the scene.
+pub fn report(reporter: TestClient, gauge_id: Str, levels: [(Duration, Level)]) {
+  for (age, level) in levels {
+    reporter.send(Server.readings.report(gauge_id, level, scene_start - age, true))
   }
 }
 
-pub fn withdrawal(gauge_id: Str, hours_ago: Int, level: Level) -> calls.ExportCall<()> {
-  Server.readings.withdraw(gauge_id, Seen.of(Observation {
-    at: scene_start - 1h * hours_ago,
-    level,
-  }))
+pub fn withdrawal(gauge_id: Str, age: Duration, level: Level) -> calls.ExportCall<()> {
+  Server.readings.withdraw(gauge_id, Seen.of(Observation { at: scene_start - age, level }))
 }
 
 // The levels go from the top of the river down, and any that are left off are unknown.

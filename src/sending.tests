@@ -8,7 +8,7 @@ import ./account { signed_in }
 import ./board
 import ./main { play }
 import ./people
-import ./scenes { list_jamuna, report_all, scene_start }
+import ./scenes { list_jamuna, report, scene_start }
 import ./volunteers
 
 with scenarios, test_tabs
@@ -38,7 +38,7 @@ fn pass(hours: Hours) {
 
 fn open_form(officer: TestClient, screen: Screen) -> BrowserTab {
   gauge = list_jamuna(officer).chilmari
-  report_all(officer, gauge, [(7, 23.00)])
+  report(officer, gauge, [(7h, 23.00)])
   officer.send(Server.volunteers.assign(gauge, officer.send(Server.people.list())[0].id))
   tab = officer.open_tab(match screen {
     :own_gauges => "/report"
@@ -130,7 +130,7 @@ test "a confirmed level that's refused keeps its time" {
     officer = signed_in("admin")
     tab = open_form(officer, :own_gauges)
     send(tab, "24.60")
-    report_all(officer, officer.send(Server.board.river()).stations[1].id, [(0, 23.10)])
+    report(officer, officer.send(Server.board.river()).stations[1].id, [(0h, 23.10)])
     pass(7)
     tab.click("Yes, save it")
     expect messages(tab) == [

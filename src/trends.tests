@@ -9,9 +9,7 @@ import ./board
 import ./gauges
 import ./main { play }
 import ./readings
-import ./scenes {
-  add_below, described, list_jamuna, report_all, scene_start, volunteer_at, withdrawal,
-}
+import ./scenes { add_below, described, list_jamuna, report, scene_start, volunteer_at, withdrawal }
 
 with scenarios, test_tabs
 
@@ -33,9 +31,8 @@ test "the earlier reading is from 3 to 48 hours before the newest, however old t
   age = each(2h, 100h)
   play(() => {
     Scene { officer, chilmari, .. } = two_gauges()
+    report(officer, chilmari, [(age + span, 21.70), (age, 22.90)])
     since = scene_start - age - span
-    officer.send(Server.readings.report(chilmari, 21.70, since, true))
-    officer.send(Server.readings.report(chilmari, 22.90, scene_start - age, true))
     expect sent() == [none, if counts { Trend { change: 1.20, since } } else { none }]
   })
 }
@@ -77,7 +74,7 @@ test "each trend agrees with a plain list, as readings come and go in any order"
         officer.send(Server.readings.withdraw(id, Seen.of(model[index].remove(i))))
       } else {
         level: Level = 22.00 + Metres.units(step.height)
-        officer.send(Server.readings.report(id, level, at, true))
+        report(officer, id, [(ages[step.age], level)])
         model[index].push(Observation { at, level })
       }
 
@@ -87,10 +84,10 @@ test "each trend agrees with a plain list, as readings come and go in any order"
 }
 
 // Noonkhawa has just one reading, and so it has no line.
-fn chilmari_reads(levels: [(Int, Level)]) -> Scene {
+fn chilmari_reads(levels: [(Duration, Level)]) -> Scene {
   scene = two_gauges()
-  report_all(scene.officer, scene.noonkhawa, [(0, 25.00)])
-  report_all(scene.officer, scene.chilmari, levels)
+  report(scene.officer, scene.noonkhawa, [(0h, 25.00)])
+  report(scene.officer, scene.chilmari, levels)
   scene
 }
 
@@ -107,13 +104,13 @@ fn summaries(officer: TestClient, chilmari: Str) -> List<(BrowserTab, Text)> {
   ]
 }
 
-const noonkhawa_crest: List<(Int, Level)> = [(8, 26.10), (4, 26.60), (0, 26.40)]
+const noonkhawa_crest: List<(Duration, Level)> = [(8h, 26.10), (4h, 26.60), (0h, 26.40)]
 
 test "each screen says whether a gauge is rising or falling, whatever its condition" {
   play(() => {
     Scene { officer, noonkhawa, chilmari } = two_gauges()
-    report_all(officer, noonkhawa, noonkhawa_crest)
-    report_all(officer, chilmari, [(3, 22.80), (0, 22.92)])
+    report(officer, noonkhawa, noonkhawa_crest)
+    report(officer, chilmari, [(3h, 22.80), (0h, 22.92)])
     expect open_tab("/")
         .texts(css(".station:nth-child(1) .condition, .station:nth-child(1) .trend"))
       == ["Above danger", "Falling: down 20 cm since today at 11:00"]
@@ -135,7 +132,7 @@ test "a change of under 3 cm is steady, and one of a metre or more is in metres"
     (21.60, "Falling: down 1.20 m"),
   )
   play(() => {
-    _ = chilmari_reads([(3, 22.80), (0, level)])
+    _ = chilmari_reads([(3h, 22.80), (0h, level)])
     tab = open_tab("/")
     expect lines(tab) == ["{words} since today at 12:00"]
     expect tab.is_visible(css(".trend svg")) == (words != "Steady")
@@ -146,25 +143,25 @@ test "the arrow points the way that the water is going" {
   (level, drawing): (Level, Str) =
     each((22.90, "M5 12l7-7 7 7M12 19V5"), (22.70, "M12 5v14M19 12l-7 7-7-7"))
   play(() => {
-    _ = chilmari_reads([(3, 22.80), (0, level)])
+    _ = chilmari_reads([(3h, 22.80), (0h, level)])
     expect open_tab("/").attribute(css(".trend path"), "d") == drawing
   })
 }
 
 test "an open board's line follows a late, a withdrawn and a new reading" {
   play(() => {
-    Scene { officer, chilmari, .. } = chilmari_reads([(6, 22.50), (1, 22.91), (0, 22.90)])
-    officer.send(Server.readings.report(chilmari, 22.70, scene_start - 3h + 1m, true))
+    Scene { officer, chilmari, .. } = chilmari_reads([(6h, 22.50), (1h, 22.91), (0h, 22.90)])
+    report(officer, chilmari, [(3h - 1m, 22.70)])
     tab = open_tab("/")
     expect lines(tab) == ["Rising: up 40 cm since today at 09:00"]
-    report_all(officer, chilmari, [(3, 22.69)])
+    report(officer, chilmari, [(3h, 22.69)])
     wait(3s)
     expect lines(tab) == ["Rising: up 21 cm since today at 12:00"]
-    officer.send(withdrawal(chilmari, 3, 22.69))
+    officer.send(withdrawal(chilmari, 3h, 22.69))
     wait(3s)
     expect lines(tab) == ["Rising: up 40 cm since today at 09:00"]
     wait(1m)
-    officer.send(Server.readings.report(chilmari, 22.60, none, true))
+    report(officer, chilmari, [(-1m, 22.60)])
     wait(3s)
     expect lines(tab) == ["Falling: down 10 cm since today at 12:01"]
   })
@@ -177,8 +174,8 @@ test "a line goes back up to 48 hours from the newest reading, and names the day
     (48h + 1m, []),
   )
   play(() => {
-    Scene { officer, chilmari, .. } = chilmari_reads([(2, 22.90)])
-    officer.send(Server.readings.report(chilmari, 21.70, scene_start - 2h - span, true))
+    Scene { officer, chilmari, .. } = chilmari_reads([(2h, 22.90)])
+    report(officer, chilmari, [(2h + span, 21.70)])
     expect lines(open_tab("/")) == expected
   })
 }
@@ -189,8 +186,8 @@ test "once a gauge is unknown, no screen says that it's falling or steady, but r
   (level, is_connected): (Level, Bool) = each((22.80, true), (22.80, false), (23.80, false))
   play(() => {
     Scene { officer, noonkhawa, chilmari } = two_gauges()
-    report_all(officer, noonkhawa, noonkhawa_crest)
-    report_all(officer, chilmari, [(8, level), (5, level + change)])
+    report(officer, noonkhawa, noonkhawa_crest)
+    report(officer, chilmari, [(8h, level), (5h, level + change)])
     line = "{words} since today at 07:00"
     places = summaries(officer, chilmari)
     for (tab, place) in places {
@@ -225,8 +222,8 @@ test "the headline says that the river is falling only if it is at every gauge" 
     (false, 22.40, false),
   )
   play(() => {
-    Scene { officer, noonkhawa, .. } = chilmari_reads([(3, 22.50), (0, level)])
-    if has_earlier { report_all(officer, noonkhawa, [(3, 25.20)]) }
+    Scene { officer, noonkhawa, .. } = chilmari_reads([(3h, 22.50), (0h, level)])
+    if has_earlier { report(officer, noonkhawa, [(3h, 25.20)]) }
     expect headline(open_tab("/")) == if is_falling { all_falling } else { no_peak }
   })
 }
@@ -234,8 +231,8 @@ test "the headline says that the river is falling only if it is at every gauge" 
 test "water that's over the danger mark keeps the headline, though it's falling everywhere" {
   level: Level = each(23.40, 23.25, 23.24)
   play(() => {
-    Scene { officer, noonkhawa, .. } = chilmari_reads([(3, 23.50), (0, level)])
-    report_all(officer, noonkhawa, [(3, 25.20)])
+    Scene { officer, noonkhawa, .. } = chilmari_reads([(3h, 23.50), (0h, level)])
+    report(officer, noonkhawa, [(3h, 25.20)])
     tab = open_tab("/")
     expect tab.texts(css(".trend")).count(line => line.starts_with("Falling")) == 2
     over: List<Text> = ["The river is over the danger mark at Chilmari", may_be_rising]
@@ -247,8 +244,8 @@ test "a crest keeps the headline, though the water is falling everywhere" {
   drop: Metres = each(0.00, 1.00)
   play(() => {
     Scene { officer, noonkhawa, chilmari } = two_gauges()
-    report_all(officer, noonkhawa, noonkhawa_crest.map(((age, level)) => (age, level - drop)))
-    report_all(officer, chilmari, [(3, 22.50), (0, 22.40)])
+    report(officer, noonkhawa, noonkhawa_crest.map(((age, level)) => (age, level - drop)))
+    report(officer, chilmari, [(3h, 22.50), (0h, 22.40)])
     tab = open_tab("/")
     expect lines(tab)
       == ["Falling: down 20 cm since today at 11:00", "Falling: down 10 cm since today at 12:00"]
@@ -258,8 +255,8 @@ test "a crest keeps the headline, though the water is falling everywhere" {
 
 test "the headline stops saying that the river is falling once a gauge is unknown" {
   play(() => {
-    Scene { officer, noonkhawa, .. } = chilmari_reads([(8, 22.50), (5, 22.40)])
-    report_all(officer, noonkhawa, [(3, 25.20)])
+    Scene { officer, noonkhawa, .. } = chilmari_reads([(8h, 22.50), (5h, 22.40)])
+    report(officer, noonkhawa, [(3h, 25.20)])
     tab = open_tab("/")
     expect headline(tab) == all_falling
     tab.set_network(each(:ok, :offline))
@@ -273,9 +270,9 @@ test "water that has turned and is rising fast isn't called falling, in its line
   play(() => {
     officer = signed_in("admin")
     river = list_jamuna(officer)
-    report_all(officer, river.noonkhawa, [(3, 26.00), (2, 25.20), (1, 25.55), (0, 25.95)])
-    report_all(officer, river.chilmari, [(3, 22.50), (0, 22.40)])
-    report_all(officer, river.bahadurabad, [(3, 18.00), (0, 17.90)])
+    report(officer, river.noonkhawa, [(3h, 26.00), (2h, 25.20), (1h, 25.55), (0h, 25.95)])
+    report(officer, river.chilmari, [(3h, 22.50), (0h, 22.40)])
+    report(officer, river.bahadurabad, [(3h, 18.00), (0h, 17.90)])
     tab = open_tab("/")
     expect lines(tab)[0] == "Rising: up 75 cm since today at 13:00"
     expect headline(tab) == no_peak
@@ -298,7 +295,7 @@ test "it takes 10 cm over the lowest reading between, and goes by the latest suc
   )
   play(() => {
     Scene { officer, noonkhawa, .. } = two_gauges()
-    report_all(officer, noonkhawa, [(3, first), (2, 25.20), (1, 25.20), (0, last)])
+    report(officer, noonkhawa, [(3h, first), (2h, 25.20), (1h, 25.20), (0h, last)])
     expect lines(open_tab("/")) == [line]
   })
 }

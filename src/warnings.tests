@@ -6,8 +6,7 @@ import server/scenarios { TestClient, wait }
 import ../share/units { Level }
 import ./account { signed_in }
 import ./main { play }
-import ./readings
-import ./scenes { Jamuna, list_jamuna, report_all, scene_start }
+import ./scenes { Jamuna, list_jamuna, report }
 
 with scenarios, test_tabs
 
@@ -31,8 +30,8 @@ fn call_list(officer: TestClient) -> List<Text> {
 fn silent_through_a_crest() -> (TestClient, Jamuna) {
   officer = signed_in("admin")
   river = list_jamuna(officer)
-  report_all(officer, river.noonkhawa, [(24, 26.00), (20, 26.40), (17, 26.20)])
-  report_all(officer, river.chilmari, [(30, 22.90), (1, 23.40), (0, 23.25)])
+  report(officer, river.noonkhawa, [(24h, 26.00), (20h, 26.40), (17h, 26.20)])
+  report(officer, river.chilmari, [(30h, 22.90), (1h, 23.40), (0h, 23.25)])
   (officer, river)
 }
 
@@ -57,7 +56,7 @@ test "a gauge was watching if it was read within 6 hours of when the peak was du
   (from_due, was_watching) = each((-6h, true), (-6h - 1m, false), (6h, true), (6h + 1m, false))
   play(() => {
     (officer, river) = silent_through_a_crest()
-    officer.send(Server.readings.report(river.chilmari, 23.20, scene_start - 12h + from_due, true))
+    report(officer, river.chilmari, [(12h - from_due, 23.20)])
     if was_watching {
       expect outlook(3) == [
         "Peak expected tomorrow at 04:00",
@@ -74,8 +73,8 @@ test "a gauge was watching if it was read within 6 hours of when the peak was du
 fn dip_from_18_90_to(level: Level) -> (TestClient, Jamuna) {
   officer = signed_in("admin")
   river = list_jamuna(officer)
-  report_all(officer, river.chilmari, [(11, 23.30), (8, 23.60), (5, 23.45)])
-  report_all(officer, river.bahadurabad, [(3, 18.70), (1, 18.90), (0, level)])
+  report(officer, river.chilmari, [(11h, 23.30), (8h, 23.60), (5h, 23.45)])
+  report(officer, river.bahadurabad, [(3h, 18.70), (1h, 18.90), (0h, level)])
   (officer, river)
 }
 
@@ -112,7 +111,7 @@ test "after a small dip, it takes a reading once the peak is due to end the warn
     ]
     expect call_list(officer)[..2] == ["Bahadurabad", "Peak near, reading overdue"]
 
-    officer.send(Server.readings.report(river.bahadurabad, 18.89, scene_start + 6h, true))
+    report(officer, river.bahadurabad, [(-6h, 18.89)])
     expect outlook(3) == ["Peaked today at 14:00", "at 18.90 m"]
     expect not call_list(officer).has("Bahadurabad")
   })
@@ -123,8 +122,8 @@ test "a higher reading from before a silence of over 48 hours doesn't hide a cre
   play(() => {
     officer = signed_in("admin")
     gauge = list_jamuna(officer).noonkhawa
-    officer.send(Server.readings.report(gauge, 26.40, scene_start - ago, true))
-    report_all(officer, gauge, [(6, 26.30), (3, 26.38), (0, 26.00)])
+    report(officer, gauge, [(ago, 26.40)])
+    report(officer, gauge, [(6h, 26.30), (3h, 26.38), (0h, 26.00)])
     if is_announced {
       expect outlook(2) == [
         "Peak expected today at 20:00",
@@ -146,14 +145,14 @@ test "a higher reading from before a silence of over 48 hours doesn't hide a cre
 fn wobble_at(top: Level) -> (TestClient, Jamuna) {
   officer = signed_in("admin")
   river = list_jamuna(officer)
-  report_all(officer, river.noonkhawa, [
-    (10, top - 0.50),
-    (7, top),
-    (6, top - 0.05),
-    (5, top + 0.01),
+  report(officer, river.noonkhawa, [
+    (10h, top - 0.50),
+    (7h, top),
+    (6h, top - 0.05),
+    (5h, top + 0.01),
   ])
-  report_all(officer, river.chilmari, [(0, 22.50)])
-  report_all(officer, river.bahadurabad, [(0, 18.00)])
+  report(officer, river.chilmari, [(0h, 22.50)])
+  report(officer, river.bahadurabad, [(0h, 18.00)])
   (officer, river)
 }
 
@@ -174,7 +173,7 @@ test "a flood's warning stays through higher water, until that has peaked too" {
     ]
     expect call_list(officer) == ["Chilmari", "Peak near, read recently"]
 
-    report_all(officer, river.noonkhawa, [(4, 26.98)])
+    report(officer, river.noonkhawa, [(4h, 26.98)])
     expect outlook(2) == [
       "Peak expected today at 18:00",
       "in 3 h, from Noonkhawa",
@@ -216,11 +215,15 @@ test "a flood's warning stays when rising water makes a ripple of a low peak beh
   play(() => {
     officer = signed_in("admin")
     river = list_jamuna(officer)
-    report_all(officer, river.noonkhawa, [
-      (16, 25.30), (14, 25.70), (11, 25.30), (9, 25.40), (8, 25.38),
+    report(officer, river.noonkhawa, [
+      (16h, 25.30),
+      (14h, 25.70),
+      (11h, 25.30),
+      (9h, 25.40),
+      (8h, 25.38),
     ])
-    report_all(officer, river.chilmari, [(3, 22.40), (1, 22.60), (0, 22.45)])
-    report_all(officer, river.bahadurabad, [(0, 18.00)])
+    report(officer, river.chilmari, [(3h, 22.40), (1h, 22.60), (0h, 22.45)])
+    report(officer, river.bahadurabad, [(0h, 18.00)])
     both: List<Text> = [
       "Peak expected today at 23:00",
       "in 8 h, from Noonkhawa",
@@ -229,7 +232,7 @@ test "a flood's warning stays when rising water makes a ripple of a low peak beh
       "about 18.40 m, 65 cm below the danger mark",
     ]
     expect outlook(3) == both
-    report_all(officer, river.noonkhawa, [(0, 25.41)])
+    report(officer, river.noonkhawa, [(0h, 25.41)])
     expect outlook(3) == both
   })
 }
@@ -238,9 +241,9 @@ test "a flood's warning stays when rising water makes a ripple of a low peak beh
 fn dip_from_22_10_to(level: Level) {
   officer = signed_in("admin")
   river = list_jamuna(officer)
-  report_all(officer, river.noonkhawa, [(10, 26.40), (6, 27.00), (0, 26.70)])
-  report_all(officer, river.chilmari, [(4, 22.00), (2, 22.10), (1, level)])
-  report_all(officer, river.bahadurabad, [(0, 18.00)])
+  report(officer, river.noonkhawa, [(10h, 26.40), (6h, 27.00), (0h, 26.70)])
+  report(officer, river.chilmari, [(4h, 22.00), (2h, 22.10), (1h, level)])
+  report(officer, river.bahadurabad, [(0h, 18.00)])
 }
 
 const chilmaris_dip: List<Text> = [
