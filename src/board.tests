@@ -6,7 +6,10 @@ import ../share/units { Level }
 import ./account { signed_in }
 import ./flood { flood }
 import ./main { play }
-import ./scenes { add_below, list_jamuna, report, scene_start, volunteer_at, withdrawal }
+import ./scenes {
+  add_below, give_to_admin, list_jamuna, report, scene_start, volunteer_at, withdrawal,
+}
+import ./screens { Screen, on_the_board, open_summaries }
 
 with scenarios
 
@@ -126,15 +129,6 @@ test "in a flood, each gauge has its own condition and its own time for the peak
   })
 }
 
-// No page is open during the wait, which would make it slow.
-fn headline_after(time: Duration) -> Text {
-  wait(time)
-  tab = open_tab("/")
-  headline = tab.texts(css("h1")).join("")
-  tab.close()
-  headline
-}
-
 test "the headline and the swell follow the crest down the river" with test_tabs {
   play(() => {
     _ = flood()
@@ -152,11 +146,17 @@ test "the headline and the swell follow the crest down the river" with test_tabs
     expect tab.attribute(css(".swell"), "style") == "left: 32%;"
 
     tab.close()
-    expect headline_after(10h) == "The crest was due at Bahadurabad"
-    expect headline_after(2h) == "The crest was due at Sariakandi"
-    expect headline_after(2h) == "The crest is coming to Sirajganj"
-    expect headline_after(36h) == "The crest was due at Aricha"
-    expect headline_after(16h) == "No peak is being followed"
+    later: List<(Duration, Text)> = [
+      (10h, "The crest was due at Bahadurabad"),
+      (2h, "The crest was due at Sariakandi"),
+      (2h, "The crest is coming to Sirajganj"),
+      (36h, "The crest was due at Aricha"),
+      (16h, "No peak is being followed"),
+    ]
+    for (time, title) in later {
+      wait(time)
+      expect on_the_board("h1") == [title]
+    }
   })
 }
 
@@ -274,6 +274,7 @@ test "a gauge's next peak is shown on each screen, and all of them on its own" (
   play(() => {
     officer = signed_in("admin")
     river = list_jamuna(officer)
+    give_to_admin(officer, river.chilmari)
     var due = List<Moment>()
     for slot in 0..=7 {
       if not slots.any(it => it == slot) { continue }
@@ -286,10 +287,9 @@ test "a gauge's next peak is shown on each screen, and all of them on its own" (
     tab = officer.open_tab("/gauges/{river.chilmari}")
     for time in time_of { expect tab.has_text(css(".outlook"), time) }
     next = due.find_last_where(at => at > scene_start) else return
-    for (address, card) in [("/", ".station"), ("/calls", ".call")] {
-      tab.visit(address)
-      outlook = tab.texts(css("{card} a[href^='/gauges/'], {card} .outlook"))
-      expect outlook[(outlook.find("Chilmari") else never) + 1].contains(time_of[next])
+    for screen in Screen.all {
+      tab.visit(screen.address(river.chilmari))
+      expect tab.has_text(css("{screen.summary(river.chilmari)} .outlook"), time_of[next])
     }
   })
 }
@@ -311,13 +311,10 @@ test "no summary of an overdue gauge has a level that's under its danger mark" w
     gauge = list_jamuna(officer).noonkhawa
     (amina, _) = volunteer_at(officer, gauge, "amina")
     for i, level in levels { report(amina, gauge, [(15h - 3h * i, level)]) }
-    tabs = [
-      officer.open_tab("/"),
-      officer.open_tab("/calls"),
-      officer.open_tab("/gauges/{gauge}"),
-      amina.open_tab("/report"),
-    ]
-    summaries = tabs.flat_map(tab => tab.texts(css(".latest, .outlook"))).join(" ")
-    expect levels.all(level => level >= 26.05 or not summaries.contains("{level}"))
+    for (tab, place) in open_summaries(officer, amina, gauge) {
+      expect tab.has_text(css(place), "Overdue.")
+      summaries = tab.texts(css(".latest, .outlook")).join(" ")
+      expect levels.all(level => level >= 26.05 or not summaries.contains("{level}"))
+    }
   })
 }

@@ -9,6 +9,7 @@ import ./main { play }
 import ./people { invited }
 import ./phones
 import ./scenes { Jamuna, list_jamuna, report, volunteer_at }
+import ./screens { calls_to_make }
 
 with scenarios, test_tabs
 
@@ -153,14 +154,11 @@ fn open_and_go_offline(officer: TestClient) -> BrowserTab {
   tab
 }
 
-// Each gauge's name, followed by the reason to ring about it.
-fn listed(tab: BrowserTab) -> List<Text> { tab.texts(css(".call h2, .reason")) }
-
 const nobody = "Nobody needs a call. No gauge is overdue, and no peak is near one."
 const out_of_date = "This page couldn't be brought up to date. It will keep trying."
 
 fn expect_all_three_overdue(tab: BrowserTab) {
-  expect listed(tab) == [
+  expect calls_to_make(tab) == [
     "Bahadurabad",
     "Overdue, last seen above danger",
     "Noonkhawa",
@@ -177,7 +175,7 @@ fn expect_all_three_overdue(tab: BrowserTab) {
 test "with no connection, gauges join the list as they become overdue" {
   play(() => {
     tab = open_and_go_offline(all_overdue_by_15_03().0)
-    expect tab.is_visible(nobody) and listed(tab).is_empty()
+    expect tab.is_visible(nobody) and calls_to_make(tab).is_empty()
     wait(6m)
     expect_all_three_overdue(tab)
   })
@@ -188,10 +186,10 @@ test "with no connection, a gauge whose peak is near takes the lead once it's ov
     (officer, _) =
       river_with([(12h, 26.10), (9h, 26.40), (7h, 26.30)], [(6h - 3m, 23.00)], [(1h, 18.00)])
     tab = open_and_go_offline(officer)
-    expect listed(tab)
+    expect calls_to_make(tab)
       == ["Noonkhawa", "Overdue, last seen above danger", "Chilmari", "Peak near, read recently"]
     wait(6m)
-    expect listed(tab)
+    expect calls_to_make(tab)
       == ["Chilmari", "Peak near, reading overdue", "Noonkhawa", "Overdue, last seen above danger"]
   })
 }
@@ -201,9 +199,9 @@ test "with no connection, a gauge joins the list as its peak comes within 12 hou
     (officer, _) =
       river_with([(13h, 26.10), (10h - 3m, 26.40), (1h, 26.30)], [(1h, 23.00)], [(1h, 18.00)])
     tab = open_and_go_offline(officer)
-    expect listed(tab) == ["Chilmari", "Peak near, read recently"]
+    expect calls_to_make(tab) == ["Chilmari", "Peak near, read recently"]
     wait(6m)
-    expect listed(tab)
+    expect calls_to_make(tab)
       == ["Chilmari", "Peak near, read recently", "Bahadurabad", "Peak near, read recently"]
     expect tab.texts(css(".call:nth-child(2) .contact strong, .call:nth-child(2) .dial"))
       == ["amina", "01712 345678"]
@@ -236,7 +234,7 @@ test "with no connection, the list is the same on a device whose clock is three 
     tab = host("phone").run_function(() => open_and_go_offline(officer))
     move_clock(error)
     wait(30s)
-    expect tab.is_visible(nobody) and listed(tab).is_empty()
+    expect tab.is_visible(nobody) and calls_to_make(tab).is_empty()
     wait(330s)
     expect_all_three_overdue(tab)
   })

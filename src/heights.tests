@@ -1,64 +1,65 @@
 // How high each peak is expected to be. Below Noonkhawa, a peak takes 8 hours to Chilmari, 14 more
 // to Bahadurabad and 3 more to Sariakandi. A scene starts at 15:00.
 import calls { Edit, Seen }
-import test_tabs { BrowserTab, css, open_tab }
+import test_tabs { css, open_tab }
 import server/scenarios
-import server/scenarios { TestClient, anonymous, move_clock, wait }
+import server/scenarios { TestClient, move_clock, wait }
 import ../share/units { Level }
 import ./account { signed_in }
-import ./board
 import ./gauges
 import ./main { play }
 import ./scenes {
-  Jamuna, add_2017_and_2019, add_below, add_flood, described, list_jamuna, report, volunteer_at,
+  Jamuna, add_2017_and_2019, add_below, add_flood, described, list_jamuna, report, stations,
+  volunteer_at,
 }
+import ./screens { on_the_board, open_summaries }
 
 with scenarios, test_tabs
 
-data Scene { officer: TestClient, river: Jamuna, sariakandi: Text }
+data FourGauges { officer: TestClient, river: Jamuna, sariakandi: Text }
 
-fn noonkhawa_peaks_at(level: Level) -> Scene {
+fn noonkhawa_peaks_at(level: Level) -> FourGauges {
   officer = signed_in("admin")
   river = list_jamuna(officer)
   sariakandi = add_below(officer, river.bahadurabad, 3, "Sariakandi", 16.25)
   report(officer, river.noonkhawa, [(8h, level - 0.50), (4h, level), (0h, level - 0.20)])
-  Scene { officer, river, sariakandi }
+  FourGauges { officer, river, sariakandi }
 }
 
 // The estimates that the server sends, from the top of the river down.
-fn sent() -> List<Text> {
-  arrivals = anonymous().send(Server.board.river()).stations.flat_map(it => it.arrivals)
+fn sent_estimates() -> List<Text> {
+  arrivals = stations().flat_map(it => it.arrivals)
   arrivals.map(it => "{it.estimate.height} by {it.estimate.basis.name}")
 }
 
 test "each estimate rests on the floods that have a level at both of its gauges" {
   play(() => {
-    Scene { officer, river, .. } = noonkhawa_peaks_at(26.60)
+    FourGauges { officer, river, .. } = noonkhawa_peaks_at(26.60)
     add_2017_and_2019(officer, river)
     further_down: List<Text> = ["20.20 by past_floods", "16.80 by danger_marks"]
-    expect sent()[0] == "24.04 by past_floods" and sent()[1..] == further_down
+    expect sent_estimates()[0] == "24.04 by past_floods" and sent_estimates()[1..] == further_down
     add_flood(officer, "2020", river, [26.80, 23.30])
-    expect sent()[0] == "23.50 by past_floods"
+    expect sent_estimates()[0] == "23.50 by past_floods"
     add_flood(officer, "2022", river, [26.80, 24.00])
     add_flood(officer, "2024", river, [none, 25.00, 22.00])
-    expect sent()[0] == "23.84 by past_floods" and sent()[1..] == further_down
+    expect sent_estimates()[0] == "23.84 by past_floods" and sent_estimates()[1..] == further_down
     officer.send(Server.gauges.remove(river.chilmari, Seen.of(described("Chilmari", 23.25))))
-    expect sent() == further_down
+    expect sent_estimates() == further_down
   })
 }
 
 test "a gauge's newest reading raises its own estimate, and no other" {
   (age, height) = each((1h, "23.95"), (52h, "23.95"), (52h + 1m, "23.80"))
   play(() => {
-    Scene { officer, river, .. } = noonkhawa_peaks_at(26.60)
+    FourGauges { officer, river, .. } = noonkhawa_peaks_at(26.60)
     report(officer, river.chilmari, [(age, 23.95)])
-    expect sent()[..2] == ["{height} by danger_marks", "19.60 by danger_marks"]
+    expect sent_estimates()[..2] == ["{height} by danger_marks", "19.60 by danger_marks"]
   })
 }
 
 test "the board gives each height, and follows a danger mark, a reading and a flood at once" {
   play(() => {
-    Scene { officer, river, .. } = noonkhawa_peaks_at(26.60)
+    FourGauges { officer, river, .. } = noonkhawa_peaks_at(26.60)
     tab = open_tab("/")
     estimates = css(".station .estimate")
     further_down: List<Text> = [
@@ -89,7 +90,7 @@ test "the board gives each height, and follows a danger mark, a reading and a fl
 
 test "a gauge's own page says what each estimate rests on" {
   play(() => {
-    Scene { officer, river, sariakandi } = noonkhawa_peaks_at(26.60)
+    FourGauges { officer, river, sariakandi } = noonkhawa_peaks_at(26.60)
     tab = open_tab("/gauges/{river.chilmari}")
     expect tab.texts(css(".outlook p")) == [
       "Peak expected today at 19:00",
@@ -112,7 +113,7 @@ test "a gauge's own page says what each estimate rests on" {
 test "once a gauge is unknown, each screen keeps the time but not an estimate under the mark" {
   (is_dangerous, is_connected) = (each(false, true), each(true, false))
   play(() => {
-    Scene { officer, river, .. } = noonkhawa_peaks_at(if is_dangerous { 26.05 } else { 25.70 })
+    FourGauges { officer, river, .. } = noonkhawa_peaks_at(if is_dangerous { 26.05 } else { 25.70 })
     (amina, _) = volunteer_at(officer, river.chilmari, "amina")
     report(amina, river.chilmari, [(5h, 22.00)])
     estimate: Text = if is_dangerous {
@@ -121,13 +122,8 @@ test "once a gauge is unknown, each screen keeps the time but not an estimate un
       "about 22.90 m, 35 cm below the danger mark"
     }
 
-    places: List<(BrowserTab, Text)> = [
-      (open_tab("/"), ".headline"),
-      (open_tab("/"), ".station:nth-child(2)"),
-      (open_tab("/gauges/{river.chilmari}"), ".summary"),
-      (officer.open_tab("/calls"), ".call:has(a[href='/gauges/{river.chilmari}'])"),
-      (amina.open_tab("/report"), ".own-gauge"),
-    ]
+    var places = open_summaries(officer, amina, river.chilmari)
+    places.push((open_tab("/"), ".headline"))
     for (tab, place) in places {
       expect tab.texts(css("{place} .estimate")) == [estimate]
       expect tab.is_visible(css("{place} .estimate.dangerous svg")) == is_dangerous
@@ -149,7 +145,7 @@ test "once a gauge is unknown, each screen keeps the time but not an estimate un
 
 test "if the source has read higher since, that's said even where the estimate is left out" {
   play(() => {
-    Scene { officer, river, .. } = noonkhawa_peaks_at(25.70)
+    FourGauges { officer, river, .. } = noonkhawa_peaks_at(25.70)
     wait(1m)
     report(officer, river.noonkhawa, [(-1m, 25.71)])
     tab = open_tab("/")
@@ -164,7 +160,7 @@ test "if the source has read higher since, that's said even where the estimate i
 
 test "two small peaks don't crowd a high one out of a summary" {
   play(() => {
-    Scene { officer, river, sariakandi } = noonkhawa_peaks_at(26.90)
+    FourGauges { officer, river, sariakandi } = noonkhawa_peaks_at(26.90)
     report(officer, sariakandi, [(0h, 13.00)])
     report(officer, river.bahadurabad, [(8h, 16.00), (2h, 16.20), (1h, 16.20), (0h, 16.00)])
     report(officer, river.bahadurabad, [(90m, 16.00)])
@@ -190,7 +186,7 @@ test "two small peaks don't crowd a high one out of a summary" {
 
 test "of two highest peaks, a summary adds the sooner, in its place by time" {
   play(() => {
-    Scene { officer, river, .. } = noonkhawa_peaks_at(26.10)
+    FourGauges { officer, river, .. } = noonkhawa_peaks_at(26.10)
     report(officer, river.noonkhawa, [
       (16h, 25.00),
       (15h, 25.20),
@@ -209,49 +205,44 @@ test "of two highest peaks, a summary adds the sooner, in its place by time" {
 
 // A dip of 1 cm, far under the danger mark, is due at Sariakandi in an hour.
 fn with_a_dip_ahead(peak: Level) -> TestClient {
-  Scene { officer, river, .. } = noonkhawa_peaks_at(peak)
+  FourGauges { officer, river, .. } = noonkhawa_peaks_at(peak)
   report(officer, river.bahadurabad, [(8h, 16.00), (2h, 16.02), (0h, 16.01)])
   officer
 }
 
-fn headline() -> List<Text> {
-  tab = open_tab("/")
-  lines = tab.texts(css(".headline h1, .headline .estimate"))
-  tab.close()
-  lines
-}
+const title_and_estimate = ".headline h1, .headline .estimate"
 
 test "a serious peak takes the headline from a sooner one, even if its estimate isn't shown" {
   peak: Level = each(26.90, 25.55, 25.54)
   play(() => {
     _ = with_a_dip_ahead(peak)
     if peak == 26.90 {
-      expect headline()
+      expect on_the_board(title_and_estimate)
         == ["The crest is coming to Chilmari", "about 24.10 m, 85 cm above the danger mark"]
     } else if peak == 25.55 {
-      expect headline() == ["The crest is coming to Chilmari"]
+      expect on_the_board(title_and_estimate) == ["The crest is coming to Chilmari"]
     } else {
-      expect headline() == ["The crest is coming to Sariakandi"]
+      expect on_the_board(title_and_estimate) == ["The crest is coming to Sariakandi"]
     }
   })
 }
 
 test "a serious peak gives up the headline 3 hours after it's due" {
   play(() => {
-    Scene { officer, river, .. } = noonkhawa_peaks_at(25.00)
+    FourGauges { officer, river, .. } = noonkhawa_peaks_at(25.00)
     add_flood(officer, "2017", river, [25.00, 23.00])
     wait(7h - 1m)
-    expect headline() == ["The crest was due at Chilmari"]
+    expect on_the_board(title_and_estimate) == ["The crest was due at Chilmari"]
     wait(1m)
-    expect headline() == ["The crest is coming to Bahadurabad"]
+    expect on_the_board(title_and_estimate) == ["The crest is coming to Bahadurabad"]
   })
 }
 
 test "the swell stays with a crest that's only serious further down" {
   play(() => {
-    Scene { officer, river, .. } = noonkhawa_peaks_at(25.00)
+    FourGauges { officer, river, .. } = noonkhawa_peaks_at(25.00)
     add_flood(officer, "2017", river, [25.00, none, 19.00])
-    expect headline() == ["The crest is coming to Bahadurabad"]
+    expect on_the_board(title_and_estimate) == ["The crest is coming to Bahadurabad"]
 
     // It's halfway from Noonkhawa, at 12.5%, to Chilmari, at 37.5%.
     expect open_tab("/").attribute(css(".swell"), "style") == "left: 25%;"

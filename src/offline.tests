@@ -8,10 +8,8 @@ import ../share/units { Level }
 import ./account { signed_in }
 import ./main { play }
 import ./notices
-import ./people
 import ./phones
-import ./scenes { list_jamuna, report, volunteer_at }
-import ./volunteers
+import ./scenes { give_to_admin, list_jamuna, report, volunteer_at }
 
 with scenarios, test_tabs
 
@@ -104,7 +102,7 @@ test "however late a screen's data comes, its clock is at most a minute behind" 
   play(() => {
     officer = signed_in("admin")
     gauge = list_jamuna(officer).chilmari
-    officer.send(Server.volunteers.assign(gauge, officer.send(Server.people.list())[0].id))
+    give_to_admin(officer, gauge)
     report(officer, gauge, [(6h - 1m, 22.30)])
     wait(1s * start)
     tab = officer.open_tab("/account")

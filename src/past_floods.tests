@@ -126,7 +126,9 @@ test "a screen that's out of date can't edit or remove a flood" {
 }
 
 // Each flood's name, followed by its levels.
-fn listed(tab: BrowserTab) -> List<Text> { tab.texts(css(".floods tbody tr > :not(:last-child)")) }
+fn flood_rows(tab: BrowserTab) -> List<Text> {
+  tab.texts(css(".floods tbody tr > :not(:last-child)"))
+}
 
 test "an officer adds, corrects and removes a flood, and is told about mistakes" with test_tabs {
   play(() => {
@@ -145,7 +147,7 @@ test "an officer adds, corrects and removes a flood, and is told about mistakes"
     expect tab.is_visible(slip) and tab.is_focused("Chilmari (m)")
     tab.type("Chilmari (m)", "24.7")
     tab.click("Add")
-    expect listed(tab) == ["2019", "Noonkhawa 27.10 m, Chilmari 24.70 m"]
+    expect flood_rows(tab) == ["2019", "Noonkhawa 27.10 m, Chilmari 24.70 m"]
 
     tab.click("Edit the flood 2019")
     tab.type("Name", "July 2019")
@@ -155,7 +157,7 @@ test "an officer adds, corrects and removes a flood, and is told about mistakes"
     expect tab.is_visible(slip) and tab.is_focused("Chilmari (m)")
     tab.type("Chilmari (m)", "")
     tab.click("Save")
-    expect listed(tab) == ["July 2019", "Noonkhawa 27.10 m, Bahadurabad 20.70 m"]
+    expect flood_rows(tab) == ["July 2019", "Noonkhawa 27.10 m, Bahadurabad 20.70 m"]
 
     tab.click("Remove the flood July 2019")
     tab.click("Remove")

@@ -2,16 +2,15 @@ import tasks
 import server/scenarios
 import server/scenarios { anonymous, kill, start }
 import ./account { joined, signed_in }
-import ./board
 import ./gauges
 import ./main { play }
-import ./scenes { described, list_jamuna, report, scene_start, volunteer_at, withdrawal }
+import ./scenes { described, list_jamuna, report, scene_start, stations, volunteer_at, withdrawal }
 import ./volunteers
 
 with scenarios
 
 fn latest_level(gauge_id: Str) -> Level? {
-  station = anonymous().send(Server.board.river()).stations.first_where(it => it.id == gauge_id)
+  station = stations().first_where(it => it.id == gauge_id)
   station?.status.latest?.level
 }
 

@@ -1,8 +1,9 @@
 // Setting up a scene: the river's gauges, their volunteers, their readings and their past floods.
 // account.tests and people.tests sign people in.
 import calls { Seen }
-import server/scenarios { TestClient }
+import server/scenarios { TestClient, anonymous }
 import ../share/units { Level, Observation, TravelHours }
+import ./board { Station }
 import ./gauges { Details, Placement }
 import ./past_floods { Crest, Record }
 import ./people { invited }
@@ -54,6 +55,11 @@ pub fn volunteer_at(officer: TestClient, gauge_id: Str, name: Str) -> (TestClien
   (volunteer, id)
 }
 
+// Gives the admin a gauge, so that one tab can visit every screen. Nobody else may have joined yet.
+pub fn give_to_admin(admin: TestClient, gauge_id: Str) {
+  admin.send(Server.volunteers.assign(gauge_id, admin.send(Server.people.list())[0].id))
+}
+
 // Reports each level, and stands by it if it's surprising. Its age is how long before the scene's
 // start it was observed, which is negative for one that's read during the scene.
 pub fn report(reporter: TestClient, gauge_id: Str, levels: [(Duration, Level)]) {
@@ -84,3 +90,6 @@ pub fn add_2017_and_2019(officer: TestClient, river: Jamuna) {
   add_flood(officer, "2017", river, [26.20, 23.50])
   add_flood(officer, "2019", river, [27.10, 24.70, 20.70])
 }
+
+// What the server now sends a visitor, from the top of the river down.
+pub fn stations() -> List<Station> { anonymous().send(Server.board.river()).stations }

@@ -7,9 +7,7 @@ import ../share/units { Level, Observation }
 import ./account { signed_in }
 import ./board
 import ./main { play }
-import ./people
-import ./scenes { list_jamuna, report, scene_start }
-import ./volunteers
+import ./scenes { give_to_admin, list_jamuna, report, scene_start }
 
 with scenarios, test_tabs
 
@@ -39,7 +37,7 @@ fn pass(hours: Hours) {
 fn open_form(officer: TestClient, screen: Screen) -> BrowserTab {
   gauge = list_jamuna(officer).chilmari
   report(officer, gauge, [(7h, 23.00)])
-  officer.send(Server.volunteers.assign(gauge, officer.send(Server.people.list())[0].id))
+  give_to_admin(officer, gauge)
   tab = officer.open_tab(match screen {
     :own_gauges => "/report"
     :gauge_page => "/gauges/{gauge}"

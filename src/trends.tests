@@ -2,38 +2,38 @@
 import calls { Seen }
 import test_tabs { BrowserTab, css, open_tab }
 import server/scenarios
-import server/scenarios { TestClient, anonymous, move_clock, wait }
+import server/scenarios { TestClient, move_clock, wait }
 import ../share/units { Level, Metres }
 import ./account { signed_in }
-import ./board
 import ./gauges
 import ./main { play }
 import ./readings
-import ./scenes { add_below, described, list_jamuna, report, scene_start, volunteer_at, withdrawal }
+import ./scenes {
+  add_below, described, list_jamuna, report, scene_start, stations, volunteer_at, withdrawal,
+}
+import ./screens { open_summaries }
 
 with scenarios, test_tabs
 
-data Scene { officer: TestClient, noonkhawa: Text, chilmari: Text }
+data TwoGauges { officer: TestClient, noonkhawa: Text, chilmari: Text }
 
-fn two_gauges() -> Scene {
+fn two_gauges() -> TwoGauges {
   officer = signed_in("admin")
   noonkhawa = officer.send(Server.gauges.add(described("Noonkhawa", 26.05), none))
-  Scene { officer, noonkhawa, chilmari: add_below(officer, noonkhawa, 8, "Chilmari", 23.25) }
+  TwoGauges { officer, noonkhawa, chilmari: add_below(officer, noonkhawa, 8, "Chilmari", 23.25) }
 }
 
 // From the top of the river down.
-fn sent() -> List<Trend?> {
-  anonymous().send(Server.board.river()).stations.map(it => it.trend)
-}
+fn sent_trends() -> List<Trend?> { stations().map(it => it.trend) }
 
 test "the earlier reading is from 3 to 48 hours before the newest, however old that is" {
   (span, counts) = each((3h - 1m, false), (3h, true), (48h, true), (48h + 1m, false))
   age = each(2h, 100h)
   play(() => {
-    Scene { officer, chilmari, .. } = two_gauges()
+    TwoGauges { officer, chilmari, .. } = two_gauges()
     report(officer, chilmari, [(age + span, 21.70), (age, 22.90)])
     since = scene_start - age - span
-    expect sent() == [none, if counts { Trend { change: 1.20, since } } else { none }]
+    expect sent_trends() == [none, if counts { Trend { change: 1.20, since } } else { none }]
   })
 }
 
@@ -65,7 +65,7 @@ fn plain_trend(readings: [Observation]) -> Trend? {
 
 test "each trend agrees with a plain list, as readings come and go in any order" (steps: Steps) {
   play(() => {
-    Scene { officer, noonkhawa, chilmari } = two_gauges()
+    TwoGauges { officer, noonkhawa, chilmari } = two_gauges()
     var model: List<List<Observation>> = [[], []]
     for step in steps {
       (index, id) = if step.is_upper { (0, noonkhawa) } else { (1, chilmari) }
@@ -78,43 +78,33 @@ test "each trend agrees with a plain list, as readings come and go in any order"
         model[index].push(Observation { at, level })
       }
 
-      expect sent() == model.map(readings => plain_trend(readings))
+      expect sent_trends() == model.map(readings => plain_trend(readings))
     }
   })
 }
 
 // Noonkhawa has just one reading, and so it has no line.
-fn chilmari_reads(levels: [(Duration, Level)]) -> Scene {
+fn chilmari_reads(levels: [(Duration, Level)]) -> TwoGauges {
   scene = two_gauges()
   report(scene.officer, scene.noonkhawa, [(0h, 25.00)])
   report(scene.officer, scene.chilmari, levels)
   scene
 }
 
-fn lines(tab: BrowserTab) -> List<Text> { tab.texts(css(".trend")) }
-
-// Each screen that has Chilmari's summary, with where that is on it.
-fn summaries(officer: TestClient, chilmari: Str) -> List<(BrowserTab, Text)> {
-  (amina, _) = volunteer_at(officer, chilmari, "amina")
-  [
-    (open_tab("/"), ".station:nth-child(2)"),
-    (officer.open_tab("/calls"), ".call:has(a[href='/gauges/{chilmari}'])"),
-    (open_tab("/gauges/{chilmari}"), ".summary"),
-    (amina.open_tab("/report"), ".own-gauge"),
-  ]
-}
+fn trend_lines(tab: BrowserTab) -> List<Text> { tab.texts(css(".trend")) }
 
 const noonkhawa_crest: List<(Duration, Level)> = [(8h, 26.10), (4h, 26.60), (0h, 26.40)]
 
 test "each screen says whether a gauge is rising or falling, whatever its condition" {
   play(() => {
-    Scene { officer, noonkhawa, chilmari } = two_gauges()
+    TwoGauges { officer, noonkhawa, chilmari } = two_gauges()
     report(officer, noonkhawa, noonkhawa_crest)
     report(officer, chilmari, [(3h, 22.80), (0h, 22.92)])
     expect open_tab("/")
         .texts(css(".station:nth-child(1) .condition, .station:nth-child(1) .trend"))
       == ["Above danger", "Falling: down 20 cm since today at 11:00"]
-    for (tab, place) in summaries(officer, chilmari) {
+    (amina, _) = volunteer_at(officer, chilmari, "amina")
+    for (tab, place) in open_summaries(officer, amina, chilmari) {
       expect tab.texts(css("{place} .trend")) == ["Rising: up 12 cm since today at 12:00"]
     }
   })
@@ -134,7 +124,7 @@ test "a change of under 3 cm is steady, and one of a metre or more is in metres"
   play(() => {
     _ = chilmari_reads([(3h, 22.80), (0h, level)])
     tab = open_tab("/")
-    expect lines(tab) == ["{words} since today at 12:00"]
+    expect trend_lines(tab) == ["{words} since today at 12:00"]
     expect tab.is_visible(css(".trend svg")) == (words != "Steady")
   })
 }
@@ -150,20 +140,20 @@ test "the arrow points the way that the water is going" {
 
 test "an open board's line follows a late, a withdrawn and a new reading" {
   play(() => {
-    Scene { officer, chilmari, .. } = chilmari_reads([(6h, 22.50), (1h, 22.91), (0h, 22.90)])
+    TwoGauges { officer, chilmari, .. } = chilmari_reads([(6h, 22.50), (1h, 22.91), (0h, 22.90)])
     report(officer, chilmari, [(3h - 1m, 22.70)])
     tab = open_tab("/")
-    expect lines(tab) == ["Rising: up 40 cm since today at 09:00"]
+    expect trend_lines(tab) == ["Rising: up 40 cm since today at 09:00"]
     report(officer, chilmari, [(3h, 22.69)])
     wait(3s)
-    expect lines(tab) == ["Rising: up 21 cm since today at 12:00"]
+    expect trend_lines(tab) == ["Rising: up 21 cm since today at 12:00"]
     officer.send(withdrawal(chilmari, 3h, 22.69))
     wait(3s)
-    expect lines(tab) == ["Rising: up 40 cm since today at 09:00"]
+    expect trend_lines(tab) == ["Rising: up 40 cm since today at 09:00"]
     wait(1m)
     report(officer, chilmari, [(-1m, 22.60)])
     wait(3s)
-    expect lines(tab) == ["Falling: down 10 cm since today at 12:01"]
+    expect trend_lines(tab) == ["Falling: down 10 cm since today at 12:01"]
   })
 }
 
@@ -174,9 +164,9 @@ test "a line goes back up to 48 hours from the newest reading, and names the day
     (48h + 1m, []),
   )
   play(() => {
-    Scene { officer, chilmari, .. } = chilmari_reads([(2h, 22.90)])
+    TwoGauges { officer, chilmari, .. } = chilmari_reads([(2h, 22.90)])
     report(officer, chilmari, [(2h + span, 21.70)])
-    expect lines(open_tab("/")) == expected
+    expect trend_lines(open_tab("/")) == expected
   })
 }
 
@@ -185,11 +175,12 @@ test "once a gauge is unknown, no screen says that it's falling or steady, but r
     each((0.03, "Rising: up 3 cm"), (0.02, "Steady"), (-0.20, "Falling: down 20 cm"))
   (level, is_connected): (Level, Bool) = each((22.80, true), (22.80, false), (23.80, false))
   play(() => {
-    Scene { officer, noonkhawa, chilmari } = two_gauges()
+    TwoGauges { officer, noonkhawa, chilmari } = two_gauges()
     report(officer, noonkhawa, noonkhawa_crest)
     report(officer, chilmari, [(8h, level), (5h, level + change)])
     line = "{words} since today at 07:00"
-    places = summaries(officer, chilmari)
+    (amina, _) = volunteer_at(officer, chilmari, "amina")
+    places = open_summaries(officer, amina, chilmari)
     for (tab, place) in places {
       expect tab.texts(css("{place} .trend")) == [line]
       if not is_connected { tab.set_network(:offline) }
@@ -222,7 +213,7 @@ test "the headline says that the river is falling only if it is at every gauge" 
     (false, 22.40, false),
   )
   play(() => {
-    Scene { officer, noonkhawa, .. } = chilmari_reads([(3h, 22.50), (0h, level)])
+    TwoGauges { officer, noonkhawa, .. } = chilmari_reads([(3h, 22.50), (0h, level)])
     if has_earlier { report(officer, noonkhawa, [(3h, 25.20)]) }
     expect headline(open_tab("/")) == if is_falling { all_falling } else { no_peak }
   })
@@ -231,7 +222,7 @@ test "the headline says that the river is falling only if it is at every gauge" 
 test "water that's over the danger mark keeps the headline, though it's falling everywhere" {
   level: Level = each(23.40, 23.25, 23.24)
   play(() => {
-    Scene { officer, noonkhawa, .. } = chilmari_reads([(3h, 23.50), (0h, level)])
+    TwoGauges { officer, noonkhawa, .. } = chilmari_reads([(3h, 23.50), (0h, level)])
     report(officer, noonkhawa, [(3h, 25.20)])
     tab = open_tab("/")
     expect tab.texts(css(".trend")).count(line => line.starts_with("Falling")) == 2
@@ -243,11 +234,11 @@ test "water that's over the danger mark keeps the headline, though it's falling 
 test "a crest keeps the headline, though the water is falling everywhere" {
   drop: Metres = each(0.00, 1.00)
   play(() => {
-    Scene { officer, noonkhawa, chilmari } = two_gauges()
+    TwoGauges { officer, noonkhawa, chilmari } = two_gauges()
     report(officer, noonkhawa, noonkhawa_crest.map(((age, level)) => (age, level - drop)))
     report(officer, chilmari, [(3h, 22.50), (0h, 22.40)])
     tab = open_tab("/")
-    expect lines(tab)
+    expect trend_lines(tab)
       == ["Falling: down 20 cm since today at 11:00", "Falling: down 10 cm since today at 12:00"]
     expect headline(tab)[0] == "The crest is coming to Chilmari"
   })
@@ -255,7 +246,7 @@ test "a crest keeps the headline, though the water is falling everywhere" {
 
 test "the headline stops saying that the river is falling once a gauge is unknown" {
   play(() => {
-    Scene { officer, noonkhawa, .. } = chilmari_reads([(8h, 22.50), (5h, 22.40)])
+    TwoGauges { officer, noonkhawa, .. } = chilmari_reads([(8h, 22.50), (5h, 22.40)])
     report(officer, noonkhawa, [(3h, 25.20)])
     tab = open_tab("/")
     expect headline(tab) == all_falling
@@ -274,13 +265,13 @@ test "water that has turned and is rising fast isn't called falling, in its line
     report(officer, river.chilmari, [(3h, 22.50), (0h, 22.40)])
     report(officer, river.bahadurabad, [(3h, 18.00), (0h, 17.90)])
     tab = open_tab("/")
-    expect lines(tab)[0] == "Rising: up 75 cm since today at 13:00"
+    expect trend_lines(tab)[0] == "Rising: up 75 cm since today at 13:00"
     expect headline(tab) == no_peak
 
     move_clock(6h)
     wait(11s)
     expect tab.texts(css(".station .condition")) == ["Unknown", "Unknown", "Unknown"]
-    expect lines(tab) == ["Rising: up 75 cm since today at 13:00"]
+    expect trend_lines(tab) == ["Rising: up 75 cm since today at 13:00"]
   })
 }
 
@@ -294,8 +285,8 @@ test "it takes 10 cm over the lowest reading between, and goes by the latest suc
     (25.50, 25.29, "Falling: down 21 cm since today at 12:00"),
   )
   play(() => {
-    Scene { officer, noonkhawa, .. } = two_gauges()
+    TwoGauges { officer, noonkhawa, .. } = two_gauges()
     report(officer, noonkhawa, [(3h, first), (2h, 25.20), (1h, 25.20), (0h, last)])
-    expect lines(open_tab("/")) == [line]
+    expect trend_lines(open_tab("/")) == [line]
   })
 }

@@ -1,30 +1,18 @@
 // Keeping a warning up when the readings are patchy. Chilmari is 8 hours below Noonkhawa, and
 // Bahadurabad is 14 hours below Chilmari. A scene starts at 15:00.
-import test_tabs { css, open_tab }
+import test_tabs
 import server/scenarios
 import server/scenarios { TestClient, wait }
 import ../share/units { Level }
 import ./account { signed_in }
 import ./main { play }
 import ./scenes { Jamuna, list_jamuna, report }
+import ./screens { calls_to_make, on_the_board }
 
 with scenarios, test_tabs
 
 // What the board says of the peak at one gauge, where the top one is 1.
-fn outlook(place: Int) -> List<Text> {
-  tab = open_tab("/")
-  lines = tab.texts(css(".station:nth-child({place}) .outlook p"))
-  tab.close()
-  lines
-}
-
-// Each gauge on the call list, followed by the reason to ring about it.
-fn call_list(officer: TestClient) -> List<Text> {
-  tab = officer.open_tab("/calls")
-  lines = tab.texts(css(".call h2, .reason"))
-  tab.close()
-  lines
-}
+fn outlook(place: Int) -> List<Text> { on_the_board(".station:nth-child({place}) .outlook p") }
 
 // Noonkhawa's crest was due at Chilmari 12 hours ago.
 fn silent_through_a_crest() -> (TestClient, Jamuna) {
@@ -48,7 +36,8 @@ test "a gauge that was silent through a crest doesn't put off the warning below 
     (officer, _) = silent_through_a_crest()
     expect outlook(3) == both_peaks
     expect outlook(2) == ["Peaked today at 14:00", "at 23.40 m"]
-    expect call_list(officer)[..2] == ["Bahadurabad", "Peak near, reading overdue"]
+    expect calls_to_make(officer.open_tab("/calls"))[..2]
+      == ["Bahadurabad", "Peak near, reading overdue"]
   })
 }
 
@@ -87,7 +76,7 @@ test "a dip of under 10 cm doesn't end a warning before the peak is due" {
       "in 6 h, from Chilmari",
       "about 19.40 m, 35 cm above the danger mark",
     ]
-    expect call_list(officer)
+    expect calls_to_make(officer.open_tab("/calls"))
       == ["Noonkhawa", "Reading overdue", "Bahadurabad", "Peak near, read recently"]
   })
 }
@@ -96,7 +85,7 @@ test "a fall of 10 cm ends a warning before the peak is due" {
   play(() => {
     (officer, _) = dip_from_18_90_to(18.80)
     expect outlook(3) == ["Peaked today at 14:00", "at 18.90 m"]
-    expect call_list(officer) == ["Noonkhawa", "Reading overdue"]
+    expect calls_to_make(officer.open_tab("/calls")) == ["Noonkhawa", "Reading overdue"]
   })
 }
 
@@ -109,11 +98,12 @@ test "after a small dip, it takes a reading once the peak is due to end the warn
       "just now, from Chilmari",
       "about 19.40 m, 35 cm above the danger mark",
     ]
-    expect call_list(officer)[..2] == ["Bahadurabad", "Peak near, reading overdue"]
+    expect calls_to_make(officer.open_tab("/calls"))[..2]
+      == ["Bahadurabad", "Peak near, reading overdue"]
 
     report(officer, river.bahadurabad, [(-6h, 18.89)])
     expect outlook(3) == ["Peaked today at 14:00", "at 18.90 m"]
-    expect not call_list(officer).has("Bahadurabad")
+    expect not calls_to_make(officer.open_tab("/calls")).has("Bahadurabad")
   })
 }
 
@@ -171,7 +161,7 @@ test "a flood's warning stays through higher water, until that has peaked too" {
       "about 20.00 m, 95 cm above the danger mark",
       "Higher water is behind it",
     ]
-    expect call_list(officer) == ["Chilmari", "Peak near, read recently"]
+    expect calls_to_make(officer.open_tab("/calls")) == ["Chilmari", "Peak near, read recently"]
 
     report(officer, river.noonkhawa, [(4h, 26.98)])
     expect outlook(2) == [
