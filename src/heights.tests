@@ -3,7 +3,7 @@
 import calls { Edit, Seen }
 import test_tabs { css, open_tab }
 import server/scenarios
-import server/scenarios { TestClient, move_clock, wait }
+import server/scenarios { TestClient, wait }
 import ../share/units { Level }
 import ./account { signed_in }
 import ./gauges
@@ -12,7 +12,7 @@ import ./scenes {
   Jamuna, add_2017_and_2019, add_below, add_flood, described, list_jamuna, report, stations,
   volunteer_at,
 }
-import ./screens { on_the_board, open_summaries }
+import ./screens { on_the_board, open_summaries, pass }
 
 with scenarios, test_tabs
 
@@ -130,8 +130,7 @@ test "once a gauge is unknown, each screen keeps the time but not an estimate un
       if not is_connected { tab.set_network(:offline) }
     }
 
-    move_clock(2h)
-    wait(11s)
+    pass(2h)
     for (tab, place) in places {
       expect tab.has_text(css(place), "today at 19:00")
       if is_dangerous {

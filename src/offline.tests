@@ -10,6 +10,7 @@ import ./main { play }
 import ./notices
 import ./phones
 import ./scenes { give_to_admin, list_jamuna, report, volunteer_at }
+import ./screens { pass }
 
 with scenarios, test_tabs
 
@@ -63,8 +64,7 @@ test "each screen keeps up with the time while it has no connection" (
       screens.map(((client, address)) => client.open_tab(address, browser: "at {address}"))
     for tab in cut_off { tab.set_network(:offline) }
     for hours in 2..=6 by 2 {
-      move_clock(2h)
-      wait(11s)
+      pass(2h)
 
       // Two pages could agree and both be wrong, so the call list is judged by itself too.
       to_ring = cut_off[0].texts(css(".call h2"))
@@ -78,8 +78,7 @@ test "each screen keeps up with the time while it has no connection" (
     // Time doesn't go back when the device's clock does.
     for tab in connected { tab.close() }
     before = cut_off.map(shown)
-    move_clock(-set_back.time())
-    wait(11s)
+    pass(-set_back.time())
     expect cut_off.map(shown) == before
   })
 }

@@ -3,6 +3,7 @@
 import calls { Seen }
 import server/scenarios { TestClient, anonymous }
 import ../share/units { Level, Observation, TravelHours }
+import ./account { signed_in }
 import ./board { Station }
 import ./gauges { Details, Placement }
 import ./past_floods { Crest, Record }
@@ -70,6 +71,16 @@ pub fn report(reporter: TestClient, gauge_id: Str, levels: [(Duration, Level)]) 
 
 pub fn withdrawal(gauge_id: Str, age: Duration, level: Level) -> calls.ExportCall<()> {
   Server.readings.withdraw(gauge_id, Seen.of(Observation { at: scene_start - age, level }))
+}
+
+pub data Chilmari { id: Text, officer: TestClient, amina: TestClient }
+
+// Amina reads Chilmari. Its only reading is 23.00 m, which an officer reported.
+pub fn amina_at_chilmari(age: Duration = 3h) -> Chilmari {
+  officer = signed_in("admin")
+  id = list_jamuna(officer).chilmari
+  report(officer, id, [(age, 23.00)])
+  Chilmari { id, officer, amina: volunteer_at(officer, id, "amina").0 }
 }
 
 // The levels go from the top of the river down, and any that are left off are unknown.

@@ -1,6 +1,6 @@
 // Finding things on the screens, for the scenes of more than one file.
 import test_tabs { BrowserTab, css, open_tab }
-import server/scenarios { TestClient }
+import server/scenarios { TestClient, move_clock, wait }
 
 // Each screen that has a gauge's summary.
 pub type Screen = board | call_list | gauge_page | own_gauges
@@ -52,3 +52,16 @@ pub fn on_the_board(selector: Str) -> List<Text> {
 
 // Each gauge on the call list, followed by the reason to ring about it.
 pub fn calls_to_make(tab: BrowserTab) -> List<Text> { tab.texts(css(".call h2, .reason")) }
+
+pub const level_field = "Water level at Chilmari (m)"
+
+pub fn send_level(tab: BrowserTab, level: Str) {
+  tab.type(level_field, level)
+  tab.click("Send the reading")
+}
+
+// Jumps ahead, and waits for each open page's clock to tick.
+pub fn pass(time: Duration) {
+  move_clock(time)
+  wait(11s)
+}

@@ -2,7 +2,7 @@
 import calls { Seen }
 import test_tabs { BrowserTab, css, open_tab }
 import server/scenarios
-import server/scenarios { TestClient, move_clock, wait }
+import server/scenarios { TestClient, wait }
 import ../share/units { Level, Metres }
 import ./account { signed_in }
 import ./gauges
@@ -11,7 +11,7 @@ import ./readings
 import ./scenes {
   add_below, described, list_jamuna, report, scene_start, stations, volunteer_at, withdrawal,
 }
-import ./screens { open_summaries }
+import ./screens { open_summaries, pass }
 
 with scenarios, test_tabs
 
@@ -186,8 +186,7 @@ test "once a gauge is unknown, no screen says that it's falling or steady, but r
       if not is_connected { tab.set_network(:offline) }
     }
 
-    move_clock(1h)
-    wait(11s)
+    pass(1h)
     for (tab, place) in places {
       expect tab.has_text(css(place), "Overdue. Last read 6 h ago.")
       expect tab.texts(css("{place} .trend")) == if change == 0.03 { [line] } else { [] }
@@ -251,8 +250,7 @@ test "the headline stops saying that the river is falling once a gauge is unknow
     tab = open_tab("/")
     expect headline(tab) == all_falling
     tab.set_network(each(:ok, :offline))
-    move_clock(1h)
-    wait(11s)
+    pass(1h)
     expect headline(tab) == no_peak
   })
 }
@@ -268,8 +266,7 @@ test "water that has turned and is rising fast isn't called falling, in its line
     expect trend_lines(tab)[0] == "Rising: up 75 cm since today at 13:00"
     expect headline(tab) == no_peak
 
-    move_clock(6h)
-    wait(11s)
+    pass(6h)
     expect tab.texts(css(".station .condition")) == ["Unknown", "Unknown", "Unknown"]
     expect trend_lines(tab) == ["Rising: up 75 cm since today at 13:00"]
   })
