@@ -9,7 +9,7 @@ import ./main { play }
 import ./scenes {
   add_below, give_to_admin, list_jamuna, report, scene_start, volunteer_at, withdrawal,
 }
-import ./screens { Screen, on_the_board, open_summaries }
+import ./screens { Screen, open_summaries }
 
 with scenarios
 
@@ -126,53 +126,6 @@ test "in a flood, each gauge has its own condition and its own time for the peak
       "Peak expected tomorrow at 14:00",
       "Peak expected 3 Mar at 08:00",
     ]
-  })
-}
-
-test "the headline and the swell follow the crest down the river" with test_tabs {
-  play(() => {
-    _ = flood()
-    tab = open_tab("/")
-    expect tab.texts(css(".headline h1, .headline p")) == [
-      "The crest is coming to Bahadurabad",
-      "Estimated for today at 23:00, in 8 h",
-      "about 19.60 m, 55 cm above the danger mark",
-      "It passed Chilmari today at 09:00, 55 cm above the danger mark.",
-    ]
-    expect tab.texts(css(".tally li"))
-      == ["2 above danger", "1 near danger", "2 unknown", "1 below danger"]
-
-    // Chilmari is at 25% and Bahadurabad at 41.7%, and the crest has gone 6 of their 14 hours.
-    expect tab.attribute(css(".swell"), "style") == "left: 32%;"
-
-    tab.close()
-    later: List<(Duration, Text)> = [
-      (10h, "The crest was due at Bahadurabad"),
-      (2h, "The crest was due at Sariakandi"),
-      (2h, "The crest is coming to Sirajganj"),
-      (36h, "The crest was due at Aricha"),
-      (16h, "No peak is being followed"),
-    ]
-    for (time, title) in later {
-      wait(time)
-      expect on_the_board("h1") == [title]
-    }
-  })
-}
-
-test "the headline says so if the river has risen again behind the crest" with test_tabs {
-  play(() => {
-    officer = signed_in("admin")
-    report(officer, list_jamuna(officer).noonkhawa, [
-      (4h, 25.00),
-      (3h, 25.20),
-      (2h, 25.10),
-      (1h, 25.50),
-    ])
-    expect open_tab("/").has_text(
-      css(".source"),
-      "85 cm below the danger mark. The river there has since risen higher",
-    )
   })
 }
 

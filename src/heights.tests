@@ -3,28 +3,17 @@
 import calls { Edit, Seen }
 import test_tabs { css, open_tab }
 import server/scenarios
-import server/scenarios { TestClient, wait }
+import server/scenarios { wait }
 import ../share/units { Level }
-import ./account { signed_in }
 import ./gauges
 import ./main { play }
 import ./scenes {
-  Jamuna, add_2017_and_2019, add_below, add_flood, described, list_jamuna, report, stations,
-  volunteer_at,
+  FourGauges, add_2017_and_2019, add_flood, described, noonkhawa_peaks_at, report, stations,
+  volunteer_at, with_a_dip_ahead,
 }
-import ./screens { on_the_board, open_summaries, pass }
+import ./screens { open_summaries, pass }
 
 with scenarios, test_tabs
-
-data FourGauges { officer: TestClient, river: Jamuna, sariakandi: Text }
-
-fn noonkhawa_peaks_at(level: Level) -> FourGauges {
-  officer = signed_in("admin")
-  river = list_jamuna(officer)
-  sariakandi = add_below(officer, river.bahadurabad, 3, "Sariakandi", 16.25)
-  report(officer, river.noonkhawa, [(8h, level - 0.50), (4h, level), (0h, level - 0.20)])
-  FourGauges { officer, river, sariakandi }
-}
 
 // The estimates that the server sends, from the top of the river down.
 fn sent_estimates() -> List<Text> {
@@ -199,52 +188,6 @@ test "of two highest peaks, a summary adds the sooner, in its place by time" {
       "Another today at 19:00, from Noonkhawa",
       "and 1 more",
     ]
-  })
-}
-
-// A dip of 1 cm, far under the danger mark, is due at Sariakandi in an hour.
-fn with_a_dip_ahead(peak: Level) -> TestClient {
-  FourGauges { officer, river, .. } = noonkhawa_peaks_at(peak)
-  report(officer, river.bahadurabad, [(8h, 16.00), (2h, 16.02), (0h, 16.01)])
-  officer
-}
-
-const title_and_estimate = ".headline h1, .headline .estimate"
-
-test "a serious peak takes the headline from a sooner one, even if its estimate isn't shown" {
-  peak: Level = each(26.90, 25.55, 25.54)
-  play(() => {
-    _ = with_a_dip_ahead(peak)
-    if peak == 26.90 {
-      expect on_the_board(title_and_estimate)
-        == ["The crest is coming to Chilmari", "about 24.10 m, 85 cm above the danger mark"]
-    } else if peak == 25.55 {
-      expect on_the_board(title_and_estimate) == ["The crest is coming to Chilmari"]
-    } else {
-      expect on_the_board(title_and_estimate) == ["The crest is coming to Sariakandi"]
-    }
-  })
-}
-
-test "a serious peak gives up the headline 3 hours after it's due" {
-  play(() => {
-    FourGauges { officer, river, .. } = noonkhawa_peaks_at(25.00)
-    add_flood(officer, "2017", river, [25.00, 23.00])
-    wait(7h - 1m)
-    expect on_the_board(title_and_estimate) == ["The crest was due at Chilmari"]
-    wait(1m)
-    expect on_the_board(title_and_estimate) == ["The crest is coming to Bahadurabad"]
-  })
-}
-
-test "the swell stays with a crest that's only serious further down" {
-  play(() => {
-    FourGauges { officer, river, .. } = noonkhawa_peaks_at(25.00)
-    add_flood(officer, "2017", river, [25.00, none, 19.00])
-    expect on_the_board(title_and_estimate) == ["The crest is coming to Bahadurabad"]
-
-    // It's halfway from Noonkhawa, at 12.5%, to Chilmari, at 37.5%.
-    expect open_tab("/").attribute(css(".swell"), "style") == "left: 25%;"
   })
 }
 

@@ -73,6 +73,42 @@ pub fn withdrawal(gauge_id: Str, age: Duration, level: Level) -> calls.ExportCal
   Server.readings.withdraw(gauge_id, Seen.of(Observation { at: scene_start - age, level }))
 }
 
+pub data TwoGauges { officer: TestClient, noonkhawa: Text, chilmari: Text }
+
+pub fn two_gauges() -> TwoGauges {
+  officer = signed_in("admin")
+  noonkhawa = officer.send(Server.gauges.add(described("Noonkhawa", 26.05), none))
+  TwoGauges { officer, noonkhawa, chilmari: add_below(officer, noonkhawa, 8, "Chilmari", 23.25) }
+}
+
+// Noonkhawa has just one reading, and so it has no trend.
+pub fn chilmari_reads(levels: [(Duration, Level)]) -> TwoGauges {
+  scene = two_gauges()
+  report(scene.officer, scene.noonkhawa, [(0h, 25.00)])
+  report(scene.officer, scene.chilmari, levels)
+  scene
+}
+
+pub const noonkhawa_crest: List<(Duration, Level)> = [(8h, 26.10), (4h, 26.60), (0h, 26.40)]
+
+pub data FourGauges { officer: TestClient, river: Jamuna, sariakandi: Text }
+
+// The peak was at 11:00. Sariakandi is 3 hours below Bahadurabad.
+pub fn noonkhawa_peaks_at(level: Level) -> FourGauges {
+  officer = signed_in("admin")
+  river = list_jamuna(officer)
+  sariakandi = add_below(officer, river.bahadurabad, 3, "Sariakandi", 16.25)
+  report(officer, river.noonkhawa, [(8h, level - 0.50), (4h, level), (0h, level - 0.20)])
+  FourGauges { officer, river, sariakandi }
+}
+
+// A dip of 1 cm, far under the danger mark, is due at Sariakandi in an hour.
+pub fn with_a_dip_ahead(peak: Level) -> TestClient {
+  FourGauges { officer, river, .. } = noonkhawa_peaks_at(peak)
+  report(officer, river.bahadurabad, [(8h, 16.00), (2h, 16.02), (0h, 16.01)])
+  officer
+}
+
 pub data Chilmari { id: Text, officer: TestClient, amina: TestClient }
 
 // Amina reads Chilmari. Its only reading is 23.00 m, which an officer reported.

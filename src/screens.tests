@@ -65,3 +65,6 @@ pub fn pass(time: Duration) {
   move_clock(time)
   wait(11s)
 }
+
+// Each gauge's line on whether it's rising or falling.
+pub fn trend_lines(tab: BrowserTab) -> List<Text> { tab.texts(css(".trend")) }

@@ -1,27 +1,18 @@
 // Whether the water is rising or falling. A scene starts at 15:00.
 import calls { Seen }
-import test_tabs { BrowserTab, css, open_tab }
+import test_tabs { css, open_tab }
 import server/scenarios
-import server/scenarios { TestClient, wait }
+import server/scenarios { wait }
 import ../share/units { Level, Metres }
-import ./account { signed_in }
-import ./gauges
 import ./main { play }
 import ./readings
 import ./scenes {
-  add_below, described, list_jamuna, report, scene_start, stations, volunteer_at, withdrawal,
+  TwoGauges, chilmari_reads, noonkhawa_crest, report, scene_start, stations, two_gauges,
+  volunteer_at, withdrawal,
 }
-import ./screens { open_summaries, pass }
+import ./screens { open_summaries, pass, trend_lines }
 
 with scenarios, test_tabs
-
-data TwoGauges { officer: TestClient, noonkhawa: Text, chilmari: Text }
-
-fn two_gauges() -> TwoGauges {
-  officer = signed_in("admin")
-  noonkhawa = officer.send(Server.gauges.add(described("Noonkhawa", 26.05), none))
-  TwoGauges { officer, noonkhawa, chilmari: add_below(officer, noonkhawa, 8, "Chilmari", 23.25) }
-}
 
 // From the top of the river down.
 fn sent_trends() -> List<Trend?> { stations().map(it => it.trend) }
@@ -82,18 +73,6 @@ test "each trend agrees with a plain list, as readings come and go in any order"
     }
   })
 }
-
-// Noonkhawa has just one reading, and so it has no line.
-fn chilmari_reads(levels: [(Duration, Level)]) -> TwoGauges {
-  scene = two_gauges()
-  report(scene.officer, scene.noonkhawa, [(0h, 25.00)])
-  report(scene.officer, scene.chilmari, levels)
-  scene
-}
-
-fn trend_lines(tab: BrowserTab) -> List<Text> { tab.texts(css(".trend")) }
-
-const noonkhawa_crest: List<(Duration, Level)> = [(8h, 26.10), (4h, 26.60), (0h, 26.40)]
 
 test "each screen says whether a gauge is rising or falling, whatever its condition" {
   play(() => {
@@ -191,84 +170,6 @@ test "once a gauge is unknown, no screen says that it's falling or steady, but r
       expect tab.has_text(css(place), "Overdue. Last read 6 h ago.")
       expect tab.texts(css("{place} .trend")) == if change == 0.03 { [line] } else { [] }
     }
-  })
-}
-
-fn headline(tab: BrowserTab) -> List<Text> { tab.texts(css(".headline h1, .headline p")) }
-
-const all_falling: List<Text> = ["The river is falling at every gauge"]
-
-const may_be_rising =
-  "A peak is only recognized once a lower reading follows it, so the river may still be rising."
-
-const no_peak: List<Text> = ["No peak is being followed", may_be_rising]
-
-test "the headline says that the river is falling only if it is at every gauge" {
-  (has_earlier, level, is_falling): (Bool, Level, Bool) = each(
-    (true, 22.40, true),
-    (true, 22.47, true),
-    (true, 22.49, false),
-    (true, 22.60, false),
-    (false, 22.40, false),
-  )
-  play(() => {
-    TwoGauges { officer, noonkhawa, .. } = chilmari_reads([(3h, 22.50), (0h, level)])
-    if has_earlier { report(officer, noonkhawa, [(3h, 25.20)]) }
-    expect headline(open_tab("/")) == if is_falling { all_falling } else { no_peak }
-  })
-}
-
-test "water that's over the danger mark keeps the headline, though it's falling everywhere" {
-  level: Level = each(23.40, 23.25, 23.24)
-  play(() => {
-    TwoGauges { officer, noonkhawa, .. } = chilmari_reads([(3h, 23.50), (0h, level)])
-    report(officer, noonkhawa, [(3h, 25.20)])
-    tab = open_tab("/")
-    expect tab.texts(css(".trend")).count(line => line.starts_with("Falling")) == 2
-    over: List<Text> = ["The river is over the danger mark at Chilmari", may_be_rising]
-    expect headline(tab) == if level == 23.24 { all_falling } else { over }
-  })
-}
-
-test "a crest keeps the headline, though the water is falling everywhere" {
-  drop: Metres = each(0.00, 1.00)
-  play(() => {
-    TwoGauges { officer, noonkhawa, chilmari } = two_gauges()
-    report(officer, noonkhawa, noonkhawa_crest.map(((age, level)) => (age, level - drop)))
-    report(officer, chilmari, [(3h, 22.50), (0h, 22.40)])
-    tab = open_tab("/")
-    expect trend_lines(tab)
-      == ["Falling: down 20 cm since today at 11:00", "Falling: down 10 cm since today at 12:00"]
-    expect headline(tab)[0] == "The crest is coming to Chilmari"
-  })
-}
-
-test "the headline stops saying that the river is falling once a gauge is unknown" {
-  play(() => {
-    TwoGauges { officer, noonkhawa, .. } = chilmari_reads([(8h, 22.50), (5h, 22.40)])
-    report(officer, noonkhawa, [(3h, 25.20)])
-    tab = open_tab("/")
-    expect headline(tab) == all_falling
-    tab.set_network(each(:ok, :offline))
-    pass(1h)
-    expect headline(tab) == no_peak
-  })
-}
-
-test "water that has turned and is rising fast isn't called falling, in its line or the headline" {
-  play(() => {
-    officer = signed_in("admin")
-    river = list_jamuna(officer)
-    report(officer, river.noonkhawa, [(3h, 26.00), (2h, 25.20), (1h, 25.55), (0h, 25.95)])
-    report(officer, river.chilmari, [(3h, 22.50), (0h, 22.40)])
-    report(officer, river.bahadurabad, [(3h, 18.00), (0h, 17.90)])
-    tab = open_tab("/")
-    expect trend_lines(tab)[0] == "Rising: up 75 cm since today at 13:00"
-    expect headline(tab) == no_peak
-
-    pass(6h)
-    expect tab.texts(css(".station .condition")) == ["Unknown", "Unknown", "Unknown"]
-    expect trend_lines(tab) == ["Rising: up 75 cm since today at 13:00"]
   })
 }
 
