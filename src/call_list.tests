@@ -8,7 +8,7 @@ import ./flood { flood }
 import ./main { play }
 import ./people { invited }
 import ./phones
-import ./scenes { Jamuna, list_jamuna, report, volunteer_at }
+import ./scenes { Jamuna, list_jamuna, report, volunteer_at, with_a_dip_ahead }
 import ./screens { calls_to_make }
 
 with scenarios, test_tabs
@@ -117,6 +117,16 @@ test "a gauge in a crest's way keeps the lead when the one above it has only see
       "about 19.90 m, 85 cm above the danger mark",
       "Another tomorrow at 04:00, from Chilmari",
     ]
+  })
+}
+
+test "a serious peak leads its group on the call list" {
+  peak: Level = each(26.90, 25.55, 25.54)
+  play(() => {
+    tab = with_a_dip_ahead(peak).open_tab("/calls")
+    expect tab.texts(css(".call h2")).join(", ")
+      == if peak == 25.54 { "Sariakandi, Chilmari" } else { "Chilmari, Sariakandi" }
+    expect tab.texts(css(".reason")) == ["Peak near, reading overdue", "Peak near, reading overdue"]
   })
 }
 

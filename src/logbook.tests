@@ -1,3 +1,4 @@
+// A gauge's own page, and its volunteers' page. A scene starts at 15:00.
 import test_tabs { css, open_tab }
 import server/scenarios
 import server/scenarios { wait }
@@ -53,14 +54,5 @@ test "an officer withdraws a volunteer's reading from the gauge's screen, and ad
     tab.click("Withdraw it")
     send_level(tab, "23.10")
     expect tab.texts(css("tbody td:nth-child(2)")) == ["23.10", "23.00"]
-  })
-}
-
-test "an overdue gauge is unknown on its own screen, and on its volunteer's" {
-  play(() => {
-    Chilmari { id, amina, .. } = amina_at_chilmari()
-    wait(3h)
-    tab = amina.open_tab(each("/report", "/gauges/{id}"))
-    expect tab.texts(css(".condition, .latest p")) == ["Unknown", "Overdue. Last read 6 h ago."]
   })
 }

@@ -1,7 +1,7 @@
 // So long as nothing is saved meanwhile, a page that has lost its connection should show what a
 // connected one does. That fails for any screen that keeps a judgment which time has overtaken.
 import calls { Edit }
-import test_tabs { BrowserTab, css }
+import test_tabs { BrowserTab, css, open_tab }
 import server/scenarios
 import server/scenarios { TestClient, move_clock, wait }
 import ../share/units { Level }
@@ -13,6 +13,34 @@ import ./scenes { give_to_admin, list_jamuna, report, volunteer_at }
 import ./screens { pass }
 
 with scenarios, test_tabs
+
+test "a gauge becomes unknown on an open page, even one with no connection" {
+  play(() => {
+    officer = signed_in("admin")
+    gauge = list_jamuna(officer).noonkhawa
+    report(officer, gauge, [(6h - 3m, 24.00)])
+    tab = open_tab("/")
+    tab.set_network(each(:ok, :offline))
+    wait(2m)
+    expect tab.texts(css(".station .condition"))[0] == "Below danger"
+    wait(150s)
+    expect tab.texts(css(".station .condition"))[0] == "Unknown"
+  })
+}
+
+test "going Back with no connection doesn't make an old reading fresh again" {
+  play(() => {
+    officer = signed_in("admin")
+    gauge = list_jamuna(officer).noonkhawa
+    report(officer, gauge, [(6h - 3m, 24.00)])
+    tab = open_tab("/")
+    tab.click("Noonkhawa")
+    tab.set_network(:offline)
+    wait(4m)
+    tab.back()
+    expect tab.address() == "/" and tab.texts(css(".station .condition"))[0] == "Unknown"
+  })
+}
 
 // Two of these and the outage come to less than a day, so the server gives up on no peak. A page
 // with no connection may keep one that it has.

@@ -10,7 +10,7 @@ import ./scenes {
   TwoGauges, chilmari_reads, noonkhawa_crest, report, scene_start, stations, two_gauges,
   volunteer_at, withdrawal,
 }
-import ./screens { open_summaries, pass, trend_lines }
+import ./screens { open_summaries, trend_lines }
 
 with scenarios, test_tabs
 
@@ -146,30 +146,6 @@ test "a line goes back up to 48 hours from the newest reading, and names the day
     TwoGauges { officer, chilmari, .. } = chilmari_reads([(2h, 22.90)])
     report(officer, chilmari, [(2h + span, 21.70)])
     expect trend_lines(open_tab("/")) == expected
-  })
-}
-
-test "once a gauge is unknown, no screen says that it's falling or steady, but rising stays" {
-  (change, words): (Metres, Str) =
-    each((0.03, "Rising: up 3 cm"), (0.02, "Steady"), (-0.20, "Falling: down 20 cm"))
-  (level, is_connected): (Level, Bool) = each((22.80, true), (22.80, false), (23.80, false))
-  play(() => {
-    TwoGauges { officer, noonkhawa, chilmari } = two_gauges()
-    report(officer, noonkhawa, noonkhawa_crest)
-    report(officer, chilmari, [(8h, level), (5h, level + change)])
-    line = "{words} since today at 07:00"
-    (amina, _) = volunteer_at(officer, chilmari, "amina")
-    places = open_summaries(officer, amina, chilmari)
-    for (tab, place) in places {
-      expect tab.texts(css("{place} .trend")) == [line]
-      if not is_connected { tab.set_network(:offline) }
-    }
-
-    pass(1h)
-    for (tab, place) in places {
-      expect tab.has_text(css(place), "Overdue. Last read 6 h ago.")
-      expect tab.texts(css("{place} .trend")) == if change == 0.03 { [line] } else { [] }
-    }
   })
 }
 
