@@ -86,7 +86,7 @@ test "officers see each other's calls for a while, and the gauge stays at the to
   })
 }
 
-test "the list changes as time passes with no readings" {
+test "the call list changes as time passes with no readings" {
   play(() => {
     officer = flood().officer
     wait(11h)
@@ -130,7 +130,7 @@ test "a serious peak leads its group on the call list" {
   })
 }
 
-test "only an officer sees the list" {
+test "only an officer sees the call list" {
   play(() => {
     expect signed_in("admin").open_tab("/calls").has_text(css(".empty"), "Nobody needs a call.")
     expect account.joined("amina").send(Server.call_list.roster()) fails e and e.kind is :forbidden
@@ -218,7 +218,7 @@ test "with no connection, a gauge joins the list as its peak comes within 12 hou
   })
 }
 
-test "the list catches up with a reading that it missed, once the connection returns" {
+test "the call list catches up with a reading that it missed, once the connection returns" {
   play(() => {
     (officer, river) = all_overdue_by_15_03()
     tab = open_and_go_offline(officer)

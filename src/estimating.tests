@@ -14,7 +14,7 @@ test "with no past flood, a peak keeps its distance from the danger mark" {
   expect at_chilmari(-10.00, []).height == -12.80
 }
 
-test "between two floods it's on the line, rounded up, and beyond them it keeps its distance" {
+test "an estimate between two floods is on their line, rounded up, and beyond them keeps its gap" {
   expect at_chilmari(26.60, two_floods) == Estimate { height: 24.04, basis: :past_floods }
   levels: [Level] = [25.70, 26.20, 26.50, 27.10, 27.40]
   expect levels.map(level => at_chilmari(level, two_floods).height)
@@ -31,14 +31,14 @@ test "a flood counts as the highest of those that were no higher at the source" 
   expect at_chilmari(26.60, floods).height == 23.84
 }
 
-test "it's never under the newest reading, unless that's from over 48 hours before the top" {
+test "no estimate is under the newest reading, unless that's from over 48 hours before the top" {
   (from_top, counts) = each((3h, true), (-48h, true), (-48h - 1m, false), (200h, true))
   latest = Observation { at: noon + from_top, level: 23.95 }
   expect at_chilmari(26.60, [], latest: latest).height == if counts { 23.95 } else { 23.80 }
   expect at_chilmari(26.60, two_floods, latest: latest).height == 24.04
 }
 
-// The ticket's words, in centimetres, with no thought for speed.
+// The rule in NOTES.md, in centimetres, with no thought for speed.
 fn slow_estimate(peak: Int, floods: [(Int, Int)]) -> Int {
   if floods.is_empty() { return peak - 2605 + 2325 }
   line = floods

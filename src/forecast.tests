@@ -78,7 +78,7 @@ test "the first of two peaks doesn't cancel the second when it arrives" {
   expect expected([(15, 100), (18, 150), (19, 140)], 19, top: twice) == ["", "0@21", "1@32 0@35"]
 }
 
-test "nor does it when it arrives as a flat top" {
+test "the first of two peaks doesn't cancel the second when it arrives as a flat top" {
   twice = [(7, 100), (10, 150), (11, 140), (13, 190), (14, 180)]
   flat = [(13, 100), (16, 150), (19, 150), (20, 140)]
   expect expected(flat, 20, top: twice) == ["", "0@21", "1@30 0@35"]

@@ -33,7 +33,7 @@ test "an officer publishes a notice, a visitor sees it, and it's taken down" wit
   })
 }
 
-test "warnings come first and then the newest, and each ends by itself" {
+test "warning notices come first and then the newest, and each ends by itself" {
   play(() => {
     officer = signed_in("admin")
     officer.send(Server.notices.publish("Old update", :update, 48))

@@ -51,7 +51,7 @@ test "no two floods have the same name" {
   })
 }
 
-test "a level can be 10 m from its danger mark, and no further" {
+test "a past flood's level can be 10 m from its danger mark, and no further" {
   play(() => {
     (officer, river) = two_floods()
     too_far: [Level] = [2.47, 13.24, 33.26]
@@ -98,7 +98,7 @@ test "of two officers who add a 20th flood at once, one is refused" {
   })
 }
 
-test "moving a gauge keeps its levels, and removing it removes them" {
+test "moving a gauge keeps its levels in past floods, and removing it removes them" {
   play(() => {
     (officer, river) = two_floods()
     place = Placement { hours: 3, side: :below, neighbor: river.bahadurabad }

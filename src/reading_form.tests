@@ -219,7 +219,7 @@ test "the day of an earlier reading doesn't turn over at midnight" {
   })
 }
 
-test "whatever holds a reading up, it's never saved as newer than it is" {
+test "no network fault or reload has a reading saved as newer than it is" {
   (level, is_reloaded) = (each("22.60", "21.60"), each(false, true))  // The second is surprising.
   play(() => {
     tab = open_form(amina_at_chilmari())
@@ -291,7 +291,7 @@ fn go_through(tab: BrowserTab, sending: Sending) {
   tab.click("Yes, save it")
 }
 
-test "whatever holds a level up, it keeps its time, and is then only said to be saved" (
+test "a level keeps its time through any run of hitches, and is then only said to be saved" (
   sending: Sending,
 ) {
   play(() => {

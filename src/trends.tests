@@ -17,7 +17,7 @@ with scenarios, test_tabs
 // From the top of the river down.
 fn sent_trends() -> List<Trend?> { stations().map(it => it.trend) }
 
-test "the earlier reading is from 3 to 48 hours before the newest, however old that is" {
+test "a trend starts 3 to 48 hours before the newest reading, however old that is" {
   (span, counts) = each((3h - 1m, false), (3h, true), (48h, true), (48h + 1m, false))
   age = each(2h, 100h)
   play(() => {
@@ -117,7 +117,7 @@ test "the arrow points the way that the water is going" {
   })
 }
 
-test "an open board's line follows a late, a withdrawn and a new reading" {
+test "a trend on an open board follows a late, a withdrawn and a new reading" {
   play(() => {
     TwoGauges { officer, chilmari, .. } = chilmari_reads([(6h, 22.50), (1h, 22.91), (0h, 22.90)])
     report(officer, chilmari, [(3h - 1m, 22.70)])
@@ -136,7 +136,7 @@ test "an open board's line follows a late, a withdrawn and a new reading" {
   })
 }
 
-test "a line goes back up to 48 hours from the newest reading, and names the day" {
+test "a trend's line goes back up to 48 hours from the newest reading, and names the day" {
   (span, expected): (Duration, List<Text>) = each(
     (19h, ["Rising: up 1.20 m since yesterday at 18:00"]),
     (48h, ["Rising: up 1.20 m since 27 Feb at 13:00"]),
@@ -149,7 +149,7 @@ test "a line goes back up to 48 hours from the newest reading, and names the day
   })
 }
 
-test "it takes 10 cm over the lowest reading between, and goes by the latest such one" {
+test "water that has turned is rising once it's 10 cm over its lowest, from the latest such reading" {
   (first, last, line): (Level, Level, Str) = each(
     (25.50, 25.30, "Rising: up 10 cm since today at 14:00"),
     (25.30, 25.30, "Rising: up 10 cm since today at 14:00"),

@@ -177,7 +177,7 @@ test "a flood's warning stays through higher water, until that has peaked too" {
   })
 }
 
-test "it only stays if its top is within 50 cm of the danger mark" {
+test "a warning only stays through higher water if its top is within 50 cm of the danger mark" {
   (top, stays): (Level, Bool) = each((25.55, true), (25.54, false))
   play(() => {
     _ = wobble_at(top)

@@ -56,7 +56,7 @@ test "a near peak with an old reading leads, however long others have been silen
   expect order(stations.reversed()) == order(stations)
 }
 
-test "among equals, the sooner peak goes first, and then the older reading" {
+test "within a group of calls, the sooner peak goes first, and then the older reading" {
   stations = [
     gauge("in five", -30, peak_at: 5),
     gauge("in two", -7, peak_at: 2),
@@ -81,7 +81,7 @@ fn and_serious(take station: Station, peak_at: Int) -> Station {
   station
 }
 
-test "within a group, the sooner serious peak goes first, and ties go as the rest do" {
+test "within a group of calls, the sooner serious peak goes first, and ties go as the rest do" {
   stations = [
     gauge("small", -30, peak_at: -2),
     and_serious(gauge("in twenty", -30, peak_at: 1), 20),
@@ -106,7 +106,7 @@ test "a serious peak doesn't put a gauge on the list, or change its group" {
   expect order(stations) == "small, far peak, watched"
 }
 
-test "no trend moves a gauge, even among equals" (trends: List<Trend?>) {
+test "no trend moves a gauge on the call list, even among equals" (trends: List<Trend?>) {
   var stations: List<Station> = [
     gauge("quiet", -1),
     gauge("watched", -1, peak_at: 1),
