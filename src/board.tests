@@ -6,6 +6,7 @@ import ./account { signed_in }
 import ./flood { flood }
 import ./main { play }
 import ./scenes { add_below, list_jamuna, report, withdrawal }
+import ./screens { on_the_board }
 
 with scenarios, test_tabs
 
@@ -36,6 +37,20 @@ test "the board shows each fresh level, and an overdue gauge as unknown" {
       "Overdue. Last read 4 days ago.",
       "It was then 20 cm above the danger mark.",
       "Never read.",
+    ]
+  })
+}
+
+test "a tidal gauge's level can be below zero" {
+  play(() => {
+    officer = signed_in("admin")
+    khepupara = add_below(officer, list_jamuna(officer).bahadurabad, 3, "Khepupara", 0.40)
+    report(officer, khepupara, [(3h, -0.35), (0h, -0.10)])
+    expect on_the_board(".station:nth-child(4) .condition, .station:nth-child(4) .latest p") == [
+      "Near danger",
+      "-0.10 m just now",
+      "50 cm below the danger mark",
+      "Rising: up 25 cm since today at 12:00",
     ]
   })
 }

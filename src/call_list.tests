@@ -86,6 +86,18 @@ test "officers see each other's calls for a while, and the gauge stays at the to
   })
 }
 
+test "a note of a call is still shown 6 hours later, and not a minute after that" {
+  (later, note): (Duration, Text) =
+    each((6h, "Will read it (Admin rang 5 h 59 min ago)"), (6h + 1m, "Not rung lately"))
+  play(() => {
+    officer = signed_in("admin")
+    (_, id) = volunteer_at(officer, list_jamuna(officer).chilmari, "amina")
+    officer.send(Server.call_list.note_call(id, :will_read))
+    wait(later)
+    expect officer.open_tab("/calls").texts(css(".last-call")) == [note]
+  })
+}
+
 test "the call list changes as time passes with no readings" {
   play(() => {
     officer = flood().officer

@@ -109,6 +109,24 @@ const may_be_rising =
 
 const no_peak: List<Text> = ["No peak is being followed", may_be_rising]
 
+test "the headline counts the gauges over their marks, and drops one that has become unknown" {
+  play(() => {
+    officer = signed_in("admin")
+    river = list_jamuna(officer)
+    report(officer, river.noonkhawa, [(0h, 26.05)])
+    report(officer, river.chilmari, [(5h, 23.40)])
+    report(officer, river.bahadurabad, [(0h, 19.04)])
+    tab = open_tab("/")
+    expect headline(tab) == ["The river is over the danger mark at 2 gauges", may_be_rising]
+    expect tab.texts(css(".tally li")) == ["2 above danger", "1 near danger"]
+
+    tab.set_network(:offline)
+    pass(1h)
+    expect headline(tab) == ["The river is over the danger mark at Noonkhawa", may_be_rising]
+    expect tab.texts(css(".tally li")) == ["1 above danger", "1 near danger", "1 unknown"]
+  })
+}
+
 test "the headline says that the river is falling only if it is at every gauge" {
   (has_earlier, level, is_falling): (Bool, Level, Bool) = each(
     (true, 22.40, true),

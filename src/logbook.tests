@@ -2,6 +2,7 @@
 import test_tabs { css, open_tab }
 import server/scenarios
 import server/scenarios { wait }
+import ../share/units { Level }
 import ./account { joined, sign_in_by_form, signed_in }
 import ./main { play }
 import ./scenes { Chilmari, amina_at_chilmari, list_jamuna, report }
@@ -54,5 +55,20 @@ test "an officer withdraws a volunteer's reading from the gauge's screen, and ad
     tab.click("Withdraw it")
     send_level(tab, "23.10")
     expect tab.texts(css("tbody td:nth-child(2)")) == ["23.10", "23.00"]
+  })
+}
+
+test "a gauge's table has its newest 500 readings, and its chart has them all" {
+  play(() => {
+    officer = signed_in("admin")
+    gauge = list_jamuna(officer).chilmari
+    report(officer, gauge, List.filled_by(502, minutes => (1m * minutes, Level(22.00))))
+    Logbook { entries, station, .. } = officer.send(Server.logbook.of_gauge(gauge))
+    expect (entries.size, station.recent.size) == (500, 502)
+
+    tab = open_tab("/gauges/{gauge}")
+    expect tab.count(css(".reading")) == 502
+    tab.click("Observed")
+    expect tab.texts(css("tbody td"))[0] == "1 Mar, 06:41"
   })
 }

@@ -3,9 +3,11 @@ import test_tabs { BrowserTab, css, open_blank_tab }
 import server/scenarios
 import server/scenarios { move_clock, wait }
 import ../share/units { Level, Observation }
-import ./account { sign_in_by_form }
+import ./account { sign_in_by_form, signed_in }
 import ./main { play }
-import ./scenes { Chilmari, amina_at_chilmari, report, scene_start, stations }
+import ./scenes {
+  Chilmari, amina_at_chilmari, list_jamuna, report, scene_start, stations, volunteer_at,
+}
 import ./screens { Screen, level_field, pass, send_level }
 
 with scenarios, test_tabs
@@ -73,6 +75,20 @@ test "a volunteer is asked about a slip, and can withdraw only their own reading
   })
 }
 
+test "a first reading is only questioned if it's over 10 m from the danger mark" {
+  play(() => {
+    officer = signed_in("admin")
+    tab = officer.open_tab("/gauges/{list_jamuna(officer).chilmari}")
+    send_level(tab, "13.24")
+    expect tab.texts(css("dialog h2, dialog p"))
+      == ["Is 13.24 m right?", "That's 10.01 m from the danger mark of 23.25 m."]
+    tab.click("Let me correct it")
+    send_level(tab, "13.25")
+    expect tab.count(css("dialog")) == 0 and messages(tab) == ["Saved 13.25 m for Chilmari. ×"]
+    expect stations()[1].recent == [Observation { at: scene_start, level: 13.25 }]
+  })
+}
+
 test "a confirmed level is only said to be saved" {
   screen = each(Screen.all.filter(it => it is not :board))
   play(() => {
@@ -88,6 +104,21 @@ test "a confirmed level is only said to be saved" {
 
     wait(10m)
     expect messages(tab).is_empty()
+  })
+}
+
+test "a second volunteer's same level for the same minute leaves one reading, in the first's name" {
+  play(() => {
+    officer = signed_in("admin")
+    gauge = list_jamuna(officer).chilmari
+    report(volunteer_at(officer, gauge, "amina").0, gauge, [(1h, 23.10)])
+    tab = volunteer_at(officer, gauge, "babul").0.open_tab("/report")
+    tab.click("Read earlier")
+    tab.type("Bangladesh time", "14:00")
+    send_level(tab, "23.10")
+    expect messages(tab) == ["Saved 23.10 m for Chilmari. ×"]
+    expect tab.texts(css(".list strong, .list small")) == ["23.10 m", "1 Mar, 14:00 · amina"]
+    expect tab.count(css(".list button")) == 0
   })
 }
 
@@ -111,6 +142,18 @@ test "a level that's confirmed hours later keeps the time at which it was read" 
     tab.click("Yes, save it")
     expect tab.texts(css(".list small"))[0] == "1 Mar, 15:00 · amina"
     expect tab.texts(css(".condition")) == ["Unknown"]
+  })
+}
+
+test "a level that's confirmed after midnight keeps the day on which it was read" {
+  play(() => {
+    chilmari = amina_at_chilmari()
+    wait(9h - 2m)
+    tab = open_form(chilmari, screen: :gauge_page)
+    send_level(tab, "24.60")
+    wait(5m)
+    tab.click("Yes, save it")
+    expect tab.texts(css("tbody tr:nth-child(1) td"))[..2] == ["1 Mar, 23:58", "24.60"]
   })
 }
 

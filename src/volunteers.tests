@@ -7,7 +7,7 @@ import ./account { signed_in }
 import ./gauges
 import ./main { play }
 import ./people { invited }
-import ./scenes { described, list_jamuna, volunteer_at }
+import ./scenes { described, list_jamuna, report, volunteer_at }
 
 with scenarios
 
@@ -51,6 +51,22 @@ test "someone who is disabled loses their gauges, and can't be given another" {
     expect volunteer_counts(officer) == [0, 1, 0]
     expect officer.send(Server.volunteers.assign(river.chilmari, id)) fails e
       and e.message == "That person's account has been disabled."
+  })
+}
+
+test "someone who is enabled again has no gauge, and their readings keep their name"
+    with test_tabs {
+  play(() => {
+    officer = signed_in("admin")
+    gauge = list_jamuna(officer).chilmari
+    (amina, id) = volunteer_at(officer, gauge, "amina")
+    report(amina, gauge, [(1h, 23.10)])
+    for is_disabled in [true, false] { officer.send(Server.people.set_disabled(id, is_disabled)) }
+    expect signed_in("amina")
+      .open_tab("/report")
+      .is_visible("You have no gauge yet. Ask the duty officer to give you one.")
+    expect officer.open_tab("/gauges/{gauge}").texts(css("tbody td"))[..4]
+      == ["1 Mar, 14:00", "23.10", "15 cm below the danger mark", "amina"]
   })
 }
 
