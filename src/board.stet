@@ -139,7 +139,7 @@ fn post_of(db: State, id: Str, gauge: Gauge, now: Moment) -> Post {
     danger_mark: gauge.danger_mark,
     readings,
     peaks: found.filter(it => not it.is_ripple(gauge.danger_mark)),
-    overtaken: found.filter(it => it.beside is :rising_water),
+    overtaken: found.filter(it => it.beside is :rising_water and it.is_ripple(gauge.danger_mark)),
   }
 }
 
@@ -244,7 +244,9 @@ spec fn is_post_of(post: Post, db: State, id: Str, gauge: Gauge, now: Moment) ->
     and db.are_readings_since(fortnight(db, id, now), id, now - 24h * 14)
     and are_peaks_of(post.peaks, fortnight(db, id, now), gauge.danger_mark)
     and every it in post.overtaken {
-      peaks.is_true_of(it, fortnight(db, id, now)) and it.beside is :rising_water
+      peaks.is_true_of(it, fortnight(db, id, now))
+        and it.beside is :rising_water
+        and not post.peaks.has(it)
     }
 }
 

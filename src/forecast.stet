@@ -3,7 +3,7 @@ import ../share/units { Level, Metres, Observation }
 import ./peaks { Peak }
 
 // What the forecast needs to know about a gauge. `downstream` is as in state.Gauge. `overtaken` has
-// the tops that rising water is behind, whether or not that has made them ripples.
+// the low tops that aren't among its `peaks` only because rising water has made ripples of them.
 pub data Post {
   downstream: Duration,
   danger_mark: Level,
@@ -21,7 +21,7 @@ const patience = 24h
 // A gauge was watching for a peak if it was read this close to when that was due, before or after.
 const watch = 6h
 
-// A smaller fall than this may only be a wave against the painted gauge.
+// A smaller fall than this may only be the water lapping at the painted gauge.
 const real_fall: Metres = 0.10
 
 // Returns the peaks that are on their way to the post `target`, soonest first. The posts go from
@@ -64,10 +64,10 @@ pub fn project(posts: [Post], target: Size, now: Moment) -> List<Projection> {
       }
     }
   } by {
-    has_last_sighting(posts, upper, seen, target)
+    has_last_warning(posts, upper, seen, target)
   }
 
-  // Gauges that missed a peak can't take its warning away, whatever other waves they've seen.
+  // Gauges that missed a peak can't take its warning away, whatever other peaks they've seen.
   claim every upper in 0..target {
     every seen in posts[upper].peaks {
       if go_downstream(posts)
@@ -104,7 +104,7 @@ pub fn project(posts: [Post], target: Size, now: Moment) -> List<Projection> {
     travel = posts[target].downstream - posts[source].downstream
     for peak in posts[source].peaks {
       is_stale = now > peak.held_until + travel + patience
-      if is_stale or is_seen_lower_down(posts, source, peak, target) { continue }
+      if is_stale or has_warning_ended(posts, source, peak, target) { continue }
       found.push(Projection { source, peak, expected_at: peak.top.at + travel })
     }
   }
@@ -113,43 +113,63 @@ pub fn project(posts: [Post], target: Size, now: Moment) -> List<Projection> {
   found
 }
 
-// Once a lower gauge has had this same peak, its sighting is the better one to go by. A later wave
-// shows that the peak has passed that gauge too, but those below it still have the peak to come.
-fn is_seen_lower_down(posts: [Post], source: Size, peak: Peak, target: Size) -> Bool {
+// Whether the gauges below `source`, down to `target`, have ended this peak's warning at `target`.
+fn has_warning_ended(posts: [Post], source: Size, peak: Peak, target: Size) -> Bool {
   require source < target < posts.size
 
-  claim result == has_been_sighted(posts, source, peak, target)
+  claim result == is_ended(posts, source, peak, target)
 
   origin = posts[source]
-  siblings = neighbors(peak, origin.peaks)
-
-  // A lower gauge's peak that fit a low top mustn't be taken for a flood's just because the river
-  // has risen over that top.
-  overtaken: [Peak] = if peak.is_near_danger_or_above(origin.danger_mark) {
-    origin.overtaken
-  } else {
-    []
-  }
-
+  (previous, next) = (previous_rival(origin, peak), next_rival(origin, peak))
   for between in source + 1..=target {
     invariant every above in source + 1..between {
       not is_ended_at(posts, source, peak, above, target)
     }
 
     post = posts[between]
-    travel = post.downstream - origin.downstream
-    if not ends_its_own_wait(post, peak, travel, siblings) { continue }
-    if between == target or takes_over(post, peak, travel, siblings, overtaken) { return true }
+    awaited = Awaited { peak, travel: post.downstream - origin.downstream, previous, next }
+    prove awaited.is_on(trip_to(posts, source, peak, between))
+    if not awaited.ends_at(post) { continue }
+    if between == target or awaited.gives_way_to(post) { return true }
   }
 
   false
 }
 
-// A gauge keeps its own warning through a small dip until the peak is due, and so do those below.
-fn ends_its_own_wait(post: Post, upper: Peak, travel: Duration, siblings: [Peak]) -> Bool {
-  due = upper.top.at + travel
+// A peak, as it's awaited at one gauge below. Each of that gauge's own peaks may be this one, or
+// may be a rival: another top from the same source. If any rival fits better then one of the
+// nearest two does, so only their times are kept.
+data Awaited { peak: Peak, travel: Duration, previous: Moment?, next: Moment? }
+
+fn previous_rival(origin: Post, peak: Peak) -> Moment? {
+  claim is_previous_rival(result, origin, peak)
+
+  origin.peaks.filter(it => it.top.at < peak.top.at).max_by(it => it.top.at)?.top.at
+}
+
+// A lower gauge's peak that fit a low top mustn't be taken for a flood's just because the river has
+// risen over that top. So behind a flood, an overtaken top is still a rival.
+fn next_rival(origin: Post, peak: Peak) -> Moment? {
+  claim is_next_rival(result, origin, peak)
+
+  next = first_after(peak, origin.peaks)
+  if not peak.is_near_danger_or_above(origin.danger_mark) { return next }
+  overtaken = first_after(peak, origin.overtaken) else return next
+  min(overtaken, next else overtaken)
+}
+
+fn first_after(peak: Peak, others: [Peak]) -> Moment? {
+  others.filter(it => it.top.at > peak.top.at).min_by(it => it.top.at)?.top.at
+}
+
+fn Awaited.due(self) -> Moment { @peak.top.at + @travel }
+
+// Whether the gauge's own wait is over. It keeps its warning through a small dip until the peak is
+// due, and so do those below.
+fn Awaited.ends_at(self, post: Post) -> Bool {
+  due = @due()
   post.peaks.any(own => {
-    if not shows_it_has_passed(upper, own, travel, siblings) { return false }
+    if not @is_shown_past_by(own) { return false }
 
     // This looks from the end, since a gauge may have thousands of readings from before its peak.
     fall = post.readings.last_where(it => {
@@ -162,98 +182,70 @@ fn ends_its_own_wait(post: Post, upper: Peak, travel: Duration, siblings: [Peak]
   })
 }
 
-// Whether those further down should go by this gauge's peak in place of `upper`, now that its own
-// wait has ended.
-fn takes_over(
-  post: Post,
-  upper: Peak,
-  travel: Duration,
-  siblings: [Peak],
-  overtaken: [Peak],
-) -> Bool {
-  has_seen_it = post.peaks.any(own => {
-    is_same_peak(upper, own, travel, siblings) and not is_later_wave(upper, own, travel, overtaken)
-  })
-
-  if not has_seen_it { return false }
+// Whether those further down should go by this gauge's peak instead, now that its own wait is over.
+// A later peak ends that wait too, but those below then still have this one to come.
+fn Awaited.gives_way_to(self, post: Post) -> Bool {
+  if not post.peaks.any(own => @is_same_as(own)) { return false }
 
   // After a silence, a gauge's first reading can look like a crest that has long gone by. So one
   // that wasn't watching has to have seen the peak pass early.
-  due = upper.top.at + travel
+  due = @due()
   was_watching = post.readings.any(it => due - watch <= it.at <= due + watch)
-  if was_watching { return true }
-  post.peaks.any(own => own.top.at <= due and shows_it_has_passed(upper, own, travel, siblings))
+  was_watching or post.peaks.any(own => own.top.at <= due and @is_shown_past_by(own))
 }
 
-// The peaks just before and just after this one. If a lower gauge's peak fits any other better than
-// it fits this one, it fits one of these better too.
-fn neighbors(peak: Peak, peaks: [Peak]) -> List<Peak> {
-  claim every lower: Peak {
-    every travel: Duration {
-      came_before(lower, peak, travel, result) == came_before(lower, peak, travel, peaks)
-        and came_after(lower, peak, travel, result) == came_after(lower, peak, travel, peaks)
-    }
+fn Awaited.is_shown_past_by(self, own: Peak) -> Bool {
+  claim every trip: Trip {
+    if @is_on(trip) { result == shows_it_has_passed(own, trip) }
   }
-
-  var found = List<Peak>()
-  if peaks.filter(it => it.top.at < peak.top.at).max_by(it => it.top.at) is some(previous) {
-    found.push(previous)
-  }
-
-  if peaks.filter(it => it.top.at > peak.top.at).min_by(it => it.top.at) is some(next) {
-    found.push(next)
-  }
-
-  found
-}
-
-// `siblings` are other peaks at upper's gauge.
-fn shows_it_has_passed(upper: Peak, lower: Peak, travel: Duration, siblings: [Peak]) -> Bool {
-  claim result == has_passed(lower, upper, travel, siblings)
 
   // Water that had peaked by the time that an earlier peak was due never cancels a later warning.
-  claim every earlier in siblings {
-    if earlier.top.at < upper.top.at and lower.top.at - earlier.top.at <= travel and travel > 0h {
-      not result
+  claim every trip: Trip {
+    every earlier in trip.origin.peaks {
+      if @is_on(trip)
+          and earlier.top.at < @peak.top.at
+          and own.top.at - earlier.top.at <= @travel
+          and @travel > 0h {
+        not result
+      }
     }
   }
 
   // One that has been topped may only have been a step on the way up.
-  not lower.is_topped and not is_earlier_wave(upper, lower, travel, siblings)
+  not own.is_topped and not @is_later_than(own)
 }
 
-fn is_same_peak(upper: Peak, lower: Peak, travel: Duration, siblings: [Peak]) -> Bool {
-  claim result == is_sighting(lower, upper, travel, siblings)
+fn Awaited.is_same_as(self, own: Peak) -> Bool {
+  claim every trip: Trip {
+    if @is_on(trip) { result == is_sighting(own, trip) }
+  }
 
-  not is_later_wave(upper, lower, travel, siblings)
-    and not is_earlier_wave(upper, lower, travel, siblings)
+  not @is_earlier_than(own) and not @is_later_than(own)
 }
 
-fn is_earlier_wave(upper: Peak, lower: Peak, travel: Duration, siblings: [Peak]) -> Bool {
-  // One that came in under half the usual time was an earlier wave, or local rain.
-  if (lower.top.at - upper.top.at) * 2 < travel { return true }
-
-  // When two peaks travel close together, the first to arrive mustn't be taken for the second.
-  early_by = -delay(upper, lower, travel)
-  siblings.any(
-    other => other.top.at < upper.top.at and delay(other, lower, travel).abs() <= early_by
-  )
+// When two peaks travel close together, the first to arrive mustn't be taken for the second.
+fn Awaited.is_later_than(self, own: Peak) -> Bool {
+  if not @could_reach(own, @peak.top.at) { return true }
+  previous = @previous else return false
+  @delay(own, previous).abs() <= -@delay(own, @peak.top.at)
 }
 
-// If the lower gauge was silent while `upper` went by, its next peak mustn't be taken for that one.
-fn is_later_wave(upper: Peak, lower: Peak, travel: Duration, siblings: [Peak]) -> Bool {
-  if lower.top.at > upper.held_until + travel + patience { return true }
-
-  siblings.any(other => {
-    other.top.at > upper.top.at
-      and (lower.top.at - other.top.at) * 2 >= travel
-      and delay(other, lower, travel).abs() < delay(upper, lower, travel)
-  })
+// If the gauge was silent while this peak went by, its next one mustn't be taken for this.
+fn Awaited.is_earlier_than(self, own: Peak) -> Bool {
+  if own.top.at > @peak.held_until + @travel + patience { return true }
+  next = @next else return false
+  @could_reach(own, next) and @delay(own, next).abs() < @delay(own, @peak.top.at)
 }
 
-// This is in microseconds, since two Durations that had reached their limit would tie.
-fn delay(upper: Peak, lower: Peak, travel: Duration) -> Int {
-  (lower.top.at - upper.top.at).micros() - travel.micros()
+// One that came in under half the usual time was an earlier peak, or local rain.
+fn Awaited.could_reach(self, own: Peak, left_at: Moment) -> Bool {
+  (own.top.at - left_at) * 2 >= @travel
+}
+
+// How late `own` is for a top that left the source at `left_at`. This is in microseconds, since two
+// Durations that had reached their limit would tie.
+fn Awaited.delay(self, own: Peak, left_at: Moment) -> Int {
+  (own.top.at - left_at).micros() - @travel.micros()
 }
 
 // The rest is never run. It says what the claims above mean, and is kept apart from the code so
@@ -265,43 +257,87 @@ pub spec fn travel_between(posts: [Post], upper: Int, lower: Int) -> Duration {
   posts[lower].downstream - posts[upper].downstream
 }
 
-// How many microseconds after `upper` was due that `lower` came. It's negative if that was early.
-pub spec fn late_by(lower: Peak, upper: Peak, travel: Duration) -> Int {
-  (lower.top.at - upper.top.at).micros() - travel.micros()
+// A peak on its way from `origin` to a gauge below. Below, `own` is always a peak at that gauge.
+spec data Trip { origin: Post, peak: Peak, travel: Duration }
+
+spec fn trip_to(posts: [Post], source: Int, peak: Peak, between: Int) -> Trip {
+  require 0 <= source <= between < posts.size
+
+  Trip { origin: posts[source], peak, travel: travel_between(posts, source, between) }
 }
 
-pub spec fn is_too_soon(lower: Peak, upper: Peak, travel: Duration) -> Bool {
-  (lower.top.at - upper.top.at) * 2 < travel
+// How many microseconds late `own` is for a top that left at `left_at`. It's negative if it's
+// early.
+spec fn late_by(own: Peak, left_at: Moment, travel: Duration) -> Int {
+  (own.top.at - left_at).micros() - travel.micros()
 }
 
-// `lower` came in under half the usual time, or it came early and one of the earlier `siblings` of
-// `upper` fits it at least as well.
-pub spec fn came_before(lower: Peak, upper: Peak, travel: Duration, siblings: [Peak]) -> Bool {
-  is_too_soon(lower, upper, travel)
-    or (late_by(lower, upper, travel) < 0 and any other in siblings {
-      other.top.at < upper.top.at
-        and late_by(lower, other, travel).abs() <= late_by(lower, upper, travel).abs()
+spec fn is_too_soon(own: Peak, left_at: Moment, travel: Duration) -> Bool {
+  (own.top.at - left_at) * 2 < travel
+}
+
+// A peak at the same gauge came before this one, at the time `at`.
+spec fn is_earlier_rival(at: Moment, origin: Post, peak: Peak) -> Bool {
+  at < peak.top.at and any other in origin.peaks { other.top.at == at }
+}
+
+// One came after it. If this peak was near danger or above, an overtaken top counts too.
+spec fn is_later_rival(at: Moment, origin: Post, peak: Peak) -> Bool {
+  at > peak.top.at
+    and ((any other in origin.peaks { other.top.at == at })
+      or (origin.danger_mark - peak.top.level <= 0.50
+        and any other in origin.overtaken { other.top.at == at }))
+}
+
+// `own` came in under half the usual time, or it came early and an earlier rival fits it at least
+// as well.
+spec fn came_before(own: Peak, trip: Trip) -> Bool {
+  late = late_by(own, trip.peak.top.at, trip.travel)
+  is_too_soon(own, trip.peak.top.at, trip.travel)
+    or (late < 0 and any at: Moment {
+      is_earlier_rival(at, trip.origin, trip.peak)
+        and late_by(own, at, trip.travel).abs() <= late.abs()
     })
 }
 
-// `lower` came over a day after the end of `upper` was due, or it came late and a later sibling
-// fits it better.
-pub spec fn came_after(lower: Peak, upper: Peak, travel: Duration, siblings: [Peak]) -> Bool {
-  lower.top.at > upper.held_until + travel + 24h
-    or (late_by(lower, upper, travel) > 0 and any other in siblings {
-      other.top.at > upper.top.at
-        and not is_too_soon(lower, other, travel)
-        and late_by(lower, other, travel).abs() < late_by(lower, upper, travel).abs()
+// `own` came over a day after the end of the peak was due, or it came late and a later rival fits
+// it better.
+spec fn came_after(own: Peak, trip: Trip) -> Bool {
+  late = late_by(own, trip.peak.top.at, trip.travel)
+  own.top.at > trip.peak.held_until + trip.travel + 24h
+    or (late > 0 and any at: Moment {
+      is_later_rival(at, trip.origin, trip.peak)
+        and not is_too_soon(own, at, trip.travel)
+        and late_by(own, at, trip.travel).abs() < late.abs()
     })
 }
 
-// `lower` is `upper` or a later wave, and its gauge hasn't read higher since.
-pub spec fn has_passed(lower: Peak, upper: Peak, travel: Duration, siblings: [Peak]) -> Bool {
-  not (lower.is_topped or came_before(lower, upper, travel, siblings))
+// `own` is that peak or a later one, and its gauge hasn't read higher since.
+spec fn shows_it_has_passed(own: Peak, trip: Trip) -> Bool {
+  not (own.is_topped or came_before(own, trip))
 }
 
-pub spec fn is_sighting(lower: Peak, upper: Peak, travel: Duration, siblings: [Peak]) -> Bool {
-  not (came_before(lower, upper, travel, siblings) or came_after(lower, upper, travel, siblings))
+spec fn is_sighting(own: Peak, trip: Trip) -> Bool {
+  not (came_before(own, trip) or came_after(own, trip))
+}
+
+spec fn is_previous_rival(found: Moment?, origin: Post, peak: Peak) -> Bool {
+  (if found is some(at) { is_earlier_rival(at, origin, peak) }) and every other: Moment {
+    if is_earlier_rival(other, origin, peak) { found is some(at) and other <= at }
+  }
+}
+
+spec fn is_next_rival(found: Moment?, origin: Post, peak: Peak) -> Bool {
+  (if found is some(at) { is_later_rival(at, origin, peak) }) and every other: Moment {
+    if is_later_rival(other, origin, peak) { found is some(at) and at <= other }
+  }
+}
+
+spec fn Awaited.is_on(self, trip: Trip) -> Bool {
+  @peak == trip.peak
+    and @travel == trip.travel
+    and is_previous_rival(@previous, trip.origin, @peak)
+    and is_next_rival(@next, trip.origin, @peak)
 }
 
 pub spec fn was_watching_at(post: Post, due: Moment) -> Bool {
@@ -316,31 +352,25 @@ pub spec fn has_receded(post: Post, top: Observation, due: Moment) -> Bool {
 }
 
 // The peak has passed `between`, and the water there has receded. Unless that's the target, it also
-// has to have seen the peak. Its late peaks only count for that if it was watching and, for a peak
-// near danger or above, if no overtaken top fits them better.
+// has to have seen the peak, and its late peaks only show the passing if it was watching.
 pub spec fn is_ended_at(posts: [Post], source: Int, peak: Peak, between: Int, target: Int) -> Bool {
   require 0 <= source <= between < posts.size
 
-  (travel, siblings) = (travel_between(posts, source, between), posts[source].peaks)
-  (post, due) = (posts[between], peak.top.at + travel)
+  (trip, post) = (trip_to(posts, source, peak, between), posts[between])
+  due = peak.top.at + trip.travel
   is_own_wait_over = any own in post.peaks {
-    has_passed(own, peak, travel, siblings) and has_receded(post, own.top, due)
+    shows_it_has_passed(own, trip) and has_receded(post, own.top, due)
   }
 
   if between == target or not is_own_wait_over { return is_own_wait_over }
 
   was_watching = was_watching_at(post, due)
-  is_high = posts[source].danger_mark - peak.top.level <= 0.50
-  (any lower in post.peaks {
-    has_passed(lower, peak, travel, siblings) and (was_watching or lower.top.at <= due)
-  })
-    and any lower in post.peaks {
-      is_sighting(lower, peak, travel, siblings)
-        and not (is_high and came_after(lower, peak, travel, posts[source].overtaken))
-    }
+  (any own in post.peaks {
+    shows_it_has_passed(own, trip) and (was_watching or own.top.at <= due)
+  }) and any own in post.peaks { is_sighting(own, trip) }
 }
 
-pub spec fn has_been_sighted(posts: [Post], source: Int, peak: Peak, target: Int) -> Bool {
+pub spec fn is_ended(posts: [Post], source: Int, peak: Peak, target: Int) -> Bool {
   require 0 <= source <= target < posts.size
 
   any between in source + 1..=target { is_ended_at(posts, source, peak, between, target) }
@@ -362,8 +392,7 @@ pub spec fn is_on_its_way(
 ) -> Bool {
   require 0 <= source <= target < posts.size
 
-  not has_been_sighted(posts, source, peak, target)
-    and not is_long_past(posts, source, peak, target, now)
+  not is_ended(posts, source, peak, target) and not is_long_past(posts, source, peak, target, now)
 }
 
 pub spec fn go_downstream(posts: [Post]) -> Bool {
@@ -427,14 +456,14 @@ pub proof fn a_warning_goes_on_down(posts: [Post], middle: Size, target: Size, n
   }
 }
 
-// Following a peak from one sighting to the next ends with one that nothing has taken over.
-proof fn has_last_sighting(posts: [Post], source: Size, seen: Peak, target: Size) {
+// Following a warning from each peak to the one that ended it leads to one that hasn't ended.
+proof fn has_last_warning(posts: [Post], source: Size, seen: Peak, target: Size) {
   require source <= target < posts.size and posts[source].peaks.has(seen) and go_downstream(posts)
 
   claim any nearer in source..=target {
     any peak in posts[nearer].peaks {
       (if nearer == source { peak == seen } else { may_replace(peak, seen) })
-        and not has_been_sighted(posts, nearer, peak, target)
+        and not is_ended(posts, nearer, peak, target)
     }
   }
 
@@ -442,15 +471,15 @@ proof fn has_last_sighting(posts: [Post], source: Size, seen: Peak, target: Size
 
   prove every between in source + 1..=target {
     every lower in posts[between].peaks {
-      if has_passed(lower, seen, travel_between(posts, source, between), posts[source].peaks) {
+      if shows_it_has_passed(lower, trip_to(posts, source, seen, between)) {
         any nearer in source + 1..=target {
           any peak in posts[nearer].peaks {
-            may_replace(peak, seen) and not has_been_sighted(posts, nearer, peak, target)
+            may_replace(peak, seen) and not is_ended(posts, nearer, peak, target)
           }
         }
       }
     }
   } by {
-    has_last_sighting(posts, between, lower, target)
+    has_last_warning(posts, between, lower, target)
   }
 }
