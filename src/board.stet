@@ -9,7 +9,7 @@ import ../share/units { Hours, Level, Observation, in_hours }
 import ./estimating { Pair }
 import ./forecast { Post, Projection }
 import ./peaks
-import ./peaks { Peak }
+import ./peaks { Turn }
 import ./state { Gauge, PastFlood, State }
 import ./trends
 
@@ -133,13 +133,13 @@ fn post_of(db: State, id: Str, gauge: Gauge, now: Moment) -> Post {
   claim is_post_of(result, db, id, gauge, now)
 
   readings = db.observations(id, since: now - searched)
-  found = peaks.find(readings)
+  turns = peaks.find_turns(readings)
   Post {
     downstream: gauge.downstream,
     danger_mark: gauge.danger_mark,
     readings,
-    peaks: found.filter(it => not it.is_ripple(gauge.danger_mark)),
-    overtaken: found.filter(it => it.beside is :rising_water and it.is_ripple(gauge.danger_mark)),
+    peaks: turns.filter(it => not it.is_ripple(gauge.danger_mark)),
+    overtaken: turns.filter(it => it.beside is :rising_water and it.is_ripple(gauge.danger_mark)),
   }
 }
 
@@ -222,16 +222,15 @@ spec fn fortnight(db: State, id: Str, now: Moment) -> [Observation] {
 }
 
 // These are all of the peaks in the readings that aren't ripples, and no others.
-spec fn are_peaks_of(found: [Peak], readings: [Observation], danger_mark: Level) -> Bool {
+spec fn are_peaks_of(found: [Turn], readings: [Observation], danger_mark: Level) -> Bool {
   (every peak in found {
     peaks.is_true_of(peak, readings)
       and readings.has(peak.rise)
-      and readings.has(peak.top)
       and readings.has(peak.fall)
-      and not peaks.is_wobble(readings, peak.top, danger_mark)
+      and peaks.is_peak(readings, peak.top, danger_mark)
   })
     and every top in readings {
-      if peaks.is_top(readings, top) and not peaks.is_wobble(readings, top, danger_mark) {
+      if peaks.is_peak(readings, top, danger_mark) {
         any peak in found { peak.top == top }
       }
     }
@@ -256,7 +255,7 @@ spec fn are_posts_of(posts: [Post], db: State, gauges: [(Text, Gauge)], now: Mom
 }
 
 // The arrival tells of this peak, which was seen at the gauge `source`.
-spec fn tells_of(arrival: Arrival, peak: Peak, source: (Text, Gauge), target: Gauge) -> Bool {
+spec fn tells_of(arrival: Arrival, peak: Turn, source: (Text, Gauge), target: Gauge) -> Bool {
   arrival.peak == peak.top
     and arrival.is_topped == peak.is_topped
     and arrival.from_id == source.0

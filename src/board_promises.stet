@@ -97,7 +97,7 @@ pub proof fn a_warning_lasts(
   require river_at(db, now) returns _ and river == river_at(db, now)
   require db.gauges.row(upper_id) == some(upper) and db.gauges.row(lower_id) == some(lower)
   require upper.downstream.ms() < lower.downstream.ms()
-  require is_real_peak(fortnight(db, upper_id, river.as_of), crest, upper.danger_mark)
+  require peaks.is_peak(fortnight(db, upper_id, river.as_of), crest, upper.danger_mark)
   require now <= crest.at + (lower.downstream - upper.downstream) + 24h
   require every id: Text {
     if id != upper_id
@@ -143,7 +143,7 @@ pub proof fn a_warning_lasts(
       db.has_reading(id, seen.top)
         and has_fallen_from(db, id, seen.top)
         and seen.is_topped == has_risen_over(db, id, seen.top)
-        and is_real_peak(readings, seen.top, gauge.danger_mark)
+        and peaks.is_peak(readings, seen.top, gauge.danger_mark)
     } by {
       a_peak_is_saved(db, id, readings, since, seen)
     }
@@ -254,14 +254,8 @@ spec fn has_crested_since(db: State, id: Str, start: Moment, travel: Duration) -
   }
 }
 
-spec fn is_real_peak(readings: [Observation], top: Observation, danger_mark: Level) -> Bool {
-  readings.has(top)
-    and peaks.is_top(readings, top)
-    and not peaks.is_wobble(readings, top, danger_mark)
-}
-
 // Whether the gauge `id` may end the warning at `warned_id`, of a peak that left at `start` and
-// takes `travel` to reach `id`. It has to show more than a wave on its scale. One on the way also
+// takes `travel` to reach `id`. It has to show more than the water lapping. One on the way also
 // has to have been watching, or to have seen the peak early.
 spec fn may_end(
   db: State,
@@ -307,14 +301,14 @@ spec fn has_peaked_early(
   travel: Duration,
 ) -> Bool {
   any top in fortnight(db, id, now) {
-    is_real_peak(fortnight(db, id, now), top, gauge.danger_mark)
+    peaks.is_peak(fortnight(db, id, now), top, gauge.danger_mark)
       and (top.at - start) * 2 >= travel
       and top.at <= start + travel
       and not has_risen_over(db, id, top)
   }
 }
 
-proof fn a_peak_is_saved(db: State, id: Str, readings: [Observation], since: Moment, peak: Peak) {
+proof fn a_peak_is_saved(db: State, id: Str, readings: [Observation], since: Moment, peak: Turn) {
   require db.are_readings_since(readings, id, since)
   require peaks.is_true_of(peak, readings) and readings.has(peak.top) and readings.has(peak.fall)
 
@@ -333,7 +327,7 @@ proof fn record_crest_is_a_top(
   require db.are_readings_since(readings, id, since)
   require is_record_crest(db, id, crest, danger_mark) and since <= crest.at
 
-  claim is_real_peak(readings, crest, danger_mark)
+  claim peaks.is_peak(readings, crest, danger_mark)
 
   rise = readings.filter(it => it.at < crest.at).max_by(it => it.at) else never
   fall = readings.filter(it => peaks.is_lower_after(it, crest)).min_by(it => it.at) else never

@@ -1,6 +1,6 @@
 // Projecting each peak down the river.
 import ../share/units { Level, Metres, Observation }
-import ./peaks { Peak }
+import ./peaks { Turn }
 
 // What the forecast needs to know about a gauge. `downstream` is as in state.Gauge. `overtaken` has
 // the low tops that aren't among its `peaks` only because rising water has made ripples of them.
@@ -8,12 +8,12 @@ pub data Post {
   downstream: Duration,
   danger_mark: Level,
   readings: List<Observation>,
-  peaks: List<Peak>,
-  overtaken: List<Peak>,
+  peaks: List<Turn>,
+  overtaken: List<Turn>,
 }
 
 // A peak that was seen at the post `source`, and when it should reach a post below.
-pub data Projection { source: Size, peak: Peak, expected_at: Moment }
+pub data Projection { source: Size, peak: Turn, expected_at: Moment }
 
 // A peak that nobody has seen arrive is still expected for this long after it was due.
 const patience = 24h
@@ -114,7 +114,7 @@ pub fn project(posts: [Post], target: Size, now: Moment) -> List<Projection> {
 }
 
 // Whether the gauges below `source`, down to `target`, have ended this peak's warning at `target`.
-fn has_warning_ended(posts: [Post], source: Size, peak: Peak, target: Size) -> Bool {
+fn has_warning_ended(posts: [Post], source: Size, peak: Turn, target: Size) -> Bool {
   require source < target < posts.size
 
   claim result == is_ended(posts, source, peak, target)
@@ -139,9 +139,9 @@ fn has_warning_ended(posts: [Post], source: Size, peak: Peak, target: Size) -> B
 // A peak, as it's awaited at one gauge below. Each of that gauge's own peaks may be this one, or
 // may be a rival: another top from the same source. If any rival fits better then one of the
 // nearest two does, so only their times are kept.
-data Awaited { peak: Peak, travel: Duration, previous: Moment?, next: Moment? }
+data Awaited { peak: Turn, travel: Duration, previous: Moment?, next: Moment? }
 
-fn previous_rival(origin: Post, peak: Peak) -> Moment? {
+fn previous_rival(origin: Post, peak: Turn) -> Moment? {
   claim is_previous_rival(result, origin, peak)
 
   origin.peaks.filter(it => it.top.at < peak.top.at).max_by(it => it.top.at)?.top.at
@@ -149,7 +149,7 @@ fn previous_rival(origin: Post, peak: Peak) -> Moment? {
 
 // A lower gauge's peak that fit a low top mustn't be taken for a flood's just because the river has
 // risen over that top. So behind a flood, an overtaken top is still a rival.
-fn next_rival(origin: Post, peak: Peak) -> Moment? {
+fn next_rival(origin: Post, peak: Turn) -> Moment? {
   claim is_next_rival(result, origin, peak)
 
   next = first_after(peak, origin.peaks)
@@ -158,7 +158,7 @@ fn next_rival(origin: Post, peak: Peak) -> Moment? {
   min(overtaken, next else overtaken)
 }
 
-fn first_after(peak: Peak, others: [Peak]) -> Moment? {
+fn first_after(peak: Turn, others: [Turn]) -> Moment? {
   others.filter(it => it.top.at > peak.top.at).min_by(it => it.top.at)?.top.at
 }
 
@@ -194,7 +194,7 @@ fn Awaited.gives_way_to(self, post: Post) -> Bool {
   was_watching or post.peaks.any(own => own.top.at <= due and @is_shown_past_by(own))
 }
 
-fn Awaited.is_shown_past_by(self, own: Peak) -> Bool {
+fn Awaited.is_shown_past_by(self, own: Turn) -> Bool {
   claim every trip: Trip {
     if @is_on(trip) { result == shows_it_has_passed(own, trip) }
   }
@@ -215,7 +215,7 @@ fn Awaited.is_shown_past_by(self, own: Peak) -> Bool {
   not own.is_topped and not @is_later_than(own)
 }
 
-fn Awaited.is_same_as(self, own: Peak) -> Bool {
+fn Awaited.is_same_as(self, own: Turn) -> Bool {
   claim every trip: Trip {
     if @is_on(trip) { result == is_sighting(own, trip) }
   }
@@ -224,27 +224,27 @@ fn Awaited.is_same_as(self, own: Peak) -> Bool {
 }
 
 // When two peaks travel close together, the first to arrive mustn't be taken for the second.
-fn Awaited.is_later_than(self, own: Peak) -> Bool {
+fn Awaited.is_later_than(self, own: Turn) -> Bool {
   if not @could_reach(own, @peak.top.at) { return true }
   previous = @previous else return false
   @delay(own, previous).abs() <= -@delay(own, @peak.top.at)
 }
 
 // If the gauge was silent while this peak went by, its next one mustn't be taken for this.
-fn Awaited.is_earlier_than(self, own: Peak) -> Bool {
+fn Awaited.is_earlier_than(self, own: Turn) -> Bool {
   if own.top.at > @peak.held_until + @travel + patience { return true }
   next = @next else return false
   @could_reach(own, next) and @delay(own, next).abs() < @delay(own, @peak.top.at)
 }
 
 // One that came in under half the usual time was an earlier peak, or local rain.
-fn Awaited.could_reach(self, own: Peak, left_at: Moment) -> Bool {
+fn Awaited.could_reach(self, own: Turn, left_at: Moment) -> Bool {
   (own.top.at - left_at) * 2 >= @travel
 }
 
 // How late `own` is for a top that left the source at `left_at`. This is in microseconds, since two
 // Durations that had reached their limit would tie.
-fn Awaited.delay(self, own: Peak, left_at: Moment) -> Int {
+fn Awaited.delay(self, own: Turn, left_at: Moment) -> Int {
   (own.top.at - left_at).micros() - @travel.micros()
 }
 
@@ -258,9 +258,9 @@ pub spec fn travel_between(posts: [Post], upper: Int, lower: Int) -> Duration {
 }
 
 // A peak on its way from `origin` to a gauge below. Below, `own` is always a peak at that gauge.
-spec data Trip { origin: Post, peak: Peak, travel: Duration }
+spec data Trip { origin: Post, peak: Turn, travel: Duration }
 
-spec fn trip_to(posts: [Post], source: Int, peak: Peak, between: Int) -> Trip {
+spec fn trip_to(posts: [Post], source: Int, peak: Turn, between: Int) -> Trip {
   require 0 <= source <= between < posts.size
 
   Trip { origin: posts[source], peak, travel: travel_between(posts, source, between) }
@@ -268,21 +268,21 @@ spec fn trip_to(posts: [Post], source: Int, peak: Peak, between: Int) -> Trip {
 
 // How many microseconds late `own` is for a top that left at `left_at`. It's negative if it's
 // early.
-spec fn late_by(own: Peak, left_at: Moment, travel: Duration) -> Int {
+spec fn late_by(own: Turn, left_at: Moment, travel: Duration) -> Int {
   (own.top.at - left_at).micros() - travel.micros()
 }
 
-spec fn is_too_soon(own: Peak, left_at: Moment, travel: Duration) -> Bool {
+spec fn is_too_soon(own: Turn, left_at: Moment, travel: Duration) -> Bool {
   (own.top.at - left_at) * 2 < travel
 }
 
 // A peak at the same gauge came before this one, at the time `at`.
-spec fn is_earlier_rival(at: Moment, origin: Post, peak: Peak) -> Bool {
+spec fn is_earlier_rival(at: Moment, origin: Post, peak: Turn) -> Bool {
   at < peak.top.at and any other in origin.peaks { other.top.at == at }
 }
 
 // One came after it. If this peak was near danger or above, an overtaken top counts too.
-spec fn is_later_rival(at: Moment, origin: Post, peak: Peak) -> Bool {
+spec fn is_later_rival(at: Moment, origin: Post, peak: Turn) -> Bool {
   at > peak.top.at
     and ((any other in origin.peaks { other.top.at == at })
       or (origin.danger_mark - peak.top.level <= 0.50
@@ -291,7 +291,7 @@ spec fn is_later_rival(at: Moment, origin: Post, peak: Peak) -> Bool {
 
 // `own` came in under half the usual time, or it came early and an earlier rival fits it at least
 // as well.
-spec fn came_before(own: Peak, trip: Trip) -> Bool {
+spec fn came_before(own: Turn, trip: Trip) -> Bool {
   late = late_by(own, trip.peak.top.at, trip.travel)
   is_too_soon(own, trip.peak.top.at, trip.travel)
     or (late < 0 and any at: Moment {
@@ -302,7 +302,7 @@ spec fn came_before(own: Peak, trip: Trip) -> Bool {
 
 // `own` came over a day after the end of the peak was due, or it came late and a later rival fits
 // it better.
-spec fn came_after(own: Peak, trip: Trip) -> Bool {
+spec fn came_after(own: Turn, trip: Trip) -> Bool {
   late = late_by(own, trip.peak.top.at, trip.travel)
   own.top.at > trip.peak.held_until + trip.travel + 24h
     or (late > 0 and any at: Moment {
@@ -313,21 +313,21 @@ spec fn came_after(own: Peak, trip: Trip) -> Bool {
 }
 
 // `own` is that peak or a later one, and its gauge hasn't read higher since.
-spec fn shows_it_has_passed(own: Peak, trip: Trip) -> Bool {
+spec fn shows_it_has_passed(own: Turn, trip: Trip) -> Bool {
   not (own.is_topped or came_before(own, trip))
 }
 
-spec fn is_sighting(own: Peak, trip: Trip) -> Bool {
+spec fn is_sighting(own: Turn, trip: Trip) -> Bool {
   not (came_before(own, trip) or came_after(own, trip))
 }
 
-spec fn is_previous_rival(found: Moment?, origin: Post, peak: Peak) -> Bool {
+spec fn is_previous_rival(found: Moment?, origin: Post, peak: Turn) -> Bool {
   (if found is some(at) { is_earlier_rival(at, origin, peak) }) and every other: Moment {
     if is_earlier_rival(other, origin, peak) { found is some(at) and other <= at }
   }
 }
 
-spec fn is_next_rival(found: Moment?, origin: Post, peak: Peak) -> Bool {
+spec fn is_next_rival(found: Moment?, origin: Post, peak: Turn) -> Bool {
   (if found is some(at) { is_later_rival(at, origin, peak) }) and every other: Moment {
     if is_later_rival(other, origin, peak) { found is some(at) and at <= other }
   }
@@ -353,7 +353,7 @@ pub spec fn has_receded(post: Post, top: Observation, due: Moment) -> Bool {
 
 // The peak has passed `between`, and the water there has receded. Unless that's the target, it also
 // has to have seen the peak, and its late peaks only show the passing if it was watching.
-pub spec fn is_ended_at(posts: [Post], source: Int, peak: Peak, between: Int, target: Int) -> Bool {
+pub spec fn is_ended_at(posts: [Post], source: Int, peak: Turn, between: Int, target: Int) -> Bool {
   require 0 <= source <= between < posts.size
 
   (trip, post) = (trip_to(posts, source, peak, between), posts[between])
@@ -370,14 +370,14 @@ pub spec fn is_ended_at(posts: [Post], source: Int, peak: Peak, between: Int, ta
   }) and any own in post.peaks { is_sighting(own, trip) }
 }
 
-pub spec fn is_ended(posts: [Post], source: Int, peak: Peak, target: Int) -> Bool {
+pub spec fn is_ended(posts: [Post], source: Int, peak: Turn, target: Int) -> Bool {
   require 0 <= source <= target < posts.size
 
   any between in source + 1..=target { is_ended_at(posts, source, peak, between, target) }
 }
 
 // It's over a day since the end of this peak should have reached `target`.
-pub spec fn is_long_past(posts: [Post], source: Int, peak: Peak, target: Int, now: Moment) -> Bool {
+pub spec fn is_long_past(posts: [Post], source: Int, peak: Turn, target: Int, now: Moment) -> Bool {
   require 0 <= source <= target < posts.size
 
   now > peak.held_until + travel_between(posts, source, target) + 24h
@@ -386,7 +386,7 @@ pub spec fn is_long_past(posts: [Post], source: Int, peak: Peak, target: Int, no
 pub spec fn is_on_its_way(
   posts: [Post],
   source: Int,
-  peak: Peak,
+  peak: Turn,
   target: Int,
   now: Moment,
 ) -> Bool {
@@ -402,12 +402,12 @@ pub spec fn go_downstream(posts: [Post]) -> Bool {
 }
 
 // `peak` came after `seen`, and the water there hasn't been higher since.
-pub spec fn may_replace(peak: Peak, seen: Peak) -> Bool {
+pub spec fn may_replace(peak: Turn, seen: Turn) -> Bool {
   peak.top.at > seen.top.at and not peak.is_topped
 }
 
 // `target` has had no peak since this one was seen, and it isn't yet a day overdue there.
-spec fn is_awaited(posts: [Post], source: Int, peak: Peak, target: Int, now: Moment) -> Bool {
+spec fn is_awaited(posts: [Post], source: Int, peak: Turn, target: Int, now: Moment) -> Bool {
   require 0 <= source <= target < posts.size
 
   not is_long_past(posts, source, peak, target, now)
@@ -416,7 +416,7 @@ spec fn is_awaited(posts: [Post], source: Int, peak: Peak, target: Int, now: Mom
 
 // Each peak on the way came before this one was seen, or over a day after its end was due, or once
 // a later peak was due.
-spec fn was_missed_on_the_way(posts: [Post], source: Int, peak: Peak, target: Int) -> Bool {
+spec fn was_missed_on_the_way(posts: [Post], source: Int, peak: Turn, target: Int) -> Bool {
   require 0 <= source <= target < posts.size
 
   every between in source + 1..target {
@@ -457,7 +457,7 @@ pub proof fn a_warning_goes_on_down(posts: [Post], middle: Size, target: Size, n
 }
 
 // Following a warning from each peak to the one that ended it leads to one that hasn't ended.
-proof fn has_last_warning(posts: [Post], source: Size, seen: Peak, target: Size) {
+proof fn has_last_warning(posts: [Post], source: Size, seen: Turn, target: Size) {
   require source <= target < posts.size and posts[source].peaks.has(seen) and go_downstream(posts)
 
   claim any nearer in source..=target {

@@ -21,7 +21,13 @@ fn post(downstream: Duration, levels: [(Int, Int)]) -> Post {
 
 // This takes even a ripple for a peak.
 fn with_every_peak(downstream: Duration, readings: [Observation]) -> Post {
-  Post { downstream, danger_mark: 10.00, readings, peaks: peaks.find(readings), overtaken: [] }
+  Post {
+    downstream,
+    danger_mark: 10.00,
+    readings,
+    peaks: peaks.find_turns(readings),
+    overtaken: [],
+  }
 }
 
 test "a peak is expected at each gauge below, counting from when it was observed" {
@@ -132,19 +138,19 @@ test "a gauge further on that was watching takes over, though one above it wasn'
 type Gap = Int where 3 <= it <= 40
 type Height = Int where 110 <= it <= 113
 
-// A wave that keeps to the usual travel times, and comes `gap` hours after the one before.
-data Wave { gap: Gap, height: Height, is_seen_in_middle: Bool }
+// A crest that keeps to the usual travel times, and comes `gap` hours after the one before.
+data Crest { gap: Gap, height: Height, is_seen_in_middle: Bool }
 
-test "whichever waves a gauge misses, those below are told the time of each" (
-  waves: List<Wave>,
+test "whichever crests a gauge misses, those below are told the time of each" (
+  crests: List<Crest>,
   wait: Gap,
 ) {
   var top = List<(Int, Int)>(), middle = List<(Int, Int)>(), due = List<Moment>(), at = 0
-  for wave in waves {
-    at += wave.gap
-    top.extend([(at - 1, 100), (at, wave.height), (at + 1, 100)])
-    if wave.is_seen_in_middle {
-      middle.extend([(at + 7, 100), (at + 8, wave.height), (at + 9, 100)])
+  for crest in crests {
+    at += crest.gap
+    top.extend([(at - 1, 100), (at, crest.height), (at + 1, 100)])
+    if crest.is_seen_in_middle {
+      middle.extend([(at + 7, 100), (at + 8, crest.height), (at + 9, 100)])
     }
 
     due.push(hour(at + 22))
@@ -176,7 +182,7 @@ test "whatever a gauge reads after being silent for a peak, those below keep tha
   expect told.size == 1 + middle.peaks.size
 }
 
-test "however a gauge wobbles before its peak is due, it waits unless it has fallen 10 cm" (
+test "however a gauge ripples before its peak is due, it waits unless it has fallen 10 cm" (
   drawn: List<(Offset, Depth)>,
 ) {
   // The peak is due at hour 40, and these readings are from 15 to 39.

@@ -3,13 +3,14 @@ import ../share/condition { condition_of }
 import ../share/units { Level, Metres, Observation }
 
 // The higher water that's beside a top, with no real dip between them. Rising water came after the
-// top, and no lower reading has followed it yet. Any other is a wave.
-pub type Beside = nothing | rising_water | wave
+// top, and no lower reading has followed it yet. Any other has fallen, before the top or since.
+pub type Beside = nothing | rising_water | fallen_water
 
-// A peak keeps the two lower readings that show that it is one. If the water stood at its height
-// for several readings, `top` is the first of them and `held_until` is the time of the last.
-// `is_topped` says that the gauge has since been read higher.
-pub type Peak {
+// A rise and then a fall, which is a peak unless it's a ripple. It keeps the two lower readings
+// that show it. If the water stood at its height for several readings, `top` is the first of them
+// and `held_until` is the time of the last. `is_topped` says that the gauge has since been read
+// higher.
+pub type Turn {
   pub readonly rise: Observation,
   pub readonly top: Observation,
   pub readonly held_until: Moment,
@@ -21,38 +22,38 @@ pub type Peak {
   claim @fall.level < @top.level and @fall.at > @top.at
   claim @rise.level < @top.level and @rise.at < @top.at
 
-pub fn Peak.is_near_danger_or_above(self, danger_mark: Level) -> Bool {
+pub fn Turn.is_near_danger_or_above(self, danger_mark: Level) -> Bool {
   claim result == (danger_mark - @top.level <= 0.50)
 
   condition_of(@top.level, danger_mark) is not :below
 }
 
-// A ripple is only a wobble on the side of higher water, as waves against a painted gauge will
+// A ripple is a turn on the side of higher water, such as water lapping at a painted gauge will
 // give. Rising water has no peak to warn of yet, so a top that matters stands for it until it has.
-pub fn Peak.is_ripple(self, danger_mark: Level) -> Bool {
+pub fn Turn.is_ripple(self, danger_mark: Level) -> Bool {
   match @beside {
     :nothing => false
     :rising_water => not @is_near_danger_or_above(danger_mark)
-    :wave => true
+    :fallen_water => true
   }
 }
 
-// Returns the peaks, oldest first. The readings may come in any order.
-pub fn find(readings: [Observation]) -> List<Peak> {
-  // Each peak rests on readings that were really made.
-  claim every peak in result {
-    readings.has(peak.rise) and readings.has(peak.top) and readings.has(peak.fall)
+// Returns every peak and every ripple, oldest first. The readings may come in any order.
+pub fn find_turns(readings: [Observation]) -> List<Turn> {
+  // Each turn rests on readings that were really made.
+  claim every turn in result {
+    readings.has(turn.rise) and readings.has(turn.top) and readings.has(turn.fall)
   }
 
   claim if have_own_times(readings) {
-    every peak in result { is_true_of(peak, readings) }
+    every turn in result { is_true_of(turn, readings) }
   }
 
-  // No peak is missed, whether its top is one reading or flat.
+  // No turn is missed, whether its top is one reading or flat.
   claim if have_own_times(readings) {
     every top in readings {
       if is_top(readings, top) {
-        any peak in result { peak.top == top }
+        any turn in result { turn.top == top }
       }
     }
   }
@@ -67,8 +68,8 @@ pub fn find(readings: [Observation]) -> List<Peak> {
   // A gauge's highest water never comes and goes without a peak, whatever counts as a ripple.
   claim every crest in readings {
     if have_own_times(readings) and is_highest_water(readings, crest) {
-      any peak in result {
-        peak.top.level == crest.level and peak.top.at <= crest.at and peak.beside is :nothing
+      any turn in result {
+        turn.top.level == crest.level and turn.top.at <= crest.at and turn.beside is :nothing
       }
     }
   } by {
@@ -79,8 +80,8 @@ pub fn find(readings: [Observation]) -> List<Peak> {
   claim every crest in readings {
     every spell: Spell {
       if have_own_times(readings) and is_highest_of_spell(readings, spell, crest) {
-        any peak in result {
-          stands_for(peak.top, crest, spell) and peak.beside is :nothing
+        any turn in result {
+          stands_for(turn.top, crest, spell) and turn.beside is :nothing
         }
       }
     }
@@ -97,36 +98,36 @@ pub fn find(readings: [Observation]) -> List<Peak> {
 
   prove every top in in_order {
     is_beside_higher(in_order, top) == is_beside_higher(readings, top)
-      and is_beside_a_wave(in_order, top) == is_beside_a_wave(readings, top)
+      and is_beside_fallen_water(in_order, top) == is_beside_fallen_water(readings, top)
   } by {
-    wobbles_in_any_order(in_order, readings, top)
-    wobbles_in_any_order(readings, in_order, top)
+    is_beside_in_any_order(in_order, readings, top)
+    is_beside_in_any_order(readings, in_order, top)
   }
 
-  find_in_order(in_order)
+  turns_in_order(in_order)
 }
 
-fn find_in_order(readings: [Observation]) -> List<Peak> {
-  claim every peak in result {
-    readings.has(peak.rise) and readings.has(peak.top) and readings.has(peak.fall)
+fn turns_in_order(readings: [Observation]) -> List<Turn> {
+  claim every turn in result {
+    readings.has(turn.rise) and readings.has(turn.top) and readings.has(turn.fall)
   }
 
   // No reading that's higher than both of its neighbors is missed.
   claim every i in 1..readings.size - 1 {
     if is_lower_before(readings[i - 1], readings[i])
         and is_lower_after(readings[i + 1], readings[i]) {
-      any peak in result { peak.top == readings[i] }
+      any turn in result { turn.top == readings[i] }
     }
   }
 
   claim if is_in_order(readings) {
-    every peak in result { is_true_of(peak, readings) }
+    every turn in result { is_true_of(turn, readings) }
   }
 
   claim if is_in_order(readings) {
     every top in readings {
       if is_top(readings, top) {
-        any peak in result { peak.top == top }
+        any turn in result { turn.top == top }
       }
     }
   }
@@ -137,29 +138,29 @@ fn find_in_order(readings: [Observation]) -> List<Peak> {
     }
   }
 
-  var found = List<Peak>()
+  var found = List<Turn>()
   for i in 1..readings.size {
     invariant every k in 1..min(i, readings.size - 1) {
       if is_lower_before(readings[k - 1], readings[k])
           and is_lower_after(readings[k + 1], readings[k]) {
-        any peak in found { peak.top == readings[k] }
+        any turn in found { turn.top == readings[k] }
       }
     }
 
     invariant if is_in_order(readings) {
-      every peak in found { peak.top.at <= readings[i - 1].at }
+      every turn in found { turn.top.at <= readings[i - 1].at }
     }
 
-    if peak_at(readings, i) is some(peak) { found.push(peak) }
+    if turn_at(readings, i) is some(turn) { found.push(turn) }
   }
 
   found
 }
 
-fn peak_at(readings: [Observation], index: Int) -> Peak? {
+fn turn_at(readings: [Observation], index: Int) -> Turn? {
   require 1 <= index < readings.size
 
-  claim if is_in_order(readings) and result is some(peak) { is_true_of(peak, readings) }
+  claim if is_in_order(readings) and result is some(turn) { is_true_of(turn, readings) }
   claim if is_in_order(readings) and is_top(readings, readings[index]) { result is not none }
 
   (rise, top) = (readings[index - 1], readings[index])
@@ -172,7 +173,7 @@ fn peak_at(readings: [Observation], index: Int) -> Peak? {
 
   held_until = readings[index + still_at_top].at
   is_topped = later.any(reading => reading.level > top.level)
-  Peak { rise, top, held_until, fall, is_topped, beside: beside(readings, index) }
+  Turn { rise, top, held_until, fall, is_topped, beside: beside(readings, index) }
 }
 
 // A peak stands by itself if the water dips this far between it and any higher reading.
@@ -193,8 +194,10 @@ fn beside(readings: [Observation], index: Size) -> Beside {
   for i in reverse 0..index {
     earlier = readings[i]
     if earlier.level <= dip or readings[i + 1].at - earlier.at > longest_gap { break }
-    if earlier.level > top.level { return :wave }
-    if earlier.level == top.level and i > 0 and readings[i - 1].level < top.level { return :wave }
+    if earlier.level > top.level { return :fallen_water }
+    if earlier.level == top.level and i > 0 and readings[i - 1].level < top.level {
+      return :fallen_water
+    }
   }
 
   var highest = index
@@ -216,13 +219,13 @@ fn beside(readings: [Observation], index: Size) -> Beside {
     if later.level >= readings[highest].level {
       highest = i
     } else if readings[highest].level > top.level {
-      return :wave
+      return :fallen_water
     }
   }
 
   reached = readings[highest].level
   if reached == top.level { return :nothing }
-  if readings[highest..].any(it => it.level < reached) { :wave } else { :rising_water }
+  if readings[highest..].any(it => it.level < reached) { :fallen_water } else { :rising_water }
 }
 
 // The rest is never run. It says what the claims above mean, and is kept apart from the code so
@@ -289,7 +292,7 @@ pub spec fn is_beside_higher(readings: [Observation], top: Observation) -> Bool 
 }
 
 // Some such water came before `top`, or has been followed by a lower reading.
-pub spec fn is_beside_a_wave(readings: [Observation], top: Observation) -> Bool {
+pub spec fn is_beside_fallen_water(readings: [Observation], top: Observation) -> Bool {
   any other in readings {
     outdoes(readings, other, top)
       and (other.at < top.at or any it in readings { is_lower_after(it, other) })
@@ -298,14 +301,18 @@ pub spec fn is_beside_a_wave(readings: [Observation], top: Observation) -> Bool 
 
 pub spec fn is_what_is_beside(found: Beside, readings: [Observation], top: Observation) -> Bool {
   (found is not :nothing) == is_beside_higher(readings, top)
-    and (found is :wave) == is_beside_a_wave(readings, top)
+    and (found is :fallen_water) == is_beside_fallen_water(readings, top)
 }
 
-// Any higher water makes a ripple of a top that's over 50 cm under the danger mark. It takes a wave
-// to make one of any other.
-pub spec fn is_wobble(readings: [Observation], top: Observation, danger_mark: Level) -> Bool {
-  is_beside_a_wave(readings, top)
+// Any higher water makes a ripple of a top that's over 50 cm under the danger mark. It takes fallen
+// water to make one of any other.
+pub spec fn is_ripple(readings: [Observation], top: Observation, danger_mark: Level) -> Bool {
+  is_beside_fallen_water(readings, top)
     or (danger_mark - top.level > 0.50 and is_beside_higher(readings, top))
+}
+
+pub spec fn is_peak(readings: [Observation], top: Observation, danger_mark: Level) -> Bool {
+  readings.has(top) and is_top(readings, top) and not is_ripple(readings, top, danger_mark)
 }
 
 // The reading just before this one is lower.
@@ -315,14 +322,14 @@ pub spec fn was_risen_to(readings: [Observation], reading: Observation) -> Bool 
   }
 }
 
-// All that the peak says is so of these readings.
-pub spec fn is_true_of(peak: Peak, readings: [Observation]) -> Bool {
-  is_turn(readings, peak.rise, peak.top, peak.fall)
-    and peak.top.at <= peak.held_until < peak.fall.at
-    and (any it in readings { it.at == peak.held_until })
-    and (every it in readings { not (peak.held_until < it.at < peak.fall.at) })
-    and peak.is_topped == (any it in readings { it.at > peak.top.at and it.level > peak.top.level })
-    and is_what_is_beside(peak.beside, readings, peak.top)
+// All that the turn says is so of these readings.
+pub spec fn is_true_of(turn: Turn, readings: [Observation]) -> Bool {
+  is_turn(readings, turn.rise, turn.top, turn.fall)
+    and turn.top.at <= turn.held_until < turn.fall.at
+    and (any it in readings { it.at == turn.held_until })
+    and (every it in readings { not (turn.held_until < it.at < turn.fall.at) })
+    and turn.is_topped == (any it in readings { it.at > turn.top.at and it.level > turn.top.level })
+    and is_what_is_beside(turn.beside, readings, turn.top)
 }
 
 // No reading is higher than `crest`, and there's a lower one before it and another after it.
@@ -365,11 +372,15 @@ pub spec fn is_lower_after(other: Observation, top: Observation) -> Bool {
   other.level < top.level and other.at > top.at
 }
 
-proof fn wobbles_in_any_order(readings: [Observation], shuffled: [Observation], top: Observation) {
+proof fn is_beside_in_any_order(
+  readings: [Observation],
+  shuffled: [Observation],
+  top: Observation,
+) {
   require (every it in readings { shuffled.has(it) }) and every it in shuffled { readings.has(it) }
 
   claim if is_beside_higher(readings, top) { is_beside_higher(shuffled, top) }
-  claim if is_beside_a_wave(readings, top) { is_beside_a_wave(shuffled, top) }
+  claim if is_beside_fallen_water(readings, top) { is_beside_fallen_water(shuffled, top) }
 
   prove every it in readings {
     if was_risen_to(readings, it) { was_risen_to(shuffled, it) }

@@ -132,7 +132,7 @@ test "a higher reading from before a silence of over 48 hours doesn't hide a cre
 }
 
 // Noonkhawa crests, dips by 5 cm, and then reads 1 cm over its crest.
-fn wobble_at(top: Level) -> (TestClient, Jamuna) {
+fn overtaken_at(top: Level) -> (TestClient, Jamuna) {
   officer = signed_in("admin")
   river = list_jamuna(officer)
   report(officer, river.noonkhawa, [
@@ -148,7 +148,7 @@ fn wobble_at(top: Level) -> (TestClient, Jamuna) {
 
 test "a flood's warning stays through higher water, until that has peaked too" {
   play(() => {
-    (officer, river) = wobble_at(27.00)
+    (officer, river) = overtaken_at(27.00)
     expect outlook(2) == [
       "Peak expected today at 16:00",
       "in 1 h, from Noonkhawa",
@@ -180,7 +180,7 @@ test "a flood's warning stays through higher water, until that has peaked too" {
 test "a warning only stays through higher water if its top is within 50 cm of the danger mark" {
   (top, stays): (Level, Bool) = each((25.55, true), (25.54, false))
   play(() => {
-    _ = wobble_at(top)
+    _ = overtaken_at(top)
     if stays {
       expect outlook(2) == [
         "Peak expected today at 16:00",
