@@ -182,51 +182,58 @@ const real_dip: Metres = 0.10
 // A longer gap between two readings counts as such a dip, since nobody knows what the river did.
 const longest_gap = 48h
 
-// Of two tops at the same height with no real dip between them, the second is the ripple. Being as
-// high only counts for a reading that the water rose to, since no other can be a top.
+// What's beside the top at `index`. Higher water from before it has already fallen, to make way for
+// the top. Higher water after it may still be rising.
 fn beside(readings: [Observation], index: Size) -> Beside {
   require index < readings.size
 
   claim if is_in_order(readings) { is_what_is_beside(result, readings, readings[index]) }
 
+  if has_higher_water_before(readings, index) { return :fallen_water }
+  higher = first_higher_after(readings, index) else return :nothing
+  if has_fallen_back(readings, higher) { :fallen_water } else { :rising_water }
+}
+
+// Looks back from the top as far as a real dip or a gap. Of two tops at the same height, the second
+// is the ripple. So being as high counts too, for a reading that the water rose to.
+fn has_higher_water_before(readings: [Observation], index: Size) -> Bool {
   top = readings[index]
-  dip = top.level - real_dip
   for i in reverse 0..index {
     earlier = readings[i]
-    if earlier.level <= dip or readings[i + 1].at - earlier.at > longest_gap { break }
-    if earlier.level > top.level { return :fallen_water }
-    if earlier.level == top.level and i > 0 and readings[i - 1].level < top.level {
-      return :fallen_water
-    }
+    if earlier.level <= top.level - real_dip or is_gap(earlier, readings[i + 1]) { break }
+    if earlier.level > top.level { return true }
+    if earlier.level == top.level and i > 0 and readings[i - 1].level < top.level { return true }
   }
 
-  var highest = index
+  false
+}
+
+// Looks on from the top as far as a real dip or a gap, and returns a position.
+fn first_higher_after(readings: [Observation], index: Size) -> Size? {
+  top = readings[index]
   for i in index + 1..readings.size {
-    invariant index <= highest < i and readings[highest].level >= top.level
-    invariant every k in index..i { readings[k].level <= readings[highest].level }
-    invariant every k in index + 1..i {
-      readings[k].level > dip and readings[k].at - readings[k - 1].at <= longest_gap
-    }
-
-    invariant every k in index..i {
-      if readings[k].level > top.level {
-        every j in k..i { readings[j].level >= readings[k].level }
-      }
-    }
-
     later = readings[i]
-    if later.level <= dip or later.at - readings[i - 1].at > longest_gap { break }
-    if later.level >= readings[highest].level {
-      highest = i
-    } else if readings[highest].level > top.level {
-      return :fallen_water
-    }
+    if later.level <= top.level - real_dip or is_gap(readings[i - 1], later) { break }
+    if later.level > top.level { return i }
+  }
+
+  none
+}
+
+// Follows the water up from `start` until it stops rising or there's a gap, and says whether any
+// reading since is lower than that.
+fn has_fallen_back(readings: [Observation], start: Size) -> Bool {
+  var highest = start
+  for i in start + 1..readings.size {
+    if readings[i].level < readings[i - 1].level or is_gap(readings[i - 1], readings[i]) { break }
+    highest = i
   }
 
   reached = readings[highest].level
-  if reached == top.level { return :nothing }
-  if readings[highest..].any(it => it.level < reached) { :fallen_water } else { :rising_water }
+  readings[highest..].any(it => it.level < reached)
 }
+
+fn is_gap(reading: Observation, next: Observation) -> Bool { next.at - reading.at > longest_gap }
 
 // The rest is never run. It says what the claims above mean, and is kept apart from the code so
 // that one slip can't change both.
