@@ -65,18 +65,8 @@ pub fn find_turns(readings: [Observation]) -> List<Turn> {
     }
   }
 
-  // A gauge's highest water never comes and goes without a peak, whatever counts as a ripple.
-  claim every crest in readings {
-    if have_own_times(readings) and is_highest_water(readings, crest) {
-      any turn in result {
-        turn.top.level == crest.level and turn.top.at <= crest.at and turn.beside is :nothing
-      }
-    }
-  } by {
-    highest_water_has_a_top(readings, crest)
-  }
-
-  // Nor does the highest water between two long silences, whatever was read beyond them.
+  // The highest water between two long silences never comes and goes without a peak, whatever was
+  // read beyond them and whatever counts as a ripple. All of the readings make one such spell too.
   claim every crest in readings {
     every spell: Spell {
       if have_own_times(readings) and is_highest_of_spell(readings, spell, crest) {
@@ -112,14 +102,6 @@ fn turns_in_order(readings: [Observation]) -> List<Turn> {
     readings.has(turn.rise) and readings.has(turn.top) and readings.has(turn.fall)
   }
 
-  // No reading that's higher than both of its neighbors is missed.
-  claim every i in 1..readings.size - 1 {
-    if is_lower_before(readings[i - 1], readings[i])
-        and is_lower_after(readings[i + 1], readings[i]) {
-      any turn in result { turn.top == readings[i] }
-    }
-  }
-
   claim if is_in_order(readings) {
     every turn in result { is_true_of(turn, readings) }
   }
@@ -138,15 +120,17 @@ fn turns_in_order(readings: [Observation]) -> List<Turn> {
     }
   }
 
+  // The claims above say nothing if two readings share a time. Even then, no reading that's higher
+  // than both of its neighbors is missed.
+  claim every i in 1..readings.size - 1 {
+    if is_lower_before(readings[i - 1], readings[i])
+        and is_lower_after(readings[i + 1], readings[i]) {
+      any turn in result { turn.top == readings[i] }
+    }
+  }
+
   var found = List<Turn>()
   for i in 1..readings.size {
-    invariant every k in 1..min(i, readings.size - 1) {
-      if is_lower_before(readings[k - 1], readings[k])
-          and is_lower_after(readings[k + 1], readings[k]) {
-        any turn in found { turn.top == readings[k] }
-      }
-    }
-
     invariant if is_in_order(readings) {
       every turn in found { turn.top.at <= readings[i - 1].at }
     }
@@ -339,13 +323,6 @@ pub spec fn is_true_of(turn: Turn, readings: [Observation]) -> Bool {
     and is_what_is_beside(turn.beside, readings, turn.top)
 }
 
-// No reading is higher than `crest`, and there's a lower one before it and another after it.
-spec fn is_highest_water(readings: [Observation], crest: Observation) -> Bool {
-  (every it in readings { it.level <= crest.level })
-    and (any it in readings { is_lower_before(it, crest) })
-    and (any it in readings { is_lower_after(it, crest) })
-}
-
 data Spell { first: Moment, last: Moment }
 
 // Any reading outside the spell is over 48 hours away from it. No reading in it is higher than
@@ -396,22 +373,6 @@ proof fn is_beside_in_any_order(
   prove every it in readings {
     if has_no_gap(readings, it, top) { has_no_gap(shuffled, it, top) }
   }
-}
-
-// All of the readings make one spell.
-proof fn highest_water_has_a_top(readings: [Observation], crest: Observation) {
-  require have_own_times(readings) and readings.has(crest) and is_highest_water(readings, crest)
-
-  claim any top in readings {
-    top.level == crest.level
-      and top.at <= crest.at
-      and is_top(readings, top)
-      and not is_beside_higher(readings, top)
-  }
-
-  first = readings.min_by(it => it.at) else never
-  last = readings.max_by(it => it.at) else never
-  spell_has_a_top(readings, Spell { first: first.at, last: last.at }, crest)
 }
 
 // That top is the first time in the spell that the water rose to the crest's height.
