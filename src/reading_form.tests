@@ -178,6 +178,35 @@ test "a level that's corrected hours after the question keeps its time, unless i
   })
 }
 
+test "Read earlier brings back an unsaved level's time, even after Read just now was pressed" {
+  play(() => {
+    tab = open_form(amina_at_chilmari())
+    send_level(tab, "32.60")
+    tab.click("Let me correct it")
+    for _ in 0..2 { tab.click("Read just now") }
+    pass(10h)
+    tab.click("Read earlier")
+    expect when_read(tab) == ("2027-03-01", "15:00")
+
+    send_level(tab, "22.60")
+    tab.click("Read earlier")
+    expect when_read(tab) == ("2027-03-02", "")
+  })
+}
+
+test "a level that's refused since its minute is taken can be sent again for a later one" {
+  play(() => {
+    chilmari = amina_at_chilmari()
+    report(chilmari.officer, chilmari.id, [(0h, 23.20)])
+    tab = open_form(chilmari)
+    send_level(tab, "23.10")
+    expect tab.has_text(css(".form-error"), "already has a reading of 23.20 m")
+    wait(1m)
+    tab.click("Send the reading")
+    expect tab.texts(css(".list small"))[0] == "1 Mar, 15:01 · amina"
+  })
+}
+
 test "a confirmed level that's refused keeps its time" {
   play(() => {
     chilmari = amina_at_chilmari()
