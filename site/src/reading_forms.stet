@@ -1,5 +1,5 @@
 // Reporting a level and withdrawing one, wherever a screen offers that.
-import calls
+import calls { CallError }
 import time
 import widgets/dialog
 import widgets/toasts
@@ -10,58 +10,87 @@ import ../../src/readings
 import ./layout { Field }
 import ./river_clock { river_time_now }
 
+// When the form says that the gauge was read. It may be hours before a level that wasn't saved is
+// sent again, so its time is kept, even while "Read just now" is chosen. Otherwise "Read earlier"
+// has just the day that it began with, which mustn't follow the clock.
+type Timing = just_now(kept: Moment?) | earlier_on(day: time.Date) | earlier_at(kept: Moment)
+
+fn Timing.as_just_now(self) -> Timing {
+  match self {
+    :just_now(_) => self
+    :earlier_on(_) => :just_now(none)
+    :earlier_at(kept) => :just_now(kept)
+  }
+}
+
+fn Timing.as_earlier(self, now: Moment) -> Timing {
+  match self {
+    :just_now(none) => :earlier_on(river_time.date(now))
+    :just_now(some(kept)) => :earlier_at(kept)
+    :earlier_on(_) | :earlier_at(_) => self
+  }
+}
+
+// What the day and the clock start as. "Read just now" has neither field.
+fn Timing.suggestion(self) -> (time.Date, Text)? {
+  match self {
+    :just_now(_) => none
+    :earlier_on(day) => (day, "")
+    :earlier_at(kept) => (river_time.date(kept), river_time.clock_text(kept))
+  }
+}
+
+fn entered_time(day: time.Date?, clock: time.TimeOfDay?) -> Moment? {
+  river_time.moment(try day, try clock)
+}
+
+fn is_question(refusal: CallError) -> Bool { refusal.code == "surprising_level" }
+
+// A question, an outage or a lapsed sign-in says nothing against when the gauge was read, so the
+// next try needs that time. What's invalid is the time itself: it's in the future, it's too old or
+// its minute is taken. Keeping it would only have the next try refused too.
+fn keeps_the_time(refusal: CallError) -> Bool {
+  is_question(refusal) or refusal.kind is not :invalid
+}
+
 // `children` goes beside the form's own button.
 pub view ReadingForm(station: Station, now: Moment, on.saved, children: view()) {
-  // The day that "Read earlier" began with, or none for "Read just now". It mustn't follow the
-  // clock.
-  var earlier_day: time.Date? = none
-
-  // The time of a reading that was sent and not saved. It may be hours before it's sent again.
-  var unsent_at: Moment? = none
+  var timing = Timing.just_now(none)
   var question: Question? = none
-
-  fn choose_earlier() {
-    @earlier_day = @earlier_day else river_time.date(@unsent_at else river_time_now() else now)
-  }
-
-  fn keep_time(read_at: Moment) {
-    @unsent_at = read_at
-    @earlier_day = river_time.date(read_at)
-  }
+  live is_just_now = @timing is :just_now(_)
 
   // The day and the clock are only drawn for an earlier reading, and `is_yes` only comes from the
-  // question's own button. Returns whether it was saved.
-  fn send(level: Level, day: time.Date?, clock: time.TimeOfDay?, is_yes: Bool = false) -> Bool {
+  // question's own button. Returns the level if it was saved.
+  fn send(level: Level, day: time.Date?, clock: time.TimeOfDay?, is_yes: Bool = false) -> Level? {
     is_checked = is_yes and @question?.level == level
     @question = none
-    entered_at = if day is some(date) and clock is some(of_day) {
-      some(river_time.moment(date, of_day))
-    } else {
-      none
-    }
 
     // The server's clock is the better one, so the page's only dates a later try.
+    entered_at = entered_time(day, clock)
     read_at = entered_at else river_time_now() else now
     await Server.readings.report(station.id, level, entered_at, is_checked) catch refusal {
-      is_surprising = refusal.code == "surprising_level"
-      if is_surprising or refusal.kind is not :invalid { keep_time(read_at) }
-      if not is_surprising { fail refusal }
-      @question = Question { level, reason: refusal.message }
-      return false
+      handle_refusal(refusal, level, read_at)
+      return none
     }
 
-    toasts.show("Saved {level} m for {station.name}.", kind: :success)
-    true
+    level
+  }
+
+  // Asks about a surprising level. Any other refusal is passed on, for the form to show.
+  fn handle_refusal(refusal: CallError, level: Level, read_at: Moment) {
+    if keeps_the_time(refusal) { @timing = :earlier_at(read_at) }
+    if not is_question(refusal) { fail refusal }
+    @question = Question { level, reason: refusal.message }
   }
 
   // allow(unchecked-edit): it only suggests when the gauge was read.
   <form
     key={station.id}
     on.submit={
-      if await send(form) {
+      if await send(form) is some(level) {
+        toasts.show("Saved {level} m for {station.name}.", kind: :success)
         form.reset()
-        @earlier_day = none
-        @unsent_at = none
+        @timing = :just_now(none)
         await on.saved()
       }
     }
@@ -76,24 +105,22 @@ pub view ReadingForm(station: Station, now: Moment, on.saved, children: view()) 
       required
     />
     <div class="segmented" role="group" aria-label="When it was read">
-      <button type="button" aria-pressed={@earlier_day is none} on.click={@earlier_day = none}>
+      <button type="button" aria-pressed={@is_just_now} on.click={@timing = @timing.as_just_now()}>
         "Read just now"
       </button>
-      <button type="button" aria-pressed={@earlier_day is not none} on.click={choose_earlier()}>
+      <button
+        type="button"
+        aria-pressed={not @is_just_now}
+        on.click={@timing = @timing.as_earlier(river_time_now() else now)}
+      >
         "Read earlier"
       </button>
     </div>
     // allow(undrawn-field): with no day and no time, the reading is for now.
-    if @earlier_day is some(day) {
+    if @timing.suggestion() is some((day, clock)) {
       <div class="pair">
         <Field label="Day" name="day" type="date" value="{day}" required/>
-        <Field
-          label="Bangladesh time"
-          name="clock"
-          type="time"
-          value={@unsent_at.map(river_time.clock_text) else ""}
-          required
-        />
+        <Field label="Bangladesh time" name="clock" type="time" value={clock} required/>
       </div>
     }
     <div class="row"><button class="primary">"Send the reading"</button>children()</div>
