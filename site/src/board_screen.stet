@@ -6,35 +6,34 @@ import ./hydrograph { ChartKey, Hydrograph }
 import ./layout { Shell }
 import ./notice_views { NoticeCard }
 import ./peak_views { PeakOutlook }
-import ./river_clock { Loading, river_clock }
+import ./river_clock { RiverClock }
 import ./status_views { ConditionBadge, LatestReading }
 
 view BoardScreen() at "/" in Shell {
   live river = await Server.board.river()
   live published = await Server.notices.current()
-  live clock = river_clock(@river.as_of)
 
-  if @clock.now is none { <Loading/> }
-
-  now = @clock.now else return
-
-  for notice in @published if notice.ends_at > now { <NoticeCard notice={notice}/> }
-  if @river.stations.is_empty() {
-    <h1>"The river"</h1>
-    <p class="empty">"No gauges have been listed yet."</p>
-  } else {
-    <Headline stations={@river.stations} now={now}/>
-    <div class="heading">
-      <h2>"Gauges, from the top of the river down"</h2>
-      <ChartKey/>
-    </div>
-    <ol class="stations">
-      for station in @river.stations { <StationRow station={station} now={now}/> }
-    </ol>
-    <p class="muted">
-      "Times are Bangladesh's. A peak's arrival is an estimate from the usual travel time, so it can come sooner. The water can go higher than an estimate, as with local rain or a tributary. An unknown gauge may be above its danger mark."
-    </p>
-  }
+  <RiverClock as_of={@river.as_of}>
+    view content(now) {
+      for notice in @published if notice.ends_at > now { <NoticeCard notice={notice}/> }
+      if @river.stations.is_empty() {
+        <h1>"The river"</h1>
+        <p class="empty">"No gauges have been listed yet."</p>
+      } else {
+        <Headline stations={@river.stations} now={now}/>
+        <div class="heading">
+          <h2>"Gauges, from the top of the river down"</h2>
+          <ChartKey/>
+        </div>
+        <ol class="stations">
+          for station in @river.stations { <StationRow station={station} now={now}/> }
+        </ol>
+        <p class="muted">
+          "Times are Bangladesh's. A peak's arrival is an estimate from the usual travel time, so it can come sooner. The water can go higher than an estimate, as with local rain or a tributary. An unknown gauge may be above its danger mark."
+        </p>
+      }
+    }
+  </RiverClock>
 }
 
 view StationRow(station: Station, now: Moment) {

@@ -7,55 +7,55 @@ import ../../src/call_list { Call, Contact }
 import ./layout { Shell }
 import ./peak_views { PeakOutlook }
 import ./reading_forms { ReadingForm }
-import ./river_clock { Loading, river_clock }
+import ./river_clock { RiverClock }
 import ./status_views { ConditionBadge, LatestReading }
 import ./urgency { Urgency, rank }
 import ./wording { ago_text }
 
 view CallsScreen() at "/calls" in Shell {
   live roster = await Server.call_list.roster()
-  live clock = river_clock(@roster.as_of)
 
   // This is a copy, so that the form stays open if its gauge leaves the list meanwhile.
   var entering: Station? = none
 
   <title>"Who to phone"</title>
-  if @clock.now is none { <Loading/> }
+  <RiverClock as_of={@roster.as_of}>
+    view content(now) {
+      needs = rank(@roster.calls.map(call => call.station), now)
 
-  now = @clock.now else return
-  needs = rank(@roster.calls.map(call => call.station), now)
-
-  <header>
-    <hgroup>
-      <h1>"Who to phone"</h1>
-      <p>"Start at the top. Silent gauges with a peak due within 12 hours come first."</p>
-    </hgroup>
-  </header>
-  if needs.is_empty() {
-    <p class="empty">"Nobody needs a call. No gauge is overdue, and no peak is near one."</p>
-  }
-  <ol class="calls">
-    for i, need in needs key @roster.calls[need.index].station.id {
-      call = @roster.calls[need.index]
-      <CallCard
-        call={call}
-        urgency={need.urgency}
-        place={i + 1}
-        now={now}
-        on.enter={@entering = call.station}
-      />
+      <header>
+        <hgroup>
+          <h1>"Who to phone"</h1>
+          <p>"Start at the top. Silent gauges with a peak due within 12 hours come first."</p>
+        </hgroup>
+      </header>
+      if needs.is_empty() {
+        <p class="empty">"Nobody needs a call. No gauge is overdue, and no peak is near one."</p>
+      }
+      <ol class="calls">
+        for i, need in needs key @roster.calls[need.index].station.id {
+          call = @roster.calls[need.index]
+          <CallCard
+            call={call}
+            urgency={need.urgency}
+            place={i + 1}
+            now={now}
+            on.enter={@entering = call.station}
+          />
+        }
+      </ol>
+      if @entering is some(station) {
+        <Dialog aria-label="A reading by phone" on.close={@entering = none}>
+          <div class="stack">
+            <h2>"A reading by phone"</h2>
+            <ReadingForm station={station} now={now} key={station.id} on.saved={@entering = none}>
+              <button type="button" on.click={@entering = none}>"Cancel"</button>
+            </ReadingForm>
+          </div>
+        </Dialog>
+      }
     }
-  </ol>
-  if @entering is some(station) {
-    <Dialog aria-label="A reading by phone" on.close={@entering = none}>
-      <div class="stack">
-        <h2>"A reading by phone"</h2>
-        <ReadingForm station={station} now={now} key={station.id} on.saved={@entering = none}>
-          <button type="button" on.click={@entering = none}>"Cancel"</button>
-        </ReadingForm>
-      </div>
-    </Dialog>
-  }
+  </RiverClock>
 }
 
 view CallCard(call: Call, urgency: Urgency, place: Int, now: Moment, on.enter) {

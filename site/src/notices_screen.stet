@@ -5,36 +5,38 @@ import ../../share/river_time
 import ../../src/notices { PastNotice }
 import ./layout { Shell }
 import ./notice_views { NoticeCard }
-import ./river_clock { Loading, river_clock }
+import ./river_clock { RiverClock }
 
 view NoticesScreen() at "/notices" in Shell {
   live history = await Server.notices.history()
-  live clock = river_clock(@history.as_of)
 
   <title>"Notices"</title>
-  if @clock.now is none { <Loading/> }
+  <RiverClock as_of={@history.as_of}>
+    view content(now) {
+      // A notice may have ended since the server was last heard from.
+      all = @history.notices.map(it => PastNotice {
+        ..it,
+        is_up: it.is_up and it.notice.ends_at > now,
+      })
 
-  now = @clock.now else return
+      up = all.filter(it => it.is_up)
+      ended = all.filter(it => not it.is_up).sorted_by(it => now - it.notice.ends_at)
 
-  // A notice may have ended since the server was last heard from.
-  all = @history.notices.map(it => PastNotice { ..it, is_up: it.is_up and it.notice.ends_at > now })
-
-  up = all.filter(it => it.is_up)
-  ended = all.filter(it => not it.is_up).sorted_by(it => now - it.notice.ends_at)
-
-  <header>
-    <hgroup><h1>"Notices"</h1><p>"Visitors see these at the top of the board."</p></hgroup>
-  </header>
-  <div class="columns">
-    <div><NoticeForm/></div>
-    <div class="stack">
-      <h2>"On the board now"</h2>
-      if up.is_empty() { <p class="empty">"No notice is up."</p> }
-      for past in up { <NoticeRow past={past}/> }
-      if not ended.is_empty() { <h2>"Ended"</h2> }
-      for past in ended { <div class="ended"><NoticeRow past={past}/></div> }
-    </div>
-  </div>
+      <header>
+        <hgroup><h1>"Notices"</h1><p>"Visitors see these at the top of the board."</p></hgroup>
+      </header>
+      <div class="columns">
+        <div><NoticeForm/></div>
+        <div class="stack">
+          <h2>"On the board now"</h2>
+          if up.is_empty() { <p class="empty">"No notice is up."</p> }
+          for past in up { <NoticeRow past={past}/> }
+          if not ended.is_empty() { <h2>"Ended"</h2> }
+          for past in ended { <div class="ended"><NoticeRow past={past}/></div> }
+        </div>
+      </div>
+    }
+  </RiverClock>
 }
 
 view NoticeForm() {

@@ -8,28 +8,29 @@ import ./layout { Shell }
 import ./peak_views { PeakOutlook }
 import ./phone_form { OwnPhoneForm }
 import ./reading_forms { ReadingForm, WithdrawButton }
-import ./river_clock { Loading, river_clock }
+import ./river_clock { RiverClock }
 import ./status_views { ConditionBadge, LatestReading }
 import ./wording { when_text }
 
 view ReportScreen() at "/report" in Shell {
   live own = await Server.logbook.own_gauges()
   live phone = await Server.phones.mine()
-  live clock = river_clock(@own.as_of)
 
   <title>"Your gauges"</title>
-  if @clock.now is none { <Loading/> }
-
-  now = @clock.now else return
-
-  <header>
-    <hgroup><h1>"Your gauges"</h1><p>"Only read a gauge if you can reach it safely."</p></hgroup>
-  </header>
-  if @own.gauges.is_empty() {
-    <p class="empty">"You have no gauge yet. Ask the duty officer to give you one."</p>
-  }
-  for gauge in @own.gauges { <OwnGaugeCard gauge={gauge} now={now}/> }
-  if @phone is none { <OwnPhoneForm saved={@phone}/> }
+  <RiverClock as_of={@own.as_of}>
+    view content(now) {
+      <header>
+        <hgroup>
+          <h1>"Your gauges"</h1><p>"Only read a gauge if you can reach it safely."</p>
+        </hgroup>
+      </header>
+      if @own.gauges.is_empty() {
+        <p class="empty">"You have no gauge yet. Ask the duty officer to give you one."</p>
+      }
+      for gauge in @own.gauges { <OwnGaugeCard gauge={gauge} now={now}/> }
+      if @phone is none { <OwnPhoneForm saved={@phone}/> }
+    }
+  </RiverClock>
 }
 
 view OwnGaugeCard(gauge: OwnGauge, now: Moment) {

@@ -3,17 +3,23 @@
 // connection.
 import ../../src/board
 
-// The server's time at the last tick, and what the device's two clocks said then.
-data Reckoning { time: Moment, wall: Moment, steady: MonotonicTime }
+// What the device's two clocks say. Either may be far out, so they only measure how long has
+// passed.
+data DeviceTime { wall: Moment, steady: MonotonicTime }
 
-fn starting_from(time: Moment) -> Reckoning {
-  Reckoning { time, wall: Clock.now(), steady: Clock.monotonic() }
-}
+fn device_time() -> DeviceTime { DeviceTime { wall: Clock.now(), steady: Clock.monotonic() } }
 
 // The wall clock can be set back, and the steady one can stop while the device sleeps.
+fn DeviceTime.since(self, earlier: DeviceTime) -> Duration {
+  max(@wall - earlier.wall, @steady - earlier.steady)
+}
+
+// The server's time at the last tick, and the device's then.
+data Reckoning { time: Moment, device: DeviceTime }
+
 fn Reckoning.updated(self) -> Reckoning {
-  next = starting_from(@time)
-  Reckoning { ..next, time: @time + max(next.wall - @wall, next.steady - @steady) }
+  device = device_time()
+  Reckoning { time: @time + device.since(@device), device }
 }
 
 // This outlasts a screen, since Back can bring up an old result.
@@ -25,19 +31,19 @@ const slowest_answer = 30s
 // A screen's own result can't set the clock, since it may have waited any time for the page's
 // scripts. Returns none unless the answer is prompt.
 fn ask_the_server() -> Reckoning? {
-  stopwatch = starting_from(Moment.epoch())
+  asked = device_time()
   time = await Server.board.time() catch _ { return none }
-  if stopwatch.updated().time - stopwatch.time > slowest_answer { return none }
-  starting_from(time)
+  answered = device_time()
+  if answered.since(asked) > slowest_answer { return none }
+  Reckoning { time, device: answered }
 }
 
-// `as_of` is the server's time in the result that's being shown.
-pub helper river_clock(as_of: Moment) {
+// Draws a screen's `content` by the time now. Until the clock is running it draws only "Loading…",
+// as in the first screen that the server sends, since the rest of the page may never come to keep
+// that true. `as_of` is the server's time in the result that's being shown.
+pub view RiverClock(as_of: Moment, content: view(Moment)) {
   var ticked = river_time_now()
-
-  // This is none until the clock is running, as in the first screen that the server draws. Nothing
-  // that time can make untrue is shown till then, since the rest of the page may never come.
-  pub live now: Moment? = @ticked.map(time => max(as_of, time))
+  live now: Moment? = @ticked.map(time => max(as_of, time))
 
   task set {
     restart on as_of
@@ -60,11 +66,10 @@ pub helper river_clock(as_of: Moment) {
       @ticked = river_time_now()
     }
   }
+
+  if @now is some(now) { content(now) } else { <p class="empty" role="status">"Loading…"</p> }
 }
 
 // For a handler to record, since a screen's `now` is hours old for a moment after the device wakes.
 // It's none until the clock has been set.
 pub fn river_time_now() -> Moment? { (try @reckoning).updated().time.round_down(1m) }
-
-// A screen shows this while its clock has no time.
-pub view Loading() { <p class="empty" role="status">"Loading…"</p> }

@@ -10,47 +10,46 @@ import ./hydrograph { ChartKey, Hydrograph }
 import ./layout { Shell }
 import ./peak_views { PeakOutlook }
 import ./reading_forms { ReadingForm, WithdrawButton }
-import ./river_clock { Loading, river_clock }
+import ./river_clock { RiverClock }
 import ./status_views { ConditionBadge, LatestReading }
 
 view StationScreen(id: Text) at "/gauges/{id}" in Shell {
   live book = await Server.logbook.of_gauge(id)
-  live clock = river_clock(@book.as_of)
   live station = @book.station
 
   <title>{@station.name}</title>
-  if @clock.now is none { <Loading/> }
-
-  now = @clock.now else return
-
-  <header>
-    <hgroup>
-      <h1>{@station.name}</h1>
-      <p>
-        "{@station.district} · danger mark {@station.status.danger_mark} m · "
-        <a href="/">"All gauges"</a>
-      </p>
-    </hgroup>
-    <ConditionBadge condition={@station.status.condition(now)}/>
-  </header>
-  <div class="columns">
-    <div class="card stack wide">
-      <div class="columns summary">
-        <LatestReading station={@station} now={now}/>
-        <PeakOutlook station={@station} now={now} lists_all={true}/>
+  <RiverClock as_of={@book.as_of}>
+    view content(now) {
+      <header>
+        <hgroup>
+          <h1>{@station.name}</h1>
+          <p>
+            "{@station.district} · danger mark {@station.status.danger_mark} m · "
+            <a href="/">"All gauges"</a>
+          </p>
+        </hgroup>
+        <ConditionBadge condition={@station.status.condition(now)}/>
+      </header>
+      <div class="columns">
+        <div class="card stack wide">
+          <div class="columns summary">
+            <LatestReading station={@station} now={now}/>
+            <PeakOutlook station={@station} now={now} lists_all={true}/>
+          </div>
+          <Hydrograph station={@station} now={now} is_large={true}/>
+          <ChartKey/>
+        </div>
+        if @book.may_report {
+          <div class="card stack">
+            <h2>"Add a reading"</h2>
+            <ReadingForm station={@station} now={now} key={id} on.saved={}/>
+          </div>
+        }
       </div>
-      <Hydrograph station={@station} now={now} is_large={true}/>
-      <ChartKey/>
-    </div>
-    if @book.may_report {
-      <div class="card stack">
-        <h2>"Add a reading"</h2>
-        <ReadingForm station={@station} now={now} key={id} on.saved={}/>
-      </div>
+      <h2>"Readings"</h2>
+      <ReadingTable book={@book}/>
     }
-  </div>
-  <h2>"Readings"</h2>
-  <ReadingTable book={@book}/>
+  </RiverClock>
 }
 
 pub data Row { at: Moment, level: Level, reporter: Text, may_withdraw: Bool }
