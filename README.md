@@ -19,7 +19,7 @@ Readings can't always show which wave is which, and the rules for that are kept 
 A gauge can be reported once a minute, and a week of such readings can make the board slow. With 25 gauges read hourly, the server answers in a few milliseconds. If one of them zigzags every minute for a week, it takes 2 to 3 seconds and sends 21 MB. An officer can withdraw those readings one at a time, or remove the gauge.
 
 ## Known faults
-These are from REVIEWS.md, which has the cases. Each could mislead someone or lose a reading, as could the limits above.
+Most of these could mislead someone or lose a reading, as could the limits above.
 - A "just now" level that's held up in the network is dated from when it arrives, so it can look newer than it is.
 - After a send whose replies were all lost, the next reading from that form can be taken for a repeat and not saved, even hours later. The page says so.
 - After a failed send or a question, the form keeps that time. A new level that's typed over it gets the old time, unless "Read just now" is pressed.
@@ -29,6 +29,11 @@ These are from REVIEWS.md, which has the cases. Each could mislead someone or lo
 - A harmless old peak can keep the headline while another gauge is above danger. The headline can also give the low level of a peak at an unknown gauge.
 - Warning notices are only on the board, and not on a gauge's own page. When a session ends, the sign-in form hides an open board.
 - Dates have no year, so a gauge's readings from a year ago can look recent.
+- An admin's invitations still work after that admin has been disabled, even one that makes another admin.
+- The search for a volunteer misses a Bengali name that's typed with another keyboard's spelling of the same letter, such as য়. Typing just the letters before that one finds it.
+- A phone number is refused if it's in Bengali digits, or has the invisible marks that copying one can add.
+- After a password has been set, "Sign in with it" leads to the public board, where the person still has to press "Sign in".
+- On a phone, the names under the headline can't be read if the river has many gauges, such as 25. The list below them is fine.
 
 ## Starting it
 It's written in Stet, and needs Node 22.15 or later to build and test.
