@@ -257,7 +257,7 @@ pub spec fn travel_between(posts: [Post], upper: Int, lower: Int) -> Duration {
   posts[lower].downstream - posts[upper].downstream
 }
 
-// A peak on its way from `origin` to a gauge below. Below, `own` is always a peak at that gauge.
+// A peak on its way from `origin` to a gauge below. `own` is always one of the lower gauge's peaks.
 spec data Trip { origin: Post, peak: Turn, travel: Duration }
 
 spec fn trip_to(posts: [Post], source: Int, peak: Turn, between: Int) -> Trip {

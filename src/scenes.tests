@@ -1,4 +1,4 @@
-// Setting up a scene: the river's gauges, their volunteers, their readings and their past floods.
+// Setting up a scene with gauges, volunteers, readings and past floods, and asking what it came to.
 // account.tests and people.tests sign people in.
 import calls { Seen }
 import server/scenarios { TestClient, anonymous }
