@@ -135,6 +135,13 @@ fn turns_in_order(readings: [Observation]) -> List<Turn> {
       every turn in found { turn.top.at <= readings[i - 1].at }
     }
 
+    invariant every k in 1..min(i, readings.size - 1) {
+      if is_lower_before(readings[k - 1], readings[k])
+          and is_lower_after(readings[k + 1], readings[k]) {
+        any turn in found { turn.top == readings[k] }
+      }
+    }
+
     if turn_at(readings, i) is some(turn) { found.push(turn) }
   }
 
